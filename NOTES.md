@@ -1,0 +1,34 @@
+# Notes
+
+## Open questions
+- **Does the lead rule on each cause, or on each piece of evidence?** We take it to be each cause. She rules it out, confirms it or keeps it open, having weighed all of its evidence.
+- **Does a ruling still count while it's marked for another look?** We say yes, since otherwise an engineer could overturn it by attaching evidence. Whatever has fallen only because of a marked ruling says so.
+- **Does the lead's own evidence mark her earlier ruling?** We say yes, since she hadn't seen it when she ruled. So does a withdrawal of evidence.
+- **What is "how much of the tree"?** We count the boxes that would close: the cause, each explanation that falls with it, and everything under those that was still in play. Every box counts as one, the fault at the top included.
+
+## Who may do what
+Anyone can make an account and open an investigation, which they then lead. Each investigation has its own team.
+
+| | Lead | Engineer | Observer | Anyone else |
+|-|-|-|-|-|
+| See the investigation, and try a what-if | yes | yes | yes | no |
+| Attach evidence, and withdraw their own | yes | yes | no | no |
+| Draw the tree | yes | no | no | no |
+| Rule on a cause | yes | no | no | no |
+| Choose the team, or hand over the lead | yes | no | no | no |
+| Conclude the investigation, or reopen it | yes | no | no | no |
+
+Staff and admins look after accounts. That doesn't let them into any investigation.
+
+## Rules that always hold
+1. An explanation that needs all of its branches falls when any one of them falls. One that needs just one falls only when all of them do.
+2. An explanation that could still be true, given the rulings, is never shown as ruled out.
+3. Open causes are ranked by how much of the tree disproving each one would close.
+4. Only the lead makes rulings, and only the lead draws the tree.
+5. A ruling is marked for another look whenever evidence arrives that the lead hadn't seen. That includes evidence that arrives while she's writing the ruling. Only a new ruling clears the mark.
+6. Evidence and rulings are only added to the causes at the tips.
+7. Only the lead and the engineers attach evidence, each in their own name.
+8. Evidence, rulings and the history are never changed or erased, and nor is a branch that has evidence or a ruling removed.
+9. Only the lead chooses the team. An investigation has one lead, who is on its team.
+10. Nobody outside the team sees anything of an investigation.
+11. A concluded investigation's tree, evidence and rulings don't change until the lead reopens it.
