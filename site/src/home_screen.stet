@@ -1,0 +1,57 @@
+// The first screen, which lists the investigations that someone is part of.
+import icons { Icon }
+import locale
+import widgets/dialog
+import ../../src/investigations { Listed }
+import ./layout { Field, Page }
+
+view HomeScreen() at "/" in Page {
+  live listed = await Server.investigations.list()
+  var is_opening = false
+
+  <title>"Investigations"</title>
+  <header>
+    <h1>"Investigations"</h1>
+    <button class="primary" on.click={@is_opening = true}>
+      <Icon name={icons.plus}/>"New investigation"
+    </button>
+  </header>
+  if @listed.is_empty() {
+    <div class="empty">
+      <Icon name={icons.satellite_dish}/>
+      <h2>"No investigations yet"</h2>
+      <p>"Open one to lead it, or ask a lead to add you to their team."</p>
+    </div>
+  }
+  <ul class="cards">
+    for investigation in @listed { <InvestigationCard investigation={investigation}/> }
+  </ul>
+  if @is_opening { <OpeningDialog on.close={@is_opening = false}/> }
+}
+
+view InvestigationCard(investigation: Listed) {
+  <li class="card stack">
+    <h2>{investigation.title}</h2>
+    <small class="muted">
+      "Led by {investigation.lead} · opened {locale.date_time(investigation.opened_at)}"
+    </small>
+  </li>
+}
+
+view OpeningDialog(on.close) {
+  <dialog.Dialog aria-label="New investigation" on.close={on.close()}>
+    <form
+      on.submit={
+        _ = await Server.investigations.open(form)
+        on.close()
+      }
+    >
+      <h2>"New investigation"</h2>
+      <Field label="What went wrong?" name="title" required autocomplete="off"/>
+      <footer>
+        <button type="button" on.click={on.close()}>"Cancel"</button>
+        <button class="primary">"Open the investigation"</button>
+      </footer>
+    </form>
+  </dialog.Dialog>
+}
