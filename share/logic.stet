@@ -1,0 +1,94 @@
+// Carries the rulings on the causes up the tree. The page uses this too, for its what-ifs.
+
+// How many of its branches an explanation needs.
+pub type Gate = just_one | all
+
+pub type Standing = open | ruled_out | confirmed
+
+// A cause, or an explanation with all that's under it. A cause has no branches, and its standing is
+// the lead's ruling. Only this module can make a Node, so its claims hold at every level of a tree.
+pub type Node {
+  pub readonly id: Text,
+  pub readonly gate: Gate,
+  pub readonly branches: List<Node>,
+  pub readonly standing: Standing,
+}
+  // An explanation that needs all of its branches falls when any one falls, and is confirmed when
+  // all of them are.
+  claim if @gate == :all and @branches.size > 0 {
+    (@standing == :ruled_out) == (any branch in @branches { branch.standing == :ruled_out })
+      and (@standing == :confirmed) == (every branch in @branches { branch.standing == :confirmed })
+  }
+  // One that needs just one falls only when all of them do, and is confirmed when any one is.
+  claim if @gate == :just_one and @branches.size > 0 {
+    (@standing == :ruled_out) == (every branch in @branches { branch.standing == :ruled_out })
+      and (@standing == :confirmed) == (any branch in @branches { branch.standing == :confirmed })
+  }
+
+pub fn cause(id: Str, ruling: Standing) -> Node {
+  claim result.id == id and result.is_cause() and result.standing == ruling
+
+  Node { id, gate: :just_one, branches: [], standing: ruling }
+}
+
+pub fn explanation(id: Str, gate: Gate, take branches: List<Node>) -> Node {
+  require branches.size > 0
+  claim result.id == id and result.gate == gate and identical(result.branches, branches)
+
+  (decisive, unanimous): (Standing, Standing) = match gate {
+    :all => (:ruled_out, :confirmed)
+    :just_one => (:confirmed, :ruled_out)
+  }
+
+  standing = if branches.any(branch => branch.standing == decisive) {
+    decisive
+  } else if branches.all(branch => branch.standing == unanimous) {
+    unanimous
+  } else {
+    Standing.open
+  }
+
+  Node { id, gate, branches, standing }
+}
+
+pub fn Node.is_cause(self) -> Bool { @branches.is_empty() }
+
+// The ids of the boxes that are still in play. A box isn't once it has fallen, or once an
+// explanation above it has, since nothing that's learned about it could then matter.
+pub fn Node.in_play(self) -> List<Text> {
+  if @standing == :ruled_out { return [] }
+  [@id] + @branches.flat_map(branch => branch.in_play())
+}
+
+// ## The truth is never ruled out
+// `real` stands for what really happened on the probe, as the ids of the causes that occurred.
+
+spec fn is_true(node: Node, real: Set<Text>) -> Bool {
+  if node.branches.is_empty() { return real.has(node.id) }
+  true_branches = node.branches.count(branch => is_true(branch, real))
+  if node.gate == :all { true_branches == node.branches.size } else { true_branches > 0 }
+}
+
+spec fn rulings_are_right(node: Node, real: Set<Text>) -> Bool {
+  if node.branches.is_empty() {
+    return if real.has(node.id) { node.standing != :ruled_out } else { node.standing != :confirmed }
+  }
+
+  node.branches.count(branch => not rulings_are_right(branch, real)) == 0
+}
+
+// If the lead's rulings on the causes are right, then a true explanation is never ruled out, and a
+// false one is never confirmed.
+pub proof fn the_truth_survives(node: Node, real: Set<Text>) {
+  claim if rulings_are_right(node, real) { agrees_with(node, real) }
+
+  prove every branch in node.branches {
+    if rulings_are_right(branch, real) { agrees_with(branch, real) }
+  } by {
+    the_truth_survives(branch, real)
+  }
+}
+
+spec fn agrees_with(node: Node, real: Set<Text>) -> Bool {
+  if is_true(node, real) { node.standing != :ruled_out } else { node.standing != :confirmed }
+}
