@@ -1,0 +1,46 @@
+// Ranks the open causes by how much of the tree disproving each one would close.
+import ./logic { Node }
+
+// `closes` is how many boxes would go out of play if the cause were ruled out, itself included.
+pub data Prospect { key id: Text, closes: Int }
+
+// The tree as it would be if these causes were ruled out.
+pub fn without(node: Node, cause_ids: [Text]) -> Node {
+  // Ruling a cause out never brings a fallen explanation back.
+  claim if node.standing == :ruled_out { result.standing == :ruled_out }
+
+  if node.is_cause() {
+    return logic.cause(node.id, if cause_ids.has(node.id) { :ruled_out } else { node.standing })
+  }
+
+  logic.explanation(node.id, node.gate, node.branches.map(branch => without(branch, cause_ids)))
+}
+
+// The ids of the causes that are still in play, and haven't been confirmed.
+pub fn open_causes(node: Node) -> List<Text> {
+  if node.standing == :ruled_out { return [] }
+  if node.is_cause() and node.standing == :open { return [node.id] }
+  node.branches.flat_map(branch => open_causes(branch))
+}
+
+// The ids of the boxes that ruling this cause out would close.
+pub fn closed_by(tree: Node, cause_id: Text) -> List<Text> {
+  left = Set.of(without(tree, [cause_id]).in_play())
+  tree.in_play().filter(id => not left.has(id))
+}
+
+// Those that would close the most come first, and equals are in the tree's order.
+pub fn rank(tree: Node) -> List<Prospect> {
+  claim is_permutation(result.map(prospect => prospect.id), open_causes(tree))
+  claim every prospect in result { prospect.closes == closed_by(tree, prospect.id).size }
+  claim every i in 1..result.size { result[i - 1].closes >= result[i].closes }
+
+  open_causes(tree)
+    .map(id => Prospect { id, closes: closed_by(tree, id).size })
+    .sorted_by(prospect => -prospect.closes)
+}
+
+// The place of a prospect in a ranking, from 1. Equals share a place.
+pub fn place(ranking: [Prospect], prospect: Prospect) -> Int {
+  1 + ranking.count(other => other.closes > prospect.closes)
+}
