@@ -32,3 +32,8 @@ Staff and admins look after accounts. That doesn't let them into any investigati
 9. Only the lead chooses the team. An investigation has one lead, who is on its team.
 10. Nobody outside the team sees anything of an investigation.
 11. A concluded investigation's tree, evidence and rulings don't change until the lead reopens it.
+
+## Other rules
+- The lead adds people by their email address, and they need an account first. So a lead can tell whether an address has one.
+- Anyone but the lead can leave a team. A lead who hands over stays on as an engineer.
+- While the lead's account is disabled, any engineer on the team can take over.

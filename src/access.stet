@@ -1,12 +1,82 @@
-// Who may do what. Queries and mutations get their rows from these functions, and don't test the
-// user themselves.
-import server/backend { User }
-import ./state { State }
+// Who may do what. Queries and mutations get their rows through a Viewer, and don't test the user
+// themselves.
+import calls
+import server/backend { Tx, User }
+import ./state { Investigation, State }
 
-// The ids of the investigations that the user may see, newest first.
-pub fn investigation_ids(db: State, user: User) -> List<Text> {
-  db.investigations.all()
-    .reversed()
+pub type TeamRole = lead | engineer | observer
+pub type Action = choose_team | leave | step_in
+
+// Someone on an investigation's team. Only this module can make one.
+pub check Viewer {
+  pub readonly investigation_id: Text,
+  pub readonly investigation: Investigation,
+  pub readonly user_id: Text,
+  pub readonly role: TeamRole,
+}
+
+// The investigations whose teams the user is on, newest first.
+pub fn viewers(db: State, user: User) -> List<Viewer> {
+  db.seats
+    .all_with_key(it => it.person, user.id)
     .keys()
-    .filter(id => db.investigations.get(id)?.lead_id == user.id)
+    .reversed()
+    .map(key => viewer(db, user, key.0))
+}
+
+// For a query.
+pub fn viewer(db: State, user: User, id: Str) -> Viewer {
+  claim succeeds == (db.investigations.has(id) and db.seats.has((id, user.id)))
+
+  admit(db, user.id, id)
+}
+
+// For a mutation. It fails unless the caller may do `action`.
+pub fn actor(db: State, tx: Tx, id: Str, action: Action) -> Viewer {
+  claim if succeeds { db.seats.has((id, tx.user_id)) }
+
+  caller = admit(db, tx.user_id, id)
+  if refusal(db, caller, action) is some(reason) { fail calls.forbidden(reason) }
+  caller
+}
+
+// A stranger gets the same answer whether or not the investigation exists.
+fn admit(db: State, user_id: Str, id: Str) -> Viewer {
+  (some(investigation), some(seat)) = (db.investigations.get(id), db.seats.get((id, user_id)))
+    else fail calls.not_found("There's no such investigation, or you aren't on its team.")
+
+  Viewer {
+    investigation_id: id,
+    investigation,
+    user_id,
+    role: role_of(investigation, user_id, seat),
+  }
+}
+
+pub fn role_of(investigation: Investigation, user_id: Str, seat: state.Seat) -> TeamRole {
+  if investigation.lead_id == user_id { return :lead }
+  if seat == :engineer { :engineer } else { :observer }
+}
+
+// The page is sent this, so that it offers just what the server would allow.
+pub fn allowed(db: State, caller: Viewer) -> List<Action> {
+  Action.all.filter(action => refusal(db, caller, action) is none)
+}
+
+fn refusal(db: State, caller: Viewer, action: Action) -> Str? {
+  if action is :step_in and not db.departed.has(caller.investigation.lead_id) {
+    return "The lead is still here, so ask them to hand over."
+  }
+
+  role_refusal(caller.role, action)
+}
+
+// The first row that matches wins.
+table role_refusal(role: TeamRole, action: Action) -> Str? {
+  :lead     | :leave       => "Hand over the lead before you leave."
+  _         | :leave       => none
+  :engineer | :step_in     => none
+  _         | :step_in     => "Only an engineer on the team can take over the lead."
+  :lead     | _            => none
+  _         | :choose_team => "Only the lead can change the team."
 }

@@ -1,9 +1,11 @@
 import server/access_test { Customer }
-import server/scenarios { anonymous }
+import server/scenarios { TestClient, anonymous }
 import server/two_worlds
 import ./account { joined, signed_in }
 import ./main { play }
 import ./people { invited }
+import ./investigations
+import ./team
 
 // This fails if a user can see or change what's another's, or use what's only for staff. It finds
 // each export by itself.
@@ -12,6 +14,9 @@ test "each route keeps users apart" with scenarios {
   access_test.run(play, set_up_users, [
     :shared("/_calls/account/join"),
     :shared("/_calls/reset/*"),
+    :grants_access("POST /_calls/team/add"),
+    :shared_input("POST /_calls/team/add", "emails"),
+    :untested("/_calls/team/step_in"),  // It needs a disabled lead, so team.tests has it.
   ])
 }
 
@@ -37,18 +42,33 @@ const only_for_admins = """
   /_calls/people/set_disabled
   """
 
-// This is called for each of two users, on one server. If the test can't make an export work, it
+// This is called for each of two leads, on one server. If the test can't make an export work, it
 // prints a line to add here, and a release waits for that.
 fn set_up_users(name: Str) -> Customer {
-  (user, signed_out, admin) = (joined(name), joined("old-{name}"), signed_in("admin"))
+  (lead, signed_out, admin) = (joined(name), joined("old-{name}"), signed_in("admin"))
   expect signed_out.post("/_calls/sign_out", "").status() == 204
-  ((clerk, _), (leaver, leaver_id)) =
-    (invited("clerk-{name}", :staff), invited("left-{name}", :staff))
+  (clerk, _) = invited("clerk-{name}", :staff)
+  id = lead.send(Server.investigations.open("{name}'s fault"))
+  (engineer, engineer_id) = add_teammate(lead, id, "engineer-{name}", :engineer)
+  (observer, observer_id) = add_teammate(lead, id, "observer-{name}", :observer)
+  (leaver, leaver_id) = add_teammate(lead, id, "left-{name}", :engineer)
+  (quitter, _) = add_teammate(lead, id, "quit-{name}", :engineer)
+  lead.send(Server.team.set_seat(id, observer_id, :observer))
+  lead.send(Server.team.hand_over(id, engineer_id))
   Customer {
-    people: [user],
-    staff: [copy admin, copy clerk],  // They may see every user's data.
+    people: [copy engineer, lead, copy observer],
+    staff: [copy admin, copy clerk],
     staff_only: ["/_calls/people/*"],
     refused: [(signed_out, "/_calls/account/my_name"), (clerk, only_for_admins)],
-    leavers: [(leaver, admin.new_call(Server.people.set_disabled(leaver_id, true)))],
+    leavers: [
+      (leaver, admin.new_call(Server.people.set_disabled(leaver_id, true))),
+      (copy quitter, quitter.new_call(Server.team.leave(id))),
+    ],
   }
+}
+
+fn add_teammate(lead: TestClient, id: Str, name: Str, seat: team.Seat) -> (TestClient, Text) {
+  teammate = invited(name)
+  lead.send(Server.team.add(id, ["{name}@example.com"], seat))
+  teammate
 }

@@ -1,5 +1,7 @@
-// What the server saves, and the rules that it follows. Rows are held in memory, and each change is
-// synced to a log on disk before the reply is sent.
+// What the server saves. Rows are held in memory, and each change is synced to a log on disk before
+// the reply is sent. rules.stet has the rules that every change has to follow.
+part rules
+
 import server/members
 import server/saved_state
 import server/store
@@ -14,10 +16,23 @@ pub type Title = Text
 
 pub data Investigation { lead_id: Text, opened_at: Moment, title: Title }
 
+// A place on an investigation's team. The lead has an engineer's, and keeps it if she hands over.
+pub type Seat = engineer | observer
+
+pub data SeatIndexes { person: store.Index<Text> }
+
+pub SeatIndexes is store.Indexes<(Text, Text), Seat> {
+  fn add_keys(edit self, key: (Text, Text), _seat: Seat) { @person.add(key.1) }
+}
+
 pub type State {
   // By user id. Show these to others, and not email addresses.
   pub names: store.Table<Text, UserName> = store.Table(),
+  // When each account that's disabled was, by user id.
+  pub departed: store.Table<Text, Moment> = store.Table(),
   pub investigations: store.Table<Text, Investigation> = store.Table(),  // by id
+  // By investigation and user id.
+  pub seats: store.Table<(Text, Text), Seat, store.InMemory, SeatIndexes> = store.Table(),
 }
 
 pub State is store.Tables
@@ -29,34 +44,6 @@ pub const store_options: saved_state.Options = saved_state.Options {
   members: members.Options {
     token_transport: :cookie,
     names: :confirmed_emails,
-    // So that an admin who leaves can be removed by another. Any admin can then demote or disable
-    // the rest, so say that in your README.
-    top_role: Role.admin.rank(),
+    top_role: Role.admin.rank(),  // so that an admin who leaves can be removed by another
   },
-}
-
-pub State is saved_state.Stored {
-  keeps_members = true
-  keeps_jobs = true
-  staff_role = Role.staff.rank()  // The lowest rank for an export that takes `Staff`.
-
-  // This runs after every change, whichever mutation, job or sign-up made it. If a rule is broken,
-  // nothing is saved. To add a rule, copy one of these, and test it in state.tests.
-  fn rules(before: State, after: State, edit tx: saved_state.Tx) {
-    // A new table won't compile until it's listed here. Give it a rule, or write `name: _`.
-    State { names, investigations } = after
-
-    only_own_name = names.all_changes(before.names, (member_id, _, _) => member_id == tx.user_id)
-    tx.guard_rule(
-      "only staff can set someone else's name",
-      only_own_name or tx.role >= Role.staff.rank(),
-    )
-
-    leads_it = investigations.all_new_values(
-      before.investigations,
-      investigation => investigation.lead_id,
-      id => id == tx.user_id,
-    )
-    tx.guard_rule("whoever opens an investigation leads it", leads_it)
-  }
 }

@@ -1,23 +1,69 @@
-// These tests break each rule in `State.rules` on purpose. The mutations never do, so nothing else
-// would notice if a rule were weakened or removed. The same works for a rule that you add.
+// These tests break each rule in rules.stet on purpose. The mutations never do, so nothing else
+// would notice if a rule were weakened or removed.
 
-// Returns whether the rules let `user_id` make this edit, starting from an empty State.
-fn is_allowed(user_id: Str, role: Int = 0, make_edit: fn(edit State)) -> Bool {
-  before = State {}
+// Ann leads the investigation "reset", where Bo is an engineer and Cy is an observer.
+fn sample() -> State {
+  var db = State {}
+  set_lead(edit db, "reset", "ann")
+  db.seats.put(("reset", "bo"), :engineer)
+  db.seats.put(("reset", "cy"), :observer)
+  db
+}
+
+fn set_lead(edit db: State, id: Str, lead_id: Str) {
+  db.investigations.put(id, Investigation { lead_id, opened_at: Moment.epoch(), title: "Reset" })
+  db.seats.put((id, lead_id), :engineer)
+}
+
+// Whether the rules let `user_id` make this edit.
+fn is_allowed(
+  user_id: Str,
+  role: Int = 0,
+  before: State = sample(),
+  make_edit: fn(edit State),
+) -> Bool {
   var after = copy before, tx = saved_state.fake_tx(user_id, Moment.epoch(), role)
   make_edit(edit after)
   saved_state.run_rules(before, after, edit tx)
-  tx.broken_rule is none  // It's an Error, whose text() is the rule's message, or else its name.
+  tx.broken_rule is none
 }
 
 test "only staff can set someone else's name" {
-  expect is_allowed("ann", current => current.names.put("ann", "Ann"))
-  expect not is_allowed("bo", current => current.names.put("ann", "Ann"))
-  expect is_allowed("bo", Role.staff.rank(), current => current.names.put("ann", "Ann"))
+  expect is_allowed("ann", db => db.names.put("ann", "Ann"))
+  expect not is_allowed("bo", db => db.names.put("ann", "Ann"))
+  expect is_allowed("bo", role: Role.staff.rank(), db => db.names.put("ann", "Ann"))
 }
 
-test "whoever opens an investigation leads it" {
-  anns = Investigation { lead_id: "ann", opened_at: Moment.epoch(), title: "Reset" }
-  expect is_allowed("ann", current => current.investigations.put("reset", anns))
-  expect not is_allowed("bo", current => current.investigations.put("reset", anns))
+test "only staff can say that someone has left" {
+  expect not is_allowed("bo", db => db.departed.put("ann", Moment.epoch()))
+  expect is_allowed("bo", role: Role.staff.rank(), db => db.departed.put("ann", Moment.epoch()))
+}
+
+test "nobody takes the lead from a lead who's still here" {
+  expect is_allowed("ann", db => set_lead(edit db, "reset", "bo"))
+  expect not is_allowed("bo", db => set_lead(edit db, "reset", "bo"))
+  expect is_allowed("bo", db => set_lead(edit db, "stall", "bo"))
+  expect not is_allowed("bo", db => set_lead(edit db, "stall", "ann"))
+
+  var leaderless = sample()
+  leaderless.departed.put("ann", Moment.epoch())
+  expect is_allowed("bo", before: leaderless, db => set_lead(edit db, "reset", "bo"))
+  expect not is_allowed(
+    "cy",
+    before: leaderless,
+    db => set_lead(edit db, "reset", each("bo", "cy")),
+  )
+}
+
+test "only the lead chooses the team, though anyone may leave" {
+  expect is_allowed("ann", db => db.seats.put(("reset", "di"), :engineer))
+  expect not is_allowed(each("bo", "di"), db => db.seats.put(("reset", "di"), :engineer))
+  expect not is_allowed("cy", db => db.seats.put(("reset", "cy"), :engineer))
+  expect not is_allowed("bo", db => db.seats.remove(("reset", "cy")))
+  expect is_allowed("cy", db => db.seats.remove(("reset", "cy")))
+}
+
+test "the lead is on the team" {
+  expect not is_allowed("ann", db => db.seats.remove(("reset", "ann")))
+  expect not is_allowed("ann", db => db.seats.put(("reset", "ann"), :observer))
 }

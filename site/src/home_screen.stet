@@ -2,7 +2,7 @@
 import icons { Icon }
 import locale
 import widgets/dialog
-import ../../src/investigations { Listed }
+import ../../src/investigations { Summary }
 import ./layout { Field, Page }
 
 view HomeScreen() at "/" in Page {
@@ -29,7 +29,7 @@ view HomeScreen() at "/" in Page {
   if @is_opening { <OpeningDialog on.close={@is_opening = false}/> }
 }
 
-view InvestigationCard(investigation: Listed) {
+view InvestigationCard(investigation: Summary) {
   <li class="card stack">
     <h2>{investigation.title}</h2>
     <small class="muted">

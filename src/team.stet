@@ -1,0 +1,92 @@
+// Who is on an investigation's team, and who leads it.
+import calls
+import server/backend { Tx, User }
+import ./access { TeamRole, Viewer }
+import ./account
+import ./state { Investigation, State }
+
+pub type Seat = state.Seat
+
+pub type Addresses = List<Text> where 1 <= it.size <= 100, "Enter from 1 to 100 email addresses."
+
+pub data Teammate { key id: Text, name: Text, role: TeamRole, has_left: Bool, is_you: Bool }
+
+// The lead comes first, then the engineers, and then the observers.
+export query list(user: User, db: State, id: Text) -> List<Teammate> {
+  viewer = access.viewer(db, user, id)
+  team = db.seats.all().under(id).map(row => {
+    person_id = row.key().1
+    Teammate {
+      id: person_id,
+      name: account.name_of(db, person_id),
+      role: access.role_of(viewer.investigation, person_id, row.value()),
+      has_left: db.departed.has(person_id),
+      is_you: person_id == user.id,
+    }
+  })
+
+  team.sorted_by(teammate => (Int(teammate.role), teammate.name.lower_ascii()))
+}
+
+// People are added by address, since anyone can choose any name. Those who are already on the team
+// keep their seats.
+export mutation add(edit db: State, edit tx: Tx, id: Text, emails: Addresses, seat: Seat) {
+  _ = access.actor(db, tx, id, :choose_team)
+  for email in emails {
+    invariant every key: (Text, Text) { key.0 == id or db.seats.row(key) == (old db).seats.row(key) }
+
+    person_id = account_with(tx, email.trim())
+    if not db.seats.has((id, person_id)) { db.seats.insert((id, person_id), seat) }
+  }
+}
+
+fn account_with(tx: Tx, email: Str) -> Text {
+  if tx.members.by_name(email) is some(member) and not member.disabled and not member.invited {
+    return member.id
+  }
+
+  fail calls.invalid(
+    "Nobody signs in as {email}. Ask them to create an account first.",
+    field: "emails",
+  )
+}
+
+export mutation set_seat(edit db: State, edit tx: Tx, id: Text, person_id: Text, seat: Seat) {
+  check_is_teammate(db, access.actor(db, tx, id, :choose_team), person_id)
+  db.seats.put((id, person_id), seat)
+}
+
+// What they've attached stays, under their name.
+export mutation remove(edit db: State, edit tx: Tx, id: Text, person_id: Text) {
+  check_is_teammate(db, access.actor(db, tx, id, :choose_team), person_id)
+  db.seats.remove((id, person_id))
+}
+
+export mutation leave(edit db: State, edit tx: Tx, id: Text) {
+  _ = access.actor(db, tx, id, :leave)
+  db.seats.remove((id, tx.user_id))
+}
+
+export mutation hand_over(edit db: State, edit tx: Tx, id: Text, person_id: Text) {
+  lead = access.actor(db, tx, id, :choose_team)
+  check_is_teammate(db, lead, person_id)
+  if db.departed.has(person_id) { fail calls.invalid("Their account is disabled.") }
+  db.seats.put((id, person_id), :engineer)
+  db.investigations.put(id, Investigation { ..lead.investigation, lead_id: person_id })
+}
+
+// Without this, an investigation would be stuck once its lead's account was disabled.
+export mutation step_in(edit db: State, edit tx: Tx, id: Text) {
+  engineer = access.actor(db, tx, id, :step_in)
+  db.investigations.put(id, Investigation { ..engineer.investigation, lead_id: tx.user_id })
+}
+
+fn check_is_teammate(db: State, lead: Viewer, person_id: Str) {
+  if person_id == lead.user_id {
+    fail calls.invalid("Hand over the lead to someone else first.")
+  }
+
+  if not db.seats.has((lead.investigation_id, person_id)) {
+    fail calls.invalid("They're no longer on the team.")
+  }
+}

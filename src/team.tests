@@ -1,0 +1,90 @@
+import server/scenarios { TestClient }
+import ./account { joined, signed_in }
+import ./main { play }
+import ./investigations
+import ./people
+
+// An investigation that Ann leads, with Bo as an engineer and Cy as an observer.
+pub data Crew { id: Text, ann: TestClient, bo: TestClient, cy: TestClient }
+
+pub fn crew() -> Crew {
+  (ann, bo, cy) = (joined("Ann"), joined("Bo"), joined("Cy"))
+  id = ann.send(Server.investigations.open("Reset"))
+  ann.send(Server.team.add(id, ["bo@example.com"], :engineer))
+  ann.send(Server.team.add(id, ["cy@example.com"], :observer))
+  Crew { id, ann, bo, cy }
+}
+
+pub fn Crew.person(self, name: Str) -> Text {
+  team = @cy.send(Server.team.list(@id))
+  copy (team.first_where(teammate => teammate.name == name) else panic("no {name}")).id
+}
+
+fn Crew.roles(self) -> List<Text> {
+  @cy.send(Server.team.list(@id)).map(teammate => "{teammate.name} {teammate.role.name}")
+}
+
+test "only the lead changes the team, and a stranger can't see it" with scenarios {
+  play(() => {
+    (team, stranger) = (crew(), joined("Mal"))
+    (id, cy) = (copy team.id, team.person("Cy"))
+    changes = [
+      Server.team.add(id, ["mal@example.com"], :engineer),
+      Server.team.set_seat(id, cy, :engineer),
+      Server.team.remove(id, cy),
+      Server.team.hand_over(id, cy),
+    ]
+
+    for change in changes {
+      expect team.bo.send(change) fails e and e.message == "Only the lead can change the team."
+      expect team.cy.send(change) fails e and e.kind is :forbidden
+      expect stranger.send(change) fails e and e.kind is :not_found
+    }
+
+    expect signed_in("admin").send(Server.team.list(id)) fails e and e.kind is :not_found
+    expect team.roles() == ["Ann lead", "Bo engineer", "Cy observer"]
+  })
+}
+
+test "nobody is added if one address is wrong, and adding someone again changes nothing"
+    with scenarios {
+  play(() => {
+    (team, _) = (crew(), joined("Di"))
+    expect team.ann.send(
+      Server.team.add(team.id, ["di@example.com", "x@example.com"], :engineer)
+    ) fails e and e.message.contains("Nobody signs in as x@example.com")
+    expect team.roles().size == 3
+    team.ann.send(Server.team.add(team.id, ["ann@example.com", " Di@Example.com"], :observer))
+    expect team.roles() == ["Ann lead", "Bo engineer", "Cy observer", "Di observer"]
+  })
+}
+
+test "a lead has to hand over before she leaves, and then sees nothing" with scenarios {
+  play(() => {
+    team = crew()
+    expect team.ann.send(Server.team.leave(team.id)) fails e and e.message.contains("Hand over")
+    expect team.ann.send(Server.team.remove(team.id, team.person("Ann"))) fails e
+      and e.message.contains("Hand over")
+    team.ann.send(Server.team.hand_over(team.id, team.person("Cy")))
+    expect team.roles() == ["Cy lead", "Ann engineer", "Bo engineer"]
+    team.ann.send(Server.team.leave(team.id))
+    expect team.ann.send(Server.investigations.list()).is_empty()
+    expect team.ann.send(Server.investigations.summary(team.id)) fails e and e.kind is :not_found
+  })
+}
+
+test "an engineer can take over only while the lead's account is disabled" with scenarios {
+  play(() => {
+    (team, admin) = (crew(), signed_in("admin"))
+    (step_in, ann) = (Server.team.step_in(team.id), team.person("Ann"))
+    for is_disabled in [true, false] { admin.send(Server.people.set_disabled(ann, is_disabled)) }
+    expect team.bo.send(step_in) fails e and e.message.contains("The lead is still here")
+
+    admin.send(Server.people.set_disabled(ann, true))
+    expect team.cy.send(step_in) fails e and e.message.contains("Only an engineer")
+    team.bo.send(step_in)
+    expect team.roles() == ["Bo lead", "Ann engineer", "Cy observer"]
+    expect team.bo.send(Server.team.hand_over(team.id, ann)) fails e
+      and e.message.contains("disabled")
+  })
+}
