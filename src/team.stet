@@ -33,7 +33,9 @@ export query list(user: User, db: State, id: Text) -> List<Teammate> {
 export mutation add(edit db: State, edit tx: Tx, id: Text, emails: Addresses, seat: Seat) {
   _ = access.actor(db, tx, id, :choose_team)
   for email in emails {
-    invariant every key: (Text, Text) { key.0 == id or db.seats.row(key) == (old db).seats.row(key) }
+    invariant every key: (Text, Text) {
+      key.0 == id or db.seats.row(key) == (old db).seats.row(key)
+    }
 
     person_id = account_with(tx, email.trim())
     if not db.seats.has((id, person_id)) { db.seats.insert((id, person_id), seat) }

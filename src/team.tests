@@ -1,4 +1,5 @@
-import server/scenarios { TestClient }
+import test_tabs { css }
+import server/scenarios { TestClient, becomes_true }
 import ./account { joined, signed_in }
 import ./main { play }
 import ./investigations
@@ -86,5 +87,44 @@ test "an engineer can take over only while the lead's account is disabled" with 
     expect team.roles() == ["Bo lead", "Ann engineer", "Cy observer"]
     expect team.bo.send(Server.team.hand_over(team.id, ann)) fails e
       and e.message.contains("disabled")
+  })
+}
+
+// ## Through the page
+
+test "the lead adds people, changes their roles and hands over" with scenarios, test_tabs {
+  play(() => {
+    (team, _) = (crew(), joined("Di"))
+    tab = team.ann.open_tab("/investigations/{team.id}/team")
+    tab.type("Email addresses", "di@example.com,")
+    tab.type("Role", "observer")
+    tab.click("Add to the team")
+    tab.click("Change Cy")
+    tab.click("Make an engineer")
+    tab.click("Change Bo")
+    tab.click("Remove from the team")
+    expect tab.texts(css("main li > div")) == [
+      "Ann Lead · draws the tree and makes the rulings",
+      "Cy Engineer · attaches evidence",
+      "Di Observer · reads everything and changes nothing",
+    ]
+
+    tab.click("Change Di")
+    tab.click("Hand over the lead")
+    tab.click("Hand over")
+    expect tab.is_visible("Led by Di · you're an engineer") and not tab.is_visible("Add people")
+    tab.click("Leave the team")
+    tab.click("Leave")
+    expect tab.is_visible("No investigations yet")
+  })
+}
+
+test "someone who's removed loses the screen that they have open" with scenarios, test_tabs {
+  play(() => {
+    team = crew()
+    tab = team.bo.open_tab("/investigations/{team.id}/team")
+    team.ann.send(Server.team.remove(team.id, team.person("Bo")))
+    expect becomes_true(15s, () => tab.has_text(css("body"), "you aren't on its team"))
+    expect not tab.has_text(css("body"), "Reset")
   })
 }

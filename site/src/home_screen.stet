@@ -31,7 +31,7 @@ view HomeScreen() at "/" in Page {
 
 view InvestigationCard(investigation: Summary) {
   <li class="card stack">
-    <h2>{investigation.title}</h2>
+    <h2><a href="/investigations/{investigation.id}/team">{investigation.title}</a></h2>
     <small class="muted">
       "Led by {investigation.lead} · opened {locale.date_time(investigation.opened_at)}"
     </small>
