@@ -1,0 +1,72 @@
+// The tree as the lead has drawn it. logic.stet works out what's left of it.
+import ./logic { Gate, Node, Standing }
+import ./texts { Notes, Title }
+
+pub const max_branches = 300
+pub const max_depth = 10
+
+// The top branch is the fault, and has no parent. A branch that has others under it is an
+// explanation, and one at a tip is a cause, whose gate doesn't matter.
+pub data Branch {
+  key id: Text,
+  parent: Text?,
+  title: Title,
+  notes: Notes = "",
+  gate: Gate = :just_one,
+}
+
+// Siblings are in the list's order.
+pub data Tree { branches: List<Branch> } where is_tree(branches)
+
+// Whether there's one top, and every other branch leads up to it, within the limits.
+pub fn is_tree(branches: [Branch]) -> Bool {
+  parents = Map.of(branches, branch => (branch.id, branch.parent))
+  parents.size == branches.size <= max_branches
+    and branches.count(branch => branch.parent is none) == 1
+    and branches.all(branch => reaches_top(parents, branch.id, max_depth))
+}
+
+fn reaches_top(parents: Map<Text, Text?>, id: Str, steps: Int) -> Bool {
+  parent = parents.get(id) else return false
+  above = parent else return true
+  steps > 0 and reaches_top(parents, above, steps - 1)
+}
+
+pub fn Tree.fault(self) -> Branch {
+  @branches.first_where(branch => branch.parent is none) else panic("a tree has a top")
+}
+
+pub fn Tree.get(self, id: Str) -> Branch? { @branches.first_where(branch => branch.id == id) }
+
+pub fn Tree.title_of(self, id: Str) -> Text { @get(id)?.title else "A removed branch" }
+
+pub fn Tree.under(self, id: Str) -> List<Branch> { @branches.filter(branch => branch.parent == id) }
+
+// The fault is never a cause, even before anything is drawn under it.
+pub fn Tree.is_cause(self, id: Str) -> Bool {
+  @branches.any(branch => branch.id == id and branch.parent is not none)
+    and not @branches.any(branch => branch.parent == id)
+}
+
+// A branch and all that's under it, from the top down.
+pub fn Tree.limb(self, top: Branch) -> List<Branch> {
+  [top] + @under(top.id).flat_map(branch => @limb(branch))
+}
+
+// The branches above this one, starting with the fault.
+pub fn Tree.path_to(self, id: Str) -> List<Branch> {
+  parent = @get(@get(id)?.parent else return []) else return []
+  @path_to(parent.id) + [parent]
+}
+
+// Carries the rulings up the tree. A cause that has none is open.
+pub fn Tree.weigh(self, rulings: Map<Text, Standing>) -> Node { @node_for(@fault(), rulings) }
+
+fn Tree.node_for(self, branch: Branch, rulings: Map<Text, Standing>) -> Node {
+  below = @under(branch.id).map(child => @node_for(child, rulings))
+  if below.is_empty() {
+    return logic.cause(branch.id, rulings.get(branch.id) else :open)
+  }
+
+  logic.explanation(branch.id, branch.gate, below)
+}
