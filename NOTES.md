@@ -37,3 +37,4 @@ Staff and admins look after accounts. That doesn't let them into any investigati
 - The lead adds people by their email address, and they need an account first. So a lead can tell whether an address has one.
 - Anyone but the lead can leave a team. A lead who hands over stays on as an engineer.
 - While the lead's account is disabled, any engineer on the team can take over.
+- A tree has up to 300 boxes, and 10 levels under the fault. A branch with nothing under it is a cause, and the fault itself never is.

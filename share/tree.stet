@@ -1,4 +1,5 @@
 // The tree as the lead has drawn it. logic.stet works out what's left of it.
+import json { Json }
 import ./logic { Gate, Node, Standing }
 import ./texts { Notes, Title }
 
@@ -18,18 +19,24 @@ pub data Branch {
 // Siblings are in the list's order.
 pub data Tree { branches: List<Branch> } where is_tree(branches)
 
+pub Tree is Json  // The whole team sees all of it.
+
 // Whether there's one top, and every other branch leads up to it, within the limits.
 pub fn is_tree(branches: [Branch]) -> Bool {
   parents = Map.of(branches, branch => (branch.id, branch.parent))
   parents.size == branches.size <= max_branches
     and branches.count(branch => branch.parent is none) == 1
-    and branches.all(branch => reaches_top(parents, branch.id, max_depth))
+    and branches.all(branch => reaches_top(parents, branch.id))
 }
 
-fn reaches_top(parents: Map<Text, Text?>, id: Str, steps: Int) -> Bool {
-  parent = parents.get(id) else return false
-  above = parent else return true
-  steps > 0 and reaches_top(parents, above, steps - 1)
+fn reaches_top(parents: Map<Text, Text?>, id: Str) -> Bool {
+  var at: Text = id
+  for _ in 0..=max_depth {
+    parent = parents.get(at) else return false
+    at = parent else return true
+  }
+
+  false
 }
 
 pub fn Tree.fault(self) -> Branch {
@@ -50,12 +57,15 @@ pub fn Tree.is_cause(self, id: Str) -> Bool {
 
 // A branch and all that's under it, from the top down.
 pub fn Tree.limb(self, top: Branch) -> List<Branch> {
+  // allow(may-not-terminate): a Tree has no loops, and is at most `max_depth` deep.
   [top] + @under(top.id).flat_map(branch => @limb(branch))
 }
 
 // The branches above this one, starting with the fault.
 pub fn Tree.path_to(self, id: Str) -> List<Branch> {
   parent = @get(@get(id)?.parent else return []) else return []
+
+  // allow(may-not-terminate): a Tree has no loops, and is at most `max_depth` deep.
   @path_to(parent.id) + [parent]
 }
 
@@ -63,6 +73,7 @@ pub fn Tree.path_to(self, id: Str) -> List<Branch> {
 pub fn Tree.weigh(self, rulings: Map<Text, Standing>) -> Node { @node_for(@fault(), rulings) }
 
 fn Tree.node_for(self, branch: Branch, rulings: Map<Text, Standing>) -> Node {
+  // allow(may-not-terminate): a Tree has no loops, and is at most `max_depth` deep.
   below = @under(branch.id).map(child => @node_for(child, rulings))
   if below.is_empty() {
     return logic.cause(branch.id, rulings.get(branch.id) else :open)

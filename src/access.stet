@@ -2,10 +2,12 @@
 // themselves.
 import calls
 import server/backend { Tx, User }
+import server/private_rows { Private, Reader }
+import ../share/tree { Tree }
 import ./state { Investigation, State }
 
 pub type TeamRole = lead | engineer | observer
-pub type Action = choose_team | leave | step_in
+pub type Action = draw | choose_team | leave | step_in
 
 // Someone on an investigation's team. Only this module can make one.
 pub check Viewer {
@@ -13,6 +15,7 @@ pub check Viewer {
   pub readonly investigation: Investigation,
   pub readonly user_id: Text,
   pub readonly role: TeamRole,
+  reader: Reader,
 }
 
 // The investigations whose teams the user is on, newest first.
@@ -27,13 +30,14 @@ pub fn viewers(db: State, user: User) -> List<Viewer> {
 // For a query.
 pub fn viewer(db: State, user: User, id: Str) -> Viewer {
   claim succeeds == (db.investigations.has(id) and db.seats.has((id, user.id)))
+  claim if succeeds { result.reader.owner == id }
 
   admit(db, user.id, id)
 }
 
 // For a mutation. It fails unless the caller may do `action`.
 pub fn actor(db: State, tx: Tx, id: Str, action: Action) -> Viewer {
-  claim if succeeds { db.seats.has((id, tx.user_id)) }
+  claim if succeeds { db.seats.has((id, tx.user_id)) and result.reader.owner == id }
 
   caller = admit(db, tx.user_id, id)
   if refusal(db, caller, action) is some(reason) { fail calls.forbidden(reason) }
@@ -50,6 +54,7 @@ fn admit(db: State, user_id: Str, id: Str) -> Viewer {
     investigation,
     user_id,
     role: role_of(investigation, user_id, seat),
+    reader: private_rows.read_as(id),
   }
 }
 
@@ -78,5 +83,19 @@ table role_refusal(role: TeamRole, action: Action) -> Str? {
   :engineer | :step_in     => none
   _         | :step_in     => "Only an engineer on the team can take over the lead."
   :lead     | _            => none
+  _         | :draw        => "Only the lead can change the tree."
   _         | :choose_team => "Only the lead can change the team."
 }
+
+// ## An investigation's rows
+
+pub fn Viewer.tree(self, db: State) -> Tree {
+  @open(db.trees.get(@investigation_id) else panic("an investigation is opened with its tree"))
+}
+
+fn Viewer.open<T: Copy + Owned>(self, stored: Private<T>) -> T {
+  copy (stored.read(@reader) else panic("a row is saved under the investigation that owns it"))
+}
+
+// Wraps a row so that only this team can read it.
+pub fn Viewer.seal<T>(self, take row: T) -> Private<T> { Private(@investigation_id, row) }

@@ -1,11 +1,15 @@
+import calls { Seen }
+import extra/viewers/nesting { Move }
 import server/access_test { Customer }
 import server/scenarios { TestClient, anonymous }
 import server/two_worlds
+import ../share/texts { Title }
 import ./account { joined, signed_in }
 import ./main { play }
 import ./people { invited }
 import ./investigations
 import ./team
+import ./drawing
 
 // This fails if a user can see or change what's another's, or use what's only for staff. It finds
 // each export by itself.
@@ -55,6 +59,7 @@ fn set_up_users(name: Str) -> Customer {
   (quitter, _) = add_teammate(lead, id, "quit-{name}", :engineer)
   lead.send(Server.team.set_seat(id, observer_id, :observer))
   lead.send(Server.team.hand_over(id, engineer_id))
+  investigate(engineer, id, name)
   Customer {
     people: [copy engineer, lead, copy observer],
     staff: [copy admin, copy clerk],
@@ -71,4 +76,14 @@ fn add_teammate(lead: TestClient, id: Str, name: Str, seat: team.Seat) -> (TestC
   teammate = invited(name)
   lead.send(Server.team.add(id, ["{name}@example.com"], seat))
   teammate
+}
+
+// Sends the calls whose arguments the test can't make up.
+fn investigate(lead: TestClient, id: Str, name: Str) {
+  fault = lead.send(Server.drawing.branches(id)).fault().id
+  causes = ["cause", "rival", "spare"].map(
+    title => lead.send(Server.drawing.add(id, fault, Title("{name}'s {title}")))
+  )
+  lead.send(Server.drawing.move(id, Move { id: causes[1], parent: fault, before: causes[0] }))
+  lead.send(Server.drawing.remove(id, causes[2], Seen.of([causes[2]])))
 }

@@ -1,10 +1,11 @@
 // Opening an investigation, and listing those that someone is part of.
 import server/backend { Tx, User }
+import server/private_rows { Private }
+import ../share/texts { Notes, Title }
+import ../share/tree { Branch, Tree }
 import ./access { Action, TeamRole, Viewer }
 import ./account
 import ./state { Investigation, State }
-
-pub type Title = state.Title
 
 pub data Summary {
   key id: Text,
@@ -18,7 +19,7 @@ pub data Summary {
 fn summarize(db: State, viewer: Viewer) -> Summary {
   Summary {
     id: viewer.investigation_id,
-    title: viewer.investigation.title,
+    title: viewer.tree(db).fault().title,
     lead: account.name_of(db, viewer.investigation.lead_id),
     opened_at: viewer.investigation.opened_at,
     role: viewer.role,
@@ -34,9 +35,11 @@ export query summary(user: User, db: State, id: Text) -> Summary {
   summarize(db, access.viewer(db, user, id))
 }
 
-export mutation open(edit db: State, edit tx: Tx, title: Title) -> Text {
+export mutation open(edit db: State, edit tx: Tx, title: Title, notes: Notes = "") -> Text {
   id = tx.new_id()
-  db.investigations.insert(id, Investigation { lead_id: tx.user_id, opened_at: tx.now, title })
+  db.investigations.insert(id, Investigation { lead_id: tx.user_id, opened_at: tx.now })
   db.seats.insert((id, tx.user_id), :engineer)
+  fault = Branch { id: tx.new_id(), parent: none, title, notes }
+  db.trees.insert(id, Private(id, Tree { branches: [fault] }))
   id
 }

@@ -9,7 +9,7 @@ pub State is saved_state.Stored {
 
   fn rules(before: State, after: State, edit tx: saved_state.Tx) {
     // A new table won't compile until it's listed here, so that it isn't left without a rule.
-    State { names, departed, investigations, seats } = after
+    State { names, departed, investigations, seats, trees } = after
     user_id = copy tx.user_id
 
     is_staff = tx.role >= Role.staff.rank()
@@ -37,6 +37,13 @@ pub State is saved_state.Stored {
     kept_team =
       tx.keeps_rule("only the lead chooses the team, though anyone may leave", lead_picks_team)
     proved require kept_team
+
+    lead_draws = trees.all_changes(before.trees, (id, _, drawn) => {
+      leads(before, after, id, user_id) and drawn is not none
+    })
+
+    kept_drawing = tx.keeps_rule("only the lead draws the tree", lead_draws)
+    proved require kept_drawing
   }
 
   fn invariants(before: State, after: State, edit checks: saved_state.Checks) {

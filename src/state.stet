@@ -3,18 +3,17 @@
 part rules
 
 import server/members
+import server/private_rows { Private }
 import server/saved_state
 import server/store
+import ../share/tree { Tree }
 import ./roles { Role }
 
 // A form shows the message that follows each `where`.
 pub type UserName = Text
   where not it.is_blank() and it.char_count() <= 100, "Enter a name of up to 100 characters."
 
-pub type Title = Text
-  where not it.is_blank() and it.char_count() <= 120, "Enter a title of up to 120 characters."
-
-pub data Investigation { lead_id: Text, opened_at: Moment, title: Title }
+pub data Investigation { lead_id: Text, opened_at: Moment }
 
 // A place on an investigation's team. The lead has an engineer's, and keeps it if she hands over.
 pub type Seat = engineer | observer
@@ -25,6 +24,7 @@ pub SeatIndexes is store.Indexes<(Text, Text), Seat> {
   fn add_keys(edit self, key: (Text, Text), _seat: Seat) { @person.add(key.1) }
 }
 
+// A Private row belongs to its investigation, and only that team can look inside it.
 pub type State {
   // By user id. Show these to others, and not email addresses.
   pub names: store.Table<Text, UserName> = store.Table(),
@@ -33,6 +33,7 @@ pub type State {
   pub investigations: store.Table<Text, Investigation> = store.Table(),  // by id
   // By investigation and user id.
   pub seats: store.Table<(Text, Text), Seat, store.InMemory, SeatIndexes> = store.Table(),
+  pub trees: store.Table<Text, Private<Tree>> = store.Table(),  // by investigation
 }
 
 pub State is store.Tables

@@ -1,5 +1,6 @@
 // These tests break each rule in rules.stet on purpose. The mutations never do, so nothing else
 // would notice if a rule were weakened or removed.
+import ../share/tree { Branch }
 
 // Ann leads the investigation "reset", where Bo is an engineer and Cy is an observer.
 fn sample() -> State {
@@ -7,11 +8,19 @@ fn sample() -> State {
   set_lead(edit db, "reset", "ann")
   db.seats.put(("reset", "bo"), :engineer)
   db.seats.put(("reset", "cy"), :observer)
+  draw(edit db, [("power", "top"), ("overrun", "top"), ("storm", "overrun")])
   db
 }
 
+// Replaces the tree with these branches, each of which is an id and its parent's.
+fn draw(edit db: State, links: [(Str, Str)]) {
+  below = links.map(((id, parent)) => Branch { id, parent: Text(parent), title: "A branch" })
+  fault = Branch { id: "top", parent: none, title: "Reset" }
+  db.trees.put("reset", Private("reset", Tree { branches: [fault] + below }))
+}
+
 fn set_lead(edit db: State, id: Str, lead_id: Str) {
-  db.investigations.put(id, Investigation { lead_id, opened_at: Moment.epoch(), title: "Reset" })
+  db.investigations.put(id, Investigation { lead_id, opened_at: Moment.epoch() })
   db.seats.put((id, lead_id), :engineer)
 }
 
@@ -66,4 +75,10 @@ test "only the lead chooses the team, though anyone may leave" {
 test "the lead is on the team" {
   expect not is_allowed("ann", db => db.seats.remove(("reset", "ann")))
   expect not is_allowed("ann", db => db.seats.put(("reset", "ann"), :observer))
+}
+
+test "only the lead draws the tree" {
+  expect is_allowed("ann", db => draw(edit db, [("power", "top")]))
+  expect not is_allowed(each("bo", "cy", "di"), db => draw(edit db, [("power", "top")]))
+  expect not is_allowed("ann", db => db.trees.remove("reset"))
 }

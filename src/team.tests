@@ -1,25 +1,10 @@
 import test_tabs { css }
-import server/scenarios { TestClient, becomes_true }
+import server/scenarios { becomes_true }
 import ./account { joined, signed_in }
+import ./crews { Crew, crew }
 import ./main { play }
 import ./investigations
 import ./people
-
-// An investigation that Ann leads, with Bo as an engineer and Cy as an observer.
-pub data Crew { id: Text, ann: TestClient, bo: TestClient, cy: TestClient }
-
-pub fn crew() -> Crew {
-  (ann, bo, cy) = (joined("Ann"), joined("Bo"), joined("Cy"))
-  id = ann.send(Server.investigations.open("Reset"))
-  ann.send(Server.team.add(id, ["bo@example.com"], :engineer))
-  ann.send(Server.team.add(id, ["cy@example.com"], :observer))
-  Crew { id, ann, bo, cy }
-}
-
-pub fn Crew.person(self, name: Str) -> Text {
-  team = @cy.send(Server.team.list(@id))
-  copy (team.first_where(teammate => teammate.name == name) else panic("no {name}")).id
-}
 
 fn Crew.roles(self) -> List<Text> {
   @cy.send(Server.team.list(@id)).map(teammate => "{teammate.name} {teammate.role.name}")

@@ -3,7 +3,7 @@ import icons { Icon }
 import locale
 import widgets/dialog
 import ../../src/investigations { Summary }
-import ./layout { Field, Page }
+import ./layout { Field, NotesField, Page }
 
 view HomeScreen() at "/" in Page {
   live listed = await Server.investigations.list()
@@ -48,6 +48,7 @@ view OpeningDialog(on.close) {
     >
       <h2>"New investigation"</h2>
       <Field label="What went wrong?" name="title" required autocomplete="off"/>
+      <NotesField label="What was observed" name="notes"/>
       <footer>
         <button type="button" on.click={on.close()}>"Cancel"</button>
         <button class="primary">"Open the investigation"</button>

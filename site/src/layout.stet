@@ -61,3 +61,7 @@ pub view Page(children: view()) in Shell { <main class="flow">children()</main> 
 // An input and its label. If what's typed is refused, Stet puts the reason after the label, inside
 // the div.
 pub view Field(label: Str, ...input) {<div><label>{label} <input .../></label></div>}
+
+pub view NotesField(label: Str, ...textarea) {
+  <div><label>{label} <textarea ...></textarea></label></div>
+}

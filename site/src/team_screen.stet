@@ -95,6 +95,7 @@ view TeammateMenu(id: Text, teammate: Teammate) {
 view AddPeopleForm(id: Text) {
   var chosen = List<combobox.Option>()
 
+  // allow(unchecked-edit): it only adds people, and shows nothing that's saved.
   <form
     class="card"
     on.submit={
@@ -118,7 +119,7 @@ view AddPeopleForm(id: Text) {
     </div>
     <label>
       "Role"
-      <select name="seat" value="engineer">
+      <select name="seat">
         <option value="engineer">{duties(:engineer)}</option>
         <option value="observer">{duties(:observer)}</option>
       </select>

@@ -1,0 +1,64 @@
+// The people and the tree that most scenes begin with.
+import calls { ExportCall, Seen }
+import extra/viewers/nesting { Move }
+import server/scenarios { TestClient }
+import ../share/texts { Title }
+import ../share/tree { Tree }
+import ./account { joined }
+import ./drawing
+import ./investigations
+import ./team
+
+// An investigation that Ann leads, with Bo as an engineer and Cy as an observer.
+pub data Crew { id: Text, ann: TestClient, bo: TestClient, cy: TestClient }
+
+pub fn crew() -> Crew {
+  (ann, bo, cy) = (joined("Ann"), joined("Bo"), joined("Cy"))
+  id = ann.send(Server.investigations.open("Reset"))
+  ann.send(Server.team.add(id, ["bo@example.com"], :engineer))
+  ann.send(Server.team.add(id, ["cy@example.com"], :observer))
+  Crew { id, ann, bo, cy }
+}
+
+pub fn Crew.person(self, name: Str) -> Text {
+  team = @cy.send(Server.team.list(@id))
+  copy (team.first_where(teammate => teammate.name == name) else panic("no {name}")).id
+}
+
+pub fn Crew.tree(self) -> Tree { @cy.send(Server.drawing.branches(@id)) }
+
+// The id of the branch that has this title.
+pub fn Crew.branch(self, title: Str) -> Text {
+  copy (@tree().branches.first_where(branch => branch.title == title) else panic("no {title}")).id
+}
+
+pub fn Crew.draw(self, parent: Str, titles: [Title]) {
+  for title in titles {
+    _ = @ann.send(Server.drawing.add(@id, @branch(parent), title))
+  }
+}
+
+// Reset needs just one of Power and Overrun.
+// Overrun needs all of Late task and No guard.
+// Late task needs just one of Bus storm and Slow patch.
+pub fn crew_with_tree() -> Crew {
+  team = crew()
+  team.draw("Reset", ["Power", "Overrun"])
+  team.draw("Overrun", ["Late task", "No guard"])
+  team.draw("Late task", ["Bus storm", "Slow patch"])
+  team.ann.send(Server.drawing.set_gate(team.id, team.branch("Overrun"), :all))
+  team
+}
+
+pub fn Crew.removal(self, title: Str) -> ExportCall<()> {
+  (drawn, branch_id) = (@tree(), @branch(title))
+  Server.drawing.remove(
+    @id,
+    branch_id,
+    Seen.of(drawn.limb(drawing.find(drawn, branch_id)).map(branch => branch.id)),
+  )
+}
+
+pub fn Crew.moving(self, title: Str, into: Str) -> ExportCall<()> {
+  Server.drawing.move(@id, Move { id: @branch(title), parent: @branch(into), before: none })
+}

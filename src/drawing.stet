@@ -1,0 +1,102 @@
+// How the lead draws the tree.
+import calls { Edit, Seen }
+import extra/viewers/nesting { Move }
+import server/backend { Tx, User }
+import ../share/logic { Gate }
+import ../share/texts { Notes, Title }
+import ../share/tree { Branch, Tree, is_tree, max_branches, max_depth }
+import ./access { Viewer }
+import ./state { State }
+
+pub data Wording { title: Title, notes: Notes }
+
+export query branches(user: User, db: State, id: Text) -> Tree {
+  access.viewer(db, user, id).tree(db)
+}
+
+// Adds a cause, and returns its id. If its parent was a cause, that becomes an explanation.
+export mutation add(edit db: State, edit tx: Tx, id: Text, parent_id: Text, title: Title) -> Text {
+  lead = access.actor(db, tx, id, :draw)
+  drawn = lead.tree(db)
+  parent = find(drawn, parent_id)
+  branch = Branch { id: tx.new_id(), parent: parent.id, title }
+  redraw(edit db, lead, drawn.branches + [branch])
+  branch.id
+}
+
+export mutation reword(
+  edit db: State,
+  edit tx: Tx,
+  id: Text,
+  branch_id: Text,
+  change: Edit<Wording>,
+) -> Wording {
+  lead = access.actor(db, tx, id, :draw)
+  drawn = lead.tree(db)
+  saved = find(drawn, branch_id)
+  wording = change.over(Wording { title: saved.title, notes: saved.notes })
+  reworded = Branch { ..saved, title: wording.title, notes: wording.notes }
+  redraw(edit db, lead, replacing(drawn, reworded))
+  wording
+}
+
+export mutation set_gate(edit db: State, edit tx: Tx, id: Text, branch_id: Text, gate: Gate) {
+  lead = access.actor(db, tx, id, :draw)
+  drawn = lead.tree(db)
+  saved = find(drawn, branch_id)
+  redraw(edit db, lead, replacing(drawn, Branch { ..saved, gate }))
+}
+
+export mutation move(edit db: State, edit tx: Tx, id: Text, to: Move) {
+  lead = access.actor(db, tx, id, :draw)
+  drawn = lead.tree(db)
+  moved = find(drawn, to.id)
+  parent = find(drawn, to.parent else fail calls.invalid("Every branch has to be under the fault."))
+  if drawn.limb(moved).has(parent) { fail calls.invalid("A branch can't go inside itself.") }
+
+  var rearranged = copy drawn.branches
+  _ = to.apply(
+    edit rearranged,
+    it => it.id,
+    it => it.parent,
+    (it, above) => Branch { ..it, parent: above },
+  )
+  redraw(edit db, lead, rearranged)
+}
+
+// `seen` has the ids of the branch and all under it, so that nothing goes which the lead wasn't
+// shown.
+export mutation remove(
+  edit db: State,
+  edit tx: Tx,
+  id: Text,
+  branch_id: Text,
+  seen: Seen<List<Text>>,
+) {
+  lead = access.actor(db, tx, id, :draw)
+  drawn = lead.tree(db)
+  top = find(drawn, branch_id)
+  if top.parent is none { fail calls.invalid("The fault itself can't be removed.") }
+  limb = drawn.limb(top).map(branch => branch.id)
+  seen.check_unchanged(limb)
+  redraw(edit db, lead, drawn.branches.filter(branch => not limb.has(branch.id)))
+}
+
+pub fn find(drawn: Tree, branch_id: Str) -> Branch {
+  drawn.get(branch_id) else fail calls.invalid("That branch has been removed from the tree.")
+}
+
+fn replacing(drawn: Tree, changed: Branch) -> List<Branch> {
+  drawn.branches.map(branch => if branch.id == changed.id { changed } else { branch })
+}
+
+// Every change to a tree is saved here.
+fn redraw(edit db: State, lead: Viewer, take all_branches: List<Branch>) {
+  if not is_tree(all_branches) {
+    fail calls.invalid(
+      "A tree can have up to {max_branches} boxes, and {max_depth} levels under the fault."
+    )
+  }
+
+  db.trees.put(lead.investigation_id, lead.seal(Tree { branches: all_branches }))
+}

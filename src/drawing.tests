@@ -1,0 +1,72 @@
+import server/scenarios
+import ./account { joined }
+import ./crews { Crew, crew_with_tree }
+import ./main { play }
+
+fn Crew.outline(self) -> Text {
+  drawn = @tree()
+  drawn.limb(drawn.fault()).map(it => "{drawn.path_to(it.id).size} {it.title}").join(", ")
+}
+
+test "the lead moves and removes a branch with all that's under it" with scenarios {
+  play(() => {
+    team = crew_with_tree()
+    team.ann.send(team.moving("Late task", "Power"))
+    expect team.outline()
+      == "0 Reset, 1 Power, 2 Late task, 3 Bus storm, 3 Slow patch, 1 Overrun, 2 No guard"
+    team.ann.send(team.removal("Power"))
+    expect team.outline() == "0 Reset, 1 Overrun, 2 No guard"
+  })
+}
+
+test "only the lead draws the tree" with scenarios {
+  play(() => {
+    (team, stranger) = (crew_with_tree(), joined("Mal"))
+    (id, power, before) = (copy team.id, team.branch("Power"), team.tree())
+    rewording = Edit.of(Wording { title: "Power", notes: "" }, Wording { title: "Heat", notes: "" })
+    for person in [team.bo, team.cy, stranger] {
+      expect person.send(Server.drawing.add(id, power, "Short")) fails _
+      expect person.send(Server.drawing.reword(id, power, rewording)) fails _
+      expect person.send(Server.drawing.set_gate(id, power, :all)) fails _
+      expect person.send(team.moving("Power", "Overrun")) fails _
+      expect person.send(team.removal("Power")) fails _
+    }
+
+    expect team.bo.send(team.removal("Power")) fails e
+      and e.message == "Only the lead can change the tree."
+    expect team.tree() == before
+  })
+}
+
+test "a change that wouldn't leave a tree is refused" with scenarios {
+  play(() => {
+    team = crew_with_tree()
+    expect team.ann.send(team.moving(each("Overrun", "Reset"), "Bus storm")) fails e
+      and e.message == "A branch can't go inside itself."
+    expect team.ann.send(team.removal("Reset")) fails e and e.message.contains("The fault itself")
+    to_top = Move { id: team.branch("Power"), parent: none, before: none }
+    expect team.ann.send(Server.drawing.move(team.id, to_top)) fails e
+      and e.message.contains("under the fault")
+
+    var tip = team.branch("Power")
+    for _ in 2..=10 {
+      tip = team.ann.send(Server.drawing.add(team.id, tip, "Deeper"))
+    }
+
+    expect team.ann.send(Server.drawing.add(team.id, tip, "Too deep")) fails e
+      and e.message.contains("10 levels")
+  })
+}
+
+test "a screen that's behind can't remove what it hasn't shown, or add to what has gone"
+    with scenarios {
+  play(() => {
+    team = crew_with_tree()
+    (removal, power) = (team.removal("Power"), team.branch("Power"))
+    team.draw("Power", ["Short"])
+    expect team.ann.send(removal) fails e and e.code == "changed_elsewhere"
+    team.ann.send(team.removal("Power"))
+    expect team.ann.send(Server.drawing.add(team.id, power, "Sag")) fails e
+      and e.message.contains("has been removed")
+  })
+}
