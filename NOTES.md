@@ -38,3 +38,4 @@ Staff and admins look after accounts. That doesn't let them into any investigati
 - Anyone but the lead can leave a team. A lead who hands over stays on as an engineer.
 - While the lead's account is disabled, any engineer on the team can take over.
 - A tree has up to 300 boxes, and 10 levels under the fault. A branch with nothing under it is a cause, and the fault itself never is.
+- Evidence is numbered E1, E2 and so on within an investigation. Its author can withdraw it, with a reason. It's then struck out and no longer counted, and the withdrawal gets a number of its own.

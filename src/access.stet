@@ -3,11 +3,12 @@
 import calls
 import server/backend { Tx, User }
 import server/private_rows { Private, Reader }
+import ../share/record { Evidence }
 import ../share/tree { Tree }
 import ./state { Investigation, State }
 
 pub type TeamRole = lead | engineer | observer
-pub type Action = draw | choose_team | leave | step_in
+pub type Action = attach | draw | choose_team | leave | step_in
 
 // Someone on an investigation's team. Only this module can make one.
 pub check Viewer {
@@ -68,6 +69,10 @@ pub fn allowed(db: State, caller: Viewer) -> List<Action> {
   Action.all.filter(action => refusal(db, caller, action) is none)
 }
 
+pub fn may_withdraw(db: State, caller: Viewer, entry: Evidence) -> Bool {
+  entry.author_id == caller.user_id and refusal(db, caller, :attach) is none
+}
+
 fn refusal(db: State, caller: Viewer, action: Action) -> Str? {
   if action is :step_in and not db.departed.has(caller.investigation.lead_id) {
     return "The lead is still here, so ask them to hand over."
@@ -82,6 +87,8 @@ table role_refusal(role: TeamRole, action: Action) -> Str? {
   _         | :leave       => none
   :engineer | :step_in     => none
   _         | :step_in     => "Only an engineer on the team can take over the lead."
+  :observer | :attach      => "Observers can't attach or withdraw evidence."
+  _         | :attach      => none
   :lead     | _            => none
   _         | :draw        => "Only the lead can change the tree."
   _         | :choose_team => "Only the lead can change the team."
@@ -91,6 +98,11 @@ table role_refusal(role: TeamRole, action: Action) -> Str? {
 
 pub fn Viewer.tree(self, db: State) -> Tree {
   @open(db.trees.get(@investigation_id) else panic("an investigation is opened with its tree"))
+}
+
+// The oldest comes first.
+pub fn Viewer.evidence(self, db: State) -> List<Evidence> {
+  db.evidence.all().under(@investigation_id).values().map(row => @open(row))
 }
 
 fn Viewer.open<T: Copy + Owned>(self, stored: Private<T>) -> T {

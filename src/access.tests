@@ -3,13 +3,14 @@ import extra/viewers/nesting { Move }
 import server/access_test { Customer }
 import server/scenarios { TestClient, anonymous }
 import server/two_worlds
-import ../share/texts { Title }
+import ../share/texts { Sentence, Title }
 import ./account { joined, signed_in }
 import ./main { play }
 import ./people { invited }
 import ./investigations
 import ./team
 import ./drawing
+import ./evidence
 
 // This fails if a user can see or change what's another's, or use what's only for staff. It finds
 // each export by itself.
@@ -86,4 +87,12 @@ fn investigate(lead: TestClient, id: Str, name: Str) {
   )
   lead.send(Server.drawing.move(id, Move { id: causes[1], parent: fault, before: causes[0] }))
   lead.send(Server.drawing.remove(id, causes[2], Seen.of([causes[2]])))
+  for summary in ["slip", "finding"] {
+    title = Seen.of("{name}'s cause")
+    lead.send(
+      Server.evidence.attach(id, causes[0], title, :against, Sentence("{name}'s {summary}"))
+    )
+  }
+
+  lead.send(Server.evidence.withdraw(id, 1, "A slip"))
 }

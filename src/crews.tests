@@ -2,12 +2,14 @@
 import calls { ExportCall, Seen }
 import extra/viewers/nesting { Move }
 import server/scenarios { TestClient }
-import ../share/texts { Title }
+import ../share/record { Stance }
+import ../share/texts { Sentence, Title }
 import ../share/tree { Tree }
 import ./account { joined }
 import ./drawing
 import ./investigations
 import ./team
+import ./evidence
 
 // An investigation that Ann leads, with Bo as an engineer and Cy as an observer.
 pub data Crew { id: Text, ann: TestClient, bo: TestClient, cy: TestClient }
@@ -61,4 +63,13 @@ pub fn Crew.removal(self, title: Str) -> ExportCall<()> {
 
 pub fn Crew.moving(self, title: Str, into: Str) -> ExportCall<()> {
   Server.drawing.move(@id, Move { id: @branch(title), parent: @branch(into), before: none })
+}
+
+pub fn Crew.attaching(
+  self,
+  cause: Str,
+  stance: Stance,
+  summary: Sentence = "A finding",
+) -> ExportCall<()> {
+  Server.evidence.attach(@id, @branch(cause), Seen.of(Text(cause)), stance, summary)
 }

@@ -79,11 +79,28 @@ export mutation remove(
   if top.parent is none { fail calls.invalid("The fault itself can't be removed.") }
   limb = drawn.limb(top).map(branch => branch.id)
   seen.check_unchanged(limb)
+  if lead.evidence(db).first_where(entry => limb.has(entry.cause_id)) is some(entry) {
+    fail calls.invalid(
+      "“{drawn.title_of(entry.cause_id)}” has evidence, so it has to stay in the tree."
+    )
+  }
+
   redraw(edit db, lead, drawn.branches.filter(branch => not limb.has(branch.id)))
 }
 
 pub fn find(drawn: Tree, branch_id: Str) -> Branch {
   drawn.get(branch_id) else fail calls.invalid("That branch has been removed from the tree.")
+}
+
+pub fn find_cause(drawn: Tree, cause_id: Str) -> Branch {
+  cause = find(drawn, cause_id)
+  if not drawn.is_cause(cause_id) {
+    fail calls.invalid(
+      "Evidence and rulings go on the causes at the tips, and “{cause.title}” isn't one."
+    )
+  }
+
+  cause
 }
 
 fn replacing(drawn: Tree, changed: Branch) -> List<Branch> {

@@ -19,7 +19,7 @@ import ./state { database }
 
 // A query or a mutation can only look inside an investigation's rows through a Viewer, which takes
 // a seat on its team.
-claim never uses private_rows.read_as except [access.viewer, access.actor]
+claim never uses private_rows.read_as except [access.viewer, access.actor, state.State.rules]
 
 fn main() {
   system.private_file_modes()  // so that this machine's other users can't read what it saves

@@ -4,6 +4,7 @@ import server/http
 import ./account
 import ./account_mail
 import ./drawing
+import ./evidence
 import ./investigations
 import ./people
 import ./reset
@@ -21,6 +22,7 @@ pub fn config() -> http.Config {
 pub fn add(edit router: backend.Router) {
   account.add_routes(edit router)
   drawing.add_routes(edit router)
+  evidence.add_routes(edit router)
   investigations.add_routes(edit router)
   people.add_routes(edit router)
   reset.add_routes(edit router)

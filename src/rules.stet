@@ -8,42 +8,50 @@ pub State is saved_state.Stored {
   staff_role = Role.staff.rank()  // The lowest rank for an export that takes `Staff`.
 
   fn rules(before: State, after: State, edit tx: saved_state.Tx) {
-    // A new table won't compile until it's listed here, so that it isn't left without a rule.
-    State { names, departed, investigations, seats, trees } = after
     user_id = copy tx.user_id
-
     is_staff = tx.role >= Role.staff.rank()
-    only_own_name = names.all_changes(before.names, (id, _, _) => id == user_id)
+
+    only_own_name = after.names.all_changes(before.names, (id, _, _) => id == user_id)
     tx.guard_rule("only staff can set someone else's name", only_own_name or is_staff)
 
-    nobody_departs = departed.all_changes(before.departed, (_, _, _) => false)
+    nobody_departs = after.departed.all_changes(before.departed, (_, _, _) => false)
     tx.guard_rule("only staff can say that someone has left", nobody_departs or is_staff)
 
-    lead_passes_properly = investigations.all_changes(before.investigations, (id, was, now) => {
-      new_lead_id = now?.lead_id else return false
-      old_lead_id = was?.lead_id else return new_lead_id == user_id
-      steps_in = before.departed.has(old_lead_id) and before.seats.get((id, user_id)) == :engineer
-      old_lead_id == user_id or (steps_in and new_lead_id == user_id)
-    })
-
-    kept_lead =
-      tx.keeps_rule("nobody takes the lead from a lead who's still here", lead_passes_properly)
+    // The team
+    kept_lead = tx.keeps_rule(
+      "nobody takes the lead from a lead who's still here",
+      lead_passes_properly(before, after, user_id),
+    )
     proved require kept_lead
 
-    lead_picks_team = seats.all_changes(before.seats, (key, _, seat) => {
-      leads(before, after, key.0, user_id) or (key.1 == user_id and seat is none)
-    })
-
-    kept_team =
-      tx.keeps_rule("only the lead chooses the team, though anyone may leave", lead_picks_team)
+    kept_team = tx.keeps_rule(
+      "only the lead chooses the team, though anyone may leave",
+      lead_chooses_team(before, after, user_id),
+    )
     proved require kept_team
 
-    lead_draws = trees.all_changes(before.trees, (id, _, drawn) => {
-      leads(before, after, id, user_id) and drawn is not none
-    })
-
-    kept_drawing = tx.keeps_rule("only the lead draws the tree", lead_draws)
+    // The tree
+    kept_drawing = tx.keeps_rule("only the lead draws the tree", lead_draws(before, after, user_id))
     proved require kept_drawing
+
+    shows_record = after.trees.all_changes(before.trees, (id, _, _) => after.shows_its_record(id))
+    tx.guard_rule("a branch that has a record isn't removed", shows_record)
+
+    // The evidence
+    kept_authors = tx.keeps_rule(
+      "only the lead and engineers attach evidence, in their own names",
+      evidence_is_signed(before, after, user_id),
+    )
+    proved require kept_authors
+
+    tx.guard_rule(
+      "evidence goes on a cause, and only its author withdraws it",
+      evidence_is_in_place(before, after),
+    )
+
+    evidence_is_fixed = after.evidence.all_old_rows(before.evidence, _ => false)
+    kept_evidence = tx.keeps_rule("evidence is never changed or erased", evidence_is_fixed)
+    proved require kept_evidence
   }
 
   fn invariants(before: State, after: State, edit checks: saved_state.Checks) {
@@ -55,13 +63,71 @@ pub State is saved_state.Stored {
   }
 }
 
+// ## The team
+
+fn lead_passes_properly(before: State, after: State, user_id: Str) -> Bool {
+  after.investigations.all_changes(before.investigations, (id, was, now) => {
+    new_lead_id = now?.lead_id else return false
+    old_lead_id = was?.lead_id else return new_lead_id == user_id
+    steps_in = before.departed.has(old_lead_id) and before.seats.get((id, user_id)) == :engineer
+    old_lead_id == user_id or (steps_in and new_lead_id == user_id)
+  })
+}
+
+fn lead_chooses_team(before: State, after: State, user_id: Str) -> Bool {
+  after.seats.all_changes(before.seats, (key, _, seat) => {
+    leads(before, after, key.0, user_id) or (key.1 == user_id and seat is none)
+  })
+}
+
 // Whether someone led an investigation when a change began, or else has just opened it.
 fn leads(before: State, after: State, id: Str, user_id: Str) -> Bool {
-  investigation =
-    before.investigations.get(id) else (after.investigations.get(id) else return false)
-  investigation.lead_id == user_id
+  found = before.investigations.get(id) else (after.investigations.get(id) else return false)
+  found.lead_id == user_id
 }
 
 fn State.seats_its_lead(self, id: Str) -> Bool {
   @investigations.get(id) is some(found) and @seats.get((id, found.lead_id)) == :engineer
+}
+
+// ## The tree
+
+fn lead_draws(before: State, after: State, user_id: Str) -> Bool {
+  after.trees.all_changes(before.trees, (id, _, drawn) => {
+    leads(before, after, id, user_id) and drawn is not none
+  })
+}
+
+fn State.shows_its_record(self, id: Str) -> Bool {
+  drawn = @trees.get(id) else return false
+  ids = Set.of(inside(drawn).branches.map(branch => branch.id))
+  @evidence.all().under(id).values().all(row => ids.has(inside(row).cause_id))
+}
+
+fn State.has_cause(self, id: Str, cause_id: Str) -> Bool {
+  @trees.get(id) is some(drawn) and inside(drawn).is_cause(cause_id)
+}
+
+// ## The evidence
+
+fn evidence_is_signed(before: State, after: State, user_id: Str) -> Bool {
+  after.evidence.all_changes(before.evidence, (key, _, row) => {
+    is_engineer = before.seats.get((key.0, user_id)) == :engineer
+    may_attach = is_engineer or leads(before, after, key.0, user_id)
+    may_attach and row is some(entry) and inside(entry).author_id == user_id
+  })
+}
+
+fn evidence_is_in_place(before: State, after: State) -> Bool {
+  after.evidence.all_changes(before.evidence, (key, _, row) => {
+    entry = inside(row else return false)
+    number = entry.withdraws() else return after.has_cause(key.0, entry.cause_id)
+    finding = inside(after.evidence.get((key.0, number)) else return false)
+    finding.cause_id == entry.cause_id and finding.author_id == entry.author_id
+  })
+}
+
+// The rules may read every team's rows. A claim in main.stet keeps other code from doing this.
+fn inside<T: Copy + Owned>(row: Private<T>) -> T {
+  copy (row.read(private_rows.read_as(row.owner)) else never)
 }

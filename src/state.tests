@@ -1,15 +1,31 @@
 // These tests break each rule in rules.stet on purpose. The mutations never do, so nothing else
 // would notice if a rule were weakened or removed.
+import ../share/record { Content, Finding }
 import ../share/tree { Branch }
 
-// Ann leads the investigation "reset", where Bo is an engineer and Cy is an observer.
+// Ann leads the investigation "reset", where Bo is an engineer and Cy is an observer. Bo has
+// attached evidence to the cause "power".
 fn sample() -> State {
   var db = State {}
   set_lead(edit db, "reset", "ann")
   db.seats.put(("reset", "bo"), :engineer)
   db.seats.put(("reset", "cy"), :observer)
   draw(edit db, [("power", "top"), ("overrun", "top"), ("storm", "overrun")])
+  attach(edit db, 1, "power", "bo")
   db
+}
+
+const a_finding = Content.finding(Finding { stance: :against, summary: "28 V" })
+
+fn attach(
+  edit db: State,
+  number: Int,
+  cause_id: Str,
+  author_id: Str,
+  content: Content = a_finding,
+) {
+  entry = Evidence { number, cause_id, author_id, at: Moment.epoch(), content }
+  db.evidence.put(("reset", number), Private("reset", entry))
 }
 
 // Replaces the tree with these branches, each of which is an id and its parent's.
@@ -81,4 +97,27 @@ test "only the lead draws the tree" {
   expect is_allowed("ann", db => draw(edit db, [("power", "top")]))
   expect not is_allowed(each("bo", "cy", "di"), db => draw(edit db, [("power", "top")]))
   expect not is_allowed("ann", db => db.trees.remove("reset"))
+}
+
+test "only the lead and engineers attach evidence, in their own names" {
+  author = each("ann", "bo", "cy", "di")
+  expect is_allowed(author, db => attach(edit db, 2, "storm", author)) == (author is "ann" | "bo")
+  expect not is_allowed("ann", db => attach(edit db, 2, "storm", "bo"))
+}
+
+test "evidence goes on a cause, and only its author withdraws it" {
+  expect not is_allowed("bo", db => attach(edit db, 2, each("top", "overrun", "gone"), "bo"))
+  withdrawal = Content.withdrawal(1, "Wrong day")
+  expect is_allowed("bo", db => attach(edit db, 2, "power", "bo", content: withdrawal))
+  expect not is_allowed("bo", db => attach(edit db, 2, "storm", "bo", content: withdrawal))
+  expect not is_allowed("ann", db => attach(edit db, 2, "power", "ann", content: withdrawal))
+}
+
+test "evidence is never changed or erased" {
+  expect not is_allowed("bo", db => attach(edit db, 1, "storm", "bo"))
+  expect not is_allowed("bo", db => db.evidence.remove(("reset", 1)))
+}
+
+test "a branch that has a record isn't removed" {
+  expect not is_allowed("ann", db => draw(edit db, [("overrun", "top")]))
 }

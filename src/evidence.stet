@@ -1,0 +1,95 @@
+// Attaching evidence to a cause, and withdrawing it.
+import calls { Seen }
+import server/backend { Tx, User }
+import ../share/record { Content, Evidence, Finding, Stance }
+import ../share/texts { Link, Notes, Reason, Sentence }
+import ../share/tree { Tree }
+import ./access { Viewer }
+import ./account
+import ./drawing
+import ./state { State }
+
+// A piece of evidence as the page shows it. A withdrawal has no stance, and its summary is why.
+pub data Exhibit {
+  key number: Int,
+  cause_id: Text,
+  cause: Text,
+  author: Text,
+  at: Moment,
+  stance: Stance? = none,
+  summary: Text = "",
+  details: Text = "",
+  link: Text = "",
+  withdraws: Int? = none,
+  is_withdrawn: Bool,
+  may_withdraw: Bool = false,
+}
+
+// All of an investigation's evidence, or just one cause's. The newest comes first.
+export query list(user: User, db: State, id: Text, cause_id: Text? = none) -> List<Exhibit> {
+  viewer = access.viewer(db, user, id)
+  drawn = viewer.tree(db)
+  entries = viewer.evidence(db).filter(entry => cause_id is none or cause_id == entry.cause_id)
+  withdrawn = record.withdrawn(entries)
+  entries.reversed().map(entry => exhibit(db, viewer, drawn, entry, withdrawn.has(entry.number)))
+}
+
+fn exhibit(db: State, viewer: Viewer, drawn: Tree, entry: Evidence, is_withdrawn: Bool) -> Exhibit {
+  common = Exhibit {
+    number: entry.number,
+    cause_id: entry.cause_id,
+    cause: drawn.title_of(entry.cause_id),
+    author: account.name_of(db, entry.author_id),
+    at: entry.at,
+    is_withdrawn,
+  }
+
+  match entry.content {
+    :withdrawal(number, reason) => Exhibit { ..common, withdraws: number, summary: reason }
+    :finding(Finding { stance, summary, details, link }) => {
+      may_withdraw = not is_withdrawn and access.may_withdraw(db, viewer, entry)
+      Exhibit { ..common, stance, summary, details, link, may_withdraw }
+    }
+  }
+}
+
+// `title` is the cause's as its author saw it, since rewording a cause can turn "for" into
+// "against".
+export mutation attach(
+  edit db: State,
+  edit tx: Tx,
+  id: Text,
+  cause_id: Text,
+  title: Seen<Text>,
+  stance: Stance,
+  summary: Sentence,
+  details: Notes = "",
+  link: Link = "",
+) {
+  author = access.actor(db, tx, id, :attach)
+  cause = drawing.find_cause(author.tree(db), cause_id)
+  title.check_unchanged(cause.title)
+  append(edit db, tx, author, cause_id, :finding(Finding { stance, summary, details, link }))
+}
+
+export mutation withdraw(edit db: State, edit tx: Tx, id: Text, number: Int, reason: Reason) {
+  author = access.actor(db, tx, id, :attach)
+  entries = author.evidence(db)
+  entry = entries.first_where(it => it.number == number and it.content is :finding(_))
+    else fail calls.invalid("There's no such evidence.")
+  if not access.may_withdraw(db, author, entry) {
+    fail calls.forbidden("Only its author can withdraw evidence.")
+  }
+
+  if record.withdrawn(entries).has(number) {
+    fail calls.invalid("That has already been withdrawn.")
+  }
+
+  append(edit db, tx, author, entry.cause_id, :withdrawal(number, reason))
+}
+
+fn append(edit db: State, tx: Tx, author: Viewer, cause_id: Str, take content: Content) {
+  number = db.evidence.count_under(author.investigation_id) + 1
+  entry = Evidence { number, cause_id, author_id: author.user_id, at: tx.now, content }
+  db.evidence.insert((author.investigation_id, number), author.seal(entry))
+}

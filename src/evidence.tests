@@ -1,0 +1,82 @@
+import tasks
+import server/scenarios
+import ./account { joined }
+import ./crews { Crew, crew_with_tree }
+import ./main { play }
+
+fn Crew.exhibits(self) -> List<Exhibit> { @cy.send(Server.evidence.list(@id)) }
+
+test "the lead and engineers attach evidence, and the whole team reads it" with scenarios {
+  play(() => {
+    (team, stranger) = (crew_with_tree(), joined("Mal"))
+    team.bo.send(team.attaching("Power", :against, "The bus held 28 V"))
+    team.ann.send(team.attaching("Bus storm", :in_favor, "Retries spiked"))
+    expect team.cy.send(team.attaching("Power", :against)) fails e
+      and e.message == "Observers can't attach or withdraw evidence."
+    expect stranger.send(team.attaching("Power", :against)) fails e and e.kind is :not_found
+    expect stranger.send(Server.evidence.list(team.id)) fails e and e.kind is :not_found
+
+    expect team.exhibits().map(it => "E{it.number} {it.cause}, {it.author}: {it.summary}")
+      == ["E2 Bus storm, Ann: Retries spiked", "E1 Power, Bo: The bus held 28 V"]
+    expect team.cy.send(Server.evidence.list(team.id, team.branch("Power"))).map(it => it.number)
+      == [1]
+  })
+}
+
+test "evidence only goes on a cause, as its author saw it" with scenarios {
+  play(() => {
+    team = crew_with_tree()
+    for title in ["Reset", "Overrun"] {
+      expect team.bo.send(team.attaching(title, :against)) fails e
+        and e.message.contains("causes at the tips")
+    }
+
+    reworded =
+      Server.evidence.attach(team.id, team.branch("Power"), Seen.of("No power"), :against, "28 V")
+    expect team.bo.send(reworded) fails e and e.code == "changed_elsewhere"
+    expect team.exhibits().is_empty()
+  })
+}
+
+test "only its author withdraws evidence, just once, and it stays in the record" with scenarios {
+  play(() => {
+    team = crew_with_tree()
+    team.bo.send(team.attaching("Power", :against))
+    withdrawal = Server.evidence.withdraw(team.id, 1, "Wrong day")
+    expect team.ann.send(withdrawal) fails e and e.message.contains("Only its author")
+    team.bo.send(withdrawal)
+    expect team.bo.send(withdrawal) fails e and e.message.contains("already been withdrawn")
+    expect team.bo.send(Server.evidence.withdraw(team.id, each(0, 2, 3), "Why")) fails e
+      and e.message == "There's no such evidence."
+    expect team.exhibits().map(it => (it.withdraws, it.is_withdrawn))
+      == [(some(1), false), (none, true)]
+  })
+}
+
+test "a branch that has evidence under it can't be removed" with scenarios {
+  play(() => {
+    team = crew_with_tree()
+    team.bo.send(team.attaching("Bus storm", :against))
+    expect team.ann.send(team.removal("Overrun")) fails e
+      and e.message.contains("“Bus storm” has evidence")
+    team.ann.send(team.removal("Slow patch"))
+  })
+}
+
+test "evidence that arrives at the same time is all kept, with a number each" with scenarios {
+  play(() => {
+    team = crew_with_tree()
+    attaching = team.attaching("Power", :against)
+    simulate(only: [], () => {
+      _ = tasks.map_index(
+        4,
+        i => (if i % 2 == 0 { team.ann } else { team.bo }).post_call(attaching),
+      )
+    })
+
+    expect team.exhibits().map(it => it.number) == [4, 3, 2, 1]
+  })
+}
+
+expect texts.is_web_address("https://plots.example/bus?day=3")
+expect not texts.is_web_address("javascript:alert(1)") and not texts.is_web_address("/people")
