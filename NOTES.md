@@ -39,3 +39,5 @@ Staff and admins look after accounts. That doesn't let them into any investigati
 - While the lead's account is disabled, any engineer on the team can take over.
 - A tree has up to 300 boxes, and 10 levels under the fault. A branch with nothing under it is a cause, and the fault itself never is.
 - Evidence is numbered E1, E2 and so on within an investigation. Its author can withdraw it, with a reason. It's then struck out and no longer counted, and the withdrawal gets a number of its own.
+- Every ruling has a reason. A later ruling replaces an earlier one, which stays in the record.
+- Giving a cause branches makes it an explanation, and its evidence stays there as background. That's refused while it's ruled out, confirmed or marked for another look.

@@ -1,5 +1,6 @@
 // What's been said about the causes. The record only grows: a mistake is put right by a later
 // entry.
+import ./logic { Standing }
 import ./texts { Link, Notes, Reason, Sentence }
 
 // Whether a finding makes its cause more likely or less.
@@ -19,4 +20,37 @@ pub fn Evidence.withdraws(self) -> Int? {
 // The numbers of the findings that have been withdrawn.
 pub fn withdrawn(evidence: [Evidence]) -> Set<Int> {
   Set.of(evidence.filter_map(entry => entry.withdraws()))
+}
+
+// `seen_through` is the number of the newest evidence that the lead had in front of her, or 0. It
+// comes from her screen and not from the time, so it leaves out what arrived while she was writing.
+pub data Ruling {
+  number: Int,
+  cause_id: Text,
+  lead_id: Text,
+  at: Moment,
+  verdict: Standing,
+  reason: Reason,
+  seen_through: Int,
+}
+
+// The latest ruling on each cause, by the cause's id. `rulings` has the oldest first.
+pub fn in_force(rulings: [Ruling]) -> Map<Text, Ruling> {
+  var latest = Map<Text, Ruling>()
+  for ruling in rulings { latest[ruling.cause_id] = ruling }
+  latest
+}
+
+// How many entries about its cause the lead hadn't seen. If there are any, the ruling is marked for
+// another look.
+pub fn Ruling.unseen(self, evidence: [Evidence]) -> Int {
+  claim (result > 0)
+    == (any entry in evidence { entry.cause_id == @cause_id and entry.number > @seen_through })
+
+  evidence.count(entry => entry.cause_id == @cause_id and entry.number > @seen_through)
+}
+
+// Giving a cause branches would silently set its ruling aside, along with any mark on that.
+pub fn Ruling.prevents_branching(self, evidence: [Evidence]) -> Bool {
+  @verdict != :open or @unseen(evidence) > 0
 }

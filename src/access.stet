@@ -3,12 +3,12 @@
 import calls
 import server/backend { Tx, User }
 import server/private_rows { Private, Reader }
-import ../share/record { Evidence }
+import ../share/record { Evidence, Ruling }
 import ../share/tree { Tree }
 import ./state { Investigation, State }
 
 pub type TeamRole = lead | engineer | observer
-pub type Action = attach | draw | choose_team | leave | step_in
+pub type Action = attach | rule | draw | choose_team | leave | step_in
 
 // Someone on an investigation's team. Only this module can make one.
 pub check Viewer {
@@ -90,6 +90,7 @@ table role_refusal(role: TeamRole, action: Action) -> Str? {
   :observer | :attach      => "Observers can't attach or withdraw evidence."
   _         | :attach      => none
   :lead     | _            => none
+  _         | :rule        => "Only the lead makes rulings."
   _         | :draw        => "Only the lead can change the tree."
   _         | :choose_team => "Only the lead can change the team."
 }
@@ -103,6 +104,11 @@ pub fn Viewer.tree(self, db: State) -> Tree {
 // The oldest comes first.
 pub fn Viewer.evidence(self, db: State) -> List<Evidence> {
   db.evidence.all().under(@investigation_id).values().map(row => @open(row))
+}
+
+// The oldest comes first.
+pub fn Viewer.rulings(self, db: State) -> List<Ruling> {
+  db.rulings.all().under(@investigation_id).values().map(row => @open(row))
 }
 
 fn Viewer.open<T: Copy + Owned>(self, stored: Private<T>) -> T {

@@ -11,6 +11,7 @@ import ./investigations
 import ./team
 import ./drawing
 import ./evidence
+import ./rulings
 
 // This fails if a user can see or change what's another's, or use what's only for staff. It finds
 // each export by itself.
@@ -95,4 +96,6 @@ fn investigate(lead: TestClient, id: Str, name: Str) {
   }
 
   lead.send(Server.evidence.withdraw(id, 1, "A slip"))
+  question = Seen.of(rulings.Question { title: "{name}'s cause", replaces: none })
+  lead.send(Server.rulings.rule(id, causes[0], question, 3, :open, "It's too soon to say"))
 }

@@ -2,12 +2,14 @@
 import calls { ExportCall, Seen }
 import extra/viewers/nesting { Move }
 import server/scenarios { TestClient }
+import ../share/logic { Standing }
 import ../share/record { Stance }
 import ../share/texts { Sentence, Title }
 import ../share/tree { Tree }
 import ./account { joined }
 import ./drawing
 import ./investigations
+import ./rulings
 import ./team
 import ./evidence
 
@@ -73,3 +75,14 @@ pub fn Crew.attaching(
 ) -> ExportCall<()> {
   Server.evidence.attach(@id, @branch(cause), Seen.of(Text(cause)), stance, summary)
 }
+
+// The call that the lead's page would make if she ruled on all that it shows now.
+pub fn Crew.ruling(self, cause: Str, verdict: Standing) -> ExportCall<()> {
+  cause_id = @branch(cause)
+  replaces = @cy.send(Server.rulings.list(@id, cause_id)).first()?.number
+  seen_through = @cy.send(Server.evidence.list(@id, cause_id)).first()?.number else 0
+  question = Seen.of(rulings.Question { title: cause, replaces })
+  Server.rulings.rule(@id, cause_id, question, seen_through, verdict, "The data says so")
+}
+
+pub fn Crew.rule(self, cause: Str, verdict: Standing) { @ann.send(@ruling(cause, verdict)) }

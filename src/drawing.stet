@@ -3,6 +3,7 @@ import calls { Edit, Seen }
 import extra/viewers/nesting { Move }
 import server/backend { Tx, User }
 import ../share/logic { Gate }
+import ../share/record
 import ../share/texts { Notes, Title }
 import ../share/tree { Branch, Tree, is_tree, max_branches, max_depth }
 import ./access { Viewer }
@@ -79,12 +80,6 @@ export mutation remove(
   if top.parent is none { fail calls.invalid("The fault itself can't be removed.") }
   limb = drawn.limb(top).map(branch => branch.id)
   seen.check_unchanged(limb)
-  if lead.evidence(db).first_where(entry => limb.has(entry.cause_id)) is some(entry) {
-    fail calls.invalid(
-      "“{drawn.title_of(entry.cause_id)}” has evidence, so it has to stay in the tree."
-    )
-  }
-
   redraw(edit db, lead, drawn.branches.filter(branch => not limb.has(branch.id)))
 }
 
@@ -115,5 +110,28 @@ fn redraw(edit db: State, lead: Viewer, take all_branches: List<Branch>) {
     )
   }
 
-  db.trees.put(lead.investigation_id, lead.seal(Tree { branches: all_branches }))
+  redrawn = Tree { branches: all_branches }
+  check_hides_nothing(db, lead, redrawn)
+  db.trees.put(lead.investigation_id, lead.seal(redrawn))
+}
+
+fn check_hides_nothing(db: State, lead: Viewer, redrawn: Tree) {
+  (evidence, rulings) = (lead.evidence(db), record.in_force(lead.rulings(db)))
+  drawn = lead.tree(db)
+  for branch in drawn.branches {
+    has_record = rulings.has(branch.id) or evidence.any(entry => entry.cause_id == branch.id)
+    if not has_record or redrawn.is_cause(branch.id) { continue }
+    if redrawn.get(branch.id) is none {
+      fail calls.invalid(
+        "“{branch.title}” has evidence or a ruling, so it has to stay in the tree."
+      )
+    }
+
+    is_held = rulings.get(branch.id) is some(ruling) and ruling.prevents_branching(evidence)
+    if is_held and drawn.is_cause(branch.id) {
+      fail calls.invalid(
+        "Rule that “{branch.title}” is open, on all of its evidence, before you break it down."
+      )
+    }
+  }
 }

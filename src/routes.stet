@@ -8,6 +8,7 @@ import ./evidence
 import ./investigations
 import ./people
 import ./reset
+import ./rulings
 import ./state { database }
 import ./team
 
@@ -26,6 +27,7 @@ pub fn add(edit router: backend.Router) {
   investigations.add_routes(edit router)
   people.add_routes(edit router)
   reset.add_routes(edit router)
+  rulings.add_routes(edit router)
   team.add_routes(edit router)
   backend.add_sign_out(edit router, database)
   router.background(() => account_mail.send_codes(database))

@@ -34,8 +34,10 @@ pub State is saved_state.Stored {
     kept_drawing = tx.keeps_rule("only the lead draws the tree", lead_draws(before, after, user_id))
     proved require kept_drawing
 
-    shows_record = after.trees.all_changes(before.trees, (id, _, _) => after.shows_its_record(id))
-    tx.guard_rule("a branch that has a record isn't removed", shows_record)
+    tx.guard_rule(
+      "redrawing hides no evidence, ruling or mark",
+      redrawing_hides_nothing(before, after),
+    )
 
     // The evidence
     kept_authors = tx.keeps_rule(
@@ -52,6 +54,26 @@ pub State is saved_state.Stored {
     evidence_is_fixed = after.evidence.all_old_rows(before.evidence, _ => false)
     kept_evidence = tx.keeps_rule("evidence is never changed or erased", evidence_is_fixed)
     proved require kept_evidence
+
+    // The rulings
+    kept_rulers = tx.keeps_rule("only the lead makes rulings", lead_rules(before, after, user_id))
+    proved require kept_rulers
+
+    is_on_causes = after.rulings.all_changes(before.rulings, (key, _, row) => {
+      row is some(ruling) and after.has_cause(key.0, inside(ruling).cause_id)
+    })
+
+    tx.guard_rule("a ruling is on a cause", is_on_causes)
+
+    rulings_are_fixed = after.rulings.all_old_rows(before.rulings, _ => false)
+    kept_rulings = tx.keeps_rule("a ruling is never changed or erased", rulings_are_fixed)
+    proved require kept_rulings
+
+    kept_marks = tx.keeps_rule(
+      "no ruling has seen evidence that comes after it",
+      later_evidence_is_unseen(before, after),
+    )
+    proved require kept_marks
   }
 
   fn invariants(before: State, after: State, edit checks: saved_state.Checks) {
@@ -98,10 +120,17 @@ fn lead_draws(before: State, after: State, user_id: Str) -> Bool {
   })
 }
 
-fn State.shows_its_record(self, id: Str) -> Bool {
-  drawn = @trees.get(id) else return false
-  ids = Set.of(inside(drawn).branches.map(branch => branch.id))
-  @evidence.all().under(id).values().all(row => ids.has(inside(row).cause_id))
+fn redrawing_hides_nothing(before: State, after: State) -> Bool {
+  after.trees.all_changes(before.trees, (id, was, now) => {
+    (old_tree, new_tree) = (inside(was else return true), inside(now else return false))
+    evidence = after.evidence.all().under(id).values().map(row => inside(row))
+    rulings = record.in_force(after.rulings.all().under(id).values().map(row => inside(row)))
+    evidence.all(entry => new_tree.get(entry.cause_id) is not none)
+      and rulings.all((cause_id, ruling) => {
+        may_branch = not old_tree.is_cause(cause_id) or not ruling.prevents_branching(evidence)
+        new_tree.is_cause(cause_id) or (may_branch and new_tree.get(cause_id) is not none)
+      })
+  })
 }
 
 fn State.has_cause(self, id: Str, cause_id: Str) -> Bool {
@@ -124,6 +153,28 @@ fn evidence_is_in_place(before: State, after: State) -> Bool {
     number = entry.withdraws() else return after.has_cause(key.0, entry.cause_id)
     finding = inside(after.evidence.get((key.0, number)) else return false)
     finding.cause_id == entry.cause_id and finding.author_id == entry.author_id
+  })
+}
+
+// ## The rulings
+
+fn lead_rules(before: State, after: State, user_id: Str) -> Bool {
+  after.rulings.all_changes(before.rulings, (key, _, row) => {
+    leads(before, after, key.0, user_id)
+      and row is some(ruling)
+      and inside(ruling).lead_id == user_id
+  })
+}
+
+// A ruling has seen no further than the evidence that there is, and new evidence is numbered beyond
+// that. So whatever arrives later marks it.
+fn later_evidence_is_unseen(before: State, after: State) -> Bool {
+  sees_what_exists = after.rulings.all_changes(before.rulings, (key, _, row) => {
+    row is some(ruling) and inside(ruling).seen_through <= after.evidence.count_under(key.0)
+  })
+
+  sees_what_exists and after.evidence.all_changes(before.evidence, (key, _, row) => {
+    row is some(entry) and inside(entry).number > before.evidence.count_under(key.0)
   })
 }
 

@@ -6,7 +6,7 @@ import server/members
 import server/private_rows { Private }
 import server/saved_state
 import server/store
-import ../share/record { Evidence }
+import ../share/record { Evidence, Ruling }
 import ../share/tree { Tree }
 import ./roles { Role }
 
@@ -35,8 +35,9 @@ pub type State {
   // By investigation and user id.
   pub seats: store.Table<(Text, Text), Seat, store.InMemory, SeatIndexes> = store.Table(),
   pub trees: store.Table<Text, Private<Tree>> = store.Table(),  // by investigation
-  // By investigation and number.
+  // These are by investigation and number.
   pub evidence: store.Table<(Text, Int), Private<Evidence>> = store.Table(),
+  pub rulings: store.Table<(Text, Int), Private<Ruling>> = store.Table(),
 }
 
 pub State is store.Tables

@@ -1,5 +1,6 @@
 // These tests break each rule in rules.stet on purpose. The mutations never do, so nothing else
 // would notice if a rule were weakened or removed.
+import ../share/logic { Standing }
 import ../share/record { Content, Finding }
 import ../share/tree { Branch }
 
@@ -118,6 +119,56 @@ test "evidence is never changed or erased" {
   expect not is_allowed("bo", db => db.evidence.remove(("reset", 1)))
 }
 
-test "a branch that has a record isn't removed" {
+fn rule(
+  edit db: State,
+  cause_id: Str,
+  lead_id: Str = "ann",
+  verdict: Standing = :ruled_out,
+  seen_through: Int = 1,
+) {
+  ruling = Ruling {
+    number: 1,
+    cause_id,
+    lead_id,
+    at: Moment.epoch(),
+    verdict,
+    reason: "Why",
+    seen_through,
+  }
+
+  db.rulings.put(("reset", 1), Private("reset", ruling))
+}
+
+test "only the lead makes rulings, and only on causes" {
+  ruler = each("ann", "bo", "cy", "di")
+  expect is_allowed(ruler, db => rule(edit db, "power", lead_id: ruler)) == (ruler == "ann")
+  expect not is_allowed("bo", db => rule(edit db, "power"))
+  expect not is_allowed("ann", db => rule(edit db, "power", lead_id: "bo"))
+  expect not is_allowed("ann", db => rule(edit db, each("top", "overrun", "gone")))
+}
+
+test "a ruling is never changed or erased" {
+  var ruled = sample()
+  rule(edit ruled, "power", seen_through: 0)
+  expect not is_allowed("ann", before: ruled, db => rule(edit db, "power", seen_through: 1))
+  expect not is_allowed("ann", before: ruled, db => db.rulings.remove(("reset", 1)))
+}
+
+test "no ruling has seen evidence that comes after it" {
+  expect not is_allowed("ann", db => rule(edit db, "power", seen_through: 2))
+  expect not is_allowed("bo", db => attach(edit db, 0, "power", "bo"))
+}
+
+test "redrawing hides no evidence, ruling or mark" {
   expect not is_allowed("ann", db => draw(edit db, [("overrun", "top")]))
+
+  var ruled = sample()
+  rule(edit ruled, "storm", verdict: :open)
+  expect not is_allowed("ann", before: ruled, db => draw(edit db, [("power", "top")]))
+
+  (verdict, seen_through) = (each(Standing.open, Standing.ruled_out), each(0, 1))
+  rule(edit ruled, "power", verdict: verdict, seen_through: seen_through)
+  expect is_allowed("ann", before: ruled, db => draw(edit db, [
+    ("power", "top"), ("short", "power"),
+  ])) == (verdict == :open and seen_through == 1)
 }

@@ -1,0 +1,72 @@
+// The lead's rulings on the causes.
+import calls { Seen }
+import server/backend { Tx, User }
+import ../share/logic { Standing }
+import ../share/record { Ruling }
+import ../share/texts { Reason }
+import ./access
+import ./account
+import ./drawing
+import ./state { State }
+
+pub data ShownRuling {
+  key number: Int,
+  cause_id: Text,
+  lead: Text,
+  at: Moment,
+  verdict: Standing,
+  reason: Text,
+  seen_through: Int,
+}
+
+// What the lead took herself to be ruling on: the cause's title, and the number of the ruling that
+// hers replaces. New evidence isn't part of this, since that marks a ruling and doesn't refuse it.
+pub data Question { title: Text, replaces: Int? }
+
+// All of an investigation's rulings, or just one cause's. The newest comes first.
+export query list(user: User, db: State, id: Text, cause_id: Text? = none) -> List<ShownRuling> {
+  rulings = access.viewer(db, user, id).rulings(db)
+  rulings.reversed()
+    .filter(it => cause_id is none or cause_id == it.cause_id)
+    .map(ruling => ShownRuling {
+      number: ruling.number,
+      cause_id: ruling.cause_id,
+      lead: account.name_of(db, ruling.lead_id),
+      at: ruling.at,
+      verdict: ruling.verdict,
+      reason: ruling.reason,
+      seen_through: ruling.seen_through,
+    })
+}
+
+export mutation rule(
+  edit db: State,
+  edit tx: Tx,
+  id: Text,
+  cause_id: Text,
+  question: Seen<Question>,
+  seen_through: Int,
+  verdict: Standing,
+  reason: Reason,
+) {
+  lead = access.actor(db, tx, id, :rule)
+  cause = drawing.find_cause(lead.tree(db), cause_id)
+  replaces = record.in_force(lead.rulings(db)).get(cause_id)?.number
+  question.check_unchanged(Question { title: cause.title, replaces })
+  if not 0 <= seen_through <= db.evidence.count_under(id) {
+    fail calls.invalid("A ruling can't rest on evidence that hasn't arrived.")
+  }
+
+  number = db.rulings.count_under(id) + 1
+  ruling = Ruling {
+    number,
+    cause_id,
+    lead_id: lead.user_id,
+    at: tx.now,
+    verdict,
+    reason,
+    seen_through,
+  }
+
+  db.rulings.insert((id, number), lead.seal(ruling))
+}
