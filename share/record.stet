@@ -13,6 +13,10 @@ pub type Content = finding(Finding) | withdrawal(number: Int, reason: Reason)
 // An investigation's evidence is numbered from 1, in the order that it arrived.
 pub data Evidence { number: Int, cause_id: Text, author_id: Text, at: Moment, content: Content }
 
+pub fn Evidence.stance(self) -> Stance? {
+  if @content is :finding(finding) { finding.stance } else { none }
+}
+
 pub fn Evidence.withdraws(self) -> Int? {
   if @content is :withdrawal(number, _) { number } else { none }
 }

@@ -82,7 +82,7 @@ fn add_teammate(lead: TestClient, id: Str, name: Str, seat: team.Seat) -> (TestC
 
 // Sends the calls whose arguments the test can't make up.
 fn investigate(lead: TestClient, id: Str, name: Str) {
-  fault = lead.send(Server.drawing.branches(id)).fault().id
+  fault = lead.send(Server.investigations.standing(id)).tree.fault().id
   causes = ["cause", "rival", "spare"].map(
     title => lead.send(Server.drawing.add(id, fault, Title("{name}'s {title}")))
   )

@@ -29,7 +29,7 @@ pub fn Crew.person(self, name: Str) -> Text {
   copy (team.first_where(teammate => teammate.name == name) else panic("no {name}")).id
 }
 
-pub fn Crew.tree(self) -> Tree { @cy.send(Server.drawing.branches(@id)) }
+pub fn Crew.tree(self) -> Tree { @cy.send(Server.investigations.standing(@id)).tree }
 
 // The id of the branch that has this title.
 pub fn Crew.branch(self, title: Str) -> Text {

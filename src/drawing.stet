@@ -1,7 +1,7 @@
 // How the lead draws the tree.
 import calls { Edit, Seen }
 import extra/viewers/nesting { Move }
-import server/backend { Tx, User }
+import server/backend { Tx }
 import ../share/logic { Gate }
 import ../share/record
 import ../share/texts { Notes, Title }
@@ -10,10 +10,6 @@ import ./access { Viewer }
 import ./state { State }
 
 pub data Wording { title: Title, notes: Notes }
-
-export query branches(user: User, db: State, id: Text) -> Tree {
-  access.viewer(db, user, id).tree(db)
-}
 
 // Adds a cause, and returns its id. If its parent was a cause, that becomes an explanation.
 export mutation add(edit db: State, edit tx: Tx, id: Text, parent_id: Text, title: Title) -> Text {

@@ -1,6 +1,7 @@
-// Opening an investigation, and listing those that someone is part of.
+// Opening an investigation, and seeing where it stands.
 import server/backend { Tx, User }
 import server/private_rows { Private }
+import ../share/board { Board, Progress }
 import ../share/texts { Notes, Title }
 import ../share/tree { Branch, Tree }
 import ./access { Action, TeamRole, Viewer }
@@ -14,16 +15,19 @@ pub data Summary {
   opened_at: Moment,
   role: TeamRole,
   allowed: List<Action>,
+  progress: Progress,
 }
 
 fn summarize(db: State, viewer: Viewer) -> Summary {
+  summed = board_for(db, viewer)
   Summary {
     id: viewer.investigation_id,
-    title: viewer.tree(db).fault().title,
+    title: summed.tree.fault().title,
     lead: account.name_of(db, viewer.investigation.lead_id),
     opened_at: viewer.investigation.opened_at,
     role: viewer.role,
     allowed: access.allowed(db, viewer),
+    progress: summed.outlook().progress(),
   }
 }
 
@@ -33,6 +37,14 @@ export query list(user: User, db: State) -> List<Summary> {
 
 export query summary(user: User, db: State, id: Text) -> Summary {
   summarize(db, access.viewer(db, user, id))
+}
+
+export query standing(user: User, db: State, id: Text) -> Board {
+  board_for(db, access.viewer(db, user, id))
+}
+
+pub fn board_for(db: State, viewer: Viewer) -> Board {
+  board.sum_up(viewer.tree(db), viewer.evidence(db), viewer.rulings(db))
 }
 
 export mutation open(edit db: State, edit tx: Tx, title: Title, notes: Notes = "") -> Text {

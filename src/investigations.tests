@@ -1,7 +1,11 @@
+import tasks
 import test_tabs { css }
 import server/scenarios { anonymous, kill, start }
+import ../share/board { Box, Tally }
 import ./account { joined }
+import ./crews { Crew, crew_with_tree }
 import ./main { play }
+import ./evidence
 
 test "people see the investigations that they've opened, newest first" with scenarios, test_tabs {
   play(() => {
@@ -29,5 +33,83 @@ test "an investigation is opened once, even if that's sent again after a crash" 
     start([])
     expect same_call.send(Server.investigations.open("Safe mode")) == id
     expect ann.send(Server.investigations.list()).size == 1
+  })
+}
+
+// ## Where it stands
+
+fn Crew.board(self) -> Board { @cy.send(Server.investigations.standing(@id)) }
+
+fn Crew.titles_where(self, fits: fn(Box) -> Bool) -> List<Text> {
+  @board().outlook().boxes.values().filter(fits).map(box => Text(box.branch.title))
+}
+
+fn Crew.marked(self) -> List<Text> { @titles_where(box => box.tally.needs_another_look()) }
+
+test "rulings are carried up the tree, and a later one brings an explanation back" with scenarios {
+  play(() => {
+    team = crew_with_tree()
+    team.rule("Bus storm", :ruled_out)
+    expect team.titles_where(box => not box.is_in_play) == ["Bus storm"]
+    team.rule("Slow patch", :ruled_out)
+    expect team.titles_where(box => box.status == :ruled_out)
+      == ["Overrun", "Late task", "Bus storm", "Slow patch"]
+    expect team.titles_where(box => box.status == :moot) == ["No guard"]
+    expect team.cy.send(Server.investigations.summary(team.id)).progress
+      == Progress { open: 1, confirmed: 0, ruled_out: 2, moot: 1, marked: 0 }
+
+    team.rule("Slow patch", :confirmed)
+    expect team.titles_where(box => box.status == :open)
+      == ["Reset", "Power", "Overrun", "No guard"]
+  })
+}
+
+test "new evidence or a withdrawal marks a ruling, until the lead rules again" with scenarios {
+  play(() => {
+    team = crew_with_tree()
+    team.bo.send(team.attaching("No guard", :against))
+    team.rule("No guard", :ruled_out)
+    team.bo.send(team.attaching("Power", :against))
+    expect team.marked().is_empty()
+
+    team.ann.send(team.attaching("No guard", each(:against, :in_favor)))
+    expect team.marked() == ["No guard"]
+    expect team.titles_where(box => box.is_in_doubt and box.status == :ruled_out) == ["Overrun"]
+    team.rule("No guard", :ruled_out)
+    expect team.marked().is_empty() and team.titles_where(box => box.is_in_doubt).is_empty()
+
+    team.bo.send(Server.evidence.withdraw(team.id, 1, "Wrong build"))
+    kill()
+    start([])
+    expect team.marked() == ["No guard"]
+  })
+}
+
+test "an explanation isn't in doubt while an unmarked ruling is enough to fell it" with scenarios {
+  play(() => {
+    team = crew_with_tree()
+    for cause in ["Bus storm", "Slow patch", "No guard"] { team.rule(cause, :ruled_out) }
+    team.bo.send(team.attaching("Bus storm", :in_favor))
+    expect team.titles_where(box => box.is_in_doubt) == ["Late task"]
+  })
+}
+
+test "evidence that races a ruling marks it, whichever is saved first" with scenarios {
+  play(() => {
+    team = crew_with_tree()
+    calls = [
+      (copy team.ann, team.ruling("Power", :ruled_out)),
+      (copy team.bo, team.attaching("Power", :in_favor)),
+    ]
+    match each(0, 1, 2) {
+      0 => for (person, call) in calls { person.send(call) }
+      1 => for (person, call) in calls.reversed() { person.send(call) }
+      else => simulate(only: [], () => {
+        _ = tasks.map_index(2, i => calls[i].0.post_call(calls[i].1))
+      })
+    }
+
+    expect team.board().tallies.get(team.branch("Power"))
+      == Tally { verdict: :ruled_out, in_favor: 1, unseen: 1 }
   })
 }

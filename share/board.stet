@@ -1,0 +1,123 @@
+// Where an investigation stands: its tree, with the evidence and rulings summed up for each cause.
+import ./logic { Node, Standing }
+import ./ranking
+import ./record { Evidence, Ruling }
+import ./tree { Branch, Tree }
+
+// `unseen` counts the entries that the ruling didn't weigh, which is all of them if there's none.
+pub data Tally { verdict: Standing? = none, in_favor: Int = 0, against: Int = 0, unseen: Int = 0 }
+
+pub fn Tally.needs_another_look(self) -> Bool { @verdict is not none and @unseen > 0 }
+
+// The tallies are by the cause's id. An explanation has none.
+pub data Board { tree: Tree, tallies: Map<Text, Tally> }
+
+pub fn sum_up(take drawn: Tree, evidence: [Evidence], rulings: [Ruling]) -> Board {
+  (in_force, withdrawn) = (record.in_force(rulings), record.withdrawn(evidence))
+  var entries = Map<Text, List<Evidence>>(), tallies = Map<Text, Tally>()
+  for entry in evidence { entries.get_or_insert(entry.cause_id, []).push(entry) }
+  for branch in drawn.branches {
+    if not drawn.is_cause(branch.id) { continue }
+    tallies[branch.id] =
+      tally(entries.get_or_insert(branch.id, []), withdrawn, in_force.get(branch.id))
+  }
+
+  Board { tree: drawn, tallies }
+}
+
+fn tally(entries: [Evidence], withdrawn: Set<Int>, ruling: Ruling?) -> Tally {
+  stances =
+    entries.filter(entry => not withdrawn.has(entry.number)).filter_map(entry => entry.stance())
+  Tally {
+    verdict: ruling?.verdict,
+    in_favor: stances.count(stance => stance == :in_favor),
+    against: stances.count(stance => stance == :against),
+    unseen: ruling?.unseen(entries) else entries.size,
+  }
+}
+
+// A box is `moot` if it hasn't been decided, but an explanation above it has fallen.
+pub type Status = open | confirmed | ruled_out | moot
+
+// A branch, with all that the page shows about it. An explanation `is_in_doubt` if it's only
+// decided because of rulings that are marked for another look.
+pub data Box {
+  key id: Text,
+  branch: Branch,
+  depth: Int,
+  is_cause: Bool,
+  status: Status,
+  is_in_play: Bool,
+  is_in_doubt: Bool,
+  tally: Tally,
+}
+
+pub fn Box.awaits_first_ruling(self) -> Bool {
+  @is_in_play and @tally.verdict is none and @tally.unseen > 0
+}
+
+// The boxes are from the top down, so the fault is first.
+pub data Outlook { top: Node, boxes: Map<Text, Box> }
+
+// Carries the rulings up the tree, as if the causes in `supposed` had been ruled out too.
+pub fn Board.outlook(self, supposed: [Text] = []) -> Outlook {
+  var verdicts = Map<Text, Standing>(), firm_verdicts = Map<Text, Standing>()
+  for id, counted in @tallies {
+    verdict = counted.verdict else continue
+    verdicts[id] = verdict
+    if not counted.needs_another_look() { firm_verdicts[id] = verdict }
+  }
+
+  top = ranking.without(@tree.weigh(verdicts), supposed)
+  firm_top = ranking.without(@tree.weigh(firm_verdicts), supposed)
+  var boxes = Map<Text, Box>()
+  @add_boxes(edit boxes, top, firm_top, 0, true)
+  Outlook { top, boxes }
+}
+
+// `firm` is the same part of the tree, without the marked rulings.
+fn Board.add_boxes(
+  self,
+  edit boxes: Map<Text, Box>,
+  node: Node,
+  firm: Node,
+  depth: Int,
+  is_reached: Bool,
+) {
+  is_in_play = is_reached and node.standing != :ruled_out
+  boxes[node.id] = Box {
+    id: node.id,
+    branch: @tree.get(node.id) else panic("the node was made from this tree"),
+    depth,
+    is_cause: node.is_cause() and depth > 0,
+    status: status_of(node.standing, is_in_play),
+    is_in_play,
+    is_in_doubt: not node.is_cause() and node.standing != firm.standing,
+    tally: @tallies.get(node.id) else Tally {},
+  }
+
+  for i, below in node.branches {
+    @add_boxes(edit boxes, below, firm.branches[i], depth + 1, is_in_play)
+  }
+}
+
+table status_of(standing: Standing, is_in_play: Bool) -> Status {
+  :ruled_out | _     => :ruled_out
+  :confirmed | _     => :confirmed
+  :open      | true  => :open
+  :open      | false => :moot
+}
+
+// How many of the causes have each status, and how many rulings are marked for another look.
+pub data Progress { open: Int, confirmed: Int, ruled_out: Int, moot: Int, marked: Int }
+
+pub fn Outlook.progress(self) -> Progress {
+  causes = @boxes.values().filter(box => box.is_cause)
+  Progress {
+    open: causes.count(box => box.status == :open),
+    confirmed: causes.count(box => box.status == :confirmed),
+    ruled_out: causes.count(box => box.status == :ruled_out),
+    moot: causes.count(box => box.status == :moot),
+    marked: causes.count(box => box.tally.needs_another_look()),
+  }
+}
