@@ -1,7 +1,7 @@
 // Carries the rulings on the causes up the tree. The page uses this too, for its what-ifs.
 
 // How many of its branches an explanation needs.
-pub type Gate = just_one | all
+pub type Gate = needs_one | needs_all
 
 pub type Standing = open | ruled_out | confirmed
 
@@ -15,12 +15,12 @@ pub type Node {
 }
   // An explanation that needs all of its branches falls when any one falls, and is confirmed when
   // all of them are.
-  claim if @gate == :all and @branches.size > 0 {
+  claim if @gate == :needs_all and @branches.size > 0 {
     (@standing == :ruled_out) == (any branch in @branches { branch.standing == :ruled_out })
       and (@standing == :confirmed) == (every branch in @branches { branch.standing == :confirmed })
   }
   // One that needs just one falls only when all of them do, and is confirmed when any one is.
-  claim if @gate == :just_one and @branches.size > 0 {
+  claim if @gate == :needs_one and @branches.size > 0 {
     (@standing == :ruled_out) == (every branch in @branches { branch.standing == :ruled_out })
       and (@standing == :confirmed) == (any branch in @branches { branch.standing == :confirmed })
   }
@@ -28,7 +28,7 @@ pub type Node {
 pub fn cause(id: Str, ruling: Standing) -> Node {
   claim result.id == id and result.is_cause() and result.standing == ruling
 
-  Node { id, gate: :just_one, branches: [], standing: ruling }
+  Node { id, gate: :needs_one, branches: [], standing: ruling }
 }
 
 pub fn explanation(id: Str, gate: Gate, take branches: List<Node>) -> Node {
@@ -36,8 +36,8 @@ pub fn explanation(id: Str, gate: Gate, take branches: List<Node>) -> Node {
   claim result.id == id and result.gate == gate and identical(result.branches, branches)
 
   (decisive, unanimous): (Standing, Standing) = match gate {
-    :all => (:ruled_out, :confirmed)
-    :just_one => (:confirmed, :ruled_out)
+    :needs_all => (:ruled_out, :confirmed)
+    :needs_one => (:confirmed, :ruled_out)
   }
 
   standing = if branches.any(branch => branch.standing == decisive) {
@@ -66,7 +66,7 @@ pub fn Node.in_play(self) -> List<Text> {
 spec fn is_true(node: Node, real: Set<Text>) -> Bool {
   if node.branches.is_empty() { return real.has(node.id) }
   true_branches = node.branches.count(branch => is_true(branch, real))
-  if node.gate == :all { true_branches == node.branches.size } else { true_branches > 0 }
+  if node.gate == :needs_all { true_branches == node.branches.size } else { true_branches > 0 }
 }
 
 spec fn rulings_are_right(node: Node, real: Set<Text>) -> Bool {

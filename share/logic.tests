@@ -1,8 +1,8 @@
 pub fn open(id: Str) -> Node { cause(id, :open) }
 pub fn out(id: Str) -> Node { cause(id, :ruled_out) }
 pub fn found(id: Str) -> Node { cause(id, :confirmed) }
-pub fn one_of(id: Str, take branches: List<Node>) -> Node { explanation(id, :just_one, branches) }
-pub fn all_of(id: Str, take branches: List<Node>) -> Node { explanation(id, :all, branches) }
+pub fn one_of(id: Str, take branches: List<Node>) -> Node { explanation(id, :needs_one, branches) }
+pub fn all_of(id: Str, take branches: List<Node>) -> Node { explanation(id, :needs_all, branches) }
 
 test "an explanation that needs all of its branches falls with any one" {
   expect all_of("x", [found("a"), open("b"), out("c")]).standing == :ruled_out

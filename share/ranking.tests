@@ -39,7 +39,7 @@ fn falls(boxes: [Box], at: Int, disproved: Int?) -> Bool {
   below = branches_of(boxes, at)
   if below.is_empty() { return boxes[at].ruling == :ruled_out or disproved == at }
   fallen = below.count(i => falls(boxes, i, disproved))
-  if boxes[at].gate == :all { fallen > 0 } else { fallen == below.size }
+  if boxes[at].gate == :needs_all { fallen > 0 } else { fallen == below.size }
 }
 
 fn is_closed(boxes: [Box], at: Int, disproved: Int?) -> Bool {

@@ -13,7 +13,7 @@ pub data Branch {
   parent: Text?,
   title: Title,
   notes: Notes = "",
-  gate: Gate = :just_one,
+  gate: Gate = :needs_one,
 }
 
 // Siblings are in the list's order.

@@ -1,4 +1,4 @@
-fn branch(id: Str, parent: Text?, gate: Gate = :just_one) -> Branch {
+fn branch(id: Str, parent: Text?, gate: Gate = :needs_one) -> Branch {
   Branch { id, parent, title: "A branch", gate }
 }
 
@@ -8,7 +8,7 @@ fn sample() -> Tree {
     branches: [
       branch("b", "x"),
       branch("top", none),
-      branch("x", "top", gate: :all),
+      branch("x", "top", gate: :needs_all),
       branch("a", "top"),
       branch("c", "x"),
     ],

@@ -10,3 +10,41 @@
 .sign-in-again > .row { order: -1 }
 .sign-in-again::backdrop { background: var(--background) }
 fieldset[name=code] { display: contents }
+
+/* Each status has one color, wherever it's shown. Amber is kept for what needs the lead. */
+:root {
+  --open: var(--primary-text);
+  --confirmed: light-dark(#b4234f, #ff8fae);
+  --cleared: light-dark(#0b7261, #5fd4bd);
+  --attention: light-dark(#92580a, #f5bd5c);
+  --attention-fill: light-dark(#fff3d6, #3a2c12);
+}
+
+.is-open { --tone: var(--open) }
+.is-confirmed { --tone: var(--confirmed) }
+.is-ruled_out, .is-moot { --tone: var(--muted-foreground) }
+.status-icon { flex: none; color: var(--tone) }
+.status-badge { color: var(--tone); background: color-mix(in srgb, var(--tone) 11%, transparent) }
+
+.eyebrow {
+  color: var(--muted-foreground);
+  font-size: 0.72rem;
+  font-weight: 600;
+  letter-spacing: 0.07em;
+  text-transform: uppercase;
+}
+
+/* Text that someone typed keeps its line breaks. */
+.prose { white-space: pre-wrap; overflow-wrap: anywhere }
+
+/* A list whose rows are each one link. */
+.links { margin: 0 -0.5rem; padding: 0; list-style: none }
+.links > li { position: relative; display: flex; align-items: center; gap: 0.6rem; padding: 0.45rem 0.5rem; border-radius: var(--radius) }
+.links > li:hover { background: var(--muted) }
+.links > li > small { flex: none; margin-inline-start: auto }
+.links a { color: inherit; text-decoration: none }
+.links a::after { content: ""; position: absolute; inset: 0 }
+
+.form-dialog { width: 38rem }
+.form-dialog > h2 { margin-bottom: 1rem }
+.form-dialog textarea { min-height: 5.5rem }

@@ -50,7 +50,7 @@ pub fn crew_with_tree() -> Crew {
   team.draw("Reset", ["Power", "Overrun"])
   team.draw("Overrun", ["Late task", "No guard"])
   team.draw("Late task", ["Bus storm", "Slow patch"])
-  team.ann.send(Server.drawing.set_gate(team.id, team.branch("Overrun"), :all))
+  team.ann.send(Server.drawing.set_gate(team.id, team.branch("Overrun"), :needs_all))
   team
 }
 
@@ -86,3 +86,5 @@ pub fn Crew.ruling(self, cause: Str, verdict: Standing) -> ExportCall<()> {
 }
 
 pub fn Crew.rule(self, cause: Str, verdict: Standing) { @ann.send(@ruling(cause, verdict)) }
+
+pub fn Crew.address(self, title: Str) -> Text { "/investigations/{@id}/branches/{@branch(title)}" }

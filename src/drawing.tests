@@ -1,6 +1,7 @@
-import server/scenarios
+import test_tabs { css }
+import server/scenarios { wait }
 import ./account { joined }
-import ./crews { Crew, crew_with_tree }
+import ./crews { Crew, crew, crew_with_tree }
 import ./main { play }
 
 fn Crew.outline(self) -> Text {
@@ -27,7 +28,7 @@ test "only the lead draws the tree" with scenarios {
     for person in [team.bo, team.cy, stranger] {
       expect person.send(Server.drawing.add(id, power, "Short")) fails _
       expect person.send(Server.drawing.reword(id, power, rewording)) fails _
-      expect person.send(Server.drawing.set_gate(id, power, :all)) fails _
+      expect person.send(Server.drawing.set_gate(id, power, :needs_all)) fails _
       expect person.send(team.moving("Power", "Overrun")) fails _
       expect person.send(team.removal("Power")) fails _
     }
@@ -68,5 +69,52 @@ test "a screen that's behind can't remove what it hasn't shown, or add to what h
     team.ann.send(team.removal("Power"))
     expect team.ann.send(Server.drawing.add(team.id, power, "Sag")) fails e
       and e.message.contains("has been removed")
+  })
+}
+
+// ## Through the page
+
+test "the lead draws a tree, rewords it and prunes it" with scenarios, test_tabs {
+  play(() => {
+    team = crew()
+    tab = team.ann.open_tab(team.address("Reset"))
+    for title in ["Power", "Overrun"] {
+      tab.type("New branch", title)
+      tab.click("Add")
+    }
+
+    tab.click(css(".links a", text: "Overrun"))
+    tab.click("Change this branch")
+    tab.click("Break it down")
+    tab.type("Its first cause", "Late task")
+    tab.click("Add the cause")
+    tab.click("Needs all")
+    expect tab.is_visible("This needs all of its branches, so it falls when any one falls.")
+
+    tab.click("Change this branch")
+    tab.click("Edit the wording")
+    tab.type("Title", "Watchdog")
+    tab.click("Save")
+    expect tab.texts(css("[role=tree] .title")) == ["Reset", "Power", "Watchdog", "Late task"]
+
+    onlooker = team.cy.open_tab(team.address("Late task"))
+    expect not onlooker.is_visible("Change this branch")
+    tab.click("Change this branch")
+    tab.click("Remove it")
+    expect tab.is_visible("That takes the 1 branch under it too.")
+    tab.click("Remove")
+    expect team.outline() == "0 Reset, 1 Power" and tab.address() == team.address("Reset")
+    wait(15s)
+    expect onlooker.is_visible("This branch has been removed from the tree.")
+  })
+}
+
+test "the lead moves a branch in the outline" with scenarios, test_tabs {
+  play(() => {
+    team = crew()
+    team.draw("Reset", ["Power", "Short"])
+    tab = team.ann.open_tab(team.address("Short"))
+    tab.press_in(css("[role=tree]"), "alt+shift+right")
+    expect team.outline() == "0 Reset, 1 Power, 2 Short"
   })
 }

@@ -16,6 +16,9 @@ pub view Case(id: Text, children: view()) at "/investigations/{id}" in Shell {
         <p class="muted">{standing_on_team(@summary)}</p>
       </hgroup>
       <nav aria-label="This investigation">
+        <a href="/investigations/{id}" aria-current={if @section is "" | "branches" { "page" }}>
+          <Icon name={icons.network}/>"Tree"
+        </a>
         <a href="/investigations/{id}/team" aria-current={if @section == "team" { "page" }}>
           <Icon name={icons.users}/>"Team"
         </a>

@@ -1,9 +1,9 @@
 // The first screen, which lists the investigations that someone is part of.
 import icons { Icon }
 import locale
-import widgets/dialog
+import router
 import ../../src/investigations { Summary }
-import ./layout { Field, NotesField, Page }
+import ./layout { Field, FormDialog, NotesField, Page }
 
 view HomeScreen() at "/" in Page {
   live listed = await Server.investigations.list()
@@ -31,7 +31,7 @@ view HomeScreen() at "/" in Page {
 
 view InvestigationCard(investigation: Summary) {
   <li class="card stack">
-    <h2><a href="/investigations/{investigation.id}/team">{investigation.title}</a></h2>
+    <h2><a href="/investigations/{investigation.id}">{investigation.title}</a></h2>
     <small class="muted">
       "Led by {investigation.lead} · opened {locale.date_time(investigation.opened_at)}"
     </small>
@@ -39,14 +39,13 @@ view InvestigationCard(investigation: Summary) {
 }
 
 view OpeningDialog(on.close) {
-  <dialog.Dialog aria-label="New investigation" on.close={on.close()}>
+  <FormDialog title="New investigation" on.close={on.close()}>
     <form
       on.submit={
-        _ = await Server.investigations.open(form)
-        on.close()
+        id = await Server.investigations.open(form)
+        router.push("/investigations/{id}")
       }
     >
-      <h2>"New investigation"</h2>
       <Field label="What went wrong?" name="title" required autocomplete="off"/>
       <NotesField label="What was observed" name="notes"/>
       <footer>
@@ -54,5 +53,5 @@ view OpeningDialog(on.close) {
         <button class="primary">"Open the investigation"</button>
       </footer>
     </form>
-  </dialog.Dialog>
+  </FormDialog>
 }

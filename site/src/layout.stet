@@ -65,3 +65,11 @@ pub view Field(label: Str, ...input) {<div><label>{label} <input .../></label></
 pub view NotesField(label: Str, ...textarea) {
   <div><label>{label} <textarea ...></textarea></label></div>
 }
+
+// A dialog that holds a form. A stray click outside doesn't close it.
+pub view FormDialog(title: Str, on.close, children: view()) {
+  <dialog.AlertDialog class="form-dialog" role="dialog" aria-label={title} on.close={on.close()}>
+    <h2>{title}</h2>
+    children()
+  </dialog.AlertDialog>
+}

@@ -1,0 +1,71 @@
+// One branch of the tree, beside the tree itself.
+import icons { Icon }
+import ../../share/board { Board, Box, Outlook }
+import ../../src/investigations
+import ./branch_tools { AddBranchForm, BranchMenu, GatePicker }
+import ./labels { StatusBadge, StatusIcon }
+import ./workspace { Workspace }
+
+view BranchScreen(
+  id: Text,
+  branch_id: Text,
+) at "/investigations/{id}/branches/{branch_id}" in Workspace {
+  live board = await Server.investigations.standing(id)
+  live summary = await Server.investigations.summary(id)
+  live outlook = @board.outlook()
+  live may_draw = @summary.allowed.has(:draw)
+
+  <nav class="trail" aria-label="Above this branch">
+    <a href="/investigations/{id}"><Icon name={icons.arrow_left}/>"Overview"</a>
+    for above in @board.tree.path_to(branch_id) if above.parent is not none {
+      <a href={labels.branch_address(id, above.id)}>{above.title}</a>
+    }
+  </nav>
+  if @outlook.boxes.get(branch_id) is some(box) {
+    <BranchHeader id={id} board={@board} box={box} may_draw={@may_draw}/>
+    if not box.is_cause {
+      <Branches id={id} outlook={@outlook} box={box} may_draw={@may_draw}/>
+    }
+  } else {
+    <p class="empty">"This branch has been removed from the tree."</p>
+  }
+}
+
+view BranchHeader(id: Text, board: Board, box: Box, may_draw: Bool) {
+  <header class="stack">
+    <div class="row">
+      <span class="eyebrow">{labels.kind_label(box)}</span>
+      <StatusBadge box={box}/>
+      if may_draw { <BranchMenu id={id} board={board} box={box}/> }
+    </div>
+    <h2>{box.branch.title}</h2>
+    if not box.branch.notes.is_blank() { <p class="prose">{box.branch.notes}</p> }
+  </header>
+}
+
+view Branches(id: Text, outlook: Outlook, box: Box, may_draw: Bool) {
+  live below = outlook.boxes.values().filter(other => other.branch.parent == box.id)
+
+  <section class="stack" aria-label="Branches">
+    <div class="row">
+      <h3>"Branches"</h3>
+      if may_draw { <GatePicker id={id} branch={box.branch}/> }
+    </div>
+    <p class="muted">
+      match box.branch.gate {
+        :needs_all => "This needs all of its branches, so it falls when any one falls."
+        :needs_one => "This needs just one of its branches, so it falls only when all of them do."
+      }
+    </p>
+    <ul class="links">
+      for branch in @below {
+        <li>
+          <StatusIcon status={branch.status}/>
+          <a href={labels.branch_address(id, branch.id)}>{branch.branch.title}</a>
+          <small class="muted">{labels.box_status(branch)}</small>
+        </li>
+      }
+    </ul>
+    if may_draw { <AddBranchForm id={id} parent_id={box.id}/> }
+  </section>
+}

@@ -1,0 +1,133 @@
+// The lead's tools for drawing the tree.
+import calls
+import editing { Draft }
+import icons { Icon }
+import router
+import widgets/dialog
+import widgets/menus
+import ../../share/board { Board, Box }
+import ../../share/logic { Gate }
+import ../../share/tree { Branch }
+import ../../src/drawing { Wording }
+import ./labels
+import ./layout { Field, FormDialog, NotesField }
+
+pub view AddBranchForm(id: Text, parent_id: Text) {
+  <form
+    class="row"
+    key={parent_id}
+    on.submit={
+      _ = await Server.drawing.add(id, parent_id, form)
+      form.reset()
+    }
+  >
+    <div>
+      <input
+        name="title"
+        aria-label="New branch"
+        placeholder="What could cause this?"
+        required
+        autocomplete="off"
+      />
+    </div>
+    <button><Icon name={icons.plus}/>"Add"</button>
+  </form>
+}
+
+pub view GatePicker(id: Text, branch: Branch) {
+  <div class="segmented end" role="group" aria-label="How many branches it needs">
+    for gate in Gate.all key gate {
+      <button
+        class="small"
+        aria-pressed={gate == branch.gate}
+        on.click={await Server.drawing.set_gate(id, branch.id, gate)}
+      >
+        {labels.gate_label(gate)}
+      </button>
+    }
+  </div>
+}
+
+pub view BranchMenu(id: Text, board: Board, box: Box) {
+  live limb = board.tree.limb(box.branch).map(branch => branch.id)
+  live removal = calls.deciding_on(@limb)
+  var is_editing = false
+  var is_branching = false
+
+  action remove() {
+    skip if running
+
+    under = (@limb.size - 1).with_noun("branch", "branches")
+    detail = if box.is_cause { "" } else { "That takes the {under} under it too." }
+    if await dialog.confirm(
+      "Remove “{box.branch.title}”?",
+      detail: detail,
+      accept: "Remove",
+      is_destructive: true,
+    ) {
+      parent_id = box.branch.parent else ""
+      await Server.drawing.remove(id, box.id, @removal.seen)
+      router.replace(labels.branch_address(id, parent_id))
+    }
+  }
+
+  <menus.Menu class="ghost small end" aria-label="Change this branch">
+    view label() { <Icon name={icons.pencil}/>"Change" }
+    <menus.MenuItem on.click={@is_editing = true}>"Edit the wording"</menus.MenuItem>
+    if box.is_cause {
+      <menus.MenuItem on.click={@is_branching = true}>"Break it down"</menus.MenuItem>
+    }
+    if box.depth > 0 {
+      <menus.MenuItem on.click={remove()}>"Remove it"</menus.MenuItem>
+    }
+  </menus.Menu>
+  if @is_editing {
+    <WordingDialog id={id} branch={box.branch} on.close={@is_editing = false}/>
+  }
+  if @is_branching {
+    <BranchingDialog id={id} branch={box.branch} on.close={@is_branching = false}/>
+  }
+}
+
+view WordingDialog(id: Text, branch: Branch, on.close) {
+  var draft = Draft.of(Wording { title: branch.title, notes: branch.notes })
+
+  <FormDialog title="Edit the wording" on.close={on.close()}>
+    <form
+      edits={edit @draft}
+      key={branch.id}
+      on.submit={
+        await Server.drawing.reword(id, branch.id, form)
+        on.close()
+      }
+    >
+      <Field label="Title" value={edit @draft.title} required autocomplete="off"/>
+      <NotesField label="Notes" value={edit @draft.notes}/>
+      <footer>
+        <button type="button" on.click={on.close()}>"Cancel"</button>
+        <button class="primary">"Save"</button>
+      </footer>
+    </form>
+  </FormDialog>
+}
+
+view BranchingDialog(id: Text, branch: Branch, on.close) {
+  <FormDialog title="Break it down" on.close={on.close()}>
+    <form
+      key={branch.id}
+      on.submit={
+        _ = await Server.drawing.add(id, branch.id, form)
+        on.close()
+      }
+    >
+      <p class="muted">
+        "“{branch.title}” becomes an explanation, which stands or falls by the causes under it."
+      </p>
+      <Field label="Its first cause" name="title" required autocomplete="off"/>
+      <footer>
+        <button type="button" on.click={on.close()}>"Cancel"</button>
+        <button class="primary">"Add the cause"</button>
+      </footer>
+    </form>
+  </FormDialog>
+}

@@ -1,0 +1,52 @@
+// The words, icons and badges that every screen uses for the same things.
+import icons { Icon }
+import ../../share/board { Box, Status }
+import ../../share/logic { Gate }
+
+pub table status_label(status: Status) -> Str {
+  :open      => "Open"
+  :confirmed => "Confirmed"
+  :ruled_out => "Ruled out"
+  :moot      => "No longer matters"
+}
+
+pub table gate_label(gate: Gate) -> Str {
+  :needs_one => "Needs just one"
+  :needs_all => "Needs all"
+}
+
+pub fn kind_label(box: Box) -> Str {
+  if box.depth == 0 { "Fault" } else if box.is_cause { "Cause" } else { "Explanation" }
+}
+
+// The fault happened whatever the rulings say, so its status is put in terms of its explanations.
+pub fn box_status(box: Box) -> Str {
+  match (box.depth, box.status) {
+    (0, :confirmed) => "Explained"
+    (0, :ruled_out) => "Nothing survives"
+    (0, _) => "Unexplained"
+    else => status_label(box.status)
+  }
+}
+
+pub view StatusIcon(status: Status) {
+  <Icon
+    class="status-icon is-{status.name}"
+    name={match status {
+      :open => icons.circle_dashed
+      :confirmed => icons.circle_dot
+      :ruled_out => icons.circle_x
+      :moot => icons.circle_minus
+    }}
+  />
+}
+
+pub view StatusBadge(box: Box) {
+  <span class="badge status-badge is-{box.status.name}">
+    <StatusIcon status={box.status}/>{box_status(box)}
+  </span>
+}
+
+pub fn branch_address(id: Str, branch_id: Str) -> Href {
+  "/investigations/{id}/branches/{branch_id}"
+}

@@ -1,0 +1,8 @@
+.outline { flex: 1; min-height: 0; padding: 0.5rem }
+.hint { margin: 0; padding: 0.5rem 1rem; font-size: 0.8rem }
+
+.line { display: flex; align-items: center; gap: 0.5rem; min-width: 0; padding-block: 0.25rem }
+.line > * { flex: none }
+.line > .title { flex: 0 1 auto; overflow: hidden; text-overflow: ellipsis }
+.is-ruled_out > .title { color: var(--muted-foreground); text-decoration: line-through }
+.is-moot > .title { color: var(--muted-foreground) }

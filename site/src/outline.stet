@@ -1,0 +1,55 @@
+// The tree as an indented list, which suits the keyboard and a phone. The lead moves branches here.
+import extra/tree_view
+import extra/tree_view/movable
+import extra/viewers/trees
+import ../../share/board { Box, Outlook }
+import ../../src/drawing
+import ./labels { StatusIcon }
+
+pub view Outline(id: Text, outlook: Outlook, selected: Text?, may_draw: Bool, on.select: Text) {
+  live content = trees.from_records(
+    outlook.boxes.values(),
+    box => trees.Item { id: box.id, label: box.branch.title, starts_open: true },
+    box => box.branch.parent,
+  )
+  live tree = tree_view.tree(
+    @content,
+    selected: selected,
+    selects_branches: true,
+    on.select: on.select(value),
+  )
+
+  if may_draw {
+    <movable.Movable
+      class="outline"
+      tree={@tree}
+      label="Outline"
+      into_leaves
+      on.move={Server.drawing.move(id, value)}
+    >
+      view text(row) {
+        if outlook.boxes.get(row.id) is some(box) { <OutlineText box={box}/> }
+      }
+    </movable.Movable>
+    <p class="hint muted">"Drag a row to move it, or press Alt, Shift and an arrow."</p>
+  } else {
+    <tree_view.Rows class="outline" tree={@tree} label="Outline">
+      view row(it) {
+        <tree_view.TreeRow tree={@tree} row={it}>
+          if outlook.boxes.get(it.id) is some(box) { <OutlineText box={box}/> }
+        </tree_view.TreeRow>
+      }
+    </tree_view.Rows>
+  }
+}
+
+view OutlineText(box: Box) {
+  <span class="line is-{box.status.name}">
+    <StatusIcon status={box.status}/>
+    <span class="title">{box.branch.title}</span>
+    <span class="sr-only">{labels.box_status(box)}</span>
+    if not box.is_cause {
+      <small class="muted">{labels.gate_label(box.branch.gate)}</small>
+    }
+  </span>
+}

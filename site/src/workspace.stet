@@ -1,0 +1,66 @@
+// An investigation's main view. The tree stays on one side, and the other shows the overview or the
+// branch that's selected.
+import router
+import extra/panes { Pane, Panes }
+import ../../share/board { Outlook }
+import ../../src/investigations
+import ./case_layout { Case }
+import ./labels
+import ./outline { Outline }
+
+const sides = [Pane { label: "Tree", least: 320 }, Pane { label: "Details", size: 430, least: 340 }]
+
+// A phone has no room for two panes.
+var is_narrow = Window.size().0 < 860
+
+task follow_width {
+  loop {
+    await Window.wait_for(["resize"])
+    @is_narrow = Window.size().0 < 860
+  }
+}
+
+pub view Workspace(id: Text, children: view()) at "/investigations/{id}" in Case {
+  live board = await Server.investigations.standing(id)
+  live summary = await Server.investigations.summary(id)
+  live outlook = @board.outlook()
+  live selected = router.segments().get(3)
+  live may_draw = @summary.allowed.has(:draw)
+
+  if @is_narrow {
+    <main>
+      if @selected is none {
+        <TreePane id={id} outlook={@outlook} selected={none} may_draw={@may_draw}/>
+      }
+      <div class="details">children()</div>
+    </main>
+  } else {
+    <main class="two-panes">
+      <Panes panes={sides}>
+        view pane(index) {
+          if index == 0 {
+            <TreePane id={id} outlook={@outlook} selected={@selected} may_draw={@may_draw}/>
+          } else {
+            <div class="details" key={@selected}>children()</div>
+          }
+        }
+      </Panes>
+    </main>
+  }
+}
+
+view TreePane(id: Text, outlook: Outlook, selected: Text?, may_draw: Bool) {
+  <section class="tree-pane" aria-label="The tree">
+    <Outline
+      id={id}
+      outlook={outlook}
+      selected={selected}
+      may_draw={may_draw}
+      on.select={router.push(labels.branch_address(id, value))}
+    />
+  </section>
+}
+
+view OverviewScreen(id: Text) at "/investigations/{id}" in Workspace {
+  <p class="empty">"Select a branch to see it here."</p>
+}
