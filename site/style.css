@@ -48,3 +48,13 @@ fieldset[name=code] { display: contents }
 .form-dialog { width: 38rem }
 .form-dialog > h2 { margin-bottom: 1rem }
 .form-dialog textarea { min-height: 5.5rem }
+
+.badge.attention { color: var(--attention); background: var(--attention-fill) }
+.exhibits { display: grid; gap: 0.5rem; margin: 0; padding: 0; list-style: none }
+
+/* Radio buttons that each have a line of explanation. */
+.choices { display: grid; grid-template-columns: repeat(auto-fit, minmax(10rem, 1fr)); gap: 0.5rem; padding: 0; border: 0 }
+.choices label { display: flex; align-items: start; gap: 0.5rem; padding: 0.6rem 0.7rem; border: 1px solid var(--input); border-radius: var(--radius); cursor: pointer }
+.choices label:has(:checked) { border-color: var(--primary); background: color-mix(in srgb, var(--primary) 7%, transparent) }
+.choices input { margin-top: 0.2rem }
+.choices small { display: block; color: var(--muted-foreground); font-weight: 400 }

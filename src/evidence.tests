@@ -1,5 +1,6 @@
 import tasks
-import server/scenarios
+import test_tabs { BrowserTab, css }
+import server/scenarios { wait }
 import ./account { joined }
 import ./crews { Crew, crew_with_tree }
 import ./main { play }
@@ -80,3 +81,66 @@ test "evidence that arrives at the same time is all kept, with a number each" wi
 
 expect texts.is_web_address("https://plots.example/bus?day=3")
 expect not texts.is_web_address("javascript:alert(1)") and not texts.is_web_address("/people")
+
+// ## Through the page
+
+fn fill_in(tab: BrowserTab, stance: Str, summary: Str) {
+  tab.click("Attach evidence")
+  tab.click(stance)
+  tab.type("What did you find?", summary)
+}
+
+test "an engineer attaches and withdraws evidence, and an observer watches"
+    with scenarios, test_tabs {
+  play(() => {
+    team = crew_with_tree()
+    team.ann.send(team.attaching("Power", :against, "No undervoltage flag"))
+    team.ann.send(team.attaching("Bus storm", :in_favor))
+    (tab, onlooker) =
+      (team.bo.open_tab(team.address("Power")), team.cy.open_tab(team.address("Power")))
+    fill_in(tab, "For", "A dip at 03:12")
+    tab.type("Link (optional)", "ftp://plots.example/dip")
+    tab.click("Attach")
+    expect tab.has_text(css("dialog"), "Enter a web address")
+    tab.type("Link (optional)", "https://plots.example/dip")
+    tab.click("Attach")
+    expect tab.is_visible("1 for, 1 against") and not tab.is_visible("Withdraw E1")
+    expect tab.attribute(css(".source"), "href") == "https://plots.example/dip"
+
+    tab.click("Withdraw E3")
+    tab.type("Why?", "Wrong day")
+    tab.click("Withdraw it")
+    wait(15s)
+    expect onlooker.texts(css(".headline"))
+      == ["Withdraws E3: Wrong day", "A dip at 03:12", "No undervoltage flag"]
+    expect onlooker.texts(css(".stance")) == ["Withdrawal", "For", "Against"]
+    expect onlooker.texts(css(".is-withdrawn .number")) == ["E3"]
+    expect onlooker.is_visible("0 for, 1 against") and not onlooker.is_visible("Attach evidence")
+  })
+}
+
+test "evidence is attached once, whatever the network does" with scenarios, test_tabs {
+  play(() => {
+    team = crew_with_tree()
+    tab = team.bo.open_tab(team.address("Power"))
+    fill_in(tab, "Against", "The bus held 28 V")
+    tab.set_network(each(:lost_request(1), :lost_reply(1), :repeat(5s)))
+    tab.click("Attach")
+    wait(45s)
+    expect team.exhibits().size == 1 and tab.count(css("dialog")) == 0
+  })
+}
+
+test "an engineer keeps what they've typed if the cause is broken down meanwhile"
+    with scenarios, test_tabs {
+  play(() => {
+    team = crew_with_tree()
+    tab = team.bo.open_tab(team.address("Power"))
+    fill_in(tab, "Against", "The bus held 28 V")
+    team.draw("Power", ["Short"])
+    wait(15s)
+    tab.click("Attach")
+    expect tab.has_text(css("dialog"), "“Power” isn't one") and team.exhibits().is_empty()
+    expect tab.value("What did you find?") == "The bus held 28 V"
+  })
+}

@@ -3,8 +3,11 @@ import icons { Icon }
 import ../../share/board { Board, Box, Outlook }
 import ../../src/investigations
 import ./branch_tools { AddBranchForm, BranchMenu, GatePicker }
+import ./evidence_section { EvidenceSection }
 import ./labels { StatusBadge, StatusIcon }
 import ./workspace { Workspace }
+import ../../src/evidence
+import ../../src/rulings
 
 view BranchScreen(
   id: Text,
@@ -12,6 +15,8 @@ view BranchScreen(
 ) at "/investigations/{id}/branches/{branch_id}" in Workspace {
   live board = await Server.investigations.standing(id)
   live summary = await Server.investigations.summary(id)
+  live exhibits = await Server.evidence.list(id, branch_id)
+  live decided = await Server.rulings.list(id, branch_id)
   live outlook = @board.outlook()
   live may_draw = @summary.allowed.has(:draw)
 
@@ -26,6 +31,13 @@ view BranchScreen(
     if not box.is_cause {
       <Branches id={id} outlook={@outlook} box={box} may_draw={@may_draw}/>
     }
+    <EvidenceSection
+      id={id}
+      box={box}
+      exhibits={@exhibits}
+      seen_through={if box.is_cause { @decided.first()?.seen_through } else { none }}
+      may_attach={@summary.allowed.has(:attach)}
+    />
   } else {
     <p class="empty">"This branch has been removed from the tree."</p>
   }

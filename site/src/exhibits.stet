@@ -1,0 +1,46 @@
+// How a piece of evidence is shown.
+import icons { Icon }
+import widgets/relative_time { RelativeTime }
+import ../../share/record { Stance }
+import ../../src/evidence { Exhibit }
+
+pub view StanceBadge(stance: Stance?) {
+  match stance {
+    some(:in_favor) => <span class="badge stance in-favor"><Icon name={icons.plus}/>"For"</span>
+    some(:against) => <span class="badge stance against"><Icon name={icons.minus}/>"Against"</span>
+    none => <span class="badge stance"><Icon name={icons.undo_2}/>"Withdrawal"</span>
+  }
+}
+
+pub fn headline(exhibit: Exhibit) -> Text {
+  if exhibit.withdraws is some(number) {
+    "Withdraws E{number}: {exhibit.summary}"
+  } else {
+    exhibit.summary
+  }
+}
+
+// `is_new` marks one that the ruling in force didn't weigh. The children are its buttons.
+pub view ExhibitCard(exhibit: Exhibit, is_new: Bool = false, children: view()) {
+  <li class="exhibit" class.is-new={is_new} class.is-withdrawn={exhibit.is_withdrawn}>
+    <div class="row">
+      <span class="number">"E{exhibit.number}"</span>
+      <StanceBadge stance={exhibit.stance}/>
+      if exhibit.is_withdrawn { <span class="badge">"Withdrawn"</span> }
+      if is_new {
+        <span class="badge attention end">"New since the ruling"</span>
+      }
+    </div>
+    <p class="headline">{headline(exhibit)}</p>
+    if not exhibit.details.is_blank() { <p class="prose">{exhibit.details}</p> }
+    if not exhibit.link.is_empty() and safe_href(exhibit.link) is some(address) {
+      <a class="source" href={address} target="_blank" rel="noreferrer">
+        <Icon name={icons.external_link}/><span>{exhibit.link}</span>
+      </a>
+    }
+    <div class="row byline">
+      <span>"{exhibit.author} · " <RelativeTime at={exhibit.at} is_past={true}/></span>
+      children()
+    </div>
+  </li>
+}
