@@ -52,6 +52,14 @@ pub data Box {
   tally: Tally,
 }
 
+pub fn Box.standing(self) -> Standing {
+  match @status {
+    :open | :moot => :open
+    :confirmed => :confirmed
+    :ruled_out => :ruled_out
+  }
+}
+
 pub fn Box.awaits_first_ruling(self) -> Bool {
   @is_in_play and @tally.verdict is none and @tally.unseen > 0
 }

@@ -58,3 +58,7 @@ fieldset[name=code] { display: contents }
 .choices label:has(:checked) { border-color: var(--primary); background: color-mix(in srgb, var(--primary) 7%, transparent) }
 .choices input { margin-top: 0.2rem }
 .choices small { display: block; color: var(--muted-foreground); font-weight: 400 }
+
+.notice { display: flex; align-items: start; gap: 0.55rem; margin: 0; padding: 0.6rem 0.75rem; border-radius: var(--radius); background: var(--attention-fill); color: var(--attention); font-size: 0.88rem }
+.notice > svg { flex: none; margin-top: 0.15rem }
+.notice > button { flex: none; margin-inline-start: auto }

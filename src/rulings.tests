@@ -1,4 +1,5 @@
-import server/scenarios
+import test_tabs { BrowserTab, css }
+import server/scenarios { wait }
 import ./account { joined }
 import ./crews { Crew, crew_with_tree }
 import ./main { play }
@@ -72,5 +73,82 @@ test "a ruling is saved once, even if the server crashes or its disk fails" with
     _ = simulate(() => same_call.post_call(ruling))
     same_call.send(ruling)
     expect team.verdicts() == [:ruled_out]
+  })
+}
+
+// ## Through the page
+
+fn begin_ruling(tab: BrowserTab, button: Str, choice: Str) {
+  tab.click(button)
+  tab.click(choice)
+  tab.type("Why?", "The guard is in the build")
+}
+
+const unseen_one =
+  "Needs another look. The lead made this ruling without seeing 1 piece of evidence."
+
+test "the lead sees what a ruling would do, makes it, and looks again at new evidence"
+    with scenarios, test_tabs {
+  play(() => {
+    team = crew_with_tree()
+    team.rule("Power", :ruled_out)
+    team.rule("Bus storm", :confirmed)
+    team.bo.send(team.attaching("No guard", :against))
+    tab = team.ann.open_tab(team.address("No guard"))
+    begin_ruling(tab, "Make a ruling", "Rule it out")
+    expect tab.texts(css(".choices small")) == [
+      "“Overrun” falls. Nothing survives.",
+      "No explanation changes.",
+      "“Overrun” is confirmed. The fault is explained.",
+    ]
+
+    tab.click("Save the ruling")
+    expect tab.texts(css(".ruling b")) == ["Ruled out"] and tab.count(css(".notice")) == 0
+    team.bo.send(team.attaching("No guard", :in_favor))
+    wait(15s)
+    expect tab.texts(css(".notice")) == [unseen_one] and tab.texts(css(".is-new .number")) == ["E2"]
+    expect not team.bo.open_tab(team.address("No guard")).is_visible("Rule again")
+    expect team.cy.open_tab(team.address("Overrun"))
+      .is_visible("This rests on a ruling that needs another look.")
+
+    begin_ruling(tab, "Rule again", "Keep it open")
+    tab.click("Save the ruling")
+    expect tab.count(css(".notice")) == 0 and tab.is_visible("1 earlier ruling")
+    expect tab.texts(css(".ruling b"))[0] == "Kept open"
+  })
+}
+
+test "evidence that comes while she's writing marks the ruling, unless she looks"
+    with scenarios, test_tabs {
+  play(() => {
+    team = crew_with_tree()
+    tab = team.ann.open_tab(team.address("No guard"))
+    begin_ruling(tab, "Make a ruling", "Rule it out")
+    team.bo.send(team.attaching("No guard", :in_favor, "It's compiled out"))
+    wait(15s)
+    expect tab.count(css("dialog .exhibit")) == 0
+
+    does_look = each(false, true)
+    if does_look {
+      tab.click("Show me")
+      expect tab.texts(css("dialog .headline")) == ["It's compiled out"]
+    }
+
+    tab.click("Save the ruling")
+    expect team.verdicts() == [:ruled_out] and tab.is_visible(unseen_one) != does_look
+  })
+}
+
+test "evidence that overtakes a slow ruling marks it" with scenarios, test_tabs {
+  play(() => {
+    team = crew_with_tree()
+    tab = team.ann.open_tab(team.address("No guard"))
+    begin_ruling(tab, "Make a ruling", "Rule it out")
+    tab.set_network(:late_request(5s))
+    tab.click("Save the ruling")
+    team.bo.send(team.attaching("No guard", :in_favor))
+    expect team.verdicts().is_empty()
+    wait(30s)
+    expect tab.is_visible(unseen_one)
   })
 }

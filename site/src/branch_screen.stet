@@ -5,6 +5,7 @@ import ../../src/investigations
 import ./branch_tools { AddBranchForm, BranchMenu, GatePicker }
 import ./evidence_section { EvidenceSection }
 import ./labels { StatusBadge, StatusIcon }
+import ./ruling_section { RulingSection }
 import ./workspace { Workspace }
 import ../../src/evidence
 import ../../src/rulings
@@ -28,7 +29,16 @@ view BranchScreen(
   </nav>
   if @outlook.boxes.get(branch_id) is some(box) {
     <BranchHeader id={id} board={@board} box={box} may_draw={@may_draw}/>
-    if not box.is_cause {
+    if box.is_cause {
+      <RulingSection
+        id={id}
+        board={@board}
+        cause={box}
+        rulings={@decided}
+        exhibits={@exhibits}
+        may_rule={@summary.allowed.has(:rule)}
+      />
+    } else {
       <Branches id={id} outlook={@outlook} box={box} may_draw={@may_draw}/>
     }
     <EvidenceSection
@@ -52,6 +62,16 @@ view BranchHeader(id: Text, board: Board, box: Box, may_draw: Bool) {
     </div>
     <h2>{box.branch.title}</h2>
     if not box.branch.notes.is_blank() { <p class="prose">{box.branch.notes}</p> }
+    if box.is_in_doubt {
+      <p class="notice">
+        <Icon name={icons.flag}/>"This rests on a ruling that needs another look."
+      </p>
+    }
+    if box.status is :moot {
+      <p class="muted">
+        "An explanation above this has fallen, so settling it would change nothing."
+      </p>
+    }
   </header>
 }
 

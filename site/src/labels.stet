@@ -1,7 +1,7 @@
 // The words, icons and badges that every screen uses for the same things.
 import icons { Icon }
 import ../../share/board { Box, Status }
-import ../../share/logic { Gate }
+import ../../share/logic { Gate, Standing }
 
 pub table status_label(status: Status) -> Str {
   :open      => "Open"
@@ -9,6 +9,14 @@ pub table status_label(status: Status) -> Str {
   :ruled_out => "Ruled out"
   :moot      => "No longer matters"
 }
+
+pub table verdict_label(verdict: Standing) -> Str {
+  :open      => "Kept open"
+  :confirmed => "Confirmed"
+  :ruled_out => "Ruled out"
+}
+
+pub fn entries(count: Int) -> Text { count.with_noun("piece of evidence", "pieces of evidence") }
 
 pub table gate_label(gate: Gate) -> Str {
   :needs_one => "Needs just one"

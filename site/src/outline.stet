@@ -47,6 +47,7 @@ view OutlineText(box: Box) {
   <span class="line is-{box.status.name}">
     <StatusIcon status={box.status}/>
     <span class="title">{box.branch.title}</span>
+    if box.tally.needs_another_look() { <span class="badge attention">"Another look"</span> }
     <span class="sr-only">{labels.box_status(box)}</span>
     if not box.is_cause {
       <small class="muted">{labels.gate_label(box.branch.gate)}</small>

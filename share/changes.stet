@@ -1,0 +1,32 @@
+// Says in words what a change does to the explanations above it.
+import ./board { Board, Box, Outlook, Tally }
+import ./logic { Standing }
+
+// A sentence for each explanation whose own standing differs, from the bottom up. It's empty if
+// there are none.
+pub fn describe(before: Outlook, after: Outlook) -> Text {
+  changed = after.boxes.values().filter(box => {
+    not box.is_cause
+      and before.boxes.get(box.id) is some(earlier)
+      and earlier.standing() != box.standing()
+  })
+
+  changed.reversed().map(box => sentence(box)).join(" ")
+}
+
+fn sentence(box: Box) -> Text {
+  match (box.depth, box.standing()) {
+    (0, :ruled_out) => "Nothing survives."
+    (0, :confirmed) => "The fault is explained."
+    (0, :open) => "The fault is open again."
+    (_, :ruled_out) => "“{box.branch.title}” falls."
+    (_, :confirmed) => "“{box.branch.title}” is confirmed."
+    (_, :open) => "“{box.branch.title}” is open again."
+  }
+}
+
+pub fn of_ruling(board: Board, cause_id: Str, verdict: Standing) -> Text {
+  var ruled = copy board
+  ruled.tallies[cause_id] = Tally { verdict }
+  describe(board.outlook(), ruled.outlook())
+}
