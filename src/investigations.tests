@@ -113,3 +113,18 @@ test "evidence that races a ruling marks it, whichever is saved first" with scen
       == Tally { verdict: :ruled_out, in_favor: 1, unseen: 1 }
   })
 }
+
+// ## The worked example
+
+test "a newcomer opens the example, and the list shows how far it has got"
+    with scenarios, test_tabs {
+  play(() => {
+    tab = joined("Ann").open_tab("/")
+    tab.click("Open an example")
+    expect tab.has_text(css("h1"), "Example: the flight computer reset")
+    tab.visit("/")
+    expect tab.texts(css(".legend li"))
+      == ["1 confirmed", "5 open", "1 no longer matters", "4 ruled out"]
+    expect tab.is_visible("1 ruling needs another look")
+  })
+}

@@ -1,9 +1,12 @@
 // The first screen, which lists the investigations that someone is part of.
 import icons { Icon }
-import locale
 import router
+import widgets/relative_time { RelativeTime }
 import ../../src/investigations { Summary }
+import ./case_layout { standing_on_team }
+import ./example
 import ./layout { Field, FormDialog, NotesField, Page }
+import ./progress_bar { ProgressBar }
 
 view HomeScreen() at "/" in Page {
   live listed = await Server.investigations.list()
@@ -12,6 +15,15 @@ view HomeScreen() at "/" in Page {
   <title>"Investigations"</title>
   <header>
     <h1>"Investigations"</h1>
+    <button
+      class="ghost"
+      on.click={
+        id = await example.open()
+        router.push("/investigations/{id}")
+      }
+    >
+      "Open an example"
+    </button>
     <button class="primary" on.click={@is_opening = true}>
       <Icon name={icons.plus}/>"New investigation"
     </button>
@@ -20,7 +32,9 @@ view HomeScreen() at "/" in Page {
     <div class="empty">
       <Icon name={icons.satellite_dish}/>
       <h2>"No investigations yet"</h2>
-      <p>"Open one to lead it, or ask a lead to add you to their team."</p>
+      <p>
+        "Open one to lead it, or ask a lead to add you to their team. To look around first, open an example."
+      </p>
     </div>
   }
   <ul class="cards">
@@ -31,10 +45,22 @@ view HomeScreen() at "/" in Page {
 
 view InvestigationCard(investigation: Summary) {
   <li class="card stack">
-    <h2><a href="/investigations/{investigation.id}">{investigation.title}</a></h2>
-    <small class="muted">
-      "Led by {investigation.lead} · opened {locale.date_time(investigation.opened_at)}"
-    </small>
+    <hgroup>
+      <h2><a href="/investigations/{investigation.id}">{investigation.title}</a></h2>
+      <p>
+        "{standing_on_team(investigation)} · opened "
+        <RelativeTime at={investigation.opened_at} is_past={true}/>
+      </p>
+    </hgroup>
+    marked = investigation.progress.marked
+    if marked > 0 {
+      <div>
+        <span class="badge attention">
+          <Icon name={icons.flag}/>"{marked.with_noun("ruling needs", "rulings need")} another look"
+        </span>
+      </div>
+    }
+    <ProgressBar progress={investigation.progress}/>
   </li>
 }
 
