@@ -3,6 +3,8 @@
 /* The build works out the rest of the colors from this one. */
 @palette { color: #3552c8; gray: cool }
 
+.shell > header { padding-inline: 1.25rem; background: #0e1533 }
+
 .sign-in { width: 100%; max-width: 24rem; margin-inline: auto }
 .signed-out { visibility: hidden }
 .sign-in-again { width: 26rem; border: 0; background: none; box-shadow: none }
@@ -56,6 +58,7 @@ fieldset[name=code] { display: contents }
 .choices { display: grid; grid-template-columns: repeat(auto-fit, minmax(10rem, 1fr)); gap: 0.5rem; padding: 0; border: 0 }
 .choices label { display: flex; align-items: start; gap: 0.5rem; padding: 0.6rem 0.7rem; border: 1px solid var(--input); border-radius: var(--radius); cursor: pointer }
 .choices label:has(:checked) { border-color: var(--primary); background: color-mix(in srgb, var(--primary) 7%, transparent) }
+.choices.stacked { grid-template-columns: 1fr; gap: 0.35rem }
 .choices input { margin-top: 0.2rem }
 .choices small { display: block; color: var(--muted-foreground); font-weight: 400 }
 

@@ -1,5 +1,6 @@
 import test_tabs { css }
 import server/scenarios { wait }
+import ../share/record { Stance }
 import ./account { joined }
 import ./crews { Crew, crew, crew_with_tree }
 import ./main { play }
@@ -95,6 +96,7 @@ test "the lead draws a tree, rewords it and prunes it" with scenarios, test_tabs
     tab.click("Edit the wording")
     tab.type("Title", "Watchdog")
     tab.click("Save")
+    tab.click("Outline")
     expect tab.texts(css("[role=tree] .title")) == ["Reset", "Power", "Watchdog", "Late task"]
 
     onlooker = team.cy.open_tab(team.address("Late task"))
@@ -114,7 +116,39 @@ test "the lead moves a branch in the outline" with scenarios, test_tabs {
     team = crew()
     team.draw("Reset", ["Power", "Short"])
     tab = team.ann.open_tab(team.address("Short"))
+    tab.click("Outline")
     tab.press_in(css("[role=tree]"), "alt+shift+right")
     expect team.outline() == "0 Reset, 1 Power, 2 Short"
+  })
+}
+
+test "the diagram shows how each box stands, and can hide what has fallen"
+    with scenarios, test_tabs {
+  play(() => {
+    team = crew_with_tree()
+    for stance in [Stance.in_favor, :against, :against] {
+      team.bo.send(team.attaching("Power", stance))
+    }
+
+    team.rule("Bus storm", :confirmed)
+    team.rule("No guard", :ruled_out)
+    team.bo.send(team.attaching("No guard", :in_favor))
+    tab = team.cy.open_tab("/investigations/{team.id}")
+    expect tab.texts(css(".box")) == [
+      "Reset Unexplained Needs just one",
+      "Power Open 1 for · 2 against",
+      "Overrun Ruled out Needs all In doubt",
+      "Late task Confirmed Needs just one",
+      "Bus storm Confirmed",
+      "Slow patch No longer matters",
+      "No guard Ruled out Another look",
+    ]
+    expect tab.texts(css(".gate")) == ["ONE", "ALL", "ONE"]
+    expect tab.count(css(".edge")) == 6 and tab.count(css(".edge.is-closed")) == 5
+
+    tab.click("Survivors only")
+    expect tab.texts(css(".box .title")) == ["Reset", "Power"]
+    tab.click(css(".box", showing: "Power"))
+    expect tab.address() == team.address("Power")
   })
 }

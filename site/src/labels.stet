@@ -42,7 +42,7 @@ pub view StatusIcon(status: Status) {
     class="status-icon is-{status.name}"
     name={match status {
       :open => icons.circle_dashed
-      :confirmed => icons.circle_dot
+      :confirmed => icons.crosshair
       :ruled_out => icons.circle_x
       :moot => icons.circle_minus
     }}

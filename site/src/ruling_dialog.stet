@@ -52,7 +52,7 @@ pub view RulingDialog(
           }
         </ul>
       }
-      <fieldset class="choices">
+      <fieldset class="choices stacked">
         <legend>"Your ruling"</legend>
         for verdict in [Standing.ruled_out, :open, :confirmed] key verdict {
           <label>

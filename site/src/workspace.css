@@ -1,7 +1,6 @@
 .two-panes { flex: 1 1 0; min-height: 24rem }
 
-.tree-pane { display: flex; flex-direction: column; height: 26rem; background: var(--background) }
-.two-panes .tree-pane { height: 100% }
+.stacked-tree { height: 60dvh; border-bottom: 1px solid var(--border) }
 
 .details {
   display: flex;

@@ -2,11 +2,9 @@
 // branch that's selected.
 import router
 import extra/panes { Pane, Panes }
-import ../../share/board { Outlook }
 import ../../src/investigations
 import ./case_layout { Case }
-import ./labels
-import ./outline { Outline }
+import ./tree_pane { TreePane }
 
 const sides = [Pane { label: "Tree", least: 320 }, Pane { label: "Details", size: 430, least: 340 }]
 
@@ -30,7 +28,9 @@ pub view Workspace(id: Text, children: view()) at "/investigations/{id}" in Case
   if @is_narrow {
     <main>
       if @selected is none {
-        <TreePane id={id} outlook={@outlook} selected={none} may_draw={@may_draw}/>
+        <div class="stacked-tree">
+          <TreePane id={id} outlook={@outlook} selected={none} may_draw={@may_draw} is_narrow/>
+        </div>
       }
       <div class="details">children()</div>
     </main>
@@ -39,7 +39,13 @@ pub view Workspace(id: Text, children: view()) at "/investigations/{id}" in Case
       <Panes panes={sides}>
         view pane(index) {
           if index == 0 {
-            <TreePane id={id} outlook={@outlook} selected={@selected} may_draw={@may_draw}/>
+            <TreePane
+              id={id}
+              outlook={@outlook}
+              selected={@selected}
+              may_draw={@may_draw}
+              is_narrow={false}
+            />
           } else {
             <div class="details" key={@selected}>children()</div>
           }
@@ -47,18 +53,6 @@ pub view Workspace(id: Text, children: view()) at "/investigations/{id}" in Case
       </Panes>
     </main>
   }
-}
-
-view TreePane(id: Text, outlook: Outlook, selected: Text?, may_draw: Bool) {
-  <section class="tree-pane" aria-label="The tree">
-    <Outline
-      id={id}
-      outlook={outlook}
-      selected={selected}
-      may_draw={may_draw}
-      on.select={router.push(labels.branch_address(id, value))}
-    />
-  </section>
 }
 
 view OverviewScreen(id: Text) at "/investigations/{id}" in Workspace {

@@ -1,0 +1,105 @@
+// The tree as a picture, in which each box is a link to its branch.
+import icons { Icon }
+import extra/zoomable { Zoomable }
+import ../../share/board { Box, Outlook }
+import ./diagram_layout { Spot, box_height, box_width, gutter }
+import ./labels { StatusIcon }
+
+// A small tree gets this much room anyway, or it would be blown up to fill the pane.
+const least_width = 900
+const least_height = 560
+
+pub view Diagram(id: Text, outlook: Outlook, selected: Text?, hides_fallen: Bool) {
+  live plan = diagram_layout.plan(outlook.top, hides_fallen)
+  live width = max(@plan.width, least_width)
+  live height = max(@plan.height, least_height)
+  live placed = outlook.boxes.values().filter_map(box => (box, try @plan.spots.get(box.id)))
+
+  <Zoomable class="diagram" label="Diagram" fills wheel_zooms most={max(4.0, F64(@height) / 250.0)}>
+    <svg
+      viewBox="{(@plan.width - @width) / 2} {(@plan.height - @height) / 2} {@width} {@height}"
+      width={@width}
+      height={@height}
+    >
+      // What's in play is drawn last, so that its lines are on top where they share a path.
+      for (box, spot) in @placed.sorted_by(((box, _)) => box.is_in_play) key box.id {
+        if @plan.spots.get(box.branch.parent else "") is some(from) {
+          <Edge box={box} from={from} to={spot}/>
+        }
+      }
+      for (box, spot) in @placed key box.id {
+        if not box.is_cause { <GateSign box={box} spot={spot}/> }
+        <foreignObject
+          x={spot.x - 4}
+          y={spot.y - box_height / 2 - 4}
+          width={box_width + 8}
+          height={box_height + 8}
+        >
+          <BoxLink id={id} box={box} is_selected={selected == box.id}/>
+        </foreignObject>
+      }
+    </svg>
+  </Zoomable>
+}
+
+view Edge(box: Box, from: Spot, to: Spot) {
+  live trunk = to.x - 14
+  live bend = (to.y - from.y).clamp(-8, 8)
+
+  <path
+    class="edge"
+    class.is-closed={not box.is_in_play}
+    d="M {from.x + box_width} {from.y} H {@trunk} V {to.y - @bend} Q {@trunk} {to.y} {@trunk + 8} {to.y} H {to.x}"
+  />
+}
+
+view GateSign(box: Box, spot: Spot) {
+  <g
+    class="gate {box.branch.gate.name} is-{box.status.name}"
+    class.is-closed={not box.is_in_play}
+    transform="translate({spot.x + box_width + gutter / 2 - 7} {spot.y})"
+    aria-hidden="true"
+  >
+    <rect
+      x="-19"
+      y="-10"
+      width="38"
+      height="20"
+      rx={if box.branch.gate is :needs_all { 3 } else { 10 }}
+    />
+    <text y="4">
+      if box.branch.gate is :needs_all { "ALL" } else { "ONE" }
+    </text>
+  </g>
+}
+
+view BoxLink(id: Text, box: Box, is_selected: Bool) {
+  live is_flagged = box.tally.needs_another_look() or box.is_in_doubt
+
+  <a
+    class="box is-{box.status.name}"
+    class.is-closed={not box.is_in_play}
+    class.is-fault={box.depth == 0}
+    class.is-marked={box.tally.needs_another_look()}
+    href={labels.branch_address(id, box.id)}
+    aria-current={if is_selected { "true" }}
+    draggable="false"
+    data-tip={if box.branch.title.char_count() > 50 { box.branch.title }}
+  >
+    <span class="title">{box.branch.title}</span>
+    <span class="facts">
+      <StatusIcon status={box.status}/>
+      <span class="state">{labels.box_status(box)}</span>
+      if not box.is_cause {
+        <span class="sr-only">{labels.gate_label(box.branch.gate)}</span>
+      }
+      if @is_flagged {
+        <span class="aside flag">
+          <Icon name={icons.flag}/>if box.is_cause { "Another look" } else { "In doubt" }
+        </span>
+      } else if box.tally.in_favor + box.tally.against > 0 {
+        <span class="aside">"{box.tally.in_favor} for · {box.tally.against} against"</span>
+      }
+    </span>
+  </a>
+}
