@@ -67,6 +67,13 @@ pub fn Box.awaits_first_ruling(self) -> Bool {
 // The boxes are from the top down, so the fault is first.
 pub data Outlook { top: Node, boxes: Map<Text, Box> }
 
+pub fn Outlook.fault(self) -> Box { @boxes.get(@top.id) else panic("every node has a box") }
+
+// The explanations just under the fault that are still in play.
+pub fn Outlook.survivors(self) -> List<Node> {
+  @top.branches.filter(node => @top.standing != :ruled_out and node.standing != :ruled_out)
+}
+
 // Carries the rulings up the tree, as if the causes in `supposed` had been ruled out too.
 pub fn Board.outlook(self, supposed: [Text] = []) -> Outlook {
   var verdicts = Map<Text, Standing>(), firm_verdicts = Map<Text, Standing>()

@@ -6,11 +6,11 @@ import ./layout { Layout }
 import ./account_screen
 import ./branch_screen
 import ./home_screen
+import ./overview_screen
 import ./people_screen
 import ./reset_screens
 import ./sign_in { SignInForm }
 import ./team_screen
-import ./workspace
 
 // The page's settings, which an ordinary app leaves as they are.
 const config = site.Config {}

@@ -54,7 +54,3 @@ pub view Workspace(id: Text, children: view()) at "/investigations/{id}" in Case
     </main>
   }
 }
-
-view OverviewScreen(id: Text) at "/investigations/{id}" in Workspace {
-  <p class="empty">"Select a branch to see it here."</p>
-}

@@ -1,0 +1,69 @@
+// What the overview beside the tree says. Each figure here was worked out by hand.
+import test_tabs { BrowserTab, css }
+import server/scenarios { wait }
+import ../share/logic { Standing }
+import ./crews { crew, crew_with_tree }
+import ./main { play }
+
+fn ranking_in(tab: BrowserTab) -> List<Text> { tab.texts(css(".ranking li")) }
+
+test "the ranking and the survivors follow the rulings" with scenarios, test_tabs {
+  play(() => {
+    team = crew_with_tree()
+    tab = team.bo.open_tab("/investigations/{team.id}")
+    expect tab.is_visible("2 of 2 explanations survive")
+      and tab.has_text(css("main"), "of the 7 boxes")
+    expect tab.texts(css(".survivors li")) == ["Power Open", "Overrun 3 open causes"]
+    expect ranking_in(tab) == [
+      "1 No guard Closes 5",
+      "2 Power Closes 1",
+      "2 Bus storm Closes 1",
+      "2 Slow patch Closes 1",
+    ]
+
+    team.rule("Bus storm", :ruled_out)
+    team.rule("Power", :ruled_out)
+    team.rule("No guard", :confirmed)
+    wait(15s)
+    expect tab.is_visible("1 of 2 explanations survives")
+      and tab.has_text(css("main"), "of the 5 boxes")
+    expect tab.texts(css(".survivors li")) == ["Overrun 1 open cause"]
+    expect ranking_in(tab) == ["1 Slow patch Closes 5"]
+    expect tab.texts(css(".legend li")) == ["1 confirmed", "1 open", "2 ruled out"]
+
+    (verdict, headline) =
+      each((Standing.ruled_out, "No explanation survives"), (:confirmed, "The fault is explained"))
+    team.rule("Slow patch", verdict)
+    wait(15s)
+    expect tab.is_visible(headline) and ranking_in(tab).is_empty()
+  })
+}
+
+test "marked rulings wait for the lead, and then causes in play that have evidence"
+    with scenarios, test_tabs {
+  play(() => {
+    team = crew_with_tree()
+    team.bo.send(team.attaching("No guard", :against))
+    team.rule("No guard", :ruled_out)
+    for cause in ["Power", "Bus storm", "No guard", "No guard"] {
+      team.bo.send(team.attaching(cause, :in_favor))
+    }
+
+    expect team.ann.open_tab("/investigations/{team.id}").texts(css(".waiting li")) == [
+      "No guard Needs another look: ruled out without seeing 2 pieces of evidence",
+      "Power Has 1 piece of evidence, and no ruling",
+    ]
+  })
+}
+
+test "an empty tree asks the lead to begin, and ranks nothing" with scenarios, test_tabs {
+  play(() => {
+    team = crew()
+    expect not team.bo.open_tab("/investigations/{team.id}").is_visible("New branch")
+    tab = team.ann.open_tab("/investigations/{team.id}")
+    expect tab.is_visible("Nothing is drawn yet") and ranking_in(tab).is_empty()
+    tab.type("New branch", "Power")
+    tab.click("Add")
+    expect ranking_in(tab) == ["1 Power Closes 2"] and tab.value("New branch") == ""
+  })
+}
