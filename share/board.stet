@@ -49,6 +49,7 @@ pub data Box {
   status: Status,
   is_in_play: Bool,
   is_in_doubt: Bool,
+  is_supposed: Bool = false,
   tally: Tally,
 }
 
@@ -87,6 +88,7 @@ pub fn Board.outlook(self, supposed: [Text] = []) -> Outlook {
   firm_top = ranking.without(@tree.weigh(firm_verdicts), supposed)
   var boxes = Map<Text, Box>()
   @add_boxes(edit boxes, top, firm_top, 0, true)
+  for id, edit box in boxes { box.is_supposed = supposed.has(id) }
   Outlook { top, boxes }
 }
 

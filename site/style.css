@@ -18,6 +18,7 @@ fieldset[name=code] { display: contents }
   --open: var(--primary-text);
   --confirmed: light-dark(#b4234f, #ff8fae);
   --cleared: light-dark(#0b7261, #5fd4bd);
+  --supposed: light-dark(#7231c4, #c9a6ff);
   --attention: light-dark(#92580a, #f5bd5c);
   --attention-fill: light-dark(#fff3d6, #3a2c12);
 }

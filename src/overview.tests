@@ -4,8 +4,11 @@ import server/scenarios { wait }
 import ../share/logic { Standing }
 import ./crews { crew, crew_with_tree }
 import ./main { play }
+import ./rulings
 
-fn ranking_in(tab: BrowserTab) -> List<Text> { tab.texts(css(".ranking li")) }
+fn ranking_in(tab: BrowserTab) -> List<Text> {
+  tab.texts(css(".ranking li")).map(row => row.replace(" What if?", ""))
+}
 
 test "the ranking and the survivors follow the rulings" with scenarios, test_tabs {
   play(() => {
@@ -65,5 +68,36 @@ test "an empty tree asks the lead to begin, and ranks nothing" with scenarios, t
     tab.type("New branch", "Power")
     tab.click("Add")
     expect ranking_in(tab) == ["1 Power Closes 2"] and tab.value("New branch") == ""
+  })
+}
+
+test "a what-if ranks again without saving anything, and ends when it's left"
+    with scenarios, test_tabs {
+  play(() => {
+    team = crew_with_tree()
+    tab = team.cy.open_tab("/investigations/{team.id}")
+    tab.hover(css(".ranking li", showing: "No guard"))
+    expect tab.texts(css(".would-close .title"))
+      == ["Overrun", "Late task", "Bus storm", "Slow patch", "No guard"]
+
+    tab.click("Suppose that Bus storm is disproved")
+    expect ranking_in(tab) == ["1 Slow patch Closes 4", "1 No guard Closes 4", "3 Power Closes 1"]
+    expect tab.texts(css(".is-supposed")) == ["Bus storm If disproved"]
+    tab.click("Suppose that Slow patch is disproved")
+    expect ranking_in(tab) == ["1 Power Closes 2"]
+    expect team.ann.send(Server.rulings.list(team.id)).is_empty()
+
+    tab.click("Stop supposing Bus storm")
+    expect ranking_in(tab)[0] == "1 Bus storm Closes 4"
+    match each(0, 1, 2) {
+      0 => tab.click("Back to the real rulings")
+      1 => for link in ["Team", "Tree"] { tab.click(link) }
+      else => {
+        team.rule("Slow patch", :confirmed)
+        wait(15s)
+      }
+    }
+
+    expect ranking_in(tab)[0] == "1 No guard Closes 5" and tab.count(css(".what-if")) == 0
   })
 }

@@ -29,6 +29,12 @@
 .box.is-closed { border: 1px dashed var(--input); background: var(--background); color: var(--muted-foreground) }
 .box.is-fault { border-width: 2px; border-color: var(--foreground) }
 .box.is-marked { border: 1.5px solid var(--attention); background: var(--attention-fill) }
+
+.box.would-close, .box.is-supposed {
+  border: 2px solid var(--supposed);
+  background: color-mix(in srgb, var(--supposed) 12%, var(--card));
+}
+
 .box[aria-current] { outline: 3px solid var(--primary); outline-offset: 0 }
 
 .title {

@@ -2,8 +2,10 @@
 import icons { Icon }
 import extra/zoomable { Zoomable }
 import ../../share/board { Box, Outlook }
+import ../../share/ranking
 import ./diagram_layout { Spot, box_height, box_width, gutter }
 import ./labels { StatusIcon }
+import ./what_if
 
 // A small tree gets this much room anyway, or it would be blown up to fill the pane.
 const least_width = 900
@@ -13,6 +15,12 @@ pub view Diagram(id: Text, outlook: Outlook, selected: Text?, hides_fallen: Bool
   live plan = diagram_layout.plan(outlook.top, hides_fallen)
   live width = max(@plan.width, least_width)
   live height = max(@plan.height, least_height)
+  live would_close = if selected is none and what_if.pointed_at is some(cause_id) {
+    ranking.closed_by(outlook.top, cause_id)
+  } else {
+    []
+  }
+
   live placed = outlook.boxes.values().filter_map(box => (box, try @plan.spots.get(box.id)))
 
   <Zoomable class="diagram" label="Diagram" fills wheel_zooms most={max(4.0, F64(@height) / 250.0)}>
@@ -35,7 +43,12 @@ pub view Diagram(id: Text, outlook: Outlook, selected: Text?, hides_fallen: Bool
           width={box_width + 8}
           height={box_height + 8}
         >
-          <BoxLink id={id} box={box} is_selected={selected == box.id}/>
+          <BoxLink
+            id={id}
+            box={box}
+            is_selected={selected == box.id}
+            would_close={@would_close.has(box.id)}
+          />
         </foreignObject>
       }
     </svg>
@@ -73,12 +86,14 @@ view GateSign(box: Box, spot: Spot) {
   </g>
 }
 
-view BoxLink(id: Text, box: Box, is_selected: Bool) {
+view BoxLink(id: Text, box: Box, is_selected: Bool, would_close: Bool) {
   live is_flagged = box.tally.needs_another_look() or box.is_in_doubt
 
   <a
     class="box is-{box.status.name}"
     class.is-closed={not box.is_in_play}
+    class.would-close={would_close}
+    class.is-supposed={box.is_supposed}
     class.is-fault={box.depth == 0}
     class.is-marked={box.tally.needs_another_look()}
     href={labels.branch_address(id, box.id)}

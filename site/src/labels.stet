@@ -29,6 +29,7 @@ pub fn kind_label(box: Box) -> Str {
 
 // The fault happened whatever the rulings say, so its status is put in terms of its explanations.
 pub fn box_status(box: Box) -> Str {
+  if box.is_supposed { return "If disproved" }
   match (box.depth, box.status) {
     (0, :confirmed) => "Explained"
     (0, :ruled_out) => "Nothing survives"

@@ -3,6 +3,6 @@
 
 .line { display: flex; align-items: center; gap: 0.5rem; min-width: 0; padding-block: 0.25rem }
 .line > * { flex: none }
-.line > .title { flex: 0 1 auto; overflow: hidden; text-overflow: ellipsis }
+.line > .title { flex: 0 1 auto; overflow: hidden; text-overflow: ellipsis; white-space: nowrap }
 .is-ruled_out > .title { color: var(--muted-foreground); text-decoration: line-through }
 .is-moot > .title { color: var(--muted-foreground) }

@@ -1,4 +1,5 @@
 // The tree as an indented list, which suits the keyboard and a phone. The lead moves branches here.
+import icons { Icon }
 import extra/tree_view
 import extra/tree_view/movable
 import extra/viewers/trees
@@ -47,10 +48,14 @@ view OutlineText(box: Box) {
   <span class="line is-{box.status.name}">
     <StatusIcon status={box.status}/>
     <span class="title">{box.branch.title}</span>
-    if box.tally.needs_another_look() { <span class="badge attention">"Another look"</span> }
+    if box.tally.needs_another_look() {
+      <span class="badge attention">
+        <Icon name={icons.flag}/><span class="wide-only">"Another look"</span>
+      </span>
+    }
     <span class="sr-only">{labels.box_status(box)}</span>
     if not box.is_cause {
-      <small class="muted">{labels.gate_label(box.branch.gate)}</small>
+      <small class="muted wide-only">{labels.gate_label(box.branch.gate)}</small>
     }
   </span>
 }

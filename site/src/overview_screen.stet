@@ -8,12 +8,13 @@ import ./branch_tools { AddBranchForm }
 import ./labels { StatusIcon }
 import ./progress_bar { ProgressBar }
 import ./ranking_section { RankingSection }
+import ./what_if
 import ./workspace { Workspace }
 
 view OverviewScreen(id: Text) at "/investigations/{id}" in Workspace {
   live board = await Server.investigations.standing(id)
   live summary = await Server.investigations.summary(id)
-  live outlook = @board.outlook()
+  live outlook = @board.outlook(supposed: what_if.supposed(@board))
   live may_draw = @summary.allowed.has(:draw)
   live fault = @outlook.fault()
 
@@ -24,7 +25,6 @@ view OverviewScreen(id: Text) at "/investigations/{id}" in Workspace {
         <Icon name={icons.flag}/>"This rests on a ruling that needs another look."
       </p>
     }
-    if not @outlook.top.is_cause() { <ProgressBar progress={@outlook.progress()}/> }
   </header>
   if @outlook.top.is_cause() {
     <FirstSteps may_draw={@may_draw}/>
@@ -33,7 +33,12 @@ view OverviewScreen(id: Text) at "/investigations/{id}" in Workspace {
   }
   if @may_draw { <AddBranchForm id={id} parent_id={@fault.id}/> }
   <Waiting id={id} outlook={@outlook}/>
-  if not @outlook.top.is_cause() { <RankingSection id={id} outlook={@outlook}/> }
+  if not @outlook.top.is_cause() {
+    <RankingSection id={id} outlook={@outlook}/>
+    <section class="stack">
+      <h3>"All the causes"</h3><ProgressBar progress={@outlook.progress()}/>
+    </section>
+  }
   if not @fault.branch.notes.is_blank() {
     <section class="stack">
       <h3>"What was observed"</h3><p class="prose muted">{@fault.branch.notes}</p>
@@ -47,6 +52,7 @@ pub fn headline(outlook: Outlook) -> Text {
     :ruled_out => "No explanation survives"
     :confirmed => "The fault is explained"
     :open if drawn == 0 => "Nothing is drawn yet"
+    :open if outlook.top.gate is :needs_all => "Everything that the fault needs is still possible"
     :open => "{left} of {drawn.with_noun("explanation", "explanations")} {if left == 1 { "survives" } else { "survive" }}"
   }
 }

@@ -7,3 +7,7 @@ section > p { margin: 0.15rem 0 0.4rem; font-size: 0.85rem }
 .reach small { flex: none; min-width: 4.2rem; color: var(--muted-foreground) }
 .track { flex: 1; height: 0.35rem; border-radius: 0.2rem; background: color-mix(in srgb, var(--open) 12%, transparent) }
 .track span { display: block; min-width: 3px; height: 100%; border-radius: inherit; background: var(--open) }
+
+/* This sits above the link that covers its row. */
+.suppose { position: relative; z-index: 1; flex: none }
+.suppose :global(button) { color: var(--supposed) }

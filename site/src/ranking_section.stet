@@ -2,10 +2,14 @@
 import ../../share/board { Outlook }
 import ../../share/ranking
 import ./labels
+import ./what_if
 
 pub view RankingSection(id: Text, outlook: Outlook) {
   live prospects = ranking.rank(outlook.top)
   live in_play = outlook.top.in_play().size
+
+  // A row that's removed under the pointer, as when its link is followed, never hears it leave.
+  task forget_pointer { what_if.point_at(none) }
 
   if not @prospects.is_empty() {
     <section>
@@ -13,10 +17,15 @@ pub view RankingSection(id: Text, outlook: Outlook) {
       <p class="muted">
         "How many of the {@in_play} boxes still in play each would close, if disproved."
       </p>
-      <ol class="links ranking">
+      <ol class="links ranking" tabindex="-1">
         for prospect in @prospects {
           box = outlook.boxes.get(prospect.id) else continue
-          <li>
+          <li
+            on.pointerenter={what_if.point_at(prospect.id)}
+            on.pointerleave={what_if.point_at(none)}
+            on.focusin={what_if.point_at(prospect.id)}
+            on.focusout={what_if.point_at(none)}
+          >
             <span class="place">{ranking.place(@prospects, prospect)}</span>
             <div class="cause">
               <a href={labels.branch_address(id, box.id)}>{box.branch.title}</a>
@@ -27,6 +36,9 @@ pub view RankingSection(id: Text, outlook: Outlook) {
                 <small>"Closes {prospect.closes}"</small>
               </div>
             </div>
+            <span class="suppose">
+              <what_if.SupposeButton cause_id={box.id} title={box.branch.title}/>
+            </span>
           </li>
         }
       </ol>

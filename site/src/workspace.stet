@@ -5,6 +5,7 @@ import extra/panes { Pane, Panes }
 import ../../src/investigations
 import ./case_layout { Case }
 import ./tree_pane { TreePane }
+import ./what_if
 
 const sides = [Pane { label: "Tree", least: 320 }, Pane { label: "Details", size: 430, least: 340 }]
 
@@ -21,10 +22,14 @@ task follow_width {
 pub view Workspace(id: Text, children: view()) at "/investigations/{id}" in Case {
   live board = await Server.investigations.standing(id)
   live summary = await Server.investigations.summary(id)
-  live outlook = @board.outlook()
+  live outlook = @board.outlook(supposed: what_if.supposed(@board))
   live selected = router.segments().get(3)
   live may_draw = @summary.allowed.has(:draw)
 
+  // A what-if that was forgotten could be taken for the real rulings on a later visit.
+  task begin_afresh { what_if.clear() }
+
+  <what_if.Banner board={@board}/>
   if @is_narrow {
     <main>
       if @selected is none {
