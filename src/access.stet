@@ -3,9 +3,10 @@
 import calls
 import server/backend { Tx, User }
 import server/private_rows { Private, Reader }
+import ../share/board { Board }
 import ../share/record { Evidence, Ruling }
 import ../share/tree { Tree }
-import ./state { Investigation, State }
+import ./state { Event, Investigation, State }
 
 pub type TeamRole = lead | engineer | observer
 pub type Action = attach | rule | draw | choose_team | leave | step_in
@@ -109,6 +110,14 @@ pub fn Viewer.evidence(self, db: State) -> List<Evidence> {
 // The oldest comes first.
 pub fn Viewer.rulings(self, db: State) -> List<Ruling> {
   db.rulings.all().under(@investigation_id).values().map(row => @open(row))
+}
+
+pub fn Viewer.event(self, db: State, number: Int) -> Event {
+  @open(db.history.get((@investigation_id, number)) else panic("the history has no gaps"))
+}
+
+pub fn Viewer.board(self, db: State) -> Board {
+  board.sum_up(@tree(db), @evidence(db), @rulings(db))
 }
 
 fn Viewer.open<T: Copy + Owned>(self, stored: Private<T>) -> T {

@@ -2,11 +2,13 @@
 import calls { Edit, Seen }
 import extra/viewers/nesting { Move }
 import server/backend { Tx }
+import ../share/changes
 import ../share/logic { Gate }
 import ../share/record
 import ../share/texts { Notes, Title }
 import ../share/tree { Branch, Tree, is_tree, max_branches, max_depth }
 import ./access { Viewer }
+import ./history { Deed }
 import ./state { State }
 
 pub data Wording { title: Title, notes: Notes }
@@ -17,7 +19,8 @@ export mutation add(edit db: State, edit tx: Tx, id: Text, parent_id: Text, titl
   drawn = lead.tree(db)
   parent = find(drawn, parent_id)
   branch = Branch { id: tx.new_id(), parent: parent.id, title }
-  redraw(edit db, lead, drawn.branches + [branch])
+  deed = "added “{title}” under “{parent.title}”"
+  redraw(edit db, tx, lead, drawn.branches + [branch], branch.id, deed)
   branch.id
 }
 
@@ -33,7 +36,13 @@ export mutation reword(
   saved = find(drawn, branch_id)
   wording = change.over(Wording { title: saved.title, notes: saved.notes })
   reworded = Branch { ..saved, title: wording.title, notes: wording.notes }
-  redraw(edit db, lead, replacing(drawn, reworded))
+  deed = if reworded.title == saved.title {
+    "edited the notes on “{saved.title}”"
+  } else {
+    "reworded “{saved.title}” as “{reworded.title}”"
+  }
+
+  redraw(edit db, tx, lead, replacing(drawn, reworded), branch_id, deed)
   wording
 }
 
@@ -41,7 +50,8 @@ export mutation set_gate(edit db: State, edit tx: Tx, id: Text, branch_id: Text,
   lead = access.actor(db, tx, id, :draw)
   drawn = lead.tree(db)
   saved = find(drawn, branch_id)
-  redraw(edit db, lead, replacing(drawn, Branch { ..saved, gate }))
+  deed = "made “{saved.title}” need {if gate == :needs_all { "all" } else { "just one" }} of its branches"
+  redraw(edit db, tx, lead, replacing(drawn, Branch { ..saved, gate }), branch_id, deed)
 }
 
 export mutation move(edit db: State, edit tx: Tx, id: Text, to: Move) {
@@ -58,7 +68,7 @@ export mutation move(edit db: State, edit tx: Tx, id: Text, to: Move) {
     it => it.parent,
     (it, above) => Branch { ..it, parent: above },
   )
-  redraw(edit db, lead, rearranged)
+  redraw(edit db, tx, lead, rearranged, moved.id, "moved “{moved.title}” under “{parent.title}”")
 }
 
 // `seen` has the ids of the branch and all under it, so that nothing goes which the lead wasn't
@@ -76,7 +86,8 @@ export mutation remove(
   if top.parent is none { fail calls.invalid("The fault itself can't be removed.") }
   limb = drawn.limb(top).map(branch => branch.id)
   seen.check_unchanged(limb)
-  redraw(edit db, lead, drawn.branches.filter(branch => not limb.has(branch.id)))
+  rest = drawn.branches.filter(branch => not limb.has(branch.id))
+  redraw(edit db, tx, lead, rest, top.parent, "removed “{top.title}”")
 }
 
 pub fn find(drawn: Tree, branch_id: Str) -> Branch {
@@ -98,8 +109,17 @@ fn replacing(drawn: Tree, changed: Branch) -> List<Branch> {
   drawn.branches.map(branch => if branch.id == changed.id { changed } else { branch })
 }
 
-// Every change to a tree is saved here.
-fn redraw(edit db: State, lead: Viewer, take all_branches: List<Branch>) {
+// Every change to a tree is saved here. `branch_id` and `deed` are for the history.
+fn redraw(
+  edit db: State,
+  tx: Tx,
+  lead: Viewer,
+  take all_branches: List<Branch>,
+  branch_id: Text?,
+  deed: Str,
+) {
+  before = lead.board(db)
+  if all_branches == before.tree.branches { return }
   if not is_tree(all_branches) {
     fail calls.invalid(
       "A tree can have up to {max_branches} boxes, and {max_depth} levels under the fault."
@@ -109,6 +129,8 @@ fn redraw(edit db: State, lead: Viewer, take all_branches: List<Branch>) {
   redrawn = Tree { branches: all_branches }
   check_hides_nothing(db, lead, redrawn)
   db.trees.put(lead.investigation_id, lead.seal(redrawn))
+  effect = changes.describe(before.outlook(), lead.board(db).outlook())
+  history.note(edit db, tx, lead, Deed { topic: :tree, deed, branch_id, effect })
 }
 
 fn check_hides_nothing(db: State, lead: Viewer, redrawn: Tree) {

@@ -7,6 +7,7 @@ import ../share/tree { Tree }
 import ./access { Viewer }
 import ./account
 import ./drawing
+import ./history { Deed }
 import ./state { State }
 
 // A piece of evidence as the page shows it. A withdrawal has no stance, and its summary is why.
@@ -90,6 +91,22 @@ export mutation withdraw(edit db: State, edit tx: Tx, id: Text, number: Int, rea
 
 fn append(edit db: State, tx: Tx, author: Viewer, cause_id: Str, take content: Content) {
   number = db.evidence.count_under(author.investigation_id) + 1
+  cause = author.tree(db).title_of(cause_id)
+  (deed, quote): (Text, Text) = match content {
+    :finding(Finding { stance: :in_favor, summary, .. }) =>
+      ("attached E{number} for “{cause}”", summary)
+    :finding(Finding { stance: :against, summary, .. }) =>
+      ("attached E{number} against “{cause}”", summary)
+    :withdrawal(withdrawn, reason) => ("withdrew E{withdrawn} from “{cause}”", reason)
+  }
+
+  history.note(edit db, tx, author, Deed {
+    topic: :evidence,
+    deed,
+    branch_id: Text(cause_id),
+    quote,
+  })
+
   entry = Evidence { number, cause_id, author_id: author.user_id, at: tx.now, content }
   db.evidence.insert((author.investigation_id, number), author.seal(entry))
 }

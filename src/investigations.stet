@@ -6,6 +6,7 @@ import ../share/texts { Notes, Title }
 import ../share/tree { Branch, Tree }
 import ./access { Action, TeamRole, Viewer }
 import ./account
+import ./history { Deed }
 import ./state { Investigation, State }
 
 pub data Summary {
@@ -19,7 +20,7 @@ pub data Summary {
 }
 
 fn summarize(db: State, viewer: Viewer) -> Summary {
-  summed = board_for(db, viewer)
+  summed = viewer.board(db)
   Summary {
     id: viewer.investigation_id,
     title: summed.tree.fault().title,
@@ -40,11 +41,7 @@ export query summary(user: User, db: State, id: Text) -> Summary {
 }
 
 export query standing(user: User, db: State, id: Text) -> Board {
-  board_for(db, access.viewer(db, user, id))
-}
-
-pub fn board_for(db: State, viewer: Viewer) -> Board {
-  board.sum_up(viewer.tree(db), viewer.evidence(db), viewer.rulings(db))
+  access.viewer(db, user, id).board(db)
 }
 
 export mutation open(edit db: State, edit tx: Tx, title: Title, notes: Notes = "") -> Text {
@@ -53,5 +50,8 @@ export mutation open(edit db: State, edit tx: Tx, title: Title, notes: Notes = "
   db.seats.insert((id, tx.user_id), :engineer)
   fault = Branch { id: tx.new_id(), parent: none, title, notes }
   db.trees.insert(id, Private(id, Tree { branches: [fault] }))
+
+  opening = Deed { topic: :investigation, deed: "opened the investigation", quote: title }
+  history.note(edit db, tx, access.actor(db, tx, id, :draw), opening)
   id
 }

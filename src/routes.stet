@@ -5,6 +5,7 @@ import ./account
 import ./account_mail
 import ./drawing
 import ./evidence
+import ./history
 import ./investigations
 import ./people
 import ./reset
@@ -24,6 +25,7 @@ pub fn add(edit router: backend.Router) {
   account.add_routes(edit router)
   drawing.add_routes(edit router)
   evidence.add_routes(edit router)
+  history.add_routes(edit router)
   investigations.add_routes(edit router)
   people.add_routes(edit router)
   reset.add_routes(edit router)

@@ -74,6 +74,17 @@ pub State is saved_state.Stored {
       later_evidence_is_unseen(before, after),
     )
     proved require kept_marks
+
+    // The history
+    history_is_fixed = after.history.all_old_rows(before.history, _ => false)
+    kept_history = tx.keeps_rule("the history is never changed or erased", history_is_fixed)
+    proved require kept_history
+
+    history_is_signed = after.history.all_changes(before.history, (_, _, row) => {
+      row is some(event) and inside(event).person_id == user_id
+    })
+
+    tx.guard_rule("the history names whoever made a change", history_is_signed)
   }
 
   fn invariants(before: State, after: State, edit checks: saved_state.Checks) {

@@ -1,12 +1,14 @@
 // The lead's rulings on the causes.
 import calls { Seen }
 import server/backend { Tx, User }
+import ../share/changes
 import ../share/logic { Standing }
 import ../share/record { Ruling }
 import ../share/texts { Reason }
 import ./access
 import ./account
 import ./drawing
+import ./history { Deed }
 import ./state { State }
 
 pub data ShownRuling {
@@ -57,6 +59,16 @@ export mutation rule(
     fail calls.invalid("A ruling can't rest on evidence that hasn't arrived.")
   }
 
+  effect = changes.of_ruling(lead.board(db), cause_id, verdict)
+  deed = "{verb(verdict)} “{cause.title}”"
+  history.note(edit db, tx, lead, Deed {
+    topic: :ruling,
+    deed,
+    branch_id: cause_id,
+    quote: reason,
+    effect,
+  })
+
   number = db.rulings.count_under(id) + 1
   ruling = Ruling {
     number,
@@ -69,4 +81,10 @@ export mutation rule(
   }
 
   db.rulings.insert((id, number), lead.seal(ruling))
+}
+
+table verb(verdict: Standing) -> Str {
+  :ruled_out => "ruled out"
+  :confirmed => "confirmed"
+  :open      => "kept open"
 }

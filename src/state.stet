@@ -25,6 +25,20 @@ pub SeatIndexes is store.Indexes<(Text, Text), Seat> {
   fn add_keys(edit self, key: (Text, Text), _seat: Seat) { @person.add(key.1) }
 }
 
+pub type Topic = investigation | team | tree | evidence | ruling
+
+// An entry in the history. It's kept in words, so that it reads as it did when branches are later
+// reworded or removed.
+pub data Event {
+  person_id: Text,
+  at: Moment,
+  topic: Topic,
+  deed: Text,
+  branch_id: Text?,
+  quote: Text,
+  effect: Text,
+}
+
 // A Private row belongs to its investigation, and only that team can look inside it.
 pub type State {
   // By user id. Show these to others, and not email addresses.
@@ -38,6 +52,7 @@ pub type State {
   // These are by investigation and number.
   pub evidence: store.Table<(Text, Int), Private<Evidence>> = store.Table(),
   pub rulings: store.Table<(Text, Int), Private<Ruling>> = store.Table(),
+  pub history: store.Table<(Text, Int), Private<Event>> = store.Table(),
 }
 
 pub State is store.Tables

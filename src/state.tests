@@ -172,3 +172,27 @@ test "redrawing hides no evidence, ruling or mark" {
     ("power", "top"), ("short", "power"),
   ])) == (verdict == :open and seen_through == 1)
 }
+
+fn note(edit db: State, person_id: Str, deed: Str) {
+  event = Event {
+    person_id,
+    at: Moment.epoch(),
+    topic: :team,
+    deed,
+    branch_id: none,
+    quote: "",
+    effect: "",
+  }
+
+  db.history.put(("reset", 1), Private("reset", event))
+}
+
+test "the history names whoever made a change, and is never changed or erased" {
+  expect is_allowed("bo", db => note(edit db, "bo", "left"))
+  expect not is_allowed("bo", db => note(edit db, "ann", "left"))
+
+  var noted = sample()
+  note(edit noted, "ann", "left")
+  expect not is_allowed("ann", before: noted, db => note(edit db, "ann", "stayed"))
+  expect not is_allowed("ann", before: noted, db => db.history.remove(("reset", 1)))
+}

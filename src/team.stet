@@ -3,6 +3,7 @@ import calls
 import server/backend { Tx, User }
 import ./access { TeamRole, Viewer }
 import ./account
+import ./history { Deed }
 import ./state { Investigation, State }
 
 pub type Seat = state.Seat
@@ -31,14 +32,16 @@ export query list(user: User, db: State, id: Text) -> List<Teammate> {
 // People are added by address, since anyone can choose any name. Those who are already on the team
 // keep their seats.
 export mutation add(edit db: State, edit tx: Tx, id: Text, emails: Addresses, seat: Seat) {
-  _ = access.actor(db, tx, id, :choose_team)
+  lead = access.actor(db, tx, id, :choose_team)
   for email in emails {
     invariant every key: (Text, Text) {
       key.0 == id or db.seats.row(key) == (old db).seats.row(key)
     }
 
     person_id = account_with(tx, email.trim())
-    if not db.seats.has((id, person_id)) { db.seats.insert((id, person_id), seat) }
+    if db.seats.has((id, person_id)) { continue }
+    db.seats.insert((id, person_id), seat)
+    note(edit db, tx, lead, "added {account.name_of(db, person_id)} as an {seat.name}")
   }
 }
 
@@ -54,36 +57,44 @@ fn account_with(tx: Tx, email: Str) -> Text {
 }
 
 export mutation set_seat(edit db: State, edit tx: Tx, id: Text, person_id: Text, seat: Seat) {
-  check_is_teammate(db, access.actor(db, tx, id, :choose_team), person_id)
+  lead = access.actor(db, tx, id, :choose_team)
+  name = teammate_name(db, lead, person_id)
   db.seats.put((id, person_id), seat)
+  note(edit db, tx, lead, "made {name} an {seat.name}")
 }
 
 // What they've attached stays, under their name.
 export mutation remove(edit db: State, edit tx: Tx, id: Text, person_id: Text) {
-  check_is_teammate(db, access.actor(db, tx, id, :choose_team), person_id)
+  lead = access.actor(db, tx, id, :choose_team)
+  name = teammate_name(db, lead, person_id)
   db.seats.remove((id, person_id))
+  note(edit db, tx, lead, "removed {name} from the team")
 }
 
 export mutation leave(edit db: State, edit tx: Tx, id: Text) {
-  _ = access.actor(db, tx, id, :leave)
+  leaver = access.actor(db, tx, id, :leave)
   db.seats.remove((id, tx.user_id))
+  note(edit db, tx, leaver, "left the team")
 }
 
 export mutation hand_over(edit db: State, edit tx: Tx, id: Text, person_id: Text) {
   lead = access.actor(db, tx, id, :choose_team)
-  check_is_teammate(db, lead, person_id)
+  name = teammate_name(db, lead, person_id)
   if db.departed.has(person_id) { fail calls.invalid("Their account is disabled.") }
   db.seats.put((id, person_id), :engineer)
   db.investigations.put(id, Investigation { ..lead.investigation, lead_id: person_id })
+  note(edit db, tx, lead, "handed the lead to {name}")
 }
 
 // Without this, an investigation would be stuck once its lead's account was disabled.
 export mutation step_in(edit db: State, edit tx: Tx, id: Text) {
   engineer = access.actor(db, tx, id, :step_in)
   db.investigations.put(id, Investigation { ..engineer.investigation, lead_id: tx.user_id })
+  note(edit db, tx, engineer, "took over the lead, since the last lead's account was disabled")
 }
 
-fn check_is_teammate(db: State, lead: Viewer, person_id: Str) {
+// Fails unless they're someone else on the lead's team.
+fn teammate_name(db: State, lead: Viewer, person_id: Str) -> Text {
   if person_id == lead.user_id {
     fail calls.invalid("Hand over the lead to someone else first.")
   }
@@ -91,4 +102,10 @@ fn check_is_teammate(db: State, lead: Viewer, person_id: Str) {
   if not db.seats.has((lead.investigation_id, person_id)) {
     fail calls.invalid("They're no longer on the team.")
   }
+
+  account.name_of(db, person_id)
+}
+
+fn note(edit db: State, tx: Tx, person: Viewer, deed: Str) {
+  history.note(edit db, tx, person, Deed { topic: :team, deed })
 }

@@ -1,0 +1,54 @@
+import server/scenarios
+import ./crews { Crew, crew, crew_with_tree }
+import ./main { play }
+import ./evidence
+import ./drawing
+import ./team
+
+fn Crew.latest(self, count: Int) -> List<Text> {
+  events = @cy.send(Server.history.page(@id)).events
+  events[..count].reversed().map(it => "{it.person} {it.done.deed}. {it.done.effect}".trim())
+}
+
+test "the history says who did what, and what fell or came back" with scenarios {
+  play(() => {
+    team = crew_with_tree()
+    team.bo.send(team.attaching("No guard", :against))
+    team.rule("No guard", :ruled_out)
+    team.bo.send(Server.evidence.withdraw(team.id, 1, "Wrong build"))
+    for _ in 0..2 {
+      team.ann.send(Server.drawing.set_gate(team.id, team.branch("Overrun"), :needs_one))
+    }
+
+    team.ann.send(team.removal("Late task"))
+    team.ann.send(team.moving("Power", "Overrun"))
+    team.ann.send(Server.team.hand_over(team.id, team.person("Bo")))
+    expect team.latest(7) == [
+      "Bo attached E1 against “No guard”.",
+      "Ann ruled out “No guard”. “Overrun” falls.",
+      "Bo withdrew E1 from “No guard”.",
+      "Ann made “Overrun” need just one of its branches. “Overrun” is open again.",
+      "Ann removed “Late task”. “Overrun” falls.",
+      "Ann moved “Power” under “Overrun”. “Overrun” is open again.",
+      "Ann handed the lead to Bo.",
+    ]
+  })
+}
+
+test "the second page starts where the first one ends" with scenarios {
+  play(() => {
+    team = crew()
+    fault = team.branch("Reset")
+    for _ in 1..=49 {
+      _ = team.ann.send(Server.drawing.add(team.id, fault, "A cause"))
+    }
+
+    first = team.cy.send(Server.history.page(team.id))
+    expect first.events.size == 50 and first.events[0].number == 52
+    second = team.cy.send(Server.history.page(team.id, first.older))
+    expect second.events.map(it => it.done.deed)
+      == ["added Bo as an engineer", "opened the investigation"]
+    expect second.older is none
+    expect team.cy.send(Server.history.page(team.id, each(1, -5))).events.is_empty()
+  })
+}
