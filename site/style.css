@@ -66,3 +66,5 @@ fieldset[name=code] { display: contents }
 .notice { display: flex; align-items: start; gap: 0.55rem; margin: 0; padding: 0.6rem 0.75rem; border-radius: var(--radius); background: var(--attention-fill); color: var(--attention); font-size: 0.88rem }
 .notice > svg { flex: none; margin-top: 0.15rem }
 .notice > button { flex: none; margin-inline-start: auto }
+
+.flow.reading { max-width: 52rem }

@@ -1,3 +1,4 @@
+import test_tabs { css }
 import server/scenarios
 import ./crews { Crew, crew, crew_with_tree }
 import ./main { play }
@@ -50,5 +51,20 @@ test "the second page starts where the first one ends" with scenarios {
       == ["added Bo as an engineer", "opened the investigation"]
     expect second.older is none
     expect team.cy.send(Server.history.page(team.id, each(1, -5))).events.is_empty()
+  })
+}
+
+test "the history's page shows a ruling with its reason, and leads to its cause"
+    with scenarios, test_tabs {
+  play(() => {
+    team = crew_with_tree()
+    team.rule("No guard", :ruled_out)
+    tab = team.cy.open_tab("/investigations/{team.id}/team")
+    tab.click("History")
+    expect tab.count(css(".timeline li")) == 11 and not tab.is_visible("Older")
+    expect tab.texts(css(".timeline li:first-child p"))
+      == ["Ann ruled out “No guard”", "The data says so", "“Overrun” falls."]
+    tab.click("ruled out “No guard”")
+    expect tab.address() == team.address("No guard")
   })
 }

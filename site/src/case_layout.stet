@@ -19,9 +19,15 @@ pub view Case(id: Text, children: view()) at "/investigations/{id}" in Shell {
         <a href="/investigations/{id}" aria-current={if @section is "" | "branches" { "page" }}>
           <Icon name={icons.network}/>"Tree"
         </a>
-        <a href="/investigations/{id}/team" aria-current={if @section == "team" { "page" }}>
-          <Icon name={icons.users}/>"Team"
-        </a>
+        for (path, label, icon) in [
+          ("history", "History", icons.history),
+          ("team", "Team", icons.users),
+        ]
+            key path {
+          <a href="/investigations/{id}/{path}" aria-current={if @section == path { "page" }}>
+            <Icon name={icon}/>{label}
+          </a>
+        }
       </nav>
     </header>
     children()

@@ -25,12 +25,14 @@ pub fn open() -> Text {
       :gate(name, gate) => await Server.drawing.set_gate(id, find(drawn, name).id, gate)
       :attach(name, Finding { stance, summary, details, .. }) => {
         cause = find(drawn, name)
+
         // allow(unchecked-edit): nobody else is on this team yet.
         await Server.evidence.attach(id, cause.id, Seen.of(cause.title), stance, summary, details)
         evidence_count += 1
       }
       :rule(name, verdict, reason) => {
         cause = find(drawn, name)
+
         // allow(unchecked-edit): nobody else is on this team yet.
         question = Seen.of(Question { title: cause.title, replaces: none })
         await Server.rulings.rule(id, cause.id, question, evidence_count, verdict, reason)
