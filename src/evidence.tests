@@ -144,3 +144,27 @@ test "an engineer keeps what they've typed if the cause is broken down meanwhile
     expect tab.value("What did you find?") == "The bus held 28 V"
   })
 }
+
+test "the table lists all the evidence, and finds it by its number or its words"
+    with scenarios, test_tabs {
+  play(() => {
+    team = crew_with_tree()
+    tab = team.cy.open_tab("/investigations/{team.id}/evidence")
+    expect tab.is_visible("Nobody has attached any evidence yet.")
+    team.bo.send(team.attaching("Power", :against, "The bus held 28 V"))
+    team.ann.send(team.attaching("Bus storm", :in_favor, "Retries spiked"))
+    team.bo.send(Server.evidence.withdraw(team.id, 1, "Wrong day"))
+    tab.reload()
+    expect tab.texts(css("tbody td:nth-child(-n+5)")).chunks(5).map(row => row.join(" | ")) == [
+      "E3 | Withdrawal | Withdraws E1: Wrong day | Power | Bo",
+      "E2 | For | Retries spiked | Bus storm | Ann",
+      "E1 | Withdrawn | The bus held 28 V | Power | Bo",
+    ]
+
+    tab.type("Search", each("E2", "spiked"))
+    wait(1s)
+    expect tab.texts(css(".row-link")) == ["E2"]
+    tab.click("E2")
+    expect tab.address() == team.address("Bus storm")
+  })
+}

@@ -5,6 +5,7 @@ import site
 import ./layout { Layout }
 import ./account_screen
 import ./branch_screen
+import ./evidence_screen
 import ./history_screen
 import ./home_screen
 import ./overview_screen

@@ -20,6 +20,7 @@ pub view Case(id: Text, children: view()) at "/investigations/{id}" in Shell {
           <Icon name={icons.network}/>"Tree"
         </a>
         for (path, label, icon) in [
+          ("evidence", "Evidence", icons.paperclip),
           ("history", "History", icons.history),
           ("team", "Team", icons.users),
         ]

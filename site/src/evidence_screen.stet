@@ -1,0 +1,91 @@
+// All of an investigation's evidence, in a table to search and sort.
+import fields
+import locale
+import extra/data_table { DataTable }
+import ../../share/record { Stance }
+import ../../src/evidence { Exhibit }
+import ./case_layout { Case }
+import ./exhibits { StanceBadge }
+import ./labels
+
+// `points` is the stance in words, for the filter.
+data Row {
+  number: Int,
+  code: Text,
+  points: Text,
+  finding: Text,
+  details: Text,
+  cause: Text,
+  cause_id: Text,
+  author: Text,
+  at: Moment,
+}
+
+Row is fields.Fields
+
+fn row_for(exhibit: Exhibit) -> Row {
+  Exhibit { number, details, cause, cause_id, author, at, .. } = exhibit
+  points = match exhibit.stance {
+    none => "Withdrawal"
+    some(_) if exhibit.is_withdrawn => "Withdrawn"
+    some(:in_favor) => "For"
+    some(:against) => "Against"
+  }
+
+  Row {
+    number,
+    code: "E{number}",
+    points,
+    finding: exhibits.headline(exhibit),
+    details,
+    cause,
+    cause_id,
+    author,
+    at,
+  }
+}
+
+view EvidenceScreen(id: Text) at "/investigations/{id}/evidence" in Case {
+  live found = await Server.evidence.list(id)
+  live columns = [
+    data_table.column("number", "No.", also_shows: ["code"]),
+    data_table.column("points", "Points", filter: true, cell_class: "card-top"),
+    data_table.column("finding", "Finding", cell_class: "wrap", also_shows: ["details"]),
+    data_table.column("cause", "Cause", filter: true, cell_class: "wrap"),
+    data_table.column("author", "From", filter: true),
+    data_table.column("at", "Attached"),
+  ]
+  live table =
+    data_table.table(@found.map(row_for), row => row.code, @columns, default_sort: "-number")
+
+  <main class="flow">
+    <hgroup>
+      <h2>"Evidence"</h2>
+      <p>"Everything that the team has found. To attach more, open its cause."</p>
+    </hgroup>
+    <DataTable table={@table} label="Evidence" empty="Nobody has attached any evidence yet.">
+      view cell(row, field) {
+        match field {
+          "number" => <a class="row-link" href={labels.branch_address(id, row.cause_id)}>
+            {row.code}
+          </a>
+          "points" => <Points words={row.points}/>
+          "finding" => <div>
+            if row.points == "Withdrawn" { <del>{row.finding}</del> } else { {row.finding} }
+            <small class="details muted">{row.details}</small>
+          </div>
+          "at" => "{locale.date_time(row.at)}"
+          else => "{@table.cell_text(row, field)}"
+        }
+      }
+    </DataTable>
+  </main>
+}
+
+view Points(words: Str) {
+  match words {
+    "For" => <StanceBadge stance={Stance.in_favor}/>
+    "Against" => <StanceBadge stance={Stance.against}/>
+    else => <span class="badge">{words}</span>
+  }
+}
