@@ -41,3 +41,4 @@ Staff and admins look after accounts. That doesn't let them into any investigati
 - Evidence is numbered E1, E2 and so on within an investigation. Its author can withdraw it, with a reason. It's then struck out and no longer counted, and the withdrawal gets a number of its own.
 - Every ruling has a reason. A later ruling replaces an earlier one, which stays in the record.
 - Giving a cause branches makes it an explanation, and its evidence stays there as background. That's refused while it's ruled out, confirmed or marked for another look.
+- The lead can't conclude while a ruling is marked for another look. She can with causes still open, and can change the team afterward.

@@ -6,10 +6,10 @@ import server/private_rows { Private, Reader }
 import ../share/board { Board }
 import ../share/record { Evidence, Ruling }
 import ../share/tree { Tree }
-import ./state { Event, Investigation, State }
+import ./state { Conclusion, Event, Investigation, State }
 
 pub type TeamRole = lead | engineer | observer
-pub type Action = attach | rule | draw | choose_team | leave | step_in
+pub type Action = attach | rule | draw | conclude | reopen | choose_team | leave | step_in
 
 // Someone on an investigation's team. Only this module can make one.
 pub check Viewer {
@@ -75,6 +75,12 @@ pub fn may_withdraw(db: State, caller: Viewer, entry: Evidence) -> Bool {
 }
 
 fn refusal(db: State, caller: Viewer, action: Action) -> Str? {
+  is_concluded = db.conclusions.has(caller.investigation_id)
+  if action is :attach | :rule | :draw | :conclude and is_concluded {
+    return "This investigation has been concluded. The lead would have to reopen it."
+  }
+
+  if action is :reopen and not is_concluded { return "This investigation is already open." }
   if action is :step_in and not db.departed.has(caller.investigation.lead_id) {
     return "The lead is still here, so ask them to hand over."
   }
@@ -93,7 +99,8 @@ table role_refusal(role: TeamRole, action: Action) -> Str? {
   :lead     | _            => none
   _         | :rule        => "Only the lead makes rulings."
   _         | :draw        => "Only the lead can change the tree."
-  _         | :choose_team => "Only the lead can change the team."
+  _ | :conclude or :reopen => "Only the lead can conclude or reopen an investigation."
+  _ | :choose_team => "Only the lead can change the team."
 }
 
 // ## An investigation's rows
@@ -115,6 +122,8 @@ pub fn Viewer.rulings(self, db: State) -> List<Ruling> {
 pub fn Viewer.event(self, db: State, number: Int) -> Event {
   @open(db.history.get((@investigation_id, number)) else panic("the history has no gaps"))
 }
+
+pub fn Viewer.conclusion(self, db: State) -> Conclusion? { @open(try db.conclusions.get(@investigation_id)) }
 
 pub fn Viewer.board(self, db: State) -> Board {
   board.sum_up(@tree(db), @evidence(db), @rulings(db))

@@ -22,6 +22,9 @@ pub fn note(edit db: State, tx: Tx, person: Viewer, done: Deed) {
   db.history.insert((person.investigation_id, number), person.seal(event))
 }
 
+// This goes up with every change to an investigation.
+pub fn revision(db: State, viewer: Viewer) -> Int { db.history.count_under(viewer.investigation_id) }
+
 pub data ShownEvent { key number: Int, person: Text, at: Moment, done: Deed }
 
 // `older` is what to pass as `before` for the next page, if there is one.

@@ -17,6 +17,8 @@ pub data Summary {
   role: TeamRole,
   allowed: List<Action>,
   progress: Progress,
+  is_concluded: Bool,
+  revision: Int,
 }
 
 fn summarize(db: State, viewer: Viewer) -> Summary {
@@ -29,6 +31,8 @@ fn summarize(db: State, viewer: Viewer) -> Summary {
     role: viewer.role,
     allowed: access.allowed(db, viewer),
     progress: summed.outlook().progress(),
+    is_concluded: viewer.conclusion(db) is not none,
+    revision: history.revision(db, viewer),
   }
 }
 

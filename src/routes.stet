@@ -3,6 +3,7 @@ import server/backend
 import server/http
 import ./account
 import ./account_mail
+import ./conclusion
 import ./drawing
 import ./evidence
 import ./history
@@ -23,6 +24,7 @@ pub fn config() -> http.Config {
 // A file's add_routes serves its queries and mutations.
 pub fn add(edit router: backend.Router) {
   account.add_routes(edit router)
+  conclusion.add_routes(edit router)
   drawing.add_routes(edit router)
   evidence.add_routes(edit router)
   history.add_routes(edit router)

@@ -75,6 +75,18 @@ pub State is saved_state.Stored {
     )
     proved require kept_marks
 
+    // The conclusion
+    lead_concludes = after.conclusions.all_changes(
+      before.conclusions,
+      (id, _, _) => leads(before, after, id, user_id),
+    )
+    kept_conclusions = tx.keeps_rule("only the lead concludes or reopens", lead_concludes)
+    proved require kept_conclusions
+
+    kept_frozen =
+      tx.keeps_rule("a concluded investigation doesn't change", concluded_are_frozen(before, after))
+    proved require kept_frozen
+
     // The history
     history_is_fixed = after.history.all_old_rows(before.history, _ => false)
     kept_history = tx.keeps_rule("the history is never changed or erased", history_is_fixed)
@@ -187,6 +199,20 @@ fn later_evidence_is_unseen(before: State, after: State) -> Bool {
   sees_what_exists and after.evidence.all_changes(before.evidence, (key, _, row) => {
     row is some(entry) and inside(entry).number > before.evidence.count_under(key.0)
   })
+}
+
+// ## The conclusion
+
+fn concluded_are_frozen(before: State, after: State) -> Bool {
+  after.trees.all_changes(
+    before.trees,
+    (id, was, _) => was is none or not before.conclusions.has(id),
+  )
+    and after.evidence.all_changes(
+      before.evidence,
+      (key, _, _) => not before.conclusions.has(key.0),
+    )
+    and after.rulings.all_changes(before.rulings, (key, _, _) => not before.conclusions.has(key.0))
 }
 
 // The rules may read every team's rows. A claim in main.stet keeps other code from doing this.

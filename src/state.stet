@@ -7,6 +7,7 @@ import server/private_rows { Private }
 import server/saved_state
 import server/store
 import ../share/record { Evidence, Ruling }
+import ../share/texts { Reason }
 import ../share/tree { Tree }
 import ./roles { Role }
 
@@ -24,6 +25,8 @@ pub data SeatIndexes { person: store.Index<Text> }
 pub SeatIndexes is store.Indexes<(Text, Text), Seat> {
   fn add_keys(edit self, key: (Text, Text), _seat: Seat) { @person.add(key.1) }
 }
+
+pub data Conclusion { lead_id: Text, at: Moment, text: Reason }
 
 pub type Topic = investigation | team | tree | evidence | ruling
 
@@ -48,7 +51,8 @@ pub type State {
   pub investigations: store.Table<Text, Investigation> = store.Table(),  // by id
   // By investigation and user id.
   pub seats: store.Table<(Text, Text), Seat, store.InMemory, SeatIndexes> = store.Table(),
-  pub trees: store.Table<Text, Private<Tree>> = store.Table(),  // by investigation
+  pub trees: store.Table<Text, Private<Tree>> = store.Table(),              // by investigation
+  pub conclusions: store.Table<Text, Private<Conclusion>> = store.Table(),  // by investigation
   // These are by investigation and number.
   pub evidence: store.Table<(Text, Int), Private<Evidence>> = store.Table(),
   pub rulings: store.Table<(Text, Int), Private<Ruling>> = store.Table(),

@@ -196,3 +196,23 @@ test "the history names whoever made a change, and is never changed or erased" {
   expect not is_allowed("ann", before: noted, db => note(edit db, "ann", "stayed"))
   expect not is_allowed("ann", before: noted, db => db.history.remove(("reset", 1)))
 }
+
+fn conclude(edit db: State) {
+  db.conclusions.put("reset", Private("reset", Conclusion {
+    lead_id: "ann",
+    at: Moment.epoch(),
+    text: "Power",
+  }))
+}
+
+test "only the lead concludes or reopens, and a concluded investigation doesn't change" {
+  expect is_allowed("ann", db => conclude(edit db))
+    and not is_allowed("bo", db => conclude(edit db))
+
+  var concluded = sample()
+  conclude(edit concluded)
+  expect not is_allowed("bo", before: concluded, db => db.conclusions.remove("reset"))
+  expect not is_allowed("bo", before: concluded, db => attach(edit db, 2, "storm", "bo"))
+  expect not is_allowed("ann", before: concluded, db => rule(edit db, "power"))
+  expect not is_allowed("ann", before: concluded, db => draw(edit db, [("power", "top")]))
+}
