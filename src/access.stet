@@ -90,17 +90,17 @@ fn refusal(db: State, caller: Viewer, action: Action) -> Str? {
 
 // The first row that matches wins.
 table role_refusal(role: TeamRole, action: Action) -> Str? {
-  :lead     | :leave       => "Hand over the lead before you leave."
-  _         | :leave       => none
-  :engineer | :step_in     => none
-  _         | :step_in     => "Only an engineer on the team can take over the lead."
-  :observer | :attach      => "Observers can't attach or withdraw evidence."
-  _         | :attach      => none
-  :lead     | _            => none
-  _         | :rule        => "Only the lead makes rulings."
-  _         | :draw        => "Only the lead can change the tree."
-  _ | :conclude or :reopen => "Only the lead can conclude or reopen an investigation."
-  _ | :choose_team => "Only the lead can change the team."
+  :lead     | :leave               => "Hand over the lead before you leave."
+  _         | :leave               => none
+  :engineer | :step_in             => none
+  _         | :step_in             => "Only an engineer on the team can take over the lead."
+  :observer | :attach              => "Observers can't attach or withdraw evidence."
+  _         | :attach              => none
+  :lead     | _                    => none
+  _         | :rule                => "Only the lead makes rulings."
+  _         | :draw                => "Only the lead can change the tree."
+  _         | :conclude or :reopen => "Only the lead can conclude or reopen an investigation."
+  _         | :choose_team         => "Only the lead can change the team."
 }
 
 // ## An investigation's rows
@@ -123,7 +123,9 @@ pub fn Viewer.event(self, db: State, number: Int) -> Event {
   @open(db.history.get((@investigation_id, number)) else panic("the history has no gaps"))
 }
 
-pub fn Viewer.conclusion(self, db: State) -> Conclusion? { @open(try db.conclusions.get(@investigation_id)) }
+pub fn Viewer.conclusion(self, db: State) -> Conclusion? {
+  @open(try db.conclusions.get(@investigation_id))
+}
 
 pub fn Viewer.board(self, db: State) -> Board {
   board.sum_up(@tree(db), @evidence(db), @rulings(db))

@@ -1,5 +1,6 @@
 import calls { ExportCall }
-import server/scenarios
+import test_tabs { css }
+import server/scenarios { wait }
 import ./crews { Crew, crew_with_tree }
 import ./main { play }
 import ./investigations
@@ -52,5 +53,43 @@ test "the lead can't conclude over evidence that she hasn't seen" with scenarios
     expect team.ann.send(team.concluding()) fails e and e.message.contains("another look")
     team.rule("Power", :confirmed)
     team.ann.send(team.concluding())
+  })
+}
+
+test "the report has each branch with its ruling and evidence, and the lead concludes from it"
+    with scenarios, test_tabs {
+  play(() => {
+    team = crew_with_tree()
+    team.bo.send(team.attaching("No guard", :against))
+    team.rule("No guard", :confirmed)
+    team.rule("No guard", :ruled_out)
+    for _ in 0..2 { team.bo.send(team.attaching("Power", :in_favor)) }
+    address = "/investigations/{team.id}/report"
+    (tab, onlooker) = (team.ann.open_tab(address), team.bo.open_tab(address))
+    expect tab.texts(css(".finding > .row")) == [
+      "Power Open",
+      "Overrun Ruled out Needs all of these:",
+      "Late task No longer matters Needs just one of these:",
+      "Bus storm No longer matters",
+      "Slow patch No longer matters",
+      "No guard Ruled out",
+    ]
+    expect tab.texts(css(".finding :is(h4, .number, .ruling b)")).join(", ")
+      == "Power, E2, E3, Overrun, Late task, Bus storm, Slow patch, No guard, Ruled out, E1"
+    expect not onlooker.is_visible("Conclude")
+
+    tab.click("Conclude")
+    expect tab.is_visible("1 cause is still open.")
+    tab.type("What did the team find?", "It was the power")
+    tab.click("Conclude it")
+    wait(15s)
+    expect onlooker.texts(css(".conclusion p")) == ["It was the power"]
+      and not onlooker.is_visible("Reopen")
+    onlooker.visit(team.address("Power"))
+    expect not onlooker.is_visible("Attach evidence") and not onlooker.is_visible("Withdraw E2")
+
+    tab.click("Reopen")
+    tab.click("Reopen it")
+    expect tab.count(css(".conclusion")) == 0 and tab.is_visible("Conclude")
   })
 }

@@ -23,7 +23,9 @@ pub fn note(edit db: State, tx: Tx, person: Viewer, done: Deed) {
 }
 
 // This goes up with every change to an investigation.
-pub fn revision(db: State, viewer: Viewer) -> Int { db.history.count_under(viewer.investigation_id) }
+pub fn revision(db: State, viewer: Viewer) -> Int {
+  db.history.count_under(viewer.investigation_id)
+}
 
 pub data ShownEvent { key number: Int, person: Text, at: Moment, done: Deed }
 

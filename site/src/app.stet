@@ -10,6 +10,7 @@ import ./history_screen
 import ./home_screen
 import ./overview_screen
 import ./people_screen
+import ./report_screen
 import ./reset_screens
 import ./sign_in { SignInForm }
 import ./team_screen

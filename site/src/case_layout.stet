@@ -13,7 +13,10 @@ pub view Case(id: Text, children: view()) at "/investigations/{id}" in Shell {
     <header>
       <hgroup>
         <h1>{@summary.title}</h1>
-        <p class="muted">{standing_on_team(@summary)}</p>
+        <p class="muted">
+          if @summary.is_concluded { <span class="badge">"Concluded"</span> " " }
+          {standing_on_team(@summary)}
+        </p>
       </hgroup>
       <nav aria-label="This investigation">
         <a href="/investigations/{id}" aria-current={if @section is "" | "branches" { "page" }}>
@@ -22,6 +25,7 @@ pub view Case(id: Text, children: view()) at "/investigations/{id}" in Shell {
         for (path, label, icon) in [
           ("evidence", "Evidence", icons.paperclip),
           ("history", "History", icons.history),
+          ("report", "Report", icons.file_text),
           ("team", "Team", icons.users),
         ]
             key path {

@@ -12,47 +12,70 @@ const least_width = 900
 const least_height = 560
 
 pub view Diagram(id: Text, outlook: Outlook, selected: Text?, hides_fallen: Bool) {
-  live plan = diagram_layout.plan(outlook.top, hides_fallen)
-  live width = max(@plan.width, least_width)
-  live height = max(@plan.height, least_height)
   live would_close = if selected is none and what_if.pointed_at is some(cause_id) {
     ranking.closed_by(outlook.top, cause_id)
   } else {
     []
   }
 
+  // A tall tree starts out small, so it can be zoomed further.
+  <Zoomable
+    class="diagram"
+    label="Diagram"
+    fills
+    wheel_zooms
+    most={max(4.0, F64(outlook.boxes.size) / 5.0)}
+  >
+    <Picture
+      id={id}
+      outlook={outlook}
+      selected={selected}
+      hides_fallen={hides_fallen}
+      would_close={@would_close}
+    />
+  </Zoomable>
+}
+
+pub view Picture(
+  id: Text,
+  outlook: Outlook,
+  selected: Text? = none,
+  hides_fallen: Bool = false,
+  would_close: List<Text> = [],
+) {
+  live plan = diagram_layout.plan(outlook.top, hides_fallen)
+  live width = max(@plan.width, least_width)
+  live height = max(@plan.height, least_height)
   live placed = outlook.boxes.values().filter_map(box => (box, try @plan.spots.get(box.id)))
 
-  <Zoomable class="diagram" label="Diagram" fills wheel_zooms most={max(4.0, F64(@height) / 250.0)}>
-    <svg
-      viewBox="{(@plan.width - @width) / 2} {(@plan.height - @height) / 2} {@width} {@height}"
-      width={@width}
-      height={@height}
-    >
-      // What's in play is drawn last, so that its lines are on top where they share a path.
-      for (box, spot) in @placed.sorted_by(((box, _)) => box.is_in_play) key box.id {
-        if @plan.spots.get(box.branch.parent else "") is some(from) {
-          <Edge box={box} from={from} to={spot}/>
-        }
+  <svg
+    viewBox="{(@plan.width - @width) / 2} {(@plan.height - @height) / 2} {@width} {@height}"
+    width={@width}
+    height={@height}
+  >
+    // What's in play is drawn last, so that its lines are on top where they share a path.
+    for (box, spot) in @placed.sorted_by(((box, _)) => box.is_in_play) key box.id {
+      if @plan.spots.get(box.branch.parent else "") is some(from) {
+        <Edge box={box} from={from} to={spot}/>
       }
-      for (box, spot) in @placed key box.id {
-        if not box.is_cause { <GateSign box={box} spot={spot}/> }
-        <foreignObject
-          x={spot.x - 4}
-          y={spot.y - box_height / 2 - 4}
-          width={box_width + 8}
-          height={box_height + 8}
-        >
-          <BoxLink
-            id={id}
-            box={box}
-            is_selected={selected == box.id}
-            would_close={@would_close.has(box.id)}
-          />
-        </foreignObject>
-      }
-    </svg>
-  </Zoomable>
+    }
+    for (box, spot) in @placed key box.id {
+      if not box.is_cause { <GateSign box={box} spot={spot}/> }
+      <foreignObject
+        x={spot.x - 4}
+        y={spot.y - box_height / 2 - 4}
+        width={box_width + 8}
+        height={box_height + 8}
+      >
+        <BoxLink
+          id={id}
+          box={box}
+          is_selected={selected == box.id}
+          would_close={would_close.has(box.id)}
+        />
+      </foreignObject>
+    }
+  </svg>
 }
 
 view Edge(box: Box, from: Spot, to: Spot) {

@@ -1,6 +1,6 @@
 // How a piece of evidence is shown.
 import icons { Icon }
-import widgets/relative_time { RelativeTime }
+import locale
 import ../../share/record { Stance }
 import ../../src/evidence { Exhibit }
 
@@ -39,7 +39,7 @@ pub view ExhibitCard(exhibit: Exhibit, is_new: Bool = false, children: view()) {
       </a>
     }
     <div class="row byline">
-      <span>"{exhibit.author} · " <RelativeTime at={exhibit.at} is_past={true}/></span>
+      <span>"{exhibit.author} · {locale.date_time(exhibit.at)}"</span>
       children()
     </div>
   </li>

@@ -5,6 +5,7 @@ import widgets/relative_time { RelativeTime }
 import ../../src/investigations { Summary }
 import ./case_layout { standing_on_team }
 import ./example
+import ./labels
 import ./layout { Field, FormDialog, NotesField, Page }
 import ./progress_bar { ProgressBar }
 
@@ -38,7 +39,9 @@ view HomeScreen() at "/" in Page {
     </div>
   }
   <ul class="cards">
-    for investigation in @listed { <InvestigationCard investigation={investigation}/> }
+    for investigation in @listed.sorted_by(it => it.is_concluded) {
+      <InvestigationCard investigation={investigation}/>
+    }
   </ul>
   if @is_opening { <OpeningDialog on.close={@is_opening = false}/> }
 }
@@ -52,11 +55,12 @@ view InvestigationCard(investigation: Summary) {
         <RelativeTime at={investigation.opened_at} is_past={true}/>
       </p>
     </hgroup>
+    if investigation.is_concluded { <div><span class="badge">"Concluded"</span></div> }
     marked = investigation.progress.marked
     if marked > 0 {
       <div>
         <span class="badge attention">
-          <Icon name={icons.flag}/>"{marked.with_noun("ruling needs", "rulings need")} another look"
+          <Icon name={icons.flag}/>{labels.marked(marked)}
         </span>
       </div>
     }

@@ -18,6 +18,10 @@ pub table verdict_label(verdict: Standing) -> Str {
 
 pub fn entries(count: Int) -> Text { count.with_noun("piece of evidence", "pieces of evidence") }
 
+pub fn marked(count: Int) -> Text {
+  "{count.with_noun("ruling needs", "rulings need")} another look"
+}
+
 pub table gate_label(gate: Gate) -> Str {
   :needs_one => "Needs just one"
   :needs_all => "Needs all"

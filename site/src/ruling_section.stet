@@ -1,7 +1,7 @@
 // The ruling in force on a cause, and those that it replaced.
 import calls
 import icons { Icon }
-import widgets/relative_time { RelativeTime }
+import locale
 import ../../share/board { Board, Box }
 import ../../src/evidence { Exhibit }
 import ../../src/rulings { Question, ShownRuling }
@@ -71,6 +71,6 @@ pub view RulingCard(ruling: ShownRuling) {
   <blockquote class="ruling is-{ruling.verdict.name}">
     <b>{labels.verdict_label(ruling.verdict)}</b>
     <p class="prose">{ruling.reason}</p>
-    <small class="muted">"{ruling.lead} · " <RelativeTime at={ruling.at} is_past={true}/></small>
+    <small class="muted">"{ruling.lead} · {locale.date_time(ruling.at)}"</small>
   </blockquote>
 }
