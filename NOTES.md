@@ -42,3 +42,4 @@ Staff and admins look after accounts. That doesn't let them into any investigati
 - Every ruling has a reason. A later ruling replaces an earlier one, which stays in the record.
 - Giving a cause branches makes it an explanation, and its evidence stays there as background. That's refused while it's ruled out, confirmed or marked for another look.
 - The lead can't conclude while a ruling is marked for another look. She can with causes still open, and can change the team afterward.
+- Evidence can have one link, and one file of up to 10 MB. Each person can upload 1 GB in all.

@@ -2,6 +2,7 @@
 // themselves.
 import calls
 import server/backend { Tx, User }
+import server/backend_uploads { SavedFile }
 import server/private_rows { Private, Reader }
 import ../share/board { Board }
 import ../share/record { Evidence, Ruling }
@@ -117,6 +118,11 @@ pub fn Viewer.evidence(self, db: State) -> List<Evidence> {
 // The oldest comes first.
 pub fn Viewer.rulings(self, db: State) -> List<Ruling> {
   db.rulings.all().under(@investigation_id).values().map(row => @open(row))
+}
+
+// The file that came with the evidence that has this number.
+pub fn Viewer.file(self, db: State, number: Int) -> SavedFile? {
+  @open(try db.files.get((@investigation_id, number)))
 }
 
 pub fn Viewer.event(self, db: State, number: Int) -> Event {

@@ -1,6 +1,7 @@
 // Attaching evidence to a cause, and withdrawing it.
 import calls { Seen }
-import server/backend { Tx, User }
+import server/backend { After, Tx, User }
+import server/backend_uploads { SavedFile }
 import ../share/record { Content, Evidence, Finding, Stance }
 import ../share/texts { Link, Notes, Reason, Sentence }
 import ../share/tree { Tree }
@@ -9,6 +10,8 @@ import ./account
 import ./drawing
 import ./history { Deed }
 import ./state { State }
+
+pub data ShownFile { investigation_id: Text, name: Text, is_picture: Bool }
 
 // A piece of evidence as the page shows it. A withdrawal has no stance, and its summary is why.
 pub data Exhibit {
@@ -21,6 +24,7 @@ pub data Exhibit {
   summary: Text = "",
   details: Text = "",
   link: Text = "",
+  file: ShownFile? = none,
   withdraws: Int? = none,
   is_withdrawn: Bool,
   may_withdraw: Bool = false,
@@ -49,7 +53,13 @@ fn exhibit(db: State, viewer: Viewer, drawn: Tree, entry: Evidence, is_withdrawn
     :withdrawal(number, reason) => Exhibit { ..common, withdraws: number, summary: reason }
     :finding(Finding { stance, summary, details, link }) => {
       may_withdraw = not is_withdrawn and access.may_withdraw(db, viewer, entry)
-      Exhibit { ..common, stance, summary, details, link, may_withdraw }
+      file = viewer.file(db, entry.number).map(saved => ShownFile {
+        investigation_id: viewer.investigation_id,
+        name: saved.name,
+        is_picture: saved.is_picture(),
+      })
+
+      Exhibit { ..common, stance, summary, details, link, file, may_withdraw }
     }
   }
 }
@@ -57,8 +67,7 @@ fn exhibit(db: State, viewer: Viewer, drawn: Tree, entry: Evidence, is_withdrawn
 // `title` is the cause's as its author saw it, since rewording a cause can turn "for" into
 // "against".
 export mutation attach(
-  edit db: State,
-  edit tx: Tx,
+  _user: User,
   id: Text,
   cause_id: Text,
   title: Seen<Text>,
@@ -66,11 +75,29 @@ export mutation attach(
   summary: Sentence,
   details: Notes = "",
   link: Link = "",
-) {
-  author = access.actor(db, tx, id, :attach)
-  cause = drawing.find_cause(author.tree(db), cause_id)
-  title.check_unchanged(cause.title)
-  append(edit db, tx, author, cause_id, :finding(Finding { stance, summary, details, link }))
+  file: calls.Upload<10_000_000>? = none,
+) -> After<Attachment, ()> {
+  finding = Finding { stance, summary, details, link }
+  After(Attachment { id, cause_id, title: title.value, finding, file })
+}
+
+data Attachment {
+  id: Text,
+  cause_id: Text,
+  title: Text,
+  finding: Finding,
+  file: calls.Upload<10_000_000>?,
+}
+
+Attachment is backend_uploads.Change {
+  // This is the transaction, which runs once any file is on disk.
+  fn save(self, _user: User, edit db: State, edit tx: Tx, file: SavedFile?) {
+    author = access.actor(db, tx, @id, :attach)
+    cause = drawing.find_cause(author.tree(db), @cause_id)
+    Seen.of(@title).check_unchanged(cause.title)
+    number = append(edit db, tx, author, @cause_id, :finding(@finding))
+    if file is some(saved) { db.files.insert((@id, number), author.seal(copy saved)) }
+  }
 }
 
 export mutation withdraw(edit db: State, edit tx: Tx, id: Text, number: Int, reason: Reason) {
@@ -86,10 +113,11 @@ export mutation withdraw(edit db: State, edit tx: Tx, id: Text, number: Int, rea
     fail calls.invalid("That has already been withdrawn.")
   }
 
-  append(edit db, tx, author, entry.cause_id, :withdrawal(number, reason))
+  _ = append(edit db, tx, author, entry.cause_id, :withdrawal(number, reason))
 }
 
-fn append(edit db: State, tx: Tx, author: Viewer, cause_id: Str, take content: Content) {
+// Returns the new entry's number.
+fn append(edit db: State, tx: Tx, author: Viewer, cause_id: Str, take content: Content) -> Int {
   number = db.evidence.count_under(author.investigation_id) + 1
   cause = author.tree(db).title_of(cause_id)
   (deed, quote): (Text, Text) = match content {
@@ -109,4 +137,5 @@ fn append(edit db: State, tx: Tx, author: Viewer, cause_id: Str, take content: C
 
   entry = Evidence { number, cause_id, author_id: author.user_id, at: tx.now, content }
   db.evidence.insert((author.investigation_id, number), author.seal(entry))
+  number
 }

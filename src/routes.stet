@@ -1,11 +1,13 @@
 // The server's routes.
 import server/backend
 import server/http
+import server/verbs { Verbs }
 import ./account
 import ./account_mail
 import ./conclusion
 import ./drawing
 import ./evidence
+import ./files
 import ./history
 import ./investigations
 import ./people
@@ -33,6 +35,7 @@ pub fn add(edit router: backend.Router) {
   reset.add_routes(edit router)
   rulings.add_routes(edit router)
   team.add_routes(edit router)
+  router.stream("GET /files/:id/:number", files.send)
   backend.add_sign_out(edit router, database)
   router.background(() => account_mail.send_codes(database))
   router.background(() => account_mail.send_links(database))

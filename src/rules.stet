@@ -5,6 +5,7 @@ part of state
 pub State is saved_state.Stored {
   keeps_members = true
   keeps_jobs = true
+  keeps_files = true
   staff_role = Role.staff.rank()  // The lowest rank for an export that takes `Staff`.
 
   fn rules(before: State, after: State, edit tx: saved_state.Tx) {
@@ -54,6 +55,13 @@ pub State is saved_state.Stored {
     evidence_is_fixed = after.evidence.all_old_rows(before.evidence, _ => false)
     kept_evidence = tx.keeps_rule("evidence is never changed or erased", evidence_is_fixed)
     proved require kept_evidence
+
+    comes_with_evidence = after.files.all_changes(before.files, (key, _, _) => {
+      after.evidence.has(key) and not before.evidence.has(key)
+    })
+
+    kept_files = tx.keeps_rule("a file only arrives with its evidence, and then stays", comes_with_evidence)
+    proved require kept_files
 
     // The rulings
     kept_rulers = tx.keeps_rule("only the lead makes rulings", lead_rules(before, after, user_id))

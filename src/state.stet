@@ -2,6 +2,8 @@
 // the reply is sent. rules.stet has the rules that every change has to follow.
 part rules
 
+import server/attachments
+import server/backend_uploads { SavedFile }
 import server/members
 import server/private_rows { Private }
 import server/saved_state
@@ -55,6 +57,7 @@ pub type State {
   pub conclusions: store.Table<Text, Private<Conclusion>> = store.Table(),  // by investigation
   // These are by investigation and number.
   pub evidence: store.Table<(Text, Int), Private<Evidence>> = store.Table(),
+  pub files: store.Table<(Text, Int), Private<SavedFile>> = store.Table(),  // the evidence's
   pub rulings: store.Table<(Text, Int), Private<Ruling>> = store.Table(),
   pub history: store.Table<(Text, Int), Private<Event>> = store.Table(),
 }
@@ -70,4 +73,5 @@ pub const store_options: saved_state.Options = saved_state.Options {
     names: :confirmed_emails,
     top_role: Role.admin.rank(),  // so that an admin who leaves can be removed by another
   },
+  files: attachments.Options { max_bytes_per_owner: 1_000_000_000, max_files_per_owner: 10_000 },
 }

@@ -1,6 +1,7 @@
 // A branch's evidence, with the forms that attach it and withdraw it.
 import calls { Seen }
 import icons { Icon }
+import uploads
 import ../../share/board { Box }
 import ../../src/evidence { Exhibit }
 import ./exhibits { ExhibitCard }
@@ -93,6 +94,10 @@ view AttachDialog(id: Text, cause: Box, title: Seen<Text>, on.close) {
         placeholder="https://"
         autocomplete="off"
       />
+      <Field label="Plot, log or other file (optional)" name="file" type="file"/>
+      for sent in uploads.sending key sent.name {
+        <progress aria-label={sent.name} value={sent.bytes_sent} max={sent.size}></progress>
+      }
       <footer>
         <button type="button" on.click={on.close()}>"Cancel"</button>
         <button class="primary">"Attach"</button>

@@ -25,3 +25,5 @@ p { margin: 0 }
 .stance { --tone: var(--muted-foreground); color: var(--tone); background: color-mix(in srgb, var(--tone) 11%, transparent) }
 .in-favor { --tone: var(--confirmed) }
 .against { --tone: var(--cleared) }
+
+img { max-width: 100%; max-height: 16rem; border: 1px solid var(--border); border-radius: 4px; background: white }

@@ -2,7 +2,7 @@
 import icons { Icon }
 import locale
 import ../../share/record { Stance }
-import ../../src/evidence { Exhibit }
+import ../../src/evidence { Exhibit, ShownFile }
 
 pub view StanceBadge(stance: Stance?) {
   match stance {
@@ -38,9 +38,24 @@ pub view ExhibitCard(exhibit: Exhibit, is_new: Bool = false, children: view()) {
         <Icon name={icons.external_link}/><span>{exhibit.link}</span>
       </a>
     }
+    if exhibit.file is some(file) { <FileLink file={file} number={exhibit.number}/> }
     <div class="row byline">
       <span>"{exhibit.author} · {locale.date_time(exhibit.at)}"</span>
       children()
     </div>
   </li>
+}
+
+view FileLink(file: ShownFile, number: Int) {
+  address: Href = "/files/{file.investigation_id}/{number}"
+
+  if file.is_picture {
+    <a href={address} target="_blank">
+      <img src="/files/{file.investigation_id}/{number}" alt={file.name} loading="lazy"/>
+    </a>
+  } else {
+    <a class="source" href={address} download="">
+      <Icon name={icons.download}/><span>{file.name}</span>
+    </a>
+  }
 }

@@ -1,0 +1,55 @@
+import calls { Seen }
+import test_tabs { css }
+import server/scenarios { anonymous, kill, start }
+import ./account { joined }
+import ./crews { crew_with_tree }
+import ./evidence
+import ./main { play }
+import ./team
+
+test "a file that comes with evidence is kept, and only the team can fetch it" with scenarios {
+  play(() => {
+    (team, stranger) = (crew_with_tree(), joined("Mal"))
+    log: calls.Upload<10_000_000> = calls.Upload {
+      client_file_name: "bus.log",
+      client_content_type: "text/plain",
+      bytes: "28.0 V".bytes,
+    }
+
+    team.bo.send(
+      Server.evidence.attach(
+        team.id,
+        team.branch("Power"),
+        Seen.of("Power"),
+        :against,
+        "It held",
+        file: log,
+      )
+    )
+    team.bo.send(team.attaching("Power", :against))
+    kill()
+    start([])
+    expect team.cy.get("/files/{team.id}/1").body == "28.0 V"
+    expect team.cy.get("/files/{team.id}/2").status() == 404
+    expect stranger.get("/files/{team.id}/1").status() == 404
+    expect anonymous().get("/files/{team.id}/1").status() == 401
+
+    team.ann.send(Server.team.remove(team.id, team.person("Bo")))
+    expect team.bo.get("/files/{team.id}/1").status() == 404
+  })
+}
+
+test "an engineer attaches a file through the form" with scenarios, test_tabs {
+  play(() => {
+    team = crew_with_tree()
+    tab = team.bo.open_tab(team.address("Power"))
+    tab.click("Attach evidence")
+    tab.click("Against")
+    tab.type("What did you find?", "It held")
+    tab.add_file("bus.log", "text/plain", "28.0 V")
+    tab.type("Plot, log or other file (optional)", "bus.log")
+    tab.click("Attach")
+    expect tab.attribute("bus.log", "href") == "/files/{team.id}/1"
+    expect tab.count(css(".exhibit img")) == 0
+  })
+}
