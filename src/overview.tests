@@ -101,3 +101,16 @@ test "a what-if ranks again without saving anything, and ends when it's left"
     expect ranking_in(tab)[0] == "1 No guard Closes 5" and tab.count(css(".what-if")) == 0
   })
 }
+
+test "the keys find a branch by its title, and move between the screens" with scenarios, test_tabs {
+  play(() => {
+    team = crew_with_tree()
+    tab = team.bo.open_tab("/investigations/{team.id}/team")
+    tab.press("/")
+    tab.type(css("dialog input"), "slow")
+    tab.press("enter")
+    expect tab.address() == team.address("Slow patch")
+    for key in ["g", "h"] { tab.press(key) }
+    expect tab.address() == "/investigations/{team.id}/history"
+  })
+}

@@ -60,7 +60,8 @@ pub State is saved_state.Stored {
       after.evidence.has(key) and not before.evidence.has(key)
     })
 
-    kept_files = tx.keeps_rule("a file only arrives with its evidence, and then stays", comes_with_evidence)
+    kept_files =
+      tx.keeps_rule("a file only arrives with its evidence, and then stays", comes_with_evidence)
     proved require kept_files
 
     // The rulings

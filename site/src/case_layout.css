@@ -28,8 +28,14 @@ nav a {
   text-decoration: none;
 }
 
+nav button { align-self: center }
 nav a:hover { color: var(--foreground) }
 nav a[aria-current] { border-color: var(--primary); color: var(--foreground) }
+
+@media (width < 34rem) {
+  nav { flex: 1 1 100%; justify-content: space-between; gap: 0.75rem }
+  nav a :global(svg) { display: none }
+}
 
 @media print {
   .case > header { display: none }

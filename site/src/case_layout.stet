@@ -1,15 +1,26 @@
 // What goes around the screens of one investigation: its title, and the links between them.
 import icons { Icon }
 import router
+import widgets/shortcuts
 import ../../src/investigations
+import ./commands
 import ./layout { Shell }
 
 pub view Case(id: Text, children: view()) at "/investigations/{id}" in Shell {
   live summary = await Server.investigations.summary(id)
+  live board = await Server.investigations.standing(id)
   live section = router.segments().get(2) else ""
+  var listener = shortcuts.Listener()
+  var is_searching = false
 
   <title>{@summary.title}</title>
-  <div class="case">
+  <div
+    class="case"
+    on.keydown={
+      go = @listener.press(event, commands.with_keys()) else return
+      if go is :search { @is_searching = true } else { commands.follow(id, go) }
+    }
+  >
     <header>
       <hgroup>
         <h1>{@summary.title}</h1>
@@ -33,9 +44,25 @@ pub view Case(id: Text, children: view()) at "/investigations/{id}" in Shell {
             <Icon name={icon}/>{label}
           </a>
         }
+        <button
+          class="ghost icon small"
+          aria-label="Find a branch"
+          data-tip="Find a branch"
+          data-tip-keys={commands.search_keys}
+          on.click={@is_searching = true}
+        >
+          <Icon name={icons.search}/>
+        </button>
       </nav>
     </header>
     children()
+    if @is_searching {
+      <shortcuts.Palette
+        commands={commands.in_palette(@board.tree)}
+        on.run={commands.follow(id, value)}
+        on.close={@is_searching = false}
+      />
+    }
   </div>
 }
 
