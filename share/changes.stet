@@ -1,6 +1,7 @@
 // Says in words what a change does to the explanations above it.
 import ./board { Board, Box, Outlook, Tally }
 import ./logic { Standing }
+import ./tree { Tree }
 
 // A sentence for each explanation whose own standing differs, from the bottom up. It's empty if
 // there are none.
@@ -29,4 +30,10 @@ pub fn of_ruling(board: Board, cause_id: Str, verdict: Standing) -> Text {
   var ruled = copy board
   ruled.tallies[cause_id] = Tally { verdict }
   describe(board.outlook(), ruled.outlook())
+}
+
+// `limb` has the ids of a branch and all that's under it.
+pub fn of_removal(board: Board, limb: [Text]) -> Text {
+  rest = board.tree.branches.filter(branch => not limb.has(branch.id))
+  describe(board.outlook(), Board { tree: Tree { branches: rest }, tallies: board.tallies }.outlook())
 }

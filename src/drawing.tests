@@ -111,6 +111,17 @@ test "the lead draws a tree, rewords it and prunes it" with scenarios, test_tabs
   })
 }
 
+test "the lead is warned if removing a branch would fell an explanation" with scenarios, test_tabs {
+  play(() => {
+    team = crew_with_tree()
+    team.rule("Bus storm", :ruled_out)
+    tab = team.ann.open_tab(team.address("Slow patch"))
+    tab.click("Change this branch")
+    tab.click("Remove it")
+    expect tab.is_visible("“Late task” falls. “Overrun” falls.")
+  })
+}
+
 test "the lead moves a branch in the outline" with scenarios, test_tabs {
   play(() => {
     team = crew()

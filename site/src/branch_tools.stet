@@ -6,6 +6,7 @@ import router
 import widgets/dialog
 import widgets/menus
 import ../../share/board { Board, Box }
+import ../../share/changes
 import ../../share/logic { Gate }
 import ../../share/tree { Branch }
 import ../../src/drawing { Wording }
@@ -58,7 +59,8 @@ pub view BranchMenu(id: Text, board: Board, box: Box) {
     skip if running
 
     under = (@limb.size - 1).with_noun("branch", "branches")
-    detail = if box.is_cause { "" } else { "That takes the {under} under it too." }
+    also = if box.is_cause { "" } else { "That takes the {under} under it too." }
+    detail = Text("{also} {changes.of_removal(board, @limb)}".trim())
     if await dialog.confirm(
       "Remove “{box.branch.title}”?",
       detail: detail,
