@@ -29,16 +29,29 @@ export query list(user: User, db: State, id: Text) -> List<Teammate> {
   team.sorted_by(teammate => (Int(teammate.role), teammate.name.lower_ascii()))
 }
 
-// People are added by address, since anyone can choose any name. Those who are already on the team
-// keep their seats.
+// People are added by address, since anyone can choose any name.
 export mutation add(edit db: State, edit tx: Tx, id: Text, emails: Addresses, seat: Seat) {
   lead = access.actor(db, tx, id, :choose_team)
-  for email in emails {
+  seat_all(edit db, tx, lead, emails.map(email => (account_with(tx, email.trim()), seat)))
+}
+
+// Adds the team of another investigation that the lead is part of, since the same people tend to
+// work on each fault.
+export mutation add_from(user: User, edit db: State, edit tx: Tx, id: Text, other_id: Text) {
+  lead = access.actor(db, tx, id, :choose_team)
+  other = access.viewer(db, user, other_id)
+  people = db.seats.all().under(other.investigation_id).map(row => (row.key().1, row.value()))
+  seat_all(edit db, tx, lead, people.filter(((person_id, _)) => not db.departed.has(person_id)))
+}
+
+// Those who are already on the team keep their seats.
+fn seat_all(edit db: State, tx: Tx, lead: Viewer, people: [(Text, Seat)]) {
+  id = lead.investigation_id
+  for (person_id, seat) in people {
     invariant every key: (Text, Text) {
       key.0 == id or db.seats.row(key) == (old db).seats.row(key)
     }
 
-    person_id = account_with(tx, email.trim())
     if db.seats.has((id, person_id)) { continue }
     db.seats.insert((id, person_id), seat)
     note(edit db, tx, lead, "added {account.name_of(db, person_id)} as an {seat.name}")

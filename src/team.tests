@@ -104,6 +104,22 @@ test "the lead adds people, changes their roles and hands over" with scenarios, 
   })
 }
 
+test "a lead adds the team of another investigation, but only one that she's on"
+    with scenarios, test_tabs {
+  play(() => {
+    (team, stranger) = (crew(), joined("Mal"))
+    theirs = stranger.send(Server.investigations.open("Mine"))
+    expect stranger.send(Server.team.add_from(theirs, team.id)) fails e and e.kind is :not_found
+    expect stranger.send(Server.team.add_from(team.id, theirs)) fails e and e.kind is :not_found
+
+    id = team.bo.send(Server.investigations.open("Stall"))
+    tab = team.bo.open_tab("/investigations/{id}/team")
+    tab.click("Add the team from")
+    tab.click("Reset")
+    expect Crew { ..team, id }.roles() == ["Bo lead", "Ann engineer", "Cy observer"]
+  })
+}
+
 test "someone who's removed loses the screen that they have open" with scenarios, test_tabs {
   play(() => {
     team = crew()

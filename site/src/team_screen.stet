@@ -21,9 +21,10 @@ view TeamScreen(id: Text) at "/investigations/{id}/team" in Case {
   live teammates = await Server.team.list(id)
   live may_choose = @summary.allowed.has(:choose_team)
 
-  <main class="flow narrow">
+  <main class="flow reading">
     <header>
       <hgroup><h2>"Team"</h2><p>"Only these people can see this investigation."</p></hgroup>
+      if @may_choose { <SameTeamMenu id={id}/> }
       if @summary.allowed.has(:leave) {
         <button on.click={await leave(id)}>"Leave the team"</button>
       }
@@ -92,6 +93,20 @@ view TeammateMenu(id: Text, teammate: Teammate) {
   </menus.Menu>
 }
 
+view SameTeamMenu(id: Text) {
+  live listed = Server.investigations.list()
+  live others = (@listed else []).filter(other => other.id != id)
+
+  if not @others.is_empty() {
+    <menus.Menu>
+      view label() { "Add the team from" <Icon name={icons.chevron_down}/> }
+      for other in @others {
+        <menus.MenuItem on.click={Server.team.add_from(id, other.id)}>{other.title}</menus.MenuItem>
+      }
+    </menus.Menu>
+  }
+}
+
 view AddPeopleForm(id: Text) {
   var chosen = List<combobox.Option>()
 
@@ -104,7 +119,7 @@ view AddPeopleForm(id: Text) {
     }
   >
     <h3>"Add people"</h3>
-    <div>
+    <div class="addresses">
       <label for="emails">"Email addresses"</label>
       <combobox.MultiSelect
         id="emails"
