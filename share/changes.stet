@@ -35,5 +35,8 @@ pub fn of_ruling(board: Board, cause_id: Str, verdict: Standing) -> Text {
 // `limb` has the ids of a branch and all that's under it.
 pub fn of_removal(board: Board, limb: [Text]) -> Text {
   rest = board.tree.branches.filter(branch => not limb.has(branch.id))
-  describe(board.outlook(), Board { tree: Tree { branches: rest }, tallies: board.tallies }.outlook())
+  describe(
+    board.outlook(),
+    Board { tree: Tree { branches: rest }, tallies: board.tallies }.outlook(),
+  )
 }

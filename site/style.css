@@ -3,9 +3,13 @@
 /* The build works out the rest of the colors from this one. */
 @palette { color: #3552c8; gray: cool }
 
-.shell > header { padding-inline: 1.25rem; background: #0e1533 }
+.shell > header { padding-inline: 1.25rem; background: var(--night) }
+
+.account-links { --gap: 0; flex-wrap: nowrap }
+.account-links .button { padding-inline: 0.5rem }
 
 .sign-in { width: 100%; max-width: 24rem; margin-inline: auto }
+.sign-in button { width: 100% }
 .signed-out { visibility: hidden }
 .sign-in-again { width: 26rem; border: 0; background: none; box-shadow: none }
 .sign-in-again[open] { display: grid; gap: 1rem }
@@ -15,6 +19,7 @@ fieldset[name=code] { display: contents }
 
 /* Each status has one color, wherever it's shown. Amber is kept for what needs the lead. */
 :root {
+  --night: #0e1533;
   --open: var(--primary-text);
   --confirmed: light-dark(#b4234f, #ff8fae);
   --cleared: light-dark(#0b7261, #5fd4bd);

@@ -8,11 +8,11 @@ import ./case_layout { Case }
 import ./exhibits { StanceBadge }
 import ./labels
 
-// `points` is the stance in words, for the filter.
+// `stance` is in words, for the filter.
 data Row {
   number: Int,
   code: Text,
-  points: Text,
+  stance: Text,
   finding: Text,
   details: Text,
   cause: Text,
@@ -25,7 +25,7 @@ Row is fields.Fields
 
 fn row_for(exhibit: Exhibit) -> Row {
   Exhibit { number, details, cause, cause_id, author, at, .. } = exhibit
-  points = match exhibit.stance {
+  stance = match exhibit.stance {
     none => "Withdrawal"
     some(_) if exhibit.is_withdrawn => "Withdrawn"
     some(:in_favor) => "For"
@@ -35,7 +35,7 @@ fn row_for(exhibit: Exhibit) -> Row {
   Row {
     number,
     code: "E{number}",
-    points,
+    stance,
     finding: exhibits.headline(exhibit),
     details,
     cause,
@@ -49,7 +49,7 @@ view EvidenceScreen(id: Text) at "/investigations/{id}/evidence" in Case {
   live found = await Server.evidence.list(id)
   live columns = [
     data_table.column("number", "No.", also_shows: ["code"]),
-    data_table.column("points", "Points", filter: true, cell_class: "card-top"),
+    data_table.column("stance", "Stance", filter: true, cell_class: "card-top"),
     data_table.column("finding", "Finding", cell_class: "wrap", also_shows: ["details"]),
     data_table.column("cause", "Cause", filter: true, cell_class: "wrap"),
     data_table.column("author", "From", filter: true),
@@ -69,9 +69,9 @@ view EvidenceScreen(id: Text) at "/investigations/{id}/evidence" in Case {
           "number" => <a class="row-link" href={labels.branch_address(id, row.cause_id)}>
             {row.code}
           </a>
-          "points" => <Points words={row.points}/>
+          "stance" => <StanceCell words={row.stance}/>
           "finding" => <div>
-            if row.points == "Withdrawn" { <del>{row.finding}</del> } else { {row.finding} }
+            if row.stance == "Withdrawn" { <del>{row.finding}</del> } else { {row.finding} }
             <small class="details muted">{row.details}</small>
           </div>
           "at" => "{locale.date_time(row.at)}"
@@ -82,7 +82,7 @@ view EvidenceScreen(id: Text) at "/investigations/{id}/evidence" in Case {
   </main>
 }
 
-view Points(words: Str) {
+view StanceCell(words: Str) {
   match words {
     "For" => <StanceBadge stance={Stance.in_favor}/>
     "Against" => <StanceBadge stance={Stance.against}/>

@@ -35,8 +35,12 @@ pub view Shell(children: view()) in Layout {
   <div class="shell">
     <header class="dark">
       <a class="brand" href="/"><Icon name={icons.satellite}/>"Ruling Out the Causes"</a>
-      <div class="row end">
-        if @is_staff { <a class="button ghost" href="/people">"People"</a> }
+      <div class="row end account-links">
+        if @is_staff {
+          <a class="button ghost" href="/people" aria-label="People">
+            <Icon name={icons.contact}/><span class="wide-only">"People"</span>
+          </a>
+        }
         <a class="button ghost" href="/account" aria-label="Your account">
           <Avatar name={@name}/>
           <span class="wide-only">{@name}</span>
