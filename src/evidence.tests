@@ -119,6 +119,16 @@ test "an engineer attaches and withdraws evidence, and an observer watches"
   })
 }
 
+test "turning a tablet on its side doesn't close a form" with scenarios, test_tabs {
+  play(() => {
+    team = crew_with_tree()
+    tab = team.bo.open_tab(team.address("Power"))
+    fill_in(tab, "Against", "The bus held 28 V")
+    tab.resize(768, 1024)
+    expect tab.value("What did you find?") == "The bus held 28 V"
+  })
+}
+
 test "evidence is attached once, whatever the network does" with scenarios, test_tabs {
   play(() => {
     team = crew_with_tree()

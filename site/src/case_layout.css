@@ -11,6 +11,7 @@
   background: var(--card);
 }
 
+.back { align-self: center; margin: 0 -1.5rem 0.65rem -0.5rem }
 hgroup { flex: 1 1 20rem; min-width: 0; padding-bottom: 0.65rem }
 h1 { font-size: 1.25rem; line-height: 1.3; overflow-wrap: anywhere }
 hgroup p { margin: 0; font-size: 0.85rem }

@@ -22,6 +22,14 @@ pub view Case(id: Text, children: view()) at "/investigations/{id}" in Shell {
     }
   >
     <header>
+      <a
+        class="button ghost icon wide-only back"
+        href="/"
+        aria-label="All investigations"
+        data-tip="All investigations"
+      >
+        <Icon name={icons.arrow_left}/>
+      </a>
       <hgroup>
         <h1>{@summary.title}</h1>
         <p class="muted">

@@ -60,7 +60,7 @@ pub view Picture(
       }
     }
     for (box, spot) in @placed key box.id {
-      if not box.is_cause { <GateSign box={box} spot={spot}/> }
+      if not box.is_cause and @placed.size > 1 { <GateSign box={box} spot={spot}/> }
       <foreignObject
         x={spot.x - 4}
         y={spot.y - box_height / 2 - 4}

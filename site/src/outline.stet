@@ -32,7 +32,7 @@ pub view Outline(id: Text, outlook: Outlook, selected: Text?, may_draw: Bool, on
         if outlook.boxes.get(row.id) is some(box) { <OutlineText box={box}/> }
       }
     </movable.Movable>
-    <p class="hint muted">"Drag a row to move it, or press Alt, Shift and an arrow."</p>
+    <p class="hint muted wide-only">"Drag a row to move it, or press Alt, Shift and an arrow."</p>
   } else {
     <tree_view.Rows class="outline" tree={@tree} label="Outline">
       view row(it) {

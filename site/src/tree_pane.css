@@ -7,3 +7,8 @@
 
 .key { margin: 0; font-size: 0.78rem }
 .key b { margin-inline-start: 0.9rem; color: var(--open); font-size: 0.7rem }
+
+@media (width < 860px) {
+  .picture { flex: none; max-height: 60dvh }
+  .picture:has(:global(.diagram)) { height: 60dvh }
+}

@@ -9,11 +9,10 @@ import ./outline { Outline }
 
 type Form = diagram | outline
 
-// It's none until the person has chosen, and then lasts from one screen to the next.
-var chosen_form: Form? = none
+// A phone has no room for the diagram, so it starts with the outline.
+var shown_form = if Window.size().0 < 860 { Form.outline } else { Form.diagram }
 
-pub view TreePane(id: Text, outlook: Outlook, selected: Text?, may_draw: Bool, is_narrow: Bool) {
-  live shown_form = @chosen_form else if is_narrow { Form.outline } else { Form.diagram }
+pub view TreePane(id: Text, outlook: Outlook, selected: Text?, may_draw: Bool) {
   var hides_fallen = false
 
   <section class="tree-pane" aria-label="The tree">
@@ -23,7 +22,7 @@ pub view TreePane(id: Text, outlook: Outlook, selected: Text?, may_draw: Bool, i
         aria-label="Show the tree as"
         items={Form.all}
         selected={@shown_form}
-        on.select={@chosen_form = value}
+        on.select={@shown_form = value}
       >
         view label(tab) {
           match tab {
