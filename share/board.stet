@@ -9,6 +9,11 @@ pub data Tally { verdict: Standing? = none, in_favor: Int = 0, against: Int = 0,
 
 pub fn Tally.needs_another_look(self) -> Bool { @verdict is not none and @unseen > 0 }
 
+// The page goes by this, and the server by `Ruling.prevents_branching`.
+pub fn Tally.prevents_branching(self) -> Bool {
+  (@verdict else :open) != :open or @needs_another_look()
+}
+
 // The tallies are by the cause's id. An explanation has none.
 pub data Board { tree: Tree, tallies: Map<Text, Tally> }
 

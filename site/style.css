@@ -58,6 +58,7 @@ fieldset[name=code] { display: contents }
 .form-dialog textarea { min-height: 5.5rem }
 
 .badge.attention { color: var(--attention); background: var(--attention-fill) }
+.exhibits:focus { outline: none }
 .exhibits { display: grid; gap: 0.5rem; margin: 0; padding: 0; list-style: none }
 
 /* Radio buttons that each have a line of explanation. */

@@ -85,10 +85,10 @@ test "the lead draws a tree, rewords it and prunes it" with scenarios, test_tabs
     }
 
     tab.click(css(".links a", text: "Overrun"))
-    tab.click("Change this branch")
-    tab.click("Break it down")
-    tab.type("Its first cause", "Late task")
-    tab.click("Add the cause")
+    expect tab.is_visible("Disproving this would close 1 of the 3 boxes still in play.")
+    tab.type("New branch", "Late task")
+    tab.press("enter")
+    expect tab.is_focused("New branch")
     tab.click("Needs all")
     expect tab.is_visible("This needs all of its branches, so it falls when any one falls.")
 

@@ -104,6 +104,7 @@ test "the lead sees what a ruling would do, makes it, and looks again at new evi
 
     tab.click("Save the ruling")
     expect tab.texts(css(".ruling b")) == ["Ruled out"] and tab.count(css(".notice")) == 0
+    expect not tab.is_visible("Break it down")
     team.bo.send(team.attaching("No guard", :in_favor))
     wait(15s)
     expect tab.texts(css(".notice")) == [unseen_one] and tab.texts(css(".is-new .number")) == ["E2"]

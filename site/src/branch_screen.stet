@@ -1,6 +1,7 @@
 // One branch of the tree, beside the tree itself.
 import icons { Icon }
 import ../../share/board { Board, Box, Outlook }
+import ../../share/ranking
 import ../../src/investigations
 import ./branch_tools { AddBranchForm, BranchMenu, GatePicker }
 import ./evidence_section { EvidenceSection }
@@ -28,7 +29,7 @@ view BranchScreen(
     }
   </nav>
   if @outlook.boxes.get(branch_id) is some(box) {
-    <BranchHeader id={id} board={@board} box={box} may_draw={@may_draw}/>
+    <BranchHeader id={id} board={@board} outlook={@outlook} box={box} may_draw={@may_draw}/>
     if box.is_cause {
       <RulingSection
         id={id}
@@ -38,8 +39,6 @@ view BranchScreen(
         exhibits={@exhibits}
         may_rule={@summary.allowed.has(:rule)}
       />
-    } else {
-      <Branches id={id} outlook={@outlook} box={box} may_draw={@may_draw}/>
     }
     <EvidenceSection
       id={id}
@@ -48,12 +47,25 @@ view BranchScreen(
       seen_through={if box.is_cause { @decided.first()?.seen_through } else { none }}
       may_attach={@summary.allowed.has(:attach)}
     />
+    // The form is the same one before and after a cause gets its first branch, so it keeps the
+    // focus.
+    if not box.is_cause or (@may_draw and not box.tally.prevents_branching()) {
+      <section class="stack" aria-label="Branches">
+        if box.is_cause {
+          <h3>"Break it down"</h3>
+          <p class="muted">"If this is too broad to test, put narrower causes under it."</p>
+        } else {
+          <Branches id={id} outlook={@outlook} box={box} may_draw={@may_draw}/>
+        }
+        if @may_draw { <AddBranchForm id={id} parent={box.branch}/> }
+      </section>
+    }
   } else {
     <p class="empty">"This branch has been removed from the tree."</p>
   }
 }
 
-view BranchHeader(id: Text, board: Board, box: Box, may_draw: Bool) {
+view BranchHeader(id: Text, board: Board, outlook: Outlook, box: Box, may_draw: Bool) {
   <header class="stack">
     <div class="row">
       <span class="eyebrow">{labels.kind_label(box)}</span>
@@ -67,6 +79,12 @@ view BranchHeader(id: Text, board: Board, box: Box, may_draw: Bool) {
         <Icon name={icons.flag}/>"This rests on a ruling that needs another look."
       </p>
     }
+    if box.is_cause and box.status is :open {
+      closes = ranking.closed_by(outlook.top, box.id).size
+      <p class="muted">
+        "Disproving this would close {closes} of the {outlook.top.in_play().size} boxes still in play."
+      </p>
+    }
     if box.status is :moot {
       <p class="muted">
         "An explanation above this has fallen, so settling it would change nothing."
@@ -78,26 +96,23 @@ view BranchHeader(id: Text, board: Board, box: Box, may_draw: Bool) {
 view Branches(id: Text, outlook: Outlook, box: Box, may_draw: Bool) {
   live below = outlook.boxes.values().filter(other => other.branch.parent == box.id)
 
-  <section class="stack" aria-label="Branches">
-    <div class="row">
-      <h3>"Branches"</h3>
-      if may_draw { <GatePicker id={id} branch={box.branch}/> }
-    </div>
-    <p class="muted">
-      match box.branch.gate {
-        :needs_all => "This needs all of its branches, so it falls when any one falls."
-        :needs_one => "This needs just one of its branches, so it falls only when all of them do."
-      }
-    </p>
-    <ul class="links">
-      for branch in @below {
-        <li>
-          <StatusIcon status={branch.status}/>
-          <a href={labels.branch_address(id, branch.id)}>{branch.branch.title}</a>
-          <small class="muted">{labels.box_status(branch)}</small>
-        </li>
-      }
-    </ul>
-    if may_draw { <AddBranchForm id={id} parent_id={box.id}/> }
-  </section>
+  <div class="row">
+    <h3>"Branches"</h3>
+    if may_draw { <GatePicker id={id} branch={box.branch}/> }
+  </div>
+  <p class="muted">
+    match box.branch.gate {
+      :needs_all => "This needs all of its branches, so it falls when any one falls."
+      :needs_one => "This needs just one of its branches, so it falls only when all of them do."
+    }
+  </p>
+  <ul class="links">
+    for branch in @below {
+      <li>
+        <StatusIcon status={branch.status}/>
+        <a href={labels.branch_address(id, branch.id)}>{branch.branch.title}</a>
+        <small class="muted">{labels.box_status(branch)}</small>
+      </li>
+    }
+  </ul>
 }

@@ -13,12 +13,12 @@ import ../../src/drawing { Wording }
 import ./labels
 import ./layout { Field, FormDialog, NotesField }
 
-pub view AddBranchForm(id: Text, parent_id: Text) {
+pub view AddBranchForm(id: Text, parent: Branch) {
   <form
     class="row"
-    key={parent_id}
+    key={parent.id}
     on.submit={
-      _ = await Server.drawing.add(id, parent_id, form)
+      _ = await Server.drawing.add(id, parent.id, form)
       form.reset()
     }
   >
@@ -26,7 +26,13 @@ pub view AddBranchForm(id: Text, parent_id: Text) {
       <input
         name="title"
         aria-label="New branch"
-        placeholder="What could cause this?"
+        placeholder={
+          if parent.gate is :needs_all {
+            "What else does this need?"
+          } else {
+            "What could cause this?"
+          }
+        }
         required
         autocomplete="off"
       />
@@ -53,7 +59,6 @@ pub view BranchMenu(id: Text, board: Board, box: Box) {
   live limb = board.tree.limb(box.branch).map(branch => branch.id)
   live removal = calls.deciding_on(@limb)
   var is_editing = false
-  var is_branching = false
 
   action remove() {
     skip if running
@@ -76,18 +81,12 @@ pub view BranchMenu(id: Text, board: Board, box: Box) {
   <menus.Menu class="ghost small end" aria-label="Change this branch">
     view label() { <Icon name={icons.pencil}/>"Change" }
     <menus.MenuItem on.click={@is_editing = true}>"Edit the wording"</menus.MenuItem>
-    if box.is_cause {
-      <menus.MenuItem on.click={@is_branching = true}>"Break it down"</menus.MenuItem>
-    }
     if box.depth > 0 {
       <menus.MenuItem on.click={remove()}>"Remove it"</menus.MenuItem>
     }
   </menus.Menu>
   if @is_editing {
     <WordingDialog id={id} branch={box.branch} on.close={@is_editing = false}/>
-  }
-  if @is_branching {
-    <BranchingDialog id={id} branch={box.branch} on.close={@is_branching = false}/>
   }
 }
 
@@ -108,27 +107,6 @@ view WordingDialog(id: Text, branch: Branch, on.close) {
       <footer>
         <button type="button" on.click={on.close()}>"Cancel"</button>
         <button class="primary">"Save"</button>
-      </footer>
-    </form>
-  </FormDialog>
-}
-
-view BranchingDialog(id: Text, branch: Branch, on.close) {
-  <FormDialog title="Break it down" on.close={on.close()}>
-    <form
-      key={branch.id}
-      on.submit={
-        _ = await Server.drawing.add(id, branch.id, form)
-        on.close()
-      }
-    >
-      <p class="muted">
-        "“{branch.title}” becomes an explanation, which stands or falls by the causes under it."
-      </p>
-      <Field label="Its first cause" name="title" required autocomplete="off"/>
-      <footer>
-        <button type="button" on.click={on.close()}>"Cancel"</button>
-        <button class="primary">"Add the cause"</button>
       </footer>
     </form>
   </FormDialog>

@@ -43,7 +43,14 @@ pub view RulingDialog(
       if @shown.is_empty() {
         <p class="muted">"You're ruling without any evidence."</p>
       } else {
-        <ul class="exhibits" aria-label="The evidence that you're ruling on">
+        // The focus starts here, so that a long list isn't scrolled past before she has seen it.
+        <ul
+          id="ruled-on"
+          class="exhibits"
+          tabindex="-1"
+          autofocus
+          aria-label="The evidence that you're ruling on"
+        >
           for exhibit in @shown {
             <ExhibitCard
               exhibit={exhibit}
@@ -79,7 +86,10 @@ pub view RulingDialog(
           <button
             type="button"
             class="small"
-            on.click={@seen_through = exhibits.first()?.number else 0}
+            on.click={
+              @seen_through = exhibits.first()?.number else 0
+              Window.scroll_to("ruled-on")
+            }
           >
             "Show me"
           </button>

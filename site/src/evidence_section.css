@@ -1,0 +1,2 @@
+.stack { --gap: 0.6rem }
+.exhibits:empty { display: none }
