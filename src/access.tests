@@ -1,17 +1,20 @@
-import calls { Seen }
+import calls { Edit, Seen }
 import extra/viewers/nesting { Move }
 import server/access_test { Customer }
+import server/request_search
 import server/scenarios { TestClient, anonymous }
 import server/two_worlds
 import ../share/texts { Sentence, Title }
 import ./account { joined, signed_in }
+import ./conclusion
+import ./crews { crew_with_tree }
+import ./drawing { Wording }
+import ./evidence
+import ./investigations
 import ./main { play }
 import ./people { invited }
-import ./investigations
+import ./rulings { Question }
 import ./team
-import ./drawing
-import ./evidence
-import ./rulings
 
 // This fails if a user can see or change what's another's, or use what's only for staff. It finds
 // each export by itself.
@@ -26,9 +29,33 @@ test "each route keeps users apart" with scenarios {
   ])
 }
 
-// The test above lets a `:shared` route send anything. This one plays a scene twice, changing only
-// a secret, and fails if any route then sends an outsider something different. Copy it for each
-// thing that your app hides, such as a private title or a bid.
+// This sends thousands of generated calls, and fails if one gets past a mutation's own checks and
+// is only stopped by a rule or a panic. The person would then get no explanation.
+test "no call breaks a rule" (seed: request_search.Seed) with scenarios {
+  set_time_limit(5m)
+  request_search.run(play, seed, set_up_users, requests: 300)
+}
+
+// The next two play a scene twice, changing only a secret, and fail if any route then sends an
+// outsider something different.
+test "nobody outside the team can tell what its evidence says, not even an admin" with scenarios {
+  set_time_limit(5m)
+  two_worlds.run(play, worlds => {
+    (crew, outsiders) = (crew_with_tree(), [joined("Mal"), signed_in("admin"), anonymous()])
+    (against, in_favor) = (
+      crew.attaching("Power", :against, "It held"),
+      crew.attaching("Power", :in_favor, "It sagged"),
+    )
+    _ = worlds.secretly_either(
+      owner: crew.bo,
+      outsiders: outsiders,
+      () => crew.bo.post_call(against),
+      () => crew.bo.post_call(in_favor),
+    )
+    for outsider in outsiders { _ = outsider.post_call(against) }
+  })
+}
+
 test "only staff can tell what a member's email address is" with scenarios {
   set_time_limit(5m)
   two_worlds.run(play, worlds => {
@@ -57,6 +84,7 @@ fn set_up_users(name: Str) -> Customer {
   id = lead.send(Server.investigations.open("{name}'s fault"))
   (engineer, engineer_id) = add_teammate(lead, id, "engineer-{name}", :engineer)
   (observer, observer_id) = add_teammate(lead, id, "observer-{name}", :observer)
+  conclude_another(lead, id, name)  // before the leavers join, so that they have one team to leave
   (leaver, leaver_id) = add_teammate(lead, id, "left-{name}", :engineer)
   (quitter, _) = add_teammate(lead, id, "quit-{name}", :engineer)
   lead.send(Server.team.set_seat(id, observer_id, :observer))
@@ -82,20 +110,51 @@ fn add_teammate(lead: TestClient, id: Str, name: Str, seat: team.Seat) -> (TestC
 
 // Sends the calls whose arguments the test can't make up.
 fn investigate(lead: TestClient, id: Str, name: Str) {
-  fault = lead.send(Server.investigations.standing(id)).tree.fault().id
-  causes = ["cause", "rival", "spare"].map(
-    title => lead.send(Server.drawing.add(id, fault, Title("{name}'s {title}")))
-  )
-  lead.send(Server.drawing.move(id, Move { id: causes[1], parent: fault, before: causes[0] }))
-  lead.send(Server.drawing.remove(id, causes[2], Seen.of([causes[2]])))
-  for summary in ["slip", "finding"] {
-    title = Seen.of("{name}'s cause")
-    lead.send(
-      Server.evidence.attach(id, causes[0], title, :against, Sentence("{name}'s {summary}"))
-    )
+  cause_id = draw(lead, id, name)
+  title = "{name}'s cause"
+  log: calls.Upload<10_000_000> = calls.Upload {
+    client_file_name: "{name}.log",
+    client_content_type: "text/plain",
+    bytes: name.bytes,
   }
 
-  lead.send(Server.evidence.withdraw(id, 1, "A slip"))
-  question = Seen.of(rulings.Question { title: "{name}'s cause", replaces: none })
-  lead.send(Server.rulings.rule(id, causes[0], question, 3, :open, "It's too soon to say"))
+  for summary in [Sentence("{name}'s finding"), Sentence("{name}'s slip")] {
+    lead.send(Server.evidence.attach(id, cause_id, Seen.of(title), :against, summary, file: log))
+  }
+
+  lead.send(Server.evidence.withdraw(id, 2, "A slip"))
+  question = Seen.of(Question { title, replaces: none })
+  lead.send(Server.rulings.rule(id, cause_id, question, 3, :open, "It's too soon to say"))
+  expect lead.get("/files/{id}/1").status() == 200
+}
+
+// Opens a second investigation with the team of the first, and concludes it.
+fn conclude_another(lead: TestClient, id: Str, name: Str) {
+  other_id = lead.send(Server.investigations.open(Title("{name}'s other fault")))
+  lead.send(Server.team.add_from(other_id, id))
+  lead.send(Server.conclusion.conclude(other_id, revision(lead, other_id), "Too soon"))
+  lead.send(Server.conclusion.reopen(other_id, revision(lead, other_id)))
+  lead.send(Server.conclusion.conclude(other_id, revision(lead, other_id), "It went away"))
+}
+
+// Returns the id of one of the causes.
+fn draw(lead: TestClient, id: Str, name: Str) -> Text {
+  fault = lead.send(Server.investigations.standing(id)).tree.fault().id
+  [cause, rival, spare] = ["cause", "rival", "spare"].map(
+    title => lead.send(Server.drawing.add(id, fault, Title("{name}'s {title}")))
+  ) else never
+  wording = Wording { title: "{name}'s rival", notes: "" }
+  _ = lead.send(Server.drawing.reword(id, rival, Edit.of(wording, Wording {
+    ..wording,
+    notes: "Unlikely",
+  })))
+
+  lead.send(Server.drawing.set_gate(id, fault, :needs_all))
+  lead.send(Server.drawing.move(id, Move { id: rival, parent: fault, before: cause }))
+  lead.send(Server.drawing.remove(id, spare, Seen.of([spare])))
+  cause
+}
+
+fn revision(lead: TestClient, id: Str) -> Seen<Int> {
+  Seen.of(lead.send(Server.investigations.summary(id)).revision)
 }
