@@ -133,6 +133,17 @@ test "the lead moves a branch in the outline" with scenarios, test_tabs {
   })
 }
 
+test "a tall diagram starts zoomed in, and moves to the branch that's selected"
+    with scenarios, test_tabs {
+  play(() => {
+    team = crew()
+    team.draw("Reset", List.filled_by(40, i => Title("Cause {i}")))
+    tab = team.cy.open_tab(team.address(each("Cause 0", "Cause 39")))
+    (frame, box) = (tab.bounding_box(css(".diagram")), tab.bounding_box(css(".box[aria-current]")))
+    expect frame.y <= box.y and box.y + box.height <= frame.y + frame.height and box.width > 110.0
+  })
+}
+
 test "the diagram shows how each box stands, and can hide what has fallen"
     with scenarios, test_tabs {
   play(() => {

@@ -1,6 +1,6 @@
 // The tree as a picture, in which each box is a link to its branch.
 import icons { Icon }
-import extra/zoomable { Zoomable }
+import extra/zoomable { Zoom, Zoomable }
 import ../../share/board { Box, Outlook }
 import ../../share/ranking
 import ./diagram_layout { Spot, box_height, box_width, gutter }
@@ -11,6 +11,9 @@ import ./what_if
 const least_width = 900
 const least_height = 560
 
+// A picture that's taller than this can't be read whole, so it starts out zoomed in.
+const tallest_readable = 950.0
+
 pub view Diagram(id: Text, outlook: Outlook, selected: Text?, hides_fallen: Bool) {
   live would_close = if selected is none and what_if.pointed_at is some(cause_id) {
     ranking.closed_by(outlook.top, cause_id)
@@ -18,13 +21,32 @@ pub view Diagram(id: Text, outlook: Outlook, selected: Text?, hides_fallen: Bool
     []
   }
 
-  // A tall tree starts out small, so it can be zoomed further.
+  live plan = diagram_layout.plan(outlook.top, hides_fallen)
+  live readable_scale = max(1.0, F64(@plan.height) / tallest_readable)
+  var zoom = Zoom(scale: @readable_scale)
+
+  task start_over {
+    restart on hides_fallen
+
+    @zoom = Zoom(scale: @readable_scale)
+  }
+
+  // A branch that's selected by a link or the search may be out of sight.
+  task show_selected {
+    restart on selected
+
+    spot = @plan.spots.get(selected else return) else return
+    (x, y) = (F64(spot.x + box_width / 2) / F64(@plan.width), F64(spot.y) / F64(@plan.height))
+    if (y - @zoom.y).abs() * @zoom.scale > 0.45 { @zoom = Zoom(scale: @zoom.scale, x: x, y: y) }
+  }
+
   <Zoomable
     class="diagram"
     label="Diagram"
     fills
     wheel_zooms
-    most={max(4.0, F64(outlook.boxes.size) / 5.0)}
+    zoom={edit @zoom}
+    most={4.0 * @readable_scale}
   >
     <Picture
       id={id}
