@@ -74,3 +74,7 @@ fieldset[name=code] { display: contents }
 .notice > button { flex: none; margin-inline-start: auto }
 
 .flow.reading { max-width: 52rem }
+
+@media print {
+  .shell > header { display: none }
+}

@@ -126,7 +126,7 @@ view GateSign(box: Box, spot: Spot) {
       rx={if box.branch.gate is :needs_all { 3 } else { 10 }}
     />
     <text y="4">
-      if box.branch.gate is :needs_all { "ALL" } else { "ONE" }
+      {labels.gate_sign(box.branch.gate)}
     </text>
   </g>
 }

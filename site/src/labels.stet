@@ -27,6 +27,11 @@ pub table gate_label(gate: Gate) -> Str {
   :needs_all => "Needs all"
 }
 
+pub table gate_sign(gate: Gate) -> Str {
+  :needs_one => "ONE"
+  :needs_all => "ALL"
+}
+
 pub fn kind_label(box: Box) -> Str {
   if box.depth == 0 { "Fault" } else if box.is_cause { "Cause" } else { "Explanation" }
 }

@@ -56,6 +56,7 @@ view OutlineText(box: Box) {
     <span class="sr-only">{labels.box_status(box)}</span>
     if not box.is_cause {
       <small class="muted wide-only">{labels.gate_label(box.branch.gate)}</small>
+      <small class="muted narrow-only">{labels.gate_sign(box.branch.gate)}</small>
     }
   </span>
 }
