@@ -47,7 +47,16 @@ fieldset[name=code] { display: contents }
 
 /* A list whose rows are each one link. */
 .links { margin: 0 -0.5rem; padding: 0; list-style: none }
-.links > li { position: relative; display: flex; align-items: center; gap: 0.6rem; padding: 0.45rem 0.5rem; border-radius: var(--radius) }
+
+.links > li {
+  position: relative;
+  display: flex;
+  align-items: center;
+  gap: 0.6rem;
+  padding: 0.45rem 0.5rem;
+  border-radius: var(--radius);
+}
+
 .links > li:hover { background: var(--muted) }
 .links > li > small { flex: none; margin-inline-start: auto }
 .links a { color: inherit; text-decoration: none }
@@ -62,14 +71,45 @@ fieldset[name=code] { display: contents }
 .exhibits { display: grid; gap: 0.5rem; margin: 0; padding: 0; list-style: none }
 
 /* Radio buttons that each have a line of explanation. */
-.choices { display: grid; grid-template-columns: repeat(auto-fit, minmax(10rem, 1fr)); gap: 0.5rem; padding: 0; border: 0 }
-.choices label { display: flex; align-items: start; gap: 0.5rem; padding: 0.6rem 0.7rem; border: 1px solid var(--input); border-radius: var(--radius); cursor: pointer }
-.choices label:has(:checked) { border-color: var(--primary); background: color-mix(in srgb, var(--primary) 7%, transparent) }
+.choices {
+  display: grid;
+  grid-template-columns: repeat(auto-fit, minmax(10rem, 1fr));
+  gap: 0.5rem;
+  padding: 0;
+  border: 0;
+}
+
+.choices label {
+  display: flex;
+  align-items: start;
+  gap: 0.5rem;
+  padding: 0.6rem 0.7rem;
+  border: 1px solid var(--input);
+  border-radius: var(--radius);
+  cursor: pointer;
+}
+
+.choices label:has(:checked) {
+  border-color: var(--primary);
+  background: color-mix(in srgb, var(--primary) 7%, transparent);
+}
+
 .choices.stacked { grid-template-columns: 1fr; gap: 0.35rem }
 .choices input { margin-top: 0.2rem }
 .choices small { display: block; color: var(--muted-foreground); font-weight: 400 }
 
-.notice { display: flex; align-items: start; gap: 0.55rem; margin: 0; padding: 0.6rem 0.75rem; border-radius: var(--radius); background: var(--attention-fill); color: var(--attention); font-size: 0.88rem }
+.notice {
+  display: flex;
+  align-items: start;
+  gap: 0.55rem;
+  margin: 0;
+  padding: 0.6rem 0.75rem;
+  border-radius: var(--radius);
+  background: var(--attention-fill);
+  color: var(--attention);
+  font-size: 0.88rem;
+}
+
 .notice > svg { flex: none; margin-top: 0.15rem }
 .notice > button { flex: none; margin-inline-start: auto }
 

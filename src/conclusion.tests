@@ -2,9 +2,9 @@ import calls { ExportCall }
 import test_tabs { css }
 import server/scenarios { wait }
 import ./crews { Crew, crew_with_tree }
-import ./main { play }
-import ./investigations
 import ./evidence
+import ./investigations
+import ./main { play }
 
 fn Crew.revision(self) -> Seen<Int> {
   Seen.of(@cy.send(Server.investigations.summary(@id)).revision)

@@ -8,10 +8,10 @@ import ../share/texts { Sentence, Title }
 import ../share/tree { Tree }
 import ./account { joined }
 import ./drawing
+import ./evidence
 import ./investigations
 import ./rulings
 import ./team
-import ./evidence
 
 // An investigation that Ann leads, with Bo as an engineer and Cy as an observer.
 pub data Crew { id: Text, ann: TestClient, bo: TestClient, cy: TestClient }

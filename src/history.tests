@@ -1,9 +1,9 @@
 import test_tabs { css }
 import server/scenarios
 import ./crews { Crew, crew, crew_with_tree }
-import ./main { play }
-import ./evidence
 import ./drawing
+import ./evidence
+import ./main { play }
 import ./team
 
 fn Crew.latest(self, count: Int) -> List<Text> {

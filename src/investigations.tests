@@ -4,8 +4,8 @@ import server/scenarios { anonymous, kill, start }
 import ../share/board { Box, Tally }
 import ./account { joined }
 import ./crews { Crew, crew_with_tree }
-import ./main { play }
 import ./evidence
+import ./main { play }
 
 test "people see the investigations that they've opened, newest first" with scenarios, test_tabs {
   play(() => {

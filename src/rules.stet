@@ -116,115 +116,3 @@ pub State is saved_state.Stored {
     checks.guard_rule("the lead is on the team", lead_is_seated)
   }
 }
-
-// ## The team
-
-fn lead_passes_properly(before: State, after: State, user_id: Str) -> Bool {
-  after.investigations.all_changes(before.investigations, (id, was, now) => {
-    new_lead_id = now?.lead_id else return false
-    old_lead_id = was?.lead_id else return new_lead_id == user_id
-    steps_in = before.departed.has(old_lead_id) and before.seats.get((id, user_id)) == :engineer
-    old_lead_id == user_id or (steps_in and new_lead_id == user_id)
-  })
-}
-
-fn lead_chooses_team(before: State, after: State, user_id: Str) -> Bool {
-  after.seats.all_changes(before.seats, (key, _, seat) => {
-    leads(before, after, key.0, user_id) or (key.1 == user_id and seat is none)
-  })
-}
-
-// Whether someone led an investigation when a change began, or else has just opened it.
-fn leads(before: State, after: State, id: Str, user_id: Str) -> Bool {
-  found = before.investigations.get(id) else (after.investigations.get(id) else return false)
-  found.lead_id == user_id
-}
-
-fn State.seats_its_lead(self, id: Str) -> Bool {
-  @investigations.get(id) is some(found) and @seats.get((id, found.lead_id)) == :engineer
-}
-
-// ## The tree
-
-fn lead_draws(before: State, after: State, user_id: Str) -> Bool {
-  after.trees.all_changes(before.trees, (id, _, drawn) => {
-    leads(before, after, id, user_id) and drawn is not none
-  })
-}
-
-fn redrawing_hides_nothing(before: State, after: State) -> Bool {
-  after.trees.all_changes(before.trees, (id, was, now) => {
-    (old_tree, new_tree) = (inside(was else return true), inside(now else return false))
-    evidence = after.evidence.all().under(id).values().map(row => inside(row))
-    rulings = record.in_force(after.rulings.all().under(id).values().map(row => inside(row)))
-    evidence.all(entry => new_tree.get(entry.cause_id) is not none)
-      and rulings.all((cause_id, ruling) => {
-        may_branch = not old_tree.is_cause(cause_id) or not ruling.prevents_branching(evidence)
-        new_tree.is_cause(cause_id) or (may_branch and new_tree.get(cause_id) is not none)
-      })
-  })
-}
-
-fn State.has_cause(self, id: Str, cause_id: Str) -> Bool {
-  @trees.get(id) is some(drawn) and inside(drawn).is_cause(cause_id)
-}
-
-// ## The evidence
-
-fn evidence_is_signed(before: State, after: State, user_id: Str) -> Bool {
-  after.evidence.all_changes(before.evidence, (key, _, row) => {
-    is_engineer = before.seats.get((key.0, user_id)) == :engineer
-    may_attach = is_engineer or leads(before, after, key.0, user_id)
-    may_attach and row is some(entry) and inside(entry).author_id == user_id
-  })
-}
-
-fn evidence_is_in_place(before: State, after: State) -> Bool {
-  after.evidence.all_changes(before.evidence, (key, _, row) => {
-    entry = inside(row else return false)
-    number = entry.withdraws() else return after.has_cause(key.0, entry.cause_id)
-    finding = inside(after.evidence.get((key.0, number)) else return false)
-    finding.cause_id == entry.cause_id and finding.author_id == entry.author_id
-  })
-}
-
-// ## The rulings
-
-fn lead_rules(before: State, after: State, user_id: Str) -> Bool {
-  after.rulings.all_changes(before.rulings, (key, _, row) => {
-    leads(before, after, key.0, user_id)
-      and row is some(ruling)
-      and inside(ruling).lead_id == user_id
-  })
-}
-
-// A ruling has seen no further than the evidence that there is, and new evidence is numbered beyond
-// that. So whatever arrives later marks it.
-fn later_evidence_is_unseen(before: State, after: State) -> Bool {
-  sees_what_exists = after.rulings.all_changes(before.rulings, (key, _, row) => {
-    row is some(ruling) and inside(ruling).seen_through <= after.evidence.count_under(key.0)
-  })
-
-  sees_what_exists and after.evidence.all_changes(before.evidence, (key, _, row) => {
-    row is some(entry) and inside(entry).number > before.evidence.count_under(key.0)
-  })
-}
-
-// ## The conclusion
-
-fn concluded_are_frozen(before: State, after: State) -> Bool {
-  after.trees.all_changes(
-    before.trees,
-    (id, was, _) => was is none or not before.conclusions.has(id),
-  )
-    and after.evidence.all_changes(
-      before.evidence,
-      (key, _, _) => not before.conclusions.has(key.0),
-    )
-    and after.rulings.all_changes(before.rulings, (key, _, _) => not before.conclusions.has(key.0))
-}
-
-// The rules may read every team's rows. A claim in main.stet keeps other code from doing this.
-fn inside<T: Copy + Owned>(row: Private<T>) -> T {
-  copy (row.read(private_rows.read_as(row.owner)) else never)
-}

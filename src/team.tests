@@ -2,8 +2,8 @@ import test_tabs { css }
 import server/scenarios { becomes_true }
 import ./account { joined, signed_in }
 import ./crews { Crew, crew }
-import ./main { play }
 import ./investigations
+import ./main { play }
 import ./people
 
 fn Crew.roles(self) -> List<Text> {

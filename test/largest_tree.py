@@ -1,14 +1,14 @@
 #!/usr/bin/env python3
-"""Fills an investigation to its limits through the built server, and reads it back after a restart."""
+"""Draws the largest tree through the built server, and reads it back after a restart."""
 import contextlib
 import json
 import os
 import subprocess
 import tempfile
 import time
-import urllib.error
-import urllib.request
 import uuid
+from urllib.error import HTTPError
+from urllib.request import HTTPCookieProcessor, ProxyHandler, Request, build_opener
 
 EXPLANATIONS, CAUSES_EACH, FINDINGS_EACH = 23, 12, 4  # With the fault, that's 300 boxes.
 
@@ -27,11 +27,12 @@ def server(data):
 
 def signed_in(origin):
     """Waits for the server, and returns a function that calls an export as the lead."""
-    opener = urllib.request.build_opener(urllib.request.ProxyHandler({}), urllib.request.HTTPCookieProcessor())
+    opener = build_opener(ProxyHandler({}), HTTPCookieProcessor())
 
     def call(export, **arguments):
-        headers = {"content-type": "application/json", "origin": origin, "idempotency-key": str(uuid.uuid4())}
-        request = urllib.request.Request(f"{origin}/_calls/{export}", json.dumps(arguments).encode(), headers)
+        headers = {"content-type": "application/json", "origin": origin,
+                   "idempotency-key": str(uuid.uuid4())}
+        request = Request(f"{origin}/_calls/{export}", json.dumps(arguments).encode(), headers)
         return json.load(opener.open(request, timeout=30))
 
     for _ in range(300):
@@ -44,7 +45,7 @@ def signed_in(origin):
 
 
 def fill(call):
-    """Rules out the first cause under each explanation. Every other explanation needs all of its."""
+    """Rules out each explanation's first cause, which fells the 11 that need all of theirs."""
     id = call("investigations/open", title="Reset")
     fault = call("investigations/standing", id=id)["tree"]["branches"][0]["id"]
     seen = 0
@@ -56,10 +57,12 @@ def fill(call):
             title = f"Cause {e}.{c}"
             cause = call("drawing/add", id=id, parent_id=explanation, title=title)
             for _ in range(FINDINGS_EACH):
-                call("evidence/attach", id=id, cause_id=cause, title=title, stance="against", summary="A finding", details="x" * 4000)
+                call("evidence/attach", id=id, cause_id=cause, title=title, stance="against",
+                     summary="A finding", details="x" * 4000)
                 seen += 1
             if c == 0:
-                call("rulings/rule", id=id, cause_id=cause, question={"title": title}, seen_through=seen, verdict="ruled_out", reason="It held")
+                call("rulings/rule", id=id, cause_id=cause, question={"title": title},
+                     seen_through=seen, verdict="ruled_out", reason="It held")
     return id, fault
 
 
@@ -68,10 +71,11 @@ with tempfile.TemporaryDirectory() as folder:
         id, fault = fill(call)
     with server(f"{folder}/data") as call:
         progress = call("investigations/summary", id=id)["progress"]
-        assert progress == {"open": 12 * 11, "confirmed": 0, "ruled_out": 23, "moot": 11 * 11, "marked": 0}, progress
+        expected = {"open": 12 * 11, "confirmed": 0, "ruled_out": 23, "moot": 11 * 11, "marked": 0}
+        assert progress == expected, progress
         assert len(call("evidence/list", id=id)) == 23 * 12 * 4
         try:
             call("drawing/add", id=id, parent_id=fault, title="One too many")
             raise AssertionError("a 301st box was accepted")
-        except urllib.error.HTTPError as refusal:
+        except HTTPError as refusal:
             assert "up to 300 boxes" in json.load(refusal)["message"]

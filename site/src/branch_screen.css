@@ -1,5 +1,19 @@
-.trail { display: flex; flex-wrap: wrap; gap: 0.15rem 0.4rem; margin-bottom: -0.5rem; font-size: 0.82rem }
-.trail a { display: inline-flex; align-items: center; gap: 0.3rem; color: var(--muted-foreground); text-decoration: none }
+.trail {
+  display: flex;
+  flex-wrap: wrap;
+  gap: 0.15rem 0.4rem;
+  margin-bottom: -0.5rem;
+  font-size: 0.82rem;
+}
+
+.trail a {
+  display: inline-flex;
+  align-items: center;
+  gap: 0.3rem;
+  color: var(--muted-foreground);
+  text-decoration: none;
+}
+
 .trail a:hover { color: var(--foreground) }
 .trail a + a::before { content: "/"; opacity: 0.5 }
 

@@ -2,14 +2,14 @@
 import icons { Icon }
 import ../../share/board { Board, Box, Outlook }
 import ../../share/ranking
+import ../../src/evidence
 import ../../src/investigations
+import ../../src/rulings
 import ./branch_tools { AddBranchForm, BranchMenu, GatePicker }
 import ./evidence_section { EvidenceSection }
 import ./labels { StatusBadge, StatusIcon }
 import ./ruling_section { RulingSection }
 import ./workspace { Workspace }
-import ../../src/evidence
-import ../../src/rulings
 
 view BranchScreen(
   id: Text,
@@ -74,11 +74,7 @@ view BranchHeader(id: Text, board: Board, outlook: Outlook, box: Box, may_draw: 
     </div>
     <h2>{box.branch.title}</h2>
     if not box.branch.notes.is_blank() { <p class="prose">{box.branch.notes}</p> }
-    if box.is_in_doubt {
-      <p class="notice">
-        <Icon name={icons.flag}/>"This rests on a ruling that needs another look."
-      </p>
-    }
+    <labels.DoubtNotice box={box}/>
     if box.is_cause and box.status is :open {
       closes = ranking.closed_by(outlook.top, box.id).size
       <p class="muted">

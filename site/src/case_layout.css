@@ -1,4 +1,9 @@
-.case { display: flex; flex-direction: column; min-width: 0; min-height: calc(100dvh - var(--look-bars)) }
+.case {
+  display: flex;
+  flex-direction: column;
+  min-width: 0;
+  min-height: calc(100dvh - var(--look-bars));
+}
 
 .case > header {
   display: flex;

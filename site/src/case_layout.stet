@@ -38,20 +38,21 @@ pub view Case(id: Text, children: view()) at "/investigations/{id}" in Shell {
         </p>
       </hgroup>
       <nav aria-label="This investigation">
-        <a href="/investigations/{id}" aria-current={if @section is "" | "branches" { "page" }}>
+        <SectionLink href="/investigations/{id}" is_current={@section is "" | "branches"}>
           <Icon name={icons.network}/>"Tree"
-        </a>
-        for (path, label, icon) in [
-          ("evidence", "Evidence", icons.paperclip),
-          ("history", "History", icons.history),
-          ("report", "Report", icons.file_text),
-          ("team", "Team", icons.users),
-        ]
-            key path {
-          <a href="/investigations/{id}/{path}" aria-current={if @section == path { "page" }}>
-            <Icon name={icon}/>{label}
-          </a>
-        }
+        </SectionLink>
+        <SectionLink href="/investigations/{id}/evidence" is_current={@section == "evidence"}>
+          <Icon name={icons.paperclip}/>"Evidence"
+        </SectionLink>
+        <SectionLink href="/investigations/{id}/history" is_current={@section == "history"}>
+          <Icon name={icons.history}/>"History"
+        </SectionLink>
+        <SectionLink href="/investigations/{id}/report" is_current={@section == "report"}>
+          <Icon name={icons.file_text}/>"Report"
+        </SectionLink>
+        <SectionLink href="/investigations/{id}/team" is_current={@section == "team"}>
+          <Icon name={icons.users}/>"Team"
+        </SectionLink>
         <button
           class="ghost icon small"
           aria-label="Find a branch"
@@ -72,6 +73,12 @@ pub view Case(id: Text, children: view()) at "/investigations/{id}" in Shell {
       />
     }
   </div>
+}
+
+view SectionLink(is_current: Bool, children: view(), ...a) {
+  <a aria-current={if is_current { "page" }} ...>
+    children()
+  </a>
 }
 
 pub fn standing_on_team(summary: investigations.Summary) -> Text {

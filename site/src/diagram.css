@@ -5,7 +5,15 @@
 
 .gate.is-closed { --tone: var(--muted-foreground) }
 .gate rect { fill: var(--card); stroke: var(--tone); stroke-width: 1.25 }
-.gate text { fill: var(--tone); font-size: 10.5px; font-weight: 700; letter-spacing: 0.04em; text-anchor: middle }
+
+.gate text {
+  fill: var(--tone);
+  font-size: 10.5px;
+  font-weight: 700;
+  letter-spacing: 0.04em;
+  text-anchor: middle;
+}
+
 .gate.needs_all:not(.is-closed) rect { fill: var(--tone) }
 .gate.needs_all:not(.is-closed) text { fill: var(--card) }
 
@@ -26,7 +34,13 @@
 
 .box:hover { border-color: var(--tone) }
 .box.is-confirmed:not(.is-closed) { background: color-mix(in srgb, var(--tone) 8%, var(--card)) }
-.box.is-closed { border: 1px dashed var(--input); background: var(--background); color: var(--muted-foreground) }
+
+.box.is-closed {
+  border: 1px dashed var(--input);
+  background: var(--background);
+  color: var(--muted-foreground);
+}
+
 .box.is-fault { border-width: 2px; border-color: var(--foreground) }
 .box.is-marked { border: 1.5px solid var(--attention); background: var(--attention-fill) }
 
@@ -51,8 +65,24 @@
 .is-closed .title { font-weight: 400 }
 .is-ruled_out:not(.is-fault) > .title { text-decoration: line-through }
 
-.facts { display: flex; align-items: center; gap: 4px; font-size: 12px; line-height: 14px; white-space: nowrap }
+.facts {
+  display: flex;
+  align-items: center;
+  gap: 4px;
+  font-size: 12px;
+  line-height: 14px;
+  white-space: nowrap;
+}
+
 .facts :global(svg) { width: 12px; height: 12px }
 .state { color: var(--tone); font-weight: 600 }
-.aside { display: flex; align-items: center; gap: 3px; margin-inline-start: auto; color: var(--muted-foreground) }
+
+.aside {
+  display: flex;
+  align-items: center;
+  gap: 3px;
+  margin-inline-start: auto;
+  color: var(--muted-foreground);
+}
+
 .flag { color: var(--attention); font-weight: 600 }

@@ -125,9 +125,7 @@ view GateSign(box: Box, spot: Spot) {
       height="20"
       rx={if box.branch.gate is :needs_all { 3 } else { 10 }}
     />
-    <text y="4">
-      {labels.gate_sign(box.branch.gate)}
-    </text>
+    <text y="4">{labels.gate_sign(box.branch.gate)}</text>
   </g>
 }
 

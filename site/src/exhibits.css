@@ -22,8 +22,19 @@ p { margin: 0 }
 .source { display: flex; align-items: center; gap: 0.35rem; font-size: 0.85rem }
 .source span { overflow: hidden; text-overflow: ellipsis; white-space: nowrap }
 
-.stance { --tone: var(--muted-foreground); color: var(--tone); background: color-mix(in srgb, var(--tone) 11%, transparent) }
+.stance {
+  --tone: var(--muted-foreground);
+  color: var(--tone);
+  background: color-mix(in srgb, var(--tone) 11%, transparent);
+}
+
 .in-favor { --tone: var(--confirmed) }
 .against { --tone: var(--cleared) }
 
-img { max-width: 100%; max-height: 16rem; border: 1px solid var(--border); border-radius: 4px; background: white }
+img {
+  max-width: 100%;
+  max-height: 16rem;
+  border: 1px solid var(--border);
+  border-radius: 4px;
+  background: white;
+}

@@ -65,6 +65,12 @@ pub view StatusBadge(box: Box) {
   </span>
 }
 
+pub view DoubtNotice(box: Box) {
+  if box.is_in_doubt {
+    <p class="notice"><Icon name={icons.flag}/>"This rests on a ruling that needs another look."</p>
+  }
+}
+
 pub fn branch_address(id: Str, branch_id: Str) -> Href {
   "/investigations/{id}/branches/{branch_id}"
 }

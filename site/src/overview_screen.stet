@@ -20,11 +20,7 @@ view OverviewScreen(id: Text) at "/investigations/{id}" in Workspace {
 
   <header class="stack">
     <h2>{headline(@outlook)}</h2>
-    if @fault.is_in_doubt {
-      <p class="notice">
-        <Icon name={icons.flag}/>"This rests on a ruling that needs another look."
-      </p>
-    }
+    <labels.DoubtNotice box={@fault}/>
   </header>
   if @outlook.top.is_cause() {
     <FirstSteps may_draw={@may_draw}/>

@@ -6,9 +6,9 @@ import widgets/combobox
 import widgets/dialog
 import widgets/menus
 import ../../src/access { TeamRole }
+import ../../src/investigations
 import ../../src/team { Teammate }
 import ./case_layout { Case }
-import ../../src/investigations
 
 table duties(role: TeamRole) -> Str {
   :lead     => "Lead · draws the tree and makes the rulings"

@@ -1,7 +1,16 @@
 .tree-pane { display: flex; flex-direction: column; height: 100%; background: var(--background) }
 .picture { display: flex; flex: 1; flex-direction: column; min-height: 0; margin: 0; padding: 0 }
 
-.toolbar { display: flex; flex-wrap: wrap; align-items: center; gap: 0 1rem; padding: 0 1.25rem; border-bottom: 1px solid var(--border); font-size: 0.88rem }
+.toolbar {
+  display: flex;
+  flex-wrap: wrap;
+  align-items: center;
+  gap: 0 1rem;
+  padding: 0 1.25rem;
+  border-bottom: 1px solid var(--border);
+  font-size: 0.88rem;
+}
+
 .toolbar :global([role="tablist"]) { border: 0; box-shadow: none }
 .toolbar .end { margin-inline-start: auto }
 

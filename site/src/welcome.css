@@ -1,4 +1,9 @@
-.welcome { display: grid; grid-template-columns: repeat(auto-fit, minmax(min(100%, 26rem), 1fr)); min-height: 100dvh }
+.welcome {
+  display: grid;
+  grid-template-columns: repeat(auto-fit, minmax(min(100%, 26rem), 1fr));
+  min-height: 100dvh;
+}
+
 .entry { display: grid; align-items: center; padding: 2rem 1rem }
 
 .pitch {

@@ -1,7 +1,15 @@
 .workspace { display: flex; flex: 1 1 0; min-height: 24rem }
 .tree-side { flex: 1; min-width: 18rem }
 
-.divider { position: relative; z-index: 1; flex: none; width: 1px; background: var(--border); cursor: col-resize }
+.divider {
+  position: relative;
+  z-index: 1;
+  flex: none;
+  width: 1px;
+  background: var(--border);
+  cursor: col-resize;
+}
+
 .divider::after { content: ""; position: absolute; inset: 0 -4px }
 .divider:hover, .divider.dragging { background: var(--primary) }
 
