@@ -31,6 +31,13 @@ pub fn sum_up(take drawn: Tree, evidence: [Evidence], rulings: [Ruling]) -> Boar
 }
 
 fn tally(entries: [Evidence], withdrawn: Set<Int>, ruling: Ruling?) -> Tally {
+  claim result.verdict == ruling?.verdict
+  claim result.needs_another_look()
+    == (ruling is some(made)
+      and (any entry in entries {
+        entry.cause_id == made.cause_id and entry.number > made.seen_through
+      }))
+
   stances =
     entries.filter(entry => not withdrawn.has(entry.number)).filter_map(entry => entry.stance())
   Tally {
