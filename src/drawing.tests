@@ -168,6 +168,10 @@ test "the diagram shows how each box stands, and can hide what has fallen"
     expect tab.texts(css(".gate")) == ["ONE", "ALL", "ONE"]
     expect tab.count(css(".edge")) == 6 and tab.count(css(".edge.is-closed")) == 5
 
+    // The only line in play is drawn last. The one before it joins Overrun to No guard.
+    expect tab.attribute(css(".edge:nth-of-type(5)"), "d")
+      == "M 536 223 H 590 V 271 Q 590 279 598 279 H 604"
+
     tab.click("Survivors only")
     expect tab.texts(css(".box .title")) == ["Reset", "Power"]
     tab.click(css(".box", showing: "Power"))

@@ -1,4 +1,5 @@
 import calls { Seen }
+import codec
 import test_tabs { css }
 import server/scenarios { anonymous, kill, start }
 import ./account { joined }
@@ -51,5 +52,33 @@ test "an engineer attaches a file through the form" with scenarios, test_tabs {
     tab.click("Attach")
     expect tab.attribute("bus.log", "href") == "/files/{team.id}/1"
     expect tab.count(css(".exhibit img")) == 0
+  })
+}
+
+const one_pixel =
+  "iVBORw0KGgoAAAANSUhEUgAAAAEAAAABCAYAAAAfFcSJAAAADUlEQVR42mNk+M9QDwADhgGAWjR9awAAAABJRU5ErkJggg=="
+
+test "a plot is shown with its evidence" with scenarios, test_tabs {
+  play(() => {
+    team = crew_with_tree()
+    bytes = codec.from_base64(one_pixel) else never
+    plot: calls.Upload<10_000_000> = calls.Upload {
+      client_file_name: "dip.png",
+      client_content_type: "image/png",
+      bytes,
+    }
+
+    team.bo.send(
+      Server.evidence.attach(
+        team.id,
+        team.branch("Power"),
+        Seen.of("Power"),
+        :in_favor,
+        "A dip",
+        file: plot,
+      )
+    )
+    tab = team.cy.open_tab("/investigations/{team.id}/report")
+    expect tab.attribute(css(".exhibit img"), "src") == "/files/{team.id}/1"
   })
 }

@@ -5,6 +5,7 @@ import ../share/logic { Standing }
 import ./crews { crew, crew_with_tree }
 import ./main { play }
 import ./rulings
+import ./drawing
 
 fn ranking_in(tab: BrowserTab) -> List<Text> {
   tab.texts(css(".ranking li")).map(row => row.replace(" What if?", ""))
@@ -24,6 +25,8 @@ test "the ranking and the survivors follow the rulings" with scenarios, test_tab
       "2 Slow patch Closes 1",
     ]
 
+    expect tab.attribute(css(".ranking li:first-child .track span"), "style") == "width: 71%;"
+
     team.rule("Bus storm", :ruled_out)
     team.rule("Power", :ruled_out)
     team.rule("No guard", :confirmed)
@@ -33,6 +36,7 @@ test "the ranking and the survivors follow the rulings" with scenarios, test_tab
     expect tab.texts(css(".survivors li")) == ["Overrun 1 open cause"]
     expect ranking_in(tab) == ["1 Slow patch Closes 5"]
     expect tab.texts(css(".legend li")) == ["1 confirmed", "1 open", "2 ruled out"]
+    expect tab.attribute(css(".bar .is-ruled_out"), "style") == "flex-grow: 2;"
 
     (verdict, headline) =
       each((Standing.ruled_out, "No explanation survives"), (:confirmed, "The fault is explained"))
@@ -56,6 +60,19 @@ test "marked rulings wait for the lead, and then causes in play that have eviden
       "No guard Needs another look: ruled out without seeing 2 pieces of evidence",
       "Power Has 1 piece of evidence, and no ruling",
     ]
+  })
+}
+
+test "a fault that needs all of its branches has no survivors once one falls"
+    with scenarios, test_tabs {
+  play(() => {
+    team = crew_with_tree()
+    team.ann.send(Server.drawing.set_gate(team.id, team.branch("Reset"), :needs_all))
+    tab = team.cy.open_tab("/investigations/{team.id}")
+    expect tab.is_visible("Everything that the fault needs is still possible")
+    team.rule("Power", :ruled_out)
+    wait(15s)
+    expect tab.is_visible("No explanation survives") and tab.count(css(".survivors li")) == 0
   })
 }
 

@@ -129,3 +129,16 @@ test "someone who's removed loses the screen that they have open" with scenarios
     expect not tab.has_text(css("body"), "Reset")
   })
 }
+
+test "an engineer is offered the lead once the lead's account is disabled"
+    with scenarios, test_tabs {
+  play(() => {
+    team = crew()
+    signed_in("admin").send(Server.people.set_disabled(team.person("Ann"), true))
+    expect not team.cy.open_tab("/investigations/{team.id}/team").is_visible("Take over the lead")
+    tab = team.bo.open_tab("/investigations/{team.id}/team")
+    expect tab.has_text(css("main li", showing: "Ann"), "Account disabled")
+    tab.click("Take over the lead")
+    expect tab.is_visible("You lead this investigation")
+  })
+}
