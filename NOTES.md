@@ -43,3 +43,8 @@ Staff and admins look after accounts. That doesn't let them into any investigati
 - Giving a cause branches makes it an explanation, and its evidence stays there as background. That's refused while it's ruled out, confirmed or marked for another look.
 - The lead can't conclude while a ruling is marked for another look. She can with causes still open, and can change the team afterward.
 - Evidence can have one link, and one file of up to 10 MB. Each person can upload 1 GB in all.
+- Confirmations carry up too. An explanation that needs all is confirmed when all of its branches are, and one that needs just one when any is. That closes none of its rivals, since a probe can have two faults.
+- An undecided cause under a fallen explanation "no longer matters", and isn't ranked. It can still get evidence and rulings.
+- Causes that would close as much as each other share a place in the ranking, and are listed in the tree's order.
+- Rewording or moving a cause keeps its evidence and its ruling. The history has the old title.
+- The worked example is an ordinary investigation, in the name of whoever opens it. No investigation can be deleted, but a concluded one goes to the end of the list.

@@ -2,7 +2,6 @@
 import avatar { Avatar }
 import icons { Icon }
 import widgets/dialog
-import widgets/toasts
 import widgets/tooltips
 import ../../src/account
 import ./sign_in { SignInAgain }
@@ -15,7 +14,6 @@ pub view Layout(children: view()) {
   // An invisible screen keeps its typing and its scroll position.
   <div class.signed-out={Server.session_ended}>children()</div>
   <dialog.ConfirmDialog/>
-  <toasts.ToastList/>
   <tooltips.Tooltips/>
 
   // The last title wins, and the screen's may be private.
