@@ -63,10 +63,7 @@ fn account_with(tx: Tx, email: Str) -> Text {
     return member.id
   }
 
-  fail calls.invalid(
-    "Nobody signs in as {email}. Ask them to create an account first.",
-    field: "emails",
-  )
+  fail calls.invalid("Nobody signs in as {email}. Ask them to create an account first.")
 }
 
 export mutation set_seat(edit db: State, edit tx: Tx, id: Text, person_id: Text, seat: Seat) {

@@ -5,4 +5,6 @@
   -webkit-line-clamp: 2;
 }
 
-main :global(td) { padding-block: 0.55rem }
+@media (width >= 48rem) {
+  main :global(td) { padding-block: 0.55rem }
+}
