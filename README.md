@@ -9,6 +9,8 @@ Anyone on the team can try a what-if, search the evidence, read the history and 
 
 Open http://127.0.0.1:8081 and create an account. With no mail settings, the code that it would mail you is printed in the terminal. Then press **Open an example**, or open an investigation of your own and add people on its Team screen. In an investigation, `/` finds a branch.
 
+`stet build` writes the whole app to tmp/main, which serves port 8080. It starts with no settings, but nobody can join until it has a way to send mail. To have it print the mail instead, run `SMTP=log tmp/main`.
+
 `stet prove` proves the claims, and `stet test --scripts` runs the tests. These need Node 22.15 or later, and the page's tests need Chromium.
 
 ## What's proved
