@@ -1,10 +1,7 @@
 # Notes
 
 ## Open questions
-- **Does the lead rule on each cause, or on each piece of evidence?** We take it to be each cause. She rules it out, confirms it or keeps it open, having weighed all of its evidence.
-- **Does a ruling still count while it's marked for another look?** We say yes, since otherwise an engineer could overturn it by attaching evidence. Whatever has fallen only because of a marked ruling says so.
-- **Does the lead's own evidence mark her earlier ruling?** We say yes, since she hadn't seen it when she ruled. So does a withdrawal of evidence.
-- **What is "how much of the tree"?** We count the boxes that would close: the cause, each explanation that falls with it, and everything under those that was still in play. Every box counts as one, the fault at the top included.
+There are none.
 
 ## Who may do what
 Anyone can make an account and open an investigation, which they then lead. Each investigation has its own team.
@@ -23,9 +20,9 @@ Staff and admins look after accounts. That doesn't let them into any investigati
 ## Rules that always hold
 1. An explanation that needs all of its branches falls when any one of them falls. One that needs just one falls only when all of them do.
 2. An explanation that could still be true, given the rulings, is never shown as ruled out.
-3. Open causes are ranked by how much of the tree disproving each one would close.
-4. Only the lead makes rulings, and only the lead draws the tree.
-5. A ruling is marked for another look whenever evidence arrives that the lead hadn't seen. That includes evidence that arrives while she's writing the ruling. Only a new ruling clears the mark.
+3. Open causes are ranked by how much of the tree disproving each one would close. That counts boxes, one each: the cause, each explanation that falls with it, the fault included, and everything under those that was still in play.
+4. Only the lead makes rulings, and only the lead draws the tree. She rules on each cause, and not on each piece of evidence: she rules it out, confirms it or keeps it open.
+5. A ruling is marked for another look whenever evidence arrives that the lead hadn't seen. That includes evidence that arrives while she's writing the ruling, her own later evidence, and a withdrawal. Only a new ruling clears the mark. A marked ruling still counts, and whatever has fallen only because of one says so.
 6. Evidence and rulings are only added to the causes at the tips.
 7. Only the lead and the engineers attach evidence, each in their own name.
 8. Evidence, rulings and the history are never changed or erased, and nor is a branch that has evidence or a ruling removed.

@@ -2,7 +2,7 @@
 
 An investigation tree for a space probe's software team. The lead draws the explanations for a fault, engineers attach evidence to the causes at the tips, and the lead rules on each cause. The app carries her rulings up the tree, shows which explanations survive, and ranks the open causes by how much disproving each would close. A ruling is marked for another look when evidence arrives that she hadn't seen.
 
-Anyone on the team can try a what-if, search the evidence, read the history and print a report. NOTES.md has who may do what, the rules and the open questions.
+Anyone on the team can try a what-if, search the evidence, read the history and print a report. NOTES.md has who may do what, and the rules.
 
 ## Starting it
     stet run --watch

@@ -4,6 +4,8 @@ import ./account { joined }
 import ./crews { Crew, crew_with_tree }
 import ./main { play }
 import ./team
+import ./investigations
+import ./evidence
 
 fn Crew.verdicts(self) -> List<Standing> {
   @cy.send(Server.rulings.list(@id)).map(it => it.verdict)
@@ -62,6 +64,24 @@ test "redrawing the tree can't get rid of a ruling, or of the mark on one" with 
     expect team.ann.send(branching) fails e and e.message.contains("is open")
     team.rule("Power", :open)
     _ = team.ann.send(branching)
+  })
+}
+
+test "the lead's own later evidence marks her ruling, as does a withdrawal, and it still counts"
+    with scenarios {
+  play(() => {
+    team = crew_with_tree()
+    team.bo.send(team.attaching("Power", :against))
+    team.rule("Power", :ruled_out)
+    expect team.cy.send(Server.investigations.summary(team.id)).progress.marked == 0
+    if each(true, false) {
+      team.ann.send(team.attaching("Power", :against))
+    } else {
+      team.bo.send(Server.evidence.withdraw(team.id, 1, "The sensor was off"))
+    }
+
+    progress = team.cy.send(Server.investigations.summary(team.id)).progress
+    expect progress.marked == 1 and progress.ruled_out == 1
   })
 }
 
