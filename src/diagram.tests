@@ -1,0 +1,187 @@
+// What the diagram has in sight. These go by where the browser has drawn each box.
+import test_tabs { BoundingBox, BrowserTab, css, role }
+import server/scenarios
+import ../share/texts { Title }
+import ./crews { Crew, crew }
+import ./main { play }
+
+with scenarios, test_tabs
+
+// The explanations are named 1, 2 and so on, and the causes under 1 are 1.1, 1.2 and so on.
+fn crew_with_grid(explanations: Int, causes: Int) -> Crew {
+  team = crew()
+  for i in 1..=explanations {
+    team.draw("Reset", ["{i}"])
+    team.draw("{i}", List.filled_by(causes, j => Title("{i}.{j + 1}")))
+  }
+
+  team
+}
+
+fn Crew.overview(self) -> Text { "/investigations/{@id}" }
+
+fn Crew.open(self, address: Str, width: Int = 1400, height: Int = 900) -> BrowserTab {
+  tab = @cy.open_tab("/")
+  tab.resize(width, height)
+  tab.visit(address)
+  tab
+}
+
+fn find(tab: BrowserTab, title: Str) {
+  tab.click("Find a branch")
+  tab.type(css("dialog input"), title)
+  tab.click(role(:option, title))
+  expect tab.texts(css(".details h2")) == [title]
+}
+
+fn drag(tab: BrowserTab, right: F64, down: F64) {
+  tab.point_at(css(".diagram"), 4.0, 100.0)
+  tab.pointer_down()
+  tab.point_at(css(".diagram"), 4.0 + right, 100.0 + down)
+  tab.pointer_up()
+}
+
+fn pane(tab: BrowserTab) -> BoundingBox { tab.bounding_box(css(".diagram")) }
+fn boxes(tab: BrowserTab) -> List<BoundingBox> { tab.bounding_boxes(css(".box")) }
+fn selected_box(tab: BrowserTab) -> BoundingBox { tab.bounding_box(css(".box[aria-current]")) }
+
+fn is_inside(inner: BoundingBox, outer: BoundingBox) -> Bool {
+  outer.x <= inner.x
+    and inner.x + inner.width <= outer.x + outer.width
+    and outer.y <= inner.y
+    and inner.y + inner.height <= outer.y + outer.height
+}
+
+// The browser rounds a box's size by where it is.
+fn is_same_size(a: BoundingBox, b: BoundingBox) -> Bool { (a.width - b.width).abs() < 0.01 }
+
+fn shows_selected(tab: BrowserTab) -> Bool { is_inside(selected_box(tab), pane(tab)) }
+
+fn shows_a_box(tab: BrowserTab) -> Bool {
+  frame = pane(tab)
+  boxes(tab).any(box => is_inside(box, frame))
+}
+
+test "a cause that's picked from the ranking is in sight, and then so is an explanation" {
+  play(() => {
+    team = crew_with_grid(6, 6)
+    tab = team.open(team.overview())
+    tab.click(css(".ranking a", text: "1.1"))
+    expect shows_selected(tab)
+    tab.click("Overview")
+    expect shows_a_box(tab)
+    tab.click(css(".survivors a", text: "1"))
+    expect shows_selected(tab)
+  })
+}
+
+test "each branch is in sight when it's opened by its address" {
+  set_time_limit(2m)
+  play(() => {
+    team = crew_with_grid(6, 6)
+    tab = team.open(team.overview())
+    for branch in team.tree().branches {
+      tab.visit(team.address(branch.title))
+      expect shows_selected(tab)
+    }
+  })
+}
+
+test "the search brings a box of the largest tree into sight, at the same size" {
+  set_time_limit(2m)
+  play(() => {
+    team = crew_with_grid(23, 12)
+    tab = team.open(team.overview())
+    before = boxes(tab)
+    expect before.size == 300
+    for title in ["1.1", "23.12", "12.6"] {
+      find(tab, title)
+      expect shows_selected(tab) and is_same_size(selected_box(tab), before[0])
+    }
+  })
+}
+
+test "a box at either end of a deep tree is brought into sight" {
+  play(() => {
+    team = crew()
+    for i in 1..=3 {
+      team.draw("Reset", ["{i}-0"])
+      for link in 1..=8 { team.draw("{i}-{link - 1}", ["{i}-{link}"]) }
+      team.draw("{i}-8", List.filled_by(12, j => Title("{i}.{j + 1}")))
+    }
+
+    tab = team.open(team.address("2-0"))
+    expect shows_selected(tab)
+    find(tab, "2.6")
+    expect shows_selected(tab)
+  })
+}
+
+test "selecting a box that's in sight moves nothing" {
+  play(() => {
+    team = crew_with_grid(6, 6)
+    tab = team.open(team.address("3.3"))
+    before = boxes(tab)
+    tab.click(css(".box .title", text: "3.4"))
+    expect tab.address() == team.address("3.4") and boxes(tab) == before
+  })
+}
+
+test "a box is brought into sight at the zoom that the person chose" {
+  play(() => {
+    team = crew_with_grid(6, 6)
+    tab = team.open(team.overview())
+    tab.click("Zoom in")
+    zoomed = boxes(tab)[0]
+    find(tab, "6.6")
+    expect shows_selected(tab) and is_same_size(selected_box(tab), zoomed)
+  })
+}
+
+test "selecting a box that Survivors only hides moves nothing" {
+  play(() => {
+    team = crew_with_grid(6, 6)
+    team.rule("1.1", :ruled_out)
+    tab = team.open(team.overview())
+    tab.click("Survivors only")
+    before = boxes(tab)
+    find(tab, "1.1")
+    expect before.size == 42 and boxes(tab) == before
+  })
+}
+
+test "a box that's too large for the pane has its middle shown" {
+  play(() => {
+    team = crew_with_grid(6, 6)
+    tab = team.open(team.overview(), width: 900)
+    for _ in 0..2 { tab.click("Zoom in") }
+    find(tab, "1.2")
+    (box, frame) = (selected_box(tab), pane(tab))
+    expect box.width > frame.width
+    expect (box.x + box.width / 2.0 - frame.x - frame.width / 2.0).abs() < 1.0
+    expect (box.y + box.height / 2.0 - frame.y - frame.height / 2.0).abs() < 1.0
+  })
+}
+
+test "the selected box can be dragged away, and selecting it again brings it back" {
+  play(() => {
+    team = crew_with_grid(6, 6)
+    tab = team.open(team.address("1.1"))
+    before = selected_box(tab)
+    expect shows_selected(tab)
+
+    // This leaves the lower half of the box showing.
+    distance = (before.y + before.height / 2.0 - pane(tab).y).round()
+    drag(tab, 0.0, -distance)
+    expect (selected_box(tab).y + distance - before.y).abs() < 1.0 and not shows_selected(tab)
+    if each(true, false) {
+      find(tab, "1.1")
+    } else {
+      tab.point_at(css(".diagram"), before.x + before.width / 2.0, 10.0)
+      tab.pointer_down()
+      tab.pointer_up()
+    }
+
+    expect shows_selected(tab)
+  })
+}
