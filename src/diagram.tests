@@ -1,9 +1,12 @@
 // What the diagram has in sight. These go by where the browser has drawn each box.
+import random { Rng }
 import test_tabs { BoundingBox, BrowserTab, css, role }
-import server/scenarios
+import server/scenarios { wait }
 import ../share/texts { Title }
+import ../share/tree { max_branches, max_depth }
 import ./crews { Crew, crew }
 import ./main { play }
+import ./drawing
 
 with scenarios, test_tabs
 
@@ -183,5 +186,81 @@ test "the selected box can be dragged away, and selecting it again brings it bac
     }
 
     expect shows_selected(tab)
+  })
+}
+
+// ## Trees of any shape
+// A seed chooses the tree, the window and the steps, since generated lists are seldom this large.
+
+// Hangs chains of any length under any box, each with a fan of causes at its end.
+fn Crew.grow(self, edit rng: Rng) {
+  size = min(10 + rng.below(350), max_branches)
+  var drawn: List<(Text, Int)> = [(@branch("Reset"), 0)]
+  while drawn.size < size {
+    (top, top_depth) = copy drawn[if rng.below(2) == 0 { 0 } else { rng.below(drawn.size) }]
+    if top_depth == max_depth { continue }
+    var parent = top, depth = top_depth + 1
+    chain = rng.below(2) * rng.below(max_depth - top_depth)
+    for i in 0..min(chain + 1 + rng.below(1 + rng.below(size)), size - drawn.size) {
+      id = @ann.send(Server.drawing.add(@id, parent, Title("Box {drawn.size.zero_pad(3)}")))
+      drawn.push((id, depth))
+      if i < chain { (parent, depth) = (id, depth + 1) }
+    }
+  }
+}
+
+// Whether the pane has all of the box, or its middle if it's too large.
+fn is_shown(box: BoundingBox, frame: BoundingBox) -> Bool {
+  if box.width <= frame.width and box.height <= frame.height { return is_inside(box, frame) }
+  (x, y) = (box.x + box.width / 2.0, box.y + box.height / 2.0)
+  is_inside(BoundingBox { x, y, width: 0.0, height: 0.0 }, frame)
+}
+
+fn expect_to_be_shown(tab: BrowserTab, title: Str) {
+  before = boxes(tab)
+  drawn_at = tab.texts(css(".box .title")).find(Text(title))
+  find(tab, title)
+  if drawn_at is some(at) and not is_inside(before[at], pane(tab)) {
+    expect is_shown(selected_box(tab), pane(tab)) and is_same_size(selected_box(tab), before[at])
+  } else {
+    expect boxes(tab) == before
+  }
+}
+
+fn resize_at_random(tab: BrowserTab, edit rng: Rng) {
+  tab.resize(860 + rng.below(1400), 600 + rng.below(700))
+}
+
+type Step = open_address | zoom_in | zoom_out | drag | rule_out | flip_survivors
+
+test "in any tree, a selected box is brought into sight, or else nothing moves" (seed: u32) {
+  set_time_limit(5m)
+  play(() => {
+    var rng = random.new(seed)
+    team = crew()
+    team.grow(edit rng)
+    drawn = team.tree()
+    tab = team.cy.open_tab("/")
+    resize_at_random(tab, edit rng)
+    tab.visit(team.overview())
+    for _ in 0..12 {
+      branch = drawn.branches[rng.below(drawn.branches.size)]
+      match Step.all[rng.below(Step.all.size)] {
+        :open_address => {
+          tab.visit(team.address(branch.title))
+          expect is_shown(selected_box(tab), pane(tab))
+        }
+        :zoom_in => tab.press_in(css(".zoomable-frame"), "+")
+        :zoom_out => tab.press_in(css(".zoomable-frame"), "-")
+        :drag => drag(tab, F64(rng.below(1200) - 600), F64(rng.below(1200) - 600))
+        :rule_out => if drawn.is_cause(branch.id) {
+          team.rule(branch.title, :ruled_out)
+          wait(15s)
+        }
+        :flip_survivors => tab.click("Survivors only")
+      }
+
+      if rng.below(3) > 0 { expect_to_be_shown(tab, branch.title) }
+    }
   })
 }
