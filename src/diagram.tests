@@ -37,10 +37,12 @@ fn find(tab: BrowserTab, title: Str) {
   expect tab.texts(css(".details h2")) == [title]
 }
 
+// Drags from the pane's middle by these shares of its width and height.
 fn drag(tab: BrowserTab, right: F64, down: F64) {
-  tab.point_at(css(".diagram"), 4.0, 100.0)
+  frame = pane(tab)
+  tab.point_at(css(".diagram"), frame.width * 0.5, frame.height * 0.5)
   tab.pointer_down()
-  tab.point_at(css(".diagram"), 4.0 + right, 100.0 + down)
+  tab.point_at(css(".diagram"), frame.width * (0.5 + right), frame.height * (0.5 + down))
   tab.pointer_up()
 }
 
@@ -175,7 +177,7 @@ test "the selected box can be dragged away, and selecting it again brings it bac
 
     // This leaves the lower half of the box showing.
     distance = (before.y + before.height / 2.0 - pane(tab).y).round()
-    drag(tab, 0.0, -distance)
+    drag(tab, 0.0, -distance / pane(tab).height)
     expect (selected_box(tab).y + distance - before.y).abs() < 1.0 and not shows_selected(tab)
     if each(true, false) {
       find(tab, "1.1")
@@ -191,6 +193,8 @@ test "the selected box can be dragged away, and selecting it again brings it bac
 
 // ## Trees of any shape
 // A seed chooses the tree, the window and the steps, since generated lists are seldom this large.
+// Each takes about 15 seconds, so raise this to search further.
+const seeds = 8
 
 // Hangs chains of any length under any box, each with a fan of causes at its end.
 fn Crew.grow(self, edit rng: Rng) {
@@ -233,8 +237,9 @@ fn resize_at_random(tab: BrowserTab, edit rng: Rng) {
 
 type Step = open_address | zoom_in | zoom_out | drag | rule_out | flip_survivors
 
-test "in any tree, a selected box is brought into sight, or else nothing moves" (seed: u32) {
+test "in any tree, a selected box is brought into sight, or else nothing moves" {
   set_time_limit(5m)
+  seed = each(0..seeds)
   play(() => {
     var rng = random.new(seed)
     team = crew()
@@ -252,7 +257,7 @@ test "in any tree, a selected box is brought into sight, or else nothing moves" 
         }
         :zoom_in => tab.press_in(css(".zoomable-frame"), "+")
         :zoom_out => tab.press_in(css(".zoomable-frame"), "-")
-        :drag => drag(tab, F64(rng.below(1200) - 600), F64(rng.below(1200) - 600))
+        :drag => drag(tab, rng.float() - 0.5, rng.float() - 0.5)
         :rule_out => if drawn.is_cause(branch.id) {
           team.rule(branch.title, :ruled_out)
           wait(15s)

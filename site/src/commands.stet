@@ -2,6 +2,7 @@
 import router
 import widgets/shortcuts { Command }
 import ../../share/tree { Tree }
+import ./diagram
 import ./labels
 
 pub type Go = search | section(Text) | branch(Text)
@@ -30,6 +31,9 @@ pub fn follow(id: Str, go: Go) {
     :search => {}
     :section("") => router.push("/investigations/{id}")
     :section(path) => router.push("/investigations/{id}/{path}")
-    :branch(branch_id) => router.push(labels.branch_address(id, branch_id))
+    :branch(branch_id) => {
+      if router.segments().last() == branch_id { diagram.show_selected_again() }
+      router.push(labels.branch_address(id, branch_id))
+    }
   }
 }

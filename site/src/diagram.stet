@@ -1,18 +1,21 @@
 // The tree as a picture, in which each box is a link to its branch.
 import icons { Icon }
+import page
 import extra/zoomable { Zoom, Zoomable }
 import ../../share/board { Box, Outlook }
 import ../../share/ranking
 import ./diagram_layout { Spot, box_height, box_width, gutter }
+import ./diagram_sight { Pane, Sight }
 import ./labels { StatusIcon }
 import ./what_if
 
-// A small tree gets this much room anyway, or it would be blown up to fill the pane.
-const least_width = 900
-const least_height = 560
-
 // A picture that's taller than this can't be read whole, so it starts out zoomed in.
 const tallest_readable = 950.0
+
+// Selecting the same branch again doesn't change the address, so it's counted here.
+var reselections = 0
+
+pub fn show_selected_again() { @reselections += 1 }
 
 pub view Diagram(id: Text, outlook: Outlook, selected: Text?, hides_fallen: Bool) {
   live would_close = if selected is none and what_if.pointed_at is some(cause_id) {
@@ -33,11 +36,13 @@ pub view Diagram(id: Text, outlook: Outlook, selected: Text?, hides_fallen: Bool
 
   // A branch that's selected by a link or the search may be out of sight.
   task show_selected {
-    restart on selected
+    restart on selected, @reselections
 
+    if @zoom.scale == 1.0 { return }  // The whole picture is in sight.
+    await next_draw()
     spot = @plan.spots.get(selected else return) else return
-    (x, y) = (F64(spot.x + box_width / 2) / F64(@plan.width), F64(spot.y) / F64(@plan.height))
-    if (y - @zoom.y).abs() * @zoom.scale > 0.45 { @zoom = Zoom(scale: @zoom.scale, x: x, y: y) }
+    frame = page.rect(".diagram") else return
+    Sight(@plan, Pane { width: frame.width, height: frame.height }).bring_in(edit @zoom, spot)
   }
 
   <Zoomable
@@ -66,8 +71,8 @@ pub view Picture(
   would_close: List<Text> = [],
 ) {
   live plan = diagram_layout.plan(outlook.top, hides_fallen)
-  live width = max(@plan.width, least_width)
-  live height = max(@plan.height, least_height)
+  live width = @plan.picture_width()
+  live height = @plan.picture_height()
   live placed = outlook.boxes.values().filter_map(box => (box, try @plan.spots.get(box.id)))
 
   <svg
@@ -142,6 +147,7 @@ view BoxLink(id: Text, box: Box, is_selected: Bool, would_close: Bool) {
     href={labels.branch_address(id, box.id)}
     aria-current={if is_selected { "true" }}
     draggable="false"
+    on.click={if is_selected { show_selected_again() }}
     data-tip={if box.branch.title.char_count() > 50 { box.branch.title }}
   >
     <span class="title">{box.branch.title}</span>

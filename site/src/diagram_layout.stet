@@ -7,10 +7,18 @@ pub const gutter = 68  // between columns, where an explanation's gate goes
 const row_height = box_height + 10
 const margin = 20
 
+// A small tree gets this much room anyway, or it would be blown up to fill the pane.
+const least_width = 900
+const least_height = 560
+
 // `x` is a box's left edge, and `y` is its middle.
 pub data Spot { x: Int, y: Int }
 
 pub data Plan { spots: Map<Text, Spot>, width: Int, height: Int }
+
+// The plan goes in the middle of a picture of this size.
+pub fn Plan.picture_width(self) -> Int { max(@width, least_width) }
+pub fn Plan.picture_height(self) -> Int { max(@height, least_height) }
 
 // With `hides_fallen`, only the top and what's still in play get a spot.
 pub fn plan(top: Node, hides_fallen: Bool) -> Plan {
