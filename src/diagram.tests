@@ -155,6 +155,18 @@ test "selecting a box that Survivors only hides moves nothing" {
   })
 }
 
+test "on a phone, an open branch is in sight after a switch from the outline to the diagram" {
+  play(() => {
+    team = crew_with_grid(6, 6)
+    tab = team.open(team.address("1.1"), width: 390, height: 800)
+    window = BoundingBox { x: 0.0, y: 0.0, width: 390.0, height: 800.0 }
+    expect is_inside(tab.bounding_box(css(".details h2")), window)
+    expect tab.is_visible(role(:treeitem))
+    tab.click("Diagram")
+    expect shows_selected(tab) and not tab.overflows_horizontally(css("html"))
+  })
+}
+
 test "a box that's too large for the pane has its middle shown" {
   play(() => {
     team = crew_with_grid(6, 6)
