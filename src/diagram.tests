@@ -232,19 +232,32 @@ fn is_shown(box: BoundingBox, frame: BoundingBox) -> Bool {
   is_inside(BoundingBox { x, y, width: 0.0, height: 0.0 }, frame)
 }
 
+// Whether each box is where it was in the pane. On a phone, the pane itself moves about the page.
+fn is_still(tab: BrowserTab, before: [BoundingBox], old_pane: BoundingBox) -> Bool {
+  (after, new_pane) = (boxes(tab), pane(tab))
+  for i, box in after {
+    right = (box.x - new_pane.x) - (before[i].x - old_pane.x)
+    down = (box.y - new_pane.y) - (before[i].y - old_pane.y)
+    if right.abs() + down.abs() > 0.01 or not is_same_size(box, before[i]) { return false }
+  }
+
+  after.size == before.size
+}
+
 fn expect_to_be_shown(tab: BrowserTab, title: Str) {
-  before = boxes(tab)
+  (before, old_pane) = (boxes(tab), pane(tab))
   drawn_at = tab.texts(css(".box .title")).find(Text(title))
   find(tab, title)
-  if drawn_at is some(at) and not is_inside(before[at], pane(tab)) {
+  if drawn_at is some(at) and not is_inside(before[at], old_pane) {
     expect is_shown(selected_box(tab), pane(tab)) and is_same_size(selected_box(tab), before[at])
   } else {
-    expect boxes(tab) == before
+    expect is_still(tab, before, old_pane)
   }
 }
 
 fn resize_at_random(tab: BrowserTab, edit rng: Rng) {
-  tab.resize(860 + rng.below(1400), 600 + rng.below(700))
+  width = if rng.below(3) == 0 { 320 + rng.below(540) } else { 860 + rng.below(1400) }
+  tab.resize(width, 600 + rng.below(700))
 }
 
 type Step = open_address | zoom_in | zoom_out | drag | rule_out | flip_survivors
@@ -260,11 +273,13 @@ test "in any tree, a selected box is brought into sight, or else nothing moves" 
     tab = team.cy.open_tab("/")
     resize_at_random(tab, edit rng)
     tab.visit(team.overview())
+    tab.click("Diagram")
     for _ in 0..12 {
       branch = drawn.branches[rng.below(drawn.branches.size)]
       match Step.all[rng.below(Step.all.size)] {
         :open_address => {
           tab.visit(team.address(branch.title))
+          tab.click("Diagram")
           expect is_shown(selected_box(tab), pane(tab))
         }
         :zoom_in => tab.press_in(css(".zoomable-frame"), "+")
