@@ -46,4 +46,5 @@ Staff and admins look after accounts. That doesn't let them into any investigati
 - Causes that would close as much as each other share a place in the ranking, and are listed in the tree's order.
 - Rewording or moving a cause keeps its evidence and its ruling. The history has the old title.
 - However a branch is selected, even if it already was, the diagram keeps its zoom and moves the box as near its middle as the picture's edges allow. A box that's too large for the pane has its middle shown. Nothing moves if the box is already wholly in sight, or if "Survivors only" hides it.
+- On a phone, the tree stays above an open branch's details. The outline is shorter then, to leave room for them.
 - The worked example is an ordinary investigation, in the name of whoever opens it. No investigation can be deleted, but a concluded one goes to the end of the list.

@@ -163,7 +163,7 @@ test "on a phone, an open branch is in sight after a switch from the outline to 
     expect is_inside(tab.bounding_box(css(".details h2")), window)
     expect tab.is_visible(role(:treeitem))
     tab.click("Diagram")
-    expect shows_selected(tab) and not tab.overflows_horizontally(css("html"))
+    expect shows_selected(tab) and is_inside(pane(tab), window)
   })
 }
 
@@ -232,26 +232,14 @@ fn is_shown(box: BoundingBox, frame: BoundingBox) -> Bool {
   is_inside(BoundingBox { x, y, width: 0.0, height: 0.0 }, frame)
 }
 
-// Whether each box is where it was in the pane. On a phone, the pane itself moves about the page.
-fn is_still(tab: BrowserTab, before: [BoundingBox], old_pane: BoundingBox) -> Bool {
-  (after, new_pane) = (boxes(tab), pane(tab))
-  for i, box in after {
-    right = (box.x - new_pane.x) - (before[i].x - old_pane.x)
-    down = (box.y - new_pane.y) - (before[i].y - old_pane.y)
-    if right.abs() + down.abs() > 0.01 or not is_same_size(box, before[i]) { return false }
-  }
-
-  after.size == before.size
-}
-
 fn expect_to_be_shown(tab: BrowserTab, title: Str) {
-  (before, old_pane) = (boxes(tab), pane(tab))
+  before = boxes(tab)
   drawn_at = tab.texts(css(".box .title")).find(Text(title))
   find(tab, title)
-  if drawn_at is some(at) and not is_inside(before[at], old_pane) {
+  if drawn_at is some(at) and not is_inside(before[at], pane(tab)) {
     expect is_shown(selected_box(tab), pane(tab)) and is_same_size(selected_box(tab), before[at])
   } else {
-    expect is_still(tab, before, old_pane)
+    expect boxes(tab) == before
   }
 }
 

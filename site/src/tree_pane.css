@@ -20,4 +20,7 @@
 @media (width < 860px) {
   .picture { flex: none; max-height: 60dvh }
   .picture:has(:global(.diagram)) { height: 60dvh }
+
+  /* The outline makes room for a branch's details. The diagram's size stays, and so its zoom does. */
+  .has-selection .picture:not(:has(:global(.diagram))) { max-height: 30dvh }
 }

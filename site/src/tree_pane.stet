@@ -15,7 +15,7 @@ var shown_form = if Window.size().0 < 860 { Form.outline } else { Form.diagram }
 pub view TreePane(id: Text, outlook: Outlook, selected: Text?, may_draw: Bool) {
   var hides_fallen = false
 
-  <section class="tree-pane" aria-label="The tree">
+  <section class="tree-pane" class.has-selection={selected is not none} aria-label="The tree">
     <div class="toolbar">
       <tabs.Tabs
         id="tree-form"

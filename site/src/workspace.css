@@ -26,6 +26,6 @@
 @media (width < 860px) {
   .workspace { flex: 1; flex-direction: column }
   .tree-side { flex: none; border-bottom: 1px solid var(--border) }
-  .divider, .has-selection .tree-side { display: none }
+  .divider { display: none }
   .details { flex: 1; min-width: 100%; max-width: 100%; overflow-y: visible }
 }

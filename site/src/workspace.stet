@@ -23,7 +23,7 @@ pub view Workspace(id: Text, children: view()) at "/investigations/{id}" in Case
   task begin_afresh { what_if.clear() }
 
   <what_if.Banner board={@board}/>
-  <main class="workspace" class.has-selection={@selected is not none}>
+  <main class="workspace">
     <div class="tree-side">
       <TreePane
         id={id}
