@@ -203,6 +203,79 @@ test "the selected box can be dragged away, and selecting it again brings it bac
   })
 }
 
+// Sixty causes are just under the fault, below one long chain, so the picture's middle is empty.
+fn crew_with_lopsided_tree() -> Crew {
+  team = crew()
+  team.draw("Reset", ["Link 1"])
+  for link in 1..max_depth { team.draw("Link {link}", ["Link {link + 1}"]) }
+  team.draw("Reset", List.filled_by(60, i => Title("Cause {i + 1}")))
+  team
+}
+
+test "a tree with an empty middle has a box in sight, at first and after Survivors only" {
+  play(() => {
+    team = crew_with_lopsided_tree()
+    tab = team.open(team.overview())
+    expect shows_a_box(tab)
+    tab.click("Survivors only")
+    expect shows_a_box(tab)
+  })
+}
+
+test "a box is still in sight after most of the tree has gone" {
+  play(() => {
+    team = crew()
+    team.draw("Reset", ["Small", "Large"])
+    team.draw("Large", List.filled_by(80, i => Title("Cause {i + 1}")))
+    team.ann.send(Server.drawing.set_gate(team.id, team.branch("Large"), :needs_all))
+    tab = team.open(team.overview())
+    tab.click("Survivors only")
+    match each(0, 1, 2) {
+      0 => team.ann.send(team.removal("Large"))
+      1 => team.rule("Cause 1", :ruled_out)
+      else => tab.click("Suppose that Cause 1 is disproved")
+    }
+
+    wait(15s)
+    expect boxes(tab).size == 2 and shows_a_box(tab)
+  })
+}
+
+test "the selected box stays in sight when the tree or the pane changes around it" {
+  play(() => {
+    team = crew_with_grid(6, 6)
+    tab = team.open(team.address("6.6"))
+    match each(0, 1, 2) {
+      0 => team.draw("6", List.filled_by(30, i => Title("New {i}")))
+      1 => tab.click("Survivors only")
+      else => tab.resize(390, 800)
+    }
+
+    wait(15s)
+    expect shows_selected(tab)
+  })
+}
+
+test "a teammate's change doesn't undo a drag" {
+  play(() => {
+    team = crew_with_grid(6, 6)
+    tab = team.open(team.address("1.1"))
+    for _ in 0..2 { drag(tab, 0.0, -0.4) }
+    team.draw("6", ["6.7"])
+    wait(15s)
+    expect boxes(tab).size == 44 and shows_a_box(tab) and not shows_selected(tab)
+
+    // Nor does one that leaves the boxes where they were, even if none is in sight.
+    for _ in 0..2 { drag(tab, -0.45, 0.0) }
+    before = boxes(tab)
+    team.rule("1.1", :ruled_out)
+    wait(15s)
+    expect tab.count(css(".box.is-ruled_out")) == 1
+      and boxes(tab) == before
+      and not shows_a_box(tab)
+  })
+}
+
 // ## Trees of any shape
 // A seed chooses the tree, the window and the steps, since generated lists are seldom this large.
 // Each takes about 15 seconds, so raise this to search further.
