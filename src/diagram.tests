@@ -7,6 +7,7 @@ import ../share/tree { max_branches, max_depth }
 import ./crews { Crew, crew }
 import ./main { play }
 import ./drawing
+import ./rulings
 
 with scenarios, test_tabs
 
@@ -305,6 +306,11 @@ fn is_shown(box: BoundingBox, frame: BoundingBox) -> Bool {
   is_inside(BoundingBox { x, y, width: 0.0, height: 0.0 }, frame)
 }
 
+fn is_any_shown(tab: BrowserTab) -> Bool {
+  frame = pane(tab)
+  boxes(tab).any(box => is_shown(box, frame))
+}
+
 fn expect_to_be_shown(tab: BrowserTab, title: Str) {
   before = boxes(tab)
   drawn_at = tab.texts(css(".box .title")).find(Text(title))
@@ -321,22 +327,32 @@ fn resize_at_random(tab: BrowserTab, edit rng: Rng) {
   tab.resize(width, 600 + rng.below(700))
 }
 
-type Step = open_address | zoom_in | zoom_out | drag | rule_out | flip_survivors
+// A change that the person didn't aim at the picture either leaves it alone or leaves a box to see.
+fn expect_not_to_go_blank(tab: BrowserTab, change: fn()) {
+  before = (boxes(tab), pane(tab))
+  change()
+  wait(15s)
+  expect (boxes(tab), pane(tab)) == before or is_any_shown(tab)
+}
 
-test "in any tree, a selected box is brought into sight, or else nothing moves" {
+type Step = open_address | zoom_in | zoom_out | drag | rule_out | flip_survivors | remove | resize
+
+test "in any tree, a selected box is brought into sight, and the app never loses the picture" {
   set_time_limit(5m)
   seed = each(0..seeds)
   play(() => {
     var rng = random.new(seed)
     team = crew()
     team.grow(edit rng)
-    drawn = team.tree()
     tab = team.cy.open_tab("/")
     resize_at_random(tab, edit rng)
     tab.visit(team.overview())
     tab.click("Diagram")
-    for _ in 0..12 {
+    expect is_any_shown(tab)
+    for _ in 0..14 {
+      drawn = team.tree()
       branch = drawn.branches[rng.below(drawn.branches.size)]
+      if rng.below(2) == 0 { expect_to_be_shown(tab, branch.title) }
       match Step.all[rng.below(Step.all.size)] {
         :open_address => {
           tab.visit(team.address(branch.title))
@@ -347,13 +363,20 @@ test "in any tree, a selected box is brought into sight, or else nothing moves" 
         :zoom_out => tab.press_in(css(".zoomable-frame"), "-")
         :drag => drag(tab, rng.float() - 0.5, rng.float() - 0.5)
         :rule_out => if drawn.is_cause(branch.id) {
-          team.rule(branch.title, :ruled_out)
-          wait(15s)
+          expect_not_to_go_blank(tab, () => team.rule(branch.title, :ruled_out))
         }
-        :flip_survivors => tab.click("Survivors only")
+        :flip_survivors => expect_not_to_go_blank(tab, () => tab.click("Survivors only"))
+        :remove => {
+          // Much of the tree may go with the branch's parent. The fault and any ruling have to
+          // stay.
+          parent = drawn.get(branch.parent else continue) else continue
+          if parent == drawn.fault() { continue }
+          ruled = team.cy.send(Server.rulings.list(team.id)).map(ruling => ruling.cause_id)
+          if drawn.limb(parent).any(below => ruled.has(below.id)) { continue }
+          expect_not_to_go_blank(tab, () => team.ann.send(team.removal(parent.title)))
+        }
+        :resize => expect_not_to_go_blank(tab, () => resize_at_random(tab, edit rng))
       }
-
-      if rng.below(3) > 0 { expect_to_be_shown(tab, branch.title) }
     }
   })
 }
