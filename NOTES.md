@@ -30,6 +30,7 @@ Staff and admins look after accounts. That doesn't let them into any investigati
 10. Nobody outside the team sees anything of an investigation.
 11. A concluded investigation's tree, evidence and rulings don't change until the lead reopens it.
 12. In a tree of any shape within the limits, selecting a branch that the diagram draws brings its box into sight.
+13. The app never moves the diagram to a place where no box is in sight.
 
 ## Other rules
 - The lead adds people by their email address, and they need an account first. So a lead can tell whether an address has one.
@@ -46,5 +47,6 @@ Staff and admins look after accounts. That doesn't let them into any investigati
 - Causes that would close as much as each other share a place in the ranking, and are listed in the tree's order.
 - Rewording or moving a cause keeps its evidence and its ruling. The history has the old title.
 - However a branch is selected, even if it already was, the diagram keeps its zoom and moves the box as near its middle as the picture's edges allow. A box that's too large for the pane has its middle shown. Nothing moves if the box is already wholly in sight, or if "Survivors only" hides it.
+- When the diagram opens, its boxes are laid out again or its pane changes size, the selected box is kept in sight, unless the person has dragged or zoomed since selecting it. If no box would be in sight, the nearest is brought in. If the tree has shrunk, the zoom comes down to the most that it now allows.
 - On a phone, the tree stays above an open branch's details. The outline is shorter then, to leave room for them.
 - The worked example is an ordinary investigation, in the name of whoever opens it. No investigation can be deleted, but a concluded one goes to the end of the list.

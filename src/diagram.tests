@@ -204,6 +204,17 @@ test "the selected box can be dragged away, and selecting it again brings it bac
   })
 }
 
+test "a drag that begins on the selected box doesn't select it again" {
+  play(() => {
+    team = crew_with_grid(6, 6)
+    tab = team.open("{team.overview()}/history")
+    tab.click(css("main a", showing: "“2.3”"))
+    expect shows_selected(tab)
+    drag(tab, 0.0, -0.49)
+    expect not shows_selected(tab)
+  })
+}
+
 // Sixty causes are just under the fault, below one long chain, so the picture's middle is empty.
 fn crew_with_lopsided_tree() -> Crew {
   team = crew()

@@ -17,6 +17,8 @@ var reselections = 0
 
 pub fn show_selected_again() { @reselections += 1 }
 
+fn pane_of(frame: page.Rect) -> Pane { Pane { width: frame.width, height: frame.height } }
+
 pub view Diagram(id: Text, outlook: Outlook, selected: Text?, hides_fallen: Bool) {
   live would_close = if selected is none and what_if.pointed_at is some(cause_id) {
     ranking.closed_by(outlook.top, cause_id)
@@ -26,23 +28,66 @@ pub view Diagram(id: Text, outlook: Outlook, selected: Text?, hides_fallen: Bool
 
   live plan = diagram_layout.plan(outlook.top, hides_fallen)
   live readable_scale = max(1.0, F64(@plan.height) / tallest_readable)
+  live largest_scale = 4.0 * @readable_scale
   var zoom = Zoom(scale: @readable_scale)
+
+  // Where the selection left the picture. It's followed until the person drags or zooms.
+  var zoom_on_selected: Zoom? = none
+
+  // This is none while the whole picture is in sight, when there's no need to measure.
+  fn sight() -> Sight? {
+    if @zoom.scale == 1.0 { return none }
+    Sight(@plan, pane_of(try page.rect(".diagram")))
+  }
+
+  fn show_selected() {
+    if @plan.spots.get(selected else "") is some(spot) and sight() is some(seen) {
+      seen.bring_in(edit @zoom, spot)
+    }
+
+    @zoom_on_selected = @zoom
+  }
+
+  // The same Zoom shows another part of the tree once the plan or the pane has changed.
+  fn keep_in_sight() {
+    seen = sight() else return
+    is_following = @zoom_on_selected == @zoom
+    seen.limit(edit @zoom, @largest_scale)
+    seen.bring_in_nearest(edit @zoom, @plan.spots.values())
+    if is_following { show_selected() }
+  }
 
   task start_over {
     restart on hides_fallen
 
     @zoom = Zoom(scale: @readable_scale)
+    @zoom_on_selected = @zoom
   }
 
   // A branch that's selected by a link or the search may be out of sight.
-  task show_selected {
+  task follow_selection {
     restart on selected, @reselections
 
-    if @zoom.scale == 1.0 { return }  // The whole picture is in sight.
     await next_draw()
-    spot = @plan.spots.get(selected else return) else return
-    frame = page.rect(".diagram") else return
-    Sight(@plan, Pane { width: frame.width, height: frame.height }).bring_in(edit @zoom, spot)
+    show_selected()
+  }
+
+  task follow_plan {
+    restart on @plan, hides_fallen
+
+    await next_draw()
+    keep_in_sight()
+  }
+
+  task follow_pane {
+    run while @zoom.scale > 1.0
+
+    await next_draw()
+    var last = page.rect(".diagram").map(pane_of)
+    await page.watch_rect(".diagram", frame => {
+      if frame.map(pane_of) != last { keep_in_sight() }
+      last = frame.map(pane_of)
+    })
   }
 
   <Zoomable
@@ -51,7 +96,7 @@ pub view Diagram(id: Text, outlook: Outlook, selected: Text?, hides_fallen: Bool
     fills
     wheel_zooms
     zoom={edit @zoom}
-    most={4.0 * @readable_scale}
+    most={@largest_scale}
   >
     <Picture
       id={id}

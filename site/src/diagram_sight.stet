@@ -57,3 +57,21 @@ pub fn Sight.bring_in(self, edit zoom: Zoom, spot: Spot) {
   (x, y) = @offset(zoom, spot)
   zoom.follow(Motion { x: 0.0, y: 0.0, dx: -x, dy: -y }, @across.extent, @down.extent, zoom.scale)
 }
+
+// Unless one of the boxes is in sight, this brings in the one that's nearest the middle.
+pub fn Sight.bring_in_nearest(self, edit zoom: Zoom, spots: [Spot]) {
+  if spots.any(spot => @shows(zoom, spot)) { return }
+  nearest = spots.min_by(spot => {
+    (x, y) = @offset(zoom, spot)
+    x * x + y * y
+  })
+
+  @bring_in(edit zoom, nearest else return)
+}
+
+// Zoomable only applies its largest scale and the picture's edges at a gesture, so this makes an
+// empty one.
+pub fn Sight.limit(self, edit zoom: Zoom, largest_scale: F64) {
+  still = Motion { x: @across.extent.frame / 2.0, y: @down.extent.frame / 2.0 }
+  zoom.follow(still, @across.extent, @down.extent, largest_scale)
+}
