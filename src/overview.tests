@@ -1,5 +1,5 @@
 // What the overview beside the tree says. Each figure here was worked out by hand.
-import test_tabs { BrowserTab, css }
+import test_tabs { BrowserTab, css, role }
 import server/scenarios { wait }
 import ../share/logic { Standing }
 import ./crews { crew, crew_with_tree }
@@ -129,5 +129,20 @@ test "the keys find a branch by its title, and move between the screens" with sc
     expect tab.address() == team.address("Slow patch")
     for key in ["g", "h"] { tab.press(key) }
     expect tab.address() == "/investigations/{team.id}/history"
+  })
+}
+
+test "however the search is closed, nothing warns of unsaved text" with scenarios, test_tabs {
+  play(() => {
+    team = crew_with_tree()
+    tab = team.bo.open_tab(team.address("Power"))
+    tab.click("Find a branch")
+    tab.type(css("dialog input"), "slow")
+    (key, opened) =
+      each((some("enter"), "Slow patch"), (none, "Slow patch"), (some("escape"), "Power"))
+    if key is some(name) { tab.press(name) } else { tab.click(role(:option, "Slow patch")) }
+    wait(2s)
+    expect tab.address() == team.address(opened) and tab.count(css("dialog[open]")) == 0
+    expect not tab.screen().contains("slow")
   })
 }
