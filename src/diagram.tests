@@ -36,6 +36,9 @@ fn find(tab: BrowserTab, title: Str) {
   tab.type(css("dialog input"), title)
   tab.click(role(:option, title))
   expect tab.texts(css(".details h2")) == [title]
+
+  // The box that was found has to be seen, so no notice may be lying over the page.
+  expect tab.count(role(:button, "Dismiss")) == 0
 }
 
 // Drags from the pane's middle by these shares of its width and height.
