@@ -66,11 +66,17 @@ pub view Case(id: Text, children: view()) at "/investigations/{id}" in Shell {
     </header>
     children()
     if @is_searching {
-      <shortcuts.Palette
-        commands={commands.in_palette(@board.tree)}
-        on.run={commands.follow(id, value)}
-        on.close={@is_searching = false}
-      />
+      // Hiding a form cancels it. Without one, the page would warn that the typed text was lost.
+      <form on.submit={}>
+        <shortcuts.Palette
+          commands={commands.in_palette(@board.tree)}
+          on.run={
+            await next_draw()  // The form goes first, or a pick of this same screen would warn too.
+            commands.follow(id, value)
+          }
+          on.close={@is_searching = false}
+        />
+      </form>
     }
   </div>
 }
