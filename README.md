@@ -35,7 +35,7 @@ The proofs take Stet's store on trust.
 A change is refused if it would put evidence or a ruling on anything but a cause, withdraw someone else's evidence, hide evidence, a ruling or a mark by redrawing, leave a tree with a loop or a stray branch, or leave the lead off the team.
 
 ## What's only tested
-Everything that the page shows, and that the allowed things work at all. The scenes in src/ run the real page against the real server, with stale screens, races, lost replies and crashes. Others try the routes as outsiders, and search for a call that breaks a rule. test/largest_tree.py runs the largest tree through the built server. The page has only been tried in Chromium.
+Everything that the page shows, and that the allowed things work at all. The scenes in src/ run the real page against the real server, with stale screens, races, lost replies and crashes. Others try the routes as outsiders, and search for a call that breaks a rule. That the diagram brings a selected box into sight, and never moves to where there's no box, is tested by measuring the boxes in the browser, on set trees and on eight random ones of up to 300 boxes. test/largest_tree.py runs the largest tree through the built server. The page has only been tried in Chromium.
 
 ## Finding your way
 - share/ has the reasoning, which both sides use. Start at logic.stet.
