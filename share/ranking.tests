@@ -53,20 +53,26 @@ fn node_at(boxes: [Box], at: Int) -> Node {
   logic.explanation("{at}", boxes[at].gate, below.map(i => node_at(boxes, i)))
 }
 
-test "the ranking matches a plain model" (top: Box, rest: List<Box>) {
+fn from_the_top(boxes: [Box], at: Int) -> List<Int> {
+  [at] + branches_of(boxes, at).flat_map(i => from_the_top(boxes, i))
+}
+
+test "the ranking matches a plain model, in the order of its ties too" (top: Box, rest: List<Box>) {
   var boxes: List<Box> = [top]
   boxes.extend(rest[..min(rest.size, 24)])
-  var expected = List<Text>()
-  for at, box in boxes {
-    is_open_cause = branches_of(boxes, at).is_empty() and box.ruling == :open
+  var open_ones = List<Prospect>()
+  for at in from_the_top(boxes, 0) {
+    is_open_cause = branches_of(boxes, at).is_empty() and boxes[at].ruling == :open
     if not is_open_cause or is_closed(boxes, at, none) { continue }
     var closes = 0
     for i in 0..boxes.size {
       if is_closed(boxes, i, at) and not is_closed(boxes, i, none) { closes += 1 }
     }
 
-    expected.push("{at}:{closes}")
+    open_ones.push(Prospect { id: "{at}", closes })
   }
 
-  expect figures(node_at(boxes, 0)).sorted() == expected.sorted()
+  var expected = List<Prospect>()
+  for closes in reverse 0..=boxes.size { expected += open_ones.filter(it => it.closes == closes) }
+  expect rank(node_at(boxes, 0)) == expected
 }

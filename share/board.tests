@@ -1,0 +1,99 @@
+import random
+import ./logic { Gate }
+import ./plain_model { Model }
+import ./record { Content, Finding, Stance }
+
+// An investigation as it's saved, beside the model of it.
+data Drawn { model: Model, evidence: List<Evidence> = [], rulings: List<Ruling> = [] }
+
+// Up to 24 boxes, some bushy and some deep, in any order in the list, as moves leave them.
+fn drawn_tree(edit rng: random.Rng) -> Model {
+  var model = Model { branches: [] }
+  (size, reach) = (1 + rng.below(24), 2 + rng.below(12))
+  for i in 0..size {
+    roomy = model.branches.filter(branch => model.depth(branch) < tree.max_depth)
+    parent = if i > 0 { roomy[max(0, roomy.size - 1 - rng.below(reach))].id } else { none }
+    gate = Gate.all[rng.below(2)]
+    model.branches.push(Branch { id: "b{rng.below(10)}-{i}", parent, title: "A branch", gate })
+  }
+
+  rng.shuffle(edit model.branches)
+  model
+}
+
+// Explanations get evidence and rulings too, as they may have while they were causes.
+fn drawn_investigation(edit rng: random.Rng) -> Drawn {
+  var drawn = Drawn { model: drawn_tree(edit rng) }
+  size = drawn.model.branches.size
+  for _ in 0..rng.below(3 * size) {
+    id = copy drawn.model.branches[rng.below(size)].id
+    arrived = drawn.evidence.size
+    match rng.below(5) {
+      0 | 1 => drawn.attach(id, Stance.all[rng.below(2)])
+      2 => drawn.withdraw(rng.below(arrived + 1))
+      3 => drawn.rule(id, Standing.all[rng.below(3)], arrived)
+      else => drawn.rule(id, Standing.all[rng.below(3)], rng.below(arrived + 1))
+    }
+  }
+
+  drawn
+}
+
+fn Drawn.attach(edit self, cause_id: Str, stance: Stance) {
+  @add_entry(cause_id, :finding(Finding { stance, summary: "A finding" }))
+  @model.attach(cause_id, stance)
+}
+
+fn Drawn.withdraw(edit self, number: Int) {
+  if not @model.may_withdraw(number) { return }
+  @add_entry(copy @evidence[number - 1].cause_id, :withdrawal(number, "A slip"))
+  @model.withdraw(number)
+}
+
+fn Drawn.add_entry(edit self, cause_id: Str, take content: Content) {
+  number = @evidence.size + 1
+  @evidence.push(Evidence { number, cause_id, author_id: "bo", at: Moment.epoch(), content })
+}
+
+fn Drawn.rule(edit self, cause_id: Str, verdict: Standing, seen_through: Int) {
+  (number, at) = (@rulings.size + 1, Moment.epoch())
+  @rulings.push(Ruling {
+    number,
+    cause_id,
+    lead_id: "ann",
+    at,
+    verdict,
+    reason: "Why",
+    seen_through,
+  })
+
+  @model.rule(cause_id, verdict, seen_through)
+}
+
+// Nothing is sorted before it's compared, so this checks the order of the boxes and of ties too.
+pub fn expect_to_match(summed: Board, model: Model) {
+  shown = summed.outlook(supposed: model.disproved)
+  expect shown.boxes.values() == model.boxes()
+  expect shown.progress() == model.progress()
+  expect shown.survivors().map(node => node.id) == model.survivors()
+  expect summed.tallies.size == model.branches.count(branch => model.is_cause(branch))
+
+  // The page shows no ranking until something is drawn under the fault.
+  if shown.top.is_cause() { return }
+  ranked = ranking.rank(shown.top)
+  expect ranked.map(it => (ranking.place(ranked, it), it.id, ranking.closed_by(shown.top, it.id)))
+    == model.ranking()
+  expect ranked.map(it => it.closes) == model.ranking().map(it => it.2.size)
+}
+
+test "what's shown of a drawn investigation matches a plain model, with or without a what-if" (
+  seed: u32,
+) {
+  var rng = random.new(seed)
+  Drawn { model, evidence, rulings } = drawn_investigation(edit rng)
+  summed = sum_up(Tree { branches: model.branches }, evidence, rulings)
+  expect_to_match(summed, model)
+
+  disproved = model.branches.filter(it => model.is_cause(it) and rng.below(4) == 0).map(it => it.id)
+  expect_to_match(summed, Model { ..model, disproved })
+}
