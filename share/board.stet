@@ -18,19 +18,48 @@ pub fn Tally.prevents_branching(self) -> Bool {
 pub data Board { tree: Tree, tallies: Map<Text, Tally> }
 
 pub fn sum_up(take drawn: Tree, evidence: [Evidence], rulings: [Ruling]) -> Board {
+  claim identical(result.tree, drawn)
+  claim every id: Text { result.tallies.has(id) == drawn.is_cause(id) }
+  claim every id, counted in result.tallies { sums_up(counted, evidence, rulings, id) }
+
   (in_force, withdrawn) = (record.in_force(rulings), record.withdrawn(evidence))
-  var entries = Map<Text, List<Evidence>>(), tallies = Map<Text, Tally>()
-  for entry in evidence { entries.get_or_insert(entry.cause_id, []).push(entry) }
-  for branch in drawn.branches {
+  entries = evidence.group_by(entry => entry.cause_id)
+  var tallies = Map<Text, Tally>()
+  for at, branch in drawn.branches {
+    invariant every id, _ in tallies { drawn.is_cause(id) }
+    invariant every i in 0..at {
+      tallies.has(drawn.branches[i].id) == drawn.is_cause(drawn.branches[i].id)
+    }
+
+    invariant every id, counted in tallies { sums_up(counted, evidence, rulings, id) }
+
     if not drawn.is_cause(branch.id) { continue }
-    tallies[branch.id] =
-      tally(entries.get_or_insert(branch.id, []), withdrawn, in_force.get(branch.id))
+    own = entries.get(branch.id) else []
+    prove identical(own, evidence.filter(entry => entry.cause_id == branch.id))
+    summed = tally(own, withdrawn, in_force.get(branch.id))
+    prove summed.verdict == record.latest_on(rulings, branch.id)?.verdict
+    prove summed.needs_another_look() == record.is_marked(evidence, rulings, branch.id)
+    prove summed.in_favor == record.findings(evidence, branch.id, :in_favor)
+    prove summed.against == record.findings(evidence, branch.id, :against)
+    tallies[branch.id] = summed
   }
 
   Board { tree: drawn, tallies }
 }
 
+// Whether a tally is true to the record of this cause.
+pub spec fn sums_up(counted: Tally, evidence: [Evidence], rulings: [Ruling], id: Str) -> Bool {
+  counted.verdict == record.latest_on(rulings, id)?.verdict
+    and counted.needs_another_look() == record.is_marked(evidence, rulings, id)
+    and counted.in_favor == record.findings(evidence, id, :in_favor)
+    and counted.against == record.findings(evidence, id, :against)
+}
+
 fn tally(entries: [Evidence], withdrawn: Set<Int>, ruling: Ruling?) -> Tally {
+  claim result.in_favor
+    == entries.count(it => it.stance() == :in_favor and not withdrawn.has(it.number))
+  claim result.against
+    == entries.count(it => it.stance() == :against and not withdrawn.has(it.number))
   claim result.verdict == ruling?.verdict
   claim result.needs_another_look()
     == (ruling is some(made)
@@ -38,12 +67,11 @@ fn tally(entries: [Evidence], withdrawn: Set<Int>, ruling: Ruling?) -> Tally {
         entry.cause_id == made.cause_id and entry.number > made.seen_through
       }))
 
-  stances =
-    entries.filter(entry => not withdrawn.has(entry.number)).filter_map(entry => entry.stance())
+  counted = entries.filter(entry => not withdrawn.has(entry.number))
   Tally {
     verdict: ruling?.verdict,
-    in_favor: stances.count(stance => stance == :in_favor),
-    against: stances.count(stance => stance == :against),
+    in_favor: counted.count(entry => entry.stance() == :in_favor),
+    against: counted.count(entry => entry.stance() == :against),
     unseen: ruling?.unseen(entries) else entries.size,
   }
 }

@@ -23,6 +23,8 @@ pub fn Evidence.withdraws(self) -> Int? {
 
 // The numbers of the findings that have been withdrawn.
 pub fn withdrawn(evidence: [Evidence]) -> Set<Int> {
+  claim every number: Int { result.has(number) == is_withdrawn(evidence, number) }
+
   Set.of(evidence.filter_map(entry => entry.withdraws()))
 }
 
@@ -40,6 +42,8 @@ pub data Ruling {
 
 // The latest ruling on each cause, by the cause's id. `rulings` has the oldest first.
 pub fn in_force(rulings: [Ruling]) -> Map<Text, Ruling> {
+  claim every cause_id: Text { result.get(cause_id) == latest_on(rulings, cause_id) }
+
   var latest = Map<Text, Ruling>()
   for ruling in rulings { latest[ruling.cause_id] = ruling }
   latest
@@ -57,4 +61,29 @@ pub fn Ruling.unseen(self, evidence: [Evidence]) -> Int {
 // Giving a cause branches would silently set its ruling aside, along with any mark on that.
 pub fn Ruling.prevents_branching(self, evidence: [Evidence]) -> Bool {
   @verdict != :open or @unseen(evidence) > 0
+}
+
+// ## What the claims mean
+
+pub spec fn latest_on(rulings: [Ruling], cause_id: Str) -> Ruling? {
+  rulings.last_where(ruling => ruling.cause_id == cause_id)
+}
+
+// Whether there's evidence about a cause that the lead hadn't seen when she last ruled on it.
+pub spec fn is_marked(evidence: [Evidence], rulings: [Ruling], cause_id: Str) -> Bool {
+  latest_on(rulings, cause_id) is some(ruling)
+    and (any entry in evidence { entry.cause_id == cause_id and entry.number > ruling.seen_through })
+}
+
+pub spec fn is_withdrawn(evidence: [Evidence], number: Int) -> Bool {
+  any entry in evidence { entry.content is :withdrawal(withdrawn, _) and withdrawn == number }
+}
+
+// How many findings about a cause take this side, and haven't been withdrawn.
+pub spec fn findings(evidence: [Evidence], cause_id: Str, side: Stance) -> Int {
+  evidence.filter(entry => entry.cause_id == cause_id).count(entry => {
+    entry.content is :finding(finding)
+      and finding.stance == side
+      and not is_withdrawn(evidence, entry.number)
+  })
 }
