@@ -1,4 +1,6 @@
 // The tree as the lead has drawn it. logic.stet works out what's left of it.
+part proofs/tree
+
 import json { Json }
 import ./logic { Gate, Node, Standing }
 import ./texts { Notes, Title }
@@ -23,13 +25,18 @@ pub Tree is Json  // The whole team sees all of it.
 
 // Whether there's one top, and every other branch leads up to it, within the limits.
 pub fn is_tree(branches: [Branch]) -> Bool {
+  claim if result { is_sound(branches) }
+
   parents = Map.of(branches, branch => (branch.id, branch.parent))
+  prove if parents.size == branches.size { has_the_parents(parents, branches) }
   parents.size == branches.size <= max_branches
     and branches.count(branch => branch.parent is none) == 1
     and branches.all(branch => reaches_top(parents, branch.id))
 }
 
 fn reaches_top(parents: Map<Text, Text?>, id: Str) -> Bool {
+  claim result == leads_up(parents, id, max_depth)
+
   var at: Text = id
   for _ in 0..=max_depth {
     parent = parents.get(at) else return false
@@ -70,14 +77,46 @@ pub fn Tree.path_to(self, id: Str) -> List<Branch> {
 }
 
 // Carries the rulings up the tree. A cause that has none is open.
-pub fn Tree.weigh(self, rulings: Map<Text, Standing>) -> Node { @node_for(@fault(), rulings) }
+pub fn Tree.weigh(self, rulings: Map<Text, Standing>) -> Node {
+  claim result.id == @fault().id and @is_drawn_as(result) and has_rulings(result, rulings)
+
+  proof is_well_formed(self)
+  @node_for(@fault(), rulings)
+}
 
 fn Tree.node_for(self, branch: Branch, rulings: Map<Text, Standing>) -> Node {
+  proved require @branches.has(branch)
+  claim result.id == branch.id and @is_drawn_as(result) and has_rulings(result, rulings)
+
+  proof is_well_formed(self)
+
   // allow(may-not-terminate): a Tree has no loops, and is at most `max_depth` deep.
   below = @under(branch.id).map(child => @node_for(child, rulings))
+  prove every node in below { @is_drawn_as(node) }
+  prove every node in below { has_rulings(node, rulings) }
+  prove below.map(it => it.id) == @branches.filter(it => it.parent == branch.id).map(it => it.id)
+  prove below.count(it => not @is_drawn_as(it)) == 0
+  prove below.count(it => not has_rulings(it, rulings)) == 0
   if below.is_empty() {
     return logic.cause(branch.id, rulings.get(branch.id) else :open)
   }
 
   logic.explanation(branch.id, branch.gate, below)
+}
+
+// ## What the claims mean
+
+// Whether a node, and each one under it, has just the gate and the branches that the lead drew.
+pub spec fn Tree.is_drawn_as(self, node: Node) -> Bool {
+  @get(node.id) is some(branch)
+    and (node.is_cause() or node.gate == branch.gate)
+    and node.branches.map(it => it.id)
+      == @branches.filter(it => it.parent == node.id).map(it => it.id)
+    and node.branches.count(it => not @is_drawn_as(it)) == 0
+}
+
+// Whether each cause under a node stands as it was ruled.
+pub spec fn has_rulings(node: Node, rulings: Map<Text, Standing>) -> Bool {
+  if node.is_cause() { return node.standing == (rulings.get(node.id) else :open) }
+  node.branches.count(it => not has_rulings(it, rulings)) == 0
 }
