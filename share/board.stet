@@ -1,4 +1,7 @@
 // Where an investigation stands: its tree, with the evidence and rulings summed up for each cause.
+part board_meaning
+part proofs/board
+
 import ./logic { Node, Standing }
 import ./ranking
 import ./record { Evidence, Ruling }
@@ -45,14 +48,6 @@ pub fn sum_up(take drawn: Tree, evidence: [Evidence], rulings: [Ruling]) -> Boar
   }
 
   Board { tree: drawn, tallies }
-}
-
-// Whether a tally is true to the record of this cause.
-pub spec fn sums_up(counted: Tally, evidence: [Evidence], rulings: [Ruling], id: Str) -> Bool {
-  counted.verdict == record.latest_on(rulings, id)?.verdict
-    and counted.needs_another_look() == record.is_marked(evidence, rulings, id)
-    and counted.in_favor == record.findings(evidence, id, :in_favor)
-    and counted.against == record.findings(evidence, id, :against)
 }
 
 fn tally(entries: [Evidence], withdrawn: Set<Int>, ruling: Ruling?) -> Tally {
@@ -117,32 +112,67 @@ pub fn Outlook.survivors(self) -> List<Node> {
 
 // Carries the rulings up the tree, as if the causes in `supposed` had been ruled out too.
 pub fn Board.outlook(self, supposed: [Text] = []) -> Outlook {
-  var verdicts = Map<Text, Standing>(), firm_verdicts = Map<Text, Standing>()
-  for id, counted in @tallies {
-    verdict = counted.verdict else continue
-    verdicts[id] = verdict
-    if not counted.needs_another_look() { firm_verdicts[id] = verdict }
+  claim result.top.id == @tree.fault().id and @is_weighed_as(result.top, supposed, :all)
+
+  // Each branch has a box, which says the right things about it, and there are no other boxes.
+  claim every branch in @tree.branches { result.boxes.has(branch.id) }
+  claim every id, box in result.boxes { box.id == id and @is_right(box, supposed) }
+
+  top = @weigh(supposed, :all)
+  var boxes = Map<Text, Box>()
+  proof tree.is_well_formed(@tree)
+  @add_boxes(edit boxes, supposed, top, @weigh(supposed, :unmarked), 0, true)
+  prove every branch in @tree.branches { boxes.has(branch.id) } by {
+    reaches_every_branch(@tree, boxes, branch)
   }
 
-  top = ranking.without(@tree.weigh(verdicts), supposed)
-  firm_top = ranking.without(@tree.weigh(firm_verdicts), supposed)
-  var boxes = Map<Text, Box>()
-  @add_boxes(edit boxes, top, firm_top, 0, true)
-  for id, edit box in boxes { box.is_supposed = supposed.has(id) }
   Outlook { top, boxes }
+}
+
+// Which rulings to go by: all of them, or only those that aren't marked for another look.
+pub type Heeded = all | unmarked
+
+fn Board.weigh(self, supposed: [Text], heeded: Heeded) -> Node {
+  claim result.id == @tree.fault().id and @is_weighed_as(result, supposed, heeded)
+
+  var verdicts = Map<Text, Standing>()
+  for id, counted in @tallies {
+    verdict = counted.verdict else continue
+    if heeded == :all or not counted.needs_another_look() { verdicts[id] = verdict }
+  }
+
+  ruled = @tree.weigh(verdicts)
+  top = ranking.without(ruled, supposed)
+  proof weighing_is_right(self, verdicts, ruled, top, supposed, heeded)
+  top
 }
 
 // `firm` is the same part of the tree, without the marked rulings.
 fn Board.add_boxes(
   self,
   edit boxes: Map<Text, Box>,
+  supposed: [Text],
   node: Node,
   firm: Node,
   depth: Int,
   is_reached: Bool,
 ) {
+  proved require @is_weighed_as(node, supposed, :all)
+  proved require @is_weighed_as(firm, supposed, :unmarked) and firm.id == node.id
+  proved require depth == @tree.depth(node.id)
+  proved require @is_in_play(node.id, supposed) == (is_reached and node.standing != :ruled_out)
+  proved require every id, box in boxes { box.id == id and @is_right(box, supposed) }
+  claim every id, box in boxes { box.id == id and @is_right(box, supposed) }
+  claim boxes.has(node.id) and (every id, _ in old boxes { boxes.has(id) })
+  claim every branch in @tree.branches {
+    if branch.parent is some(id) and boxes.has(id) and not (old boxes).has(id) {
+      boxes.has(branch.id)
+    }
+  }
+
+  proof tree.is_well_formed(@tree)
   is_in_play = is_reached and node.standing != :ruled_out
-  boxes[node.id] = Box {
+  box = Box {
     id: node.id,
     branch: @tree.get(node.id) else panic("the node was made from this tree"),
     depth,
@@ -150,11 +180,25 @@ fn Board.add_boxes(
     status: status_of(node.standing, is_in_play),
     is_in_play,
     is_in_doubt: not node.is_cause() and node.standing != firm.standing,
+    is_supposed: supposed.has(node.id),
     tally: @tallies.get(node.id) else Tally {},
   }
 
+  proof has_the_drawn_branches(self, node, supposed, :all)
+  proof has_the_drawn_branches(self, firm, supposed, :unmarked)
+  prove @is_right(box, supposed)
+  boxes[node.id] = box
   for i, below in node.branches {
-    @add_boxes(edit boxes, below, firm.branches[i], depth + 1, is_in_play)
+    invariant every id, it in boxes { it.id == id and @is_right(it, supposed) }
+    invariant boxes.has(node.id) and (every id, _ in old boxes { boxes.has(id) })
+    invariant every j in 0..i { boxes.has(node.branches[j].id) }
+    invariant every branch in @tree.branches {
+      if branch.parent is some(id) and id != node.id and boxes.has(id) and not (old boxes).has(id) {
+        boxes.has(branch.id)
+      }
+    }
+
+    @add_boxes(edit boxes, supposed, below, firm.branches[i], depth + 1, is_in_play)
   }
 }
 

@@ -8,6 +8,7 @@ pub data Prospect { key id: Text, closes: Int }
 pub fn without(node: Node, cause_ids: [Text]) -> Node {
   // Ruling a cause out never brings a fallen explanation back.
   claim if node.standing == :ruled_out { result.standing == :ruled_out }
+  claim is_without(result, node, cause_ids)
 
   if node.is_cause() {
     return logic.cause(node.id, if cause_ids.has(node.id) { :ruled_out } else { node.standing })
@@ -43,4 +44,17 @@ pub fn rank(tree: Node) -> List<Prospect> {
 // The place of a prospect in a ranking, from 1. Equals share a place.
 pub fn place(ranking: [Prospect], prospect: Prospect) -> Int {
   1 + ranking.count(other => other.closes > prospect.closes)
+}
+
+// ## What the claims mean
+
+// Whether `after` is the same tree as `before`, but with these causes ruled out.
+pub spec fn is_without(after: Node, before: Node, cause_ids: [Text]) -> Bool {
+  if after.id != before.id or after.branches.size != before.branches.size { return false }
+  if before.is_cause() {
+    return after.standing == if cause_ids.has(before.id) { :ruled_out } else { before.standing }
+  }
+
+  after.gate == before.gate
+    and (every i, branch in before.branches { is_without(after.branches[i], branch, cause_ids) })
 }

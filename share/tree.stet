@@ -94,9 +94,6 @@ fn Tree.node_for(self, branch: Branch, rulings: Map<Text, Standing>) -> Node {
   below = @under(branch.id).map(child => @node_for(child, rulings))
   prove every node in below { @is_drawn_as(node) }
   prove every node in below { has_rulings(node, rulings) }
-  prove below.map(it => it.id) == @branches.filter(it => it.parent == branch.id).map(it => it.id)
-  prove below.count(it => not @is_drawn_as(it)) == 0
-  prove below.count(it => not has_rulings(it, rulings)) == 0
   if below.is_empty() {
     return logic.cause(branch.id, rulings.get(branch.id) else :open)
   }
@@ -106,17 +103,22 @@ fn Tree.node_for(self, branch: Branch, rulings: Map<Text, Standing>) -> Node {
 
 // ## What the claims mean
 
-// Whether a node, and each one under it, has just the gate and the branches that the lead drew.
-pub spec fn Tree.is_drawn_as(self, node: Node) -> Bool {
+// Whether a node has just the gate and the branches that the lead drew.
+pub spec fn Tree.has_the_shape_of(self, node: Node) -> Bool {
+  below = @branches.filter(it => it.parent == node.id)
   @get(node.id) is some(branch)
     and (node.is_cause() or node.gate == branch.gate)
-    and node.branches.map(it => it.id)
-      == @branches.filter(it => it.parent == node.id).map(it => it.id)
-    and node.branches.count(it => not @is_drawn_as(it)) == 0
+    and node.branches.size == below.size
+    and (every i, it in node.branches { it.id == below[i].id })
+}
+
+// The same, all the way down.
+pub spec fn Tree.is_drawn_as(self, node: Node) -> Bool {
+  @has_the_shape_of(node) and (every it in node.branches { @is_drawn_as(it) })
 }
 
 // Whether each cause under a node stands as it was ruled.
 pub spec fn has_rulings(node: Node, rulings: Map<Text, Standing>) -> Bool {
   if node.is_cause() { return node.standing == (rulings.get(node.id) else :open) }
-  node.branches.count(it => not has_rulings(it, rulings)) == 0
+  every it in node.branches { has_rulings(it, rulings) }
 }

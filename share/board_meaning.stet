@@ -1,0 +1,134 @@
+// What the claims in board.stet mean. This goes by the saved list of branches, and never runs.
+part of board
+
+// Whether a tally is true to the record of this cause.
+pub spec fn sums_up(counted: Tally, evidence: [Evidence], rulings: [Ruling], id: Str) -> Bool {
+  counted.verdict == record.latest_on(rulings, id)?.verdict
+    and counted.needs_another_look() == record.is_marked(evidence, rulings, id)
+    and counted.in_favor == record.findings(evidence, id, :in_favor)
+    and counted.against == record.findings(evidence, id, :against)
+}
+
+// How a branch stands, if the causes in `supposed` are taken to be ruled out.
+pub spec fn Board.standing(self, id: Str, supposed: [Text], heeded: Heeded) -> Standing {
+  opaque
+
+  decreases tree.max_depth - @tree.depth(id)
+
+  proof tree.is_well_formed(@tree)
+
+  below = @tree.branches.filter(branch => branch.parent == id)
+  prove every branch in below { @tree.depth(id) < @tree.depth(branch.id) <= tree.max_depth }
+  if below.is_empty() {
+    return if supposed.has(id) { :ruled_out } else { @verdict(id, heeded) }
+  }
+
+  needs_all = @tree.get(id)?.gate == :needs_all
+  falls = if needs_all {
+    any branch in below { @standing(branch.id, supposed, heeded) == :ruled_out }
+  } else {
+    every branch in below { @standing(branch.id, supposed, heeded) == :ruled_out }
+  }
+
+  is_confirmed = if needs_all {
+    every branch in below { @standing(branch.id, supposed, heeded) == :confirmed }
+  } else {
+    any branch in below { @standing(branch.id, supposed, heeded) == :confirmed }
+  }
+
+  if falls { :ruled_out } else if is_confirmed { :confirmed } else { :open }
+}
+
+pub spec fn Board.verdict(self, id: Str, heeded: Heeded) -> Standing {
+  counted = @tallies.get(id) else return :open
+  if heeded == :unmarked and counted.needs_another_look() {
+    :open
+  } else {
+    counted.verdict else :open
+  }
+}
+
+// A branch is in play unless it, or an explanation above it, has fallen.
+pub spec fn Board.is_in_play(self, id: Str, supposed: [Text]) -> Bool {
+  decreases @tree.depth(id)
+
+  proof tree.is_well_formed(@tree)
+
+  branch = @tree.get(id) else return false
+  if @standing(id, supposed, :all) == :ruled_out { return false }
+  parent = branch.parent else return true
+  @is_in_play(parent, supposed)
+}
+
+// Whether a box says the right things about its branch.
+pub spec fn Board.is_right(self, box: Box, supposed: [Text]) -> Bool {
+  opaque
+  standing = @standing(box.id, supposed, :all)
+  is_explanation = any branch in @tree.branches { branch.parent == box.id }
+  @tree.get(box.id) == box.branch
+    and box.depth == @tree.depth(box.id)
+    and box.is_cause == (box.branch.parent is not none and not is_explanation)
+    and (box.status == :ruled_out) == (standing == :ruled_out)
+    and (box.status == :confirmed) == (standing == :confirmed)
+    and (box.status == :open) == (standing == :open and box.is_in_play)
+    and box.is_in_play == @is_in_play(box.id, supposed)
+    and box.is_in_doubt == (is_explanation and standing != @standing(box.id, supposed, :unmarked))
+    and box.is_supposed == supposed.has(box.id)
+    and box.tally == (@tallies.get(box.id) else Tally {})
+}
+
+// Whether a node, and each one under it, has the branches that were drawn and stands as it should.
+pub spec fn Board.is_weighed_as(self, node: Node, supposed: [Text], heeded: Heeded) -> Bool {
+  opaque
+  @tree.has_the_shape_of(node)
+    and node.standing == @standing(node.id, supposed, heeded)
+    and (every branch in node.branches { @is_weighed_as(branch, supposed, heeded) })
+}
+
+// ## The team isn't misled
+// `real` stands for what really happened on the probe, as the ids of the branches that are true.
+
+pub proof fn the_truth_is_shown(summed: Board, real: Set<Text>, id: Text) {
+  require summed.tree.get(id) is not none and fits_the_gates(summed.tree, real)
+
+  // If the rulings are right, nothing true is shown as ruled out, and nothing false as confirmed.
+  claim if summed.has_right_rulings(real, :all) and summed.outlook().boxes.get(id) is some(box) {
+    if real.has(id) { box.status != :ruled_out } else { box.status != :confirmed }
+  }
+
+  // If only the marked rulings are wrong, then whatever they make wrong carries a warning.
+  claim if summed.has_right_rulings(real, :unmarked)
+      and summed.outlook().boxes.get(id) is some(box) {
+    is_wrong = if real.has(id) { box.status == :ruled_out } else { box.status == :confirmed }
+    if is_wrong { box.is_in_doubt or box.tally.needs_another_look() }
+  }
+
+  standing_agrees(summed, real, id, :all)
+  standing_agrees(summed, real, id, :unmarked)
+  prove if not (any branch in summed.tree.branches { branch.parent == id }) {
+    summed.standing(id, [], :all) == summed.verdict(id, :all)
+      and summed.standing(id, [], :unmarked) == summed.verdict(id, :unmarked)
+  }
+}
+
+spec fn fits_the_gates(drawn: Tree, real: Set<Text>) -> Bool {
+  every branch in drawn.branches {
+    below = drawn.branches.filter(it => it.parent == branch.id)
+    if not below.is_empty() {
+      real.has(branch.id)
+        == if branch.gate == :needs_all {
+          every it in below { real.has(it.id) }
+        } else {
+          any it in below { real.has(it.id) }
+        }
+    }
+  }
+}
+
+spec fn Board.has_right_rulings(self, real: Set<Text>, heeded: Heeded) -> Bool {
+  every id: Text { could_be_so(@verdict(id, heeded), real.has(id)) }
+}
+
+spec fn could_be_so(standing: Standing, is_true: Bool) -> Bool {
+  if is_true { standing != :ruled_out } else { standing != :confirmed }
+}

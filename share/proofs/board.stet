@@ -1,0 +1,89 @@
+// The steps behind the claims in board.stet.
+part of board
+
+proof fn weighing_is_right(
+  summed: Board,
+  verdicts: Map<Text, Standing>,
+  ruled: Node,
+  node: Node,
+  supposed: [Text],
+  heeded: Heeded,
+) {
+  require every id: Text { (verdicts.get(id) else :open) == summed.verdict(id, heeded) }
+  require summed.tree.is_drawn_as(ruled) and tree.has_rulings(ruled, verdicts)
+  require ranking.is_without(node, ruled, supposed)
+  claim summed.is_weighed_as(node, supposed, heeded)
+
+  prove every i, branch in ruled.branches {
+    summed.is_weighed_as(node.branches[i], supposed, heeded)
+  } by {
+    weighing_is_right(summed, verdicts, branch, node.branches[i], supposed, heeded)
+  }
+
+  prove every i, branch in ruled.branches { node.branches[i].id == branch.id }
+  prove summed.tree.has_the_shape_of(node)
+
+  spec below = summed.tree.branches.filter(it => it.parent == node.id)
+  prove every i, branch in below {
+    node.branches[i].standing == summed.standing(branch.id, supposed, heeded)
+  }
+
+  prove every i, branch in node.branches {
+    branch.standing == summed.standing(below[i].id, supposed, heeded)
+  }
+
+  prove node.standing == summed.standing(node.id, supposed, heeded)
+}
+
+proof fn has_the_drawn_branches(summed: Board, node: Node, supposed: [Text], heeded: Heeded) {
+  require summed.is_weighed_as(node, supposed, heeded)
+  claim summed.tree.has_the_shape_of(node)
+    and node.standing == summed.standing(node.id, supposed, heeded)
+  claim every below in node.branches {
+    summed.is_weighed_as(below, supposed, heeded)
+      and below.standing == summed.standing(below.id, supposed, heeded)
+      and summed.tree.get(below.id)?.parent == node.id
+      and summed.tree.depth(below.id) == summed.tree.depth(node.id) + 1
+  }
+
+  claim every branch in summed.tree.branches {
+    if branch.parent == node.id {
+      any below in node.branches { below.id == branch.id }
+    }
+  }
+
+  tree.is_well_formed(summed.tree)
+}
+
+proof fn reaches_every_branch(drawn: Tree, boxes: Map<Text, Box>, branch: Branch) {
+  require drawn.branches.has(branch) and boxes.has(drawn.fault().id)
+  require every it in drawn.branches {
+    if it.parent is some(id) and boxes.has(id) { boxes.has(it.id) }
+  }
+
+  decreases drawn.depth(branch.id)
+  claim boxes.has(branch.id)
+
+  tree.is_well_formed(drawn)
+  if branch.parent is some(id) and drawn.get(id) is some(parent) {
+    reaches_every_branch(drawn, boxes, parent)
+  }
+}
+
+proof fn standing_agrees(summed: Board, real: Set<Text>, id: Text, heeded: Heeded) {
+  require summed.tree.get(id) is not none and fits_the_gates(summed.tree, real)
+  decreases tree.max_depth - summed.tree.depth(id)
+  claim if summed.has_right_rulings(real, heeded) {
+    could_be_so(summed.standing(id, [], heeded), real.has(id))
+  }
+
+  tree.is_well_formed(summed.tree)
+  spec below = summed.tree.branches.filter(it => it.parent == id)
+  if summed.has_right_rulings(real, heeded) {
+    prove every it in below {
+      could_be_so(summed.standing(it.id, [], heeded), real.has(it.id))
+    } by {
+      standing_agrees(summed, real, it.id, heeded)
+    }
+  }
+}
