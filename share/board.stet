@@ -1,6 +1,7 @@
 // Where an investigation stands: its tree, with the evidence and rulings summed up for each cause.
 part board_meaning
 part proofs/board
+part proofs/board_ranking
 
 import ./logic { Node, Standing }
 import ./ranking

@@ -23,7 +23,7 @@ pub spec fn Board.standing(self, id: Str, supposed: [Text], heeded: Heeded) -> S
     return if supposed.has(id) { :ruled_out } else { @verdict(id, heeded) }
   }
 
-  needs_all = @tree.get(id)?.gate == :needs_all
+  needs_all = @tree.with_id(id)?.gate == :needs_all
   falls = if needs_all {
     any branch in below { @standing(branch.id, supposed, heeded) == :ruled_out }
   } else {
@@ -54,7 +54,7 @@ pub spec fn Board.is_in_play(self, id: Str, supposed: [Text]) -> Bool {
 
   proof tree.is_well_formed(@tree)
 
-  branch = @tree.get(id) else return false
+  branch = @tree.with_id(id) else return false
   if @standing(id, supposed, :all) == :ruled_out { return false }
   parent = branch.parent else return true
   @is_in_play(parent, supposed)
@@ -65,7 +65,7 @@ pub spec fn Board.is_right(self, box: Box, supposed: [Text]) -> Bool {
   opaque
   standing = @standing(box.id, supposed, :all)
   is_explanation = any branch in @tree.branches { branch.parent == box.id }
-  @tree.get(box.id) == box.branch
+  @tree.with_id(box.id) == box.branch
     and box.depth == @tree.depth(box.id)
     and box.is_cause == (box.branch.parent is not none and not is_explanation)
     and (box.status == :ruled_out) == (standing == :ruled_out)
@@ -89,7 +89,7 @@ pub spec fn Board.is_weighed_as(self, node: Node, supposed: [Text], heeded: Heed
 // `real` stands for what really happened on the probe, as the ids of the branches that are true.
 
 pub proof fn the_truth_is_shown(summed: Board, real: Set<Text>, id: Text) {
-  require summed.tree.get(id) is not none and fits_the_gates(summed.tree, real)
+  require summed.tree.with_id(id) is not none and fits_the_gates(summed.tree, real)
 
   // If the rulings are right, nothing true is shown as ruled out, and nothing false as confirmed.
   claim if summed.has_right_rulings(real, :all) and summed.outlook().boxes.get(id) is some(box) {
@@ -131,4 +131,54 @@ spec fn Board.has_right_rulings(self, real: Set<Text>, heeded: Heeded) -> Bool {
 
 spec fn could_be_so(standing: Standing, is_true: Bool) -> Bool {
   if is_true { standing != :ruled_out } else { standing != :confirmed }
+}
+
+// ## The ranking
+// `ranking.rank` claims its order. This says what it ranks, and what it counts.
+
+pub proof fn the_ranking_is_right(summed: Board, supposed: [Text], top: Node) {
+  // This is what `outlook` claims of the tree that it returns.
+  require top.id == summed.tree.fault().id and summed.is_weighed_as(top, supposed, :all)
+
+  spec ranked = ranking.rank(top)
+
+  // It has each cause that's undecided and still in play, once, and nothing else.
+  claim ranked.all_distinct(prospect => prospect.id)
+  claim every id: Text {
+    (any prospect in ranked { prospect.id == id }) == summed.is_open_cause(id, supposed)
+  }
+
+  // A cause closes the boxes that are in play now, and wouldn't be if it were ruled out.
+  claim every prospect in ranked {
+    prospect.closes
+      == summed.tree.branches.count(branch => summed.would_close(branch.id, supposed, prospect.id))
+  }
+
+  lists_the_tree(summed, top, supposed)
+  prove every id: Text {
+    ranked.map(prospect => prospect.id).has(id) == ranking.open_causes(top).has(id)
+  }
+
+  prove every id: Text {
+    ranking.open_causes(top).has(id) == summed.is_open_cause(id, supposed)
+  }
+
+  permutation_distinct(ranked.map(prospect => prospect.id), ranking.open_causes(top), id => id)
+  prove every prospect in ranked {
+    prospect.closes
+      == summed.tree.branches.count(branch => summed.would_close(branch.id, supposed, prospect.id))
+  } by {
+    counts_each_box_once(summed, top, supposed, prospect.id)
+  }
+}
+
+// A fault with nothing under it counts as one, though the page then shows no ranking.
+spec fn Board.is_open_cause(self, id: Str, supposed: [Text]) -> Bool {
+  @is_in_play(id, supposed)
+    and @standing(id, supposed, :all) == :open
+    and not (any branch in @tree.branches { branch.parent == id })
+}
+
+spec fn Board.would_close(self, id: Str, supposed: [Text], cause_id: Text) -> Bool {
+  @is_in_play(id, supposed) and not @is_in_play(id, supposed + [cause_id])
 }

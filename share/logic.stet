@@ -56,8 +56,20 @@ pub fn Node.is_cause(self) -> Bool { @branches.is_empty() }
 // The ids of the boxes that are still in play. A box isn't once it has fallen, or once an
 // explanation above it has, since nothing that's learned about it could then matter.
 pub fn Node.in_play(self) -> List<Text> {
+  claim result == still_in_play(self, :boxes)
+
   if @standing == :ruled_out { return [] }
   [@id] + @branches.flat_map(branch => branch.in_play())
+}
+
+pub type Sought = boxes | open_causes
+
+// The ids are in the tree's order: each explanation, and then what's under each of its branches.
+pub spec fn still_in_play(node: Node, sought: Sought) -> [Text] {
+  if node.standing == :ruled_out { return [] }
+  is_sought = sought == :boxes or (node.branches.is_empty() and node.standing == :open)
+  (if is_sought { [node.id] } else { [] })
+    + node.branches.flat_map(branch => still_in_play(branch, sought))
 }
 
 // ## The truth is never ruled out

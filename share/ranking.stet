@@ -19,6 +19,8 @@ pub fn without(node: Node, cause_ids: [Text]) -> Node {
 
 // The ids of the causes that are still in play, and haven't been confirmed.
 pub fn open_causes(node: Node) -> List<Text> {
+  claim result == logic.still_in_play(node, :open_causes)
+
   if node.standing == :ruled_out { return [] }
   if node.is_cause() and node.standing == :open { return [node.id] }
   node.branches.flat_map(branch => open_causes(branch))
@@ -35,6 +37,11 @@ pub fn rank(tree: Node) -> List<Prospect> {
   claim is_permutation(result.map(prospect => prospect.id), open_causes(tree))
   claim every prospect in result { prospect.closes == closed_by(tree, prospect.id).size }
   claim every i in 1..result.size { result[i - 1].closes >= result[i].closes }
+  claim every i in 1..result.size {
+    if result[i - 1].closes == result[i].closes {
+      appears_before(open_causes(tree), result[i - 1].id, result[i].id)
+    }
+  }
 
   open_causes(tree)
     .map(id => Prospect { id, closes: closed_by(tree, id).size })

@@ -103,10 +103,12 @@ fn Tree.node_for(self, branch: Branch, rulings: Map<Text, Standing>) -> Node {
 
 // ## What the claims mean
 
+pub spec fn Tree.with_id(self, id: Str) -> Branch? { branch_in(@branches, id) }
+
 // Whether a node has just the gate and the branches that the lead drew.
 pub spec fn Tree.has_the_shape_of(self, node: Node) -> Bool {
   below = @branches.filter(it => it.parent == node.id)
-  @get(node.id) is some(branch)
+  @with_id(node.id) is some(branch)
     and (node.is_cause() or node.gate == branch.gate)
     and node.branches.size == below.size
     and (every i, it in node.branches { it.id == below[i].id })

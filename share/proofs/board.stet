@@ -21,7 +21,19 @@ proof fn weighing_is_right(
   }
 
   prove every i, branch in ruled.branches { node.branches[i].id == branch.id }
-  prove summed.tree.has_the_shape_of(node)
+
+  follows_from_its_branches(summed, node, supposed, heeded)
+}
+
+proof fn follows_from_its_branches(summed: Board, node: Node, supposed: [Text], heeded: Heeded) {
+  require summed.tree.has_the_shape_of(node)
+  require every branch in node.branches { summed.is_weighed_as(branch, supposed, heeded) }
+  require if node.is_cause() {
+    node.standing
+      == if supposed.has(node.id) { :ruled_out } else { summed.verdict(node.id, heeded) }
+  }
+
+  claim summed.is_weighed_as(node, supposed, heeded)
 
   spec below = summed.tree.branches.filter(it => it.parent == node.id)
   prove every i, branch in below {
@@ -42,10 +54,11 @@ proof fn has_the_drawn_branches(summed: Board, node: Node, supposed: [Text], hee
   claim every below in node.branches {
     summed.is_weighed_as(below, supposed, heeded)
       and below.standing == summed.standing(below.id, supposed, heeded)
-      and summed.tree.get(below.id)?.parent == node.id
+      and summed.tree.with_id(below.id)?.parent == node.id
       and summed.tree.depth(below.id) == summed.tree.depth(node.id) + 1
   }
 
+  claim node.branches.all_distinct(below => below.id)
   claim every branch in summed.tree.branches {
     if branch.parent == node.id {
       any below in node.branches { below.id == branch.id }
@@ -53,6 +66,7 @@ proof fn has_the_drawn_branches(summed: Board, node: Node, supposed: [Text], hee
   }
 
   tree.is_well_formed(summed.tree)
+  prove summed.tree.branches.filter(it => it.parent == node.id).all_distinct(it => it.id)
 }
 
 proof fn reaches_every_branch(drawn: Tree, boxes: Map<Text, Box>, branch: Branch) {
@@ -65,13 +79,13 @@ proof fn reaches_every_branch(drawn: Tree, boxes: Map<Text, Box>, branch: Branch
   claim boxes.has(branch.id)
 
   tree.is_well_formed(drawn)
-  if branch.parent is some(id) and drawn.get(id) is some(parent) {
+  if branch.parent is some(id) and drawn.with_id(id) is some(parent) {
     reaches_every_branch(drawn, boxes, parent)
   }
 }
 
 proof fn standing_agrees(summed: Board, real: Set<Text>, id: Text, heeded: Heeded) {
-  require summed.tree.get(id) is not none and fits_the_gates(summed.tree, real)
+  require summed.tree.with_id(id) is not none and fits_the_gates(summed.tree, real)
   decreases tree.max_depth - summed.tree.depth(id)
   claim if summed.has_right_rulings(real, heeded) {
     could_be_so(summed.standing(id, [], heeded), real.has(id))

@@ -9,7 +9,7 @@ pub spec fn Tree.depth(self, id: Str) -> Int {
 
 pub proof fn is_well_formed(drawn: Tree) {
   claim drawn.branches.all_distinct(branch => branch.id)
-  claim every branch in drawn.branches { drawn.get(branch.id) == branch }
+  claim every branch in drawn.branches { drawn.with_id(branch.id) == branch }
   claim every branch in drawn.branches { 0 <= drawn.depth(branch.id) <= max_depth }
   claim every branch in drawn.branches {
     if branch.parent is none { branch == drawn.fault() and drawn.depth(branch.id) == 0 }
@@ -17,14 +17,14 @@ pub proof fn is_well_formed(drawn: Tree) {
 
   claim every branch in drawn.branches {
     if branch.parent is some(parent) {
-      drawn.get(parent) is not none and drawn.depth(branch.id) == drawn.depth(parent) + 1
+      drawn.with_id(parent) is not none and drawn.depth(branch.id) == drawn.depth(parent) + 1
     }
   }
 
   prove is_sound(drawn.branches)
   prove every branch in drawn.branches {
     if branch.parent is some(parent) {
-      drawn.get(parent) is not none and drawn.depth(branch.id) == drawn.depth(parent) + 1
+      drawn.with_id(parent) is not none and drawn.depth(branch.id) == drawn.depth(parent) + 1
     }
   } by {
     if branch.parent is some(parent) {
