@@ -107,7 +107,41 @@ fn concluded_are_frozen(before: State, after: State) -> Bool {
 
 fn State.is_open(self, id: Str) -> Bool { not @conclusions.has(id) }
 
+// ## Numbers
+
+// No row is ever removed, so the keys run from 1 to the count, and the newest is last. That's what
+// lets a count stand for "all the evidence so far", and the last ruling be the one in force.
+fn is_numbered_in_order(before: State, after: State) -> Bool {
+  evidence_is = after.evidence.all_changes(before.evidence, (key, _, row) => {
+    1 <= key.1 <= after.evidence.count_under(key.0)
+      and row is some(entry)
+      and inside(entry).number == key.1
+  })
+
+  rulings_are = after.rulings.all_changes(before.rulings, (key, _, row) => {
+    1 <= key.1 <= after.rulings.count_under(key.0)
+      and row is some(ruling)
+      and inside(ruling).number == key.1
+  })
+
+  evidence_is and rulings_are and after.history.all_changes(before.history, (key, _, _) => {
+    1 <= key.1 <= after.history.count_under(key.0)
+  })
+}
+
 // ## Private rows
+
+// A row is only as private as its owner is right.
+fn owners_match(before: State, after: State) -> Bool {
+  after.trees.all_changes(before.trees, (id, _, row) => is_owned_by(row, id))
+    and after.conclusions.all_changes(before.conclusions, (id, _, row) => is_owned_by(row, id))
+    and after.evidence.all_changes(before.evidence, (key, _, row) => is_owned_by(row, key.0))
+    and after.files.all_changes(before.files, (key, _, row) => is_owned_by(row, key.0))
+    and after.rulings.all_changes(before.rulings, (key, _, row) => is_owned_by(row, key.0))
+    and after.history.all_changes(before.history, (key, _, row) => is_owned_by(row, key.0))
+}
+
+fn is_owned_by<T>(row: Private<T>?, id: Str) -> Bool { row is none or row?.owner == id }
 
 // The rules may read every team's rows. A claim in main.stet keeps other code from doing this.
 fn inside<T: Copy + Owned>(row: Private<T>) -> T {

@@ -84,6 +84,12 @@ pub State is saved_state.Stored {
     )
     proved require kept_marks
 
+    kept_numbers = tx.keeps_rule(
+      "evidence, rulings and the history are numbered from 1, by their keys",
+      is_numbered_in_order(before, after),
+    )
+    proved require kept_numbers
+
     // The conclusion
     lead_concludes = after.conclusions.all_changes(
       before.conclusions,
@@ -114,5 +120,9 @@ pub State is saved_state.Stored {
       (id, _, _) => after.seats_its_lead(id),
     ) and after.seats.all_changes(before.seats, (key, _, _) => after.seats_its_lead(key.0))
     checks.guard_rule("the lead is on the team", lead_is_seated)
+
+    kept_owners =
+      checks.keeps_rule("a private row belongs to its investigation", owners_match(before, after))
+    proved require kept_owners
   }
 }

@@ -41,6 +41,19 @@ fn set_lead(edit db: State, id: Str, lead_id: Str) {
   db.seats.put((id, lead_id), :engineer)
 }
 
+// The first rule that `user_id` would break by this edit.
+fn broken_rule(
+  user_id: Str,
+  role: Int = 0,
+  before: State = sample(),
+  make_edit: fn(edit State),
+) -> Text? {
+  var after = copy before, tx = saved_state.fake_tx(user_id, Moment.epoch(), role)
+  make_edit(edit after)
+  saved_state.run_rules(before, after, edit tx)
+  tx.broken_rule.map(broken => "{broken}")
+}
+
 // Whether the rules let `user_id` make this edit.
 fn is_allowed(
   user_id: Str,
@@ -48,10 +61,7 @@ fn is_allowed(
   before: State = sample(),
   make_edit: fn(edit State),
 ) -> Bool {
-  var after = copy before, tx = saved_state.fake_tx(user_id, Moment.epoch(), role)
-  make_edit(edit after)
-  saved_state.run_rules(before, after, edit tx)
-  tx.broken_rule is none
+  broken_rule(user_id, role: role, before: before, make_edit) is none
 }
 
 test "only staff can set someone else's name" {
@@ -215,4 +225,52 @@ test "only the lead concludes or reopens, and a concluded investigation doesn't 
   expect not is_allowed("bo", before: concluded, db => attach(edit db, 2, "storm", "bo"))
   expect not is_allowed("ann", before: concluded, db => rule(edit db, "power"))
   expect not is_allowed("ann", before: concluded, db => draw(edit db, [("power", "top")]))
+}
+
+const misnumbered = "evidence, rulings and the history are numbered from 1, by their keys"
+
+test "evidence, rulings and the history are numbered from 1, by their keys" {
+  expect broken_rule("bo", db => attach(edit db, 3, "power", "bo")) == misnumbered
+
+  var full = sample()
+  attach(edit full, 2, "power", "bo")
+  rule(edit full, "power")
+  note(edit full, "ann", "left")
+  (entry, ruling) = (
+    inside(full.evidence.get(("reset", 2)) else never),
+    inside(full.rulings.get(("reset", 1)) else never),
+  )
+  event = full.history.get(("reset", 1)) else never
+  expect broken_rule("bo", db => db.evidence.put(("reset", 2), Private("reset", Evidence {
+    ..entry,
+    number: 3,
+  }))) == misnumbered
+
+  (key, number) = each((0, 0), (2, 1), (3, 3))
+  expect broken_rule(
+    "ann",
+    before: full,
+    db => db.rulings.put(("reset", key), Private("reset", Ruling { ..ruling, number })),
+  ) == misnumbered
+  expect broken_rule("ann", before: full, db => db.history.put(("reset", each(0, 3)), event))
+    == misnumbered
+}
+
+test "a private row belongs to its investigation" {
+  var full = sample()
+  attach(edit full, 2, "power", "ann")
+  rule(edit full, "storm")
+  note(edit full, "ann", "left")
+  conclude(edit full)
+  expect broken_rule("ann", db => match each("tree", "evidence", "ruling", "event", "conclusion") {
+    "tree" => db.trees.put("reset", misfiled(full.trees.get("reset")))
+    "evidence" => db.evidence.put(("reset", 2), misfiled(full.evidence.get(("reset", 2))))
+    "ruling" => db.rulings.put(("reset", 1), misfiled(full.rulings.get(("reset", 1))))
+    "event" => db.history.put(("reset", 1), misfiled(full.history.get(("reset", 1))))
+    else => db.conclusions.put("reset", misfiled(full.conclusions.get("reset")))
+  }) == "a private row belongs to its investigation"
+}
+
+fn misfiled<T: Copy + Owned>(row: Private<T>?) -> Private<T> {
+  Private("stall", inside(row else never))
 }
