@@ -112,11 +112,21 @@ pub fn Viewer.tree(self, db: State) -> Tree {
 
 // The oldest comes first.
 pub fn Viewer.evidence(self, db: State) -> List<Evidence> {
+  claim identical(result, state.saved_rows(db.evidence, @investigation_id))
+
   db.evidence.all().under(@investigation_id).values().map(row => @open(row))
+}
+
+// The evidence that has this number, unless that's a withdrawal.
+pub fn Viewer.finding(self, db: State, number: Int) -> Evidence? {
+  entry = @open(try db.evidence.get((@investigation_id, number)))
+  if entry.content is :finding(_) { entry } else { none }
 }
 
 // The oldest comes first.
 pub fn Viewer.rulings(self, db: State) -> List<Ruling> {
+  claim identical(result, state.saved_rows(db.rulings, @investigation_id))
+
   db.rulings.all().under(@investigation_id).values().map(row => @open(row))
 }
 

@@ -4,7 +4,7 @@ import extra/viewers/nesting { Move }
 import server/backend { Tx }
 import ../share/changes
 import ../share/logic { Gate }
-import ../share/record
+import ../share/record { Evidence, Ruling }
 import ../share/texts { Notes, Title }
 import ../share/tree { Branch, Tree, is_tree, max_branches, max_depth }
 import ./access { Viewer }
@@ -127,29 +127,37 @@ fn redraw(
   }
 
   redrawn = Tree { branches: all_branches }
-  check_hides_nothing(db, lead, redrawn)
+  check_hides_nothing(lead.tree(db), redrawn, lead.evidence(db), lead.rulings(db))
   db.trees.put(lead.investigation_id, lead.seal(redrawn))
   effect = changes.describe(before.outlook(), lead.board(db).outlook())
   history.note(edit db, tx, lead, Deed { topic: :tree, deed, branch_id, effect })
+  prove state.hides_nothing(
+    lead.tree(old db),
+    lead.tree(db),
+    state.saved_rows(db.evidence, lead.investigation_id),
+    state.saved_rows(db.rulings, lead.investigation_id),
+  )
 }
 
-fn check_hides_nothing(db: State, lead: Viewer, redrawn: Tree) {
-  (evidence, rulings) = (lead.evidence(db), record.in_force(lead.rulings(db)))
-  drawn = lead.tree(db)
-  for branch in drawn.branches {
-    has_record = rulings.has(branch.id) or evidence.any(entry => entry.cause_id == branch.id)
-    if not has_record or redrawn.is_cause(branch.id) { continue }
-    if redrawn.get(branch.id) is none {
-      fail calls.invalid(
-        "“{branch.title}” has evidence or a ruling, so it has to stay in the tree."
-      )
-    }
+fn check_hides_nothing(drawn: Tree, redrawn: Tree, evidence: [Evidence], rulings: [Ruling]) {
+  claim succeeds == state.hides_nothing(drawn, redrawn, evidence, rulings)
 
-    is_held = rulings.get(branch.id) is some(ruling) and ruling.prevents_branching(evidence)
-    if is_held and drawn.is_cause(branch.id) {
+  for entry in evidence { check_stays(drawn, redrawn, entry.cause_id) }
+  for cause_id, ruling in record.in_force(rulings) {
+    check_stays(drawn, redrawn, cause_id)
+    gets_branches = drawn.is_cause(cause_id) and not redrawn.is_cause(cause_id)
+    if gets_branches and ruling.prevents_branching(evidence) {
+      title = drawn.title_of(cause_id)
       fail calls.invalid(
-        "Rule that “{branch.title}” is open, on all of its evidence, before you break it down."
+        "Rule that “{title}” is open, on all of its evidence, before you break it down."
       )
     }
+  }
+}
+
+fn check_stays(drawn: Tree, redrawn: Tree, branch_id: Str) {
+  if redrawn.get(branch_id) is none {
+    title = drawn.title_of(branch_id)
+    fail calls.invalid("“{title}” has evidence or a ruling, so it has to stay in the tree.")
   }
 }

@@ -102,14 +102,12 @@ Attachment is backend_uploads.Change {
 
 export mutation withdraw(edit db: State, edit tx: Tx, id: Text, number: Int, reason: Reason) {
   author = access.actor(db, tx, id, :attach)
-  entries = author.evidence(db)
-  entry = entries.first_where(it => it.number == number and it.content is :finding(_))
-    else fail calls.invalid("There's no such evidence.")
+  entry = author.finding(db, number) else fail calls.invalid("There's no such evidence.")
   if not access.may_withdraw(db, author, entry) {
     fail calls.forbidden("Only its author can withdraw evidence.")
   }
 
-  if record.withdrawn(entries).has(number) {
+  if record.withdrawn(author.evidence(db)).has(number) {
     fail calls.invalid("That has already been withdrawn.")
   }
 

@@ -25,8 +25,15 @@ fn leads(before: State, after: State, id: Str, user_id: Str) -> Bool {
   found.lead_id == user_id
 }
 
-fn State.seats_its_lead(self, id: Str) -> Bool {
-  @investigations.get(id) is some(found) and @seats.get((id, found.lead_id)) == :engineer
+// That can be broken by changing who leads, or by changing the lead's own seat.
+fn lead_is_seated(before: State, after: State) -> Bool {
+  new_leads_are = after.investigations.all_changes(before.investigations, (id, _, now) => {
+    now is some(found) and after.seats.get((id, found.lead_id)) == :engineer
+  })
+
+  new_leads_are and after.seats.all_changes(before.seats, (key, _, seat) => {
+    after.investigations.get(key.0) is some(found) and (found.lead_id != key.1 or seat == :engineer)
+  })
 }
 
 // ## The tree
@@ -40,14 +47,39 @@ fn lead_draws(before: State, after: State, user_id: Str) -> Bool {
 fn redrawing_hides_nothing(before: State, after: State) -> Bool {
   after.trees.all_changes(before.trees, (id, was, now) => {
     (old_tree, new_tree) = (inside(was else return true), inside(now else return false))
-    evidence = after.evidence.all().under(id).values().map(row => inside(row))
-    rulings = record.in_force(after.rulings.all().under(id).values().map(row => inside(row)))
-    evidence.all(entry => new_tree.get(entry.cause_id) is not none)
-      and rulings.all((cause_id, ruling) => {
-        may_branch = not old_tree.is_cause(cause_id) or not ruling.prevents_branching(evidence)
-        new_tree.is_cause(cause_id) or (may_branch and new_tree.get(cause_id) is not none)
-      })
+    shows_the_record(old_tree, new_tree, after.evidence_in(id), after.rulings_in(id))
   })
+}
+
+fn shows_the_record(
+  old_tree: Tree,
+  new_tree: Tree,
+  evidence: [Evidence],
+  rulings: [Ruling],
+) -> Bool {
+  claim result == hides_nothing(old_tree, new_tree, evidence, rulings)
+
+  evidence.all(entry => new_tree.get(entry.cause_id) is not none)
+    and record.in_force(rulings).all((cause_id, ruling) => {
+      may_branch = not old_tree.is_cause(cause_id) or not ruling.prevents_branching(evidence)
+      new_tree.is_cause(cause_id) or (may_branch and new_tree.get(cause_id) is not none)
+    })
+}
+
+// A branch with evidence or a ruling stays. A cause only becomes an explanation if its ruling,
+// which then stops counting, kept it open and isn't marked.
+pub spec fn hides_nothing(was: Tree, now: Tree, evidence: [Evidence], rulings: [Ruling]) -> Bool {
+  opaque
+  (every entry in evidence { now.with_id(entry.cause_id) is not none })
+    and (every id: Text {
+      if record.latest_on(rulings, id) is some(ruling) {
+        is_set_aside = was.is_cause(id) and not now.is_cause(id)
+        now.with_id(id) is not none
+          and (if is_set_aside {
+            ruling.verdict == :open and not record.is_marked(evidence, rulings, id)
+          })
+      }
+    })
 }
 
 fn State.has_cause(self, id: Str, cause_id: Str) -> Bool {
@@ -69,7 +101,9 @@ fn evidence_is_in_place(before: State, after: State) -> Bool {
     entry = inside(row else return false)
     number = entry.withdraws() else return after.has_cause(key.0, entry.cause_id)
     finding = inside(after.evidence.get((key.0, number)) else return false)
-    finding.cause_id == entry.cause_id and finding.author_id == entry.author_id
+    finding.content is :finding(_)
+      and finding.cause_id == entry.cause_id
+      and finding.author_id == entry.author_id
   })
 }
 
@@ -107,6 +141,12 @@ fn concluded_are_frozen(before: State, after: State) -> Bool {
 
 fn State.is_open(self, id: Str) -> Bool { not @conclusions.has(id) }
 
+// ## The history
+
+pub spec fn is_signed(event: Private<Event>, user_id: Str) -> Bool {
+  inside(event).person_id == user_id
+}
+
 // ## Numbers
 
 // No row is ever removed, so the keys run from 1 to the count, and the newest is last. That's what
@@ -142,6 +182,27 @@ fn owners_match(before: State, after: State) -> Bool {
 }
 
 fn is_owned_by<T>(row: Private<T>?, id: Str) -> Bool { row is none or row?.owner == id }
+
+fn State.evidence_in(self, id: Str) -> List<Evidence> {
+  claim identical(result, saved_rows(@evidence, id))
+
+  @evidence.all().under(id).values().map(row => inside(row))
+}
+
+fn State.rulings_in(self, id: Str) -> List<Ruling> {
+  claim identical(result, saved_rows(@rulings, id))
+
+  @rulings.all().under(id).values().map(row => inside(row))
+}
+
+// For claims: all that a table holds for an investigation, in the order of its keys.
+pub spec fn saved_rows<T: Copy + Owned>(
+  rows: store.Table<(Text, Int), Private<T>>,
+  id: Str,
+) -> [T] {
+  opaque
+  rows.all().under(id).values().map(row => inside(row))
+}
 
 // The rules may read every team's rows. A claim in main.stet keeps other code from doing this.
 fn inside<T: Copy + Owned>(row: Private<T>) -> T {

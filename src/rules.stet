@@ -35,10 +35,11 @@ pub State is saved_state.Stored {
     kept_drawing = tx.keeps_rule("only the lead draws the tree", lead_draws(before, after, user_id))
     proved require kept_drawing
 
-    tx.guard_rule(
+    kept_record = tx.keeps_rule(
       "redrawing hides no evidence, ruling or mark",
       redrawing_hides_nothing(before, after),
     )
+    proved require kept_record
 
     // The evidence
     kept_authors = tx.keeps_rule(
@@ -47,10 +48,11 @@ pub State is saved_state.Stored {
     )
     proved require kept_authors
 
-    tx.guard_rule(
+    kept_places = tx.keeps_rule(
       "evidence goes on a cause, and only its author withdraws it",
       evidence_is_in_place(before, after),
     )
+    proved require kept_places
 
     evidence_is_fixed = after.evidence.all_old_rows(before.evidence, _ => false)
     kept_evidence = tx.keeps_rule("evidence is never changed or erased", evidence_is_fixed)
@@ -72,7 +74,8 @@ pub State is saved_state.Stored {
       row is some(ruling) and after.has_cause(key.0, inside(ruling).cause_id)
     })
 
-    tx.guard_rule("a ruling is on a cause", is_on_causes)
+    kept_causes = tx.keeps_rule("a ruling is on a cause", is_on_causes)
+    proved require kept_causes
 
     rulings_are_fixed = after.rulings.all_old_rows(before.rulings, _ => false)
     kept_rulings = tx.keeps_rule("a ruling is never changed or erased", rulings_are_fixed)
@@ -111,15 +114,13 @@ pub State is saved_state.Stored {
       row is some(event) and inside(event).person_id == user_id
     })
 
-    tx.guard_rule("the history names whoever made a change", history_is_signed)
+    kept_names = tx.keeps_rule("the history names whoever made a change", history_is_signed)
+    proved require kept_names
   }
 
   fn invariants(before: State, after: State, edit checks: saved_state.Checks) {
-    lead_is_seated = after.investigations.all_changes(
-      before.investigations,
-      (id, _, _) => after.seats_its_lead(id),
-    ) and after.seats.all_changes(before.seats, (key, _, _) => after.seats_its_lead(key.0))
-    checks.guard_rule("the lead is on the team", lead_is_seated)
+    kept_seat = checks.keeps_rule("the lead is on the team", lead_is_seated(before, after))
+    proved require kept_seat
 
     kept_owners =
       checks.keeps_rule("a private row belongs to its investigation", owners_match(before, after))

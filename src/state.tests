@@ -102,6 +102,8 @@ test "only the lead chooses the team, though anyone may leave" {
 test "the lead is on the team" {
   expect not is_allowed("ann", db => db.seats.remove(("reset", "ann")))
   expect not is_allowed("ann", db => db.seats.put(("reset", "ann"), :observer))
+  unseated = Investigation { lead_id: each("cy", "di"), opened_at: Moment.epoch() }
+  expect not is_allowed("ann", db => db.investigations.put("reset", unseated))
 }
 
 test "only the lead draws the tree" {
@@ -122,6 +124,15 @@ test "evidence goes on a cause, and only its author withdraws it" {
   expect is_allowed("bo", db => attach(edit db, 2, "power", "bo", content: withdrawal))
   expect not is_allowed("bo", db => attach(edit db, 2, "storm", "bo", content: withdrawal))
   expect not is_allowed("ann", db => attach(edit db, 2, "power", "ann", content: withdrawal))
+
+  var withdrawn = sample()
+  attach(edit withdrawn, 2, "power", "bo", content: withdrawal)
+  undoing = Content.withdrawal(2, "Right day")
+  expect not is_allowed(
+    "bo",
+    before: withdrawn,
+    db => attach(edit db, 3, "power", "bo", content: undoing),
+  )
 }
 
 test "evidence is never changed or erased" {

@@ -51,9 +51,13 @@ fn seat_all(edit db: State, tx: Tx, lead: Viewer, people: [(Text, Seat)]) {
     invariant every key: (Text, Text) {
       key.0 == id or db.seats.row(key) == (old db).seats.row(key)
     }
+
     invariant every key: (Text, Int) {
       identical(db.history.row(key), (old db).history.row(key))
-        or (key.0 == id and 1 <= key.1 <= db.history.count_in(:under(id)))
+        or (key.0 == id
+          and 1 <= key.1 <= db.history.count_in(:under(id))
+          and db.history.row(key) is some(event)
+          and state.is_signed(event, lead.user_id))
     }
 
     if db.seats.has((id, person_id)) { continue }
