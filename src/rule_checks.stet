@@ -131,6 +131,28 @@ fn later_evidence_is_unseen(before: State, after: State) -> Bool {
 
 // ## The conclusion
 
+fn concludes_without_marks(before: State, after: State) -> Bool {
+  after.conclusions.all_changes(before.conclusions, (id, _, row) => {
+    if row is none { return true }
+    drawn = inside(after.trees.get(id) else return false)
+    not finds_a_mark(drawn, after.evidence_in(id), after.rulings_in(id))
+  })
+}
+
+fn finds_a_mark(drawn: Tree, evidence: [Evidence], rulings: [Ruling]) -> Bool {
+  claim result == has_a_mark(drawn, evidence, rulings)
+
+  record.in_force(rulings)
+    .any((cause_id, ruling) => drawn.is_cause(cause_id) and ruling.unseen(evidence) > 0)
+}
+
+pub spec fn has_a_mark(drawn: Tree, evidence: [Evidence], rulings: [Ruling]) -> Bool {
+  opaque
+  any id: Text {
+    drawn.is_cause(id) and record.is_marked(evidence, rulings, id)
+  }
+}
+
 fn concluded_are_frozen(before: State, after: State) -> Bool {
   trees_stay =
     after.trees.all_changes(before.trees, (id, was, _) => was is none or before.is_open(id))
@@ -142,6 +164,20 @@ fn concluded_are_frozen(before: State, after: State) -> Bool {
 fn State.is_open(self, id: Str) -> Bool { not @conclusions.has(id) }
 
 // ## The history
+
+// Concluding goes by the history's length to tell that nothing has changed since the lead looked.
+fn is_noted(before: State, after: State) -> Bool {
+  after.investigations.all_changes(before.investigations, (id, _, _) => has_news(before, after, id))
+    and after.seats.all_changes(before.seats, (key, _, _) => has_news(before, after, key.0))
+    and after.trees.all_changes(before.trees, (id, _, _) => has_news(before, after, id))
+    and after.evidence.all_changes(before.evidence, (key, _, _) => has_news(before, after, key.0))
+    and after.rulings.all_changes(before.rulings, (key, _, _) => has_news(before, after, key.0))
+    and after.conclusions.all_changes(before.conclusions, (id, _, _) => has_news(before, after, id))
+}
+
+fn has_news(before: State, after: State, id: Str) -> Bool {
+  after.history.count_under(id) > before.history.count_under(id)
+}
 
 pub spec fn is_signed(event: Private<Event>, user_id: Str) -> Bool {
   inside(event).person_id == user_id

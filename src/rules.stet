@@ -101,6 +101,12 @@ pub State is saved_state.Stored {
     kept_conclusions = tx.keeps_rule("only the lead concludes or reopens", lead_concludes)
     proved require kept_conclusions
 
+    kept_looks = tx.keeps_rule(
+      "nobody concludes while a ruling is marked",
+      concludes_without_marks(before, after),
+    )
+    proved require kept_looks
+
     kept_frozen =
       tx.keeps_rule("a concluded investigation doesn't change", concluded_are_frozen(before, after))
     proved require kept_frozen
@@ -116,6 +122,9 @@ pub State is saved_state.Stored {
 
     kept_names = tx.keeps_rule("the history names whoever made a change", history_is_signed)
     proved require kept_names
+
+    kept_notes = tx.keeps_rule("each change is noted in the history", is_noted(before, after))
+    proved require kept_notes
   }
 
   fn invariants(before: State, after: State, edit checks: saved_state.Checks) {

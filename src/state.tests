@@ -41,15 +41,23 @@ fn set_lead(edit db: State, id: Str, lead_id: Str) {
   db.seats.put((id, lead_id), :engineer)
 }
 
-// The first rule that `user_id` would break by this edit.
+// The first rule that `user_id` would break by this edit. It's noted in the history for them, as a
+// mutation would do, unless it edits that itself.
 fn broken_rule(
   user_id: Str,
   role: Int = 0,
   before: State = sample(),
+  noted_in: [Str] = ["reset", "stall"],
   make_edit: fn(edit State),
 ) -> Text? {
   var after = copy before, tx = saved_state.fake_tx(user_id, Moment.epoch(), role)
   make_edit(edit after)
+  if after.history.all_changes(before.history, (_, _, _) => false) {
+    for id in noted_in {
+      after.history.put((id, after.history.count_under(id) + 1), event(id, user_id, "edited"))
+    }
+  }
+
   saved_state.run_rules(before, after, edit tx)
   tx.broken_rule.map(broken => "{broken}")
 }
@@ -146,9 +154,10 @@ fn rule(
   lead_id: Str = "ann",
   verdict: Standing = :ruled_out,
   seen_through: Int = 1,
+  number: Int = 1,
 ) {
   ruling = Ruling {
-    number: 1,
+    number,
     cause_id,
     lead_id,
     at: Moment.epoch(),
@@ -157,7 +166,7 @@ fn rule(
     seen_through,
   }
 
-  db.rulings.put(("reset", 1), Private("reset", ruling))
+  db.rulings.put(("reset", number), Private("reset", ruling))
 }
 
 test "only the lead makes rulings, and only on causes" {
@@ -176,8 +185,9 @@ test "a ruling is never changed or erased" {
 }
 
 test "no ruling has seen evidence that comes after it" {
-  expect not is_allowed("ann", db => rule(edit db, "power", seen_through: 2))
-  expect not is_allowed("bo", db => attach(edit db, 0, "power", "bo"))
+  refusal = "no ruling has seen evidence that comes after it"
+  expect broken_rule("ann", db => rule(edit db, "power", seen_through: 2)) == refusal
+  expect broken_rule("bo", db => attach(edit db, 0, "power", "bo")) == refusal
 }
 
 test "redrawing hides no evidence, ruling or mark" {
@@ -194,18 +204,24 @@ test "redrawing hides no evidence, ruling or mark" {
   ])) == (verdict == :open and seen_through == 1)
 }
 
-fn note(edit db: State, person_id: Str, deed: Str) {
-  event = Event {
-    person_id,
-    at: Moment.epoch(),
-    topic: :team,
-    deed,
-    branch_id: none,
-    quote: "",
-    effect: "",
-  }
+fn event(id: Str, person_id: Str, deed: Str) -> Private<Event> {
+  at = Moment.epoch()
+  Private(id, Event { person_id, at, topic: :team, deed, branch_id: none, quote: "", effect: "" })
+}
 
-  db.history.put(("reset", 1), Private("reset", event))
+fn note(edit db: State, person_id: Str, deed: Str) {
+  db.history.put(("reset", 1), event("reset", person_id, deed))
+}
+
+test "each change is noted in the history of its own investigation" {
+  expect broken_rule("ann", noted_in: ["stall"], db => match each(0..6) {
+    0 => set_lead(edit db, "reset", "bo")
+    1 => db.seats.remove(("reset", "cy"))
+    2 => draw(edit db, [("power", "top")])
+    3 => attach(edit db, 2, "power", "ann")
+    4 => rule(edit db, "power")
+    else => conclude(edit db)
+  }) == "each change is noted in the history"
 }
 
 test "the history names whoever made a change, and is never changed or erased" {
@@ -238,6 +254,21 @@ test "only the lead concludes or reopens, and a concluded investigation doesn't 
   expect not is_allowed("ann", before: concluded, db => draw(edit db, [("power", "top")]))
 }
 
+test "nobody concludes while a ruling is marked" {
+  var marked = sample()
+  rule(edit marked, "power", verdict: each(Standing.open, :ruled_out, :confirmed), seen_through: 0)
+  refusal = "nobody concludes while a ruling is marked"
+  expect broken_rule("ann", before: marked, db => conclude(edit db)) == refusal
+
+  // Only the ruling in force counts.
+  rule(edit marked, "power", number: 2)
+  expect is_allowed("ann", before: marked, db => conclude(edit db))
+  expect broken_rule("ann", before: marked, db => {
+    attach(edit db, 2, "power", "ann")
+    conclude(edit db)
+  }) == refusal
+}
+
 const misnumbered = "evidence, rulings and the history are numbered from 1, by their keys"
 
 test "evidence, rulings and the history are numbered from 1, by their keys" {
@@ -251,7 +282,7 @@ test "evidence, rulings and the history are numbered from 1, by their keys" {
     inside(full.evidence.get(("reset", 2)) else never),
     inside(full.rulings.get(("reset", 1)) else never),
   )
-  event = full.history.get(("reset", 1)) else never
+  noted = full.history.get(("reset", 1)) else never
   expect broken_rule("bo", db => db.evidence.put(("reset", 2), Private("reset", Evidence {
     ..entry,
     number: 3,
@@ -263,7 +294,7 @@ test "evidence, rulings and the history are numbered from 1, by their keys" {
     before: full,
     db => db.rulings.put(("reset", key), Private("reset", Ruling { ..ruling, number })),
   ) == misnumbered
-  expect broken_rule("ann", before: full, db => db.history.put(("reset", each(0, 3)), event))
+  expect broken_rule("ann", before: full, db => db.history.put(("reset", each(0, 3)), noted))
     == misnumbered
 }
 

@@ -52,6 +52,9 @@ fn seat_all(edit db: State, tx: Tx, lead: Viewer, people: [(Text, Seat)]) {
       key.0 == id or db.seats.row(key) == (old db).seats.row(key)
     }
 
+    invariant db.history.count_in(:under(id)) >= (old db).history.count_in(:under(id))
+    invariant db.history.count_in(:under(id)) > (old db).history.count_in(:under(id))
+      or (every key: (Text, Text) { db.seats.row(key) == (old db).seats.row(key) })
     invariant every key: (Text, Int) {
       identical(db.history.row(key), (old db).history.row(key))
         or (key.0 == id
