@@ -129,6 +129,29 @@ fn later_evidence_is_unseen(before: State, after: State) -> Bool {
   })
 }
 
+spec fn State.sees_only_what_exists(self) -> Bool {
+  every key: (Text, Int) {
+    if @rulings.row(key) is some(ruling) {
+      inside(ruling).seen_through <= @evidence.count_in(:under(key.0))
+    }
+  }
+}
+
+pub proof fn a_new_store_sees_only_what_exists() { claim State {}.sees_only_what_exists() }
+
+// Whether each entry that a change adds is beyond what any earlier ruling had seen.
+spec fn is_news_to_every_ruling(before: State, after: State) -> Bool {
+  every key: (Text, Int) {
+    if before.evidence.row(key) is none and after.evidence.row(key) is some(entry) {
+      every number: Int {
+        if before.rulings.row((key.0, number)) is some(ruling) {
+          inside(entry).number > inside(ruling).seen_through
+        }
+      }
+    }
+  }
+}
+
 // ## The conclusion
 
 fn concludes_without_marks(before: State, after: State) -> Bool {

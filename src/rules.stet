@@ -9,13 +9,27 @@ pub State is saved_state.Stored {
   staff_role = Role.staff.rank()  // The lowest rank for an export that takes `Staff`.
 
   fn rules(before: State, after: State, edit tx: saved_state.Tx) {
+    // A new table won't compile until it's listed here, so give it its rules then.
+    State {
+      names,
+      departed,
+      investigations: _,
+      seats: _,
+      trees: _,
+      conclusions,
+      evidence,
+      files,
+      rulings,
+      history,
+    } = after
+
     user_id = copy tx.user_id
     is_staff = tx.role >= Role.staff.rank()
 
-    only_own_name = after.names.all_changes(before.names, (id, _, _) => id == user_id)
+    only_own_name = names.all_changes(before.names, (id, _, _) => id == user_id)
     tx.guard_rule("only staff can set someone else's name", only_own_name or is_staff)
 
-    nobody_departs = after.departed.all_changes(before.departed, (_, _, _) => false)
+    nobody_departs = departed.all_changes(before.departed, (_, _, _) => false)
     tx.guard_rule("only staff can say that someone has left", nobody_departs or is_staff)
 
     // The team
@@ -54,12 +68,12 @@ pub State is saved_state.Stored {
     )
     proved require kept_places
 
-    evidence_is_fixed = after.evidence.all_old_rows(before.evidence, _ => false)
+    evidence_is_fixed = evidence.all_old_rows(before.evidence, _ => false)
     kept_evidence = tx.keeps_rule("evidence is never changed or erased", evidence_is_fixed)
     proved require kept_evidence
 
-    comes_with_evidence = after.files.all_changes(before.files, (key, _, _) => {
-      after.evidence.has(key) and not before.evidence.has(key)
+    comes_with_evidence = files.all_changes(before.files, (key, _, _) => {
+      evidence.has(key) and not before.evidence.has(key)
     })
 
     kept_files =
@@ -70,14 +84,14 @@ pub State is saved_state.Stored {
     kept_rulers = tx.keeps_rule("only the lead makes rulings", lead_rules(before, after, user_id))
     proved require kept_rulers
 
-    is_on_causes = after.rulings.all_changes(before.rulings, (key, _, row) => {
+    is_on_causes = rulings.all_changes(before.rulings, (key, _, row) => {
       row is some(ruling) and after.has_cause(key.0, inside(ruling).cause_id)
     })
 
     kept_causes = tx.keeps_rule("a ruling is on a cause", is_on_causes)
     proved require kept_causes
 
-    rulings_are_fixed = after.rulings.all_old_rows(before.rulings, _ => false)
+    rulings_are_fixed = rulings.all_old_rows(before.rulings, _ => false)
     kept_rulings = tx.keeps_rule("a ruling is never changed or erased", rulings_are_fixed)
     proved require kept_rulings
 
@@ -87,6 +101,13 @@ pub State is saved_state.Stored {
     )
     proved require kept_marks
 
+    // So whatever arrives marks the ruling on its cause, however many changes ago that was made.
+    if not tx.skips_proof {
+      proved require if before.sees_only_what_exists() {
+        after.sees_only_what_exists() and is_news_to_every_ruling(before, after)
+      }
+    }
+
     kept_numbers = tx.keeps_rule(
       "evidence, rulings and the history are numbered from 1, by their keys",
       is_numbered_in_order(before, after),
@@ -94,10 +115,8 @@ pub State is saved_state.Stored {
     proved require kept_numbers
 
     // The conclusion
-    lead_concludes = after.conclusions.all_changes(
-      before.conclusions,
-      (id, _, _) => leads(before, after, id, user_id),
-    )
+    lead_concludes =
+      conclusions.all_changes(before.conclusions, (id, _, _) => leads(before, after, id, user_id))
     kept_conclusions = tx.keeps_rule("only the lead concludes or reopens", lead_concludes)
     proved require kept_conclusions
 
@@ -112,11 +131,11 @@ pub State is saved_state.Stored {
     proved require kept_frozen
 
     // The history
-    history_is_fixed = after.history.all_old_rows(before.history, _ => false)
+    history_is_fixed = history.all_old_rows(before.history, _ => false)
     kept_history = tx.keeps_rule("the history is never changed or erased", history_is_fixed)
     proved require kept_history
 
-    history_is_signed = after.history.all_changes(before.history, (_, _, row) => {
+    history_is_signed = history.all_changes(before.history, (_, _, row) => {
       row is some(event) and inside(event).person_id == user_id
     })
 

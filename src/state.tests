@@ -144,8 +144,34 @@ test "evidence goes on a cause, and only its author withdraws it" {
 }
 
 test "evidence is never changed or erased" {
-  expect not is_allowed("bo", db => attach(edit db, 1, "storm", "bo"))
+  expect broken_rule("bo", db => attach(edit db, 1, "storm", "bo"))
+    == "evidence is never changed or erased"
   expect not is_allowed("bo", db => db.evidence.remove(("reset", 1)))
+}
+
+fn add_file(edit db: State, number: Int, contents: Str, owner: Str = "reset") {
+  saved = SavedFile {
+    file: attachments.fake_file(contents),
+    name: "bus.log",
+    media_type: "text/plain",
+  }
+
+  db.files.put(("reset", number), Private(owner, saved))
+}
+
+test "a file only arrives with its evidence, and then stays" {
+  owner = each("reset", "stall")
+  expect is_allowed("bo", db => {
+    attach(edit db, 2, "power", "bo")
+    add_file(edit db, 2, "28 V", owner: owner)
+  }) == (owner == "reset")
+
+  refusal = "a file only arrives with its evidence, and then stays"
+  expect broken_rule("bo", db => add_file(edit db, each(1, 2), "28 V")) == refusal
+  var filed = sample()
+  add_file(edit filed, 1, "28 V")
+  expect broken_rule("bo", before: filed, db => add_file(edit db, 1, "24 V")) == refusal
+  expect broken_rule("bo", before: filed, db => db.files.remove(("reset", 1))) == refusal
 }
 
 fn rule(
