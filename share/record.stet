@@ -72,11 +72,15 @@ pub spec fn latest_on(rulings: [Ruling], cause_id: Str) -> Ruling? {
 // Whether there's evidence about a cause that the lead hadn't seen when she last ruled on it.
 pub spec fn is_marked(evidence: [Evidence], rulings: [Ruling], cause_id: Str) -> Bool {
   latest_on(rulings, cause_id) is some(ruling)
-    and (any entry in evidence { entry.cause_id == cause_id and entry.number > ruling.seen_through })
+    and (any entry in evidence {
+      entry.cause_id == cause_id and entry.number > ruling.seen_through
+    })
 }
 
 pub spec fn is_withdrawn(evidence: [Evidence], number: Int) -> Bool {
-  any entry in evidence { entry.content is :withdrawal(withdrawn, _) and withdrawn == number }
+  any entry in evidence {
+    entry.content is :withdrawal(withdrawn, _) and withdrawn == number
+  }
 }
 
 // How many findings about a cause take this side, and haven't been withdrawn.

@@ -23,24 +23,26 @@ pub check Viewer {
 
 // The investigations whose teams the user is on, newest first.
 pub fn viewers(db: State, user: User) -> List<Viewer> {
-  db.seats
-    .all_with_key(it => it.person, user.id)
-    .keys()
-    .reversed()
-    .map(key => viewer(db, user, key.0))
+  claim if succeeds {
+    every found in result {
+      found.user_id == user.id and db.is_on_team(found.investigation_id, user.id)
+    }
+  }
+
+  db.teams_of(user.id).reversed().map(id => viewer(db, user, id))
 }
 
 // For a query.
 pub fn viewer(db: State, user: User, id: Str) -> Viewer {
-  claim succeeds == (db.investigations.has(id) and db.seats.has((id, user.id)))
-  claim if succeeds { result.reader.owner == id }
+  claim succeeds == db.is_on_team(id, user.id)
+  claim if succeeds { result.reader.owner == id and result.user_id == user.id }
 
   admit(db, user.id, id)
 }
 
 // For a mutation. It fails unless the caller may do `action`.
 pub fn actor(db: State, tx: Tx, id: Str, action: Action) -> Viewer {
-  claim if succeeds { db.seats.has((id, tx.user_id)) and result.reader.owner == id }
+  claim if succeeds { db.is_on_team(id, tx.user_id) and result.reader.owner == id }
 
   caller = admit(db, tx.user_id, id)
   if refusal(db, caller, action) is some(reason) { fail calls.forbidden(reason) }
@@ -49,7 +51,7 @@ pub fn actor(db: State, tx: Tx, id: Str, action: Action) -> Viewer {
 
 // A stranger gets the same answer whether or not the investigation exists.
 fn admit(db: State, user_id: Str, id: Str) -> Viewer {
-  (some(investigation), some(seat)) = (db.investigations.get(id), db.seats.get((id, user_id)))
+  (investigation, seat) = db.admission(id, user_id)
     else fail calls.not_found("There's no such investigation, or you aren't on its team.")
 
   Viewer {
@@ -105,6 +107,13 @@ table role_refusal(role: TeamRole, action: Action) -> Str? {
 }
 
 // ## An investigation's rows
+
+// Each person's id and seat.
+pub fn Viewer.team(self, db: State) -> List<(Text, state.Seat)> { db.team(@reader) }
+
+pub fn Viewer.has_teammate(self, db: State, person_id: Str) -> Bool {
+  db.has_teammate(@reader, person_id)
+}
 
 pub fn Viewer.tree(self, db: State) -> Tree {
   @open(db.trees.get(@investigation_id) else panic("an investigation is opened with its tree"))

@@ -50,8 +50,7 @@ export query standing(user: User, db: State, id: Text) -> Board {
 
 export mutation open(edit db: State, edit tx: Tx, title: Title, notes: Notes = "") -> Text {
   id = tx.new_id()
-  db.investigations.insert(id, Investigation { lead_id: tx.user_id, opened_at: tx.now })
-  db.seats.insert((id, tx.user_id), :engineer)
+  db.found(id, Investigation { lead_id: tx.user_id, opened_at: tx.now })
   fault = Branch { id: tx.new_id(), parent: none, title, notes }
   db.trees.insert(id, Private(id, Tree { branches: [fault] }))
 

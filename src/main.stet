@@ -21,6 +21,10 @@ import ./state { database }
 // a seat on its team.
 claim never uses private_rows.read_as except [access.viewer, access.actor, state.State.rules]
 
+// Nor can it find out in any other way who is on a team, or who leads it.
+claim never uses state.State.admission except [access.viewer, access.actor]
+claim never uses state.State.teams_of except [access.viewers]
+
 fn main() {
   system.private_file_modes()  // so that this machine's other users can't read what it saves
   host = settings.host("HOST") else "127.0.0.1"

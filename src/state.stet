@@ -2,11 +2,12 @@
 // the reply is sent. rules.stet has the rules that every change has to follow.
 part rules
 part rule_checks
+part seating
 
 import server/attachments
 import server/backend_uploads { SavedFile }
 import server/members
-import server/private_rows { Private }
+import server/private_rows { Private, Reader }
 import server/saved_state
 import server/store
 import ../share/record { Evidence, Ruling }
@@ -45,15 +46,16 @@ pub data Event {
   effect: Text,
 }
 
-// A Private row belongs to its investigation, and only that team can look inside it.
+// A Private row belongs to its investigation, and only that team can look inside it. Only
+// seating.stet and the rules can reach `investigations` and `seats`.
 pub type State {
   // By user id. Show these to others, and not email addresses.
   pub names: store.Table<Text, UserName> = store.Table(),
   // When each account that's disabled was, by user id.
   pub departed: store.Table<Text, Moment> = store.Table(),
-  pub investigations: store.Table<Text, Investigation> = store.Table(),  // by id
+  investigations: store.Table<Text, Investigation> = store.Table(),  // by id
   // By investigation and user id.
-  pub seats: store.Table<(Text, Text), Seat, store.InMemory, SeatIndexes> = store.Table(),
+  seats: store.Table<(Text, Text), Seat, store.InMemory, SeatIndexes> = store.Table(),
   pub trees: store.Table<Text, Private<Tree>> = store.Table(),              // by investigation
   pub conclusions: store.Table<Text, Private<Conclusion>> = store.Table(),  // by investigation
   // These are by investigation and number.

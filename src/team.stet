@@ -15,12 +15,11 @@ pub data Teammate { key id: Text, name: Text, role: TeamRole, has_left: Bool, is
 // The lead comes first, then the engineers, and then the observers.
 export query list(user: User, db: State, id: Text) -> List<Teammate> {
   viewer = access.viewer(db, user, id)
-  team = db.seats.all().under(id).map(row => {
-    person_id = row.key().1
+  team = viewer.team(db).map(((person_id, seat)) => {
     Teammate {
       id: person_id,
       name: account.name_of(db, person_id),
-      role: access.role_of(viewer.investigation, person_id, row.value()),
+      role: access.role_of(viewer.investigation, person_id, seat),
       has_left: db.departed.has(person_id),
       is_you: person_id == user.id,
     }
@@ -39,8 +38,7 @@ export mutation add(edit db: State, edit tx: Tx, id: Text, emails: Addresses, se
 // work on each fault.
 export mutation add_from(user: User, edit db: State, edit tx: Tx, id: Text, other_id: Text) {
   lead = access.actor(db, tx, id, :choose_team)
-  other = access.viewer(db, user, other_id)
-  people = db.seats.all().under(other.investigation_id).map(row => (row.key().1, row.value()))
+  people = access.viewer(db, user, other_id).team(db)
   seat_all(edit db, tx, lead, people.filter(((person_id, _)) => not db.departed.has(person_id)))
 }
 
@@ -48,13 +46,11 @@ export mutation add_from(user: User, edit db: State, edit tx: Tx, id: Text, othe
 fn seat_all(edit db: State, tx: Tx, lead: Viewer, people: [(Text, Seat)]) {
   id = lead.investigation_id
   for (person_id, seat) in people {
-    invariant every key: (Text, Text) {
-      key.0 == id or db.seats.row(key) == (old db).seats.row(key)
-    }
+    invariant every key: (Text, Text) { key.0 == id or db.seat(key) == (old db).seat(key) }
 
     invariant db.history.count_in(:under(id)) >= (old db).history.count_in(:under(id))
     invariant db.history.count_in(:under(id)) > (old db).history.count_in(:under(id))
-      or (every key: (Text, Text) { db.seats.row(key) == (old db).seats.row(key) })
+      or (every key: (Text, Text) { db.seat(key) == (old db).seat(key) })
     invariant every key: (Text, Int) {
       identical(db.history.row(key), (old db).history.row(key))
         or (key.0 == id
@@ -63,8 +59,8 @@ fn seat_all(edit db: State, tx: Tx, lead: Viewer, people: [(Text, Seat)]) {
           and state.is_signed(event, lead.user_id))
     }
 
-    if db.seats.has((id, person_id)) { continue }
-    db.seats.insert((id, person_id), seat)
+    if lead.has_teammate(db, person_id) { continue }
+    db.put_seat(id, person_id, seat)
     note(edit db, tx, lead, "added {account.name_of(db, person_id)} as an {seat.name}")
   }
 }
@@ -80,7 +76,7 @@ fn account_with(tx: Tx, email: Str) -> Text {
 export mutation set_seat(edit db: State, edit tx: Tx, id: Text, person_id: Text, seat: Seat) {
   lead = access.actor(db, tx, id, :choose_team)
   name = teammate_name(db, lead, person_id)
-  db.seats.put((id, person_id), seat)
+  db.put_seat(id, person_id, seat)
   note(edit db, tx, lead, "made {name} an {seat.name}")
 }
 
@@ -88,13 +84,13 @@ export mutation set_seat(edit db: State, edit tx: Tx, id: Text, person_id: Text,
 export mutation remove(edit db: State, edit tx: Tx, id: Text, person_id: Text) {
   lead = access.actor(db, tx, id, :choose_team)
   name = teammate_name(db, lead, person_id)
-  db.seats.remove((id, person_id))
+  db.remove_seat(id, person_id)
   note(edit db, tx, lead, "removed {name} from the team")
 }
 
 export mutation leave(edit db: State, edit tx: Tx, id: Text) {
   leaver = access.actor(db, tx, id, :leave)
-  db.seats.remove((id, tx.user_id))
+  db.remove_seat(id, tx.user_id)
   note(edit db, tx, leaver, "left the team")
 }
 
@@ -102,15 +98,15 @@ export mutation hand_over(edit db: State, edit tx: Tx, id: Text, person_id: Text
   lead = access.actor(db, tx, id, :choose_team)
   name = teammate_name(db, lead, person_id)
   if db.departed.has(person_id) { fail calls.invalid("Their account is disabled.") }
-  db.seats.put((id, person_id), :engineer)
-  db.investigations.put(id, Investigation { ..lead.investigation, lead_id: person_id })
+  db.put_seat(id, person_id, :engineer)
+  db.put_investigation(id, Investigation { ..lead.investigation, lead_id: person_id })
   note(edit db, tx, lead, "handed the lead to {name}")
 }
 
 // Without this, an investigation would be stuck once its lead's account was disabled.
 export mutation step_in(edit db: State, edit tx: Tx, id: Text) {
   engineer = access.actor(db, tx, id, :step_in)
-  db.investigations.put(id, Investigation { ..engineer.investigation, lead_id: tx.user_id })
+  db.put_investigation(id, Investigation { ..engineer.investigation, lead_id: tx.user_id })
   note(edit db, tx, engineer, "took over the lead, since the last lead's account was disabled")
 }
 
@@ -120,9 +116,7 @@ fn teammate_name(db: State, lead: Viewer, person_id: Str) -> Text {
     fail calls.invalid("Hand over the lead to someone else first.")
   }
 
-  if not db.seats.has((lead.investigation_id, person_id)) {
-    fail calls.invalid("They're no longer on the team.")
-  }
+  if not lead.has_teammate(db, person_id) { fail calls.invalid("They're no longer on the team.") }
 
   account.name_of(db, person_id)
 }
