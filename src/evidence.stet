@@ -81,7 +81,7 @@ export mutation attach(
   After(Attachment { id, cause_id, title: title.value, finding, file })
 }
 
-data Attachment {
+pub data Attachment {
   id: Text,
   cause_id: Text,
   title: Text,
@@ -89,7 +89,7 @@ data Attachment {
   file: calls.Upload<10_000_000>?,
 }
 
-Attachment is backend_uploads.Change {
+pub Attachment is backend_uploads.Change {
   // This is the transaction, which runs once any file is on disk.
   fn save(self, _user: User, edit db: State, edit tx: Tx, file: SavedFile?) {
     author = access.actor(db, tx, @id, :attach)

@@ -13,6 +13,7 @@ import server/http
 import server/private_rows
 import server/saved_state
 import ./access
+import ./outsiders  // so that its claims are proved
 import ./people
 import ./routes
 import ./state { database }
