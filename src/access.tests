@@ -4,7 +4,7 @@ import server/access_test { Customer }
 import server/request_search
 import server/scenarios { TestClient, anonymous }
 import server/two_worlds
-import ../share/texts { Sentence, Title }
+import ../share/texts { Reason, Sentence, Title }
 import ./account { joined, signed_in }
 import ./conclusion
 import ./crews { crew_with_tree }
@@ -25,8 +25,41 @@ test "each route keeps users apart" with scenarios {
     :shared("/_calls/reset/*"),
     :grants_access("POST /_calls/team/add"),
     :shared_input("POST /_calls/team/add", "emails"),
-    :untested("/_calls/team/step_in"),  // It needs a disabled lead, so team.tests has it.
   ])
+}
+
+type Parting = leaves | is_removed | is_disabled
+
+// The test above can't try every call that only works once as everyone who has left. Here the next
+// lead sends each one too, which shows that it was refused for who sent it.
+test "a lead who has gone can't conclude, reopen, add anyone or step back in" with scenarios {
+  play(() => {
+    (crew, admin, _) = (crews.crew(), signed_in("admin"), joined("Di"))
+    (id, ann, bo) = (copy crew.id, crew.person("Ann"), crew.person("Bo"))
+    crew.ann.send(Server.team.hand_over(id, bo))
+    parting = each(Parting.all)
+    match parting {
+      :leaves => crew.ann.send(Server.team.leave(id))
+      :is_removed => crew.bo.send(Server.team.remove(id, ann))
+      :is_disabled => admin.send(Server.people.set_disabled(ann, true))
+    }
+
+    status = if parting == :is_disabled { 401 } else { 404 }
+    for step in 0..4 {
+      if step == 3 { admin.send(Server.people.set_disabled(bo, true)) }
+      seen = revision(crew.cy, id)
+      (call, sender) = match step {
+        0 => (Server.conclusion.conclude(id, seen, "It went away"), copy crew.bo)
+        1 => (Server.conclusion.reopen(id, seen), copy crew.bo)
+        2 => (Server.team.add(id, ["di@example.com"], :engineer), copy crew.bo)
+        else => (Server.team.step_in(id), signed_in("Di"))
+      }
+
+      expect crew.ann.post_call(call).status() == status
+      expect revision(crew.cy, id).value == seen.value
+      sender.send(call)
+    }
+  })
 }
 
 // This sends thousands of generated calls, and fails if one gets past a mutation's own checks and
@@ -36,7 +69,7 @@ test "no call breaks a rule" (seed: request_search.Seed) with scenarios {
   request_search.run(play, seed, set_up_users, requests: 300)
 }
 
-// The next two play a scene twice, changing only a secret, and fail if any route then sends an
+// The next three play a scene twice, changing only a secret, and fail if any route then sends an
 // outsider something different.
 test "nobody outside the team can tell what its evidence says, not even an admin" with scenarios {
   set_time_limit(5m)
@@ -53,6 +86,32 @@ test "nobody outside the team can tell what its evidence says, not even an admin
       () => crew.bo.post_call(in_favor),
     )
     for outsider in outsiders { _ = outsider.post_call(against) }
+  })
+}
+
+test "nobody outside the team can tell who is on it, or who leads it" with scenarios {
+  set_time_limit(5m)
+  secret = each("joins", "goes", "leads")
+  two_worlds.run(play, worlds => {
+    (crew, mal, _) = (crews.crew(), joined("Mal"), joined("Di"))
+    (id, bo) = (copy crew.id, crew.person("Bo"))
+    change = match secret {
+      "joins" => Server.team.add(id, ["di@example.com"], :engineer)
+      "goes" => Server.team.remove(id, bo)
+      else => Server.team.hand_over(id, bo)
+    }
+
+    // Mal leads an investigation with the same people, so she has their ids and replies of her own.
+    own_id = mal.send(Server.investigations.open("Stall"))
+    mal.send(
+      Server.team.add(own_id, ["ann@example.com", "bo@example.com", "di@example.com"], :engineer)
+    )
+    _ = worlds.secretly(
+      owner: crew.ann,
+      outsiders: [copy mal, signed_in("admin"), anonymous()],
+      () => crew.ann.post_call(change),
+    )
+    _ = mal.post_call(Server.team.add_from(own_id, id))
   })
 }
 
@@ -84,12 +143,24 @@ fn set_up_users(name: Str) -> Customer {
   id = lead.send(Server.investigations.open("{name}'s fault"))
   (engineer, engineer_id) = add_teammate(lead, id, "engineer-{name}", :engineer)
   (observer, observer_id) = add_teammate(lead, id, "observer-{name}", :observer)
-  conclude_another(lead, id, name)  // before the leavers join, so that they have one team to leave
+  other_id = lead.send(Server.investigations.open(Title("{name}'s other fault")))
+  lead.send(Server.team.add_from(other_id, id))  // before the leavers join, so they have one team
   (leaver, leaver_id) = add_teammate(lead, id, "left-{name}", :engineer)
   (quitter, _) = add_teammate(lead, id, "quit-{name}", :engineer)
+
+  // The leavers only try a call that works once if it's sent from here on.
+  (_, stand_in_id) = add_teammate(lead, id, "stand-in-{name}", :observer)
+  lead.send(
+    Server.conclusion.conclude(other_id, revision(lead, other_id), Reason("{name} found it"))
+  )
+  conclude_and_reopen(lead, id)
   lead.send(Server.team.set_seat(id, observer_id, :observer))
   lead.send(Server.team.hand_over(id, engineer_id))
   investigate(engineer, id, name)
+  engineer.send(Server.team.hand_over(id, stand_in_id))
+  admin.send(Server.people.set_disabled(stand_in_id, true))
+  engineer.send(Server.team.step_in(id))
+  admin.send(Server.people.invite("Late", "late-{name}@example.com", :member))
   Customer {
     people: [copy engineer, lead, copy observer],
     staff: [copy admin, copy clerk],
@@ -106,6 +177,11 @@ fn add_teammate(lead: TestClient, id: Str, name: Str, seat: team.Seat) -> (TestC
   teammate = invited(name)
   lead.send(Server.team.add(id, ["{name}@example.com"], seat))
   teammate
+}
+
+fn conclude_and_reopen(lead: TestClient, id: Str) {
+  lead.send(Server.conclusion.conclude(id, revision(lead, id), "Too soon"))
+  lead.send(Server.conclusion.reopen(id, revision(lead, id)))
 }
 
 // Sends the calls whose arguments the test can't make up.
@@ -126,15 +202,6 @@ fn investigate(lead: TestClient, id: Str, name: Str) {
   question = Seen.of(Question { title, replaces: none })
   lead.send(Server.rulings.rule(id, cause_id, question, 3, :open, "It's too soon to say"))
   expect lead.get("/files/{id}/1").status() == 200
-}
-
-// Opens a second investigation with the team of the first, and concludes it.
-fn conclude_another(lead: TestClient, id: Str, name: Str) {
-  other_id = lead.send(Server.investigations.open(Title("{name}'s other fault")))
-  lead.send(Server.team.add_from(other_id, id))
-  lead.send(Server.conclusion.conclude(other_id, revision(lead, other_id), "Too soon"))
-  lead.send(Server.conclusion.reopen(other_id, revision(lead, other_id)))
-  lead.send(Server.conclusion.conclude(other_id, revision(lead, other_id), "It went away"))
 }
 
 // Returns the id of one of the causes.
