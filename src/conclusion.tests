@@ -1,4 +1,5 @@
 import calls { ExportCall }
+import tasks
 import test_tabs { css }
 import server/scenarios { wait }
 import ./crews { Crew, crew_with_tree }
@@ -53,6 +54,20 @@ test "the lead can't conclude over evidence that she hasn't seen" with scenarios
     expect team.ann.send(team.concluding()) fails e and e.message.contains("another look")
     team.rule("Power", :confirmed)
     team.ann.send(team.concluding())
+  })
+}
+
+test "if evidence and a conclusion arrive together, just one of them is saved" with scenarios {
+  play(() => {
+    team = crew_with_tree()
+    team.rule("Power", :confirmed)
+    racers = [(copy team.ann, team.concluding()), (copy team.bo, team.attaching("Power", :against))]
+    simulate(only: [], () => {
+      worked = tasks.map_index(2, i => racers[i].0.post_call(racers[i].1).status() == 200)
+      summary = team.cy.send(Server.investigations.summary(team.id))
+      expect worked == [summary.is_concluded, not summary.is_concluded]
+      expect summary.progress.marked == if summary.is_concluded { 0 } else { 1 }
+    })
   })
 }
 

@@ -1,0 +1,150 @@
+// Plays a random investigation on the real server and on the plain model. The rules' proofs would
+// hold of a server that refused everything, so this says just which calls have to work.
+import calls { ExportCall, Seen }
+import random
+import extra/viewers/nesting { Move }
+import server/scenarios { kill, start }
+import ../share/board { expect_to_match }
+import ../share/logic { Gate, Standing }
+import ../share/plain_model { Model }
+import ../share/record { Stance }
+import ../share/texts { Title }
+import ../share/tree { Branch, max_depth }
+import ./conclusion
+import ./crews { Crew, crew_with_tree }
+import ./drawing
+import ./evidence
+import ./investigations
+import ./main { play }
+import ./rulings { Question }
+
+data Story { team: Crew, model: Model, is_concluded: Bool = false }
+
+test "the server accepts, refuses and shows just what a plain model does" (seed: u32)
+    with scenarios {
+  set_time_limit(2m)
+  play(() => {
+    team = crew_with_tree()
+    var rng = random.new(seed)
+    var story = Story { model: Model { branches: team.tree().branches }, team }
+    for step in 0..60 {
+      story.take_a_step(edit rng, step)
+      if rng.below(40) == 0 {
+        kill()
+        start([])
+      }
+
+      expect_to_match(
+        story.team.cy.send(Server.investigations.standing(story.team.id)),
+        story.model,
+      )
+    }
+  })
+}
+
+fn Story.take_a_step(edit self, edit rng: random.Rng, step: Int) {
+  [branch, other] = [0, 1].map(_ => @model.branches[rng.below(@model.branches.size)]) else never
+  arrived = @model.entries.size
+  match rng.below(if @is_concluded { 20 } else { 15 }) {
+    0 | 1 => @add(branch, Title("Cause {step}"))
+    2 => @set_gate(branch, Gate.all[rng.below(2)])
+    3 => @move(branch, other)
+    4 => @remove(branch)
+    5..=7 => @attach(branch, Stance.all[rng.below(2)])
+    8 => @withdraw(rng.below(arrived + 2))
+    9..=12 => @rule(branch, Standing.all[rng.below(3)], arrived)
+    13 => @rule(branch, Standing.all[rng.below(3)], rng.below(arrived + 2))
+    else => @conclude_or_reopen()
+  }
+}
+
+// Sends a call as the lead, and returns whether it worked. A refusal has to be the mutation's own,
+// and not a broken rule's.
+fn Story.tries<T: Owned>(self, call: ExportCall<T>, is_allowed: Bool) -> Bool {
+  status = @team.ann.post_call(call).status()
+  expect status == if @is_concluded { 403 } else if is_allowed { 200 } else { 400 }
+  status == 200
+}
+
+// ## Drawing
+
+fn Story.may_redraw(self, branches: [Branch]) -> Bool {
+  redrawn = Model { ..@model, branches }
+  stays = branches.all(branch => redrawn.depth(branch) <= max_depth)
+  stays and @model.branches.all(branch => {
+    has_record =
+      @model.verdicts.has(branch.id) or @model.entries.any(entry => entry.cause_id == branch.id)
+    is_held = (@model.tally(branch).verdict else :open) != :open or @model.is_marked(branch)
+    if branches.any(it => it.id == branch.id) {
+      not is_held or redrawn.is_cause(branch)
+    } else {
+      not has_record
+    }
+  })
+}
+
+fn Story.add(edit self, parent: Branch, title: Title) {
+  is_allowed = @may_redraw(@model.branches + [Branch { id: "new", parent: parent.id, title }])
+  if @tries(Server.drawing.add(@team.id, parent.id, title), is_allowed) {
+    @model.branches.push(Branch { id: @team.branch(title), parent: parent.id, title })
+  }
+}
+
+fn Story.set_gate(edit self, branch: Branch, gate: Gate) {
+  if @tries(Server.drawing.set_gate(@team.id, branch.id, gate), true) {
+    @model.branches =
+      @model.branches.map(it => if it == branch { Branch { ..it, gate } } else { it })
+  }
+}
+
+fn Story.move(edit self, branch: Branch, parent: Branch) {
+  moved = @model.branches.filter(it => it != branch) + [Branch { ..branch, parent: parent.id }]
+  is_allowed = not @model.limb(branch).has(parent) and @may_redraw(moved)
+  to = Move { id: branch.id, parent: parent.id, before: none }
+  if @tries(Server.drawing.move(@team.id, to), is_allowed) { @model.branches = moved }
+}
+
+fn Story.remove(edit self, branch: Branch) {
+  limb = @model.limb(branch).map(it => it.id)
+  rest = @model.branches.filter(it => not limb.has(it.id))
+  is_allowed = branch.parent is not none and @may_redraw(rest)
+  if @tries(Server.drawing.remove(@team.id, branch.id, Seen.of(limb)), is_allowed) {
+    @model.branches = rest
+  }
+}
+
+// ## Evidence, rulings and the conclusion
+
+fn Story.attach(edit self, branch: Branch, stance: Stance) {
+  if @tries(@team.attaching(branch.title, stance), @model.is_cause(branch)) {
+    @model.attach(branch.id, stance)
+  }
+}
+
+fn Story.withdraw(edit self, number: Int) {
+  if @tries(Server.evidence.withdraw(@team.id, number, "A slip"), @model.may_withdraw(number)) {
+    @model.withdraw(number)
+  }
+}
+
+fn Story.rule(edit self, branch: Branch, verdict: Standing, seen: Int) {
+  replaces = @team.cy.send(Server.rulings.list(@team.id, branch.id)).first()?.number
+  question = Seen.of(Question { title: branch.title, replaces })
+  call = Server.rulings.rule(@team.id, branch.id, question, seen, verdict, "The data says so")
+  if @tries(call, @model.is_cause(branch) and seen <= @model.entries.size) {
+    @model.rule(branch.id, verdict, seen)
+  }
+}
+
+fn Story.conclude_or_reopen(edit self) {
+  summary = @team.cy.send(Server.investigations.summary(@team.id))
+  expect summary.is_concluded == @is_concluded and summary.progress == @model.progress()
+  revision = Seen.of(summary.revision)
+  if @is_concluded {
+    @team.ann.send(Server.conclusion.reopen(@team.id, revision))
+    @is_concluded = false
+  } else {
+    is_allowed = not @model.branches.any(branch => @model.is_marked(branch))
+    @is_concluded = @tries(Server.conclusion.conclude(@team.id, revision, "Done"), is_allowed)
+  }
+}
