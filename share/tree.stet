@@ -58,6 +58,10 @@ pub fn Tree.under(self, id: Str) -> List<Branch> { @branches.filter(branch => br
 
 // The fault is never a cause, even before anything is drawn under it.
 pub fn Tree.is_cause(self, id: Str) -> Bool {
+  claim result
+    == (@with_id(id)?.parent is not none and (every branch in @branches { branch.parent != id }))
+
+  proof is_well_formed(self)
   @branches.any(branch => branch.id == id and branch.parent is not none)
     and not @branches.any(branch => branch.parent == id)
 }

@@ -35,7 +35,9 @@ pub fn viewers(db: State, user: User) -> List<Viewer> {
 // For a query.
 pub fn viewer(db: State, user: User, id: Str) -> Viewer {
   claim succeeds == db.is_on_team(id, user.id)
-  claim if succeeds { result.reader.owner == id and result.user_id == user.id }
+  claim if succeeds {
+    result.reader.owner == id and result.investigation_id == id and result.user_id == user.id
+  }
 
   admit(db, user.id, id)
 }

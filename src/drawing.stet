@@ -131,6 +131,8 @@ fn redraw(
   db.trees.put(lead.investigation_id, lead.seal(redrawn))
   effect = changes.describe(before.outlook(), lead.board(db).outlook())
   history.note(edit db, tx, lead, Deed { topic: :tree, deed, branch_id, effect })
+
+  // This carries the check above over to the rule in rules.stet.
   prove state.hides_nothing(
     lead.tree(old db),
     lead.tree(db),

@@ -45,6 +45,18 @@ export query summary(user: User, db: State, id: Text) -> Summary {
 }
 
 export query standing(user: User, db: State, id: Text) -> Board {
+  // What the page is sent is true to what's saved.
+  claim if succeeds {
+    (evidence, rulings) = (state.saved_rows(db.evidence, id), state.saved_rows(db.rulings, id))
+    db.has_tree(id, result.tree)
+      and (every cause_id: Text {
+        result.tallies.has(cause_id) == result.tree.is_cause(cause_id)
+      })
+      and (every cause_id, counted in result.tallies {
+        board.sums_up(counted, evidence, rulings, cause_id)
+      })
+  }
+
   access.viewer(db, user, id).board(db)
 }
 

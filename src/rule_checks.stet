@@ -254,6 +254,10 @@ fn State.rulings_in(self, id: Str) -> List<Ruling> {
   @rulings.all().under(id).values().map(row => inside(row))
 }
 
+pub spec fn State.has_tree(self, id: Str, drawn: Tree) -> Bool {
+  @trees.row(id) is some(row) and identical(inside(row), drawn)
+}
+
 // For claims: all that a table holds for an investigation, in the order of its keys.
 pub spec fn saved_rows<T: Copy + Owned>(
   rows: store.Table<(Text, Int), Private<T>>,

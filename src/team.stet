@@ -46,8 +46,8 @@ export mutation add_from(user: User, edit db: State, edit tx: Tx, id: Text, othe
 fn seat_all(edit db: State, tx: Tx, lead: Viewer, people: [(Text, Seat)]) {
   id = lead.investigation_id
   for (person_id, seat) in people {
+    // For the rules: only this team changes, and each change gets a numbered and signed note.
     invariant every key: (Text, Text) { key.0 == id or db.seat(key) == (old db).seat(key) }
-
     invariant db.history.count_in(:under(id)) >= (old db).history.count_in(:under(id))
     invariant db.history.count_in(:under(id)) > (old db).history.count_in(:under(id))
       or (every key: (Text, Text) { db.seat(key) == (old db).seat(key) })
