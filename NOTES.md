@@ -31,6 +31,8 @@ Staff and admins look after accounts. That doesn't let them into any investigati
 11. A concluded investigation's tree, evidence and rulings don't change until the lead reopens it.
 12. In a tree of any shape within the limits, selecting a branch that the diagram draws brings its box into sight.
 13. The app never moves the diagram to a place where no box is in sight.
+14. Nobody concludes an investigation while a ruling on one of its causes is marked for another look.
+15. Each change to an investigation is noted in its history, in the name of whoever made it.
 
 ## Other rules
 - The lead adds people by their email address, and they need an account first. So a lead can tell whether an address has one.
@@ -39,8 +41,8 @@ Staff and admins look after accounts. That doesn't let them into any investigati
 - A tree has up to 300 boxes, and 10 levels under the fault. A branch with nothing under it is a cause, and the fault itself never is.
 - Evidence is numbered E1, E2 and so on within an investigation. Its author can withdraw it, with a reason. It's then struck out and no longer counted, and the withdrawal gets a number of its own.
 - Every ruling has a reason. A later ruling replaces an earlier one, which stays in the record.
-- Giving a cause branches makes it an explanation, and its evidence stays there as background. That's refused while it's ruled out, confirmed or marked for another look.
-- The lead can't conclude while a ruling is marked for another look. She can with causes still open, and can change the team afterward.
+- Giving a cause branches makes it an explanation, and its evidence stays there as background. That's refused while it's ruled out, confirmed or marked for another look. Background evidence can still be withdrawn, which marks the old ruling only if the branch becomes a cause again.
+- The lead can conclude with causes still open, and can change the team afterward.
 - Evidence can have one link, and one file of up to 10 MB. Each person can upload 1 GB in all.
 - Confirmations carry up too. An explanation that needs all is confirmed when all of its branches are, and one that needs just one when any is. That closes none of its rivals, since a probe can have two faults.
 - An undecided cause under a fallen explanation "no longer matters", and isn't ranked. It can still get evidence and rulings.

@@ -14,31 +14,52 @@ Open http://127.0.0.1:8081 and create an account. With no mail settings, the cod
 `stet prove` proves the claims, and `stet test --scripts` runs the tests. These need Node 22.15 or later, and the page's tests need Chromium.
 
 ## What's proved
-About the tree, for a tree of any shape (share/):
-- An explanation that needs all of its branches falls just when any one falls, and one that needs just one falls just when all do.
-- If the rulings on the causes are right, a true explanation is never ruled out, and a false one is never confirmed.
-- The ranking has each cause that it's given once, and those that close the most come first. Finding the open causes and counting what each closes are only tested, against a plain model on generated trees.
-- A ruling is marked just when its cause has evidence that's numbered beyond what the lead had seen. Gathering a cause's evidence and its latest ruling, and turning the saved branches into a tree, are only tested.
+### What the team is shown
+For a tree of any shape, with or without a what-if (share/board_meaning.stet has the exact words):
+- The board that the page is sent has the saved tree, and a tally for each cause and nothing else. A tally has the latest ruling, and counts the findings for and against that haven't been withdrawn. It's marked just when its cause has an entry that's numbered beyond what the lead had seen.
+- Each branch gets one box. A cause stands as it was last ruled. An explanation that needs all of its branches falls just when any one falls, and one that needs just one falls just when all do. Confirmations carry up likewise, and an undecided box "no longer matters" just when something above it has fallen.
+- If the rulings are right, nothing true is shown as ruled out, and nothing false as confirmed. If only marked rulings are wrong, every box that they wrongly rule out or confirm carries a warning. These two are about the real rulings, and not a what-if.
+- The ranking has each undecided cause that's still in play, once. Each one's figure is the number of boxes that are in play now, and wouldn't be if it were ruled out. The largest come first, and ties are in the tree's order.
 
-About every mutation, including any that's added later (src/rules.stet):
-- Only the lead makes rulings, draws the tree, chooses the team, concludes and reopens. Anyone else can only leave the team, or as an engineer take over from a lead who's recorded as disabled.
-- Only the lead and the engineers attach evidence, each in their own name.
-- Evidence, its files, rulings and the history are never changed or erased.
-- No ruling can claim to have seen evidence that hasn't arrived, and new evidence is numbered beyond all that has. That the page reports truly what the lead was shown is only tested.
-- A concluded investigation's tree, evidence and rulings don't change.
+These stop at the values that the page is handed to draw. They cover calls that return, and that the walks of a tree always end isn't proved. The order of the boxes, the number of unseen entries, the places in the ranking, the totals, the list of survivors and the sentences about what a change does are only tested.
 
-A query or a mutation can only look inside an investigation's tree, evidence, files, rulings, conclusion and history by way of a seat on its team. Who is on a team and who leads it aren't covered by that, so their privacy is only tested.
+### What can be saved
+For every mutation, including any that's added later (src/rules.stet):
+- Only the lead makes rulings, draws the tree, chooses the team, concludes and reopens. Anyone else can only leave the team, or as an engineer take over from a lead who's recorded as disabled. The lead stays on the team.
+- Only the lead and the engineers attach evidence, each in their own name. Only its author withdraws it.
+- Findings and rulings are only added to causes.
+- Evidence, its files, rulings and the history are never changed or erased. Each new entry and ruling is saved under its own number, which is from 1 to how many there are.
+- Redrawing never removes a branch that has evidence or a ruling, or gives branches to a cause that's ruled out, confirmed or marked.
+- No ruling can claim to have seen evidence that hasn't arrived, so new evidence is numbered beyond what any earlier ruling had seen. That the page reports truly what the lead was shown is only tested.
+- Nobody concludes while the ruling on any cause is marked, and a concluded investigation's tree, evidence and rulings don't change.
+- Each change to an investigation adds to its history, in the name of whoever made it. What the history says is only tested.
 
-The proofs take Stet's store on trust.
+These are about changes, and each is also checked as a change is saved. Of rows that are already on disk, a start only checks that each lead is on her team, and that each row belongs to its investigation. A server that refused everything would keep these rules too, so see below for the test that it doesn't.
+
+### Who can see it
+- Any query or mutation, including one that's added later, can only look inside an investigation's tree, evidence, files, rulings, conclusion and history by way of a seat on its team. The same goes for who is on that team and who leads it.
+- Each of today's queries and mutations that names an investigation gives someone outside its team the same refusal, whatever is saved and whether or not it exists (src/outsiders.stet).
+
+That doesn't stop new code from counting an investigation's rows, or seeing that it has a conclusion, so those are only tested. So are the refusals of a file's download and of copying another investigation's team, and that nothing leaks into replies about someone's own investigations.
+
+The proofs take Stet's store and its sign-in on trust.
 
 ## What's checked on every change
-A change is refused if it would put evidence or a ruling on anything but a cause, withdraw someone else's evidence, hide evidence, a ruling or a mark by redrawing, leave a tree with a loop or a stray branch, or leave the lead off the team.
+A change is refused if it would leave a tree with a loop or a stray branch, or beyond its limits. So is one in which anyone but staff sets someone else's name, or records that an account is disabled.
 
 ## What's only tested
-Everything that the page shows, and that the allowed things work at all. The scenes in src/ run the real page against the real server, with stale screens, races, lost replies and crashes. Others try the routes as outsiders, and search for a call that breaks a rule. That the diagram brings a selected box into sight, and never moves to where there's no box, is tested by measuring the boxes in the browser, on set trees and on eight random ones of up to 300 boxes. test/largest_tree.py runs the largest tree through the built server. The page has only been tried in Chromium.
+Everything that the page draws, and that the allowed things work at all.
+- share/plain_model.tests is a slow model of an investigation. Random investigations are compared with it box by box, with their rankings, ties and totals. src/whole_story.tests plays random ones on the real server, with crashes, and expects it to accept and refuse just the calls that the model does. Those calls are all the lead's.
+- The scenes in src/ run the real page against the real server, with stale screens, races, lost replies and crashes.
+- src/access.tests tries every route as outsiders and as people who have left, looks for leaks of evidence and of who is on a team, and searches for a call that breaks a rule. Its general test reports that it can't try adding people, or some of concluding and reopening, as someone who has left, so a scene there does.
+- src/state.tests breaks each rule on purpose.
+- That the diagram brings a selected box into sight, and never moves to where there's no box, is tested by measuring the boxes in the browser, on set trees and on eight random ones of up to 300 boxes.
+- test/largest_tree.py runs the largest tree through the built server.
+
+The page has only been tried in Chromium.
 
 ## Finding your way
-- share/ has the reasoning, which both sides use. Start at logic.stet.
+- share/ has the reasoning, which both sides use. Start at logic.stet. share/proofs/ has only steps for the prover.
 - src/ is the server. state.stet has what's saved, rules.stet its rules, and access.stet who may do what.
 - site/ is the page, which starts at src/app.stet. package.stet limits what each side can reach.
 
