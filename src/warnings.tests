@@ -1,7 +1,12 @@
 // Wherever a box's status is shown, it says if that rests on a ruling that needs another look.
-import test_tabs { css }
+import random
+import test_tabs { BrowserTab, css }
 import server/scenarios
-import ./crews { crew_with_tree }
+import ../share/board { Box }
+import ../share/logic { Gate, Standing }
+import ../share/plain_model { Model }
+import ./crews { Crew, crew_with_tree }
+import ./drawing
 import ./main { play }
 
 test "what has fallen only because of a marked ruling says so, in the outline, lists and report"
@@ -31,4 +36,63 @@ test "what has fallen only because of a marked ruling says so, in the outline, l
       }
     }
   })
+}
+
+// Each seed takes a browser a few seconds.
+const seeds = 8
+
+test "on each screen of any investigation, a status has a warning just when the plain model does"
+    with scenarios, test_tabs {
+  set_time_limit(2m)
+  seed = each(0..seeds)
+  play(() => {
+    team = crew_with_tree()
+    boxes = ruled_at_random(team, seed).boxes()
+    tab = team.cy.open_tab("/investigations/{team.id}")
+    expect_warnings(tab, boxes, about: boxes[0])
+    for box in boxes {
+      tab.visit(team.address(box.branch.title))
+      tab.click("Outline")
+      expect_warnings(tab, boxes, about: box)
+    }
+
+    tab.click("Report")
+    expect_warnings(tab, boxes, about: boxes[0])
+  })
+}
+
+// Draws the gates, rules on every cause, and then marks about half of those rulings.
+fn ruled_at_random(team: Crew, seed: Int) -> Model {
+  var rng = random.new(seed)
+  for title in ["Reset", "Overrun", "Late task"] {
+    team.ann.send(Server.drawing.set_gate(team.id, team.branch(title), Gate.all[rng.below(2)]))
+  }
+
+  var model = Model { branches: team.tree().branches }
+  for cause in model.branches.filter(branch => model.is_cause(branch)) {
+    verdict = Standing.all[rng.below(3)]
+    team.rule(cause.title, verdict)
+    model.rule(cause.id, verdict, model.entries.size)
+    if rng.below(2) == 0 {
+      team.bo.send(team.attaching(cause.title, :in_favor))
+      model.attach(cause.id, :in_favor)
+    }
+  }
+
+  model
+}
+
+// `about` is the box that the screen's heading speaks of.
+fn expect_warnings(tab: BrowserTab, boxes: [Box], about: Box) {
+  expect tab.is_visible("This rests on a ruling that needs another look.") == about.is_in_doubt
+
+  // Every status has an icon, so a new place that shows one has to be added here.
+  rows = tab.texts(css(":is(.box, .line, .links > li, .finding > .row):has(.status-icon)"))
+  expect tab.count(css(".status-icon")) == rows.size + tab.count(css("header .status-icon"))
+  for row in rows {
+    box = boxes.first_where(it => row.starts_with(it.branch.title)) else panic("no box for {row}")
+    is_marked = box.tally.verdict is not none and box.tally.unseen > 0
+    expect row.contains("In doubt") == box.is_in_doubt
+    expect row.lower_ascii().contains("another look") == is_marked
+  }
 }
