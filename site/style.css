@@ -58,6 +58,7 @@ fieldset[name=code] { display: contents }
 }
 
 .links > li:hover { background: var(--muted) }
+.links > li > .badge { flex: none }
 .links > li > small { flex: none; margin-inline-start: auto }
 .links a { color: inherit; text-decoration: none }
 .links a::after { content: ""; position: absolute; inset: 0 }

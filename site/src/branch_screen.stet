@@ -107,6 +107,7 @@ view Branches(id: Text, outlook: Outlook, box: Box, may_draw: Bool) {
       <li>
         <StatusIcon status={branch.status}/>
         <a href={labels.branch_address(id, branch.id)}>{branch.branch.title}</a>
+        <labels.WarningBadge box={branch}/>
         <small class="muted">{labels.box_status(branch)}</small>
       </li>
     }

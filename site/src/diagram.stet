@@ -180,8 +180,6 @@ view GateSign(box: Box, spot: Spot) {
 }
 
 view BoxLink(id: Text, box: Box, is_selected: Bool, would_close: Bool) {
-  live is_flagged = box.tally.needs_another_look() or box.is_in_doubt
-
   <a
     class="box is-{box.status.name}"
     class.is-closed={not box.is_in_play}
@@ -202,10 +200,8 @@ view BoxLink(id: Text, box: Box, is_selected: Bool, would_close: Bool) {
       if not box.is_cause {
         <span class="sr-only">{labels.gate_label(box.branch.gate)}</span>
       }
-      if @is_flagged {
-        <span class="aside flag">
-          <Icon name={icons.flag}/>if box.is_cause { "Another look" } else { "In doubt" }
-        </span>
+      if labels.warning(box) is some(words) {
+        <span class="aside flag"><Icon name={icons.flag}/>{words}</span>
       } else if box.tally.in_favor + box.tally.against > 0 {
         <span class="aside">"{box.tally.in_favor} for · {box.tally.against} against"</span>
       }

@@ -65,6 +65,18 @@ pub view StatusBadge(box: Box) {
   </span>
 }
 
+// What has to go beside a box's status, if a ruling behind that needs another look.
+pub fn warning(box: Box) -> Str? {
+  if box.tally.needs_another_look() { return "Another look" }
+  if box.is_in_doubt { "In doubt" } else { none }
+}
+
+pub view WarningBadge(box: Box) {
+  if warning(box) is some(words) {
+    <span class="badge attention"><Icon name={icons.flag}/>{words}</span>
+  }
+}
+
 pub view DoubtNotice(box: Box) {
   if box.is_in_doubt {
     <p class="notice"><Icon name={icons.flag}/>"This rests on a ruling that needs another look."</p>

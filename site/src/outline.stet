@@ -1,5 +1,4 @@
 // The tree as an indented list, which suits the keyboard and a phone. The lead moves branches here.
-import icons { Icon }
 import extra/tree_view
 import extra/tree_view/movable
 import extra/viewers/trees
@@ -48,11 +47,7 @@ view OutlineText(box: Box) {
   <span class="line is-{box.status.name}">
     <StatusIcon status={box.status}/>
     <span class="title">{box.branch.title}</span>
-    if box.tally.needs_another_look() {
-      <span class="badge attention">
-        <Icon name={icons.flag}/><span class="wide-only">"Another look"</span>
-      </span>
-    }
+    <labels.WarningBadge box={box}/>
     <span class="sr-only">{labels.box_status(box)}</span>
     if not box.is_cause {
       <small class="muted wide-only">{labels.gate_label(box.branch.gate)}</small>

@@ -75,6 +75,7 @@ view Survivors(id: Text, outlook: Outlook) {
         <li>
           <StatusIcon status={box.status}/>
           <a href={labels.branch_address(id, box.id)}>{box.branch.title}</a>
+          <labels.WarningBadge box={box}/>
           <small class="muted">
             if box.is_cause or box.status is :confirmed {
               {labels.box_status(box)}

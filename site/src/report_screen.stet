@@ -48,6 +48,7 @@ view ReportScreen(id: Text) at "/investigations/{id}/report" in Case {
     }
     <section>
       <h3>{headline(@outlook)}</h3>
+      <labels.DoubtNotice box={@outlook.fault()}/>
       <div class="picture"><Picture id={id} outlook={@outlook}/></div>
       <h3>"All the causes"</h3>
       <ProgressBar progress={@summary.progress}/>
