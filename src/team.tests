@@ -142,3 +142,16 @@ test "an engineer is offered the lead once the lead's account is disabled"
     expect tab.is_visible("You lead this investigation")
   })
 }
+
+test "a stranger can't get onto a team by giving her own investigation a familiar title"
+    with scenarios, test_tabs {
+  play(() => {
+    (team, stranger) = (crew(), joined("Mal"))
+    decoy = stranger.send(Server.investigations.open("Flight software team"))
+    stranger.send(Server.team.add(decoy, ["ann@example.com"], :observer))
+    tab = team.ann.open_tab("/investigations/{team.id}/team")
+    tab.click("Add the team from")
+    tab.click("Flight software team")
+    expect stranger.send(Server.investigations.standing(team.id)) fails e and e.kind is :not_found
+  })
+}
