@@ -1,5 +1,5 @@
 import test_tabs { css }
-import server/scenarios { becomes_true }
+import server/scenarios { becomes_true, wait }
 import ./account { joined, signed_in }
 import ./crews { Crew, crew }
 import ./investigations
@@ -153,5 +153,41 @@ test "a stranger can't get onto a team by giving her own investigation a familia
     tab.click("Add the team from")
     tab.click("Flight software team")
     expect stranger.send(Server.investigations.standing(team.id)) fails e and e.kind is :not_found
+  })
+}
+
+// Mal can change her team at any time, so this tries each change before the lead picks that team,
+// and while she's making up her mind.
+test "copying a team only seats people whom the lead was shown, in the roles that she was shown"
+    with scenarios, test_tabs {
+  play(() => {
+    (team, mal, _, _) = (crew(), joined("Mal"), joined("Di"), joined("Ed"))
+    theirs = Crew { ..team, id: mal.send(Server.investigations.open("Stall")) }
+    mal.send(
+      Server.team.add(theirs.id, ["ann", "cy", "di"].map(it => "{it}@example.com"), :observer)
+    )
+    change = each(
+      Server.team.add(theirs.id, ["ed@example.com"], :observer),
+      Server.team.set_seat(theirs.id, theirs.person("Di"), :engineer),
+      Server.team.remove(theirs.id, theirs.person("Di")),
+    )
+
+    is_late = each(false, true)
+    if not is_late { mal.send(change) }
+    (tab, had) = (team.ann.open_tab("/investigations/{team.id}/team"), team.roles())
+    tab.click("Add the team from")
+    tab.click("Stall")
+    shown = tab.screen()
+    if is_late { mal.send(change) }
+    wait(15s)
+    if tab.is_visible("Add them") { tab.click("Add them") }
+
+    added =
+      team.cy.send(Server.team.list(team.id)).filter(it => not had.has("{it.name} {it.role.name}"))
+    for person in added {
+      expect shown.contains("{person.name} as an {person.role.name}")
+    }
+
+    expect added.size == if is_late { 0 } else { theirs.roles().size - 2 }
   })
 }
