@@ -34,8 +34,10 @@ type Parting = leaves | is_removed | is_disabled
 // lead sends each one too, which shows that it was refused for who sent it.
 test "a lead who has gone can't conclude, reopen, add anyone or step back in" with scenarios {
   play(() => {
-    (crew, admin, _) = (crews.crew(), signed_in("admin"), joined("Di"))
+    (crew, admin, di, ed) = (crews.crew(), signed_in("admin"), joined("Di"), joined("Ed"))
     (id, ann, bo) = (copy crew.id, crew.person("Ann"), crew.person("Bo"))
+    other_id = ed.send(Server.investigations.open("Stall"))
+    ed.send(Server.team.add(other_id, ["ann@example.com", "di@example.com"], :observer))
     crew.ann.send(Server.team.hand_over(id, bo))
     parting = each(Parting.all)
     match parting {
@@ -45,14 +47,15 @@ test "a lead who has gone can't conclude, reopen, add anyone or step back in" wi
     }
 
     status = if parting == :is_disabled { 401 } else { 404 }
-    for step in 0..4 {
+    for step in 0..5 {
       if step == 3 { admin.send(Server.people.set_disabled(bo, true)) }
       seen = revision(crew.cy, id)
       (call, sender) = match step {
         0 => (Server.conclusion.conclude(id, seen, "It went away"), copy crew.bo)
         1 => (Server.conclusion.reopen(id, seen), copy crew.bo)
         2 => (Server.team.add(id, ["di@example.com"], :engineer), copy crew.bo)
-        else => (Server.team.step_in(id), signed_in("Di"))
+        3 => (Server.team.step_in(id), copy di)
+        else => (Server.team.add_from(id, other_id, newcomers(di, id, other_id)), copy di)
       }
 
       expect crew.ann.post_call(call).status() == status
@@ -111,7 +114,8 @@ test "nobody outside the team can tell who is on it, or who leads it" with scena
       outsiders: [copy mal, signed_in("admin"), anonymous()],
       () => crew.ann.post_call(change),
     )
-    _ = mal.post_call(Server.team.add_from(own_id, id))
+    _ = mal.post_call(Server.team.newcomers(own_id, id))
+    _ = mal.post_call(Server.team.add_from(own_id, id, Seen.of([])))
   })
 }
 
@@ -142,9 +146,11 @@ fn set_up_users(name: Str) -> Customer {
   (clerk, _) = invited("clerk-{name}", :staff)
   id = lead.send(Server.investigations.open("{name}'s fault"))
   (engineer, engineer_id) = add_teammate(lead, id, "engineer-{name}", :engineer)
-  (observer, observer_id) = add_teammate(lead, id, "observer-{name}", :observer)
   other_id = lead.send(Server.investigations.open(Title("{name}'s other fault")))
-  lead.send(Server.team.add_from(other_id, id))  // before the leavers join, so they have one team
+
+  // The rest join afterward, so the leavers have one team and the observer stays a newcomer.
+  lead.send(Server.team.add_from(other_id, id, newcomers(lead, other_id, id)))
+  (observer, observer_id) = add_teammate(lead, id, "observer-{name}", :observer)
   (leaver, leaver_id) = add_teammate(lead, id, "left-{name}", :engineer)
   (quitter, _) = add_teammate(lead, id, "quit-{name}", :engineer)
 
@@ -160,6 +166,7 @@ fn set_up_users(name: Str) -> Customer {
   engineer.send(Server.team.hand_over(id, stand_in_id))
   admin.send(Server.people.set_disabled(stand_in_id, true))
   engineer.send(Server.team.step_in(id))
+  _ = newcomers(engineer, other_id, id)
   admin.send(Server.people.invite("Late", "late-{name}@example.com", :member))
   Customer {
     people: [copy engineer, lead, copy observer],
@@ -224,4 +231,8 @@ fn draw(lead: TestClient, id: Str, name: Str) -> Text {
 
 fn revision(lead: TestClient, id: Str) -> Seen<Int> {
   Seen.of(lead.send(Server.investigations.summary(id)).revision)
+}
+
+fn newcomers(lead: TestClient, id: Str, other_id: Str) -> Seen<List<team.Newcomer>> {
+  Seen.of(lead.send(Server.team.newcomers(id, other_id)))
 }

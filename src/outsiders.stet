@@ -15,7 +15,7 @@ import ./history
 import ./investigations
 import ./rulings { Question }
 import ./state { Seat, State }
-import ./team { Addresses }
+import ./team { Addresses, Newcomer }
 
 pub type Query =
   | summary
@@ -25,6 +25,7 @@ pub type Query =
   | shown_conclusion
   | events(before: Int?)
   | teammates
+  | newcomers(other_id: Text)
 
 pub type Mutation =
   | add_branch(parent_id: Text, title: Title)
@@ -38,7 +39,7 @@ pub type Mutation =
   | conclude(revision: Seen<Int>, text: Reason)
   | reopen(revision: Seen<Int>)
   | add_people(emails: Addresses, seat: Seat)
-  | add_from(other_id: Text)
+  | add_from(other_id: Text, seen: Seen<List<Newcomer>>)
   | set_seat(person_id: Text, seat: Seat)
   | remove_person(person_id: Text)
   | leave
@@ -96,6 +97,7 @@ fn ask(db: State, user: User, id: Text, query: Query) {
     :shown_conclusion => _ = conclusion.get(user, db, id)
     :events(before) => _ = history.page(user, db, id, before)
     :teammates => _ = team.list(user, db, id)
+    :newcomers(other_id) => _ = team.newcomers(user, db, id, other_id)
   }
 }
 
@@ -113,7 +115,7 @@ fn change(user: User, edit db: State, edit tx: Tx, id: Text, mutation: Mutation)
     :conclude(revision, text) => conclusion.conclude(edit db, edit tx, id, revision, text)
     :reopen(revision) => conclusion.reopen(edit db, edit tx, id, revision)
     :add_people(emails, seat) => team.add(edit db, edit tx, id, emails, seat)
-    :add_from(other_id) => team.add_from(user, edit db, edit tx, id, other_id)
+    :add_from(other_id, seen) => team.add_from(user, edit db, edit tx, id, other_id, seen)
     :set_seat(person_id, seat) => team.set_seat(edit db, edit tx, id, person_id, seat)
     :remove_person(person_id) => team.remove(edit db, edit tx, id, person_id)
     :leave => team.leave(edit db, edit tx, id)

@@ -1,5 +1,5 @@
 // Who is on an investigation's team, and who leads it.
-import calls
+import calls { Seen }
 import server/backend { Tx, User }
 import ./access { TeamRole, Viewer }
 import ./account
@@ -34,12 +34,35 @@ export mutation add(edit db: State, edit tx: Tx, id: Text, emails: Addresses, se
   seat_all(edit db, tx, lead, emails.map(email => (account_with(tx, email.trim()), seat)))
 }
 
+pub data Newcomer { key id: Text, name: Text, seat: Seat }
+
+// Those whom `add_from` would add.
+export query newcomers(user: User, db: State, id: Text, other_id: Text) -> List<Newcomer> {
+  viewer = access.viewer(db, user, id)
+  access.viewer(db, user, other_id)
+    .team(db)
+    .filter(((person_id, _)) => {
+      not db.departed.has(person_id) and not viewer.has_teammate(db, person_id)
+    })
+    .map(((person_id, seat)) => {
+      Newcomer { id: person_id, name: account.name_of(db, person_id), seat }
+    })
+}
+
 // Adds the team of another investigation that the lead is part of, since the same people tend to
-// work on each fault.
-export mutation add_from(user: User, edit db: State, edit tx: Tx, id: Text, other_id: Text) {
+// work on each fault. Someone else may choose that team, so only those whom she has `seen` get in.
+export mutation add_from(
+  user: User,
+  edit db: State,
+  edit tx: Tx,
+  id: Text,
+  other_id: Text,
+  seen: Seen<List<Newcomer>>,
+) {
   lead = access.actor(db, tx, id, :choose_team)
-  people = access.viewer(db, user, other_id).team(db)
-  seat_all(edit db, tx, lead, people.filter(((person_id, _)) => not db.departed.has(person_id)))
+  people = newcomers(user, db, id, other_id)
+  seen.check_unchanged(people, message: "That team has just changed, so nobody was added.")
+  seat_all(edit db, tx, lead, people.map(person => (person.id, person.seat)))
 }
 
 // Those who are already on the team keep their seats.

@@ -109,14 +109,21 @@ test "a lead adds the team of another investigation, but only one that she's on"
   play(() => {
     (team, stranger) = (crew(), joined("Mal"))
     theirs = stranger.send(Server.investigations.open("Mine"))
-    expect stranger.send(Server.team.add_from(theirs, team.id)) fails e and e.kind is :not_found
-    expect stranger.send(Server.team.add_from(team.id, theirs)) fails e and e.kind is :not_found
+    for (to, from) in [(copy theirs, copy team.id), (copy team.id, copy theirs)] {
+      expect stranger.send(Server.team.newcomers(to, from)) fails e and e.kind is :not_found
+      expect stranger.send(Server.team.add_from(to, from, Seen.of([]))) fails e
+        and e.kind is :not_found
+    }
 
     id = team.bo.send(Server.investigations.open("Stall"))
     tab = team.bo.open_tab("/investigations/{id}/team")
     tab.click("Add the team from")
     tab.click("Reset")
+    tab.click("Add them")
     expect Crew { ..team, id }.roles() == ["Bo lead", "Ann engineer", "Cy observer"]
+    tab.click("Add the team from")
+    tab.click("Reset")
+    expect tab.has_text(css("body"), "There's nobody new on that team.")
   })
 }
 
@@ -152,6 +159,7 @@ test "a stranger can't get onto a team by giving her own investigation a familia
     tab = team.ann.open_tab("/investigations/{team.id}/team")
     tab.click("Add the team from")
     tab.click("Flight software team")
+    expect tab.has_text(css("dialog"), "This adds Mal as an engineer.")
     expect stranger.send(Server.investigations.standing(team.id)) fails e and e.kind is :not_found
   })
 }
@@ -180,7 +188,8 @@ test "copying a team only seats people whom the lead was shown, in the roles tha
     shown = tab.screen()
     if is_late { mal.send(change) }
     wait(15s)
-    if tab.is_visible("Add them") { tab.click("Add them") }
+    tab.click("Add them")
+    expect tab.screen().contains("That team has just changed") == is_late
 
     added =
       team.cy.send(Server.team.list(team.id)).filter(it => not had.has("{it.name} {it.role.name}"))

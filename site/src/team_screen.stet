@@ -1,5 +1,6 @@
 // An investigation's team, where the lead adds people and gives them their roles.
 import avatar { Avatar }
+import calls { Seen }
 import icons { Icon }
 import router
 import widgets/combobox
@@ -97,11 +98,27 @@ view SameTeamMenu(id: Text) {
   live listed = Server.investigations.list()
   live others = (@listed else []).filter(other => other.id != id)
 
+  action add_from(other_id: Text, title: Text) {
+    skip if running
+
+    people = await Server.team.newcomers(id, other_id)
+    if people.is_empty() { fail calls.invalid("There's nobody new on that team.") }
+    listed_people = people.map(person => "{person.name} as an {person.seat.name}").join(", ")
+    if await dialog.confirm(
+      "Add {people.size.with_noun("person", "people")} from “{title}”?",
+      detail: "This adds {listed_people}. They'll see all of this investigation.",
+      accept: "Add them",
+    ) {
+      // allow(unchecked-edit): no refresh changes `people`, which is what the question listed.
+      await Server.team.add_from(id, other_id, Seen.of(people))
+    }
+  }
+
   if not @others.is_empty() {
     <menus.Menu>
       view label() { "Add the team from" <Icon name={icons.chevron_down}/> }
       for other in @others {
-        <menus.MenuItem on.click={Server.team.add_from(id, other.id)}>{other.title}</menus.MenuItem>
+        <menus.MenuItem on.click={add_from(other.id, other.title)}>{other.title}</menus.MenuItem>
       }
     </menus.Menu>
   }
