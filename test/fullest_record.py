@@ -1,0 +1,33 @@
+#!/usr/bin/env python3
+"""A stranger fills an investigation with all that the server will take, and adds someone to it."""
+import tempfile
+from urllib.error import HTTPError
+
+from built_server import joined, server
+
+WIDEST = "\N{SATELLITE}"  # Texts are limited in characters, and this takes four bytes.
+
+
+def until_refused(send):
+    """Returns how many calls worked."""
+    for count in range(7_000):
+        try:
+            send(count)
+        except HTTPError as refusal:
+            assert refusal.status == 400, refusal.read()
+            return count
+    return 7_000
+
+
+with tempfile.TemporaryDirectory() as folder, server(folder) as victim:
+    stranger = joined(folder, "mal")
+    victim("investigations/open", title="Reset")
+    id = stranger("investigations/open", title="Junk")
+    stranger("team/add", id=id, emails=["lead@example.com"], seat="observer")
+    fault = stranger("investigations/standing", id=id)["tree"]["branches"][0]["id"]
+    cause = stranger("drawing/add", id=id, parent_id=fault, title="Cause")
+    until_refused(lambda _: stranger(
+        "evidence/attach", id=id, cause_id=cause, title="Cause", stance="against",
+        summary=WIDEST * 240, details=WIDEST * 4000, link="https://a.example/".ljust(2000, "x")))
+
+    assert [it["title"] for it in victim("investigations/list")] == ["Junk", "Reset"]
