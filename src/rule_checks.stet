@@ -228,6 +228,16 @@ fn is_numbered_in_order(before: State, after: State) -> Bool {
   })
 }
 
+// The numbers are counts too, so this limits how much there is.
+fn stays_small(before: State, after: State) -> Bool {
+  evidence_does = after.evidence.all_changes(before.evidence, (key, _, row) => {
+    key.1 <= record.max_evidence or (row is some(entry) and inside(entry).withdraws() is not none)
+  })
+
+  evidence_does
+    and after.rulings.all_changes(before.rulings, (key, _, _) => key.1 <= record.max_rulings)
+}
+
 // ## Private rows
 
 // A row is only as private as its owner is right.

@@ -114,6 +114,9 @@ pub State is saved_state.Stored {
     )
     proved require kept_numbers
 
+    kept_size = tx.keeps_rule("the record stays small enough to read", stays_small(before, after))
+    proved require kept_size
+
     // The conclusion
     lead_concludes =
       conclusions.all_changes(before.conclusions, (id, _, _) => leads(before, after, id, user_id))

@@ -324,6 +324,30 @@ test "evidence, rulings and the history are numbered from 1, by their keys" {
     == misnumbered
 }
 
+test "the record stays small enough to read, though evidence can always be withdrawn" {
+  refusal = "the record stays small enough to read"
+  var full = sample()
+  for number in 2..record.max_evidence { attach(edit full, number, "power", "bo") }
+  for number in 1..record.max_rulings { rule(edit full, "power", number: number) }
+  expect is_allowed("bo", before: full, db => attach(edit db, record.max_evidence, "power", "bo"))
+  expect is_allowed("ann", before: full, db => rule(edit db, "power", number: record.max_rulings))
+
+  attach(edit full, record.max_evidence, "power", "bo")
+  rule(edit full, "power", number: record.max_rulings)
+  (next, withdrawal) = (record.max_evidence + 1, Content.withdrawal(1, "Wrong day"))
+  expect broken_rule("bo", before: full, db => attach(edit db, next, "power", "bo")) == refusal
+  expect is_allowed(
+    "bo",
+    before: full,
+    db => attach(edit db, next, "power", "bo", content: withdrawal),
+  )
+  expect broken_rule(
+    "ann",
+    before: full,
+    db => rule(edit db, "power", number: record.max_rulings + 1),
+  ) == refusal
+}
+
 test "a private row belongs to its investigation" {
   var full = sample()
   attach(edit full, 2, "power", "ann")
