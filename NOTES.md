@@ -36,9 +36,11 @@ Staff and admins look after accounts. That doesn't let them into any investigati
 
 ## Other rules
 - The lead adds people by their email address, and they need an account first. So a lead can tell whether an address has one.
+- The lead can also add the team of another investigation that she's on. She's first shown each newcomer's name and role, and nobody is added if those have changed since.
 - Anyone but the lead can leave a team. A lead who hands over stays on as an engineer.
 - While the lead's account is disabled, any engineer on the team can take over.
 - A tree has up to 300 boxes, and 10 levels under the fault. A branch with nothing under it is a cause, and the fault itself never is.
+- An investigation takes no finding beyond E2000, and up to 2,000 rulings, so that it can always be opened. Evidence can still be withdrawn after that.
 - Evidence is numbered E1, E2 and so on within an investigation. Its author can withdraw it, with a reason. It's then struck out and no longer counted, and the withdrawal gets a number of its own.
 - Every ruling has a reason. A later ruling replaces an earlier one, which stays in the record.
 - Giving a cause branches makes it an explanation, and its evidence stays there as background. That's refused while it's ruled out, confirmed or marked for another look. Background evidence can still be withdrawn, which marks the old ruling only if the branch becomes a cause again.

@@ -3,9 +3,9 @@
 import ./logic { Standing }
 import ./texts { Link, Notes, Reason, Sentence }
 
-// A request reads an investigation's whole record, which so has to fit in a request's memory.
+// A request reads an investigation's whole record, so that has to fit in a request's memory.
 // Withdrawals count toward the evidence, but are never refused, since there's at most one for each
-// finding. test/fullest_record.py tries the most that these allow.
+// finding. slow/fullest_investigation.py tries the most that these allow.
 pub const max_evidence = 2_000
 pub const max_rulings = 2_000
 

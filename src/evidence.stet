@@ -95,6 +95,11 @@ pub Attachment is backend_uploads.Change {
     author = access.actor(db, tx, @id, :attach)
     cause = drawing.find_cause(author.tree(db), @cause_id)
     Seen.of(@title).check_unchanged(cause.title)
+    if db.evidence.count_under(@id) >= record.max_evidence {
+      most = record.max_evidence.with_commas()
+      fail calls.invalid("An investigation can have up to {most} pieces of evidence.")
+    }
+
     number = append(edit db, tx, author, @cause_id, :finding(@finding))
     if file is some(saved) { db.files.insert((@id, number), author.seal(copy saved)) }
   }

@@ -59,6 +59,12 @@ export mutation rule(
     fail calls.invalid("A ruling can't rest on evidence that hasn't arrived.")
   }
 
+  if db.rulings.count_under(id) >= record.max_rulings {
+    fail calls.invalid(
+      "An investigation can have up to {record.max_rulings.with_commas()} rulings."
+    )
+  }
+
   effect = changes.of_ruling(lead.board(db), cause_id, verdict)
   deed = "{verb(verdict)} “{cause.title}”"
   history.note(edit db, tx, lead, Deed {

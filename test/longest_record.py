@@ -1,5 +1,6 @@
 #!/usr/bin/env python3
 """A stranger fills an investigation with all that the server will take, and adds someone to it."""
+import json
 import tempfile
 from urllib.error import HTTPError
 
@@ -9,14 +10,12 @@ WIDEST = "\N{SATELLITE}"  # Texts are limited in characters, and this takes four
 
 
 def until_refused(send):
-    """Returns how many calls worked."""
+    """Returns how many calls worked, and why the next didn't."""
     for count in range(7_000):
         try:
             send(count)
         except HTTPError as refusal:
-            assert refusal.status == 400, refusal.read()
-            return count
-    return 7_000
+            return count, json.load(refusal).get("message")
 
 
 with tempfile.TemporaryDirectory() as folder, server(folder) as victim:
@@ -26,8 +25,15 @@ with tempfile.TemporaryDirectory() as folder, server(folder) as victim:
     stranger("team/add", id=id, emails=["lead@example.com"], seat="observer")
     fault = stranger("investigations/standing", id=id)["tree"]["branches"][0]["id"]
     cause = stranger("drawing/add", id=id, parent_id=fault, title="Cause")
-    until_refused(lambda _: stranger(
+    ruled = until_refused(lambda made: stranger(
+        "rulings/rule", id=id, cause_id=cause, seen_through=0, verdict="open", reason="Too soon",
+        question={"title": "Cause", "replaces": made or None}))
+    attached = until_refused(lambda _: stranger(
         "evidence/attach", id=id, cause_id=cause, title="Cause", stance="against",
         summary=WIDEST * 240, details=WIDEST * 4000, link="https://a.example/".ljust(2000, "x")))
 
     assert [it["title"] for it in victim("investigations/list")] == ["Junk", "Reset"]
+    assert ruled == (2_000, "An investigation can have up to 2,000 rulings."), ruled
+    assert attached == (2_000, "An investigation can have up to 2,000 pieces of evidence."), attached
+    stranger("evidence/withdraw", id=id, number=1, reason="A slip")
+    assert len(victim("evidence/list", id=id)) == 2_001
