@@ -68,3 +68,17 @@ test "the history's page shows a ruling with its reason, and leads to its cause"
     expect tab.address() == team.address("No guard")
   })
 }
+
+test "the history says that an explanation is open again when its only branch is moved away"
+    with scenarios {
+  play(() => {
+    team = crew()
+    team.draw("Reset", ["Power", "Short", "Overrun"])
+    team.rule("Short", :ruled_out)
+    for parent in ["Power", "Reset"] { team.ann.send(team.moving("Short", parent)) }
+    expect team.latest(2) == [
+      "Ann moved “Short” under “Power”. “Power” falls.",
+      "Ann moved “Short” under “Reset”. “Power” is open again.",
+    ]
+  })
+}
