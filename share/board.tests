@@ -1,7 +1,9 @@
 import random
+import ./changes
 import ./logic { Gate }
 import ./plain_model { Model }
 import ./record { Content, Finding, Stance }
+import ./texts { Title }
 
 // An investigation as it's saved, beside the model of it.
 data Drawn { model: Model, evidence: List<Evidence> = [], rulings: List<Ruling> = [] }
@@ -14,7 +16,8 @@ fn drawn_tree(edit rng: random.Rng) -> Model {
     roomy = model.branches.filter(branch => model.depth(branch) < tree.max_depth)
     parent = if i > 0 { roomy[max(0, roomy.size - 1 - rng.below(reach))].id } else { none }
     gate = Gate.all[rng.below(2)]
-    model.branches.push(Branch { id: "b{rng.below(10)}-{i}", parent, title: "A branch", gate })
+    id = "b{rng.below(10)}-{i}"
+    model.branches.push(Branch { id, parent, title: Title(id), gate })
   }
 
   rng.shuffle(edit model.branches)
@@ -96,4 +99,45 @@ test "what's shown of a drawn investigation matches a plain model, with or witho
 
   disproved = model.branches.filter(it => model.is_cause(it) and rng.below(4) == 0).map(it => it.id)
   expect_to_match(summed, Model { ..model, disproved })
+}
+
+test "a move or a ruling is described by each explanation that it decides or reopens" (seed: u32) {
+  var rng = random.new(seed)
+  Drawn { model, evidence, rulings } = drawn_investigation(edit rng)
+  before = sum_up(Tree { branches: model.branches }, evidence, rulings)
+  for branch in model.branches {
+    parent = model.branches[rng.below(model.branches.size)]
+    moved = model.branches.filter(it => it != branch) + [Branch { ..branch, parent: parent.id }]
+    if tree.is_tree(moved) {
+      after = sum_up(Tree { branches: moved }, evidence, rulings)
+      expect changes.describe(before.outlook(), after.outlook())
+        == in_words(model, Model { ..model, branches: moved })
+    }
+
+    if model.is_cause(branch) {
+      verdict = Standing.all[rng.below(3)]
+      var ruled = copy model
+      ruled.rule(branch.id, verdict, evidence.size)
+      expect changes.of_ruling(before, branch.id, verdict) == in_words(model, ruled)
+    }
+  }
+}
+
+// A box that's a cause throughout is left out, since only its own ruling changes it.
+fn in_words(before: Model, after: Model) -> Text {
+  var sentences = List<Text>()
+  earlier = Map.of(before.boxes(), box => (box.id, box))
+  for box in after.boxes().reversed() {
+    was = earlier.get(box.id) else continue
+    if was.standing() == box.standing() or (was.is_cause and box.is_cause) { continue }
+    (of_fault, of_others) = match box.standing() {
+      :ruled_out => ("Nothing survives.", "falls.")
+      :confirmed => ("The fault is explained.", "is confirmed.")
+      :open => ("The fault is open again.", "is open again.")
+    }
+
+    sentences.push(if box.depth == 0 { of_fault } else { "“{box.branch.title}” {of_others}" })
+  }
+
+  sentences.join(" ")
 }
