@@ -3,12 +3,12 @@ import ./board { Board, Box, Outlook, Tally }
 import ./logic { Standing }
 import ./tree { Tree }
 
-// A sentence for each explanation whose own standing differs, from the bottom up. It's empty if
-// there are none.
+// A sentence for each box that is or was an explanation, and whose own standing differs, from the
+// bottom up. It's empty if there are none.
 pub fn describe(before: Outlook, after: Outlook) -> Text {
   changed = after.boxes.values().filter(box => {
-    not box.is_cause
-      and before.boxes.get(box.id) is some(earlier)
+    before.boxes.get(box.id) is some(earlier)
+      and not (earlier.is_cause and box.is_cause)
       and earlier.standing() != box.standing()
   })
 
