@@ -178,3 +178,17 @@ test "the table lists all the evidence, and finds it by its number or its words"
     expect tab.address() == team.address("Bus storm")
   })
 }
+
+test "withdrawing evidence from before a cause was broken down doesn't promise a mark"
+    with scenarios, test_tabs {
+  play(() => {
+    team = crew_with_tree()
+    team.bo.send(team.attaching("Power", :against))
+    team.rule("Power", :open)
+    team.draw("Power", ["Short"])
+    team.rule("Short", :ruled_out)
+    tab = team.bo.open_tab(team.address("Power"))
+    tab.click("Withdraw E1")
+    expect not tab.has_text(css("dialog"), "is marked for another look")
+  })
+}
