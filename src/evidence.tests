@@ -3,6 +3,7 @@ import test_tabs { BrowserTab, css }
 import server/scenarios { wait }
 import ./account { joined }
 import ./crews { Crew, crew_with_tree }
+import ./investigations
 import ./main { play }
 
 fn Crew.exhibits(self) -> List<Exhibit> { @cy.send(Server.evidence.list(@id)) }
@@ -179,16 +180,27 @@ test "the table lists all the evidence, and finds it by its number or its words"
   })
 }
 
-test "withdrawing evidence from before a cause was broken down doesn't promise a mark"
+type Redrawing = untouched | broken_down | restored | broken_down_meanwhile
+
+test "the form to withdraw evidence promises a mark just when one follows"
     with scenarios, test_tabs {
   play(() => {
     team = crew_with_tree()
     team.bo.send(team.attaching("Power", :against))
     team.rule("Power", :open)
-    team.draw("Power", ["Short"])
-    team.rule("Short", :ruled_out)
+    redrawing = each(Redrawing.all)
+    if redrawing is :broken_down | :restored { team.draw("Power", ["Short"]) }
+    if redrawing is :broken_down { team.rule("Short", :ruled_out) }
+    if redrawing is :restored { team.ann.send(team.removal("Short")) }
     tab = team.bo.open_tab(team.address("Power"))
     tab.click("Withdraw E1")
-    expect not tab.has_text(css("dialog"), "is marked for another look")
+    if redrawing is :broken_down_meanwhile { team.draw("Power", ["Short"]) }
+    wait(15s)
+
+    is_promised = tab.has_text(css("dialog"), "is marked for another look")
+    tab.type("Why?", "Wrong day")
+    tab.click("Withdraw it")
+    expect team.exhibits().size == 2
+    expect is_promised == (team.cy.send(Server.investigations.summary(team.id)).progress.marked > 0)
   })
 }
