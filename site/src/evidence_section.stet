@@ -57,7 +57,7 @@ pub view EvidenceSection(
     <AttachDialog id={id} cause={box} title={@title.seen} on.close={@is_attaching = false}/>
   }
   if @withdrawing is some(number) {
-    <WithdrawDialog id={id} number={number} on.close={@withdrawing = none}/>
+    <WithdrawDialog id={id} number={number} is_on_cause={box.is_cause} on.close={@withdrawing = none}/>
   }
 }
 
@@ -106,7 +106,7 @@ view AttachDialog(id: Text, cause: Box, title: Seen<Text>, on.close) {
   </FormDialog>
 }
 
-view WithdrawDialog(id: Text, number: Int, on.close) {
+view WithdrawDialog(id: Text, number: Int, is_on_cause: Bool, on.close) {
   <FormDialog title="Withdraw E{number}" on.close={on.close()}>
     <form
       key={number}
@@ -116,7 +116,12 @@ view WithdrawDialog(id: Text, number: Int, on.close) {
       }
     >
       <p class="muted">
-        "It stays in the record, struck out. Any ruling on this cause is marked for another look."
+        "It stays in the record, struck out. "
+        if is_on_cause {
+          "Any ruling on this cause is marked for another look."
+        } else {
+          "This marks none of the rulings on the branches below, so tell the lead if one rests on it."
+        }
       </p>
       <NotesField label="Why?" name="reason" required/>
       <footer>
