@@ -57,7 +57,12 @@ pub view EvidenceSection(
     <AttachDialog id={id} cause={box} title={@title.seen} on.close={@is_attaching = false}/>
   }
   if @withdrawing is some(number) {
-    <WithdrawDialog id={id} number={number} is_on_cause={box.is_cause} on.close={@withdrawing = none}/>
+    <WithdrawDialog
+      id={id}
+      number={number}
+      is_on_cause={box.is_cause}
+      on.close={@withdrawing = none}
+    />
   }
 }
 
