@@ -1,7 +1,14 @@
 # Notes
 
 ## Open questions
-There are none.
+The spec doesn't settle these. Each says what the app does today, and then the alternative. The first three can mislead a team, so please answer them before a release.
+
+1. **Should evidence left on a cause that's been broken down count against the rulings below it?** Today it's background. Withdrawing it marks nothing, and the form for ruling on a narrower cause doesn't show it. So a lead can rule those out and conclude, without ever being shown a finding for the broader cause, or hearing that the one she relied on was withdrawn. It could instead be shown in that form, and mark every ruling below.
+2. **Should rewording a cause mark its ruling?** Today a ruled-out "Power" can be reworded as "Memory leak", which the report then shows as ruled out, with Power's evidence. Only the history has the old title. Marking it would also make the lead rule again after mending a typo.
+3. **Should a cause that "no longer matters" only because of a marked ruling say so?** Today the fallen explanation above it is in doubt, but the cause itself leaves the ranking, and says that settling it would change nothing. It could carry the warning too, or stay ranked.
+4. **Should strangers be able to join?** Today anyone can, and nobody is asked before they're added to a team. So a stranger can learn whether an address has an account, and its name. They can bury someone's list under thousands of investigations, which have to be left one at a time, or take a colleague's name, which is all that a lead is shown when she copies a team. Nor is there a limit on one account's calls or saved text, so one can fill the server's memory, or use gigabytes of disk for a while by redrawing a full tree. Setting `anyone_may_join` to false in share/joining.stet leaves all that to people whom staff have invited. Otherwise it needs invitations to teams, and quotas.
+5. **Who should take over from a lead whose account is disabled?** Today it's any engineer on the team. So an engineer who is also staff can disable the lead, take over and enable her again, which the history shows. And a team with only observers can't go on until she's enabled. Taking over could need a second person's word, and be open to an observer when there's no engineer.
+6. **Are 2,000 findings and 2,000 rulings enough for an investigation?** Any engineer can use up the findings, and a lead who has used up the rulings can't clear a mark to conclude. More would need the record to be read a page at a time.
 
 ## Who may do what
 Anyone can make an account and open an investigation, which they then lead. Each investigation has its own team.

@@ -18,19 +18,20 @@ Open http://127.0.0.1:8081 and create an account. With no mail settings, the cod
 For a tree of any shape, with or without a what-if (share/board_meaning.stet has the exact words):
 - The board that the page is sent has the saved tree, and a tally for each cause and nothing else. A tally has the latest ruling, and counts the findings for and against that haven't been withdrawn. It's marked just when its cause has an entry that's numbered beyond what the lead had seen.
 - Each branch gets one box. A cause stands as it was last ruled. An explanation that needs all of its branches falls just when any one falls, and one that needs just one falls just when all do. Confirmations carry up likewise, and an undecided box "no longer matters" just when something above it has fallen.
-- If the rulings are right, nothing true is shown as ruled out, and nothing false as confirmed. If only marked rulings are wrong, every box that they wrongly rule out or confirm carries a warning. These two are about the real rulings, and not a what-if.
+- If the rulings are right, nothing true is shown as ruled out, and nothing false as confirmed. If only marked rulings are wrong, every box that they wrongly rule out or confirm carries a warning. These two are about the real rulings, and not a what-if. A box that only "no longer matters" because of a marked ruling carries no warning.
 - The ranking has each undecided cause that's still in play, once. Each one's figure is the number of boxes that are in play now, and wouldn't be if it were ruled out. The largest come first, and ties are in the tree's order.
 
-These stop at the values that the page is handed to draw. They cover calls that return, and that the walks of a tree always end isn't proved. The order of the boxes, the number of unseen entries, the places in the ranking, the totals, the list of survivors and the sentences about what a change does are only tested.
+These stop at the values that the page is handed to draw, so that each screen shows the warnings is only tested. They cover calls that return, and that the walks of a tree always end isn't proved. The order of the boxes, the number of unseen entries, the places in the ranking, the totals, the list of survivors and the sentences about what a change does are only tested.
 
 ### What can be saved
 For every mutation, including any that's added later (src/rules.stet):
-- Only the lead makes rulings, draws the tree, chooses the team, concludes and reopens. Anyone else can only leave the team, or as an engineer take over from a lead who's recorded as disabled. The lead stays on the team.
+- Only the lead makes rulings, draws the tree, chooses the team, concludes and reopens. Anyone else can only leave the team, or as an engineer take over from a lead who's recorded as disabled. The lead stays on the team. That she's shown whom she's adding, when she copies a team, is only tested.
 - Only the lead and the engineers attach evidence, each in their own name. Only its author withdraws it.
 - Findings and rulings are only added to causes.
 - Evidence, its files, rulings and the history are never changed or erased. Each new entry and ruling is saved under its own number, which is from 1 to how many there are.
-- Redrawing never removes a branch that has evidence or a ruling, or gives branches to a cause that's ruled out, confirmed or marked.
-- No ruling can claim to have seen evidence that hasn't arrived, so new evidence is numbered beyond what any earlier ruling had seen. That the page reports truly what the lead was shown is only tested.
+- Redrawing never removes a branch that has evidence or a ruling, or gives branches to a cause that's ruled out, confirmed or marked. It may reword or move any of them.
+- No ruling can claim to have seen evidence that hasn't arrived, so new evidence is numbered beyond what any earlier ruling had seen. That the page reports truly what the lead was shown, and that her ruling is saved as she sent it, are only tested.
+- No finding is added beyond E2000, and no ruling beyond the 2,000th. That a finding is withdrawn at most once, and that an investigation within those limits can always be read, are only tested.
 - Nobody concludes while the ruling on any cause is marked, and a concluded investigation's tree, evidence and rulings don't change.
 - Each change to an investigation adds to its history, in the name of whoever made it. What the history says is only tested.
 
@@ -40,7 +41,7 @@ These are about changes, and each is also checked as a change is saved. Of rows 
 - Any query or mutation, including one that's added later, can only look inside an investigation's tree, evidence, files, rulings, conclusion and history by way of a seat on its team. The same goes for who is on that team and who leads it.
 - Each of today's queries and mutations that names an investigation gives someone outside its team the same refusal, whatever is saved and whether or not it exists (src/outsiders.stet).
 
-That doesn't stop new code from counting an investigation's rows, or seeing that it has a conclusion, so those are only tested. So are the refusals of a file's download and of copying another investigation's team, and that nothing leaks into replies about someone's own investigations.
+That doesn't stop new code from counting an investigation's rows, seeing that it has a conclusion, or giving someone a seat in an unsaved copy of the data and looking through that. That no code does is only tested. So are the refusals of a file's download and of copying another investigation's team, and that nothing leaks into replies about someone's own investigations.
 
 The proofs take Stet's store and its sign-in on trust.
 
@@ -52,9 +53,10 @@ Everything that the page draws, and that the allowed things work at all.
 - share/plain_model.tests is a slow model of an investigation. Random investigations are compared with it box by box, with their rankings, ties and totals. src/whole_story.tests plays random ones on the real server, with crashes, and expects it to accept and refuse just the calls that the model does. Those calls are all the lead's.
 - The scenes in src/ run the real page against the real server, with stale screens, races, lost replies and crashes.
 - src/access.tests tries every route as outsiders and as people who have left, looks for leaks of evidence and of who is on a team, and searches for a call that breaks a rule. Its general test reports that it can't try adding people, or some of concluding and reopening, as someone who has left, so a scene there does.
+- src/warnings.tests reads the warning beside every status on the tree's screens and the report, in eight random investigations.
 - src/state.tests breaks each rule on purpose.
 - That the diagram brings a selected box into sight, and never moves to where there's no box, is tested by measuring the boxes in the browser, on set trees and on eight random ones of up to 300 boxes.
-- test/largest_tree.py runs the largest tree through the built server.
+- test/largest_tree.py and test/longest_record.py run the largest tree and the most findings and rulings through the built server. slow/fullest_investigation.py reaches every limit at once, with the longest texts. It takes minutes, so run it by hand when a limit changes. The page hasn't been tried with that much.
 
 The page has only been tried in Chromium.
 
