@@ -141,7 +141,9 @@ const only_for_admins = """
 // This is called for each of two leads, on one server. If the test can't make an export work, it
 // prints a line to add here, and a release waits for that.
 fn set_up_users(name: Str) -> Customer {
-  (lead, signed_out, admin) = (joined(name), joined("old-{name}"), signed_in("admin"))
+  (founder, signed_out, admin) = (joined(name), joined("old-{name}"), signed_in("admin"))
+  same_password = Server.account.change_password("a-password", "a-password")
+  lead = founder.with_login(founder.post_call(same_password))  // or the test may lose that route
   expect signed_out.post("/_calls/sign_out", "").status() == 204
   (clerk, _) = invited("clerk-{name}", :staff)
   id = lead.send(Server.investigations.open("{name}'s fault"))
