@@ -20,7 +20,7 @@ import ./team
 // each export by itself.
 test "each route keeps users apart" with scenarios {
   set_time_limit(5m)
-  access_test.run(play, set_up_users, [
+  access_test.run(play, set_up_and_change_password, [
     :shared("/_calls/account/join"),
     :shared("/_calls/reset/*"),
     :grants_access("POST /_calls/team/add"),
@@ -141,9 +141,7 @@ const only_for_admins = """
 // This is called for each of two leads, on one server. If the test can't make an export work, it
 // prints a line to add here, and a release waits for that.
 fn set_up_users(name: Str) -> Customer {
-  (founder, signed_out, admin) = (joined(name), joined("old-{name}"), signed_in("admin"))
-  same_password = Server.account.change_password("a-password", "a-password")
-  lead = founder.with_login(founder.post_call(same_password))  // or the test may lose that route
+  (lead, signed_out, admin) = (joined(name), joined("old-{name}"), signed_in("admin"))
   expect signed_out.post("/_calls/sign_out", "").status() == 204
   (clerk, _) = invited("clerk-{name}", :staff)
   id = lead.send(Server.investigations.open("{name}'s fault"))
@@ -180,6 +178,15 @@ fn set_up_users(name: Str) -> Customer {
       (copy quitter, quitter.new_call(Server.team.leave(id))),
     ],
   }
+}
+
+// The general test's own guess at that route can lock it out. The search goes without this, since
+// it would lose the new session when it replays the set-up.
+fn set_up_and_change_password(name: Str) -> Customer {
+  var customer = set_up_users(name)
+  reply = customer.people[0].post_call(Server.account.change_password("a-password", "a-password"))
+  customer.people[0] = customer.people[0].with_login(reply)
+  customer
 }
 
 fn add_teammate(lead: TestClient, id: Str, name: Str, seat: team.Seat) -> (TestClient, Text) {
