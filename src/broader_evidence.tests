@@ -1,0 +1,116 @@
+// Evidence that's left on an explanation bears on every cause under it.
+import calls { Seen }
+import test_tabs { BrowserTab, css }
+import server/scenarios { kill, start, wait }
+import ./conclusion
+import ./crews { Crew, crew }
+import ./evidence
+import ./investigations
+import ./main { play }
+
+// Reset needs just one of Power and Software. Bo attached E1 against Power, and Ann then broke that
+// into Battery and Regulator, of which it needs just one.
+fn broken_down() -> Crew {
+  team = crew()
+  team.draw("Reset", ["Power", "Software"])
+  team.bo.send(team.attaching("Power", :against))
+  team.draw("Power", ["Battery", "Regulator"])
+  team
+}
+
+// The same, once Ann has ruled out Battery and Regulator, and kept Software open.
+fn ruled_on() -> Crew {
+  team = broken_down()
+  for cause in ["Battery", "Regulator"] { team.rule(cause, :ruled_out) }
+  team.rule("Software", :open)
+  team
+}
+
+fn Crew.marked(self) -> List<Text> {
+  boxes = @cy.send(Server.investigations.standing(@id)).outlook().boxes.values()
+  boxes.filter(box => box.tally.needs_another_look()).map(box => Text(box.branch.title))
+}
+
+fn Crew.conclude(self) {
+  revision = Seen.of(@cy.send(Server.investigations.summary(@id)).revision)
+  @ann.send(Server.conclusion.conclude(@id, revision, "It was the software"))
+}
+
+fn save_ruling(tab: BrowserTab, choice: Str) {
+  tab.click(choice)
+  tab.type("Why?", "Because of E1")
+  tab.click("Save the ruling")
+}
+
+test "a cause's screen and its form for ruling show broader evidence, and say where it is"
+    with scenarios, test_tabs {
+  play(() => {
+    team = broken_down()
+    tab = team.ann.open_tab("/investigations/{team.id}")
+    expect tab.count(css(".waiting")) == 0
+    for cause in ["Battery", "Regulator"] {
+      tab.visit(team.address(cause))
+      expect tab.texts(css(".exhibit :is(.number, .broader)")) == ["E1", "On “Power”"]
+      expect tab.is_visible("0 for, 0 against")
+      tab.click("Make a ruling")
+      expect tab.texts(css("dialog :is(.number, .broader)")) == ["E1", "On “Power”"]
+      save_ruling(tab, "Rule it out")
+    }
+
+    tab.visit(team.address("Software"))
+    tab.click("Make a ruling")
+    expect tab.count(css(".exhibit")) == 0
+    save_ruling(tab, "Keep it open")
+    expect team.marked().is_empty()
+    expect tab.texts(css(".box", showing: "Power")) == ["Power Ruled out Needs just one"]
+
+    tab.click("Report")
+    expect tab.texts(css(".finding :is(h4, .number, .broader)"))
+      == ["Power", "E1", "Battery", "Regulator", "Software"]
+  })
+}
+
+test "withdrawing broader evidence marks each ruling under it, until the lead has ruled again"
+    with scenarios, test_tabs {
+  play(() => {
+    team = ruled_on()
+    author = team.bo.open_tab(team.address(each("Power", "Battery")))
+    author.click("Withdraw E1")
+    expect author.has_text(css("dialog"), "2 rulings will be marked for another look.")
+    author.type("Why?", "Wrong day")
+    author.click("Withdraw it")
+    expect team.marked() == ["Battery", "Regulator"]
+    expect author.texts(css(".box", showing: "Power"))
+      == ["Power Ruled out Needs just one In doubt"]
+    expect team.conclude() fails e and e.message.contains("another look")
+
+    tab = team.ann.open_tab(team.address("Battery"))
+    tab.click("Rule again")
+    expect tab.texts(css("dialog .number")) == ["E2", "E1"]
+    expect tab.texts(css("dialog .is-new .number")) == ["E2"]
+    expect tab.texts(css("dialog .is-withdrawn .number")) == ["E1"]
+    save_ruling(tab, "Rule it out")
+    expect team.marked() == ["Regulator"]
+    kill()
+    start([])
+    expect team.marked() == ["Regulator"]
+    expect team.conclude() fails e and e.message.contains("another look")
+    team.rule("Regulator", :ruled_out)
+    team.conclude()
+  })
+}
+
+test "a withdrawal two levels up marks the ruling that she was writing" with scenarios, test_tabs {
+  play(() => {
+    team = broken_down()
+    team.draw("Regulator", ["Relay", "Fuse"])
+    tab = team.ann.open_tab(team.address("Relay"))
+    tab.click("Make a ruling")
+    team.bo.send(Server.evidence.withdraw(team.id, 1, "Wrong day"))
+    wait(15s)
+    expect tab.texts(css("dialog .number")) == ["E1"]
+    expect tab.has_text(css("dialog"), "1 piece of evidence came in while you were writing.")
+    save_ruling(tab, "Rule it out")
+    expect tab.texts(css(".ruling b")) == ["Ruled out"] and team.marked() == ["Relay"]
+  })
+}
