@@ -24,7 +24,7 @@ pub data Board { tree: Tree, tallies: Map<Text, Tally> }
 pub fn sum_up(take drawn: Tree, evidence: [Evidence], rulings: [Ruling]) -> Board {
   claim identical(result.tree, drawn)
   claim every id: Text { result.tallies.has(id) == drawn.is_cause(id) }
-  claim every id, counted in result.tallies { sums_up(counted, evidence, rulings, id) }
+  claim every id, counted in result.tallies { sums_up(counted, result.tree, evidence, rulings, id) }
 
   (in_force, withdrawn) = (record.in_force(rulings), record.withdrawn(evidence))
   entries = evidence.group_by(entry => entry.cause_id)
@@ -35,14 +35,14 @@ pub fn sum_up(take drawn: Tree, evidence: [Evidence], rulings: [Ruling]) -> Boar
       tallies.has(drawn.branches[i].id) == drawn.is_cause(drawn.branches[i].id)
     }
 
-    invariant every id, counted in tallies { sums_up(counted, evidence, rulings, id) }
+    invariant every id, counted in tallies { sums_up(counted, drawn, evidence, rulings, id) }
 
     if not drawn.is_cause(branch.id) { continue }
     own = entries.get(branch.id) else []
     prove identical(own, evidence.filter(entry => entry.cause_id == branch.id))
     summed = tally(own, withdrawn, in_force.get(branch.id))
     prove summed.verdict == record.latest_on(rulings, branch.id)?.verdict
-    prove summed.needs_another_look() == record.is_marked(evidence, rulings, branch.id)
+    prove summed.needs_another_look() == record.is_marked(drawn, evidence, rulings, branch.id)
     prove summed.in_favor == record.findings(evidence, branch.id, :in_favor)
     prove summed.against == record.findings(evidence, branch.id, :against)
     tallies[branch.id] = summed

@@ -2,9 +2,15 @@
 part of board
 
 // Whether a tally is true to the record of this cause.
-pub spec fn sums_up(counted: Tally, evidence: [Evidence], rulings: [Ruling], id: Str) -> Bool {
+pub spec fn sums_up(
+  counted: Tally,
+  drawn: Tree,
+  evidence: [Evidence],
+  rulings: [Ruling],
+  id: Str,
+) -> Bool {
   counted.verdict == record.latest_on(rulings, id)?.verdict
-    and counted.needs_another_look() == record.is_marked(evidence, rulings, id)
+    and counted.needs_another_look() == record.is_marked(drawn, evidence, rulings, id)
     and counted.in_favor == record.findings(evidence, id, :in_favor)
     and counted.against == record.findings(evidence, id, :against)
 }

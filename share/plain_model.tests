@@ -5,13 +5,14 @@ import ./logic { Standing }
 import ./record { Stance }
 import ./tree { Branch }
 
-// A finding, or a withdrawal if it has no stance. `is_weighed` is whether the lead had it in front
-// of her when she last ruled on its cause.
+// A finding, or a withdrawal if it has no stance. `weighed_for` has the causes whose last ruling
+// had seen as far as this.
 pub data Entry {
+  number: Int,
   cause_id: Text,
   stance: Stance?,
   is_withdrawn: Bool = false,
-  is_weighed: Bool = false,
+  weighed_for: List<Text> = [],
 }
 
 // The causes in `disproved` are taken to be ruled out, as in a what-if.
@@ -25,7 +26,7 @@ pub data Model {
 // ## What the team does
 
 pub fn Model.attach(edit self, cause_id: Str, stance: Stance) {
-  @entries.push(Entry { cause_id, stance })
+  @entries.push(Entry { number: @entries.size + 1, cause_id, stance })
 }
 
 pub fn Model.may_withdraw(self, number: Int) -> Bool {
@@ -34,14 +35,16 @@ pub fn Model.may_withdraw(self, number: Int) -> Bool {
 
 pub fn Model.withdraw(edit self, number: Int) {
   @entries[number - 1].is_withdrawn = true
-  @entries.push(Entry { cause_id: @entries[number - 1].cause_id, stance: none })
+  cause_id = copy @entries[number - 1].cause_id
+  @entries.push(Entry { number: @entries.size + 1, cause_id, stance: none })
 }
 
 // The lead had the first `seen` entries in front of her.
 pub fn Model.rule(edit self, cause_id: Str, verdict: Standing, seen: Int) {
   @verdicts[cause_id] = verdict
   for i, edit entry in @entries {
-    if entry.cause_id == cause_id { entry.is_weighed = i < seen }
+    entry.weighed_for.retain(id => id != cause_id)
+    if i < seen { entry.weighed_for.push(cause_id) }
   }
 }
 
@@ -59,14 +62,21 @@ pub fn Model.is_cause(self, branch: Branch) -> Bool {
   branch.parent is not none and @below(branch).is_empty()
 }
 
+// A cause's own evidence, and what's left on each explanation that it's under.
+pub fn Model.bearing_on(self, cause: Branch) -> List<Entry> {
+  holders = @branches.filter(branch => @limb(branch).any(it => it.id == cause.id))
+  @entries.filter(entry => holders.any(holder => holder.id == entry.cause_id))
+}
+
 pub fn Model.tally(self, branch: Branch) -> Tally {
   if not @is_cause(branch) { return Tally {} }
   entries = @entries.filter(entry => entry.cause_id == branch.id)
+  to_weigh = if @verdicts.has(branch.id) { @bearing_on(branch) } else { entries }
   Tally {
     verdict: @verdicts.get(branch.id),
     in_favor: entries.count(entry => entry.stance == :in_favor and not entry.is_withdrawn),
     against: entries.count(entry => entry.stance == :against and not entry.is_withdrawn),
-    unseen: entries.count(entry => not entry.is_weighed),
+    unseen: to_weigh.count(entry => not entry.weighed_for.has(branch.id)),
   }
 }
 
@@ -77,7 +87,8 @@ pub fn Model.is_marked(self, branch: Branch) -> Bool {
 fn Model.standing(self, branch: Branch) -> Standing {
   standings = @below(branch).map(child => @standing(child))
   if standings.is_empty() {
-    return if @disproved.has(branch.id) { :ruled_out } else { @tally(branch).verdict else :open }
+    if @disproved.has(branch.id) { return :ruled_out }
+    return if @is_cause(branch) { @verdicts.get(branch.id) else :open } else { :open }
   }
 
   enough = if branch.gate == :needs_all { standings.size } else { 1 }

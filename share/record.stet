@@ -2,6 +2,7 @@
 // entry.
 import ./logic { Standing }
 import ./texts { Link, Notes, Reason, Sentence }
+import ./tree { Tree }
 
 // A request reads an investigation's whole record, so that has to fit in a request's memory.
 // Withdrawals count toward the evidence, but are never refused, since there's at most one for each
@@ -75,11 +76,16 @@ pub spec fn latest_on(rulings: [Ruling], cause_id: Str) -> Ruling? {
   rulings.last_where(ruling => ruling.cause_id == cause_id)
 }
 
-// Whether there's evidence about a cause that the lead hadn't seen when she last ruled on it.
-pub spec fn is_marked(evidence: [Evidence], rulings: [Ruling], cause_id: Str) -> Bool {
+// The evidence that bears on a cause is its own, and what's left on any explanation above it.
+pub spec fn bears_on(drawn: Tree, entry: Evidence, cause_id: Str) -> Bool {
+  drawn.is_in_limb(cause_id, entry.cause_id)
+}
+
+// Whether any evidence bears on a cause that the lead hadn't seen when she last ruled on it.
+pub spec fn is_marked(drawn: Tree, evidence: [Evidence], rulings: [Ruling], cause_id: Str) -> Bool {
   latest_on(rulings, cause_id) is some(ruling)
     and (any entry in evidence {
-      entry.cause_id == cause_id and entry.number > ruling.seen_through
+      bears_on(drawn, entry, cause_id) and entry.number > ruling.seen_through
     })
 }
 

@@ -109,6 +109,17 @@ fn Tree.node_for(self, branch: Branch, rulings: Map<Text, Standing>) -> Node {
 
 pub spec fn Tree.with_id(self, id: Str) -> Branch? { branch_in(@branches, id) }
 
+// Whether a branch is `top_id` itself, or is under that at any depth.
+pub spec fn Tree.is_in_limb(self, id: Str, top_id: Str) -> Bool {
+  decreases @depth(id)
+
+  proof is_well_formed(self)
+
+  if id == top_id { return true }
+  parent = @with_id(id)?.parent else return false
+  @is_in_limb(parent, top_id)
+}
+
 // Whether a node has just the gate and the branches that the lead drew.
 pub spec fn Tree.has_the_shape_of(self, node: Node) -> Bool {
   below = @branches.filter(it => it.parent == node.id)

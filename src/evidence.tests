@@ -180,15 +180,16 @@ test "the table lists all the evidence, and finds it by its number or its words"
   })
 }
 
-type Redrawing = untouched | broken_down | restored | broken_down_meanwhile
+type Redrawing = unruled | untouched | broken_down | restored | broken_down_meanwhile
 
 test "the form to withdraw evidence promises a mark just when one follows"
     with scenarios, test_tabs {
   play(() => {
     team = crew_with_tree()
     team.bo.send(team.attaching("Power", :against))
-    team.rule("Power", :open)
+    team.rule("No guard", :open)
     redrawing = each(Redrawing.all)
+    if redrawing is not :unruled { team.rule("Power", :open) }
     if redrawing is :broken_down | :restored { team.draw("Power", ["Short"]) }
     if redrawing is :broken_down { team.rule("Short", :ruled_out) }
     if redrawing is :restored { team.ann.send(team.removal("Short")) }
@@ -197,7 +198,7 @@ test "the form to withdraw evidence promises a mark just when one follows"
     if redrawing is :broken_down_meanwhile { team.draw("Power", ["Short"]) }
     wait(15s)
 
-    is_promised = tab.has_text(css("dialog"), "is marked for another look")
+    is_promised = tab.has_text(css("dialog"), "marked for another look")
     tab.type("Why?", "Wrong day")
     tab.click("Withdraw it")
     expect team.exhibits().size == 2

@@ -53,7 +53,7 @@ export query standing(user: User, db: State, id: Text) -> Board {
         result.tallies.has(cause_id) == result.tree.is_cause(cause_id)
       })
       and (every cause_id, counted in result.tallies {
-        board.sums_up(counted, evidence, rulings, cause_id)
+        board.sums_up(counted, result.tree, evidence, rulings, cause_id)
       })
   }
 

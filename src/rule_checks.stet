@@ -76,7 +76,7 @@ pub spec fn hides_nothing(was: Tree, now: Tree, evidence: [Evidence], rulings: [
         is_set_aside = was.is_cause(id) and not now.is_cause(id)
         now.with_id(id) is not none
           and (if is_set_aside {
-            ruling.verdict == :open and not record.is_marked(evidence, rulings, id)
+            ruling.verdict == :open and not record.is_marked(was, evidence, rulings, id)
           })
       }
     })
@@ -172,7 +172,7 @@ fn finds_a_mark(drawn: Tree, evidence: [Evidence], rulings: [Ruling]) -> Bool {
 pub spec fn has_a_mark(drawn: Tree, evidence: [Evidence], rulings: [Ruling]) -> Bool {
   opaque
   any id: Text {
-    drawn.is_cause(id) and record.is_marked(evidence, rulings, id)
+    drawn.is_cause(id) and record.is_marked(drawn, evidence, rulings, id)
   }
 }
 

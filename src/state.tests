@@ -295,6 +295,17 @@ test "nobody concludes while a ruling is marked" {
   }) == refusal
 }
 
+test "evidence on an explanation marks a ruling under it, for concluding and for breaking down" {
+  links: List<(Str, Str)> = [("power", "top"), ("battery", "power"), ("cell", "battery")]
+  var ruled = sample()
+  draw(edit ruled, links)
+  seen_through = each(0, 1)
+  rule(edit ruled, "cell", verdict: :open, seen_through: seen_through)
+  expect is_allowed("ann", before: ruled, db => conclude(edit db)) == (seen_through == 1)
+  expect is_allowed("ann", before: ruled, db => draw(edit db, links + [("anode", "cell")]))
+    == (seen_through == 1)
+}
+
 const misnumbered = "evidence, rulings and the history are numbered from 1, by their keys"
 
 test "evidence, rulings and the history are numbered from 1, by their keys" {

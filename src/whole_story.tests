@@ -39,6 +39,8 @@ test "the server accepts, refuses and shows just what a plain model does" (seed:
         story.model,
       )
     }
+
+    story.expect_record()
   })
 }
 
@@ -64,6 +66,21 @@ fn Story.tries<T: Owned>(self, call: ExportCall<T>, is_allowed: Bool) -> Bool {
   status = @team.ann.post_call(call).status()
   expect status == if @is_concluded { 403 } else if is_allowed { 200 } else { 400 }
   status == 200
+}
+
+// Each branch's screen is sent just the evidence that it should show.
+fn Story.expect_record(self) {
+  for branch in @model.branches {
+    entries = if @model.is_cause(branch) {
+      @model.bearing_on(branch)
+    } else {
+      @model.entries.filter(entry => entry.cause_id == branch.id)
+    }
+
+    exhibits = @team.cy.send(Server.evidence.list(@team.id, branch.id)).reversed()
+    expect exhibits.map(it => (it.number, it.cause_id, it.is_withdrawn))
+      == entries.map(it => (it.number, it.cause_id, it.is_withdrawn))
+  }
 }
 
 // ## Drawing
