@@ -3,7 +3,6 @@
 ## Open questions
 The spec doesn't settle these. Each says what the app does today, and then the alternative. The first three can mislead a team, so please answer them before a release.
 
-1. **Should evidence left on a cause that's been broken down count against the rulings below it?** Today it's background. Withdrawing it marks nothing, and the form for ruling on a narrower cause doesn't show it. So a lead can rule those out and conclude, without ever being shown a finding for the broader cause, or hearing that the one she relied on was withdrawn. It could instead be shown in that form, and mark every ruling below.
 2. **Should rewording a cause mark its ruling?** Today a ruled-out "Power" can be reworded as "Memory leak", which the report then shows as ruled out, with Power's evidence. Only the history has the old title. Marking it would also make the lead rule again after mending a typo.
 3. **Should a cause that "no longer matters" only because of a marked ruling say so?** Today the fallen explanation above it is in doubt, but the cause itself leaves the ranking, and says that settling it would change nothing. It could carry the warning too, or stay ranked.
 4. **Should strangers be able to join?** Today anyone can, and nobody is asked before they're added to a team. So a stranger can learn whether an address has an account, and its name. They can bury someone's list under thousands of investigations, which have to be left one at a time, or take a colleague's name, which is all that a lead is shown when she copies a team. Nor is there a limit on one account's calls or saved text, so one can fill the server's memory, or use gigabytes of disk for a while by redrawing a full tree. Setting `anyone_may_join` to false in share/joining.stet leaves all that to people whom staff have invited. Otherwise it needs invitations to teams, and quotas.
@@ -29,7 +28,7 @@ Staff and admins look after accounts. That doesn't let them into any investigati
 2. An explanation that could still be true, given the rulings, is never shown as ruled out.
 3. Open causes are ranked by how much of the tree disproving each one would close. That counts boxes, one each: the cause, each explanation that falls with it, the fault included, and everything under those that was still in play.
 4. Only the lead makes rulings, and only the lead draws the tree. She rules on each cause, and not on each piece of evidence: she rules it out, confirms it or keeps it open.
-5. A ruling is marked for another look whenever evidence arrives that the lead hadn't seen. That includes evidence that arrives while she's writing the ruling, her own later evidence, and a withdrawal. Only a new ruling clears the mark. A marked ruling still counts, and whatever has fallen only because of one says so.
+5. A ruling is marked for another look whenever evidence that bears on its cause arrives unseen by the lead. The evidence that *bears on* a cause is its own, and that left on any explanation above it, at any height. That includes evidence that arrives while she's writing the ruling, her own later evidence, and a withdrawal. Only a new ruling clears the mark. A marked ruling still counts, and whatever has fallen only because of one says so.
 6. Evidence and rulings are only added to the causes at the tips.
 7. Only the lead and the engineers attach evidence, each in their own name.
 8. Evidence, rulings and the history are never changed or erased, and nor is a branch that has evidence or a ruling removed.
@@ -50,7 +49,11 @@ Staff and admins look after accounts. That doesn't let them into any investigati
 - An investigation takes no finding beyond E2000, and up to 2,000 rulings, so that it can always be opened. Evidence can still be withdrawn after that.
 - Evidence is numbered E1, E2 and so on within an investigation. Its author can withdraw it, with a reason. It's then struck out and no longer counted, and the withdrawal gets a number of its own.
 - Every ruling has a reason. A later ruling replaces an earlier one, which stays in the record.
-- Giving a cause branches makes it an explanation, and its evidence stays there as background. That's refused while it's ruled out, confirmed or marked for another look. Background evidence can still be withdrawn, which marks the old ruling only if the branch becomes a cause again.
+- Giving a cause branches makes it an explanation, and its evidence stays there, where it can still be withdrawn. That's refused while it's ruled out, confirmed or marked for another look. Its old ruling only counts if it becomes a cause again.
+- A cause's screen and its form for ruling show all the evidence that bears on it, and name the broader branch that a piece is on. An explanation's screen shows only its own, and the report gives each piece once.
+- Broader evidence isn't counted in a cause's for and against, and doesn't put a cause with no ruling under "Waiting for the lead".
+- The form to withdraw evidence says how many rulings will be marked, or that none will. That counts any that are marked already.
+- A ruling is judged by the number of the newest evidence that the lead had seen, however old the ruling is. So one that was saved before broader evidence counted may be marked, even in a concluded investigation, which has to be reopened to clear that.
 - The lead can conclude with causes still open, and can change the team afterward.
 - Evidence can have one link, and one file of up to 10 MB. Each person can upload 1 GB in all.
 - Confirmations carry up too. An explanation that needs all is confirmed when all of its branches are, and one that needs just one when any is. That closes none of its rivals, since a probe can have two faults.

@@ -8,7 +8,8 @@ import ./ranking
 import ./record { Evidence, Ruling }
 import ./tree { Branch, Tree }
 
-// `unseen` counts the entries that the ruling didn't weigh, which is all of them if there's none.
+// `in_favor` and `against` count only the cause's own findings. `unseen` counts the entries that
+// bear on it and that its ruling didn't weigh, or all of its own if it has no ruling.
 pub data Tally { verdict: Standing? = none, in_favor: Int = 0, against: Int = 0, unseen: Int = 0 }
 
 pub fn Tally.needs_another_look(self) -> Bool { @verdict is not none and @unseen > 0 }
@@ -20,6 +21,11 @@ pub fn Tally.prevents_branching(self) -> Bool {
 
 // The tallies are by the cause's id. An explanation has none.
 pub data Board { tree: Tree, tallies: Map<Text, Tally> }
+
+// How many rulings a new entry on this branch would leave marked.
+pub fn Board.rulings_in_limb(self, top_id: Str) -> Int {
+  @tallies.count((id, counted) => counted.verdict is not none and @tree.lineage(id).has(top_id))
+}
 
 pub fn sum_up(take drawn: Tree, evidence: [Evidence], rulings: [Ruling]) -> Board {
   claim identical(result.tree, drawn)
@@ -40,7 +46,8 @@ pub fn sum_up(take drawn: Tree, evidence: [Evidence], rulings: [Ruling]) -> Boar
     if not drawn.is_cause(branch.id) { continue }
     own = entries.get(branch.id) else []
     prove identical(own, evidence.filter(entry => entry.cause_id == branch.id))
-    summed = tally(own, withdrawn, in_force.get(branch.id))
+    ruling = in_force.get(branch.id)
+    summed = tally(own, withdrawn, ruling?.verdict, ruling?.unseen(drawn, evidence) else own.size)
     prove summed.verdict == record.latest_on(rulings, branch.id)?.verdict
     prove summed.needs_another_look() == record.is_marked(drawn, evidence, rulings, branch.id)
     prove summed.in_favor == record.findings(evidence, branch.id, :in_favor)
@@ -51,24 +58,18 @@ pub fn sum_up(take drawn: Tree, evidence: [Evidence], rulings: [Ruling]) -> Boar
   Board { tree: drawn, tallies }
 }
 
-fn tally(entries: [Evidence], withdrawn: Set<Int>, ruling: Ruling?) -> Tally {
+fn tally(own: [Evidence], withdrawn: Set<Int>, verdict: Standing?, unseen: Int) -> Tally {
   claim result.in_favor
-    == entries.count(it => it.stance() == :in_favor and not withdrawn.has(it.number))
-  claim result.against
-    == entries.count(it => it.stance() == :against and not withdrawn.has(it.number))
-  claim result.verdict == ruling?.verdict
-  claim result.needs_another_look()
-    == (ruling is some(made)
-      and (any entry in entries {
-        entry.cause_id == made.cause_id and entry.number > made.seen_through
-      }))
+    == own.count(it => it.stance() == :in_favor and not withdrawn.has(it.number))
+  claim result.against == own.count(it => it.stance() == :against and not withdrawn.has(it.number))
+  claim result.verdict == verdict and result.unseen == unseen
 
-  counted = entries.filter(entry => not withdrawn.has(entry.number))
+  counted = own.filter(entry => not withdrawn.has(entry.number))
   Tally {
-    verdict: ruling?.verdict,
+    verdict,
     in_favor: counted.count(entry => entry.stance() == :in_favor),
     against: counted.count(entry => entry.stance() == :against),
-    unseen: ruling?.unseen(entries) else entries.size,
+    unseen,
   }
 }
 

@@ -101,6 +101,20 @@ test "what's shown of a drawn investigation matches a plain model, with or witho
   expect_to_match(summed, Model { ..model, disproved })
 }
 
+test "the form to withdraw is told just how many rulings a withdrawal would mark" (seed: u32) {
+  var rng = random.new(seed)
+  Drawn { model, evidence, rulings } = drawn_investigation(edit rng)
+  summed = sum_up(Tree { branches: model.branches }, evidence, rulings)
+  for entry in model.entries {
+    if not model.may_withdraw(entry.number) { continue }
+    var after = copy model
+    after.withdraw(entry.number)
+    expect summed.rulings_in_limb(entry.cause_id) == model.branches.count(branch => {
+      after.is_marked(branch) and after.tally(branch).unseen > model.tally(branch).unseen
+    })
+  }
+}
+
 test "a move or a ruling is described by each explanation that it decides or reopens" (seed: u32) {
   var rng = random.new(seed)
   Drawn { model, evidence, rulings } = drawn_investigation(edit rng)

@@ -56,18 +56,20 @@ pub fn in_force(rulings: [Ruling]) -> Map<Text, Ruling> {
   latest
 }
 
-// How many entries about its cause the lead hadn't seen. If there are any, the ruling is marked for
-// another look.
-pub fn Ruling.unseen(self, evidence: [Evidence]) -> Int {
-  claim (result > 0)
-    == (any entry in evidence { entry.cause_id == @cause_id and entry.number > @seen_through })
+// How many of the entries that bear on its cause the lead hadn't seen. If there are any, the ruling
+// is marked for another look.
+pub fn Ruling.unseen(self, drawn: Tree, evidence: [Evidence]) -> Int {
+  claim (result > 0) == (any entry in evidence {
+    bears_on(drawn, entry, @cause_id) and entry.number > @seen_through
+  })
 
-  evidence.count(entry => entry.cause_id == @cause_id and entry.number > @seen_through)
+  lineage = drawn.lineage(@cause_id)
+  evidence.count(entry => entry.number > @seen_through and lineage.has(entry.cause_id))
 }
 
 // Giving a cause branches would silently set its ruling aside, along with any mark on that.
-pub fn Ruling.prevents_branching(self, evidence: [Evidence]) -> Bool {
-  @verdict != :open or @unseen(evidence) > 0
+pub fn Ruling.prevents_branching(self, drawn: Tree, evidence: [Evidence]) -> Bool {
+  @verdict != :open or @unseen(drawn, evidence) > 0
 }
 
 // ## What the claims mean

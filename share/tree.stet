@@ -80,6 +80,16 @@ pub fn Tree.path_to(self, id: Str) -> List<Branch> {
   @path_to(parent.id) + [parent]
 }
 
+// The ids of a branch and of those above it. The evidence on any of these bears on it.
+pub fn Tree.lineage(self, id: Str) -> List<Text> {
+  claim every other: Text { result.has(other) == @is_in_limb(id, other) }
+
+  parent = @branches.first_where(branch => branch.id == id)?.parent else return [id]
+
+  // allow(may-not-terminate): a Tree has no loops, and is at most `max_depth` deep.
+  @lineage(parent) + [id]
+}
+
 // Carries the rulings up the tree. A cause that has none is open.
 pub fn Tree.weigh(self, rulings: Map<Text, Standing>) -> Node {
   claim result.id == @fault().id and @is_drawn_as(result) and has_rulings(result, rulings)

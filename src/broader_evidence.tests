@@ -42,6 +42,8 @@ fn save_ruling(tab: BrowserTab, choice: Str) {
   tab.click("Save the ruling")
 }
 
+const e1_on_power: List<Text> = ["E1", "On the broader branch “Power”"]
+
 test "a cause's screen and its form for ruling show broader evidence, and say where it is"
     with scenarios, test_tabs {
   play(() => {
@@ -50,10 +52,10 @@ test "a cause's screen and its form for ruling show broader evidence, and say wh
     expect tab.count(css(".waiting")) == 0
     for cause in ["Battery", "Regulator"] {
       tab.visit(team.address(cause))
-      expect tab.texts(css(".exhibit :is(.number, .broader)")) == ["E1", "On “Power”"]
+      expect tab.texts(css(".exhibit :is(.number, .broader)")) == e1_on_power
       expect tab.is_visible("0 for, 0 against")
       tab.click("Make a ruling")
-      expect tab.texts(css("dialog :is(.number, .broader)")) == ["E1", "On “Power”"]
+      expect tab.texts(css("dialog :is(.number, .broader)")) == e1_on_power
       save_ruling(tab, "Rule it out")
     }
 

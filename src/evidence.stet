@@ -30,11 +30,13 @@ pub data Exhibit {
   may_withdraw: Bool = false,
 }
 
-// All of an investigation's evidence, or just one cause's. The newest comes first.
+// All of an investigation's evidence, or all that bears on one cause, or an explanation's own. The
+// newest comes first.
 export query list(user: User, db: State, id: Text, cause_id: Text? = none) -> List<Exhibit> {
   viewer = access.viewer(db, user, id)
   drawn = viewer.tree(db)
-  entries = viewer.evidence(db).filter(entry => cause_id is none or cause_id == entry.cause_id)
+  holders = cause_id.map(it => if drawn.is_cause(it) { drawn.lineage(it) } else { [it] })
+  entries = viewer.evidence(db).filter(entry => holders?.has(entry.cause_id) else true)
   withdrawn = record.withdrawn(entries)
   entries.reversed().map(entry => exhibit(db, viewer, drawn, entry, withdrawn.has(entry.number)))
 }

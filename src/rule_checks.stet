@@ -61,7 +61,8 @@ fn shows_the_record(
 
   evidence.all(entry => new_tree.get(entry.cause_id) is not none)
     and record.in_force(rulings).all((cause_id, ruling) => {
-      may_branch = not old_tree.is_cause(cause_id) or not ruling.prevents_branching(evidence)
+      may_branch =
+        not old_tree.is_cause(cause_id) or not ruling.prevents_branching(old_tree, evidence)
       new_tree.is_cause(cause_id) or (may_branch and new_tree.get(cause_id) is not none)
     })
 }
@@ -166,7 +167,7 @@ fn finds_a_mark(drawn: Tree, evidence: [Evidence], rulings: [Ruling]) -> Bool {
   claim result == has_a_mark(drawn, evidence, rulings)
 
   record.in_force(rulings)
-    .any((cause_id, ruling) => drawn.is_cause(cause_id) and ruling.unseen(evidence) > 0)
+    .any((cause_id, ruling) => drawn.is_cause(cause_id) and ruling.unseen(drawn, evidence) > 0)
 }
 
 pub spec fn has_a_mark(drawn: Tree, evidence: [Evidence], rulings: [Ruling]) -> Bool {

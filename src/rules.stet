@@ -101,7 +101,7 @@ pub State is saved_state.Stored {
     )
     proved require kept_marks
 
-    // So whatever arrives marks the ruling on its cause, however many changes ago that was made.
+    // So whatever arrives marks each ruling that it bears on, however long ago that was made.
     if not tx.skips_proof {
       proved require if before.sees_only_what_exists() {
         after.sees_only_what_exists() and is_news_to_every_ruling(before, after)

@@ -42,6 +42,7 @@ view BranchScreen(
     }
     <EvidenceSection
       id={id}
+      board={@board}
       box={box}
       exhibits={@exhibits}
       seen_through={if box.is_cause { @decided.first()?.seen_through } else { none }}

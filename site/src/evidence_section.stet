@@ -2,7 +2,7 @@
 import calls { Seen }
 import icons { Icon }
 import uploads
-import ../../share/board { Box }
+import ../../share/board { Board, Box }
 import ../../src/evidence { Exhibit }
 import ./exhibits { ExhibitCard }
 import ./layout { Field, FormDialog, NotesField }
@@ -10,6 +10,7 @@ import ./layout { Field, FormDialog, NotesField }
 // `seen_through` is the ruling's, if there is one.
 pub view EvidenceSection(
   id: Text,
+  board: Board,
   box: Box,
   exhibits: List<Exhibit>,
   seen_through: Int?,
@@ -17,7 +18,7 @@ pub view EvidenceSection(
 ) {
   live title = calls.deciding_on(Text(box.branch.title))
   var is_attaching = false
-  var withdrawing: Int? = none
+  var withdrawing: Exhibit? = none
 
   <section class="stack" aria-label="Evidence" hidden={not box.is_cause and exhibits.is_empty()}>
     <div class="row">
@@ -38,13 +39,14 @@ pub view EvidenceSection(
       for exhibit in exhibits {
         <ExhibitCard
           exhibit={exhibit}
+          branch_id={box.id}
           is_new={seen_through is some(seen) and exhibit.number > seen}
         >
           if exhibit.may_withdraw {
             <button
               class="link end"
               aria-label="Withdraw E{exhibit.number}"
-              on.click={@withdrawing = exhibit.number}
+              on.click={@withdrawing = exhibit}
             >
               "Withdraw"
             </button>
@@ -56,13 +58,8 @@ pub view EvidenceSection(
   if @is_attaching {
     <AttachDialog id={id} cause={box} title={@title.seen} on.close={@is_attaching = false}/>
   }
-  if @withdrawing is some(number) {
-    <WithdrawDialog
-      id={id}
-      number={number}
-      is_on_cause={box.is_cause}
-      on.close={@withdrawing = none}
-    />
+  if @withdrawing is some(exhibit) {
+    <WithdrawDialog id={id} board={board} exhibit={exhibit} on.close={@withdrawing = none}/>
   }
 }
 
@@ -111,21 +108,23 @@ view AttachDialog(id: Text, cause: Box, title: Seen<Text>, on.close) {
   </FormDialog>
 }
 
-view WithdrawDialog(id: Text, number: Int, is_on_cause: Bool, on.close) {
-  <FormDialog title="Withdraw E{number}" on.close={on.close()}>
+view WithdrawDialog(id: Text, board: Board, exhibit: Exhibit, on.close) {
+  live marked = board.rulings_in_limb(exhibit.cause_id)
+
+  <FormDialog title="Withdraw E{exhibit.number}" on.close={on.close()}>
     <form
-      key={number}
+      key={exhibit.number}
       on.submit={
-        await Server.evidence.withdraw(id, number, form)
+        await Server.evidence.withdraw(id, exhibit.number, form)
         on.close()
       }
     >
       <p class="muted">
         "It stays in the record, struck out. "
-        if is_on_cause {
-          "Any ruling on this cause is marked for another look."
+        if @marked > 0 {
+          "{@marked.with_noun("ruling", "rulings")} will be marked for another look."
         } else {
-          "This marks none of the rulings on the branches below, so tell the lead if one rests on it."
+          "This marks nothing, since it bears on no cause that has a ruling."
         }
       </p>
       <NotesField label="Why?" name="reason" required/>

@@ -20,8 +20,9 @@ pub fn headline(exhibit: Exhibit) -> Text {
   }
 }
 
-// `is_new` marks one that the ruling in force didn't weigh. The children are its buttons.
-pub view ExhibitCard(exhibit: Exhibit, is_new: Bool = false, children: view()) {
+// `branch_id` is the branch that it's shown with, and `is_new` marks one that the ruling in force
+// didn't weigh. The children are its buttons.
+pub view ExhibitCard(exhibit: Exhibit, branch_id: Str, is_new: Bool = false, children: view()) {
   <li class="exhibit" class.is-new={is_new} class.is-withdrawn={exhibit.is_withdrawn}>
     <div class="row">
       <span class="number">"E{exhibit.number}"</span>
@@ -31,6 +32,9 @@ pub view ExhibitCard(exhibit: Exhibit, is_new: Bool = false, children: view()) {
         <span class="badge attention end">"New since the ruling"</span>
       }
     </div>
+    if exhibit.cause_id != branch_id {
+      <p class="broader">"On the broader branch “{exhibit.cause}”"</p>
+    }
     <p class="headline">{headline(exhibit)}</p>
     if not exhibit.details.is_blank() { <p class="prose">{exhibit.details}</p> }
     if not exhibit.link.is_empty() and safe_href(exhibit.link) is some(address) {

@@ -87,6 +87,7 @@ view Finding(box: Box, ruling: ShownRuling?, exhibits: List<Exhibit>) {
         for exhibit in exhibits {
           <ExhibitCard
             exhibit={exhibit}
+            branch_id={box.id}
             is_new={ruling is some(latest) and exhibit.number > latest.seen_through}
           />
         }

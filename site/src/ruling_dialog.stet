@@ -54,6 +54,7 @@ pub view RulingDialog(
           for exhibit in @shown {
             <ExhibitCard
               exhibit={exhibit}
+              branch_id={cause.id}
               is_new={weighed is some(seen) and exhibit.number > seen}
             />
           }
