@@ -47,7 +47,15 @@ pub fn sum_up(take drawn: Tree, evidence: [Evidence], rulings: [Ruling]) -> Boar
     own = entries.get(branch.id) else []
     prove identical(own, evidence.filter(entry => entry.cause_id == branch.id))
     ruling = in_force.get(branch.id)
-    summed = tally(own, withdrawn, ruling?.verdict, ruling?.unseen(drawn, evidence) else own.size)
+    unseen = if ruling is some(made) {
+      lineage = drawn.lineage(branch.id)
+      proof grouping_loses_nothing(evidence, entries, lineage, made.seen_through)
+      count_beyond(made.seen_through, lineage, entries)
+    } else {
+      own.size
+    }
+
+    summed = tally(own, withdrawn, ruling?.verdict, unseen)
     prove summed.verdict == record.latest_on(rulings, branch.id)?.verdict
     prove summed.needs_another_look() == record.is_marked(drawn, evidence, rulings, branch.id)
     prove summed.in_favor == record.findings(evidence, branch.id, :in_favor)
@@ -56,6 +64,13 @@ pub fn sum_up(take drawn: Tree, evidence: [Evidence], rulings: [Ruling]) -> Boar
   }
 
   Board { tree: drawn, tallies }
+}
+
+// `entries` is by branch, so this doesn't read the whole record for each cause.
+fn count_beyond(number: Int, branch_ids: [Text], entries: Map<Text, List<Evidence>>) -> Int {
+  claim (result > 0) == has_any_beyond(number, branch_ids, entries)
+
+  branch_ids.sum(id => entries.get(id)?.count(entry => entry.number > number) else 0)
 }
 
 fn tally(own: [Evidence], withdrawn: Set<Int>, verdict: Standing?, unseen: Int) -> Tally {

@@ -1,6 +1,31 @@
 // The steps behind the claims in board.stet.
 part of board
 
+spec fn has_any_beyond(
+  number: Int,
+  branch_ids: [Text],
+  entries: Map<Text, List<Evidence>>,
+) -> Bool {
+  opaque
+  any id in branch_ids {
+    entries.get(id) is some(found) and (any entry in found { entry.number > number })
+  }
+}
+
+proof fn grouping_loses_nothing(
+  evidence: [Evidence],
+  entries: Map<Text, List<Evidence>>,
+  branch_ids: [Text],
+  number: Int,
+) {
+  require every id: Text {
+    identical(entries.get(id) else [], evidence.filter(entry => entry.cause_id == id))
+  }
+
+  claim has_any_beyond(number, branch_ids, entries)
+    == (any entry in evidence { branch_ids.has(entry.cause_id) and entry.number > number })
+}
+
 proof fn weighing_is_right(
   summed: Board,
   verdicts: Map<Text, Standing>,
