@@ -1,9 +1,11 @@
 // Evidence that's left on an explanation bears on every cause under it.
 import calls { Seen }
 import test_tabs { BrowserTab, css }
+import extra/viewers/nesting { Move }
 import server/scenarios { kill, start, wait }
 import ./conclusion
 import ./crews { Crew, crew }
+import ./drawing
 import ./evidence
 import ./investigations
 import ./main { play }
@@ -40,6 +42,10 @@ fn save_ruling(tab: BrowserTab, choice: Str) {
   tab.click(choice)
   tab.type("Why?", "Because of E1")
   tab.click("Save the ruling")
+}
+
+fn refusal(cause: Str) -> Text {
+  "That move would change which evidence bears on “{cause}”. Rule that it's open first."
 }
 
 const e1_on_power: List<Text> = ["E1", "On the broader branch “Power”"]
@@ -102,7 +108,8 @@ test "withdrawing broader evidence marks each ruling under it, until the lead ha
   })
 }
 
-test "a withdrawal two levels up marks the ruling that she was writing" with scenarios, test_tabs {
+test "a withdrawal two levels up marks the ruling that she was writing, and no move clears that"
+    with scenarios, test_tabs {
   play(() => {
     team = broken_down()
     team.draw("Regulator", ["Relay", "Fuse"])
@@ -114,5 +121,73 @@ test "a withdrawal two levels up marks the ruling that she was writing" with sce
     expect tab.has_text(css("dialog"), "1 piece of evidence came in while you were writing.")
     save_ruling(tab, "Rule it out")
     expect tab.texts(css(".ruling b")) == ["Ruled out"] and team.marked() == ["Relay"]
+
+    expect team.ann.send(team.moving("Relay", "Reset")) fails e and e.message == refusal("Relay")
+    team.ann.send(team.moving("Relay", "Power"))
+    expect team.marked() == ["Relay"]
+  })
+}
+
+test "a move is refused just if it changes the evidence behind a decided cause"
+    with scenarios, test_tabs {
+  play(() => {
+    team = ruled_on()
+    (drawn, revision) = (team.tree(), team.cy.send(Server.investigations.summary(team.id)).revision)
+    expect team.ann.send(team.moving("Battery", "Reset")) fails e
+      and e.message == refusal("Battery")
+    expect team.tree() == drawn
+    expect team.cy.send(Server.investigations.summary(team.id)).revision == revision
+
+    (id, parent, before) = (team.branch("Regulator"), team.branch("Power"), team.branch("Battery"))
+    team.ann.send(Server.drawing.move(team.id, Move { id, parent, before }))
+    expect team.tree().under(parent).map(it => it.id) == [id, before]
+    team.draw("Reset", ["Hardware"])
+    team.ann.send(team.moving("Power", "Hardware"))
+    team.rule("Software", :ruled_out)
+    expect team.ann.send(team.moving("Software", "Power")) fails e
+      and e.message == refusal("Software")
+
+    team.rule("Battery", :open)
+    team.ann.send(team.moving("Battery", "Reset"))
+    expect team.marked().is_empty()
+    expect team.cy.open_tab(team.address("Battery")).count(css(".exhibit")) == 0
+  })
+}
+
+test "a move is refused for a confirmed or marked cause that's deep in what's moved"
+    with scenarios {
+  play(() => {
+    team = broken_down()
+    team.draw("Regulator", ["Relay", "Fuse"])
+    is_marked = each(false, true)
+    team.rule("Fuse", if is_marked { :open } else { :confirmed })
+    if is_marked {
+      team.bo.send(Server.evidence.withdraw(team.id, 1, "Wrong day"))
+    }
+
+    expect team.ann.send(team.moving("Regulator", "Reset")) fails e and e.message == refusal("Fuse")
+  })
+}
+
+test "a kept-open cause that's moved is marked just by evidence beyond what she had seen"
+    with scenarios {
+  play(() => {
+    team = broken_down()
+    has_seen_e2 = each(false, true)
+    if has_seen_e2 { team.bo.send(team.attaching("Software", :in_favor)) }
+    team.rule("Software", :open)
+    team.ann.send(team.moving("Software", "Power"))
+    expect team.marked().has("Software") != has_seen_e2
+  })
+}
+
+test "the outline tells the lead why a move is refused" with scenarios, test_tabs {
+  play(() => {
+    team = ruled_on()
+    tab = team.ann.open_tab(team.address("Regulator"))
+    tab.click("Outline")
+    tab.press_in(css("[role=tree]"), "alt+shift+left")
+    expect tab.screen().contains(refusal("Regulator"))
+    expect team.tree().under(team.branch("Power")).size == 2
   })
 }
