@@ -14,7 +14,7 @@ pub data Tally { verdict: Standing? = none, in_favor: Int = 0, against: Int = 0,
 
 pub fn Tally.needs_another_look(self) -> Bool { @verdict is not none and @unseen > 0 }
 
-// The page goes by this, and the server by `Ruling.prevents_branching`.
+// The page goes by this, and the server by `Ruling.pins_its_cause`.
 pub fn Tally.prevents_branching(self) -> Bool {
   (@verdict else :open) != :open or @needs_another_look()
 }

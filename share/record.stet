@@ -67,9 +67,19 @@ pub fn Ruling.unseen(self, drawn: Tree, evidence: [Evidence]) -> Int {
   evidence.count(entry => entry.number > @seen_through and lineage.has(entry.cause_id))
 }
 
-// Giving a cause branches would silently set its ruling aside, along with any mark on that.
-pub fn Ruling.prevents_branching(self, drawn: Tree, evidence: [Evidence]) -> Bool {
+// Whether redrawing has to leave its cause a cause, with the same evidence bearing on it. Otherwise
+// the ruling, or the mark on it, would silently be set aside or come to mean something else.
+pub fn Ruling.pins_its_cause(self, drawn: Tree, evidence: [Evidence]) -> Bool {
   @verdict != :open or @unseen(drawn, evidence) > 0
+}
+
+// Whether the same evidence bears on a cause in both trees.
+pub fn bears_alike(was: Tree, now: Tree, evidence: [Evidence], cause_id: Str) -> Bool {
+  claim result
+    == (every entry in evidence { bears_on(was, entry, cause_id) == bears_on(now, entry, cause_id) })
+
+  (before, after) = (was.lineage(cause_id), now.lineage(cause_id))
+  before == after or evidence.all(entry => before.has(entry.cause_id) == after.has(entry.cause_id))
 }
 
 // ## What the claims mean

@@ -148,7 +148,7 @@ fn check_hides_nothing(drawn: Tree, redrawn: Tree, evidence: [Evidence], rulings
   for cause_id, ruling in record.in_force(rulings) {
     check_stays(drawn, redrawn, cause_id)
     gets_branches = drawn.is_cause(cause_id) and not redrawn.is_cause(cause_id)
-    if gets_branches and ruling.prevents_branching(drawn, evidence) {
+    if gets_branches and ruling.pins_its_cause(drawn, evidence) {
       title = drawn.title_of(cause_id)
       fail calls.invalid(
         "Rule that “{title}” is open, on all of its evidence, before you break it down."

@@ -61,26 +61,44 @@ fn shows_the_record(
 
   evidence.all(entry => new_tree.get(entry.cause_id) is not none)
     and record.in_force(rulings).all((cause_id, ruling) => {
-      may_branch =
-        not old_tree.is_cause(cause_id) or not ruling.prevents_branching(old_tree, evidence)
-      new_tree.is_cause(cause_id) or (may_branch and new_tree.get(cause_id) is not none)
+      stays_put =
+        new_tree.is_cause(cause_id) and record.bears_alike(old_tree, new_tree, evidence, cause_id)
+      if stays_put { return true }
+      is_pinned = old_tree.is_cause(cause_id) and ruling.pins_its_cause(old_tree, evidence)
+      not is_pinned and new_tree.get(cause_id) is not none
     })
 }
 
-// A branch with evidence or a ruling stays. A cause only becomes an explanation if its ruling,
-// which then stops counting, kept it open and isn't marked.
+// A branch with evidence or a ruling stays. A cause that's ruled out, confirmed or marked stays a
+// cause, and the same evidence bears on it.
 pub spec fn hides_nothing(was: Tree, now: Tree, evidence: [Evidence], rulings: [Ruling]) -> Bool {
   opaque
   (every entry in evidence { now.with_id(entry.cause_id) is not none })
     and (every id: Text {
       if record.latest_on(rulings, id) is some(ruling) {
-        is_set_aside = was.is_cause(id) and not now.is_cause(id)
+        is_pinned = ruling.verdict != :open or record.is_marked(was, evidence, rulings, id)
         now.with_id(id) is not none
-          and (if is_set_aside {
-            ruling.verdict == :open and not record.is_marked(was, evidence, rulings, id)
+          and (if was.is_cause(id) and is_pinned {
+            now.is_cause(id)
+              and (every entry in evidence {
+                record.bears_on(was, entry, id) == record.bears_on(now, entry, id)
+              })
           })
       }
     })
+}
+
+pub proof fn no_redrawing_clears_a_mark(
+  was: Tree,
+  now: Tree,
+  evidence: [Evidence],
+  rulings: [Ruling],
+  id: Text,
+) {
+  require hides_nothing(was, now, evidence, rulings)
+  claim if was.is_cause(id) and record.is_marked(was, evidence, rulings, id) {
+    now.is_cause(id) and record.is_marked(now, evidence, rulings, id)
+  }
 }
 
 fn State.has_cause(self, id: Str, cause_id: Str) -> Bool {

@@ -230,6 +230,20 @@ test "redrawing hides no evidence, ruling or mark" {
   ])) == (verdict == :open and seen_through == 1)
 }
 
+test "redrawing doesn't change which evidence bears on a decided or marked cause" {
+  (inside_power, outside_power): (List<(Str, Str)>, List<(Str, Str)>) =
+    ([("power", "top"), ("cell", "power")], [("power", "top"), ("cell", "top")])
+  moves_out = each(true, false)
+  (was, now) = if moves_out { (inside_power, outside_power) } else { (outside_power, inside_power) }
+  (verdict, seen_through) = (each(Standing.all), each(0, 1))
+  var ruled = sample()
+  draw(edit ruled, was)
+  rule(edit ruled, "cell", verdict: verdict, seen_through: seen_through)
+  is_marked = moves_out and seen_through == 0
+  expect is_allowed("ann", before: ruled, db => draw(edit db, now))
+    == (verdict == :open and not is_marked)
+}
+
 fn event(id: Str, person_id: Str, deed: Str) -> Private<Event> {
   at = Moment.epoch()
   Private(id, Event { person_id, at, topic: :team, deed, branch_id: none, quote: "", effect: "" })

@@ -27,6 +27,7 @@ test "the server accepts, refuses and shows just what a plain model does" (seed:
     team = crew_with_tree()
     var rng = random.new(seed)
     var story = Story { model: Model { branches: team.tree().branches }, team }
+    story.break_down("Power")
     for step in 0..60 {
       story.take_a_step(edit rng, step)
       if rng.below(40) == 0 {
@@ -42,6 +43,13 @@ test "the server accepts, refuses and shows just what a plain model does" (seed:
 
     story.expect_record()
   })
+}
+
+// Leaves evidence on an explanation, which random steps alone are slow to do.
+fn Story.break_down(edit self, title: Str) {
+  cause = drawing.find(@team.tree(), @team.branch(title))
+  @attach(cause, :against)
+  for part in 1..=2 { @add(cause, Title("{title} {part}")) }
 }
 
 fn Story.take_a_step(edit self, edit rng: random.Rng, step: Int) {
@@ -93,7 +101,8 @@ fn Story.may_redraw(self, branches: [Branch]) -> Bool {
       @model.verdicts.has(branch.id) or @model.entries.any(entry => entry.cause_id == branch.id)
     is_held = (@model.tally(branch).verdict else :open) != :open or @model.is_marked(branch)
     if branches.any(it => it.id == branch.id) {
-      not is_held or redrawn.is_cause(branch)
+      not is_held
+        or (redrawn.is_cause(branch) and redrawn.bearing_on(branch) == @model.bearing_on(branch))
     } else {
       not has_record
     }
