@@ -28,7 +28,7 @@ Staff and admins look after accounts. That doesn't let them into any investigati
 2. An explanation that could still be true, given the rulings, is never shown as ruled out.
 3. Open causes are ranked by how much of the tree disproving each one would close. That counts boxes, one each: the cause, each explanation that falls with it, the fault included, and everything under those that was still in play.
 4. Only the lead makes rulings, and only the lead draws the tree. She rules on each cause, and not on each piece of evidence: she rules it out, confirms it or keeps it open.
-5. A ruling is marked for another look whenever evidence that bears on its cause arrives unseen by the lead. The evidence that *bears on* a cause is its own, and that left on any explanation above it, at any height. That includes evidence that arrives while she's writing the ruling, her own later evidence, and a withdrawal. Only a new ruling clears the mark. A marked ruling still counts, and whatever has fallen only because of one says so.
+5. A ruling is marked for another look whenever evidence that bears on its cause arrives unseen by the lead. The evidence that *bears on* a cause is its own, and that left on any explanation above it, at any height. That includes evidence that arrives while she's writing the ruling, her own later evidence, and a withdrawal. Only a new ruling clears the mark, and no redrawing does. A marked ruling still counts, and whatever has fallen only because of one says so.
 6. Evidence and rulings are only added to the causes at the tips.
 7. Only the lead and the engineers attach evidence, each in their own name.
 8. Evidence, rulings and the history are never changed or erased, and nor is a branch that has evidence or a ruling removed.
@@ -59,7 +59,9 @@ Staff and admins look after accounts. That doesn't let them into any investigati
 - Confirmations carry up too. An explanation that needs all is confirmed when all of its branches are, and one that needs just one when any is. That closes none of its rivals, since a probe can have two faults.
 - An undecided cause under a fallen explanation "no longer matters", and isn't ranked. It can still get evidence and rulings.
 - Causes that would close as much as each other share a place in the ranking, and are listed in the tree's order.
-- Rewording or moving a cause keeps its evidence and its ruling. The history has the old title.
+- Rewording or moving a cause keeps its own evidence and its ruling. The history has the old title.
+- A move is refused if it would change which evidence bears on a cause that's ruled out, confirmed or marked. The refusal names one such cause, and tells the lead to rule it open first.
+- A kept-open cause that's moved is marked just when evidence that now bears on it is numbered beyond what the lead had seen. So older evidence on its new explanation doesn't mark it, though she's shown that when she next rules.
 - However a branch is selected, even if it already was, the diagram keeps its zoom and moves the box as near its middle as the picture's edges allow. A box that's too large for the pane has its middle shown. Nothing moves if the box is already wholly in sight, or if "Survivors only" hides it.
 - When the diagram opens, its boxes are laid out again or its pane changes size, the selected box is kept in sight, unless the person has dragged or zoomed since selecting it. If no box would be in sight, the nearest is brought in. If the tree has shrunk, the zoom comes down to the most that it now allows.
 - On a phone, the tree stays above an open branch's details. The outline is shorter then, to leave room for them.

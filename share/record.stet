@@ -73,13 +73,23 @@ pub fn Ruling.pins_its_cause(self, drawn: Tree, evidence: [Evidence]) -> Bool {
   @verdict != :open or @unseen(drawn, evidence) > 0
 }
 
-// Whether the same evidence bears on a cause in both trees.
-pub fn bears_alike(was: Tree, now: Tree, evidence: [Evidence], cause_id: Str) -> Bool {
+// The ids of the branches that have evidence of their own.
+pub fn holders(evidence: [Evidence]) -> Set<Text> {
+  claim every entry in evidence { result.has(entry.cause_id) }
+  claim every id in result {
+    any entry in evidence { entry.cause_id == id }
+  }
+
+  Set.of(evidence.map(entry => entry.cause_id))
+}
+
+// Whether the evidence of the same `holders` bears on a cause in both trees.
+pub fn bears_alike(was: Tree, now: Tree, holders: Set<Text>, cause_id: Str) -> Bool {
   claim result
-    == (every entry in evidence { bears_on(was, entry, cause_id) == bears_on(now, entry, cause_id) })
+    == (every id in holders { was.is_in_limb(cause_id, id) == now.is_in_limb(cause_id, id) })
 
   (before, after) = (was.lineage(cause_id), now.lineage(cause_id))
-  before == after or evidence.all(entry => before.has(entry.cause_id) == after.has(entry.cause_id))
+  (before + after).all(id => not holders.has(id) or before.has(id) == after.has(id))
 }
 
 // ## What the claims mean
@@ -91,6 +101,18 @@ pub spec fn latest_on(rulings: [Ruling], cause_id: Str) -> Ruling? {
 // The evidence that bears on a cause is its own, and what's left on any explanation above it.
 pub spec fn bears_on(drawn: Tree, entry: Evidence, cause_id: Str) -> Bool {
   drawn.is_in_limb(cause_id, entry.cause_id)
+}
+
+pub spec fn has_the_same_bearing(
+  was: Tree,
+  now: Tree,
+  evidence: [Evidence],
+  cause_id: Str,
+) -> Bool {
+  opaque
+  every entry in evidence {
+    bears_on(was, entry, cause_id) == bears_on(now, entry, cause_id)
+  }
 }
 
 // Whether any evidence bears on a cause that the lead hadn't seen when she last ruled on it.

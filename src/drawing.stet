@@ -145,13 +145,21 @@ fn check_hides_nothing(drawn: Tree, redrawn: Tree, evidence: [Evidence], rulings
   claim succeeds == state.hides_nothing(drawn, redrawn, evidence, rulings)
 
   for entry in evidence { check_stays(drawn, redrawn, entry.cause_id) }
+  holders = record.holders(evidence)
   for cause_id, ruling in record.in_force(rulings) {
     check_stays(drawn, redrawn, cause_id)
-    gets_branches = drawn.is_cause(cause_id) and not redrawn.is_cause(cause_id)
-    if gets_branches and ruling.pins_its_cause(drawn, evidence) {
+    is_still_a_cause = redrawn.is_cause(cause_id)
+    is_alike = record.bears_alike(drawn, redrawn, holders, cause_id)
+    prove is_alike == record.has_the_same_bearing(drawn, redrawn, evidence, cause_id)
+    if is_still_a_cause and is_alike { continue }
+    if drawn.is_cause(cause_id) and ruling.pins_its_cause(drawn, evidence) {
       title = drawn.title_of(cause_id)
       fail calls.invalid(
-        "Rule that “{title}” is open, on all of its evidence, before you break it down."
+        if is_still_a_cause {
+          "That move would change which evidence bears on “{title}”. Rule that it's open first."
+        } else {
+          "Rule that “{title}” is open, on all of its evidence, before you break it down."
+        }
       )
     }
   }

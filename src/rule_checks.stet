@@ -59,11 +59,12 @@ fn shows_the_record(
 ) -> Bool {
   claim result == hides_nothing(old_tree, new_tree, evidence, rulings)
 
+  holders = record.holders(evidence)
   evidence.all(entry => new_tree.get(entry.cause_id) is not none)
     and record.in_force(rulings).all((cause_id, ruling) => {
-      stays_put =
-        new_tree.is_cause(cause_id) and record.bears_alike(old_tree, new_tree, evidence, cause_id)
-      if stays_put { return true }
+      is_alike = record.bears_alike(old_tree, new_tree, holders, cause_id)
+      prove is_alike == record.has_the_same_bearing(old_tree, new_tree, evidence, cause_id)
+      if new_tree.is_cause(cause_id) and is_alike { return true }
       is_pinned = old_tree.is_cause(cause_id) and ruling.pins_its_cause(old_tree, evidence)
       not is_pinned and new_tree.get(cause_id) is not none
     })
@@ -79,10 +80,7 @@ pub spec fn hides_nothing(was: Tree, now: Tree, evidence: [Evidence], rulings: [
         is_pinned = ruling.verdict != :open or record.is_marked(was, evidence, rulings, id)
         now.with_id(id) is not none
           and (if was.is_cause(id) and is_pinned {
-            now.is_cause(id)
-              and (every entry in evidence {
-                record.bears_on(was, entry, id) == record.bears_on(now, entry, id)
-              })
+            now.is_cause(id) and record.has_the_same_bearing(was, now, evidence, id)
           })
       }
     })
