@@ -9,6 +9,7 @@ import ./drawing
 import ./evidence
 import ./investigations
 import ./main { play }
+import ./rulings
 
 // Reset needs just one of Power and Software. Bo attached E1 against Power, and Ann then broke that
 // into Battery and Regulator, of which it needs just one.
@@ -189,5 +190,35 @@ test "the outline tells the lead why a move is refused" with scenarios, test_tab
     tab.press_in(css("[role=tree]"), "alt+shift+left")
     expect tab.screen().contains(refusal("Regulator"))
     expect team.tree().under(team.branch("Power")).size == 2
+  })
+}
+
+test "a ruling isn't saved over older evidence that a move brought in while she was writing"
+    with scenarios, test_tabs {
+  play(() => {
+    team = broken_down()
+    team.bo.send(team.attaching("Software", :against))
+    tab = team.ann.open_tab(team.address("Software"))
+    tab.click("Make a ruling")
+    expect tab.texts(css("dialog .number")) == ["E2"]
+
+    // The move is made in her other tab. It either reaches this one, or overtakes the ruling.
+    move = team.moving("Software", "Power")
+    if each(true, false) {
+      team.ann.send(move)
+      wait(15s)
+      save_ruling(tab, "Rule it out")
+    } else {
+      tab.set_network(:late_request(5s))
+      save_ruling(tab, "Rule it out")
+      team.ann.send(move)
+      tab.set_network(:ok)
+      wait(30s)
+    }
+
+    expect team.cy.send(Server.rulings.list(team.id)).is_empty()
+    expect tab.texts(css("dialog .number")) == ["E2", "E1"]
+    tab.click("Save the ruling")
+    expect tab.texts(css(".ruling b")) == ["Ruled out"] and team.marked().is_empty()
   })
 }
