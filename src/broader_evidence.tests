@@ -222,3 +222,24 @@ test "a ruling isn't saved over older evidence that a move brought in while she 
     expect tab.texts(css(".ruling b")) == ["Ruled out"] and team.marked().is_empty()
   })
 }
+
+test "after any move, a ruling from an older screen is saved just if the same evidence bears on it"
+    with scenarios {
+  set_time_limit(2m)
+  play(() => {
+    team = broken_down()
+    team.bo.send(team.attaching("Regulator", :against))
+    team.draw("Regulator", ["Relay", "Fuse"])
+    team.draw("Reset", ["Clock"])
+    (cause, moved) = each(("Software", "Software"), ("Fuse", "Fuse"), ("Fuse", "Regulator"))
+    team.bo.send(team.attaching(cause, :against))
+    listing = Server.evidence.list(team.id, team.branch(cause))
+    (shown, ruling) = (team.ann.send(listing), team.ruling(cause, :ruled_out))
+    team.ann.send(team.moving(moved, each("Reset", "Power", "Battery", "Clock")))
+    if team.ann.send(listing) == shown {
+      team.ann.send(ruling)
+    } else {
+      expect team.ann.send(ruling) fails e and e.code == "changed_elsewhere"
+    }
+  })
+}
