@@ -61,6 +61,7 @@ Staff and admins look after accounts. That doesn't let them into any investigati
 - Causes that would close as much as each other share a place in the ranking, and are listed in the tree's order.
 - Rewording or moving a cause keeps its own evidence and its ruling. The history has the old title.
 - A move is refused if it would change which evidence bears on a cause that's ruled out, confirmed or marked. The refusal names one such cause, and tells the lead to rule it open first.
+- If a move changes which evidence bears on a cause while the lead is writing a ruling on it, her first try to save is refused, and the form shows the evidence as it now is.
 - A kept-open cause that's moved is marked just when evidence that now bears on it is numbered beyond what the lead had seen. So older evidence on its new explanation doesn't mark it, though she's shown that when she next rules.
 - However a branch is selected, even if it already was, the diagram keeps its zoom and moves the box as near its middle as the picture's edges allow. A box that's too large for the pane has its middle shown. Nothing moves if the box is already wholly in sight, or if "Survivors only" hides it.
 - When the diagram opens, its boxes are laid out again or its pane changes size, the selected box is kept in sight, unless the person has dragged or zoomed since selecting it. If no box would be in sight, the nearest is brought in. If the tree has shrunk, the zoom comes down to the most that it now allows.

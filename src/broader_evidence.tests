@@ -243,3 +243,17 @@ test "after any move, a ruling from an older screen is saved just if the same ev
     }
   })
 }
+
+test "a move that she makes on the same screen doesn't hold up her next ruling"
+    with scenarios, test_tabs {
+  play(() => {
+    team = broken_down()
+    tab = team.ann.open_tab(team.address("Software"))
+    tab.click("Outline")
+    tab.press_in(css("[role=tree]"), "alt+shift+right")
+    tab.click("Make a ruling")
+    expect tab.texts(css("dialog :is(.number, .broader)")) == e1_on_power
+    save_ruling(tab, "Rule it out")
+    expect tab.texts(css(".ruling b")) == ["Ruled out"] and team.marked().is_empty()
+  })
+}

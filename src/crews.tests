@@ -76,13 +76,19 @@ pub fn Crew.attaching(
   Server.evidence.attach(@id, @branch(cause), Seen.of(Text(cause)), stance, summary)
 }
 
+pub fn Crew.question(self, cause: Str) -> Seen<rulings.Question> {
+  cause_id = @branch(cause)
+  replaces = @cy.send(Server.rulings.list(@id, cause_id)).first()?.number
+  holders = @cy.send(Server.evidence.list(@id, cause_id)).map(exhibit => exhibit.cause_id)
+  broader = Set.of(holders.filter(it => it != cause_id))
+  Seen.of(rulings.Question { title: cause, replaces, broader })
+}
+
 // The call that the lead's page would make if she ruled on all that it shows now.
 pub fn Crew.ruling(self, cause: Str, verdict: Standing) -> ExportCall<()> {
   cause_id = @branch(cause)
-  replaces = @cy.send(Server.rulings.list(@id, cause_id)).first()?.number
   seen_through = @cy.send(Server.evidence.list(@id, cause_id)).first()?.number else 0
-  question = Seen.of(rulings.Question { title: cause, replaces })
-  Server.rulings.rule(@id, cause_id, question, seen_through, verdict, "The data says so")
+  Server.rulings.rule(@id, cause_id, @question(cause), seen_through, verdict, "The data says so")
 }
 
 pub fn Crew.rule(self, cause: Str, verdict: Standing) { @ann.send(@ruling(cause, verdict)) }

@@ -1,6 +1,7 @@
 // The lead's rulings on the causes.
 import calls { Seen }
 import server/backend { Tx, User }
+import ../share/board
 import ../share/changes
 import ../share/logic { Standing }
 import ../share/record { Ruling }
@@ -21,9 +22,11 @@ pub data ShownRuling {
   seen_through: Int,
 }
 
-// What the lead took herself to be ruling on: the cause's title, and the number of the ruling that
-// hers replaces. New evidence isn't part of this, since that marks a ruling and doesn't refuse it.
-pub data Question { title: Text, replaces: Int? }
+// What the lead took herself to be ruling on: the cause's title, the number of the ruling that hers
+// replaces, and the ids of the broader branches whose evidence she was shown. New evidence isn't
+// part of this, since that marks a ruling and doesn't refuse it. But a move can bring in old
+// evidence, which `seen_through` would take for seen.
+pub data Question { title: Text, replaces: Int?, broader: Set<Text> = Set() }
 
 // All of an investigation's rulings, or just one cause's. The newest comes first.
 export query list(user: User, db: State, id: Text, cause_id: Text? = none) -> List<ShownRuling> {
@@ -52,9 +55,12 @@ export mutation rule(
   reason: Reason,
 ) {
   lead = access.actor(db, tx, id, :rule)
-  cause = drawing.find_cause(lead.tree(db), cause_id)
-  replaces = record.in_force(lead.rulings(db)).get(cause_id)?.number
-  question.check_unchanged(Question { title: cause.title, replaces })
+  (drawn, evidence, earlier) = (lead.tree(db), lead.evidence(db), lead.rulings(db))
+  cause = drawing.find_cause(drawn, cause_id)
+  replaces = record.in_force(earlier).get(cause_id)?.number
+  holders = record.holders(evidence)
+  broader = Set.of(drawn.lineage(cause_id).filter(it => it != cause_id and holders.has(it)))
+  question.check_unchanged(Question { title: cause.title, replaces, broader })
   if not 0 <= seen_through <= db.evidence.count_under(id) {
     fail calls.invalid("A ruling can't rest on evidence that hasn't arrived.")
   }
@@ -65,7 +71,7 @@ export mutation rule(
     )
   }
 
-  effect = changes.of_ruling(lead.board(db), cause_id, verdict)
+  effect = changes.of_ruling(board.sum_up(drawn, evidence, earlier), cause_id, verdict)
   deed = "{verb(verdict)} “{cause.title}”"
   history.note(edit db, tx, lead, Deed {
     topic: :ruling,

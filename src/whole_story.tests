@@ -16,7 +16,7 @@ import ./drawing
 import ./evidence
 import ./investigations
 import ./main { play }
-import ./rulings { Question }
+import ./rulings
 
 data Story { team: Crew, model: Model, is_concluded: Bool = false }
 
@@ -154,8 +154,7 @@ fn Story.withdraw(edit self, number: Int) {
 }
 
 fn Story.rule(edit self, branch: Branch, verdict: Standing, seen: Int) {
-  replaces = @team.cy.send(Server.rulings.list(@team.id, branch.id)).first()?.number
-  question = Seen.of(Question { title: branch.title, replaces })
+  question = @team.question(branch.title)
   call = Server.rulings.rule(@team.id, branch.id, question, seen, verdict, "The data says so")
   if @tries(call, @model.is_cause(branch) and seen <= @model.entries.size) {
     @model.rule(branch.id, verdict, seen)

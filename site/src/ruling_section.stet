@@ -17,8 +17,11 @@ pub view RulingSection(
   exhibits: List<Exhibit>,
   may_rule: Bool,
 ) {
-  live question =
-    calls.deciding_on(Question { title: cause.branch.title, replaces: rulings.first()?.number })
+  live question = calls.deciding_on(Question {
+    title: cause.branch.title,
+    replaces: rulings.first()?.number,
+    broader: Set.of(exhibits.map(exhibit => exhibit.cause_id).filter(it => it != cause.id)),
+  })
   var is_ruling = false
 
   <section class="stack" aria-label="Ruling">
