@@ -5,7 +5,7 @@ import server/scenarios
 import ../share/board { Box }
 import ../share/logic { Gate, Standing }
 import ../share/plain_model { Model }
-import ./crews { Crew, crew_with_tree }
+import ./crews { Crew, crew, crew_with_tree }
 import ./drawing
 import ./main { play }
 
@@ -35,6 +35,77 @@ test "what has fallen only because of a marked ruling says so, in the outline, l
           and tab.is_visible("This rests on a ruling that needs another look.")
       }
     }
+  })
+}
+
+// Reset needs just one of Brownout and Software. Brownout needs all of its three, and Ann has ruled
+// out Heater on.
+fn brownout() -> Crew {
+  team = crew()
+  team.draw("Reset", ["Brownout", "Software"])
+  team.draw("Brownout", ["Heater on", "Weak battery", "Cold start"])
+  team.ann.send(Server.drawing.set_gate(team.id, team.branch("Brownout"), :needs_all))
+  team.rule("Heater on", :ruled_out)
+  team
+}
+
+const changes_nothing = "An explanation above this has fallen, so settling it would change nothing."
+
+const may_matter =
+  "An explanation above this has fallen, but may come back, so this may matter again."
+
+test "what no longer matters only because of a marked ruling says so, wherever its status is"
+    with scenarios, test_tabs {
+  set_time_limit(2m)
+  play(() => {
+    team = brownout()
+    is_marked = each(false, true)
+    if is_marked { team.bo.send(team.attaching("Heater on", :in_favor)) }
+    tab = team.cy.open_tab("/investigations/{team.id}")
+    expect tab.texts(css(".ranking li")) == ["1 Software Closes 2 What if?"]
+    expect tab.texts(css(".legend li")) == ["1 open", "2 no longer matter", "1 ruled out"]
+
+    for cause in ["Weak battery", "Cold start"] {
+      tab.visit(team.address(cause))
+      expect tab.has_text(css(".details header"), "In doubt") == is_marked
+      expect tab.is_visible(may_matter) == is_marked
+        and tab.is_visible(changes_nothing) != is_marked
+    }
+
+    tab.visit(team.address("Brownout"))
+    for (button, place) in [
+      ("Diagram", ".box"), ("Outline", ".line"), ("Outline", ".links li"), ("Report", ".finding"),
+    ] {
+      tab.click(button)
+      rows = tab.texts(css(place, showing: "No longer matters"))
+      expect rows.map(row => row.contains("In doubt")) == [is_marked, is_marked]
+    }
+  })
+}
+
+test "the warnings go once the explanation falls anyway" with scenarios, test_tabs {
+  play(() => {
+    team = brownout()
+    team.bo.send(team.attaching("Heater on", :in_favor))
+    team.rule("Cold start", :ruled_out)
+    tab = team.cy.open_tab(team.address("Weak battery"))
+    expect tab.is_visible(changes_nothing) and not tab.screen().contains("In doubt")
+    expect tab.texts(css(".box:has(.flag)")) == ["Heater on Ruled out Another look"]
+  })
+}
+
+test "a box's own mark comes before its doubt" with scenarios, test_tabs {
+  play(() => {
+    team = brownout()
+    team.rule("Weak battery", :open)
+    for cause in ["Heater on", "Weak battery"] { team.bo.send(team.attaching(cause, :in_favor)) }
+    tab = team.cy.open_tab(team.address("Weak battery"))
+    expect tab.is_visible(may_matter)
+    expect tab.texts(css(".box", showing: "Weak battery"))
+      == ["Weak battery No longer matters Another look"]
+    tab.click("Report")
+    expect tab.texts(css(".finding > .row", showing: "Weak battery"))
+      == ["Weak battery No longer matters Needs another look In doubt"]
   })
 }
 
