@@ -177,7 +177,8 @@ fn Board.add_boxes(
   proved require @is_weighed_as(node, supposed, :all)
   proved require @is_weighed_as(firm, supposed, :unmarked) and firm.id == node.id
   proved require depth == @tree.depth(node.id)
-  proved require @is_in_play(node.id, supposed) == (is_reached and node.standing != :ruled_out)
+  proved require @is_in_play(node.id, supposed, :all)
+    == (is_reached and node.standing != :ruled_out)
   proved require every id, box in boxes { box.id == id and @is_right(box, supposed) }
   claim every id, box in boxes { box.id == id and @is_right(box, supposed) }
   claim boxes.has(node.id) and (every id, _ in old boxes { boxes.has(id) })

@@ -55,15 +55,15 @@ pub spec fn Board.verdict(self, id: Str, heeded: Heeded) -> Standing {
 }
 
 // A branch is in play unless it, or an explanation above it, has fallen.
-pub spec fn Board.is_in_play(self, id: Str, supposed: [Text]) -> Bool {
+pub spec fn Board.is_in_play(self, id: Str, supposed: [Text], heeded: Heeded) -> Bool {
   decreases @tree.depth(id)
 
   proof tree.is_well_formed(@tree)
 
   branch = @tree.with_id(id) else return false
-  if @standing(id, supposed, :all) == :ruled_out { return false }
+  if @standing(id, supposed, heeded) == :ruled_out { return false }
   parent = branch.parent else return true
-  @is_in_play(parent, supposed)
+  @is_in_play(parent, supposed, heeded)
 }
 
 // Whether a box says the right things about its branch.
@@ -77,8 +77,13 @@ pub spec fn Board.is_right(self, box: Box, supposed: [Text]) -> Bool {
     and (box.status == :ruled_out) == (standing == :ruled_out)
     and (box.status == :confirmed) == (standing == :confirmed)
     and (box.status == :open) == (standing == :open and box.is_in_play)
-    and box.is_in_play == @is_in_play(box.id, supposed)
-    and box.is_in_doubt == (is_explanation and standing != @standing(box.id, supposed, :unmarked))
+    and box.is_in_play == @is_in_play(box.id, supposed, :all)
+    and box.is_in_doubt
+      == if box.status == :moot {
+        @is_in_play(box.id, supposed, :unmarked)
+      } else {
+        is_explanation and standing != @standing(box.id, supposed, :unmarked)
+      }
     and box.is_supposed == supposed.has(box.id)
     and box.tally == (@tallies.get(box.id) else Tally {})
 }
@@ -115,6 +120,22 @@ pub proof fn the_truth_is_shown(summed: Board, real: Set<Text>, id: Text) {
     summed.standing(id, [], :all) == summed.verdict(id, :all)
       and summed.standing(id, [], :unmarked) == summed.verdict(id, :unmarked)
   }
+}
+
+// If only the marked rulings are wrong, a box that "no longer matters" with no warning is part of
+// an explanation that really is false.
+pub proof fn nothing_is_dismissed_in_silence(summed: Board, real: Set<Text>, id: Text) {
+  require summed.tree.with_id(id) is not none and fits_the_gates(summed.tree, real)
+  require summed.has_right_rulings(real, :unmarked)
+  claim if summed.outlook().boxes.get(id) is some(box) and box.status == :moot {
+    box.is_in_doubt or is_in_a_false_limb(summed.tree, real, id)
+  }
+
+  only_the_false_leaves_play(summed, real, id)
+}
+
+spec fn is_in_a_false_limb(drawn: Tree, real: Set<Text>, id: Text) -> Bool {
+  any top in drawn.branches { drawn.is_in_limb(id, top.id) and not real.has(top.id) }
 }
 
 spec fn fits_the_gates(drawn: Tree, real: Set<Text>) -> Bool {
@@ -180,11 +201,11 @@ pub proof fn the_ranking_is_right(summed: Board, supposed: [Text], top: Node) {
 
 // A fault with nothing under it counts as one, though the page then shows no ranking.
 spec fn Board.is_open_cause(self, id: Str, supposed: [Text]) -> Bool {
-  @is_in_play(id, supposed)
+  @is_in_play(id, supposed, :all)
     and @standing(id, supposed, :all) == :open
     and not (any branch in @tree.branches { branch.parent == id })
 }
 
 spec fn Board.would_close(self, id: Str, supposed: [Text], cause_id: Text) -> Bool {
-  @is_in_play(id, supposed) and not @is_in_play(id, supposed + [cause_id])
+  @is_in_play(id, supposed, :all) and not @is_in_play(id, supposed + [cause_id], :all)
 }

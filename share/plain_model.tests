@@ -133,7 +133,8 @@ pub fn Model.boxes(self) -> List<Box> {
     is_cause: @is_cause(branch),
     status: @status(branch),
     is_in_play: @is_in_play(branch),
-    is_in_doubt: not @is_cause(branch) and firm.standing(branch) != @standing(branch),
+    is_in_doubt: (not @is_cause(branch) and firm.standing(branch) != @standing(branch))
+      or (@status(branch) == :moot and firm.is_in_play(branch)),
     is_supposed: @disproved.has(branch.id),
     tally: @tally(branch),
   })

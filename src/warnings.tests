@@ -156,14 +156,19 @@ fn ruled_at_random(team: Crew, seed: Int) -> Model {
 // `about` is the box that the screen's heading speaks of.
 fn expect_warnings(tab: BrowserTab, boxes: [Box], about: Box) {
   expect tab.is_visible("This rests on a ruling that needs another look.") == about.is_in_doubt
+  expect tab.is_visible(may_matter) == (about.status == :moot and about.is_in_doubt)
+  expect tab.is_visible(changes_nothing) == (about.status == :moot and not about.is_in_doubt)
 
   // Every status has an icon, so a new place that shows one has to be added here.
   rows = tab.texts(css(":is(.box, .line, .links > li, .finding > .row):has(.status-icon)"))
   expect tab.count(css(".status-icon")) == rows.size + tab.count(css("header .status-icon"))
+  findings = tab.texts(css(".finding > .row"))
   for row in rows {
     box = boxes.first_where(it => row.starts_with(it.branch.title)) else panic("no box for {row}")
     is_marked = box.tally.verdict is not none and box.tally.unseen > 0
-    expect row.contains("In doubt") == box.is_in_doubt
+
+    // Only the report's own row for a branch has room for both warnings.
+    expect row.contains("In doubt") == (box.is_in_doubt and (findings.has(row) or not is_marked))
     expect row.lower_ascii().contains("another look") == is_marked
   }
 }

@@ -126,3 +126,16 @@ proof fn standing_agrees(summed: Board, real: Set<Text>, id: Text, heeded: Heede
     }
   }
 }
+
+proof fn only_the_false_leaves_play(summed: Board, real: Set<Text>, id: Text) {
+  require summed.tree.with_id(id) is not none and fits_the_gates(summed.tree, real)
+  require summed.has_right_rulings(real, :unmarked)
+  decreases summed.tree.depth(id)
+  claim summed.is_in_play(id, [], :unmarked) or is_in_a_false_limb(summed.tree, real, id)
+
+  tree.is_well_formed(summed.tree)
+  standing_agrees(summed, real, id, :unmarked)
+  if summed.tree.with_id(id)?.parent is some(parent) {
+    only_the_false_leaves_play(summed, real, parent)
+  }
+}

@@ -50,7 +50,7 @@ proof fn supposes_one_more(
 }
 
 spec fn Board.is_sought(self, id: Str, supposed: [Text], sought: Sought) -> Bool {
-  if sought == :boxes { @is_in_play(id, supposed) } else { @is_open_cause(id, supposed) }
+  if sought == :boxes { @is_in_play(id, supposed, :all) } else { @is_open_cause(id, supposed) }
 }
 
 proof fn lists_the_tree(summed: Board, top: Node, supposed: [Text]) {
@@ -94,9 +94,9 @@ spec fn is_within(drawn: Tree, id: Text, limb_id: Text) -> Bool {
 }
 
 proof fn ancestors_are_in_play(summed: Board, id: Text, supposed: [Text], depth: Int) {
-  require summed.is_in_play(id, supposed) and 0 <= depth <= summed.tree.depth(id)
+  require summed.is_in_play(id, supposed, :all) and 0 <= depth <= summed.tree.depth(id)
   decreases summed.tree.depth(id) - depth
-  claim summed.is_in_play(ancestor(summed.tree, id, depth), supposed)
+  claim summed.is_in_play(ancestor(summed.tree, id, depth), supposed, :all)
   claim summed.tree.depth(ancestor(summed.tree, id, depth)) == depth
 
   tree.is_well_formed(summed.tree)
@@ -126,7 +126,7 @@ proof fn misses_nothing(summed: Board, node: Node, supposed: [Text], sought: Sou
 
 proof fn lists_only_its_own(summed: Board, node: Node, supposed: [Text], sought: Sought) {
   require summed.is_weighed_as(node, supposed, :all)
-  require summed.is_in_play(node.id, supposed) == (node.standing != :ruled_out)
+  require summed.is_in_play(node.id, supposed, :all) == (node.standing != :ruled_out)
   claim every id in still_in_play(node, sought) {
     summed.is_sought(id, supposed, sought) and is_within(summed.tree, id, node.id)
   }

@@ -22,6 +22,7 @@ pub view RulingSection(
     replaces: rulings.first()?.number,
     broader: Set.of(exhibits.map(exhibit => exhibit.cause_id).filter(it => it != cause.id)),
   })
+
   var is_ruling = false
 
   <section class="stack" aria-label="Ruling">
