@@ -4,7 +4,6 @@
 The spec doesn't settle these. Each says what the app does today, and then the alternative. The first three can mislead a team, so please answer them before a release.
 
 2. **Should rewording a cause mark its ruling?** Today a ruled-out "Power" can be reworded as "Memory leak", which the report then shows as ruled out, with Power's evidence. Only the history has the old title. Marking it would also make the lead rule again after mending a typo.
-3. **Should a cause that "no longer matters" only because of a marked ruling say so?** Today the fallen explanation above it is in doubt, but the cause itself leaves the ranking, and says that settling it would change nothing. It could carry the warning too, or stay ranked.
 4. **Should strangers be able to join?** Today anyone can, and nobody is asked before they're added to a team. So a stranger can learn whether an address has an account, and its name. They can bury someone's list under thousands of investigations, which have to be left one at a time, or take a colleague's name, which is all that a lead is shown when she copies a team. Nor is there a limit on one account's calls or saved text, so one can fill the server's memory, or use gigabytes of disk for a while by redrawing a full tree. Setting `anyone_may_join` to false in share/joining.stet leaves all that to people whom staff have invited. Otherwise it needs invitations to teams, and quotas.
 5. **Who should take over from a lead whose account is disabled?** Today it's any engineer on the team. So an engineer who is also staff can disable the lead, take over and enable her again, which the history shows. And a team with only observers can't go on until she's enabled. Taking over could need a second person's word, and be open to an observer when there's no engineer.
 6. **Are 2,000 findings and 2,000 rulings enough for an investigation?** Any engineer can use up the findings, and a lead who has used up the rulings can't clear a mark to conclude. More would need the record to be read a page at a time.
@@ -28,7 +27,7 @@ Staff and admins look after accounts. That doesn't let them into any investigati
 2. An explanation that could still be true, given the rulings, is never shown as ruled out.
 3. Open causes are ranked by how much of the tree disproving each one would close. That counts boxes, one each: the cause, each explanation that falls with it, the fault included, and everything under those that was still in play.
 4. Only the lead makes rulings, and only the lead draws the tree. She rules on each cause, and not on each piece of evidence: she rules it out, confirms it or keeps it open.
-5. A ruling is marked for another look whenever evidence that bears on its cause arrives unseen by the lead. The evidence that *bears on* a cause is its own, and that left on any explanation above it, at any height. That includes evidence that arrives while she's writing the ruling, her own later evidence, and a withdrawal. Only a new ruling clears the mark, and no redrawing does. A marked ruling still counts, and whatever has fallen only because of one says so.
+5. A ruling is marked for another look whenever evidence that bears on its cause arrives unseen by the lead. The evidence that *bears on* a cause is its own, and that left on any explanation above it, at any height. That includes evidence that arrives while she's writing the ruling, her own later evidence, and a withdrawal. Only a new ruling clears the mark, and no redrawing does. A marked ruling still counts, and whatever has fallen, or no longer matters, only because of one says so.
 6. Evidence and rulings are only added to the causes at the tips.
 7. Only the lead and the engineers attach evidence, each in their own name.
 8. Evidence, rulings and the history are never changed or erased, and nor is a branch that has evidence or a ruling removed.
@@ -58,6 +57,7 @@ Staff and admins look after accounts. That doesn't let them into any investigati
 - Evidence can have one link, and one file of up to 10 MB. Each person can upload 1 GB in all.
 - Confirmations carry up too. An explanation that needs all is confirmed when all of its branches are, and one that needs just one when any is. That closes none of its rivals, since a probe can have two faults.
 - An undecided cause under a fallen explanation "no longer matters", and isn't ranked. It can still get evidence and rulings.
+- A box that no longer matters, but would be in play if every marked ruling were taken as open, is "In doubt", and its screen says that it may matter again. Its status, the totals and the ranking don't change. If it has its own "Another look", that takes the badge's place, except in the report's text, which gives both.
 - Causes that would close as much as each other share a place in the ranking, and are listed in the tree's order.
 - Rewording or moving a cause keeps its own evidence and its ruling. The history has the old title.
 - A move is refused if it would change which evidence bears on a cause that's ruled out, confirmed or marked. The refusal names one such cause, and tells the lead to rule it open first.

@@ -91,8 +91,8 @@ fn tally(own: [Evidence], withdrawn: Set<Int>, verdict: Standing?, unseen: Int) 
 // A box is `moot` if it hasn't been decided, but an explanation above it has fallen.
 pub type Status = open | confirmed | ruled_out | moot
 
-// A branch, with all that the page shows about it. An explanation `is_in_doubt` if it's only
-// decided because of rulings that are marked for another look.
+// A branch, with all that the page shows about it. It `is_in_doubt` if it's an explanation
+// that's only decided, or any box that's only moot, because of rulings that are marked.
 pub data Box {
   key id: Text,
   branch: Branch,
@@ -138,7 +138,7 @@ pub fn Board.outlook(self, supposed: [Text] = []) -> Outlook {
   top = @weigh(supposed, :all)
   var boxes = Map<Text, Box>()
   proof tree.is_well_formed(@tree)
-  @add_boxes(edit boxes, supposed, top, @weigh(supposed, :unmarked), 0, true)
+  @add_boxes(edit boxes, supposed, top, @weigh(supposed, :unmarked), 0, true, true)
   prove every branch in @tree.branches { boxes.has(branch.id) } by {
     reaches_every_branch(@tree, boxes, branch)
   }
@@ -164,7 +164,8 @@ fn Board.weigh(self, supposed: [Text], heeded: Heeded) -> Node {
   top
 }
 
-// `firm` is the same part of the tree, without the marked rulings.
+// `firm` is the same part of the tree, without the marked rulings. A node is reached if nothing
+// above it has fallen.
 fn Board.add_boxes(
   self,
   edit boxes: Map<Text, Box>,
@@ -173,12 +174,15 @@ fn Board.add_boxes(
   firm: Node,
   depth: Int,
   is_reached: Bool,
+  is_firm_reached: Bool,
 ) {
   proved require @is_weighed_as(node, supposed, :all)
   proved require @is_weighed_as(firm, supposed, :unmarked) and firm.id == node.id
   proved require depth == @tree.depth(node.id)
   proved require @is_in_play(node.id, supposed, :all)
     == (is_reached and node.standing != :ruled_out)
+  proved require @is_in_play(node.id, supposed, :unmarked)
+    == (is_firm_reached and firm.standing != :ruled_out)
   proved require every id, box in boxes { box.id == id and @is_right(box, supposed) }
   claim every id, box in boxes { box.id == id and @is_right(box, supposed) }
   claim boxes.has(node.id) and (every id, _ in old boxes { boxes.has(id) })
@@ -190,14 +194,20 @@ fn Board.add_boxes(
 
   proof tree.is_well_formed(@tree)
   is_in_play = is_reached and node.standing != :ruled_out
+  is_firm_in_play = is_firm_reached and firm.standing != :ruled_out
+  status = status_of(node.standing, is_in_play)
   box = Box {
     id: node.id,
     branch: @tree.get(node.id) else panic("the node was made from this tree"),
     depth,
     is_cause: node.is_cause() and depth > 0,
-    status: status_of(node.standing, is_in_play),
+    status,
     is_in_play,
-    is_in_doubt: not node.is_cause() and node.standing != firm.standing,
+    is_in_doubt: if status == :moot {
+      is_firm_in_play
+    } else {
+      not node.is_cause() and node.standing != firm.standing
+    },
     is_supposed: supposed.has(node.id),
     tally: @tallies.get(node.id) else Tally {},
   }
@@ -216,7 +226,15 @@ fn Board.add_boxes(
       }
     }
 
-    @add_boxes(edit boxes, supposed, below, firm.branches[i], depth + 1, is_in_play)
+    @add_boxes(
+      edit boxes,
+      supposed,
+      below,
+      firm.branches[i],
+      depth + 1,
+      is_in_play,
+      is_firm_in_play,
+    )
   }
 }
 

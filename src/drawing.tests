@@ -162,7 +162,7 @@ test "the diagram shows how each box stands, and can hide what has fallen"
       "Overrun Ruled out Needs all In doubt",
       "Late task Confirmed Needs just one",
       "Bus storm Confirmed",
-      "Slow patch No longer matters",
+      "Slow patch No longer matters In doubt",
       "No guard Ruled out Another look",
     ]
     expect tab.texts(css(".gate")) == ["ONE", "ALL", "ONE"]

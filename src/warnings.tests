@@ -27,7 +27,7 @@ test "what has fallen only because of a marked ruling says so, in the outline, l
       "causes" => {
         tab.visit(team.address("Overrun"))
         expect tab.texts(css(".links li"))
-          == ["Late task No longer matters", "No guard Another look Ruled out"]
+          == ["Late task In doubt No longer matters", "No guard Another look Ruled out"]
       }
       else => {
         tab.click("Report")

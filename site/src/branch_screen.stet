@@ -71,6 +71,7 @@ view BranchHeader(id: Text, board: Board, outlook: Outlook, box: Box, may_draw: 
     <div class="row">
       <span class="eyebrow">{labels.kind_label(box)}</span>
       <StatusBadge box={box}/>
+      if box.status is :moot { <labels.WarningBadge box={box}/> }
       if may_draw { <BranchMenu id={id} board={board} box={box}/> }
     </div>
     <h2>{box.branch.title}</h2>
@@ -84,7 +85,11 @@ view BranchHeader(id: Text, board: Board, outlook: Outlook, box: Box, may_draw: 
     }
     if box.status is :moot {
       <p class="muted">
-        "An explanation above this has fallen, so settling it would change nothing."
+        if box.is_in_doubt {
+          "An explanation above this has fallen, but may come back, so this may matter again."
+        } else {
+          "An explanation above this has fallen, so settling it would change nothing."
+        }
       </p>
     }
   </header>
