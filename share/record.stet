@@ -17,8 +17,16 @@ pub data Finding { stance: Stance, summary: Sentence, details: Notes = "", link:
 
 pub type Content = finding(Finding) | withdrawal(number: Int, reason: Reason)
 
-// An investigation's evidence is numbered from 1, in the order that it arrived.
-pub data Evidence { number: Int, cause_id: Text, author_id: Text, at: Moment, content: Content }
+// An investigation's evidence is numbered from 1, in the order that it arrived. `made_under` is its
+// branch's title at the time, which the oldest entries and rulings were saved without.
+pub data Evidence {
+  number: Int,
+  cause_id: Text,
+  author_id: Text,
+  at: Moment,
+  content: Content,
+  made_under: Text? = none,
+}
 
 pub fn Evidence.stance(self) -> Stance? {
   if @content is :finding(finding) { finding.stance } else { none }
@@ -45,6 +53,7 @@ pub data Ruling {
   verdict: Standing,
   reason: Reason,
   seen_through: Int,
+  made_under: Text? = none,
 }
 
 // The latest ruling on each cause, by the cause's id. `rulings` has the oldest first.

@@ -1,7 +1,11 @@
 // A finding or a ruling gives the title that it was made under, while its branch has another.
+import calls { Edit }
+import random
 import test_tabs { BrowserTab, css }
 import server/scenarios { kill, start }
+import ../share/texts { Title }
 import ./crews { Crew, crew }
+import ./drawing { Wording }
 import ./investigations
 import ./main { play }
 
@@ -61,5 +65,76 @@ test "the form to reword a branch warns just if it has evidence or a ruling of i
     expect tab.is_visible(
       "Its evidence and rulings will stay with it. A different cause needs a new branch."
     ) == (title is "Power" | "Fuse" | "Software")
+  })
+}
+
+// The titles that each finding and ruling was made under, oldest first, and the cause's title now.
+data Past { title: Title, findings: List<Text> = [], rulings: List<Text> = [] }
+
+const titles: List<Title> = ["Power", "power", "Memory leak"]
+
+// It ends with a finding, so that the ruling in force is waiting for the lead.
+fn reworded_at_random(team: Crew, seed: Int) -> Past {
+  var rng = random.new(seed), past = Past { title: "Power" }
+  team.draw("Reset", [past.title])
+  for step in 0..9 {
+    if step % 2 == 0 {
+      team.bo.send(team.attaching(past.title, :against))
+      past.findings.push(past.title)
+    } else {
+      team.rule(past.title, :open)
+      past.rulings.push(past.title)
+    }
+
+    title = titles[rng.below(titles.size)]
+    change = Edit.of(Wording { title: past.title, notes: "" }, Wording { title, notes: "" })
+    _ = team.ann.send(Server.drawing.reword(team.id, team.branch(past.title), change))
+    past.title = title
+  }
+
+  past
+}
+
+// Each of the rows at `place` has to give its old title if it has one, and else none.
+fn Past.expect_titles(self, tab: BrowserTab, place: Str, made_under: [Text]) {
+  rows = tab.texts(css(place))
+  expect rows.size == made_under.size
+  for i, row in rows {
+    expect if made_under[i] == @title {
+      not row.contains("Made under")
+    } else {
+      row.contains(under(made_under[i]))
+    }
+  }
+}
+
+test "after any rewordings, each place that shows a finding or a ruling gives just its old title"
+    with scenarios, test_tabs {
+  set_time_limit(2m)
+  seed = each(0..6)
+  play(() => {
+    team = crew()
+    past = reworded_at_random(team, seed)
+    (findings, in_force) = (past.findings.reversed(), past.rulings[3..])
+    tab = team.ann.open_tab(team.address(past.title))
+    tab.click("3 earlier rulings")
+    past.expect_titles(tab, ".ruling", past.rulings.reversed())
+    past.expect_titles(tab, ".exhibit", findings)
+    tab.click("Rule again")
+    past.expect_titles(tab, "dialog .exhibit", findings)
+    tab.click("Cancel")
+    tab.click("Overview")
+    past.expect_titles(tab, ".waiting li", in_force)
+    tab.click("Evidence")
+    past.expect_titles(tab, "tbody tr", findings)
+    tab.click("Report")
+    past.expect_titles(tab, ".ruling", in_force)
+    past.expect_titles(tab, ".exhibit", past.findings)
+
+    // A narrower cause shows the same findings, as broader evidence.
+    team.rule(past.title, :open)
+    team.draw(past.title, ["Battery"])
+    tab.visit(team.address("Battery"))
+    past.expect_titles(tab, ".exhibit", findings)
   })
 }

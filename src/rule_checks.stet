@@ -169,6 +169,23 @@ spec fn is_news_to_every_ruling(before: State, after: State) -> Bool {
   }
 }
 
+// Rewording the branch later then can't change what they were about.
+fn titles_are_saved(before: State, after: State) -> Bool {
+  evidence_is = after.evidence.all_changes(before.evidence, (key, _, row) => {
+    entry = inside(row else return false)
+    after.has_title(key.0, entry.cause_id, entry.made_under)
+  })
+
+  evidence_is and after.rulings.all_changes(before.rulings, (key, _, row) => {
+    ruling = inside(row else return false)
+    after.has_title(key.0, ruling.cause_id, ruling.made_under)
+  })
+}
+
+fn State.has_title(self, id: Str, branch_id: Str, title: Text?) -> Bool {
+  @trees.get(id) is some(drawn) and title == inside(drawn).title_of(branch_id)
+}
+
 // ## The conclusion
 
 fn concludes_without_marks(before: State, after: State) -> Bool {

@@ -108,6 +108,12 @@ pub State is saved_state.Stored {
       }
     }
 
+    kept_titles = tx.keeps_rule(
+      "evidence and rulings are saved with their branch's title",
+      titles_are_saved(before, after),
+    )
+    proved require kept_titles
+
     kept_numbers = tx.keeps_rule(
       "evidence, rulings and the history are numbered from 1, by their keys",
       is_numbered_in_order(before, after),

@@ -24,8 +24,9 @@ fn attach(
   cause_id: Str,
   author_id: Str,
   content: Content = a_finding,
+  made_under: Text? = "A branch",
 ) {
-  entry = Evidence { number, cause_id, author_id, at: Moment.epoch(), content }
+  entry = Evidence { number, cause_id, author_id, at: Moment.epoch(), content, made_under }
   db.evidence.put(("reset", number), Private("reset", entry))
 }
 
@@ -181,6 +182,7 @@ fn rule(
   verdict: Standing = :ruled_out,
   seen_through: Int = 1,
   number: Int = 1,
+  made_under: Text? = "A branch",
 ) {
   ruling = Ruling {
     number,
@@ -190,6 +192,7 @@ fn rule(
     verdict,
     reason: "Why",
     seen_through,
+    made_under,
   }
 
   db.rulings.put(("reset", number), Private("reset", ruling))
@@ -214,6 +217,13 @@ test "no ruling has seen evidence that comes after it" {
   refusal = "no ruling has seen evidence that comes after it"
   expect broken_rule("ann", db => rule(edit db, "power", seen_through: 2)) == refusal
   expect broken_rule("bo", db => attach(edit db, 0, "power", "bo")) == refusal
+}
+
+test "evidence and rulings are saved with their branch's title" {
+  refusal = "evidence and rulings are saved with their branch's title"
+  title = each(none, some(Text("Reset")))
+  expect broken_rule("bo", db => attach(edit db, 2, "power", "bo", made_under: title)) == refusal
+  expect broken_rule("ann", db => rule(edit db, "power", made_under: title)) == refusal
 }
 
 test "redrawing hides no evidence, ruling or mark" {
