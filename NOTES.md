@@ -3,7 +3,6 @@
 ## Open questions
 The spec doesn't settle these. Each says what the app does today, and then the alternative. The first three can mislead a team, so please answer them before a release.
 
-2. **Should rewording a cause mark its ruling?** Today a ruled-out "Power" can be reworded as "Memory leak", which the report then shows as ruled out, with Power's evidence. Only the history has the old title. Marking it would also make the lead rule again after mending a typo.
 4. **Should strangers be able to join?** Today anyone can, and nobody is asked before they're added to a team. So a stranger can learn whether an address has an account, and its name. They can bury someone's list under thousands of investigations, which have to be left one at a time, or take a colleague's name, which is all that a lead is shown when she copies a team. Nor is there a limit on one account's calls or saved text, so one can fill the server's memory, or use gigabytes of disk for a while by redrawing a full tree. Setting `anyone_may_join` to false in share/joining.stet leaves all that to people whom staff have invited. Otherwise it needs invitations to teams, and quotas.
 5. **Who should take over from a lead whose account is disabled?** Today it's any engineer on the team. So an engineer who is also staff can disable the lead, take over and enable her again, which the history shows. And a team with only observers can't go on until she's enabled. Taking over could need a second person's word, and be open to an observer when there's no engineer.
 6. **Are 2,000 findings and 2,000 rulings enough for an investigation?** Any engineer can use up the findings, and a lead who has used up the rulings can't clear a mark to conclude. More would need the record to be read a page at a time.
@@ -38,6 +37,7 @@ Staff and admins look after accounts. That doesn't let them into any investigati
 13. The app never moves the diagram to a place where no box is in sight.
 14. Nobody concludes an investigation while a ruling on one of its causes is marked for another look.
 15. Each change to an investigation is noted in its history, in the name of whoever made it.
+16. A ruling or a finding is never shown under a changed title without the one that it was made under. Those that were saved before titles were kept give none.
 
 ## Other rules
 - The lead adds people by their email address, and they need an account first. So a lead can tell whether an address has one.
@@ -59,7 +59,8 @@ Staff and admins look after accounts. That doesn't let them into any investigati
 - An undecided cause under a fallen explanation "no longer matters", and isn't ranked. It can still get evidence and rulings.
 - A box that no longer matters, but would be in play if every marked ruling were taken as open, is "In doubt", and its screen says that it may matter again. Its status, the totals and the ranking don't change. If it has its own "Another look", that takes the badge's place, except in the report's text, which gives both.
 - Causes that would close as much as each other share a place in the ranking, and are listed in the tree's order.
-- Rewording or moving a cause keeps its own evidence and its ruling. The history has the old title.
+- Rewording or moving a cause keeps its own evidence and its ruling, and rewording marks nothing. If a branch has evidence or a ruling of its own, the form to reword it says that those will stay, and that a different cause needs a new branch.
+- An old title is given for as long as the branch's differs from it in any way. That includes a marked ruling under "Waiting for the lead". A withdrawal gives none, and nor does a box's status in the diagram, the outline or a list of branches.
 - A move is refused if it would change which evidence bears on a cause that's ruled out, confirmed or marked. The refusal names one such cause, and tells the lead to rule it open first.
 - If a move changes which evidence bears on a cause while the lead is writing a ruling on it, her first try to save is refused, and the form shows the evidence as it now is.
 - A kept-open cause that's moved is marked just when evidence that now bears on it is numbered beyond what the lead had seen. So older evidence on its new explanation doesn't mark it, though she's shown that when she next rules.

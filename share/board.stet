@@ -10,7 +10,13 @@ import ./tree { Branch, Tree }
 
 // `in_favor` and `against` count only the cause's own findings. `unseen` counts the entries that
 // bear on it and that its ruling didn't weigh, or all of its own if it has no ruling.
-pub data Tally { verdict: Standing? = none, in_favor: Int = 0, against: Int = 0, unseen: Int = 0 }
+pub data Tally {
+  verdict: Standing? = none,
+  in_favor: Int = 0,
+  against: Int = 0,
+  unseen: Int = 0,
+  old_title: Text? = none,  // the ruling's, if the cause has since been reworded
+}
 
 pub fn Tally.needs_another_look(self) -> Bool { @verdict is not none and @unseen > 0 }
 
@@ -55,7 +61,8 @@ pub fn sum_up(take drawn: Tree, evidence: [Evidence], rulings: [Ruling]) -> Boar
       own.size
     }
 
-    summed = tally(own, withdrawn, ruling?.verdict, unseen)
+    old_title = drawn.old_title(branch.id, ruling?.made_under)
+    summed = Tally { ..count_findings(own, withdrawn), verdict: ruling?.verdict, unseen, old_title }
     prove summed.verdict == record.latest_on(rulings, branch.id)?.verdict
     prove summed.needs_another_look() == record.is_marked(drawn, evidence, rulings, branch.id)
     prove summed.in_favor == record.findings(evidence, branch.id, :in_favor)
@@ -73,18 +80,15 @@ fn count_beyond(number: Int, branch_ids: [Text], entries: Map<Text, List<Evidenc
   branch_ids.sum(id => entries.get(id)?.count(entry => entry.number > number) else 0)
 }
 
-fn tally(own: [Evidence], withdrawn: Set<Int>, verdict: Standing?, unseen: Int) -> Tally {
+fn count_findings(own: [Evidence], withdrawn: Set<Int>) -> Tally {
   claim result.in_favor
     == own.count(it => it.stance() == :in_favor and not withdrawn.has(it.number))
   claim result.against == own.count(it => it.stance() == :against and not withdrawn.has(it.number))
-  claim result.verdict == verdict and result.unseen == unseen
 
   counted = own.filter(entry => not withdrawn.has(entry.number))
   Tally {
-    verdict,
     in_favor: counted.count(entry => entry.stance() == :in_favor),
     against: counted.count(entry => entry.stance() == :against),
-    unseen,
   }
 }
 

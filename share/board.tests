@@ -31,10 +31,11 @@ fn drawn_investigation(edit rng: random.Rng) -> Drawn {
   for _ in 0..rng.below(3 * size) {
     id = copy drawn.model.branches[rng.below(size)].id
     arrived = drawn.evidence.size
-    match rng.below(5) {
+    match rng.below(6) {
       0 | 1 => drawn.attach(id, Stance.all[rng.below(2)])
       2 => drawn.withdraw(rng.below(arrived + 1))
       3 => drawn.rule(id, Standing.all[rng.below(3)], arrived)
+      4 => drawn.model.reword(id, Title("{id} {rng.below(2)}"))
       else => drawn.rule(id, Standing.all[rng.below(3)], rng.below(arrived + 1))
     }
   }
@@ -68,6 +69,7 @@ fn Drawn.rule(edit self, cause_id: Str, verdict: Standing, seen_through: Int) {
     verdict,
     reason: "Why",
     seen_through,
+    made_under: @model.title(cause_id),
   })
 
   @model.rule(cause_id, verdict, seen_through)

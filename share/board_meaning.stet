@@ -11,8 +11,15 @@ pub spec fn sums_up(
 ) -> Bool {
   counted.verdict == record.latest_on(rulings, id)?.verdict
     and counted.needs_another_look() == record.is_marked(drawn, evidence, rulings, id)
+    and counted.old_title == made_under_another(drawn, rulings, id)
     and counted.in_favor == record.findings(evidence, id, :in_favor)
     and counted.against == record.findings(evidence, id, :against)
+}
+
+spec fn made_under_another(drawn: Tree, rulings: [Ruling], id: Str) -> Text? {
+  opaque
+  title = record.latest_on(rulings, id)?.made_under else return none
+  if drawn.with_id(id)?.title == title { none } else { title }
 }
 
 // How a branch stands, if the causes in `supposed` are taken to be ruled out.

@@ -3,6 +3,7 @@
 import ./board { Box, Progress, Status, Tally }
 import ./logic { Standing }
 import ./record { Stance }
+import ./texts { Title }
 import ./tree { Branch }
 
 // A finding, or a withdrawal if it has no stance. `weighed_for` has the causes whose last ruling
@@ -20,6 +21,7 @@ pub data Model {
   branches: List<Branch>,
   entries: List<Entry> = [],
   verdicts: Map<Text, Standing> = Map(),
+  ruled_as: Map<Text, Text> = Map(),  // each cause's title at its last ruling
   disproved: List<Text> = [],
 }
 
@@ -42,13 +44,22 @@ pub fn Model.withdraw(edit self, number: Int) {
 // The lead had the first `seen` entries in front of her.
 pub fn Model.rule(edit self, cause_id: Str, verdict: Standing, seen: Int) {
   @verdicts[cause_id] = verdict
+  @ruled_as[cause_id] = @title(cause_id)
   for i, edit entry in @entries {
     entry.weighed_for.retain(id => id != cause_id)
     if i < seen { entry.weighed_for.push(cause_id) }
   }
 }
 
+pub fn Model.reword(edit self, id: Str, title: Title) {
+  @branches = @branches.map(it => if it.id == id { Branch { ..it, title } } else { it })
+}
+
 // ## What they should be shown
+
+pub fn Model.title(self, id: Str) -> Text {
+  copy (@branches.first_where(branch => branch.id == id) else panic("no branch {id}")).title
+}
 
 pub fn Model.below(self, branch: Branch) -> List<Branch> {
   @branches.filter(other => other.parent == branch.id)
@@ -77,6 +88,11 @@ pub fn Model.tally(self, branch: Branch) -> Tally {
     in_favor: entries.count(entry => entry.stance == :in_favor and not entry.is_withdrawn),
     against: entries.count(entry => entry.stance == :against and not entry.is_withdrawn),
     unseen: to_weigh.count(entry => not entry.weighed_for.has(branch.id)),
+    old_title: if @ruled_as.get(branch.id) == branch.title {
+      none
+    } else {
+      @ruled_as.get(branch.id)
+    },
   }
 }
 

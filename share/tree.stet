@@ -54,6 +54,11 @@ pub fn Tree.get(self, id: Str) -> Branch? { @branches.first_where(branch => bran
 
 pub fn Tree.title_of(self, id: Str) -> Text { @get(id)?.title else "A removed branch" }
 
+// The title that something was made under, unless that's unknown or the branch still has it.
+pub fn Tree.old_title(self, id: Str, made_under: Text?) -> Text? {
+  if made_under is some(title) and title != @title_of(id) { title } else { none }
+}
+
 pub fn Tree.under(self, id: Str) -> List<Branch> { @branches.filter(branch => branch.parent == id) }
 
 // The fault is never a cause, even before anything is drawn under it.

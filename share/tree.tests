@@ -47,3 +47,7 @@ test "only the rulings on causes count" {
   rulings["c"] = :ruled_out
   expect sample().weigh(rulings).in_play() == ["top", "a"]
 }
+
+test "what was saved without its title gives no old one" {
+  expect sample().old_title("a", none) is none and sample().old_title("a", "Power") == "Power"
+}

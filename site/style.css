@@ -68,6 +68,7 @@ fieldset[name=code] { display: contents }
 .form-dialog textarea { min-height: 5.5rem }
 
 .badge.attention { color: var(--attention); background: var(--attention-fill) }
+.old-title { display: block; color: var(--foreground); font-style: italic; overflow-wrap: anywhere }
 .exhibits:focus { outline: none }
 .exhibits { display: grid; gap: 0.5rem; margin: 0; padding: 0; list-style: none }
 

@@ -14,10 +14,12 @@ import ./state { State }
 pub data ShownFile { investigation_id: Text, name: Text, is_picture: Bool }
 
 // A piece of evidence as the page shows it. A withdrawal has no stance, and its summary is why.
+// A finding has an `old_title` while its branch has another than the one that it was made under.
 pub data Exhibit {
   key number: Int,
   cause_id: Text,
   cause: Text,
+  old_title: Text? = none,
   author: Text,
   at: Moment,
   stance: Stance? = none,
@@ -61,7 +63,8 @@ fn exhibit(db: State, viewer: Viewer, drawn: Tree, entry: Evidence, is_withdrawn
         is_picture: saved.is_picture(),
       })
 
-      Exhibit { ..common, stance, summary, details, link, file, may_withdraw }
+      old_title = drawn.old_title(entry.cause_id, entry.made_under)
+      Exhibit { ..common, old_title, stance, summary, details, link, file, may_withdraw }
     }
   }
 }
@@ -140,7 +143,15 @@ fn append(edit db: State, tx: Tx, author: Viewer, cause_id: Str, take content: C
     quote,
   })
 
-  entry = Evidence { number, cause_id, author_id: author.user_id, at: tx.now, content }
+  entry = Evidence {
+    number,
+    cause_id,
+    author_id: author.user_id,
+    at: tx.now,
+    content,
+    made_under: cause,
+  }
+
   db.evidence.insert((author.investigation_id, number), author.seal(entry))
   number
 }

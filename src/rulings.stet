@@ -12,9 +12,11 @@ import ./drawing
 import ./history { Deed }
 import ./state { State }
 
+// It has an `old_title` while its branch has another than the one that it was made under.
 pub data ShownRuling {
   key number: Int,
   cause_id: Text,
+  old_title: Text?,
   lead: Text,
   at: Moment,
   verdict: Standing,
@@ -30,12 +32,14 @@ pub data Question { title: Text, replaces: Int?, broader: Set<Text> = Set() }
 
 // All of an investigation's rulings, or just one cause's. The newest comes first.
 export query list(user: User, db: State, id: Text, cause_id: Text? = none) -> List<ShownRuling> {
-  rulings = access.viewer(db, user, id).rulings(db)
+  viewer = access.viewer(db, user, id)
+  (drawn, rulings) = (viewer.tree(db), viewer.rulings(db))
   rulings.reversed()
     .filter(it => cause_id is none or cause_id == it.cause_id)
     .map(ruling => ShownRuling {
       number: ruling.number,
       cause_id: ruling.cause_id,
+      old_title: drawn.old_title(ruling.cause_id, ruling.made_under),
       lead: account.name_of(db, ruling.lead_id),
       at: ruling.at,
       verdict: ruling.verdict,
@@ -90,6 +94,7 @@ export mutation rule(
     verdict,
     reason,
     seen_through,
+    made_under: cause.title,
   }
 
   db.rulings.insert((id, number), lead.seal(ruling))

@@ -21,6 +21,7 @@ view BranchScreen(
   live decided = await Server.rulings.list(id, branch_id)
   live outlook = @board.outlook()
   live may_draw = @summary.allowed.has(:draw)
+  live has_record = not @decided.is_empty() or @exhibits.any(it => it.cause_id == branch_id)
 
   <nav class="trail" aria-label="Above this branch">
     <a href="/investigations/{id}"><Icon name={icons.arrow_left}/>"Overview"</a>
@@ -29,7 +30,14 @@ view BranchScreen(
     }
   </nav>
   if @outlook.boxes.get(branch_id) is some(box) {
-    <BranchHeader id={id} board={@board} outlook={@outlook} box={box} may_draw={@may_draw}/>
+    <BranchHeader
+      id={id}
+      board={@board}
+      outlook={@outlook}
+      box={box}
+      has_record={@has_record}
+      may_draw={@may_draw}
+    />
     if box.is_cause {
       <RulingSection
         id={id}
@@ -66,13 +74,22 @@ view BranchScreen(
   }
 }
 
-view BranchHeader(id: Text, board: Board, outlook: Outlook, box: Box, may_draw: Bool) {
+view BranchHeader(
+  id: Text,
+  board: Board,
+  outlook: Outlook,
+  box: Box,
+  has_record: Bool,
+  may_draw: Bool,
+) {
   <header class="stack">
     <div class="row">
       <span class="eyebrow">{labels.kind_label(box)}</span>
       <StatusBadge box={box}/>
       if box.status is :moot { <labels.WarningBadge box={box}/> }
-      if may_draw { <BranchMenu id={id} board={board} box={box}/> }
+      if may_draw {
+        <BranchMenu id={id} board={board} box={box} has_record={has_record}/>
+      }
     </div>
     <h2>{box.branch.title}</h2>
     if not box.branch.notes.is_blank() { <p class="prose">{box.branch.notes}</p> }

@@ -55,7 +55,8 @@ pub view GatePicker(id: Text, branch: Branch) {
   </div>
 }
 
-pub view BranchMenu(id: Text, board: Board, box: Box) {
+// `has_record` is whether the branch has evidence or a ruling of its own.
+pub view BranchMenu(id: Text, board: Board, box: Box, has_record: Bool) {
   live limb = board.tree.limb(box.branch).map(branch => branch.id)
   live removal = calls.deciding_on(@limb)
   var is_editing = false
@@ -86,11 +87,16 @@ pub view BranchMenu(id: Text, board: Board, box: Box) {
     }
   </menus.Menu>
   if @is_editing {
-    <WordingDialog id={id} branch={box.branch} on.close={@is_editing = false}/>
+    <WordingDialog
+      id={id}
+      branch={box.branch}
+      has_record={has_record}
+      on.close={@is_editing = false}
+    />
   }
 }
 
-view WordingDialog(id: Text, branch: Branch, on.close) {
+view WordingDialog(id: Text, branch: Branch, has_record: Bool, on.close) {
   var draft = Draft.of(Wording { title: branch.title, notes: branch.notes })
 
   <FormDialog title="Edit the wording" on.close={on.close()}>
@@ -102,6 +108,11 @@ view WordingDialog(id: Text, branch: Branch, on.close) {
         on.close()
       }
     >
+      if has_record {
+        <p class="notice">
+          "Its evidence and rulings will stay with it. A different cause needs a new branch."
+        </p>
+      }
       <Field label="Title" value={edit @draft.title} required autocomplete="off"/>
       <NotesField label="Notes" value={edit @draft.notes}/>
       <footer>

@@ -16,6 +16,7 @@ data Row {
   finding: Text,
   details: Text,
   cause: Text,
+  old_title: Text?,
   cause_id: Text,
   author: Text,
   at: Moment,
@@ -24,7 +25,7 @@ data Row {
 Row is fields.Fields
 
 fn row_for(exhibit: Exhibit) -> Row {
-  Exhibit { number, details, cause, cause_id, author, at, .. } = exhibit
+  Exhibit { number, details, cause, old_title, cause_id, author, at, .. } = exhibit
   stance = match exhibit.stance {
     none => "Withdrawal"
     some(_) if exhibit.is_withdrawn => "Withdrawn"
@@ -39,6 +40,7 @@ fn row_for(exhibit: Exhibit) -> Row {
     finding: exhibits.headline(exhibit),
     details,
     cause,
+    old_title,
     cause_id,
     author,
     at,
@@ -51,7 +53,9 @@ view EvidenceScreen(id: Text) at "/investigations/{id}/evidence" in Case {
     data_table.column("number", "No.", also_shows: ["code"]),
     data_table.column("stance", "Stance", filter: true, cell_class: "card-top"),
     data_table.column("finding", "Finding", cell_class: "wrap", also_shows: ["details"]),
-    data_table.column("cause", "Cause", filter: true, cell_class: "wrap"),
+    data_table.column("cause", "Cause", filter: true, cell_class: "wrap", also_shows: [
+      "old_title",
+    ]),
     data_table.column("author", "From", filter: true),
     data_table.column("at", "Attached"),
   ]
@@ -74,6 +78,7 @@ view EvidenceScreen(id: Text) at "/investigations/{id}/evidence" in Case {
             if row.stance == "Withdrawn" { <del>{row.finding}</del> } else { {row.finding} }
             <small class="details muted">{row.details}</small>
           </div>
+          "cause" => <div>{row.cause}<labels.OldTitle title={row.old_title}/></div>
           "at" => "{locale.date_time(row.at)}"
           else => "{@table.cell_text(row, field)}"
         }

@@ -3,6 +3,7 @@ import icons { Icon }
 import locale
 import ../../share/record { Stance }
 import ../../src/evidence { Exhibit, ShownFile }
+import ./labels
 
 pub view StanceBadge(stance: Stance?) {
   match stance {
@@ -35,6 +36,7 @@ pub view ExhibitCard(exhibit: Exhibit, branch_id: Str, is_new: Bool = false, chi
     if exhibit.cause_id != branch_id {
       <p class="broader">"On the broader branch “{exhibit.cause}”"</p>
     }
+    <labels.OldTitle title={exhibit.old_title}/>
     <p class="headline">{headline(exhibit)}</p>
     if not exhibit.details.is_blank() { <p class="prose">{exhibit.details}</p> }
     if not exhibit.link.is_empty() and safe_href(exhibit.link) is some(address) {

@@ -83,6 +83,13 @@ pub view DoubtNotice(box: Box) {
   }
 }
 
+// Goes wherever a ruling or a finding is shown.
+pub view OldTitle(title: Text?) {
+  if title is some(words) {
+    <small class="old-title">"Made under the title “{words}”"</small>
+  }
+}
+
 pub fn branch_address(id: Str, branch_id: Str) -> Href {
   "/investigations/{id}/branches/{branch_id}"
 }

@@ -103,6 +103,7 @@ view Waiting(id: Text, outlook: Outlook) {
             <div>
               <a href={labels.branch_address(id, box.id)}>{box.branch.title}</a>
               <small>{why_it_waits(box)}</small>
+              <labels.OldTitle title={box.tally.old_title}/>
             </div>
           </li>
         }

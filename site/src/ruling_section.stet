@@ -74,6 +74,7 @@ pub view RulingSection(
 pub view RulingCard(ruling: ShownRuling) {
   <blockquote class="ruling is-{ruling.verdict.name}">
     <b>{labels.verdict_label(ruling.verdict)}</b>
+    <labels.OldTitle title={ruling.old_title}/>
     <p class="prose">{ruling.reason}</p>
     <small class="muted">"{ruling.lead} · {locale.date_time(ruling.at)}"</small>
   </blockquote>
