@@ -31,13 +31,25 @@ def server(folder):
 
 
 def joined(folder, name):
-    """Makes an account, by the code that the server logs in place of a mail."""
-    call, details = client(), {"name": name, "email": f"{name}@example.com", "password": PASSWORD}
-    call("account/join", **details)
-    mail = rf'to "{name}@example.com".*\n.*mail: +(\S+)'
-    code = wait_for(lambda: re.search(mail, Path(folder, "log").read_text()))[1]
-    call("account/join", code=code, **details)
+    """Makes an account, by an invitation if joining is closed."""
+    call, email = client(), f"{name}@example.com"
+    if "anyone_may_join = true" in (Path(__file__).parent / "../share/joining.stet").read_text():
+        call("account/join", name=name, email=email, password=PASSWORD)
+        call("account/join", name=name, email=email, password=PASSWORD,
+             code=mailed_code(folder, email))
+    else:
+        admin = client()
+        admin("account/sign_in", email="lead@example.com", password=PASSWORD)
+        admin("people/invite", name=name, email=email, role="member")
+        call("reset/set_password", code=mailed_code(folder, email), password=PASSWORD)
+        call("account/sign_in", email=email, password=PASSWORD)
     return call
+
+
+def mailed_code(folder, email):
+    """The server logs each mail, which starts with a code, or with a link that ends in one."""
+    mail = rf'to "{email}".*\n.*mail: +"?(?:\S*#)?([^\s"]+)'
+    return wait_for(lambda: re.search(mail, Path(folder, "log").read_text()))[1]
 
 
 def client():
