@@ -1,11 +1,7 @@
 # Notes
 
 ## Open questions
-The spec doesn't settle these. Each says what the app does today, and then the alternative. The first three can mislead a team, so please answer them before a release.
-
-4. **Should strangers be able to join?** Today anyone can, and nobody is asked before they're added to a team. So a stranger can learn whether an address has an account, and its name. They can bury someone's list under thousands of investigations, which have to be left one at a time, or take a colleague's name, which is all that a lead is shown when she copies a team. Nor is there a limit on one account's calls or saved text, so one can fill the server's memory, or use gigabytes of disk for a while by redrawing a full tree. Setting `anyone_may_join` to false in share/joining.stet leaves all that to people whom staff have invited. Otherwise it needs invitations to teams, and quotas.
-5. **Who should take over from a lead whose account is disabled?** Today it's any engineer on the team. So an engineer who is also staff can disable the lead, take over and enable her again, which the history shows. And a team with only observers can't go on until she's enabled. Taking over could need a second person's word, and be open to an observer when there's no engineer.
-6. **Are 2,000 findings and 2,000 rulings enough for an investigation?** Any engineer can use up the findings, and a lead who has used up the rulings can't clear a mark to conclude. More would need the record to be read a page at a time.
+There are none.
 
 ## Who may do what
 Anyone can make an account and open an investigation, which they then lead. Each investigation has its own team.
@@ -26,7 +22,7 @@ Staff and admins look after accounts. That doesn't let them into any investigati
 2. An explanation that could still be true, given the rulings, is never shown as ruled out.
 3. Open causes are ranked by how much of the tree disproving each one would close. That counts boxes, one each: the cause, each explanation that falls with it, the fault included, and everything under those that was still in play.
 4. Only the lead makes rulings, and only the lead draws the tree. She rules on each cause, and not on each piece of evidence: she rules it out, confirms it or keeps it open.
-5. A ruling is marked for another look whenever evidence that bears on its cause arrives unseen by the lead. The evidence that *bears on* a cause is its own, and that left on any explanation above it, at any height. That includes evidence that arrives while she's writing the ruling, her own later evidence, and a withdrawal. Only a new ruling clears the mark, and no redrawing does. A marked ruling still counts, and whatever has fallen, or no longer matters, only because of one says so.
+5. A ruling is marked for another look whenever evidence that bears on its cause arrives unseen by the lead. That includes evidence that arrives while she's writing the ruling, her own later evidence, and a withdrawal. The evidence that *bears on* a cause is its own, and that left on any explanation above it, at any height. Only a new ruling clears the mark, and no redrawing does. A marked ruling still counts, and whatever has fallen, or no longer matters, only because of one says so.
 6. Evidence and rulings are only added to the causes at the tips.
 7. Only the lead and the engineers attach evidence, each in their own name.
 8. Evidence, rulings and the history are never changed or erased, and nor is a branch that has evidence or a ruling removed.
@@ -43,9 +39,9 @@ Staff and admins look after accounts. That doesn't let them into any investigati
 - The lead adds people by their email address, and they need an account first. So a lead can tell whether an address has one.
 - The lead can also add the team of another investigation that she's on. She's first shown each newcomer's name and role, and nobody is added if those have changed since.
 - Anyone but the lead can leave a team. A lead who hands over stays on as an engineer.
-- While the lead's account is disabled, any engineer on the team can take over.
+- While the lead's account is disabled, any engineer on the team can take over, even one who is staff and disabled her. A team of only observers has to wait until she's enabled.
 - A tree has up to 300 boxes, and 10 levels under the fault. A branch with nothing under it is a cause, and the fault itself never is.
-- An investigation takes no finding beyond E2000, and up to 2,000 rulings, so that it can always be opened. Evidence can still be withdrawn after that.
+- An investigation takes no finding beyond E2000, and up to 2,000 rulings, so that it can always be opened. Evidence can still be withdrawn after that, but a mark can't be cleared once the rulings are used up.
 - Evidence is numbered E1, E2 and so on within an investigation. Its author can withdraw it, with a reason. It's then struck out and no longer counted, and the withdrawal gets a number of its own.
 - Every ruling has a reason. A later ruling replaces an earlier one, which stays in the record.
 - Giving a cause branches makes it an explanation, and its evidence stays there, where it can still be withdrawn. That's refused while it's ruled out, confirmed or marked for another look. Its old ruling only counts if it becomes a cause again.

@@ -1,6 +1,6 @@
 # Ruling Out the Causes
 
-An investigation tree for a space probe's software team. The lead draws the explanations for a fault, engineers attach evidence to the causes at the tips, and the lead rules on each cause. The app carries her rulings up the tree, shows which explanations survive, and ranks the open causes by how much disproving each would close. A ruling is marked for another look when evidence arrives that she hadn't seen.
+An investigation tree for a space probe's software team. The lead draws the explanations for a fault, engineers attach evidence to the causes at the tips, and the lead rules on each cause. The app carries her rulings up the tree, shows which explanations survive, and ranks the open causes by how much disproving each would close. A ruling is marked for another look when evidence arrives that she hadn't seen, on its cause or on a broader one above it.
 
 Anyone on the team can try a what-if, search the evidence, read the history and print a report. NOTES.md has who may do what, and the rules.
 
@@ -16,21 +16,21 @@ Open http://127.0.0.1:8081 and create an account. With no mail settings, the cod
 ## What's proved
 ### What the team is shown
 For a tree of any shape, with or without a what-if (share/board_meaning.stet has the exact words):
-- The board that the page is sent has the saved tree, and a tally for each cause and nothing else. A tally has the latest ruling, and counts the findings for and against that haven't been withdrawn. It's marked just when its cause has an entry that's numbered beyond what the lead had seen.
-- Each branch gets one box. A cause stands as it was last ruled. An explanation that needs all of its branches falls just when any one falls, and one that needs just one falls just when all do. Confirmations carry up likewise, and an undecided box "no longer matters" just when something above it has fallen.
-- If the rulings are right, nothing true is shown as ruled out, and nothing false as confirmed. If only marked rulings are wrong, every box that they wrongly rule out or confirm carries a warning. These two are about the real rulings, and not a what-if. A box that only "no longer matters" because of a marked ruling carries no warning.
+- The board that the page is sent has the saved tree, and a tally for each cause and nothing else. A tally has the latest ruling, with the title that it was saved with if the cause now has another. It counts the cause's own findings for and against that haven't been withdrawn. It's marked just when an entry on its cause, or on any explanation above that, is numbered beyond what the lead had seen.
+- Each branch gets one box. A cause stands as it was last ruled. An explanation that needs all of its branches falls just when any one falls, and one that needs just one falls just when all do. Confirmations carry up likewise, and an undecided box "no longer matters" just when something above it has fallen. Such a box is in doubt just when it would be in play if every marked ruling were open.
+- If the rulings are right, nothing true is shown as ruled out, and nothing false as confirmed. If only marked rulings are wrong, every box that they wrongly rule out or confirm carries a warning, and a box that "no longer matters" with no warning is part of an explanation that really is false. These are about the real rulings, and not a what-if.
 - The ranking has each undecided cause that's still in play, once. Each one's figure is the number of boxes that are in play now, and wouldn't be if it were ruled out. The largest come first, and ties are in the tree's order.
 
-These stop at the values that the page is handed to draw, so that each screen shows the warnings is only tested. They cover calls that return, and that the walks of a tree always end isn't proved. The order of the boxes, the number of unseen entries, the places in the ranking, the totals, the list of survivors and the sentences about what a change does are only tested.
+These stop at the values that the page is handed to draw, so that each screen shows the warnings is only tested. They cover calls that return, and that the walks of a tree always end isn't proved. Which evidence each screen lists, the old titles on those lists and on the rulings, what the forms to withdraw and reword say, the order of the boxes, the number of unseen entries, the places in the ranking, the totals, the list of survivors and the sentences about what a change does are only tested.
 
 ### What can be saved
 For every mutation, including any that's added later (src/rules.stet):
 - Only the lead makes rulings, draws the tree, chooses the team, concludes and reopens. Anyone else can only leave the team, or as an engineer take over from a lead who's recorded as disabled. The lead stays on the team. That she's shown whom she's adding, when she copies a team, is only tested.
 - Only the lead and the engineers attach evidence, each in their own name. Only its author withdraws it.
 - Findings and rulings are only added to causes.
-- Evidence, its files, rulings and the history are never changed or erased. Each new entry and ruling is saved under its own number, which is from 1 to how many there are.
-- Redrawing never removes a branch that has evidence or a ruling, or gives branches to a cause that's ruled out, confirmed or marked. It may reword or move any of them.
-- No ruling can claim to have seen evidence that hasn't arrived, so new evidence is numbered beyond what any earlier ruling had seen. That the page reports truly what the lead was shown, and that her ruling is saved as she sent it, are only tested.
+- Evidence, its files, rulings and the history are never changed or erased. Each new entry and ruling is saved under its own number, which is from 1 to how many there are, and with the title that its branch then has.
+- Redrawing never removes a branch that has evidence or a ruling. A cause that's ruled out, confirmed or marked gets no branches, and the same evidence bears on it afterward, so no redrawing clears a cause's mark.
+- No ruling can claim to have seen evidence that hasn't arrived, so new evidence is numbered beyond what any earlier ruling had seen. That the page reports truly what the lead was shown, that a ruling is refused if a move has changed that meanwhile, and that it's saved as she sent it, are only tested.
 - No finding is added beyond E2000, and no ruling beyond the 2,000th. That a finding is withdrawn at most once, and that an investigation within those limits can always be read, are only tested.
 - Nobody concludes while the ruling on any cause is marked, and a concluded investigation's tree, evidence and rulings don't change.
 - Each change to an investigation adds to its history, in the name of whoever made it. What the history says is only tested.
@@ -54,9 +54,10 @@ Everything that the page draws, and that the allowed things work at all.
 - The scenes in src/ run the real page against the real server, with stale screens, races, lost replies and crashes.
 - src/access.tests tries every route as outsiders and as people who have left, looks for leaks of evidence and of who is on a team, and searches for a call that breaks a rule. Its general test reports that it can't try adding people, or some of concluding and reopening, as someone who has left, so a scene there does.
 - src/warnings.tests reads the warning beside every status on the tree's screens and the report, in eight random investigations.
+- src/rewording.tests reads the old title wherever a finding or a ruling is shown, after six random series of rewordings.
 - src/state.tests breaks each rule on purpose.
 - That the diagram brings a selected box into sight, and never moves to where there's no box, is tested by measuring the boxes in the browser, on set trees and on eight random ones of up to 300 boxes.
-- test/largest_tree.py and test/longest_record.py run the largest tree and the most findings and rulings through the built server. slow/fullest_investigation.py reaches every limit at once, with the longest texts. It takes minutes, so run it by hand when a limit changes. The page hasn't been tried with that much.
+- test/largest_tree.py and test/longest_record.py run the largest tree and the most findings and rulings through the built server. slow/fullest_investigation.py reaches every limit at once, with the longest texts, both on one cause and above every cause. It takes minutes, so run it by hand when a limit changes. The page hasn't been tried with that much.
 
 The page has only been tried in Chromium.
 
@@ -74,6 +75,10 @@ The page uses Stet's data table, tree view, zoomable, dialogs, menus, tabs, tool
 Anyone can join, with a code that's mailed to their address, unless share/joining.stet says otherwise. Staff can invite members and disable them. Admins also give roles, and can demote or disable each other.
 
 ## Putting it online
+**Joining has to be closed wherever strangers can reach the server.** It's open as shipped, which only suits a team's own network. Anyone who joins can take a colleague's name, learn whether an address has an account, and add people to thousands of investigations without asking them. There's no limit on one account's calls or saved text either, so one can fill the server's memory or disk.
+
+To close it, set `anyone_may_join` to false in share/joining.stet, and make the release after that. Set ADMIN_EMAIL and ADMIN_PASSWORD, sign in as that admin, and invite everyone else from the People screen. Accounts that were made earlier still work, so disable any there that you don't know.
+
 Stet's pages are experimental, and `stet doc KNOWN.pages` lists their known bugs.
 
 After changing a saved type, run `stet accept` and commit saved/. For a hosting service, run `stet release --verify --target x86_64-linux-gnu` and then `stet deploy docker`, which adds a Dockerfile and out/backup. Ship everything in out/, and give it these settings. `stet doc DEPLOY BACKUPS` has the rest.
