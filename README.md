@@ -18,7 +18,7 @@ Open http://127.0.0.1:8081 and create an account. With no mail settings, the cod
 For a tree of any shape, with or without a what-if (share/board_meaning.stet has the exact words):
 - The board that the page is sent has the saved tree, and a tally for each cause and nothing else. A tally has the latest ruling, with the title that it was saved with if the cause now has another. It counts the cause's own findings for and against that haven't been withdrawn. It's marked just when an entry on its cause, or on any explanation above that, is numbered beyond what the lead had seen.
 - Each branch gets one box. A cause stands as it was last ruled. An explanation that needs all of its branches falls just when any one falls, and one that needs just one falls just when all do. Confirmations carry up likewise, and an undecided box "no longer matters" just when something above it has fallen. Such a box is in doubt just when it would be in play if every marked ruling were open.
-- If the rulings are right, nothing true is shown as ruled out, and nothing false as confirmed. If only marked rulings are wrong, every box that they wrongly rule out or confirm carries a warning, and a box that "no longer matters" with no warning is part of an explanation that really is false. These are about the real rulings, and not a what-if.
+- If the rulings are right, nothing true is shown as ruled out, and nothing false as confirmed. If only marked rulings are wrong, every box that they wrongly rule out or confirm carries a warning, and a box that "no longer matters" with no warning really is false, or is under an explanation that is. These are about the real rulings, and not a what-if.
 - The ranking has each undecided cause that's still in play, once. Each one's figure is the number of boxes that are in play now, and wouldn't be if it were ruled out. The largest come first, and ties are in the tree's order.
 
 These stop at the values that the page is handed to draw, so that each screen shows the warnings is only tested. They cover calls that return, and that the walks of a tree always end isn't proved. Which evidence each screen lists, the old titles on those lists and on the rulings, what the forms to withdraw and reword say, the order of the boxes, the number of unseen entries, the places in the ranking, the totals, the list of survivors and the sentences about what a change does are only tested.

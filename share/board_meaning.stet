@@ -129,8 +129,8 @@ pub proof fn the_truth_is_shown(summed: Board, real: Set<Text>, id: Text) {
   }
 }
 
-// If only the marked rulings are wrong, a box that "no longer matters" with no warning is part of
-// an explanation that really is false.
+// If only the marked rulings are wrong, a box that "no longer matters" with no warning really is
+// false, or is under an explanation that is.
 pub proof fn nothing_is_dismissed_in_silence(summed: Board, real: Set<Text>, id: Text) {
   require summed.tree.with_id(id) is not none and fits_the_gates(summed.tree, real)
   require summed.has_right_rulings(real, :unmarked)
