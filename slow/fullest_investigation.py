@@ -1,7 +1,7 @@
 #!/usr/bin/env python3
 """Reaches every limit at once, with the longest texts, and then reads, redraws and concludes.
 
-It takes a few minutes, so the gate doesn't run it. After `stet build`:
+It takes about ten minutes, so the gate doesn't run it. After `stet build`:
 
     PROGRAM=tmp/main PORT=8090 URL=http://127.0.0.1:8090 slow/fullest_investigation.py
 """
@@ -12,47 +12,99 @@ from pathlib import Path
 sys.path.append(str(Path(__file__).parent.parent / "test"))
 from built_server import server
 
-BOXES, FINDINGS, RULINGS = 300, 2_000, 2_000
+BOXES, LEVELS, FINDINGS, RULINGS = 300, 10, 2_000, 2_000
 
 
-def fill_and_use(call, letter):
-    title, notes, reason = letter * 120, letter * 4000, letter * 2000
-    id = call("investigations/open", title=title, notes=notes)
-    fault = call("investigations/standing", id=id)["tree"]["branches"][0]["id"]
+class Fullest:
+    """An investigation in which every text is as long as it can be."""
 
-    def add_cause():
-        cause = call("drawing/add", id=id, parent_id=fault, title=title)
-        call("drawing/reword", id=id, branch_id=cause,
-             change={"was": {"title": title, "notes": ""}, "now": {"title": title, "notes": notes}})
-        return cause
+    def __init__(self, call, letter):
+        self.letter, self.title = letter, letter * 120
+        self.notes, self.reason = letter * 4000, letter * 2000
+        id = call("investigations/open", title=self.title, notes=self.notes)
+        self.list = lambda: call("investigations/list")
+        self.call = lambda export, **arguments: call(export, id=id, **arguments)
+        self.fault = self.call("investigations/standing")["tree"]["branches"][0]["id"]
+        self.made, self.in_force = 0, {}
 
-    # The whole record goes on one cause, which takes the most memory to sum up.
-    cause = [add_cause() for _ in range(BOXES - 1)][0]
+    def reword(self, branch, was, now):
+        self.call("drawing/reword", branch_id=branch, change={"was": was, "now": now})
 
-    def rule(made, seen):
-        call("rulings/rule", id=id, cause_id=cause, seen_through=seen, verdict="ruled_out",
-             reason=reason, question={"title": title, "replaces": made or None})
+    def add(self, parent):
+        branch = self.call("drawing/add", parent_id=parent, title=self.title)
+        self.reword(branch, {"title": self.title, "notes": ""},
+                    {"title": self.title, "notes": self.notes})
+        return branch
 
-    for made in range(RULINGS - 1):
-        rule(made, 0)
-    for _ in range(FINDINGS):
-        call("evidence/attach", id=id, cause_id=cause, title=title, stance="against",
-             summary=letter * 240, details=notes, link="https://a.example/".ljust(2000, "x"))
-    for number in range(1, FINDINGS + 1):
-        call("evidence/withdraw", id=id, number=number, reason=reason)
-    rule(RULINGS - 1, 2 * FINDINGS)
+    def retitle(self, branch):
+        self.reword(branch, {"title": self.title, "notes": self.notes},
+                    {"title": self.title[1:], "notes": self.notes})
 
-    call("drawing/set_gate", id=id, branch_id=fault, gate="needs_all")
-    [summary] = call("investigations/list")
-    assert summary["progress"]["moot"] == BOXES - 2, summary["progress"]
-    call("conclusion/conclude", id=id, revision=summary["revision"], text=reason)
-    assert len(call("investigations/standing", id=id)["tallies"]) == BOXES - 1
+    def rule(self, cause, seen, broader=()):
+        question = {"title": self.title, "replaces": self.in_force.get(cause), "broader": broader}
+        self.call("rulings/rule", cause_id=cause, seen_through=seen, verdict="ruled_out",
+                  reason=self.reason, question=question)
+        self.made += 1
+        self.in_force[cause] = self.made
+
+    def attach_all(self, cause):
+        for _ in range(FINDINGS):
+            self.call("evidence/attach", cause_id=cause, title=self.title, stance="against",
+                      summary=self.letter * 240, details=self.notes,
+                      link="https://a.example/".ljust(2000, "x"))
+
+    def withdraw_all(self):
+        for number in range(1, FINDINGS + 1):
+            self.call("evidence/withdraw", number=number, reason=self.reason)
+
+    def conclude(self):
+        [summary] = self.list()
+        self.call("conclusion/conclude", revision=summary["revision"], text=self.reason)
+        return summary["progress"]
+
+
+def on_one_cause(it):
+    """The whole record goes on one cause, which takes the most memory to sum up."""
+    cause = [it.add(it.fault) for _ in range(BOXES - 1)][0]
+    for _ in range(RULINGS - 1):
+        it.rule(cause, 0)
+    it.attach_all(cause)
+    it.withdraw_all()
+    it.rule(cause, 2 * FINDINGS)
+
+    it.retitle(cause)
+    it.call("drawing/set_gate", branch_id=it.fault, gate="needs_all")
+    assert it.conclude()["moot"] == BOXES - 2
+    assert len(it.call("investigations/standing")["tallies"]) == BOXES - 1
     for only in [None, cause]:
-        assert len(call("evidence/list", id=id, cause_id=only)) == 2 * FINDINGS
-        assert len(call("rulings/list", id=id, cause_id=only)) == RULINGS
+        exhibits = it.call("evidence/list", cause_id=only)
+        assert len(exhibits) == 2 * FINDINGS and exhibits[-1]["old_title"] == it.title
+        rulings = it.call("rulings/list", cause_id=only)
+        assert len(rulings) == RULINGS and rulings[-1]["old_title"] == it.title
 
 
-# The first takes the most memory, and the second the most room in a reply.
-for letter in ["\N{SATELLITE}", "\x01"]:
-    with tempfile.TemporaryDirectory() as folder, server(folder) as call:
-        fill_and_use(call, letter)
+def above_every_cause(it):
+    """All the evidence is at the top of the deepest tree, so it bears on every ruling."""
+    levels = [it.add(it.fault)]
+    top = levels[0]
+    it.attach_all(top)
+    while len(levels) < LEVELS - 1:
+        levels.append(it.add(levels[-1]))
+    causes = [it.add(levels[-1]) for _ in range(BOXES - LEVELS)]
+    for made in range(RULINGS - len(causes)):
+        it.rule(causes[made % len(causes)], FINDINGS, [top])
+    it.withdraw_all()
+
+    it.call("drawing/move", to={"id": levels[-1], "parent": top})
+    assert it.list()[0]["progress"]["marked"] == len(causes)
+    for cause in causes:
+        it.rule(cause, 2 * FINDINGS, [top])
+    assert it.conclude()["ruled_out"] == len(causes)
+    assert len(it.call("evidence/list", cause_id=causes[0])) == 2 * FINDINGS
+
+
+# The first letter takes the most memory, and the second the most room in a reply.
+for fill_and_use in [on_one_cause, above_every_cause]:
+    for letter in ["\N{SATELLITE}", "\x01"]:
+        with tempfile.TemporaryDirectory() as folder, server(folder) as call:
+            fill_and_use(Fullest(call, letter))
