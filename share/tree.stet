@@ -9,17 +9,25 @@ pub const max_branches = 300
 pub const max_depth = 10
 
 // The top branch is the fault, and has no parent. A branch that has others under it is an
-// explanation, and one at a tip is a cause, whose gate doesn't matter.
+// explanation, and one at a tip is a cause, whose gate doesn't matter. A shared cause has a branch
+// for each of its places.
 pub data Branch {
   key id: Text,
   parent: Text?,
   title: Title,
   notes: Notes = "",
   gate: Gate = :needs_one,
+  place_of: Text? = none,  // the cause's id, if this box was added by sharing that
+}
+
+// What its evidence and rulings are saved under, and what all the places of a cause have in common.
+// It began as the id of a box, but outlasts that box.
+pub fn Branch.cause_id(self) -> Str {
+  if @place_of is some(id) { id } else { @id }
 }
 
 // Siblings are in the list's order.
-pub data Tree { branches: List<Branch> } where is_tree(branches)
+pub data Tree { branches: List<Branch> } where is_tree(branches) and misplaced(branches) is none
 
 pub Tree is Json  // The whole team sees all of it.
 
@@ -44,6 +52,49 @@ fn reaches_top(parents: Map<Text, Text?>, id: Str) -> Bool {
   }
 
   false
+}
+
+// What a shared cause can't do: be more than a tip, stand twice directly under one explanation, or
+// be worded differently from place to place.
+pub type Misplaced = has_branches(Title) | twice(Title) | disagrees(Title)
+
+pub fn misplaced(branches: [Branch]) -> Misplaced? {
+  claim (result is none) == shares_properly(branches)
+
+  shared = shared_causes(branches)
+  for place in branches {
+    if not shared.has(place.cause_id()) { continue }
+    if place.parent is none or branches.any(it => it.parent == place.id) {
+      return :has_branches(place.title)
+    }
+
+    if branches.any(it => it.is_twin_of(place) and it.parent == place.parent) {
+      return :twice(place.title)
+    }
+
+    first = branches.first_where(it => it.cause_id() == place.cause_id()) else never
+    if first.title != place.title or first.notes != place.notes { return :disagrees(place.title) }
+  }
+
+  none
+}
+
+// The ids of the causes that have several places.
+pub fn shared_causes(branches: [Branch]) -> Set<Text> {
+  claim every place in branches {
+    result.has(place.cause_id()) == (any other in branches { other.is_twin_of(place) })
+  }
+
+  added = branches.filter(place => {
+    place.place_of is not none and branches.any(it => it.is_twin_of(place))
+  })
+
+  Set.of(added.map(place => Text(place.cause_id())))
+}
+
+// Whether these are two places of one cause.
+pub fn Branch.is_twin_of(self, other: Branch) -> Bool {
+  @cause_id() == other.cause_id() and @id != other.id
 }
 
 pub fn Tree.fault(self) -> Branch {
@@ -123,6 +174,22 @@ fn Tree.node_for(self, branch: Branch, rulings: Map<Text, Standing>) -> Node {
 // ## What the claims mean
 
 pub spec fn Tree.with_id(self, id: Str) -> Branch? { branch_in(@branches, id) }
+
+// Any two places of one cause are tips, under different explanations, and are worded alike.
+spec fn shares_properly(branches: [Branch]) -> Bool {
+  opaque
+  every place in branches {
+    every other in branches {
+      if other.is_twin_of(place) {
+        place.parent is not none
+          and (every it in branches { it.parent != place.id })
+          and other.parent != place.parent
+          and other.title == place.title
+          and other.notes == place.notes
+      }
+    }
+  }
+}
 
 // Whether a branch is `top_id` itself, or is under that at any depth.
 pub spec fn Tree.is_in_limb(self, id: Str, top_id: Str) -> Bool {

@@ -29,6 +29,27 @@ test "a tree has one top, and no loop, stray or twin" {
   expect is_tree(chain(10)) and not is_tree(chain(11))
 }
 
+fn place(id: Str, parent: Text, of: Text) -> Branch {
+  Branch { ..branch(id, parent), place_of: of }
+}
+
+test "a shared cause is a tip, with one wording, and stands once under each explanation" {
+  (drawn, again) = (sample().branches, place("a2", "x", of: "a"))
+  expect misplaced(drawn + [again]) is none and shared_causes(drawn + [again]) == Set.of(["a"])
+  expect misplaced(drawn + [again, branch("d", each("a", "a2"))]) is some(:has_branches(_))
+  expect misplaced(drawn + [place("again", "a", of: each("top", "x", "a"))])
+    is some(:has_branches(_))
+  expect misplaced(drawn + [again, place("a3", each("top", "x"), of: "a")]) is some(:twice(_))
+  for reworded in [Branch { ..again, title: "Other" }, Branch { ..again, notes: "Other" }] {
+    expect misplaced(drawn + [reworded]) is some(:disagrees(_))
+  }
+}
+
+test "a cause with one place left isn't shared, whichever place that is" {
+  left = sample().branches.filter(it => it.id != "a") + [place("a2", "x", of: "a")]
+  expect shared_causes(left).is_empty() and misplaced(left + [branch("d", "a2")]) is none
+}
+
 test "only a tip is a cause" {
   expect ["top", "x", "a", "b", "gone"].filter(id => sample().is_cause(id)) == ["a", "b"]
   expect not Tree { branches: chain(0) }.is_cause("0")
