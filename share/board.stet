@@ -25,7 +25,7 @@ pub fn Tally.prevents_branching(self) -> Bool {
   (@verdict else :open) != :open or @needs_another_look()
 }
 
-// The tallies are by the cause's id. An explanation has none.
+// The tallies are by the cause's id, so a shared cause has one. An explanation has none.
 pub data Board { tree: Tree, tallies: Map<Text, Tally> }
 
 // How many rulings a new entry on this branch would leave marked.
@@ -44,30 +44,31 @@ pub fn sum_up(take drawn: Tree, evidence: [Evidence], rulings: [Ruling]) -> Boar
   for at, branch in drawn.branches {
     invariant every id, _ in tallies { drawn.is_cause(id) }
     invariant every i in 0..at {
-      tallies.has(drawn.branches[i].id) == drawn.is_cause(drawn.branches[i].id)
+      tallies.has(drawn.branches[i].cause_id()) == drawn.is_cause(drawn.branches[i].cause_id())
     }
 
     invariant every id, counted in tallies { sums_up(counted, drawn, evidence, rulings, id) }
 
-    if not drawn.is_cause(branch.id) { continue }
-    own = entries.get(branch.id) else []
-    prove identical(own, evidence.filter(entry => entry.cause_id == branch.id))
-    ruling = in_force.get(branch.id)
+    cause_id = branch.cause_id()
+    if tallies.has(cause_id) or not drawn.is_cause(cause_id) { continue }
+    own = entries.get(cause_id) else []
+    prove identical(own, evidence.filter(entry => entry.cause_id == cause_id))
+    ruling = in_force.get(cause_id)
     unseen = if ruling is some(made) {
-      lineage = drawn.lineage(branch.id)
+      lineage = drawn.lineage(cause_id).keys()
       proof grouping_loses_nothing(evidence, entries, lineage, made.seen_through)
       count_beyond(made.seen_through, lineage, entries)
     } else {
       own.size
     }
 
-    old_title = drawn.old_title(branch.id, ruling?.made_under)
+    old_title = drawn.old_title(cause_id, ruling?.made_under)
     summed = Tally { ..count_findings(own, withdrawn), verdict: ruling?.verdict, unseen, old_title }
-    prove summed.verdict == record.latest_on(rulings, branch.id)?.verdict
-    prove summed.needs_another_look() == record.is_marked(drawn, evidence, rulings, branch.id)
-    prove summed.in_favor == record.findings(evidence, branch.id, :in_favor)
-    prove summed.against == record.findings(evidence, branch.id, :against)
-    tallies[branch.id] = summed
+    prove summed.verdict == record.latest_on(rulings, cause_id)?.verdict
+    prove summed.needs_another_look() == record.is_marked(drawn, evidence, rulings, cause_id)
+    prove summed.in_favor == record.findings(evidence, cause_id, :in_favor)
+    prove summed.against == record.findings(evidence, cause_id, :against)
+    tallies[cause_id] = summed
   }
 
   Board { tree: drawn, tallies }
@@ -200,9 +201,12 @@ fn Board.add_boxes(
   is_in_play = is_reached and node.standing != :ruled_out
   is_firm_in_play = is_firm_reached and firm.standing != :ruled_out
   status = status_of(node.standing, is_in_play)
+  drawn = @tree.get(node.id) else panic("the node was made from this tree")
+  (is_supposed, tally) =
+    (supposed.has(drawn.cause_id()), @tallies.get(drawn.cause_id()) else Tally {})
   box = Box {
     id: node.id,
-    branch: @tree.get(node.id) else panic("the node was made from this tree"),
+    branch: drawn,
     depth,
     is_cause: node.is_cause() and depth > 0,
     status,
@@ -212,8 +216,8 @@ fn Board.add_boxes(
     } else {
       not node.is_cause() and node.standing != firm.standing
     },
-    is_supposed: supposed.has(node.id),
-    tally: @tallies.get(node.id) else Tally {},
+    is_supposed,
+    tally,
   }
 
   proof has_the_drawn_branches(self, node, supposed, :all)

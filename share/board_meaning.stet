@@ -19,10 +19,10 @@ pub spec fn sums_up(
 spec fn made_under_another(drawn: Tree, rulings: [Ruling], id: Str) -> Text? {
   opaque
   title = record.latest_on(rulings, id)?.made_under else return none
-  if drawn.with_id(id)?.title == title { none } else { title }
+  if drawn.place_for(id)?.title == title { none } else { title }
 }
 
-// How a branch stands, if the causes in `supposed` are taken to be ruled out.
+// How a box stands, if the causes in `supposed` are taken to be ruled out.
 pub spec fn Board.standing(self, id: Str, supposed: [Text], heeded: Heeded) -> Standing {
   opaque
 
@@ -33,7 +33,7 @@ pub spec fn Board.standing(self, id: Str, supposed: [Text], heeded: Heeded) -> S
   below = @tree.branches.filter(branch => branch.parent == id)
   prove every branch in below { @tree.depth(id) < @tree.depth(branch.id) <= tree.max_depth }
   if below.is_empty() {
-    return if supposed.has(id) { :ruled_out } else { @verdict(id, heeded) }
+    return if @is_supposed(id, supposed) { :ruled_out } else { @verdict(id, heeded) }
   }
 
   needs_all = @tree.with_id(id)?.gate == :needs_all
@@ -52,8 +52,14 @@ pub spec fn Board.standing(self, id: Str, supposed: [Text], heeded: Heeded) -> S
   if falls { :ruled_out } else if is_confirmed { :confirmed } else { :open }
 }
 
+pub spec fn Board.is_supposed(self, id: Str, supposed: [Text]) -> Bool {
+  @tree.with_id(id) is some(place) and supposed.has(place.cause_id())
+}
+
+// The ruling on the cause that a box is a place of.
 pub spec fn Board.verdict(self, id: Str, heeded: Heeded) -> Standing {
-  counted = @tallies.get(id) else return :open
+  place = @tree.with_id(id) else return :open
+  counted = @tallies.get(place.cause_id()) else return :open
   if heeded == :unmarked and counted.needs_another_look() {
     :open
   } else {
@@ -91,8 +97,8 @@ pub spec fn Board.is_right(self, box: Box, supposed: [Text]) -> Bool {
       } else {
         is_explanation and standing != @standing(box.id, supposed, :unmarked)
       }
-    and box.is_supposed == supposed.has(box.id)
-    and box.tally == (@tallies.get(box.id) else Tally {})
+    and box.is_supposed == supposed.has(box.branch.cause_id())
+    and box.tally == (@tallies.get(box.branch.cause_id()) else Tally {})
 }
 
 // Whether a node, and each one under it, has the branches that were drawn and stands as it should.

@@ -9,6 +9,7 @@ pub type Standing = open | ruled_out | confirmed
 // the lead's ruling. Only this module can make a Node, so its claims hold at every level of a tree.
 pub type Node {
   pub readonly id: Text,
+  pub readonly place_of: Text?,  // as in a cause's Branch
   pub readonly gate: Gate,
   pub readonly branches: List<Node>,
   pub readonly standing: Standing,
@@ -25,10 +26,11 @@ pub type Node {
       and (@standing == :confirmed) == (any branch in @branches { branch.standing == :confirmed })
   }
 
-pub fn cause(id: Str, ruling: Standing) -> Node {
+pub fn cause(id: Str, ruling: Standing, place_of: Text? = none) -> Node {
   claim result.id == id and result.is_cause() and result.standing == ruling
+  claim result.place_of == place_of
 
-  Node { id, gate: :needs_one, branches: [], standing: ruling }
+  Node { id, place_of, gate: :needs_one, branches: [], standing: ruling }
 }
 
 pub fn explanation(id: Str, gate: Gate, take branches: List<Node>) -> Node {
@@ -48,10 +50,15 @@ pub fn explanation(id: Str, gate: Gate, take branches: List<Node>) -> Node {
     Standing.open
   }
 
-  Node { id, gate, branches, standing }
+  Node { id, place_of: none, gate, branches, standing }
 }
 
 pub fn Node.is_cause(self) -> Bool { @branches.is_empty() }
+
+// A shared cause has a node for each of its places, and they all give the same for this.
+pub fn Node.cause_id(self) -> Str {
+  if @place_of is some(id) { id } else { @id }
+}
 
 // The ids of the boxes that are still in play. A box isn't once it has fallen, or once an
 // explanation above it has, since nothing that's learned about it could then matter.

@@ -1,17 +1,18 @@
 // Ranks the open causes by how much of the tree disproving each one would close.
-import ./logic { Node }
+import ./logic { Node, Standing }
 
 // `closes` is how many boxes would go out of play if the cause were ruled out, itself included.
 pub data Prospect { key id: Text, closes: Int }
 
-// The tree as it would be if these causes were ruled out.
+// The tree as it would be if these causes were ruled out, at all of their places.
 pub fn without(node: Node, cause_ids: [Text]) -> Node {
   // Ruling a cause out never brings a fallen explanation back.
   claim if node.standing == :ruled_out { result.standing == :ruled_out }
   claim is_without(result, node, cause_ids)
 
   if node.is_cause() {
-    return logic.cause(node.id, if cause_ids.has(node.id) { :ruled_out } else { node.standing })
+    standing = if cause_ids.has(node.cause_id()) { Standing.ruled_out } else { node.standing }
+    return logic.cause(node.id, standing, node.place_of)
   }
 
   logic.explanation(node.id, node.gate, node.branches.map(branch => without(branch, cause_ids)))
@@ -59,7 +60,9 @@ pub fn place(ranking: [Prospect], prospect: Prospect) -> Int {
 pub spec fn is_without(after: Node, before: Node, cause_ids: [Text]) -> Bool {
   if after.id != before.id or after.branches.size != before.branches.size { return false }
   if before.is_cause() {
-    return after.standing == if cause_ids.has(before.id) { :ruled_out } else { before.standing }
+    return after.place_of == before.place_of
+      and after.standing
+        == if cause_ids.has(before.cause_id()) { :ruled_out } else { before.standing }
   }
 
   after.gate == before.gate

@@ -94,11 +94,12 @@ pub fn holders(evidence: [Evidence]) -> Set<Text> {
 
 // Whether the evidence of the same `holders` bears on a cause in both trees.
 pub fn bears_alike(was: Tree, now: Tree, holders: Set<Text>, cause_id: Str) -> Bool {
-  claim result
-    == (every id in holders { was.is_in_limb(cause_id, id) == now.is_in_limb(cause_id, id) })
+  claim result == (every id in holders {
+    was.has_a_place_in(cause_id, id) == now.has_a_place_in(cause_id, id)
+  })
 
   (before, after) = (was.lineage(cause_id), now.lineage(cause_id))
-  (before + after).all(id => not holders.has(id) or before.has(id) == after.has(id))
+  before.filter(id => holders.has(id)) == after.filter(id => holders.has(id))
 }
 
 // ## What the claims mean
@@ -107,9 +108,10 @@ pub spec fn latest_on(rulings: [Ruling], cause_id: Str) -> Ruling? {
   rulings.last_where(ruling => ruling.cause_id == cause_id)
 }
 
-// The evidence that bears on a cause is its own, and what's left on any explanation above it.
+// The evidence that bears on a cause is its own, and what's left on any explanation above any of
+// its places.
 pub spec fn bears_on(drawn: Tree, entry: Evidence, cause_id: Str) -> Bool {
-  drawn.is_in_limb(cause_id, entry.cause_id)
+  drawn.has_a_place_in(cause_id, entry.cause_id)
 }
 
 pub spec fn has_the_same_bearing(

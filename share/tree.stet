@@ -103,23 +103,33 @@ pub fn Tree.fault(self) -> Branch {
 
 pub fn Tree.get(self, id: Str) -> Branch? { @branches.first_where(branch => branch.id == id) }
 
-pub fn Tree.title_of(self, id: Str) -> Text { @get(id)?.title else "A removed branch" }
+// Any one of a cause's boxes, since they're all worded alike.
+pub fn Tree.place_for(self, cause_id: Str) -> Branch? {
+  @branches.first_where(branch => branch.cause_id() == cause_id)
+}
+
+// `id` is one of the cause's boxes', or else already its own.
+pub fn Tree.cause_of(self, id: Str) -> Text {
+  if @get(id) is some(branch) { branch.cause_id() } else { id }
+}
+
+pub fn Tree.title_of(self, cause_id: Str) -> Text {
+  @place_for(cause_id)?.title else "A removed branch"
+}
 
 // The title that something was made under, unless that's unknown or the branch still has it.
-pub fn Tree.old_title(self, id: Str, made_under: Text?) -> Text? {
-  if made_under is some(title) and title != @title_of(id) { title } else { none }
+pub fn Tree.old_title(self, cause_id: Str, made_under: Text?) -> Text? {
+  if made_under is some(title) and title != @title_of(cause_id) { title } else { none }
 }
 
 pub fn Tree.under(self, id: Str) -> List<Branch> { @branches.filter(branch => branch.parent == id) }
 
 // The fault is never a cause, even before anything is drawn under it.
-pub fn Tree.is_cause(self, id: Str) -> Bool {
-  claim result
-    == (@with_id(id)?.parent is not none and (every branch in @branches { branch.parent != id }))
+pub fn Tree.is_cause(self, cause_id: Str) -> Bool {
+  claim result == (any place in @branches { place.cause_id() == cause_id and @is_tip(place) })
 
-  proof is_well_formed(self)
-  @branches.any(branch => branch.id == id and branch.parent is not none)
-    and not @branches.any(branch => branch.parent == id)
+  place = @branches.first_where(branch => branch.cause_id() == cause_id) else return false
+  place.parent is not none and not @branches.any(branch => branch.parent == place.id)
 }
 
 // A branch and all that's under it, from the top down.
@@ -136,17 +146,33 @@ pub fn Tree.path_to(self, id: Str) -> List<Branch> {
   @path_to(parent.id) + [parent]
 }
 
-// The ids of a branch and of those above it. The evidence on any of these bears on it.
-pub fn Tree.lineage(self, id: Str) -> List<Text> {
-  claim every other: Text { result.has(other) == @is_in_limb(id, other) }
+// The ids that the evidence which bears on a cause is saved under: its own, and those of the
+// explanations above any of its places.
+pub fn Tree.lineage(self, cause_id: Str) -> Set<Text> {
+  claim every holder_id: Text {
+    result.has(holder_id) == @has_a_place_in(cause_id, holder_id)
+  }
 
-  parent = @branches.first_where(branch => branch.id == id)?.parent else return [id]
+  var found = Set<Text>()
+  for place in @branches {
+    if place.cause_id() == cause_id { found.extend(@lineage_at(place.id)) }
+  }
 
-  // allow(may-not-terminate): a Tree has no loops, and is at most `max_depth` deep.
-  @lineage(parent) + [id]
+  found
 }
 
-// Carries the rulings up the tree. A cause that has none is open.
+fn Tree.lineage_at(self, id: Str) -> List<Text> {
+  claim every holder_id: Text { result.has(holder_id) == @is_within(id, holder_id) }
+
+  branch = @branches.first_where(it => it.id == id) else return []
+  parent = branch.parent else return [branch.cause_id()]
+
+  // allow(may-not-terminate): a Tree has no loops, and is at most `max_depth` deep.
+  @lineage_at(parent) + [branch.cause_id()]
+}
+
+// Carries the rulings up the tree, from every place. They're by the cause's id, and a cause that
+// has none is open.
 pub fn Tree.weigh(self, rulings: Map<Text, Standing>) -> Node {
   claim result.id == @fault().id and @is_drawn_as(result) and has_rulings(result, rulings)
 
@@ -165,7 +191,7 @@ fn Tree.node_for(self, branch: Branch, rulings: Map<Text, Standing>) -> Node {
   prove every node in below { @is_drawn_as(node) }
   prove every node in below { has_rulings(node, rulings) }
   if below.is_empty() {
-    return logic.cause(branch.id, rulings.get(branch.id) else :open)
+    return logic.cause(branch.id, rulings.get(branch.cause_id()) else :open, branch.place_of)
   }
 
   logic.explanation(branch.id, branch.gate, below)
@@ -174,6 +200,14 @@ fn Tree.node_for(self, branch: Branch, rulings: Map<Text, Standing>) -> Node {
 // ## What the claims mean
 
 pub spec fn Tree.with_id(self, id: Str) -> Branch? { branch_in(@branches, id) }
+
+pub spec fn Tree.has_a_place(self, cause_id: Str) -> Bool {
+  any place in @branches { place.cause_id() == cause_id }
+}
+
+pub spec fn Tree.is_tip(self, branch: Branch) -> Bool {
+  branch.parent is not none and (every it in @branches { it.parent != branch.id })
+}
 
 // Any two places of one cause are tips, under different explanations, and are worded alike.
 spec fn shares_properly(branches: [Branch]) -> Bool {
@@ -202,11 +236,30 @@ pub spec fn Tree.is_in_limb(self, id: Str, top_id: Str) -> Bool {
   @is_in_limb(parent, top_id)
 }
 
+// The same, for a top that's known by the id that its evidence is saved under.
+pub spec fn Tree.is_within(self, id: Str, holder_id: Str) -> Bool {
+  decreases @depth(id)
+
+  proof is_well_formed(self)
+
+  branch = @with_id(id) else return false
+  if branch.cause_id() == holder_id { return true }
+  parent = branch.parent else return false
+  @is_within(parent, holder_id)
+}
+
+pub spec fn Tree.has_a_place_in(self, cause_id: Str, holder_id: Str) -> Bool {
+  opaque
+  any place in @branches {
+    place.cause_id() == cause_id and @is_within(place.id, holder_id)
+  }
+}
+
 // Whether a node has just the gate and the branches that the lead drew.
 pub spec fn Tree.has_the_shape_of(self, node: Node) -> Bool {
   below = @branches.filter(it => it.parent == node.id)
   @with_id(node.id) is some(branch)
-    and (node.is_cause() or node.gate == branch.gate)
+    and (if node.is_cause() { node.place_of == branch.place_of } else { node.gate == branch.gate })
     and node.branches.size == below.size
     and (every i, it in node.branches { it.id == below[i].id })
 }
@@ -218,6 +271,9 @@ pub spec fn Tree.is_drawn_as(self, node: Node) -> Bool {
 
 // Whether each cause under a node stands as it was ruled.
 pub spec fn has_rulings(node: Node, rulings: Map<Text, Standing>) -> Bool {
-  if node.is_cause() { return node.standing == (rulings.get(node.id) else :open) }
+  if node.is_cause() {
+    return node.standing == (rulings.get(node.cause_id()) else :open)
+  }
+
   every it in node.branches { has_rulings(it, rulings) }
 }

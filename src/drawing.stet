@@ -166,7 +166,7 @@ fn check_hides_nothing(drawn: Tree, redrawn: Tree, evidence: [Evidence], rulings
 }
 
 fn check_stays(drawn: Tree, redrawn: Tree, branch_id: Str) {
-  if redrawn.get(branch_id) is none {
+  if redrawn.place_for(branch_id) is none {
     title = drawn.title_of(branch_id)
     fail calls.invalid("“{title}” has evidence or a ruling, so it has to stay in the tree.")
   }

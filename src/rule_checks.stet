@@ -60,25 +60,25 @@ fn shows_the_record(
   claim result == hides_nothing(old_tree, new_tree, evidence, rulings)
 
   holders = record.holders(evidence)
-  evidence.all(entry => new_tree.get(entry.cause_id) is not none)
+  evidence.all(entry => new_tree.place_for(entry.cause_id) is not none)
     and record.in_force(rulings).all((cause_id, ruling) => {
       is_alike = record.bears_alike(old_tree, new_tree, holders, cause_id)
       prove is_alike == record.has_the_same_bearing(old_tree, new_tree, evidence, cause_id)
       if new_tree.is_cause(cause_id) and is_alike { return true }
       is_pinned = old_tree.is_cause(cause_id) and ruling.pins_its_cause(old_tree, evidence)
-      not is_pinned and new_tree.get(cause_id) is not none
+      not is_pinned and new_tree.place_for(cause_id) is not none
     })
 }
 
-// A branch with evidence or a ruling stays. A cause that's ruled out, confirmed or marked stays a
-// cause, and the same evidence bears on it.
+// A branch with evidence or a ruling keeps a place. A cause that's ruled out, confirmed or marked
+// stays a cause, and the same evidence bears on it.
 pub spec fn hides_nothing(was: Tree, now: Tree, evidence: [Evidence], rulings: [Ruling]) -> Bool {
   opaque
-  (every entry in evidence { now.with_id(entry.cause_id) is not none })
+  (every entry in evidence { now.has_a_place(entry.cause_id) })
     and (every id: Text {
       if record.latest_on(rulings, id) is some(ruling) {
         is_pinned = ruling.verdict != :open or record.is_marked(was, evidence, rulings, id)
-        now.with_id(id) is not none
+        now.has_a_place(id)
           and (if was.is_cause(id) and is_pinned {
             now.is_cause(id) and record.has_the_same_bearing(was, now, evidence, id)
           })

@@ -63,7 +63,7 @@ export mutation rule(
   cause = drawing.find_cause(drawn, cause_id)
   replaces = record.in_force(earlier).get(cause_id)?.number
   holders = record.holders(evidence)
-  broader = Set.of(drawn.lineage(cause_id).filter(it => it != cause_id and holders.has(it)))
+  broader = drawn.lineage(cause_id).filter(it => it != cause_id and holders.has(it))
   question.check_unchanged(Question { title: cause.title, replaces, broader })
   if not 0 <= seen_through <= db.evidence.count_under(id) {
     fail calls.invalid("A ruling can't rest on evidence that hasn't arrived.")

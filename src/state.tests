@@ -254,6 +254,50 @@ test "redrawing doesn't change which evidence bears on a decided or marked cause
     == (verdict == :open and not is_marked)
 }
 
+// Gives the cause `of` another place, whose id is "again".
+fn share(edit db: State, of: Text, parent: Text) {
+  place = Branch { id: "again", parent, title: "A branch", place_of: of }
+  branches = inside(db.trees.get("reset") else never).branches + [place]
+  db.trees.put("reset", Private("reset", Tree { branches }))
+}
+
+test "a cause with a record keeps one of its places, whichever that is" {
+  var shared = sample()
+  share(edit shared, "power", "overrun")
+  rule(edit shared, "power")
+  others: List<(Str, Str)> = [("overrun", "top"), ("storm", "overrun")]
+  expect is_allowed("ann", before: shared, db => draw(edit db, others + [("power", "top")]))
+  expect is_allowed("ann", before: shared, db => {
+    draw(edit db, others)
+    share(edit db, "power", "overrun")
+  })
+
+  expect not is_allowed("ann", before: shared, db => draw(edit db, others))
+}
+
+test "a shared cause's record is under its own id, and not a place's" {
+  var shared = sample()
+  share(edit shared, "power", "overrun")
+  id = each("power", "again")
+  expect is_allowed("bo", before: shared, db => attach(edit db, 2, id, "bo")) == (id == "power")
+  expect is_allowed("ann", before: shared, db => rule(edit db, id)) == (id == "power")
+}
+
+test "adding or removing a place doesn't change which evidence bears on a decided or marked cause" {
+  links: List<(Str, Str)> = [("power", "top"), ("fuse", "power"), ("cell", "top")]
+  (verdict, seen_through) = (each(Standing.all), each(0, 1))
+  var ruled = sample()
+  draw(edit ruled, links)
+  rule(edit ruled, "cell", verdict: verdict, seen_through: seen_through)
+  expect is_allowed("ann", before: ruled, db => share(edit db, "cell", "power"))
+    == (verdict == :open)
+
+  share(edit ruled, "cell", "power")
+  expect is_allowed("ann", before: ruled, db => conclude(edit db)) == (seen_through == 1)
+  expect is_allowed("ann", before: ruled, db => draw(edit db, links))
+    == (verdict == :open and seen_through == 1)
+}
+
 fn event(id: Str, person_id: Str, deed: Str) -> Private<Event> {
   at = Moment.epoch()
   Private(id, Event { person_id, at, topic: :team, deed, branch_id: none, quote: "", effect: "" })

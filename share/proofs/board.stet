@@ -34,7 +34,10 @@ proof fn weighing_is_right(
   supposed: [Text],
   heeded: Heeded,
 ) {
-  require every id: Text { (verdicts.get(id) else :open) == summed.verdict(id, heeded) }
+  require every it in summed.tree.branches {
+    (verdicts.get(it.cause_id()) else :open) == summed.verdict(it.id, heeded)
+  }
+
   require summed.tree.is_drawn_as(ruled) and tree.has_rulings(ruled, verdicts)
   require ranking.is_without(node, ruled, supposed)
   claim summed.is_weighed_as(node, supposed, heeded)
@@ -55,7 +58,11 @@ proof fn follows_from_its_branches(summed: Board, node: Node, supposed: [Text], 
   require every branch in node.branches { summed.is_weighed_as(branch, supposed, heeded) }
   require if node.is_cause() {
     node.standing
-      == if supposed.has(node.id) { :ruled_out } else { summed.verdict(node.id, heeded) }
+      == if summed.is_supposed(node.id, supposed) {
+        :ruled_out
+      } else {
+        summed.verdict(node.id, heeded)
+      }
   }
 
   claim summed.is_weighed_as(node, supposed, heeded)
