@@ -97,7 +97,8 @@ fn count_findings(own: [Evidence], withdrawn: Set<Int>) -> Tally {
 pub type Status = open | confirmed | ruled_out | moot
 
 // A branch, with all that the page shows about it. It `is_in_doubt` if it's an explanation
-// that's only decided, or any box that's only moot, because of rulings that are marked.
+// that's only decided, or any box that's only moot, because of rulings that are marked. It
+// `matters_elsewhere` if it's moot, but another place of its cause is in play.
 pub data Box {
   key id: Text,
   branch: Branch,
@@ -107,6 +108,8 @@ pub data Box {
   is_in_play: Bool,
   is_in_doubt: Bool,
   is_supposed: Bool = false,
+  is_shared: Bool = false,
+  matters_elsewhere: Bool = false,
   tally: Tally,
 }
 
@@ -132,6 +135,34 @@ pub fn Outlook.survivors(self) -> List<Node> {
   @top.branches.filter(node => @top.standing != :ruled_out and node.standing != :ruled_out)
 }
 
+// A cause's boxes, in the tree's order. An explanation has just the one.
+pub fn Outlook.places(self, cause_id: Str) -> List<Box> {
+  @boxes.values().filter(box => box.branch.cause_id() == cause_id)
+}
+
+// The box that stands for each branch wherever that's listed once. It's the first in play, or else
+// the first.
+pub fn Outlook.by_cause(self) -> Map<Text, Box> {
+  var chosen = Map<Text, Box>()
+  for _, box in @boxes {
+    cause_id = box.branch.cause_id()
+    if not chosen.has(cause_id) or (box.is_in_play and chosen.get(cause_id)?.is_in_play == false) {
+      chosen[cause_id] = box
+    }
+  }
+
+  chosen
+}
+
+// Whether settling an undecided cause could change anything, at any of its places.
+pub type Relevance = matters | may_matter_again | changes_nothing
+
+pub fn Outlook.relevance(self, cause_id: Str) -> Relevance {
+  places = @places(cause_id)
+  if places.any(box => box.is_in_play) { return :matters }
+  if places.any(box => box.is_in_doubt) { :may_matter_again } else { :changes_nothing }
+}
+
 // Carries the rulings up the tree, as if the causes in `supposed` had been ruled out too.
 pub fn Board.outlook(self, supposed: [Text] = []) -> Outlook {
   claim result.top.id == @tree.fault().id and @is_weighed_as(result.top, supposed, :all)
@@ -148,7 +179,21 @@ pub fn Board.outlook(self, supposed: [Text] = []) -> Outlook {
     reaches_every_branch(@tree, boxes, branch)
   }
 
+  link_places(edit boxes, tree.shared_causes(@tree.branches))
   Outlook { top, boxes }
+}
+
+// Tells each box of a shared cause about the others.
+fn link_places(edit boxes: Map<Text, Box>, shared: Set<Text>) {
+  var in_play = Set<Text>()
+  for _, box in boxes {
+    if box.is_in_play { in_play.add(box.branch.cause_id()) }
+  }
+
+  for _, edit box in boxes {
+    box.is_shared = shared.has(box.branch.cause_id())
+    box.matters_elsewhere = box.status == :moot and in_play.has(box.branch.cause_id())
+  }
 }
 
 // Which rulings to go by: all of them, or only those that aren't marked for another look.
@@ -257,7 +302,7 @@ table status_of(standing: Standing, is_in_play: Bool) -> Status {
 pub data Progress { open: Int, confirmed: Int, ruled_out: Int, moot: Int, marked: Int }
 
 pub fn Outlook.progress(self) -> Progress {
-  causes = @boxes.values().filter(box => box.is_cause)
+  causes = @by_cause().values().filter(box => box.is_cause)
   Progress {
     open: causes.count(box => box.status == :open),
     confirmed: causes.count(box => box.status == :confirmed),

@@ -1,7 +1,7 @@
 import random
 import ./changes
 import ./logic { Gate }
-import ./plain_model { Model }
+import ./plain_model { Model, cause_of }
 import ./record { Content, Finding, Stance }
 import ./texts { Title }
 
@@ -20,8 +20,19 @@ fn drawn_tree(edit rng: random.Rng) -> Model {
     model.branches.push(Branch { id, parent, title: Title(id), gate })
   }
 
+  for i in 0..rng.below(12) { share_at_random(edit model, edit rng, "place-{i}") }
   rng.shuffle(edit model.branches)
   model
+}
+
+// Now and then the place that it's shared from goes, so that no box has the cause's own id.
+fn share_at_random(edit model: Model, edit rng: random.Rng, id: Str) {
+  [cause, parent] = [0, 1].map(_ => model.branches[rng.below(model.branches.size)]) else never
+  shared = Model { branches: model.branches + [plain_model.new_place(cause, parent, id)] }
+  expect (tree.misplaced(shared.branches) is none) == shared.shares_properly()
+  if not shared.shares_properly() or model.depth(parent) == tree.max_depth { return }
+  model = shared
+  if rng.below(4) == 0 { model.branches.retain(it => it != cause) }
 }
 
 // Explanations get evidence and rulings too, as they may have while they were causes.
@@ -29,7 +40,7 @@ fn drawn_investigation(edit rng: random.Rng) -> Drawn {
   var drawn = Drawn { model: drawn_tree(edit rng) }
   size = drawn.model.branches.size
   for _ in 0..rng.below(3 * size) {
-    id = copy drawn.model.branches[rng.below(size)].id
+    id = cause_of(drawn.model.branches[rng.below(size)])
     arrived = drawn.evidence.size
     match rng.below(6) {
       0 | 1 => drawn.attach(id, Stance.all[rng.below(2)])
@@ -78,10 +89,19 @@ fn Drawn.rule(edit self, cause_id: Str, verdict: Standing, seen_through: Int) {
 // Nothing is sorted before it's compared, so this checks the order of the boxes and of ties too.
 pub fn expect_to_match(summed: Board, model: Model) {
   shown = summed.outlook(supposed: model.disproved)
-  expect shown.boxes.values() == model.boxes()
+  boxes = model.boxes()
+  expect shown.boxes.values() == boxes
+  by_cause = shown.by_cause()
+  for box in boxes {
+    cause_id = cause_of(box.branch)
+    expect shown.places(cause_id).map(it => it.branch) == model.places(box.branch)
+    expect by_cause.get(cause_id)?.branch == model.main_place(box.branch)
+    expect shown.relevance(cause_id) == plain_model.relevance(boxes, box)
+  }
+
   expect shown.progress() == model.progress()
   expect shown.survivors().map(node => node.id) == model.survivors()
-  expect summed.tallies.size == model.branches.count(branch => model.is_cause(branch))
+  expect summed.tallies.size == model.causes().size
 
   // The page shows no ranking until something is drawn under the fault.
   if shown.top.is_cause() { return }
@@ -99,7 +119,7 @@ test "what's shown of a drawn investigation matches a plain model, with or witho
   summed = sum_up(Tree { branches: model.branches }, evidence, rulings)
   expect_to_match(summed, model)
 
-  disproved = model.branches.filter(it => model.is_cause(it) and rng.below(4) == 0).map(it => it.id)
+  disproved = model.causes().filter(_ => rng.below(4) == 0).map(cause_of)
   expect_to_match(summed, Model { ..model, disproved })
 }
 
@@ -111,7 +131,7 @@ test "the form to withdraw is told just how many rulings a withdrawal would mark
     if not model.may_withdraw(entry.number) { continue }
     var after = copy model
     after.withdraw(entry.number)
-    expect summed.rulings_in_limb(entry.cause_id) == model.branches.count(branch => {
+    expect summed.rulings_in_limb(entry.cause_id) == model.causes().count(branch => {
       after.is_marked(branch) and after.tally(branch).unseen > model.tally(branch).unseen
     })
   }
@@ -124,7 +144,7 @@ test "a move or a ruling is described by each explanation that it decides or reo
   for branch in model.branches {
     parent = model.branches[rng.below(model.branches.size)]
     moved = model.branches.filter(it => it != branch) + [Branch { ..branch, parent: parent.id }]
-    if tree.is_tree(moved) {
+    if tree.is_tree(moved) and tree.misplaced(moved) is none {
       after = sum_up(Tree { branches: moved }, evidence, rulings)
       expect changes.describe(before.outlook(), after.outlook())
         == in_words(model, Model { ..model, branches: moved })
@@ -133,8 +153,8 @@ test "a move or a ruling is described by each explanation that it decides or reo
     if model.is_cause(branch) {
       verdict = Standing.all[rng.below(3)]
       var ruled = copy model
-      ruled.rule(branch.id, verdict, evidence.size)
-      expect changes.of_ruling(before, branch.id, verdict) == in_words(model, ruled)
+      ruled.rule(cause_of(branch), verdict, evidence.size)
+      expect changes.of_ruling(before, cause_of(branch), verdict) == in_words(model, ruled)
     }
   }
 }

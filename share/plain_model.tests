@@ -1,6 +1,6 @@
 // A slow, plain model of an investigation, written from NOTES.md. It borrows the app's types, but
 // calls none of its code, so a slip there isn't repeated here.
-import ./board { Box, Progress, Status, Tally }
+import ./board { Box, Progress, Relevance, Status, Tally }
 import ./logic { Standing }
 import ./record { Stance }
 import ./texts { Title }
@@ -52,13 +52,29 @@ pub fn Model.rule(edit self, cause_id: Str, verdict: Standing, seen: Int) {
 }
 
 pub fn Model.reword(edit self, id: Str, title: Title) {
-  @branches = @branches.map(it => if it.id == id { Branch { ..it, title } } else { it })
+  @branches = @branches.map(it => if cause_of(it) == id { Branch { ..it, title } } else { it })
+}
+
+// The places of a shared cause all have its id here.
+pub fn cause_of(branch: Branch) -> Text { branch.place_of else branch.id }
+
+// The box that sharing a cause under `parent` would add.
+pub fn new_place(cause: Branch, parent: Branch, id: Str) -> Branch {
+  Branch { ..cause, id, parent: parent.id, place_of: cause_of(cause) }
+}
+
+// Nothing is under a shared cause, and it doesn't stand twice directly under one explanation.
+pub fn Model.shares_properly(self) -> Bool {
+  @branches.all(branch => {
+    others = @branches.filter(it => it.id != branch.id and cause_of(it) == cause_of(branch))
+    others.all(other => @is_cause(branch) and other.parent != branch.parent)
+  })
 }
 
 // ## What they should be shown
 
 pub fn Model.title(self, id: Str) -> Text {
-  copy (@branches.first_where(branch => branch.id == id) else panic("no branch {id}")).title
+  copy (@branches.first_where(branch => cause_of(branch) == id) else panic("no branch {id}")).title
 }
 
 pub fn Model.below(self, branch: Branch) -> List<Branch> {
@@ -73,26 +89,27 @@ pub fn Model.is_cause(self, branch: Branch) -> Bool {
   branch.parent is not none and @below(branch).is_empty()
 }
 
-// A cause's own evidence, and what's left on each explanation that it's under.
+pub fn Model.places(self, branch: Branch) -> List<Branch> {
+  @from_the_top().filter(it => cause_of(it) == cause_of(branch))
+}
+
+// A cause's own evidence, and what's left on each explanation that any of its places is under.
 pub fn Model.bearing_on(self, cause: Branch) -> List<Entry> {
-  holders = @branches.filter(branch => @limb(branch).any(it => it.id == cause.id))
-  @entries.filter(entry => holders.any(holder => holder.id == entry.cause_id))
+  holders = @branches.filter(branch => @limb(branch).any(it => cause_of(it) == cause_of(cause)))
+  @entries.filter(entry => holders.any(holder => cause_of(holder) == entry.cause_id))
 }
 
 pub fn Model.tally(self, branch: Branch) -> Tally {
   if not @is_cause(branch) { return Tally {} }
-  entries = @entries.filter(entry => entry.cause_id == branch.id)
-  to_weigh = if @verdicts.has(branch.id) { @bearing_on(branch) } else { entries }
+  id = cause_of(branch)
+  entries = @entries.filter(entry => entry.cause_id == id)
+  to_weigh = if @verdicts.has(id) { @bearing_on(branch) } else { entries }
   Tally {
-    verdict: @verdicts.get(branch.id),
+    verdict: @verdicts.get(id),
     in_favor: entries.count(entry => entry.stance == :in_favor and not entry.is_withdrawn),
     against: entries.count(entry => entry.stance == :against and not entry.is_withdrawn),
-    unseen: to_weigh.count(entry => not entry.weighed_for.has(branch.id)),
-    old_title: if @ruled_as.get(branch.id) == branch.title {
-      none
-    } else {
-      @ruled_as.get(branch.id)
-    },
+    unseen: to_weigh.count(entry => not entry.weighed_for.has(id)),
+    old_title: if @ruled_as.get(id) == branch.title { none } else { @ruled_as.get(id) },
   }
 }
 
@@ -103,8 +120,8 @@ pub fn Model.is_marked(self, branch: Branch) -> Bool {
 fn Model.standing(self, branch: Branch) -> Standing {
   standings = @below(branch).map(child => @standing(child))
   if standings.is_empty() {
-    if @disproved.has(branch.id) { return :ruled_out }
-    return if @is_cause(branch) { @verdicts.get(branch.id) else :open } else { :open }
+    if @disproved.has(cause_of(branch)) { return :ruled_out }
+    return if @is_cause(branch) { @verdicts.get(cause_of(branch)) else :open } else { :open }
   }
 
   enough = if branch.gate == :needs_all { standings.size } else { 1 }
@@ -139,7 +156,7 @@ fn Model.from_the_top(self) -> List<Branch> {
 pub fn Model.boxes(self) -> List<Box> {
   var firm = copy self
   for branch in @branches {
-    if @is_marked(branch) { _ = firm.verdicts.swap_remove(branch.id) }
+    if @is_marked(branch) { _ = firm.verdicts.swap_remove(cause_of(branch)) }
   }
 
   @from_the_top().map(branch => Box {
@@ -151,19 +168,42 @@ pub fn Model.boxes(self) -> List<Box> {
     is_in_play: @is_in_play(branch),
     is_in_doubt: (not @is_cause(branch) and firm.standing(branch) != @standing(branch))
       or (@status(branch) == :moot and firm.is_in_play(branch)),
-    is_supposed: @disproved.has(branch.id),
+    is_supposed: @disproved.has(cause_of(branch)),
+    is_shared: @places(branch).size > 1,
+    matters_elsewhere: @status(branch) == :moot and @places(branch).any(it => @is_in_play(it)),
     tally: @tally(branch),
   })
 }
 
+// Where a link to this branch's cause leads.
+pub fn Model.main_place(self, branch: Branch) -> Branch {
+  places = @places(branch)
+  places.first_where(it => @is_in_play(it)) else places[0]
+}
+
+// One box for each cause.
+pub fn Model.causes(self) -> List<Branch> {
+  @from_the_top().filter(branch => @is_cause(branch) and @main_place(branch) == branch)
+}
+
+// `boxes` is what `Model.boxes` gives.
+pub fn relevance(boxes: [Box], of: Box) -> Relevance {
+  places = boxes.filter(box => cause_of(box.branch) == cause_of(of.branch))
+  match (places.count(box => box.is_in_play), places.count(box => box.is_in_doubt)) {
+    (0, 0) => :changes_nothing
+    (0, _) => :may_matter_again
+    else => :matters
+  }
+}
+
 pub fn Model.progress(self) -> Progress {
-  statuses = @branches.filter(branch => @is_cause(branch)).map(branch => @status(branch))
+  statuses = @causes().map(branch => @status(branch))
   Progress {
     open: statuses.count(it => it == :open),
     confirmed: statuses.count(it => it == :confirmed),
     ruled_out: statuses.count(it => it == :ruled_out),
     moot: statuses.count(it => it == :moot),
-    marked: @branches.count(branch => @is_marked(branch)),
+    marked: @causes().count(branch => @is_marked(branch)),
   }
 }
 
@@ -175,9 +215,9 @@ pub fn Model.survivors(self) -> List<Text> {
 // down to the least, so it needs no sort.
 pub fn Model.ranking(self) -> List<(Int, Text, List<Text>)> {
   in_play = @from_the_top().filter(branch => @is_in_play(branch))
-  closings = in_play.filter(it => @is_cause(it) and @status(it) == :open).map(cause => {
-    after = Model { ..self, disproved: @disproved + [cause.id] }
-    (copy cause.id, in_play.filter(it => not after.is_in_play(it)).map(it => it.id))
+  closings = @causes().filter(it => @status(it) == :open).map(cause => {
+    after = Model { ..self, disproved: @disproved + [cause_of(cause)] }
+    (cause_of(cause), in_play.filter(it => not after.is_in_play(it)).map(it => it.id))
   })
 
   var ranked = List<(Int, Text, List<Text>)>()

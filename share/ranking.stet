@@ -1,7 +1,8 @@
 // Ranks the open causes by how much of the tree disproving each one would close.
 import ./logic { Node, Standing }
 
-// `closes` is how many boxes would go out of play if the cause were ruled out, itself included.
+// `id` is a cause's, and `closes` is how many boxes would go out of play if that were ruled out,
+// its own included.
 pub data Prospect { key id: Text, closes: Int }
 
 // The tree as it would be if these causes were ruled out, at all of their places.
@@ -18,13 +19,26 @@ pub fn without(node: Node, cause_ids: [Text]) -> Node {
   logic.explanation(node.id, node.gate, node.branches.map(branch => without(branch, cause_ids)))
 }
 
-// The ids of the causes that are still in play, and haven't been confirmed.
+// The ids of the causes that are still in play, and haven't been confirmed. A shared one is listed
+// once, by its first box in play.
 pub fn open_causes(node: Node) -> List<Text> {
-  claim result == logic.still_in_play(node, :open_causes)
+  spec places = causes_in_play(node)
+  claim result.all_distinct(id => id)
+  claim every id: Text { result.has(id) == places.has(id) }
+  claim every i in 1..result.size {
+    (places.find(result[i - 1]) else 0) < (places.find(result[i]) else 0)
+  }
+
+  Set.of(open_places(node)).into_list()
+}
+
+// The same ids, but once for each box that's in play, in the tree's order.
+fn open_places(node: Node) -> List<Text> {
+  claim result == causes_in_play(node)
 
   if node.standing == :ruled_out { return [] }
-  if node.is_cause() and node.standing == :open { return [node.id] }
-  node.branches.flat_map(branch => open_causes(branch))
+  if node.is_cause() and node.standing == :open { return [node.cause_id()] }
+  node.branches.flat_map(branch => open_places(branch))
 }
 
 // The ids of the boxes that ruling this cause out would close.
@@ -55,6 +69,12 @@ pub fn place(ranking: [Prospect], prospect: Prospect) -> Int {
 }
 
 // ## What the claims mean
+
+pub spec fn causes_in_play(node: Node) -> [Text] {
+  if node.standing == :ruled_out { return [] }
+  if node.is_cause() and node.standing == :open { return [node.cause_id()] }
+  node.branches.flat_map(branch => causes_in_play(branch))
+}
 
 // Whether `after` is the same tree as `before`, but with these causes ruled out.
 pub spec fn is_without(after: Node, before: Node, cause_ids: [Text]) -> Bool {

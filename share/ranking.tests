@@ -21,6 +21,18 @@ test "a cause under a fallen explanation isn't ranked" {
   expect figures(all_of("top", [out("a"), open("b")])).is_empty()
 }
 
+test "a shared cause is ranked once, by all that its places close, and by its first box in play" {
+  again = logic.cause("cold again", :open, place_of: "cold")
+  (surge, sag) =
+    (all_of("surge", [open("heater"), open("cold")]), all_of("sag", [open("cell"), again]))
+  expect figures(one_of("top", [one_of("brownout", [surge, sag]), open("software")]))
+    == ["cold:7", "heater:3", "cell:3", "software:1"]
+
+  fallen = all_of("surge", [out("heater"), open("cold")])
+  expect figures(one_of("top", [fallen, sag, open("software")]))
+    == ["cell:3", "cold:3", "software:1"]
+}
+
 // ## A plain model
 // It shares no code with the ranking. Box 0 is the top, and each box comes after its parent.
 
