@@ -138,6 +138,12 @@ pub fn Tree.limb(self, top: Branch) -> List<Branch> {
   [top] + @under(top.id).flat_map(branch => @limb(branch))
 }
 
+// The ids of the causes that have a place among these boxes, and another outside them.
+pub fn Tree.staying_elsewhere(self, limb: [Text]) -> Set<Text> {
+  outside = Set.of(@branches.filter(it => not limb.has(it.id)).map(it => Text(it.cause_id())))
+  Set.of(limb.map(id => @cause_of(id))).intersection(outside)
+}
+
 // The branches above this one, starting with the fault.
 pub fn Tree.path_to(self, id: Str) -> List<Branch> {
   parent = @get(@get(id)?.parent else return []) else return []

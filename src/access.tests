@@ -235,6 +235,7 @@ fn draw(lead: TestClient, id: Str, name: Str) -> Text {
   lead.send(Server.drawing.set_gate(id, fault, :needs_all))
   lead.send(Server.drawing.move(id, Move { id: rival, parent: fault, before: cause }))
   lead.send(Server.drawing.remove(id, spare, Seen.of([spare])))
+  _ = lead.send(Server.drawing.share(id, rival, cause))
   cause
 }
 

@@ -5,7 +5,7 @@ import server/scenarios { TestClient }
 import ../share/logic { Standing }
 import ../share/record { Stance }
 import ../share/texts { Sentence, Title }
-import ../share/tree { Tree }
+import ../share/tree { Branch, Tree }
 import ./account { joined }
 import ./drawing
 import ./evidence
@@ -31,10 +31,15 @@ pub fn Crew.person(self, name: Str) -> Text {
 
 pub fn Crew.tree(self) -> Tree { @cy.send(Server.investigations.standing(@id)).tree }
 
-// The id of the branch that has this title.
-pub fn Crew.branch(self, title: Str) -> Text {
-  copy (@tree().branches.first_where(branch => branch.title == title) else panic("no {title}")).id
+// The first box that has this title. "Parent/Title" picks one place of a shared cause.
+pub fn Crew.box(self, name: Str) -> Branch {
+  drawn = @tree()
+  drawn.branches.first_where(it => {
+    name == it.title or name == "{drawn.get(it.parent else "")?.title else ""}/{it.title}"
+  }) else panic("no {name}")
 }
+
+pub fn Crew.branch(self, name: Str) -> Text { @box(name).id }
 
 pub fn Crew.draw(self, parent: Str, titles: [Title]) {
   for title in titles {
@@ -56,12 +61,15 @@ pub fn crew_with_tree() -> Crew {
 
 pub fn Crew.removal(self, title: Str) -> ExportCall<()> {
   (drawn, branch_id) = (@tree(), @branch(title))
-  Server.drawing.remove(
-    @id,
-    branch_id,
-    Seen.of(drawn.limb(drawing.find(drawn, branch_id)).map(branch => branch.id)),
-  )
+  limb = drawn.limb(drawing.find(drawn, branch_id)).map(branch => branch.id)
+  Server.drawing.remove(@id, branch_id, Seen.of(limb), Seen.of(drawn.staying_elsewhere(limb)))
 }
+
+pub fn Crew.sharing(self, cause: Str, under: Str) -> ExportCall<Text> {
+  Server.drawing.share(@id, @branch(under), @box(cause).cause_id())
+}
+
+pub fn Crew.share(self, cause: Str, under: Str) { _ = @ann.send(@sharing(cause, under)) }
 
 pub fn Crew.moving(self, title: Str, into: Str) -> ExportCall<()> {
   Server.drawing.move(@id, Move { id: @branch(title), parent: @branch(into), before: none })
@@ -73,15 +81,16 @@ pub fn Crew.attaching(
   stance: Stance,
   summary: Sentence = "A finding",
 ) -> ExportCall<()> {
-  Server.evidence.attach(@id, @branch(cause), Seen.of(Text(cause)), stance, summary)
+  Server.evidence.attach(@id, @branch(cause), Seen.of(Text(@box(cause).title)), stance, summary)
 }
 
 pub fn Crew.question(self, cause: Str) -> Seen<rulings.Question> {
-  cause_id = @branch(cause)
+  box = @box(cause)
+  cause_id = Text(box.cause_id())
   replaces = @cy.send(Server.rulings.list(@id, cause_id)).first()?.number
   holders = @cy.send(Server.evidence.list(@id, cause_id)).map(exhibit => exhibit.cause_id)
   broader = Set.of(holders.filter(it => it != cause_id))
-  Seen.of(rulings.Question { title: cause, replaces, broader })
+  Seen.of(rulings.Question { title: box.title, replaces, broader })
 }
 
 // The call that the lead's page would make if she ruled on all that it shows now.
@@ -94,3 +103,34 @@ pub fn Crew.ruling(self, cause: Str, verdict: Standing) -> ExportCall<()> {
 pub fn Crew.rule(self, cause: Str, verdict: Standing) { @ann.send(@ruling(cause, verdict)) }
 
 pub fn Crew.address(self, title: Str) -> Text { "/investigations/{@id}/branches/{@branch(title)}" }
+
+// Reset needs just one of Brownout, Clock drift and Software, each of which needs all of its own.
+pub fn cold_bay() -> Crew {
+  team = crew()
+  team.draw("Reset", ["Brownout", "Clock drift", "Software"])
+  team.draw("Brownout", ["Heater on", "Cold bay"])
+  team.draw("Clock drift", ["Old crystal"])
+  team.share("Cold bay", "Clock drift")
+  team.draw("Software", ["Patch", "Busy bus", "Long task"])
+  for title in ["Brownout", "Clock drift", "Software"] { team.need_all(title) }
+  team
+}
+
+pub fn Crew.need_all(self, title: Str) {
+  @ann.send(Server.drawing.set_gate(@id, @branch(title), :needs_all))
+}
+
+// E1 is on Power, which has Battery and Regulator, and E2 is on Thermal, which has Radiator.
+pub fn power_and_thermal() -> Crew {
+  team = crew()
+  team.draw("Reset", ["Power", "Thermal"])
+  for title in ["Power", "Thermal"] { team.bo.send(team.attaching(title, :against)) }
+  team.draw("Power", ["Battery", "Regulator"])
+  team.draw("Thermal", ["Radiator"])
+  team
+}
+
+pub fn Crew.summary(self) -> investigations.Summary { @cy.send(Server.investigations.summary(@id)) }
+
+// The names of Cold bay's two boxes in `cold_bay`.
+pub const places: List<Text> = ["Brownout/Cold bay", "Clock drift/Cold bay"]

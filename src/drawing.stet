@@ -6,7 +6,7 @@ import ../share/changes
 import ../share/logic { Gate }
 import ../share/record { Evidence, Ruling }
 import ../share/texts { Notes, Title }
-import ../share/tree { Branch, Tree, is_tree, max_branches, max_depth }
+import ../share/tree { Branch, Misplaced, Tree, is_tree, max_branches, max_depth }
 import ./access { Viewer }
 import ./history { Deed }
 import ./state { State }
@@ -20,8 +20,33 @@ export mutation add(edit db: State, edit tx: Tx, id: Text, parent_id: Text, titl
   parent = find(drawn, parent_id)
   branch = Branch { id: tx.new_id(), parent: parent.id, title }
   deed = "added “{title}” under “{parent.title}”"
-  redraw(edit db, tx, lead, drawn.branches + [branch], branch.id, deed)
+  redraw(edit db, tx, lead, drawn.branches + [branch], branch, deed)
   branch.id
+}
+
+// Gives a cause another place, and returns the id of the new box.
+export mutation share(
+  edit db: State,
+  edit tx: Tx,
+  id: Text,
+  parent_id: Text,
+  cause_id: Text,
+) -> Text {
+  lead = access.actor(db, tx, id, :draw)
+  drawn = lead.tree(db)
+  (parent, cause) = (find(drawn, parent_id), find_anywhere(drawn, cause_id))
+  if not drawn.is_cause(cause.cause_id()) {
+    fail calls.invalid("Only a cause can be shared, and “{cause.title}” isn't one.")
+  }
+
+  if parent.cause_id() == cause.cause_id() {
+    fail calls.invalid("A branch can't go inside itself.")
+  }
+
+  place = Branch { ..cause, id: tx.new_id(), parent: parent.id, place_of: Text(cause.cause_id()) }
+  deed = "shared “{cause.title}” under “{parent.title}”"
+  redraw(edit db, tx, lead, drawn.branches + [place], place, deed, act: "That new place")
+  place.id
 }
 
 export mutation reword(
@@ -33,7 +58,7 @@ export mutation reword(
 ) -> Wording {
   lead = access.actor(db, tx, id, :draw)
   drawn = lead.tree(db)
-  saved = find(drawn, branch_id)
+  saved = find_anywhere(drawn, branch_id)
   wording = change.over(Wording { title: saved.title, notes: saved.notes })
   reworded = Branch { ..saved, title: wording.title, notes: wording.notes }
   deed = if reworded.title == saved.title {
@@ -42,7 +67,7 @@ export mutation reword(
     "reworded “{saved.title}” as “{reworded.title}”"
   }
 
-  redraw(edit db, tx, lead, replacing(drawn, reworded), branch_id, deed)
+  redraw(edit db, tx, lead, replacing(drawn, reworded), saved, deed)
   wording
 }
 
@@ -51,7 +76,7 @@ export mutation set_gate(edit db: State, edit tx: Tx, id: Text, branch_id: Text,
   drawn = lead.tree(db)
   saved = find(drawn, branch_id)
   deed = "made “{saved.title}” need {if gate == :needs_all { "all" } else { "just one" }} of its branches"
-  redraw(edit db, tx, lead, replacing(drawn, Branch { ..saved, gate }), branch_id, deed)
+  redraw(edit db, tx, lead, replacing(drawn, Branch { ..saved, gate }), saved, deed)
 }
 
 export mutation move(edit db: State, edit tx: Tx, id: Text, to: Move) {
@@ -68,35 +93,45 @@ export mutation move(edit db: State, edit tx: Tx, id: Text, to: Move) {
     it => it.parent,
     (it, above) => Branch { ..it, parent: above },
   )
-  redraw(edit db, tx, lead, rearranged, moved.id, "moved “{moved.title}” under “{parent.title}”")
+  redraw(edit db, tx, lead, rearranged, moved, "moved “{moved.title}” under “{parent.title}”")
 }
 
 // `seen` has the ids of the branch and all under it, so that nothing goes which the lead wasn't
-// shown.
+// shown. `staying` has those of the shared causes that she was told will stay elsewhere.
 export mutation remove(
   edit db: State,
   edit tx: Tx,
   id: Text,
   branch_id: Text,
   seen: Seen<List<Text>>,
+  staying: Seen<Set<Text>> = Seen.of(Set<Text>()),
 ) {
   lead = access.actor(db, tx, id, :draw)
   drawn = lead.tree(db)
   top = find(drawn, branch_id)
-  if top.parent is none { fail calls.invalid("The fault itself can't be removed.") }
+  parent = find(drawn, top.parent else fail calls.invalid("The fault itself can't be removed."))
   limb = drawn.limb(top).map(branch => branch.id)
   seen.check_unchanged(limb)
+  staying.check_unchanged(drawn.staying_elsewhere(limb))
   rest = drawn.branches.filter(branch => not limb.has(branch.id))
-  redraw(edit db, tx, lead, rest, top.parent, "removed “{top.title}”")
+  place = if staying.value.has(top.cause_id()) { " from under “{parent.title}”" } else { "" }
+  redraw(edit db, tx, lead, rest, parent, "removed “{top.title}”{place}", act: "That removal")
 }
+
+const removed = "That branch has been removed from the tree."
 
 pub fn find(drawn: Tree, branch_id: Str) -> Branch {
-  drawn.get(branch_id) else fail calls.invalid("That branch has been removed from the tree.")
+  drawn.get(branch_id) else fail calls.invalid(removed)
 }
 
-pub fn find_cause(drawn: Tree, cause_id: Str) -> Branch {
-  cause = find(drawn, cause_id)
-  if not drawn.is_cause(cause_id) {
+// For what's done to a branch as a whole, so that a cause is found at whichever place it still has.
+fn find_anywhere(drawn: Tree, id: Str) -> Branch {
+  drawn.place_for(drawn.cause_of(id)) else fail calls.invalid(removed)
+}
+
+pub fn find_cause(drawn: Tree, id: Str) -> Branch {
+  cause = find_anywhere(drawn, id)
+  if not drawn.is_cause(cause.cause_id()) {
     fail calls.invalid(
       "Evidence and rulings go on the causes at the tips, and “{cause.title}” isn't one."
     )
@@ -105,18 +140,26 @@ pub fn find_cause(drawn: Tree, cause_id: Str) -> Branch {
   cause
 }
 
+// Changes a branch at all of its places, which each stay where they are.
 fn replacing(drawn: Tree, changed: Branch) -> List<Branch> {
-  drawn.branches.map(branch => if branch.id == changed.id { changed } else { branch })
+  Branch { title, notes, gate, .. } = changed
+  drawn.branches.map(it => if it.cause_id() == changed.cause_id() {
+    Branch { ..it, title, notes, gate }
+  } else {
+    it
+  })
 }
 
-// Every change to a tree is saved here. `branch_id` and `deed` are for the history.
+// Every change to a tree is saved here. `about` and `deed` are for the history. `act` begins the
+// refusal if it would change which evidence bears on a cause.
 fn redraw(
   edit db: State,
   tx: Tx,
   lead: Viewer,
   take all_branches: List<Branch>,
-  branch_id: Text?,
+  about: Branch,
   deed: Str,
+  act: Str = "That move",
 ) {
   before = lead.board(db)
   if all_branches == before.tree.branches { return }
@@ -126,10 +169,12 @@ fn redraw(
     )
   }
 
+  if tree.misplaced(all_branches) is some(problem) { fail calls.invalid(in_words(problem)) }
   redrawn = Tree { branches: all_branches }
-  check_hides_nothing(lead.tree(db), redrawn, lead.evidence(db), lead.rulings(db))
+  check_hides_nothing(lead.tree(db), redrawn, lead.evidence(db), lead.rulings(db), act)
   db.trees.put(lead.investigation_id, lead.seal(redrawn))
   effect = changes.describe(before.outlook(), lead.board(db).outlook())
+  branch_id = Text(about.cause_id())
   history.note(edit db, tx, lead, Deed { topic: :tree, deed, branch_id, effect })
 
   // This carries the check above over to the rule in rules.stet.
@@ -141,7 +186,21 @@ fn redraw(
   )
 }
 
-fn check_hides_nothing(drawn: Tree, redrawn: Tree, evidence: [Evidence], rulings: [Ruling]) {
+fn in_words(problem: Misplaced) -> Text {
+  match problem {
+    :has_branches(title) => "“{title}” is shared, so nothing can be put under it."
+    :twice(title) => "“{title}” already stands directly under that explanation."
+    :disagrees(_) => panic("a cause is reworded at all of its places together")
+  }
+}
+
+fn check_hides_nothing(
+  drawn: Tree,
+  redrawn: Tree,
+  evidence: [Evidence],
+  rulings: [Ruling],
+  act: Str,
+) {
   claim succeeds == state.hides_nothing(drawn, redrawn, evidence, rulings)
 
   for entry in evidence { check_stays(drawn, redrawn, entry.cause_id) }
@@ -156,7 +215,7 @@ fn check_hides_nothing(drawn: Tree, redrawn: Tree, evidence: [Evidence], rulings
       title = drawn.title_of(cause_id)
       fail calls.invalid(
         if is_still_a_cause {
-          "That move would change which evidence bears on “{title}”. Rule that it's open first."
+          "{act} would change which evidence bears on “{title}”. Rule that it's open first."
         } else {
           "Rule that “{title}” is open, on all of its evidence, before you break it down."
         }
@@ -165,9 +224,9 @@ fn check_hides_nothing(drawn: Tree, redrawn: Tree, evidence: [Evidence], rulings
   }
 }
 
-fn check_stays(drawn: Tree, redrawn: Tree, branch_id: Str) {
-  if redrawn.place_for(branch_id) is none {
-    title = drawn.title_of(branch_id)
+fn check_stays(drawn: Tree, redrawn: Tree, cause_id: Str) {
+  if redrawn.place_for(cause_id) is none {
+    title = drawn.title_of(cause_id)
     fail calls.invalid("“{title}” has evidence or a ruling, so it has to stay in the tree.")
   }
 }

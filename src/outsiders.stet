@@ -29,10 +29,11 @@ pub type Query =
 
 pub type Mutation =
   | add_branch(parent_id: Text, title: Title)
+  | share(parent_id: Text, cause_id: Text)
   | reword(branch_id: Text, change: Edit<Wording>)
   | set_gate(branch_id: Text, gate: Gate)
   | move(to: Move)
-  | remove_branch(branch_id: Text, seen: Seen<List<Text>>)
+  | remove_branch(branch_id: Text, seen: Seen<List<Text>>, staying: Seen<Set<Text>>)
   | attach(attachment: Attachment, file: SavedFile?)
   | withdraw(number: Int, reason: Reason)
   | rule(cause_id: Text, question: Seen<Question>, seen: Int, verdict: Standing, reason: Reason)
@@ -104,10 +105,11 @@ fn ask(db: State, user: User, id: Text, query: Query) {
 fn change(user: User, edit db: State, edit tx: Tx, id: Text, mutation: Mutation) {
   match mutation {
     :add_branch(parent_id, title) => _ = drawing.add(edit db, edit tx, id, parent_id, title)
+    :share(parent_id, cause_id) => _ = drawing.share(edit db, edit tx, id, parent_id, cause_id)
     :reword(branch_id, wording) => _ = drawing.reword(edit db, edit tx, id, branch_id, wording)
     :set_gate(branch_id, gate) => drawing.set_gate(edit db, edit tx, id, branch_id, gate)
     :move(to) => drawing.move(edit db, edit tx, id, to)
-    :remove_branch(branch_id, seen) => drawing.remove(edit db, edit tx, id, branch_id, seen)
+    :remove_branch(branch_id, seen, staying) => drawing.remove(edit db, edit tx, id, branch_id, seen, staying)
     :attach(attachment, file) => Attachment { ..attachment, id }.save(user, edit db, edit tx, file)
     :withdraw(number, reason) => evidence.withdraw(edit db, edit tx, id, number, reason)
     :rule(cause_id, question, seen, verdict, reason) =>

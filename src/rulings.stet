@@ -26,16 +26,17 @@ pub data ShownRuling {
 
 // What the lead took herself to be ruling on: the cause's title, the number of the ruling that hers
 // replaces, and the ids of the broader branches whose evidence she was shown. New evidence isn't
-// part of this, since that marks a ruling and doesn't refuse it. But a move can bring in old
-// evidence, which `seen_through` would take for seen.
+// part of this, since that marks a ruling and doesn't refuse it. But a move or a new place can
+// bring in old evidence, which `seen_through` would take for seen.
 pub data Question { title: Text, replaces: Int?, broader: Set<Text> = Set() }
 
 // All of an investigation's rulings, or just one cause's. The newest comes first.
 export query list(user: User, db: State, id: Text, cause_id: Text? = none) -> List<ShownRuling> {
   viewer = access.viewer(db, user, id)
   (drawn, rulings) = (viewer.tree(db), viewer.rulings(db))
+  only = cause_id.map(it => drawn.cause_of(it))
   rulings.reversed()
-    .filter(it => cause_id is none or cause_id == it.cause_id)
+    .filter(it => only is none or only == it.cause_id)
     .map(ruling => ShownRuling {
       number: ruling.number,
       cause_id: ruling.cause_id,
@@ -61,9 +62,10 @@ export mutation rule(
   lead = access.actor(db, tx, id, :rule)
   (drawn, evidence, earlier) = (lead.tree(db), lead.evidence(db), lead.rulings(db))
   cause = drawing.find_cause(drawn, cause_id)
-  replaces = record.in_force(earlier).get(cause_id)?.number
+  ruled_id = Text(cause.cause_id())
+  replaces = record.in_force(earlier).get(ruled_id)?.number
   holders = record.holders(evidence)
-  broader = drawn.lineage(cause_id).filter(it => it != cause_id and holders.has(it))
+  broader = drawn.lineage(ruled_id).filter(it => it != ruled_id and holders.has(it))
   question.check_unchanged(Question { title: cause.title, replaces, broader })
   if not 0 <= seen_through <= db.evidence.count_under(id) {
     fail calls.invalid("A ruling can't rest on evidence that hasn't arrived.")
@@ -75,12 +77,12 @@ export mutation rule(
     )
   }
 
-  effect = changes.of_ruling(board.sum_up(drawn, evidence, earlier), cause_id, verdict)
+  effect = changes.of_ruling(board.sum_up(drawn, evidence, earlier), ruled_id, verdict)
   deed = "{verb(verdict)} “{cause.title}”"
   history.note(edit db, tx, lead, Deed {
     topic: :ruling,
     deed,
-    branch_id: cause_id,
+    branch_id: ruled_id,
     quote: reason,
     effect,
   })
@@ -88,7 +90,7 @@ export mutation rule(
   number = db.rulings.count_under(id) + 1
   ruling = Ruling {
     number,
-    cause_id,
+    cause_id: ruled_id,
     lead_id: lead.user_id,
     at: tx.now,
     verdict,

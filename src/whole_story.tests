@@ -1,18 +1,18 @@
 // Plays a random investigation on the real server and on the plain model. The rules' proofs would
 // hold of a server that refused everything, so this says just which calls have to work.
-import calls { ExportCall, Seen }
+import calls { Edit, ExportCall, Seen }
 import random
 import extra/viewers/nesting { Move }
 import server/scenarios { kill, start }
 import ../share/board { expect_to_match }
 import ../share/logic { Gate, Standing }
-import ../share/plain_model { Model }
+import ../share/plain_model { Model, cause_of, new_place }
 import ../share/record { Stance }
 import ../share/texts { Title }
 import ../share/tree { Branch, max_depth }
 import ./conclusion
 import ./crews { Crew, crew_with_tree }
-import ./drawing
+import ./drawing { Wording }
 import ./evidence
 import ./investigations
 import ./main { play }
@@ -28,7 +28,7 @@ test "the server accepts, refuses and shows just what a plain model does" (seed:
     var rng = random.new(seed)
     var story = Story { model: Model { branches: team.tree().branches }, team }
     story.break_down("Power")
-    for step in 0..60 {
+    for step in 0..80 {
       story.take_a_step(edit rng, step)
       if rng.below(40) == 0 {
         kill()
@@ -45,17 +45,19 @@ test "the server accepts, refuses and shows just what a plain model does" (seed:
   })
 }
 
-// Leaves evidence on an explanation, which random steps alone are slow to do.
+// Leaves evidence on an explanation, and shares a cause under that, which random steps alone are
+// slow to do.
 fn Story.break_down(edit self, title: Str) {
   cause = drawing.find(@team.tree(), @team.branch(title))
   @attach(cause, :against)
   for part in 1..=2 { @add(cause, Title("{title} {part}")) }
+  @share(@team.box("Bus storm"), cause)
 }
 
 fn Story.take_a_step(edit self, edit rng: random.Rng, step: Int) {
   [branch, other] = [0, 1].map(_ => @model.branches[rng.below(@model.branches.size)]) else never
   arrived = @model.entries.size
-  match rng.below(if @is_concluded { 20 } else { 15 }) {
+  match rng.below(if @is_concluded { 28 } else { 21 }) {
     0 | 1 => @add(branch, Title("Cause {step}"))
     2 => @set_gate(branch, Gate.all[rng.below(2)])
     3 => @move(branch, other)
@@ -64,8 +66,17 @@ fn Story.take_a_step(edit self, edit rng: random.Rng, step: Int) {
     8 => @withdraw(rng.below(arrived + 2))
     9..=12 => @rule(branch, Standing.all[rng.below(3)], arrived)
     13 => @rule(branch, Standing.all[rng.below(3)], rng.below(arrived + 2))
+    14..=16 => @share(branch, other)
+    17 => @reword(branch, Title("Reworded {step}"))
+    18 => @remove(@a_shared_place(edit rng) else branch)
+    19 => @move(@a_shared_place(edit rng) else branch, other)
     else => @conclude_or_reopen()
   }
+}
+
+fn Story.a_shared_place(self, edit rng: random.Rng) -> Branch? {
+  shared = @model.branches.filter(it => @model.places(it).size > 1)
+  if shared.is_empty() { none } else { shared[rng.below(shared.size)] }
 }
 
 // Sends a call as the lead, and returns whether it worked. A refusal has to be the mutation's own,
@@ -82,7 +93,7 @@ fn Story.expect_record(self) {
     entries = if @model.is_cause(branch) {
       @model.bearing_on(branch)
     } else {
-      @model.entries.filter(entry => entry.cause_id == branch.id)
+      @model.entries.filter(entry => entry.cause_id == cause_of(branch))
     }
 
     exhibits = @team.cy.send(Server.evidence.list(@team.id, branch.id)).reversed()
@@ -96,13 +107,13 @@ fn Story.expect_record(self) {
 fn Story.may_redraw(self, branches: [Branch]) -> Bool {
   redrawn = Model { ..@model, branches }
   stays = branches.all(branch => redrawn.depth(branch) <= max_depth)
-  stays and @model.branches.all(branch => {
-    has_record =
-      @model.verdicts.has(branch.id) or @model.entries.any(entry => entry.cause_id == branch.id)
+  stays and redrawn.shares_properly() and @model.branches.all(branch => {
+    id = cause_of(branch)
+    has_record = @model.verdicts.has(id) or @model.entries.any(entry => entry.cause_id == id)
     is_held = (@model.tally(branch).verdict else :open) != :open or @model.is_marked(branch)
-    if branches.any(it => it.id == branch.id) {
+    if branches.first_where(it => cause_of(it) == id) is some(place) {
       not is_held
-        or (redrawn.is_cause(branch) and redrawn.bearing_on(branch) == @model.bearing_on(branch))
+        or (redrawn.is_cause(place) and redrawn.bearing_on(place) == @model.bearing_on(branch))
     } else {
       not has_record
     }
@@ -116,10 +127,29 @@ fn Story.add(edit self, parent: Branch, title: Title) {
   }
 }
 
+fn Story.share(edit self, cause: Branch, parent: Branch) {
+  is_allowed =
+    @model.is_cause(cause) and @may_redraw(@model.branches + [new_place(cause, parent, "new")])
+  if @tries(Server.drawing.share(@team.id, parent.id, cause_of(cause)), is_allowed) {
+    id = @team.branch("{parent.title}/{cause.title}")
+    @model.branches.push(new_place(cause, parent, id))
+  }
+}
+
+fn Story.reword(edit self, branch: Branch, title: Title) {
+  change = Edit.of(Wording { title: branch.title, notes: "" }, Wording { title, notes: "" })
+  if @tries(Server.drawing.reword(@team.id, branch.id, change), true) {
+    @model.reword(cause_of(branch), title)
+  }
+}
+
 fn Story.set_gate(edit self, branch: Branch, gate: Gate) {
   if @tries(Server.drawing.set_gate(@team.id, branch.id, gate), true) {
-    @model.branches =
-      @model.branches.map(it => if it == branch { Branch { ..it, gate } } else { it })
+    @model.branches = @model.branches.map(it => if cause_of(it) == cause_of(branch) {
+      Branch { ..it, gate }
+    } else {
+      it
+    })
   }
 }
 
@@ -134,16 +164,16 @@ fn Story.remove(edit self, branch: Branch) {
   limb = @model.limb(branch).map(it => it.id)
   rest = @model.branches.filter(it => not limb.has(it.id))
   is_allowed = branch.parent is not none and @may_redraw(rest)
-  if @tries(Server.drawing.remove(@team.id, branch.id, Seen.of(limb)), is_allowed) {
-    @model.branches = rest
-  }
+  staying = @model.limb(branch).map(cause_of).filter(id => rest.any(it => cause_of(it) == id))
+  call = Server.drawing.remove(@team.id, branch.id, Seen.of(limb), Seen.of(Set.of(staying)))
+  if @tries(call, is_allowed) { @model.branches = rest }
 }
 
 // ## Evidence, rulings and the conclusion
 
 fn Story.attach(edit self, branch: Branch, stance: Stance) {
   if @tries(@team.attaching(branch.title, stance), @model.is_cause(branch)) {
-    @model.attach(branch.id, stance)
+    @model.attach(cause_of(branch), stance)
   }
 }
 
@@ -157,7 +187,7 @@ fn Story.rule(edit self, branch: Branch, verdict: Standing, seen: Int) {
   question = @team.question(branch.title)
   call = Server.rulings.rule(@team.id, branch.id, question, seen, verdict, "The data says so")
   if @tries(call, @model.is_cause(branch) and seen <= @model.entries.size) {
-    @model.rule(branch.id, verdict, seen)
+    @model.rule(cause_of(branch), verdict, seen)
   }
 }
 
