@@ -137,7 +137,7 @@ pub fn Outlook.survivors(self) -> List<Node> {
 
 // A cause's boxes, in the tree's order. An explanation has just the one.
 pub fn Outlook.places(self, cause_id: Str) -> List<Box> {
-  @boxes.values().filter(box => box.branch.cause_id() == cause_id)
+  @boxes.filter((_, box) => box.branch.cause_id() == cause_id).values()
 }
 
 // The box that stands for each branch wherever that's listed once. It's the first in play, or else

@@ -102,7 +102,11 @@ pub fn Crew.ruling(self, cause: Str, verdict: Standing) -> ExportCall<()> {
 
 pub fn Crew.rule(self, cause: Str, verdict: Standing) { @ann.send(@ruling(cause, verdict)) }
 
-pub fn Crew.address(self, title: Str) -> Text { "/investigations/{@id}/branches/{@branch(title)}" }
+pub fn Crew.address(self, name: Str) -> Text {
+  box = @box(name)
+  place = if box.place_of is none { "" } else { "?place={box.id}" }
+  "/investigations/{@id}/branches/{box.cause_id()}{place}"
+}
 
 // Reset needs just one of Brownout, Clock drift and Software, each of which needs all of its own.
 pub fn cold_bay() -> Crew {

@@ -11,26 +11,30 @@ import ./labels { StatusBadge, StatusIcon }
 import ./ruling_section { RulingSection }
 import ./workspace { Workspace }
 
+// The path has the id that the branch's record is saved under, and `place` picks one of its boxes.
 view BranchScreen(
   id: Text,
   branch_id: Text,
+  place: Text? = none,
 ) at "/investigations/{id}/branches/{branch_id}" in Workspace {
   live board = await Server.investigations.standing(id)
   live summary = await Server.investigations.summary(id)
   live exhibits = await Server.evidence.list(id, branch_id)
   live decided = await Server.rulings.list(id, branch_id)
   live outlook = @board.outlook()
+  live selected = labels.box_at(@outlook, branch_id, place)
   live may_draw = @summary.allowed.has(:draw)
   live has_record = not @decided.is_empty() or @exhibits.any(it => it.cause_id == branch_id)
 
   <nav class="trail" aria-label="Above this branch">
     <a href="/investigations/{id}"><Icon name={icons.arrow_left}/>"Overview"</a>
-    for above in @board.tree.path_to(branch_id) if above.parent is not none {
-      <a href={labels.branch_address(id, above.id)}>{above.title}</a>
+    for above in @board.tree.path_to(@selected?.id else "") if above.parent is not none {
+      <a href={labels.branch_address(id, above)}>{above.title}</a>
     }
   </nav>
-  if @outlook.boxes.get(branch_id) is some(box) {
+  if @selected is some(box) {
     <BranchHeader
+      key={place}
       id={id}
       board={@board}
       outlook={@outlook}
@@ -95,7 +99,7 @@ view BranchHeader(
     if not box.branch.notes.is_blank() { <p class="prose">{box.branch.notes}</p> }
     <labels.DoubtNotice box={box}/>
     if box.is_cause and box.status is :open {
-      closes = ranking.closed_by(outlook.top, box.id).size
+      closes = ranking.closed_by(outlook.top, box.branch.cause_id()).size
       <p class="muted">
         "Disproving this would close {closes} of the {outlook.top.in_play().size} boxes still in play."
       </p>
@@ -129,7 +133,7 @@ view Branches(id: Text, outlook: Outlook, box: Box, may_draw: Bool) {
     for branch in @below {
       <li>
         <StatusIcon status={branch.status}/>
-        <a href={labels.branch_address(id, branch.id)}>{branch.branch.title}</a>
+        <a href={labels.branch_address(id, branch.branch)}>{branch.branch.title}</a>
         <labels.WarningBadge box={branch}/>
         <small class="muted">{labels.box_status(branch)}</small>
       </li>

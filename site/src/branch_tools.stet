@@ -73,9 +73,9 @@ pub view BranchMenu(id: Text, board: Board, box: Box, has_record: Bool) {
       accept: "Remove",
       is_destructive: true,
     ) {
-      parent_id = box.branch.parent else ""
+      parent = board.tree.path_to(box.id).last() else panic("the fault can't be removed")
       await Server.drawing.remove(id, box.id, @removal.seen)
-      router.replace(labels.branch_address(id, parent_id))
+      router.replace(labels.branch_address(id, parent))
     }
   }
 
@@ -102,9 +102,9 @@ view WordingDialog(id: Text, branch: Branch, has_record: Bool, on.close) {
   <FormDialog title="Edit the wording" on.close={on.close()}>
     <form
       edits={edit @draft}
-      key={branch.id}
+      key={branch.cause_id()}
       on.submit={
-        await Server.drawing.reword(id, branch.id, form)
+        await Server.drawing.reword(id, branch.cause_id(), form)
         on.close()
       }
     >

@@ -18,7 +18,7 @@ pub view Case(id: Text, children: view()) at "/investigations/{id}" in Shell {
     class="case"
     on.keydown={
       go = @listener.press(event, commands.with_keys()) else return
-      if go is :search { @is_searching = true } else { commands.follow(id, go) }
+      if go is :search { @is_searching = true } else { commands.follow(id, @board, go) }
     }
   >
     <header>
@@ -69,10 +69,10 @@ pub view Case(id: Text, children: view()) at "/investigations/{id}" in Shell {
       // Hiding a form cancels it. Without one, the page would warn that the typed text was lost.
       <form on.submit={}>
         <shortcuts.Palette
-          commands={commands.in_palette(@board.tree)}
+          commands={commands.in_palette(@board)}
           on.run={
             await next_draw()  // The form goes first, or a pick of this same screen would warn too.
-            commands.follow(id, value)
+            commands.follow(id, @board, value)
           }
           on.close={@is_searching = false}
         />

@@ -1,11 +1,12 @@
 // The keyboard shortcuts in an investigation, and the palette that finds a branch by its title.
 import router
 import widgets/shortcuts { Command }
-import ../../share/tree { Tree }
+import ../../share/board { Board }
+import ../../share/tree { Branch }
 import ./diagram
 import ./labels
 
-pub type Go = search | section(Text) | branch(Text)
+pub type Go = search | section(Text) | branch(Branch)
 
 pub const search_keys: shortcuts.Keys = "/"
 
@@ -20,20 +21,20 @@ pub fn with_keys() -> List<Command<Go>> {
   ]
 }
 
-pub fn in_palette(drawn: Tree) -> List<Command<Go>> {
-  branches = drawn.limb(drawn.fault())
-    .map(branch => Command { id: Go.branch(branch.id), label: branch.title })
+pub fn in_palette(board: Board) -> List<Command<Go>> {
+  boxes = board.outlook().by_cause().values()
+  branches = boxes.map(box => Command { id: Go.branch(box.branch), label: box.branch.title })
   branches + with_keys().filter(command => command.id != :search)
 }
 
-pub fn follow(id: Str, go: Go) {
+pub fn follow(id: Str, board: Board, go: Go) {
   match go {
     :search => {}
     :section("") => router.push("/investigations/{id}")
     :section(path) => router.push("/investigations/{id}/{path}")
-    :branch(branch_id) => {
-      if router.segments().last() == branch_id { diagram.show_selected_again() }
-      router.push(labels.branch_address(id, branch_id))
+    :branch(branch) => {
+      if labels.selected_box(board.outlook())?.id == branch.id { diagram.show_selected_again() }
+      router.push(labels.branch_address(id, branch))
     }
   }
 }

@@ -187,7 +187,7 @@ view BoxLink(id: Text, box: Box, is_selected: Bool, would_close: Bool) {
     class.is-supposed={box.is_supposed}
     class.is-fault={box.depth == 0}
     class.is-marked={box.tally.needs_another_look()}
-    href={labels.branch_address(id, box.id)}
+    href={labels.branch_address(id, box.branch)}
     aria-current={if is_selected { "true" }}
     draggable="false"
     on.click={if is_selected { show_selected_again() }}

@@ -70,7 +70,7 @@ view EvidenceScreen(id: Text) at "/investigations/{id}/evidence" in Case {
     <DataTable table={@table} label="Evidence" empty="Nobody has attached any evidence yet.">
       view cell(row, field) {
         match field {
-          "number" => <a class="row-link" href={labels.branch_address(id, row.cause_id)}>
+          "number" => <a class="row-link" href={labels.cause_address(id, row.cause_id)}>
             {row.code}
           </a>
           "stance" => <StanceCell words={row.stance}/>

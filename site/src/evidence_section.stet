@@ -39,7 +39,7 @@ pub view EvidenceSection(
       for exhibit in exhibits {
         <ExhibitCard
           exhibit={exhibit}
-          branch_id={box.id}
+          branch_id={box.branch.cause_id()}
           is_new={seen_through is some(seen) and exhibit.number > seen}
         >
           if exhibit.may_withdraw {
@@ -66,9 +66,9 @@ pub view EvidenceSection(
 view AttachDialog(id: Text, cause: Box, title: Seen<Text>, on.close) {
   <FormDialog title="Evidence on “{cause.branch.title}”" on.close={on.close()}>
     <form
-      key={cause.id}
+      key={cause.branch.cause_id()}
       on.submit={
-        await Server.evidence.attach(id, cause.id, title, form)
+        await Server.evidence.attach(id, cause.branch.cause_id(), title, form)
         on.close()
       }
     >

@@ -43,7 +43,7 @@ view EventRow(id: Text, event: ShownEvent) {
       <p class="deed">
         <b>"{event.person} "</b>
         if @done.branch_id is some(branch_id) {
-          <a href={labels.branch_address(id, branch_id)}>{@done.deed}</a>
+          <a href={labels.cause_address(id, branch_id)}>{@done.deed}</a>
         } else {
           {@done.deed}
         }

@@ -3,10 +3,11 @@ import extra/tree_view
 import extra/tree_view/movable
 import extra/viewers/trees
 import ../../share/board { Box, Outlook }
+import ../../share/tree { Branch }
 import ../../src/drawing
 import ./labels { StatusIcon }
 
-pub view Outline(id: Text, outlook: Outlook, selected: Text?, may_draw: Bool, on.select: Text) {
+pub view Outline(id: Text, outlook: Outlook, selected: Text?, may_draw: Bool, on.select: Branch) {
   live content = trees.from_records(
     outlook.boxes.values(),
     box => trees.Item { id: box.id, label: box.branch.title, starts_open: true },
@@ -16,7 +17,7 @@ pub view Outline(id: Text, outlook: Outlook, selected: Text?, may_draw: Bool, on
     @content,
     selected: selected,
     selects_branches: true,
-    on.select: on.select(value),
+    on.select: if outlook.boxes.get(value) is some(box) { on.select(box.branch) },
   )
 
   if may_draw {

@@ -74,7 +74,7 @@ view Survivors(id: Text, outlook: Outlook) {
         box = outlook.boxes.get(node.id) else continue
         <li>
           <StatusIcon status={box.status}/>
-          <a href={labels.branch_address(id, box.id)}>{box.branch.title}</a>
+          <a href={labels.branch_address(id, box.branch)}>{box.branch.title}</a>
           <labels.WarningBadge box={box}/>
           <small class="muted">
             if box.is_cause or box.status is :confirmed {
@@ -90,8 +90,9 @@ view Survivors(id: Text, outlook: Outlook) {
 }
 
 view Waiting(id: Text, outlook: Outlook) {
-  live marked = outlook.boxes.values().filter(box => box.tally.needs_another_look())
-  live unruled = outlook.boxes.values().filter(box => box.awaits_first_ruling())
+  live causes = outlook.by_cause().values()
+  live marked = @causes.filter(box => box.tally.needs_another_look())
+  live unruled = @causes.filter(box => box.awaits_first_ruling())
 
   if @marked.size + @unruled.size > 0 {
     <section class="stack waiting">
@@ -101,7 +102,7 @@ view Waiting(id: Text, outlook: Outlook) {
           <li>
             <Icon name={if box.tally.verdict is none { icons.inbox } else { icons.flag }}/>
             <div>
-              <a href={labels.branch_address(id, box.id)}>{box.branch.title}</a>
+              <a href={labels.branch_address(id, box.branch)}>{box.branch.title}</a>
               <small>{why_it_waits(box)}</small>
               <labels.OldTitle title={box.tally.old_title}/>
             </div>

@@ -6,6 +6,7 @@ import ./what_if
 
 pub view RankingSection(id: Text, outlook: Outlook) {
   live prospects = ranking.rank(outlook.top)
+  live boxes = outlook.by_cause()
   live in_play = outlook.top.in_play().size
 
   // A row that's removed under the pointer, as when its link is followed, never hears it leave.
@@ -19,7 +20,7 @@ pub view RankingSection(id: Text, outlook: Outlook) {
       </p>
       <ol class="links ranking" tabindex="-1">
         for prospect in @prospects {
-          box = outlook.boxes.get(prospect.id) else continue
+          box = @boxes.get(prospect.id) else continue
           <li
             on.pointerenter={what_if.point_at(prospect.id)}
             on.pointerleave={what_if.point_at(none)}
@@ -28,7 +29,7 @@ pub view RankingSection(id: Text, outlook: Outlook) {
           >
             <span class="place">{ranking.place(@prospects, prospect)}</span>
             <div class="cause">
-              <a href={labels.branch_address(id, box.id)}>{box.branch.title}</a>
+              <a href={labels.branch_address(id, box.branch)}>{box.branch.title}</a>
               <div class="reach">
                 <span class="track">
                   <span style.width="{prospect.closes * 100 / @in_play}%"></span>
@@ -37,7 +38,7 @@ pub view RankingSection(id: Text, outlook: Outlook) {
               </div>
             </div>
             <span class="suppose">
-              <what_if.SupposeButton cause_id={box.id} title={box.branch.title}/>
+              <what_if.SupposeButton cause_id={prospect.id} title={box.branch.title}/>
             </span>
           </li>
         }

@@ -56,8 +56,8 @@ view ReportScreen(id: Text) at "/investigations/{id}/report" in Case {
     for box in @outlook.boxes.values() if box.depth > 0 {
       <Finding
         box={box}
-        ruling={@decided.first_where(ruling => box.is_cause and ruling.cause_id == box.id)}
-        exhibits={@found.filter(exhibit => exhibit.cause_id == box.id).reversed()}
+        ruling={@decided.first_where(ruling => box.is_cause and ruling.cause_id == box.branch.cause_id())}
+        exhibits={@found.filter(exhibit => exhibit.cause_id == box.branch.cause_id()).reversed()}
       />
     }
   </main>
@@ -87,7 +87,7 @@ view Finding(box: Box, ruling: ShownRuling?, exhibits: List<Exhibit>) {
         for exhibit in exhibits {
           <ExhibitCard
             exhibit={exhibit}
-            branch_id={box.id}
+            branch_id={box.branch.cause_id()}
             is_new={ruling is some(latest) and exhibit.number > latest.seen_through}
           />
         }

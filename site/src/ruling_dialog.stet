@@ -34,9 +34,9 @@ pub view RulingDialog(
 
   <FormDialog title="Ruling on “{cause.branch.title}”" on.close={on.close()}>
     <form
-      key={cause.id}
+      key={cause.branch.cause_id()}
       on.submit={
-        await Server.rulings.rule(id, cause.id, question, @seen_through, form)
+        await Server.rulings.rule(id, cause.branch.cause_id(), question, @seen_through, form)
         on.close()
       }
     >
@@ -54,7 +54,7 @@ pub view RulingDialog(
           for exhibit in @shown {
             <ExhibitCard
               exhibit={exhibit}
-              branch_id={cause.id}
+              branch_id={cause.branch.cause_id()}
               is_new={weighed is some(seen) and exhibit.number > seen}
             />
           }
@@ -72,7 +72,7 @@ pub view RulingDialog(
               required
             />
             <span>
-              <b>{choice_label(verdict)}</b><small>{effect(board, cause.id, verdict)}</small>
+              <b>{choice_label(verdict)}</b><small>{effect(board, cause.branch.cause_id(), verdict)}</small>
             </span>
           </label>
         }

@@ -4,6 +4,7 @@ import router
 import extra/panes/divider { Divider }
 import ../../src/investigations
 import ./case_layout { Case }
+import ./labels
 import ./tree_pane { TreePane }
 import ./what_if
 
@@ -16,7 +17,7 @@ pub view Workspace(id: Text, children: view()) at "/investigations/{id}" in Case
   live board = await Server.investigations.standing(id)
   live summary = await Server.investigations.summary(id)
   live outlook = @board.outlook(supposed: what_if.supposed(@board))
-  live selected = router.segments().get(3)
+  live selected = labels.selected_box(@outlook)?.id
   var width_at_grab = 0
 
   // A what-if that was forgotten could be taken for the real rulings on a later visit.
@@ -41,6 +42,6 @@ pub view Workspace(id: Text, children: view()) at "/investigations/{id}" in Case
       on.grab={@width_at_grab = @details_width}
       on.move={@details_width = (@width_at_grab - value).clamp(narrowest, widest)}
     />
-    <div class="details" style.width="{@details_width}px" key={@selected}>children()</div>
+    <div class="details" style.width="{@details_width}px" key={router.segments().get(3)}>children()</div>
   </main>
 }
