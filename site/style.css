@@ -60,6 +60,11 @@ fieldset[name=code] { display: contents }
 .links > li:hover { background: var(--muted) }
 .links > li > .badge { flex: none }
 .links > li > small { flex: none; margin-inline-start: auto }
+
+/* A shared cause's badges and status can leave its title no room. */
+.links > li:has(.shared), .links.places > li { flex-wrap: wrap; row-gap: 0.2rem }
+.links > li:has(.shared) > a, .links.places a { flex: 1 1 7rem }
+
 .links a { color: inherit; text-decoration: none }
 .links a::after { content: ""; position: absolute; inset: 0 }
 
@@ -67,6 +72,7 @@ fieldset[name=code] { display: contents }
 .form-dialog > h2 { margin-bottom: 1rem }
 .form-dialog textarea { min-height: 5.5rem }
 
+.badge.shared { color: var(--primary-text); background: color-mix(in srgb, var(--primary) 11%, transparent) }
 .badge.attention { color: var(--attention); background: var(--attention-fill) }
 .old-title { display: block; color: var(--foreground); font-style: italic; overflow-wrap: anywhere }
 .exhibits:focus { outline: none }

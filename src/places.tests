@@ -1,6 +1,7 @@
 // What the page shows of a shared cause. Each figure here was worked out by hand.
 import test_tabs { BrowserTab, css, role }
 import server/scenarios { kill, start, wait }
+import ../share/texts { Title }
 import ./crews { Crew, cold_bay, crew, places, power_and_thermal }
 import ./drawing
 import ./main { play }
@@ -158,5 +159,105 @@ test "a ruling that she's writing outlasts a change of places, but isn't saved a
     tab.click("Save the ruling")
     expect tab.texts(css(".ruling :is(b, p)")) == ["Ruled out", "It held"]
     expect team.summary().progress.marked == 0
+  })
+}
+
+test "each box says that it's shared, and the others are picked out while one is selected" {
+  play(() => {
+    team = cold_bay()
+    team.share("Cold bay", "Reset")
+    team.share("Patch", "Brownout")
+    team.draw("Software", ["Cold bay"])
+    tab = team.ann.open_tab(team.overview())
+    expect tab.texts(css(".survivors li:has(.shared)")) == ["Cold bay Shared Open"]
+    tab.visit(team.address("Brownout"))
+    expect tab.texts(css(".links li"))
+      == ["Heater on Open", "Cold bay Shared Open", "Patch Shared Open"]
+
+    for (form, row) in [("Diagram", ".box"), ("Outline", ".line")] {
+      tab.visit(team.address("Software/Cold bay"))
+      tab.click(form)
+      expect tab.texts(css("{row}:has(.shared) .title"))
+        == ["Cold bay", "Patch", "Cold bay", "Patch", "Cold bay"]
+      expect tab.count(css(".is-picked-out")) == 0 and tab.count(css(".places")) == 0
+      expect tab.is_visible("Break it down")
+
+      tab.visit(team.address(places[1]))
+      tab.click(form)
+      expect tab.texts(css("{row}.is-picked-out .title")) == ["Cold bay", "Cold bay"]
+      expect tab.count(
+        css(":is([aria-current].is-picked-out, [aria-selected=true] .is-picked-out)")
+      ) == 0
+      expect tab.texts(css(".places li")) == ["Brownout Open", "Clock drift Open", "Reset Open"]
+      expect not tab.is_visible("Break it down")
+    }
+  })
+}
+
+test "choosing a place selects its box, and brings that into sight" {
+  play(() => {
+    team = cold_bay()
+    team.draw("Heater on", List.filled_by(20, i => Title("Heater {i}")))
+    team.draw("Old crystal", List.filled_by(40, i => Title("Crystal {i}")))
+    tab = team.cy.open_tab(team.address(places[0]))
+    for (above, is_dragged) in [("Clock drift", false), ("Brownout", false), ("Brownout", true)] {
+      frame = tab.bounding_box(css(".diagram"))
+      if is_dragged {
+        tab.point_at(css(".diagram"), 20.0, frame.height - 20.0)
+        tab.pointer_down()
+        tab.point_at(css(".diagram"), 20.0, 20.0)
+        tab.pointer_up()
+      }
+
+      box = ".box[href='{team.address("{above}/Cold bay")}']"
+      expect not is_in_sight(tab, box)
+      tab.click(css(".places a", text: above))
+      expect is_in_sight(tab, box) and tab.attribute(css(box), "aria-current") == "true"
+      expect tab.texts(css(".places [aria-current]")) == [above]
+    }
+  })
+}
+
+fn is_in_sight(tab: BrowserTab, selector: Str) -> Bool {
+  (frame, box) = (tab.bounding_box(css(".diagram")), tab.bounding_box(css(selector)))
+  frame.y <= box.y and box.y + box.height <= frame.y + frame.height
+}
+
+// What the cause's screen says from each of its boxes.
+fn Crew.expect_told(self, words: Str) {
+  for place in places {
+    screen = @cy.open_tab(@address(place)).screen()
+    for choice in ["Disproving this would close 3 of", "would change nothing", "may matter again"] {
+      expect screen.contains(choice) == (choice == words)
+    }
+  }
+}
+
+test "each box stands by its own place, and the cause matters while any of them does" {
+  play(() => {
+    team = cold_bay()
+    boxes = css(".box", showing: "Cold bay")
+    team.rule("Heater on", :ruled_out)
+    tab = team.cy.open_tab(team.overview())
+    expect tab.texts(boxes) == ["Cold bay Shared No longer matters here", "Cold bay Shared Open"]
+    expect tab.texts(css(".legend li")) == ["5 open", "1 ruled out"]
+    expect ranking_in(tab)[3..] == ["4 Old crystal Closes 3", "4 Cold bay Closes 3"]
+    team.expect_told("Disproving this would close 3 of")
+
+    team.rule("Old crystal", :ruled_out)
+    tab.reload()
+    expect tab.texts(boxes)
+      == ["Cold bay Shared No longer matters", "Cold bay Shared No longer matters"]
+    expect tab.texts(css(".ranking a")) == ["Patch", "Busy bus", "Long task"]
+    expect tab.texts(css(".legend li")) == ["3 open", "1 no longer matters", "2 ruled out"]
+    team.expect_told("would change nothing")
+
+    team.bo.send(team.attaching("Old crystal", :in_favor))
+    tab.visit(team.address(places[0]))
+    expect tab.texts(boxes)
+      == ["Cold bay Shared No longer matters", "Cold bay Shared No longer matters In doubt"]
+    expect tab.texts(css(".places li"))
+      == ["Brownout No longer matters", "Clock drift In doubt No longer matters"]
+    team.expect_told("may matter again")
   })
 }

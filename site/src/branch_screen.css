@@ -19,3 +19,5 @@
 
 .stack { --gap: 0.6rem }
 h2 { font-size: 1.2rem; line-height: 1.3 }
+
+.places li:has([aria-current]) { background: var(--muted); font-weight: 600 }

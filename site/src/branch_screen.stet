@@ -6,6 +6,7 @@ import ../../src/evidence
 import ../../src/investigations
 import ../../src/rulings
 import ./branch_tools { AddBranchForm, BranchMenu, GatePicker }
+import ./diagram
 import ./evidence_section { EvidenceSection }
 import ./labels { StatusBadge, StatusIcon }
 import ./ruling_section { RulingSection }
@@ -42,6 +43,7 @@ view BranchScreen(
       has_record={@has_record}
       may_draw={@may_draw}
     />
+    if box.is_shared { <Places id={id} board={@board} outlook={@outlook} box={box}/> }
     if box.is_cause {
       <RulingSection
         id={id}
@@ -62,7 +64,7 @@ view BranchScreen(
     />
     // The form is the same one before and after a cause gets its first branch, so it keeps the
     // focus.
-    if not box.is_cause or (@may_draw and not box.tally.prevents_branching()) {
+    if not box.is_cause or (@may_draw and not box.is_shared and not box.tally.prevents_branching()) {
       <section class="stack" aria-label="Branches">
         if box.is_cause {
           <h3>"Break it down"</h3>
@@ -86,6 +88,8 @@ view BranchHeader(
   has_record: Bool,
   may_draw: Bool,
 ) {
+  live relevance = outlook.relevance(box.branch.cause_id())
+
   <header class="stack">
     <div class="row">
       <span class="eyebrow">{labels.kind_label(box)}</span>
@@ -98,7 +102,7 @@ view BranchHeader(
     <h2>{box.branch.title}</h2>
     if not box.branch.notes.is_blank() { <p class="prose">{box.branch.notes}</p> }
     <labels.DoubtNotice box={box}/>
-    if box.is_cause and box.status is :open {
+    if box.is_cause and box.standing() is :open and @relevance is :matters {
       closes = ranking.closed_by(outlook.top, box.branch.cause_id()).size
       <p class="muted">
         "Disproving this would close {closes} of the {outlook.top.in_play().size} boxes still in play."
@@ -106,14 +110,37 @@ view BranchHeader(
     }
     if box.status is :moot {
       <p class="muted">
-        if box.is_in_doubt {
-          "An explanation above this has fallen, but may come back, so this may matter again."
-        } else {
-          "An explanation above this has fallen, so settling it would change nothing."
+        match @relevance {
+          :matters => "An explanation above this box has fallen, but the cause is still in play elsewhere."
+          :may_matter_again => "An explanation above this has fallen, but may come back, so this may matter again."
+          :changes_nothing => "An explanation above this has fallen, so settling it would change nothing."
         }
       </p>
     }
   </header>
+}
+
+view Places(id: Text, board: Board, outlook: Outlook, box: Box) {
+  <section class="stack" aria-label="Places">
+    <h3>"Places"</h3>
+    <p class="muted">"It's one cause in all of these. While it's shared, nothing can go under it."</p>
+    <ul class="links places">
+      for place in outlook.places(box.branch.cause_id()) {
+        <li>
+          <StatusIcon status={place.status}/>
+          <a
+            href={labels.branch_address(id, place.branch)}
+            aria-current={if place.id == box.id { "true" }}
+            on.click={if place.id == box.id { diagram.show_selected_again() }}
+          >
+            {labels.place_label(board.tree, place)}
+          </a>
+          <labels.WarningBadge box={place}/>
+          <small class="muted">{labels.box_status(place)}</small>
+        </li>
+      }
+    </ul>
+  </section>
 }
 
 view Branches(id: Text, outlook: Outlook, box: Box, may_draw: Bool) {
@@ -134,6 +161,7 @@ view Branches(id: Text, outlook: Outlook, box: Box, may_draw: Bool) {
       <li>
         <StatusIcon status={branch.status}/>
         <a href={labels.branch_address(id, branch.branch)}>{branch.branch.title}</a>
+        <labels.SharedBadge box={branch}/>
         <labels.WarningBadge box={branch}/>
         <small class="muted">{labels.box_status(branch)}</small>
       </li>

@@ -50,6 +50,11 @@
 }
 
 .box[aria-current] { outline: 3px solid var(--primary); outline-offset: 0 }
+.box.is-picked-out { outline: 3px dashed var(--primary); outline-offset: 0 }
+
+.name { display: flex; align-items: start; justify-content: space-between; gap: 4px }
+.name > :global(.shared) { flex: none; gap: 3px; padding: 0 5px; font-size: 11px; line-height: 17px }
+.name :global(svg) { width: 11px; height: 11px }
 
 .title {
   display: -webkit-box;
@@ -63,7 +68,7 @@
 }
 
 .is-closed .title { font-weight: 400 }
-.is-ruled_out:not(.is-fault) > .title { text-decoration: line-through }
+.is-ruled_out:not(.is-fault) > .name > .title { text-decoration: line-through }
 
 .facts {
   display: flex;
@@ -73,6 +78,10 @@
   line-height: 14px;
   white-space: nowrap;
 }
+
+/* That status is too long to share a line, so the title gives one up. */
+.matters-elsewhere .title { -webkit-line-clamp: 1 }
+.matters-elsewhere .facts { flex-wrap: wrap; row-gap: 0 }
 
 .facts :global(svg) { width: 12px; height: 12px }
 .state { color: var(--tone); font-weight: 600 }

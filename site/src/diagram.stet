@@ -143,6 +143,7 @@ pub view Picture(
           id={id}
           box={box}
           is_selected={selected == box.id}
+          is_picked_out={labels.is_picked_out(box, outlook, selected)}
           would_close={would_close.has(box.id)}
         />
       </foreignObject>
@@ -179,7 +180,7 @@ view GateSign(box: Box, spot: Spot) {
   </g>
 }
 
-view BoxLink(id: Text, box: Box, is_selected: Bool, would_close: Bool) {
+view BoxLink(id: Text, box: Box, is_selected: Bool, is_picked_out: Bool, would_close: Bool) {
   <a
     class="box is-{box.status.name}"
     class.is-closed={not box.is_in_play}
@@ -187,13 +188,15 @@ view BoxLink(id: Text, box: Box, is_selected: Bool, would_close: Bool) {
     class.is-supposed={box.is_supposed}
     class.is-fault={box.depth == 0}
     class.is-marked={box.tally.needs_another_look()}
+    class.is-picked-out={is_picked_out}
+    class.matters-elsewhere={box.matters_elsewhere}
     href={labels.branch_address(id, box.branch)}
     aria-current={if is_selected { "true" }}
     draggable="false"
     on.click={if is_selected { show_selected_again() }}
-    data-tip={if box.branch.title.char_count() > 50 { box.branch.title }}
+    data-tip={if box.branch.title.char_count() > (if box.is_shared { 16 } else { 50 }) { box.branch.title }}
   >
-    <span class="title">{box.branch.title}</span>
+    <span class="name"><span class="title">{box.branch.title}</span><labels.SharedBadge box={box}/></span>
     <span class="facts">
       <StatusIcon status={box.status}/>
       <span class="state">{labels.box_status(box)}</span>

@@ -3,7 +3,7 @@ import icons { Icon }
 import router
 import ../../share/board { Box, Outlook, Status }
 import ../../share/logic { Gate, Standing }
-import ../../share/tree { Branch }
+import ../../share/tree { Branch, Tree }
 
 pub table status_label(status: Status) -> Str {
   :open      => "Open"
@@ -41,6 +41,7 @@ pub fn kind_label(box: Box) -> Str {
 // The fault happened whatever the rulings say, so its status is put in terms of its explanations.
 pub fn box_status(box: Box) -> Str {
   if box.is_supposed { return "If disproved" }
+  if box.matters_elsewhere { return "No longer matters here" }
   match (box.depth, box.status) {
     (0, :confirmed) => "Explained"
     (0, :ruled_out) => "Nothing survives"
@@ -65,6 +66,21 @@ pub view StatusBadge(box: Box) {
   <span class="badge status-badge is-{box.status.name}">
     <StatusIcon status={box.status}/>{box_status(box)}
   </span>
+}
+
+pub view SharedBadge(box: Box) {
+  if box.is_shared { <span class="badge shared"><Icon name={icons.link_2}/>"Shared"</span> }
+}
+
+// Whether a box is another place of the cause that's selected.
+pub fn is_picked_out(box: Box, outlook: Outlook, selected: Text?) -> Bool {
+  box.is_shared and outlook.boxes.get(selected else "") is some(it) and it.branch.is_twin_of(box.branch)
+}
+
+// The explanations above a box, from the top down. The fault is only named if there are none.
+pub fn place_label(drawn: Tree, box: Box) -> Text {
+  above = drawn.path_to(box.id).filter(it => it.parent is not none or box.depth == 1)
+  above.map(it => Text(it.title)).join(" / ")
 }
 
 // What has to go beside a box's status, if a ruling behind that needs another look.

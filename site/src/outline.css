@@ -6,3 +6,11 @@
 .line > .title { flex: 0 1 auto; overflow: hidden; text-overflow: ellipsis; white-space: nowrap }
 .is-ruled_out > .title { color: var(--muted-foreground); text-decoration: line-through }
 .is-moot > .title { color: var(--muted-foreground) }
+
+.is-picked-out {
+  border-radius: var(--radius);
+  outline: 2px dashed var(--primary);
+  outline-offset: -2px;
+  padding-inline: 0.4rem;
+  margin-inline: -0.4rem;
+}

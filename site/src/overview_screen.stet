@@ -75,6 +75,7 @@ view Survivors(id: Text, outlook: Outlook) {
         <li>
           <StatusIcon status={box.status}/>
           <a href={labels.branch_address(id, box.branch)}>{box.branch.title}</a>
+          <labels.SharedBadge box={box}/>
           <labels.WarningBadge box={box}/>
           <small class="muted">
             if box.is_cause or box.status is :confirmed {
