@@ -261,3 +261,81 @@ test "each box stands by its own place, and the cause matters while any of them 
     team.expect_told("may matter again")
   })
 }
+
+test "wherever the lead can add a branch, she can find a cause, see where it stands and share it" {
+  play(() => {
+    team = cold_bay()
+    team.draw("Patch", ["Cold boot"])
+    team.rule("Heater on", :ruled_out)
+    (address, parent) = each(
+      (team.overview(), "Reset"),
+      (team.address("Software"), "Software"),
+      (team.address("Busy bus"), "Busy bus"),
+    )
+    expect not team.bo.open_tab(address).is_visible("Share an existing cause")
+    tab = team.ann.open_tab(address)
+    tab.click("Share an existing cause")
+    tab.type("Find a cause", "cold")
+    expect tab.texts(css("[role=option]")) == [
+      "Cold bay Under Brownout · No longer matters here Under Clock drift · Open",
+      "Cold boot Under Software / Patch · Open",
+    ]
+
+    tab.press("enter")
+    expect team.box("{parent}/Cold bay").cause_id() == team.branch(places[0])
+    expect tab.count(css("dialog[open]")) == 0 and tab.count(role(:button, "Dismiss")) == 0
+    expect tab.count(css(".box .shared")) == 3
+  })
+}
+
+test "she's only offered causes that aren't there already, and is told why one is refused" {
+  play(() => {
+    team = power_and_thermal()
+    team.rule("Battery", :ruled_out)
+    tab = team.ann.open_tab(team.address("Thermal"))
+    tab.click("Share an existing cause")
+    expect tab.texts(css("[role=option] b")) == ["Battery", "Regulator"]
+    tab.click(css("[role=option]", showing: "Battery"))
+    expect tab.has_text(css("dialog [role=alert]"), "bears on “Battery”")
+    tab.click(css("[role=option]", showing: "Regulator"))
+    expect tab.texts(css(".links li")) == ["Radiator Open", "Regulator Shared Open"]
+  })
+}
+
+fn ask_to_remove(tab: BrowserTab) {
+  tab.click("Change this branch")
+  tab.click("Remove it")
+}
+
+test "she removes the place that she has chosen, and a link to that still opens the cause" {
+  play(() => {
+    team = cold_bay()
+    (gone, left) = each(("Brownout", "Clock drift"), ("Clock drift", "Brownout"))
+    link = team.address("{gone}/Cold bay")
+    tab = team.ann.open_tab(team.address("{left}/Cold bay"))
+    tab.click(css(".places a", text: gone))
+    ask_to_remove(tab)
+    expect tab.is_visible("“Cold bay” is shared, and will stay elsewhere.")
+    tab.click("Remove")
+    expect tab.address() == team.address(gone) and tab.count(css(".shared")) == 0
+
+    tab.visit(link)
+    expect tab.texts(css(":is(.trail a, .details h2)")) == ["Overview", left, "Cold bay"]
+    expect tab.texts(css(".box[aria-current]")) == ["Cold bay Open"]
+      and tab.is_visible("Break it down")
+    ask_to_remove(tab)
+    expect not tab.screen().contains("will stay")
+  })
+}
+
+test "if a place goes while she's being asked, the cause's last one isn't removed" {
+  play(() => {
+    team = cold_bay()
+    tab = team.ann.open_tab(team.address(places[0]))
+    ask_to_remove(tab)
+    team.ann.send(team.removal(places[each(0, 1)]))
+    if each(true, false) { wait(15s) }
+    tab.click("Remove")
+    expect team.tree().branches.size == 10
+  })
+}

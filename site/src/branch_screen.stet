@@ -72,7 +72,7 @@ view BranchScreen(
         } else {
           <Branches id={id} outlook={@outlook} box={box} may_draw={@may_draw}/>
         }
-        if @may_draw { <AddBranchForm id={id} parent={box.branch}/> }
+        if @may_draw { <AddBranchForm id={id} board={@board} parent={box.branch}/> }
       </section>
     }
   } else {

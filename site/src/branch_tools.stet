@@ -12,8 +12,11 @@ import ../../share/tree { Branch }
 import ../../src/drawing { Wording }
 import ./labels
 import ./layout { Field, FormDialog, NotesField }
+import ./share_dialog { ShareDialog }
 
-pub view AddBranchForm(id: Text, parent: Branch) {
+pub view AddBranchForm(id: Text, board: Board, parent: Branch) {
+  var is_sharing = false
+
   <form
     class="row"
     key={parent.id}
@@ -38,7 +41,18 @@ pub view AddBranchForm(id: Text, parent: Branch) {
       />
     </div>
     <button><Icon name={icons.plus}/>"Add"</button>
+    if board.tallies.any((cause_id, _) => cause_id != parent.cause_id()) {
+      <button
+        type="button"
+        aria-label="Share an existing cause"
+        data-tip="Share an existing cause"
+        on.click={@is_sharing = true}
+      >
+        <Icon name={icons.link_2}/>"Share"
+      </button>
+    }
   </form>
+  if @is_sharing { <ShareDialog id={id} board={board} parent={parent} on.close={@is_sharing = false}/> }
 }
 
 pub view GatePicker(id: Text, branch: Branch) {
@@ -59,6 +73,8 @@ pub view GatePicker(id: Text, branch: Branch) {
 pub view BranchMenu(id: Text, board: Board, box: Box, has_record: Bool) {
   live limb = board.tree.limb(box.branch).map(branch => branch.id)
   live removal = calls.deciding_on(@limb)
+  live staying = board.tree.staying_elsewhere(@limb)
+  live promise = calls.deciding_on(@staying)
   var is_editing = false
 
   action remove() {
@@ -66,7 +82,9 @@ pub view BranchMenu(id: Text, board: Board, box: Box, has_record: Bool) {
 
     under = (@limb.size - 1).with_noun("branch", "branches")
     also = if box.is_cause { "" } else { "That takes the {under} under it too." }
-    detail = Text("{also} {changes.of_removal(board, @limb)}".trim())
+    stays = @staying.map(it => "“{board.tree.title_of(it)}” is shared, and will stay elsewhere.")
+    sentences = [Text(also)] + stays + [changes.of_removal(board, @limb)]
+    detail = sentences.filter(it => not it.is_empty()).join(" ")
     if await dialog.confirm(
       "Remove “{box.branch.title}”?",
       detail: detail,
@@ -74,7 +92,7 @@ pub view BranchMenu(id: Text, board: Board, box: Box, has_record: Bool) {
       is_destructive: true,
     ) {
       parent = board.tree.path_to(box.id).last() else panic("the fault can't be removed")
-      await Server.drawing.remove(id, box.id, @removal.seen)
+      await Server.drawing.remove(id, box.id, @removal.seen, @promise.seen)
       router.replace(labels.branch_address(id, parent))
     }
   }
