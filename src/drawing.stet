@@ -104,6 +104,7 @@ export mutation remove(
   id: Text,
   branch_id: Text,
   seen: Seen<List<Text>>,
+  // allow(unchecked-edit): a caller that leaves this out wasn't told of any, which is checked too.
   staying: Seen<Set<Text>> = Seen.of(Set<Text>()),
 ) {
   lead = access.actor(db, tx, id, :draw)

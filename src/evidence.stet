@@ -37,7 +37,9 @@ pub data Exhibit {
 export query list(user: User, db: State, id: Text, cause_id: Text? = none) -> List<Exhibit> {
   viewer = access.viewer(db, user, id)
   drawn = viewer.tree(db)
-  holders = cause_id.map(it => drawn.cause_of(it)).map(it => if drawn.is_cause(it) { drawn.lineage(it) } else { Set.of([it]) })
+  holders = cause_id
+    .map(it => drawn.cause_of(it))
+    .map(it => if drawn.is_cause(it) { drawn.lineage(it) } else { Set.of([it]) })
   entries = viewer.evidence(db).filter(entry => holders?.has(entry.cause_id) else true)
   withdrawn = record.withdrawn(entries)
   entries.reversed().map(entry => exhibit(db, viewer, drawn, entry, withdrawn.has(entry.number)))

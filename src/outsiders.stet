@@ -109,7 +109,8 @@ fn change(user: User, edit db: State, edit tx: Tx, id: Text, mutation: Mutation)
     :reword(branch_id, wording) => _ = drawing.reword(edit db, edit tx, id, branch_id, wording)
     :set_gate(branch_id, gate) => drawing.set_gate(edit db, edit tx, id, branch_id, gate)
     :move(to) => drawing.move(edit db, edit tx, id, to)
-    :remove_branch(branch_id, seen, staying) => drawing.remove(edit db, edit tx, id, branch_id, seen, staying)
+    :remove_branch(branch_id, seen, staying) =>
+      drawing.remove(edit db, edit tx, id, branch_id, seen, staying)
     :attach(attachment, file) => Attachment { ..attachment, id }.save(user, edit db, edit tx, file)
     :withdraw(number, reason) => evidence.withdraw(edit db, edit tx, id, number, reason)
     :rule(cause_id, question, seen, verdict, reason) =>

@@ -35,18 +35,16 @@ export query list(user: User, db: State, id: Text, cause_id: Text? = none) -> Li
   viewer = access.viewer(db, user, id)
   (drawn, rulings) = (viewer.tree(db), viewer.rulings(db))
   only = cause_id.map(it => drawn.cause_of(it))
-  rulings.reversed()
-    .filter(it => only is none or only == it.cause_id)
-    .map(ruling => ShownRuling {
-      number: ruling.number,
-      cause_id: ruling.cause_id,
-      old_title: drawn.old_title(ruling.cause_id, ruling.made_under),
-      lead: account.name_of(db, ruling.lead_id),
-      at: ruling.at,
-      verdict: ruling.verdict,
-      reason: ruling.reason,
-      seen_through: ruling.seen_through,
-    })
+  rulings.reversed().filter(it => only is none or only == it.cause_id).map(ruling => ShownRuling {
+    number: ruling.number,
+    cause_id: ruling.cause_id,
+    old_title: drawn.old_title(ruling.cause_id, ruling.made_under),
+    lead: account.name_of(db, ruling.lead_id),
+    at: ruling.at,
+    verdict: ruling.verdict,
+    reason: ruling.reason,
+    seen_through: ruling.seen_through,
+  })
 }
 
 export mutation rule(

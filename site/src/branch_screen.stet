@@ -43,7 +43,9 @@ view BranchScreen(
       has_record={@has_record}
       may_draw={@may_draw}
     />
-    if box.is_shared { <Places id={id} board={@board} outlook={@outlook} box={box}/> }
+    if box.is_shared {
+      <Places id={id} board={@board} outlook={@outlook} box={box}/>
+    }
     if box.is_cause {
       <RulingSection
         id={id}
@@ -64,7 +66,8 @@ view BranchScreen(
     />
     // The form is the same one before and after a cause gets its first branch, so it keeps the
     // focus.
-    if not box.is_cause or (@may_draw and not box.is_shared and not box.tally.prevents_branching()) {
+    if not box.is_cause
+        or (@may_draw and not box.is_shared and not box.tally.prevents_branching()) {
       <section class="stack" aria-label="Branches">
         if box.is_cause {
           <h3>"Break it down"</h3>
@@ -72,7 +75,9 @@ view BranchScreen(
         } else {
           <Branches id={id} outlook={@outlook} box={box} may_draw={@may_draw}/>
         }
-        if @may_draw { <AddBranchForm id={id} board={@board} parent={box.branch}/> }
+        if @may_draw {
+          <AddBranchForm id={id} board={@board} parent={box.branch}/>
+        }
       </section>
     }
   } else {
@@ -123,7 +128,9 @@ view BranchHeader(
 view Places(id: Text, board: Board, outlook: Outlook, box: Box) {
   <section class="stack" aria-label="Places">
     <h3>"Places"</h3>
-    <p class="muted">"It's one cause in all of these. While it's shared, nothing can go under it."</p>
+    <p class="muted">
+      "It's one cause in all of these. While it's shared, nothing can go under it."
+    </p>
     <ul class="links places">
       for place in outlook.places(box.branch.cause_id()) {
         <li>

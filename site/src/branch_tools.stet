@@ -52,7 +52,9 @@ pub view AddBranchForm(id: Text, board: Board, parent: Branch) {
       </button>
     }
   </form>
-  if @is_sharing { <ShareDialog id={id} board={board} parent={parent} on.close={@is_sharing = false}/> }
+  if @is_sharing {
+    <ShareDialog id={id} board={board} parent={parent} on.close={@is_sharing = false}/>
+  }
 }
 
 pub view GatePicker(id: Text, branch: Branch) {

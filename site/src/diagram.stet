@@ -194,9 +194,13 @@ view BoxLink(id: Text, box: Box, is_selected: Bool, is_picked_out: Bool, would_c
     aria-current={if is_selected { "true" }}
     draggable="false"
     on.click={if is_selected { show_selected_again() }}
-    data-tip={if box.branch.title.char_count() > (if box.is_shared { 16 } else { 50 }) { box.branch.title }}
+    data-tip={
+      if box.branch.title.char_count() > (if box.is_shared { 16 } else { 50 }) { box.branch.title }
+    }
   >
-    <span class="name"><span class="title">{box.branch.title}</span><labels.SharedBadge box={box}/></span>
+    <span class="name">
+      <span class="title">{box.branch.title}</span><labels.SharedBadge box={box}/>
+    </span>
     <span class="facts">
       <StatusIcon status={box.status}/>
       <span class="state">{labels.box_status(box)}</span>

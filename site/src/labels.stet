@@ -69,12 +69,16 @@ pub view StatusBadge(box: Box) {
 }
 
 pub view SharedBadge(box: Box) {
-  if box.is_shared { <span class="badge shared"><Icon name={icons.link_2}/>"Shared"</span> }
+  if box.is_shared {
+    <span class="badge shared"><Icon name={icons.link_2}/>"Shared"</span>
+  }
 }
 
 // Whether a box is another place of the cause that's selected.
 pub fn is_picked_out(box: Box, outlook: Outlook, selected: Text?) -> Bool {
-  box.is_shared and outlook.boxes.get(selected else "") is some(it) and it.branch.is_twin_of(box.branch)
+  box.is_shared
+    and outlook.boxes.get(selected else "") is some(it)
+    and it.branch.is_twin_of(box.branch)
 }
 
 // The explanations above a box, from the top down. The fault is only named if there are none.
@@ -108,9 +112,7 @@ pub view OldTitle(title: Text?) {
   }
 }
 
-pub fn cause_address(id: Str, cause_id: Str) -> Href {
-  "/investigations/{id}/branches/{cause_id}"
-}
+pub fn cause_address(id: Str, cause_id: Str) -> Href { "/investigations/{id}/branches/{cause_id}" }
 
 // A box's address begins with its cause's, so it still opens that once the box has been removed.
 pub fn branch_address(id: Str, branch: Branch) -> Href {

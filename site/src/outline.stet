@@ -29,7 +29,9 @@ pub view Outline(id: Text, outlook: Outlook, selected: Text?, may_draw: Bool, on
       on.move={Server.drawing.move(id, value)}
     >
       view text(row) {
-        if outlook.boxes.get(row.id) is some(box) { <OutlineText box={box} is_picked_out={labels.is_picked_out(box, outlook, selected)}/> }
+        if outlook.boxes.get(row.id) is some(box) {
+          <OutlineText box={box} is_picked_out={labels.is_picked_out(box, outlook, selected)}/>
+        }
       }
     </movable.Movable>
     <p class="hint muted wide-only">"Drag a row to move it, or press Alt, Shift and an arrow."</p>
@@ -37,7 +39,9 @@ pub view Outline(id: Text, outlook: Outlook, selected: Text?, may_draw: Bool, on
     <tree_view.Rows class="outline" tree={@tree} label="Outline">
       view row(it) {
         <tree_view.TreeRow tree={@tree} row={it}>
-          if outlook.boxes.get(it.id) is some(box) { <OutlineText box={box} is_picked_out={labels.is_picked_out(box, outlook, selected)}/> }
+          if outlook.boxes.get(it.id) is some(box) {
+            <OutlineText box={box} is_picked_out={labels.is_picked_out(box, outlook, selected)}/>
+          }
         </tree_view.TreeRow>
       }
     </tree_view.Rows>

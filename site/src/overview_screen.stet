@@ -27,7 +27,9 @@ view OverviewScreen(id: Text) at "/investigations/{id}" in Workspace {
   } else {
     <Survivors id={id} outlook={@outlook}/>
   }
-  if @may_draw { <AddBranchForm id={id} board={@board} parent={@fault.branch}/> }
+  if @may_draw {
+    <AddBranchForm id={id} board={@board} parent={@fault.branch}/>
+  }
   <Waiting id={id} outlook={@outlook}/>
   if not @outlook.top.is_cause() {
     <RankingSection id={id} outlook={@outlook}/>

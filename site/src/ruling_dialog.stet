@@ -72,7 +72,8 @@ pub view RulingDialog(
               required
             />
             <span>
-              <b>{choice_label(verdict)}</b><small>{effect(board, cause.branch.cause_id(), verdict)}</small>
+              <b>{choice_label(verdict)}</b>
+              <small>{effect(board, cause.branch.cause_id(), verdict)}</small>
             </span>
           </label>
         }

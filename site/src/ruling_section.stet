@@ -20,7 +20,9 @@ pub view RulingSection(
   live question = calls.deciding_on(Question {
     title: cause.branch.title,
     replaces: rulings.first()?.number,
-    broader: Set.of(exhibits.map(exhibit => exhibit.cause_id).filter(it => it != cause.branch.cause_id())),
+    broader: Set.of(
+      exhibits.map(exhibit => exhibit.cause_id).filter(it => it != cause.branch.cause_id())
+    ),
   })
 
   var is_ruling = false

@@ -14,9 +14,11 @@ pub view ShareDialog(id: Text, board: Board, parent: Branch, on.close) {
 
   // Neither the parent nor what's directly under it could be put there.
   live taken = (board.tree.under(parent.id) + [parent]).map(it => Text(it.cause_id()))
-  live found = @outlook.by_cause().filter((cause_id, box) => {
-    box.is_cause and not @taken.has(cause_id) and text_search.contains(box.branch.title, @typed)
-  }).keys()
+  live found = @outlook.by_cause()
+    .filter((cause_id, box) => {
+      box.is_cause and not @taken.has(cause_id) and text_search.contains(box.branch.title, @typed)
+    })
+    .keys()
 
   action share(cause_id: Text) {
     skip if running
@@ -31,7 +33,9 @@ pub view ShareDialog(id: Text, board: Board, parent: Branch, on.close) {
 
   <FormDialog title="Share a cause under “{parent.title}”" on.close={on.close()}>
     <form on.submit={}>
-      <p class="muted">"It stays one cause, with the same evidence and ruling in all of its places."</p>
+      <p class="muted">
+        "It stays one cause, with the same evidence and ruling in all of its places."
+      </p>
       <combobox.Combobox
         aria-label="Find a cause"
         placeholder="Find a cause by its title"

@@ -42,6 +42,8 @@ pub view Workspace(id: Text, children: view()) at "/investigations/{id}" in Case
       on.grab={@width_at_grab = @details_width}
       on.move={@details_width = (@width_at_grab - value).clamp(narrowest, widest)}
     />
-    <div class="details" style.width="{@details_width}px" key={router.segments().get(3)}>children()</div>
+    <div class="details" style.width="{@details_width}px" key={router.segments().get(3)}>
+      children()
+    </div>
   </main>
 }
