@@ -1,9 +1,10 @@
 // What the page shows of a shared cause. Each figure here was worked out by hand.
+import calls { Seen }
 import test_tabs { BrowserTab, css, role }
 import server/scenarios { kill, start, wait }
 import ../share/texts { Title }
+import ./conclusion
 import ./crews { Crew, cold_bay, crew, places, power_and_thermal }
-import ./drawing
 import ./main { play }
 import ./rulings
 
@@ -267,6 +268,7 @@ test "wherever the lead can add a branch, she can find a cause, see where it sta
     team = cold_bay()
     team.draw("Patch", ["Cold boot"])
     team.rule("Heater on", :ruled_out)
+    team.bo.send(team.attaching("Heater on", :in_favor))
     (address, parent) = each(
       (team.overview(), "Reset"),
       (team.address("Software"), "Software"),
@@ -277,7 +279,7 @@ test "wherever the lead can add a branch, she can find a cause, see where it sta
     tab.click("Share an existing cause")
     tab.type("Find a cause", "cold")
     expect tab.texts(css("[role=option]")) == [
-      "Cold bay Under Brownout · No longer matters here Under Clock drift · Open",
+      "Cold bay Under Brownout · No longer matters here · In doubt Under Clock drift · Open",
       "Cold boot Under Software / Patch · Open",
     ]
 
@@ -337,5 +339,114 @@ test "if a place goes while she's being asked, the cause's last one isn't remove
     if each(true, false) { wait(15s) }
     tab.click("Remove")
     expect team.tree().branches.size == 10
+  })
+}
+
+fn attach(tab: BrowserTab, stance: Str) {
+  tab.click("Attach evidence")
+  tab.click(stance)
+  tab.type("What did you find?", "A reading")
+  tab.click("Attach")
+}
+
+// Ann has ruled out Cold bay on E1, and E2 has since marked that. Each worked from both boxes.
+fn marked_cold_bay() -> Crew {
+  team = cold_bay()
+  attach(team.bo.open_tab(team.address(places[0])), "Against")
+  tab = team.ann.open_tab(team.address(places[1]))
+  tab.click("Make a ruling")
+  expect tab.texts(css("dialog :is(.number, .broader)")) == ["E1"]
+  save_ruling(tab, "Rule it out")
+  expect tab.texts(css(".box.is-ruled_out .title"))
+    == ["Brownout", "Cold bay", "Clock drift", "Cold bay"]
+  attach(team.bo.open_tab(team.address(places[1])), "For")
+  team
+}
+
+test "a shared cause has one record and one mark, which the report gives once" {
+  set_time_limit(2m)
+  play(() => {
+    team = marked_cold_bay()
+    tab = team.ann.open_tab(team.overview())
+    expect tab.texts(css(".box:has(.flag)")) == [
+      "Brownout Ruled out Needs all In doubt",
+      "Heater on No longer matters In doubt",
+      "Cold bay Shared Ruled out Another look",
+      "Clock drift Ruled out Needs all In doubt",
+      "Old crystal No longer matters In doubt",
+      "Cold bay Shared Ruled out Another look",
+    ]
+    expect tab.texts(css(".waiting a")) == ["Cold bay"] and team.summary().progress.marked == 1
+    concluding = Server.conclusion.conclude(team.id, Seen.of(team.summary().revision), "Done")
+    expect team.ann.send(concluding) fails e and e.message.contains("another look")
+
+    tab.click("Report")
+    expect tab.texts(css(".finding :is(h4, .shared, .ruling b, .number), .finding > p"))[..12] == [
+      "Brownout",
+      "Heater on",
+      "Cold bay",
+      "Shared",
+      "Ruled out",
+      "E1",
+      "E2",
+      "Clock drift",
+      "Old crystal",
+      "Cold bay",
+      "Shared",
+      "For its evidence and ruling, see its first place, under “Brownout”.",
+    ]
+    expect tab.count(css(".ruling")) == 1 and tab.count(css(".exhibit")) == 2
+    expect tab.count(css(".finding > .row", text: "Cold bay Ruled out Shared Needs another look"))
+      == 2
+
+    tab.visit(team.address(places[each(0, 1)]))
+    tab.click("Rule again")
+    save_ruling(tab, "Rule it out")
+    expect tab.count(css(".flag")) == 0
+    kill()
+    start([])
+    tab.visit(team.overview())
+    expect tab.count(css(".box.is-ruled_out")) == 4 and tab.count(css(":is(.flag, .waiting)")) == 0
+  })
+}
+
+test "a rewording reaches every place, and the record outlasts the place where it was first drawn" {
+  set_time_limit(2m)
+  play(() => {
+    team = marked_cold_bay()
+    team.rule("Cold bay", :ruled_out)
+    tab = team.ann.open_tab(team.address(places[1]))
+    tab.click("Change this branch")
+    tab.click("Edit the wording")
+    tab.type("Title", "Cold deck")
+    tab.click("Save")
+    expect tab.texts(css(".box:has(.shared) .title")) == ["Cold deck", "Cold deck"]
+
+    tab.visit(team.address("Brownout"))
+    ask_to_remove(tab)
+    expect tab.has_text(css("dialog"), "“Cold deck” is shared, and will stay elsewhere.")
+    tab.click("Remove")
+    expect tab.texts(css(".box", showing: "Cold")) == ["Cold deck Ruled out 1 for · 1 against"]
+
+    was = "Made under the title “Cold bay”"
+    for (screen, link) in [
+      ("Evidence", "E1"),
+      ("History", "added “Cold bay” under “Brownout”"),
+      ("History", "shared “Cold bay” under “Clock drift”"),
+      ("History", "attached E2 for “Cold bay”"),
+    ] {
+      tab.click(screen)
+      tab.click(css("a", text: link))
+      expect tab.texts(css(":is(.trail a, .details h2)"))
+        == ["Overview", "Clock drift", "Cold deck"]
+      tab.click("1 earlier ruling")
+      expect tab.texts(css(":is(.ruling b, .exhibit .number, .old-title)"))
+        == ["Ruled out", was, "Ruled out", was, "E2", was, "E1", was]
+    }
+
+    for title in ["Cold deck", "Clock drift"] {
+      expect team.ann.send(team.removal(title)) fails e
+        and e.message == "“Cold deck” has evidence or a ruling, so it has to stay in the tree."
+    }
   })
 }

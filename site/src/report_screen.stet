@@ -25,6 +25,10 @@ view ReportScreen(id: Text) at "/investigations/{id}/report" in Case {
   live decided = await Server.rulings.list(id)
   live outlook = @board.outlook()
 
+  // Each branch's first box. The list is reversed since the last of a key is the one that's kept.
+  live firsts =
+    Map.of(@outlook.boxes.values().reversed(), box => (Text(box.branch.cause_id()), box))
+
   <main class="flow reading report">
     <header>
       <hgroup>
@@ -54,16 +58,21 @@ view ReportScreen(id: Text) at "/investigations/{id}/report" in Case {
       <ProgressBar progress={@summary.progress}/>
     </section>
     for box in @outlook.boxes.values() if box.depth > 0 {
+      first = @firsts.get(box.branch.cause_id()) else continue
       <Finding
         box={box}
-        ruling={@decided.first_where(ruling => box.is_cause and ruling.cause_id == box.branch.cause_id())}
+        given_under={if first.id == box.id { none } else { labels.place_label(@board.tree, first) }}
+        ruling={@decided.first_where(
+          ruling => box.is_cause and ruling.cause_id == box.branch.cause_id()
+        )}
         exhibits={@found.filter(exhibit => exhibit.cause_id == box.branch.cause_id()).reversed()}
       />
     }
   </main>
 }
 
-view Finding(box: Box, ruling: ShownRuling?, exhibits: List<Exhibit>) {
+// A shared cause is given in full at its first place, and `given_under` tells the others where.
+view Finding(box: Box, given_under: Text?, ruling: ShownRuling?, exhibits: List<Exhibit>) {
   <article
     class="finding"
     class.is-top={box.depth == 1}
@@ -72,6 +81,7 @@ view Finding(box: Box, ruling: ShownRuling?, exhibits: List<Exhibit>) {
     <div class="row">
       <h4>{box.branch.title}</h4>
       <StatusBadge box={box}/>
+      <labels.SharedBadge box={box}/>
       if box.tally.needs_another_look() {
         <span class="badge attention">"Needs another look"</span>
       }
@@ -80,6 +90,12 @@ view Finding(box: Box, ruling: ShownRuling?, exhibits: List<Exhibit>) {
         <small class="muted">"{labels.gate_label(box.branch.gate)} of these:"</small>
       }
     </div>
+    if given_under is some(place) {
+      <p class="prose muted">
+        "For its evidence and ruling, see its first place, under “{place}”."
+      </p>
+      return
+    }
     if not box.branch.notes.is_blank() { <p class="prose muted">{box.branch.notes}</p> }
     if ruling is some(latest) { <RulingCard ruling={latest}/> }
     if not exhibits.is_empty() {
