@@ -158,6 +158,11 @@ pub fn Outlook.by_cause(self) -> Map<Text, Box> {
 pub type Relevance = matters | may_matter_again | changes_nothing
 
 pub fn Outlook.relevance(self, cause_id: Str) -> Relevance {
+  claim (result == :matters) == has_one_in_play(@boxes, cause_id)
+  claim (result == :changes_nothing) == (every _, box in @boxes {
+    if box.branch.cause_id() == cause_id { not box.is_in_play and not box.is_in_doubt }
+  })
+
   places = @places(cause_id)
   if places.any(box => box.is_in_play) { return :matters }
   if places.any(box => box.is_in_doubt) { :may_matter_again } else { :changes_nothing }
@@ -170,6 +175,7 @@ pub fn Board.outlook(self, supposed: [Text] = []) -> Outlook {
   // Each branch has a box, which says the right things about it, and there are no other boxes.
   claim every branch in @tree.branches { result.boxes.has(branch.id) }
   claim every id, box in result.boxes { box.id == id and @is_right(box, supposed) }
+  claim every _, box in result.boxes { @knows_its_places(box, supposed) }
 
   top = @weigh(supposed, :all)
   var boxes = Map<Text, Box>()
@@ -179,21 +185,41 @@ pub fn Board.outlook(self, supposed: [Text] = []) -> Outlook {
     reaches_every_branch(@tree, boxes, branch)
   }
 
-  link_places(edit boxes, tree.shared_causes(@tree.branches))
+  @link_places(edit boxes, supposed)
   Outlook { top, boxes }
 }
 
 // Tells each box of a shared cause about the others.
-fn link_places(edit boxes: Map<Text, Box>, shared: Set<Text>) {
-  var in_play = Set<Text>()
-  for _, box in boxes {
-    if box.is_in_play { in_play.add(box.branch.cause_id()) }
+fn Board.link_places(self, edit boxes: Map<Text, Box>, supposed: [Text]) {
+  proved require every branch in @tree.branches { boxes.has(branch.id) }
+  proved require every id, box in boxes { box.id == id and @is_right(box, supposed) }
+  claim every branch in @tree.branches { boxes.has(branch.id) }
+  claim every id, box in boxes { box.id == id and @is_right(box, supposed) }
+  claim every _, box in boxes { @knows_its_places(box, supposed) }
+
+  proof tree.is_well_formed(@tree)
+  shared = tree.shared_causes(@tree.branches)
+  in_play = causes_in_play(boxes)
+  prove every cause_id: Text { in_play.has(cause_id) == @matters(cause_id, supposed, :all) } by {
+    a_box_tells_if_it_matters(self, boxes, supposed, cause_id)
   }
 
   for _, edit box in boxes {
     box.is_shared = shared.has(box.branch.cause_id())
     box.matters_elsewhere = box.status == :moot and in_play.has(box.branch.cause_id())
+    prove @is_right(box, supposed) and @knows_its_places(box, supposed)
   }
+}
+
+fn causes_in_play(boxes: Map<Text, Box>) -> Set<Text> {
+  claim every cause_id: Text { result.has(cause_id) == has_one_in_play(boxes, cause_id) }
+
+  var found = Set<Text>()
+  for _, box in boxes {
+    if box.is_in_play { found.add(box.branch.cause_id()) }
+  }
+
+  found
 }
 
 // Which rulings to go by: all of them, or only those that aren't marked for another look.

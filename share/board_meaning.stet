@@ -59,7 +59,11 @@ pub spec fn Board.is_supposed(self, id: Str, supposed: [Text]) -> Bool {
 // The ruling on the cause that a box is a place of.
 pub spec fn Board.verdict(self, id: Str, heeded: Heeded) -> Standing {
   place = @tree.with_id(id) else return :open
-  counted = @tallies.get(place.cause_id()) else return :open
+  @verdict_on(place.cause_id(), heeded)
+}
+
+pub spec fn Board.verdict_on(self, cause_id: Str, heeded: Heeded) -> Standing {
+  counted = @tallies.get(cause_id) else return :open
   if heeded == :unmarked and counted.needs_another_look() {
     :open
   } else {
@@ -99,6 +103,25 @@ pub spec fn Board.is_right(self, box: Box, supposed: [Text]) -> Bool {
       }
     and box.is_supposed == supposed.has(box.branch.cause_id())
     and box.tally == (@tallies.get(box.branch.cause_id()) else Tally {})
+}
+
+// Whether a box says the right things about the other places of its cause.
+pub spec fn Board.knows_its_places(self, box: Box, supposed: [Text]) -> Bool {
+  opaque
+  box.is_shared == (any other in @tree.branches { other.is_twin_of(box.branch) })
+    and box.matters_elsewhere
+      == (box.status == :moot and @matters(box.branch.cause_id(), supposed, :all))
+}
+
+pub spec fn has_one_in_play(boxes: Map<Text, Box>, cause_id: Str) -> Bool {
+  any _, box in boxes { box.branch.cause_id() == cause_id and box.is_in_play }
+}
+
+// Whether any place of a cause is in play.
+pub spec fn Board.matters(self, cause_id: Str, supposed: [Text], heeded: Heeded) -> Bool {
+  any place in @tree.branches {
+    place.cause_id() == cause_id and @is_in_play(place.id, supposed, heeded)
+  }
 }
 
 // Whether a node, and each one under it, has the branches that were drawn and stands as it should.
@@ -173,6 +196,37 @@ spec fn could_be_so(standing: Standing, is_true: Bool) -> Bool {
   if is_true { standing != :ruled_out } else { standing != :confirmed }
 }
 
+// ## A shared cause is one cause
+
+// Any two of its boxes have the same wording, the same tally of evidence, ruling and mark, and the
+// same standing.
+pub proof fn its_places_agree(summed: Board, supposed: [Text], one: Box, other: Box) {
+  // This is what `outlook` claims of each box.
+  require summed.is_right(one, supposed) and summed.is_right(other, supposed)
+  require one.branch.is_twin_of(other.branch)
+  claim one.is_cause and other.is_cause
+  claim one.branch.title == other.branch.title and one.branch.notes == other.branch.notes
+  claim one.tally == other.tally and one.standing() == other.standing()
+
+  tree.is_well_formed(summed.tree)
+}
+
+// The screen of an undecided cause only says that settling it would change nothing if none of its
+// places is in play, or would be if the marked rulings were open.
+pub proof fn no_cause_is_dismissed_while_it_matters(summed: Board, id: Text) {
+  spec shown = summed.outlook()
+  claim if shown.boxes.get(id) is some(box) and box.status == :moot {
+    cause_id = box.branch.cause_id()
+    (shown.relevance(cause_id) == :changes_nothing)
+      == not (summed.matters(cause_id, [], :all) or summed.matters(cause_id, [], :unmarked))
+  }
+
+  if shown.boxes.get(id) is some(box) and box.status == :moot {
+    a_box_tells_if_it_matters(summed, shown.boxes, [], box.branch.cause_id())
+    a_box_tells_if_it_may_matter(summed, shown.boxes, box)
+  }
+}
+
 // ## The ranking
 // `ranking.rank` claims its order. This says what it ranks, and what it counts.
 
@@ -182,13 +236,13 @@ pub proof fn the_ranking_is_right(summed: Board, supposed: [Text], top: Node) {
 
   spec ranked = ranking.rank(top)
 
-  // It has each cause that's undecided and still in play, once, and nothing else.
+  // It has each cause that's undecided and in play at any of its places, once, and nothing else.
   claim ranked.all_distinct(prospect => prospect.id)
   claim every id: Text {
     (any prospect in ranked { prospect.id == id }) == summed.is_open_cause(id, supposed)
   }
 
-  // A cause closes the boxes that are in play now, and wouldn't be if it were ruled out.
+  // A cause closes the boxes that are in play now, and wouldn't be if it were ruled out everywhere.
   claim every prospect in ranked {
     prospect.closes
       == summed.tree.branches.count(branch => summed.would_close(branch.id, supposed, prospect.id))
@@ -201,6 +255,8 @@ pub proof fn the_ranking_is_right(summed: Board, supposed: [Text], top: Node) {
 
   prove every id: Text {
     ranking.open_causes(top).has(id) == summed.is_open_cause(id, supposed)
+  } by {
+    names_the_causes(summed, top, supposed, id)
   }
 
   permutation_distinct(ranked.map(prospect => prospect.id), ranking.open_causes(top), id => id)
@@ -212,8 +268,14 @@ pub proof fn the_ranking_is_right(summed: Board, supposed: [Text], top: Node) {
   }
 }
 
+spec fn Board.is_open_cause(self, cause_id: Str, supposed: [Text]) -> Bool {
+  any place in @tree.branches {
+    place.cause_id() == cause_id and @is_open_place(place.id, supposed)
+  }
+}
+
 // A fault with nothing under it counts as one, though the page then shows no ranking.
-spec fn Board.is_open_cause(self, id: Str, supposed: [Text]) -> Bool {
+spec fn Board.is_open_place(self, id: Str, supposed: [Text]) -> Bool {
   @is_in_play(id, supposed, :all)
     and @standing(id, supposed, :all) == :open
     and not (any branch in @tree.branches { branch.parent == id })

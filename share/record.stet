@@ -99,7 +99,8 @@ pub fn bears_alike(was: Tree, now: Tree, holders: Set<Text>, cause_id: Str) -> B
   })
 
   (before, after) = (was.lineage(cause_id), now.lineage(cause_id))
-  before.filter(id => holders.has(id)) == after.filter(id => holders.has(id))
+  before.all(id => after.has(id) or not holders.has(id))
+    and after.all(id => before.has(id) or not holders.has(id))
 }
 
 // ## What the claims mean

@@ -105,6 +105,8 @@ pub fn Tree.get(self, id: Str) -> Branch? { @branches.first_where(branch => bran
 
 // Any one of a cause's boxes, since they're all worded alike.
 pub fn Tree.place_for(self, cause_id: Str) -> Branch? {
+  claim (result is not none) == @has_a_place(cause_id)
+
   @branches.first_where(branch => branch.cause_id() == cause_id)
 }
 
@@ -208,6 +210,7 @@ fn Tree.node_for(self, branch: Branch, rulings: Map<Text, Standing>) -> Node {
 pub spec fn Tree.with_id(self, id: Str) -> Branch? { branch_in(@branches, id) }
 
 pub spec fn Tree.has_a_place(self, cause_id: Str) -> Bool {
+  opaque
   any place in @branches { place.cause_id() == cause_id }
 }
 

@@ -226,6 +226,8 @@ fn check_hides_nothing(
 }
 
 fn check_stays(drawn: Tree, redrawn: Tree, cause_id: Str) {
+  claim succeeds == redrawn.has_a_place(cause_id)
+
   if redrawn.place_for(cause_id) is none {
     title = drawn.title_of(cause_id)
     fail calls.invalid("“{title}” has evidence or a ruling, so it has to stay in the tree.")

@@ -34,8 +34,8 @@ proof fn weighing_is_right(
   supposed: [Text],
   heeded: Heeded,
 ) {
-  require every it in summed.tree.branches {
-    (verdicts.get(it.cause_id()) else :open) == summed.verdict(it.id, heeded)
+  require every id: Text {
+    (verdicts.get(id) else :open) == summed.verdict_on(id, heeded)
   }
 
   require summed.tree.is_drawn_as(ruled) and tree.has_rulings(ruled, verdicts)
@@ -144,5 +144,55 @@ proof fn only_the_false_leaves_play(summed: Board, real: Set<Text>, id: Text) {
   standing_agrees(summed, real, id, :unmarked)
   if summed.tree.with_id(id)?.parent is some(parent) {
     only_the_false_leaves_play(summed, real, parent)
+  }
+}
+
+proof fn a_box_tells_if_it_matters(
+  summed: Board,
+  boxes: Map<Text, Box>,
+  supposed: [Text],
+  cause_id: Str,
+) {
+  require every branch in summed.tree.branches { boxes.has(branch.id) }
+  require every id, box in boxes { box.id == id and summed.is_right(box, supposed) }
+  claim has_one_in_play(boxes, cause_id) == summed.matters(cause_id, supposed, :all)
+
+  tree.is_well_formed(summed.tree)
+  prove every place in summed.tree.branches {
+    boxes.get(place.id) is some(box)
+      and box.branch == place
+      and box.is_in_play == summed.is_in_play(place.id, supposed, :all)
+  }
+
+  prove every _, box in boxes {
+    summed.tree.branches.has(box.branch)
+      and box.is_in_play == summed.is_in_play(box.branch.id, supposed, :all)
+  }
+}
+
+proof fn a_box_tells_if_it_may_matter(summed: Board, boxes: Map<Text, Box>, moot: Box) {
+  require every branch in summed.tree.branches { boxes.has(branch.id) }
+  require every id, box in boxes { box.id == id and summed.is_right(box, []) }
+  require summed.is_right(moot, []) and moot.status == :moot
+
+  spec cause_id = moot.branch.cause_id()
+  claim if not has_one_in_play(boxes, cause_id) {
+    (any _, box in boxes { box.branch.cause_id() == cause_id and box.is_in_doubt })
+      == summed.matters(cause_id, [], :unmarked)
+  }
+
+  tree.is_well_formed(summed.tree)
+  prove every _, box in boxes {
+    if box.branch.cause_id() == cause_id and not box.is_in_play {
+      summed.tree.branches.has(box.branch)
+        and box.is_in_doubt == summed.is_in_play(box.branch.id, [], :unmarked)
+    }
+  } by {
+    if box.branch.is_twin_of(moot.branch) { its_places_agree(summed, [], box, moot) }
+    prove box.status == :moot
+  }
+
+  prove every place in summed.tree.branches {
+    boxes.get(place.id) is some(box) and box.branch == place
   }
 }

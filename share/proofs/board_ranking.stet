@@ -50,7 +50,7 @@ proof fn supposes_one_more(
 }
 
 spec fn Board.is_sought(self, id: Str, supposed: [Text], sought: Sought) -> Bool {
-  if sought == :boxes { @is_in_play(id, supposed, :all) } else { @is_open_cause(id, supposed) }
+  if sought == :boxes { @is_in_play(id, supposed, :all) } else { @is_open_place(id, supposed) }
 }
 
 proof fn lists_the_tree(summed: Board, top: Node, supposed: [Text]) {
@@ -78,6 +78,37 @@ proof fn lists_the_tree(summed: Board, top: Node, supposed: [Text]) {
       ancestors_are_in_play(summed, id, supposed, 0)
       misses_nothing(summed, top, supposed, sought, id)
     }
+  }
+}
+
+proof fn names_the_causes(summed: Board, node: Node, supposed: [Text], cause_id: Text) {
+  require summed.is_weighed_as(node, supposed, :all)
+  claim ranking.causes_in_play(node).has(cause_id) == names(summed.tree, node, cause_id)
+
+  tree.is_well_formed(summed.tree)
+  has_the_drawn_branches(summed, node, supposed, :all)
+  prove every below in node.branches {
+    ranking.causes_in_play(below).has(cause_id) == names(summed.tree, below, cause_id)
+  } by {
+    names_the_causes(summed, below, supposed, cause_id)
+  }
+
+  if node.standing != :ruled_out and not node.is_cause() {
+    prove ranking.causes_in_play(node).has(cause_id)
+      == (any below in node.branches { ranking.causes_in_play(below).has(cause_id) })
+    prove every id: Text {
+      still_in_play(node, :open_causes).has(id)
+        == (any below in node.branches { still_in_play(below, :open_causes).has(id) })
+    }
+
+    prove names(summed.tree, node, cause_id)
+      == (any below in node.branches { names(summed.tree, below, cause_id) })
+  }
+}
+
+spec fn names(drawn: Tree, node: Node, cause_id: Text) -> Bool {
+  any place in drawn.branches {
+    place.cause_id() == cause_id and still_in_play(node, :open_causes).has(place.id)
   }
 }
 
