@@ -273,8 +273,8 @@ fn Board.add_boxes(
   is_firm_in_play = is_firm_reached and firm.standing != :ruled_out
   status = status_of(node.standing, is_in_play)
   drawn = @tree.get(node.id) else panic("the node was made from this tree")
-  (is_supposed, tally) =
-    (supposed.has(drawn.cause_id()), @tallies.get(drawn.cause_id()) else Tally {})
+  is_supposed = supposed.has(drawn.cause_id())
+  tally = @tallies.get(drawn.cause_id()) else Tally {}
   box = Box {
     id: node.id,
     branch: drawn,

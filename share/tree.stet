@@ -110,7 +110,7 @@ pub fn Tree.place_for(self, cause_id: Str) -> Branch? {
   @branches.first_where(branch => branch.cause_id() == cause_id)
 }
 
-// `id` is one of the cause's boxes', or else already its own.
+// A cause's id, given that or the id of one of its boxes.
 pub fn Tree.cause_of(self, id: Str) -> Text {
   if @get(id) is some(branch) { branch.cause_id() } else { id }
 }

@@ -450,3 +450,17 @@ test "a rewording reaches every place, and the record outlasts the place where i
     }
   })
 }
+
+test "a refusal is in sight however many causes there are to pick from" {
+  play(() => {
+    team = power_and_thermal()
+    team.rule("Battery", :ruled_out)
+    team.draw("Reset", List.filled_by(40, i => Title("Cause {i}")))
+    tab = team.ann.open_tab(team.address("Thermal"))
+    tab.resize(390, 800)
+    tab.click("Share an existing cause")
+    tab.press("enter")
+    refusal = tab.bounding_box(css("dialog [role=alert]"))
+    expect refusal.y + refusal.height <= 800.0
+  })
+}

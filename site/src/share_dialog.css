@@ -1,2 +1,5 @@
-form :global(.causes) { max-height: 40dvh; overflow-y: auto }
-.cause { display: grid; min-width: 0; padding-block: 0.25rem; overflow-wrap: anywhere; white-space: normal }
+/* The list scrolls by itself, so that a refusal under it stays in sight. */
+form :global([role=listbox]) { grid-auto-rows: max-content; max-height: 40dvh; overflow-y: auto }
+form :global([role=option]) { padding-block: 0.35rem }
+
+.cause { display: grid; min-width: 0; overflow-wrap: anywhere; white-space: normal }

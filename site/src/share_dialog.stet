@@ -41,7 +41,6 @@ pub view ShareDialog(id: Text, board: Board, parent: Branch, on.close) {
         placeholder="Find a cause by its title"
         autofocus
         mode={:always_open}
-        popup_class="causes"
         no_options="There's no such cause that isn't here already."
         text={@typed}
         options={@found}
