@@ -464,3 +464,19 @@ test "a refusal is in sight however many causes there are to pick from" {
     expect refusal.y + refusal.height <= 800.0
   })
 }
+
+test "evidence that's on its way when its place is removed still reaches the cause" {
+  play(() => {
+    team = cold_bay()
+    team.rule("Cold bay", :ruled_out)
+    place = places[each(0, 1)]
+    tab = team.bo.open_tab(team.address(place))
+    tab.set_network(:late_request(5s))
+    attach(tab, "For")
+    team.ann.send(team.removal(place))
+    expect team.summary().progress.marked == 0
+    tab.set_network(:ok)
+    wait(30s)
+    expect tab.texts(css(".exhibit .number")) == ["E1"] and team.summary().progress.marked == 1
+  })
+}
