@@ -1,7 +1,7 @@
 #!/usr/bin/env python3
 """Reaches every limit at once, with the longest texts, and then reads, redraws and concludes.
 
-It takes about ten minutes, so the gate doesn't run it. After `stet build`:
+It takes about fifteen minutes, so the gate doesn't run it. After `stet build`:
 
     PROGRAM=tmp/main PORT=8090 URL=http://127.0.0.1:8090 slow/fullest_investigation.py
 """
@@ -47,8 +47,8 @@ class Fullest:
         self.made += 1
         self.in_force[cause] = self.made
 
-    def attach_all(self, cause):
-        for _ in range(FINDINGS):
+    def attach_all(self, cause, count=FINDINGS):
+        for _ in range(count):
             self.call("evidence/attach", cause_id=cause, title=self.title, stance="against",
                       summary=self.letter * 240, details=self.notes,
                       link="https://a.example/".ljust(2000, "x"))
@@ -103,8 +103,36 @@ def above_every_cause(it):
     assert len(it.call("evidence/list", cause_id=causes[0])) == 2 * FINDINGS
 
 
+def shared_at_every_level(it):
+    """Every level has evidence, and each cause has a place at every level."""
+    levels = [it.add(it.fault)]
+    while len(levels) < LEVELS:
+        it.attach_all(levels[-1], FINDINGS // (LEVELS - 1))
+        levels.append(it.add(levels[-1]))
+    causes = [levels.pop()]
+    it.attach_all(causes[0], FINDINGS % (LEVELS - 1))
+    causes += [it.add(levels[-1]) for _ in range((BOXES - LEVELS) // LEVELS - 1)]
+    for cause in causes:
+        for parent in [it.fault] + levels[:-1]:
+            it.call("drawing/share", parent_id=parent, cause_id=cause)
+    for made in range(RULINGS - len(causes)):
+        it.rule(causes[made % len(causes)], FINDINGS, levels)
+    it.withdraw_all()
+
+    assert it.list()[0]["progress"]["marked"] == len(causes)
+    for cause in causes:
+        it.rule(cause, 2 * FINDINGS, levels)
+    last = it.call("investigations/standing")["tree"]["branches"][-1]["id"]
+    it.call("drawing/remove", branch_id=last, seen=[last], staying=[causes[-1]])
+    it.call("drawing/share", parent_id=levels[-2], cause_id=causes[-1])
+    it.retitle(causes[0])
+    assert len(it.call("investigations/standing")["tree"]["branches"]) == BOXES
+    assert it.conclude()["ruled_out"] == len(causes)
+    assert len(it.call("evidence/list", cause_id=causes[0])) == 2 * FINDINGS
+
+
 # The first letter takes the most memory, and the second the most room in a reply.
-for fill_and_use in [on_one_cause, above_every_cause]:
+for fill_and_use in [on_one_cause, above_every_cause, shared_at_every_level]:
     for letter in ["\N{SATELLITE}", "\x01"]:
         with tempfile.TemporaryDirectory() as folder, server(folder) as call:
             fill_and_use(Fullest(call, letter))
