@@ -68,7 +68,7 @@ Staff and admins look after accounts. That doesn't let them into any investigati
 - The worked example is an ordinary investigation, in the name of whoever opens it. No investigation can be deleted, but a concluded one goes to the end of the list.
 
 ## Shared causes
-- Wherever the lead can add a branch, she can instead pick an existing cause, by its title. She's shown each one's places and its status there. It's then *shared*, and has several *places*. Each is a box, and counts toward the limits.
+- Wherever the lead can add a branch, she can instead pick an existing cause, by its title. She's shown each one's places and its status there, and isn't offered those that are directly under that branch already. It's then *shared*, and has several *places*. Each is a box, and counts toward the limits.
 - Only a cause can be shared, and nothing can be put under it while it is. It can't stand twice directly under one explanation. Causes that merely have the same title stay separate.
 - Its ruling carries up from every place, and a what-if and the form for ruling cover them all. Each piece of evidence that bears on it is shown, and counted as unseen, once.
 - No place is the original. Each can be moved or removed, and with one left it's an ordinary cause. The question before a removal names the shared causes that will stay elsewhere, and the removal is refused if those have changed since she was asked.
