@@ -131,6 +131,17 @@ proof fn standing_agrees(summed: Board, real: Set<Text>, id: Text, heeded: Heede
     } by {
       standing_agrees(summed, real, it.id, heeded)
     }
+
+    if below.is_empty() {
+      prove summed.standing(id, [], heeded) == summed.verdict(id, heeded)
+    } else if summed.tree.with_id(id) is some(branch) {
+      prove summed.tree.branches.has(branch) and branch.id == id
+      if branch.gate == :needs_all {
+        prove real.has(id) == (every it in below { real.has(it.id) })
+      } else {
+        prove real.has(id) == (any it in below { real.has(it.id) })
+      }
+    }
   }
 }
 
