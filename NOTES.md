@@ -9,7 +9,7 @@ Anyone can make an account and open an investigation, which they then lead. Each
 | | Lead | Engineer | Observer | Anyone else |
 |-|-|-|-|-|
 | See the investigation, and try a what-if | yes | yes | yes | no |
-| Attach evidence, and withdraw their own | yes | yes | no | no |
+| Attach evidence, and withdraw their own or use it on another cause | yes | yes | no | no |
 | Draw the tree | yes | no | no | no |
 | Rule on a cause | yes | no | no | no |
 | Choose the team, or hand over the lead | yes | no | no | no |
@@ -22,7 +22,7 @@ Staff and admins look after accounts. That doesn't let them into any investigati
 2. An explanation that could still be true, given the rulings, is never shown as ruled out.
 3. Open causes are ranked by how much of the tree disproving each one would close. Each is ranked once, as if it were ruled out at all of its places together. That counts boxes, one each: the cause's, each explanation that falls with it, the fault included, and everything under those that was still in play.
 4. Only the lead makes rulings, and only the lead draws the tree. She rules on each cause, and not on each piece of evidence: she rules it out, confirms it or keeps it open.
-5. A ruling is marked for another look whenever evidence that bears on its cause arrives unseen by the lead. That includes evidence that arrives while she's writing the ruling, her own later evidence, and a withdrawal. The evidence that *bears on* a cause is its own, and that left on any explanation above any of its places, at any height. Only a new ruling clears the mark, and no redrawing does. A marked ruling still counts, and whatever has fallen, or no longer matters, only because of one says so.
+5. A ruling is marked for another look whenever evidence that bears on its cause arrives unseen by the lead. That includes evidence that arrives while she's writing the ruling, her own later evidence, a use of an older finding, and a withdrawal, on every branch that its finding is on. The evidence that *bears on* a cause is its own, and that left on any explanation above any of its places, at any height. Only a new ruling clears the mark, and no redrawing does. A marked ruling still counts, and whatever has fallen, or no longer matters, only because of one says so.
 6. Evidence and rulings are only added to the causes at the tips.
 7. Only the lead and the engineers attach evidence, each in their own name.
 8. Evidence, rulings and the history are never changed or erased, and a branch that has evidence or a ruling keeps at least one place in the tree.
@@ -36,6 +36,8 @@ Staff and admins look after accounts. That doesn't let them into any investigati
 16. A ruling or a finding is never shown under a changed title without the one that it was made under. Those that were saved before titles were kept give none.
 17. A shared cause is one cause. Its places never disagree about its title, notes, evidence, ruling or mark, and no redrawing loses any of those.
 18. Nobody is told that settling a cause would change nothing while any of its places is in play or in doubt.
+19. A finding says the same on all of its causes, apart from which way it points, and is withdrawn on all of them or on none.
+20. Only its author can use a finding on another cause.
 
 ## Other rules
 - The lead adds people by their email address, and they need an account first. So a lead can tell whether an address has one.
@@ -47,7 +49,7 @@ Staff and admins look after accounts. That doesn't let them into any investigati
 - Evidence is numbered E1, E2 and so on within an investigation. Its author can withdraw it, with a reason. It's then struck out and no longer counted, and the withdrawal gets a number of its own.
 - Every ruling has a reason. A later ruling replaces an earlier one, which stays in the record.
 - Giving a cause branches makes it an explanation, and its evidence stays there, where it can still be withdrawn. That's refused while it's shared, ruled out, confirmed or marked for another look. Its old ruling only counts if it becomes a cause again.
-- A cause's screen and its form for ruling show all the evidence that bears on it, and name the broader branch that a piece is on. An explanation's screen shows only its own, and the report gives each piece once.
+- A cause's screen and its form for ruling show all the evidence that bears on it, and name the broader branch that a piece is on. An explanation's screen shows only its own, and the report gives each piece just under the branches that it's on.
 - Broader evidence isn't counted in a cause's for and against, and doesn't put a cause with no ruling under "Waiting for the lead".
 - The form to withdraw evidence says how many rulings will be marked, or that none will. That counts any that are marked already.
 - A ruling is judged by the number of the newest evidence that the lead had seen, however old the ruling is. So one that was saved before broader evidence counted may be marked, even in a concluded investigation, which has to be reopened to clear that.
@@ -70,7 +72,7 @@ Staff and admins look after accounts. That doesn't let them into any investigati
 ## Shared causes
 - Wherever the lead can add a branch, she can instead pick an existing cause, by its title. She's shown each one's places and its status there, and isn't offered those that are directly under that branch already. It's then *shared*, and has several *places*. Each is a box, and counts toward the limits.
 - Only a cause can be shared, and nothing can be put under it while it is. It can't stand twice directly under one explanation. Causes that merely have the same title stay separate.
-- Its ruling carries up from every place, and a what-if and the form for ruling cover them all. Each piece of evidence that bears on it is shown, and counted as unseen, once.
+- Its ruling carries up from every place, and a what-if and the form for ruling cover them all. Each piece of evidence that bears on it is shown, and counted as unseen, once, however many of its places are under the branch that it's on.
 - No place is the original. Each can be moved or removed, and with one left it's an ordinary cause. The question before a removal names the shared causes that will stay elsewhere, and the removal is refused if those have changed since she was asked.
 - A link to a place that's been removed opens the cause at its first place, and a form that's open there stays open. The history and the Evidence screen link to the cause, and not to the place that someone worked from.
 - Each box is in play, or in doubt, by where it stands. An undecided one under a fallen explanation says "No longer matters here" while another place is in play. The cause only stops mattering when no place is, and its screen then says that it may matter again if any place is in doubt.
@@ -79,3 +81,13 @@ Staff and admins look after accounts. That doesn't let them into any investigati
 - Its screen lists its places in the tree's order, each with the explanations above it and its status there. Choosing one selects that box.
 - The ranking, the search and "Waiting for the lead" list it once, and lead to its first box in play, or else its first. The search goes by the real rulings, even during a what-if.
 - The report gives its notes, evidence and ruling at its first place. The others give their status and warnings, and say where to look.
+
+## Using a finding on another cause
+- Wherever its author can withdraw a finding, they can *use* it on another cause. They pick that by its title, and say which way the finding points there. They're shown each cause's places, and aren't offered those that have it as their own.
+- It's then that cause's own evidence too, and counts in its for and against. It has the same number, words, link, file, author and date everywhere, and its file counts once toward the author's uploads.
+- Wherever it's shown, it says which way it points there, and how many other branches it's on. A shared cause is one branch. Its old title there is the one that the cause had when the finding was used on it.
+- A finding that was left on an explanation can be used too, even on a cause below that. A cause lists a finding once for each branch that brings it there, and each of those can be unseen.
+- A use is refused for a withdrawn finding, on a cause that has it as its own, and wherever attaching evidence would be. That includes a cause that's been reworded since they picked it.
+- A use takes up the next number, which is never shown, so the numbers skip one. Marks and the limit of E2000 go by that number, and so does its place in a cause's list.
+- Withdrawing it anywhere withdraws it everywhere, and one use can't be taken back alone. The form and the history name all of its branches, and the form counts each ruling that will be marked once.
+- That's one withdrawal, with one number. A cause lists it, and counts it as unseen, once. The Evidence screen and the report give it, like the finding, for each branch.
