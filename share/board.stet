@@ -5,7 +5,7 @@ part proofs/board_ranking
 
 import ./logic { Node, Standing }
 import ./ranking
-import ./record { Evidence, Ruling }
+import ./record { Evidence, Ruling, Uses }
 import ./tree { Branch, Tree }
 
 // `in_favor` and `against` count only the cause's own findings. `unseen` counts the entries that
@@ -28,9 +28,11 @@ pub fn Tally.prevents_branching(self) -> Bool {
 // The tallies are by the cause's id, so a shared cause has one. An explanation has none.
 pub data Board { tree: Tree, tallies: Map<Text, Tally> }
 
-// How many rulings a new entry on this branch would leave marked.
-pub fn Board.rulings_in_limb(self, top_id: Str) -> Int {
-  @tallies.count((id, counted) => counted.verdict is not none and @tree.lineage(id).has(top_id))
+// How many rulings a new entry on all of these branches would leave marked.
+pub fn Board.rulings_in_limbs(self, top_ids: [Text]) -> Int {
+  @tallies.count((id, counted) => {
+    counted.verdict is not none and @tree.lineage(id).any(it => top_ids.has(it))
+  })
 }
 
 pub fn sum_up(take drawn: Tree, evidence: [Evidence], rulings: [Ruling]) -> Board {
@@ -40,6 +42,8 @@ pub fn sum_up(take drawn: Tree, evidence: [Evidence], rulings: [Ruling]) -> Boar
 
   (in_force, withdrawn) = (record.in_force(rulings), record.withdrawn(evidence))
   entries = evidence.group_by(entry => entry.cause_id)
+  used = record.uses(evidence)
+  recalls = evidence.filter(entry => entry.withdraws() is some(number) and used.has(number))
   var tallies = Map<Text, Tally>()
   for at, branch in drawn.branches {
     invariant every id, _ in tallies { drawn.is_cause(id) }
@@ -55,11 +59,12 @@ pub fn sum_up(take drawn: Tree, evidence: [Evidence], rulings: [Ruling]) -> Boar
     prove identical(own, evidence.filter(entry => entry.cause_id == cause_id))
     ruling = in_force.get(cause_id)
     unseen = if ruling is some(made) {
-      lineage = drawn.lineage(cause_id).keys()
-      proof grouping_loses_nothing(evidence, entries, lineage, made.seen_through)
-      count_beyond(made.seen_through, lineage, entries)
+      lineage = drawn.lineage(cause_id)
+      proof grouping_loses_nothing(evidence, entries, lineage.keys(), made.seen_through)
+      count_beyond(made.seen_through, lineage.keys(), entries)
+        + count_recalls(made.seen_through, lineage, recalls, used)
     } else {
-      own.size
+      own.size + count_recalls(0, Set.of([Text(cause_id)]), recalls, used)
     }
 
     old_title = drawn.old_title(cause_id, ruling?.made_under)
@@ -81,12 +86,23 @@ fn count_beyond(number: Int, branch_ids: [Text], entries: Map<Text, List<Evidenc
   branch_ids.sum(id => entries.get(id)?.count(entry => entry.number > number) else 0)
 }
 
+// `recalls` are the withdrawals of findings that had been used. This counts those beyond `number`
+// that reach these branches only through a use, so that none is counted twice.
+fn count_recalls(number: Int, branch_ids: Set<Text>, recalls: [Evidence], used: Uses) -> Int {
+  recalls.count(entry => {
+    entry.number > number
+      and not branch_ids.has(entry.cause_id)
+      and entry.withdraws_a_use_on(branch_ids, used)
+  })
+}
+
 fn count_findings(own: [Evidence], withdrawn: Set<Int>) -> Tally {
   claim result.in_favor
-    == own.count(it => it.stance() == :in_favor and not withdrawn.has(it.number))
-  claim result.against == own.count(it => it.stance() == :against and not withdrawn.has(it.number))
+    == own.count(it => it.stance() == :in_favor and not withdrawn.has(it.goes_by()))
+  claim result.against
+    == own.count(it => it.stance() == :against and not withdrawn.has(it.goes_by()))
 
-  counted = own.filter(entry => not withdrawn.has(entry.number))
+  counted = own.filter(entry => not withdrawn.has(entry.goes_by()))
   Tally {
     in_favor: counted.count(entry => entry.stance() == :in_favor),
     against: counted.count(entry => entry.stance() == :against),

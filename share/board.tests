@@ -39,14 +39,15 @@ fn share_at_random(edit model: Model, edit rng: random.Rng, id: Str) {
 fn drawn_investigation(edit rng: random.Rng) -> Drawn {
   var drawn = Drawn { model: drawn_tree(edit rng) }
   size = drawn.model.branches.size
-  for _ in 0..rng.below(3 * size) {
+  for _ in 0..rng.below(5 * size) {
     id = cause_of(drawn.model.branches[rng.below(size)])
     arrived = drawn.evidence.size
-    match rng.below(6) {
+    match rng.below(9) {
       0 | 1 => drawn.attach(id, Stance.all[rng.below(2)])
       2 => drawn.withdraw(rng.below(arrived + 1))
       3 => drawn.rule(id, Standing.all[rng.below(3)], arrived)
       4 => drawn.model.reword(id, Title("{id} {rng.below(2)}"))
+      5..=7 => drawn.reuse(rng.below(arrived + 1), id, Stance.all[rng.below(2)])
       else => drawn.rule(id, Standing.all[rng.below(3)], rng.below(arrived + 1))
     }
   }
@@ -57,6 +58,12 @@ fn drawn_investigation(edit rng: random.Rng) -> Drawn {
 fn Drawn.attach(edit self, cause_id: Str, stance: Stance) {
   @add_entry(cause_id, :finding(Finding { stance, summary: "A finding" }))
   @model.attach(cause_id, stance)
+}
+
+fn Drawn.reuse(edit self, number: Int, cause_id: Str, stance: Stance) {
+  if not @model.may_reuse(number, cause_id) { return }
+  @add_entry(cause_id, :reuse(number, stance))
+  @model.reuse(number, cause_id, stance)
 }
 
 fn Drawn.withdraw(edit self, number: Int) {
@@ -131,7 +138,8 @@ test "the form to withdraw is told just how many rulings a withdrawal would mark
     if not model.may_withdraw(entry.number) { continue }
     var after = copy model
     after.withdraw(entry.number)
-    expect summed.rulings_in_limb(entry.cause_id) == model.causes().count(branch => {
+    branch_ids = model.branches_with(entry.number)
+    expect summed.rulings_in_limbs(branch_ids) == model.causes().count(branch => {
       after.is_marked(branch) and after.tally(branch).unseen > model.tally(branch).unseen
     })
   }

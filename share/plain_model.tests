@@ -6,11 +6,12 @@ import ./record { Stance }
 import ./texts { Title }
 import ./tree { Branch }
 
-// A finding, or a withdrawal if it has no stance. `weighed_for` has the causes whose last ruling
-// had seen as far as this.
+// A finding on one branch, or a withdrawal, which has no stance and is on all of its finding's.
+// `number` is what it goes by, which a finding's entries share. `weighed_for` has the causes whose
+// last ruling had seen as far as this.
 pub data Entry {
   number: Int,
-  cause_id: Text,
+  branch_ids: List<Text>,
   stance: Stance?,
   is_withdrawn: Bool = false,
   weighed_for: List<Text> = [],
@@ -28,17 +29,32 @@ pub data Model {
 // ## What the team does
 
 pub fn Model.attach(edit self, cause_id: Str, stance: Stance) {
-  @entries.push(Entry { number: @entries.size + 1, cause_id, stance })
+  @entries.push(Entry { number: @entries.size + 1, branch_ids: [cause_id], stance })
 }
 
 pub fn Model.may_withdraw(self, number: Int) -> Bool {
-  @entries.get(number - 1) is some(entry) and entry.stance is not none and not entry.is_withdrawn
+  @entries.any(it => it.number == number and it.stance is not none and not it.is_withdrawn)
+}
+
+pub fn Model.branches_with(self, number: Int) -> List<Text> {
+  @entries.filter(it => it.number == number).flat_map(it => it.branch_ids)
+}
+
+pub fn Model.may_reuse(self, number: Int, cause_id: Str) -> Bool {
+  @may_withdraw(number) and not @branches_with(number).has(cause_id)
+}
+
+pub fn Model.reuse(edit self, number: Int, cause_id: Str, stance: Stance) {
+  @entries.push(Entry { number, branch_ids: [cause_id], stance })
 }
 
 pub fn Model.withdraw(edit self, number: Int) {
-  @entries[number - 1].is_withdrawn = true
-  cause_id = copy @entries[number - 1].cause_id
-  @entries.push(Entry { number: @entries.size + 1, cause_id, stance: none })
+  for edit entry in @entries {
+    if entry.number == number { entry.is_withdrawn = true }
+  }
+
+  branch_ids = @branches_with(number)
+  @entries.push(Entry { number: @entries.size + 1, branch_ids, stance: none })
 }
 
 // The lead had the first `seen` entries in front of her.
@@ -96,13 +112,13 @@ pub fn Model.places(self, branch: Branch) -> List<Branch> {
 // A cause's own evidence, and what's left on each explanation that any of its places is under.
 pub fn Model.bearing_on(self, cause: Branch) -> List<Entry> {
   holders = @branches.filter(branch => @limb(branch).any(it => cause_of(it) == cause_of(cause)))
-  @entries.filter(entry => holders.any(holder => cause_of(holder) == entry.cause_id))
+  @entries.filter(entry => holders.any(holder => entry.branch_ids.has(cause_of(holder))))
 }
 
 pub fn Model.tally(self, branch: Branch) -> Tally {
   if not @is_cause(branch) { return Tally {} }
   id = cause_of(branch)
-  entries = @entries.filter(entry => entry.cause_id == id)
+  entries = @entries.filter(entry => entry.branch_ids.has(id))
   to_weigh = if @verdicts.has(id) { @bearing_on(branch) } else { entries }
   Tally {
     verdict: @verdicts.get(id),

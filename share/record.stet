@@ -5,8 +5,8 @@ import ./texts { Link, Notes, Reason, Sentence }
 import ./tree { Tree }
 
 // A request reads an investigation's whole record, so that has to fit in a request's memory.
-// Withdrawals count toward the evidence, but are never refused, since there's at most one for each
-// finding. slow/fullest_investigation.py tries the most that these allow.
+// Uses count toward the evidence. So do withdrawals, but they're never refused, since there's at
+// most one for each finding. slow/fullest_investigation.py tries the most that these allow.
 pub const max_evidence = 2_000
 pub const max_rulings = 2_000
 
@@ -15,7 +15,12 @@ pub type Stance = in_favor | against
 
 pub data Finding { stance: Stance, summary: Sentence, details: Notes = "", link: Link = "" }
 
-pub type Content = finding(Finding) | withdrawal(number: Int, reason: Reason)
+// A `reuse` is a use of a finding on another cause. It has no words of its own, so it can't come to
+// differ from the finding, and it's withdrawn when that is.
+pub type Content =
+  | finding(Finding)
+  | withdrawal(number: Int, reason: Reason)
+  | reuse(number: Int, stance: Stance)
 
 // An investigation's evidence is numbered from 1, in the order that it arrived. `made_under` is its
 // branch's title at the time, which the oldest entries and rulings were saved without.
@@ -29,11 +34,45 @@ pub data Evidence {
 }
 
 pub fn Evidence.stance(self) -> Stance? {
-  if @content is :finding(finding) { finding.stance } else { none }
+  match @content {
+    :finding(finding) => finding.stance
+    :reuse(_, stance) => stance
+    :withdrawal(_, _) => none
+  }
 }
 
 pub fn Evidence.withdraws(self) -> Int? {
   if @content is :withdrawal(number, _) { number } else { none }
+}
+
+pub fn Evidence.reuses(self) -> Int? {
+  if @content is :reuse(number, _) { number } else { none }
+}
+
+// A use goes by its finding's number. Its own only says when it arrived.
+pub fn Evidence.goes_by(self) -> Int { @reuses() else @number }
+
+// The ids of the branches that each finding has been used on, by its number.
+pub type Uses = Map<Int, List<Text>>
+
+pub fn uses(evidence: [Evidence]) -> Uses {
+  claim every number: Int {
+    every id: Text { (result.get(number) else []).has(id) == is_used_on(evidence, number, id) }
+  }
+
+  var found = Map<Int, List<Text>>()
+  for entry in evidence {
+    number = entry.reuses() else continue
+    found.get_or_insert(number, []).push(entry.cause_id)
+  }
+
+  found
+}
+
+// A withdrawal is saved once, on the branch that its finding was attached to, but it's also on each
+// branch that the finding was used on. This is whether any of those is among `branch_ids`.
+pub fn Evidence.withdraws_a_use_on(self, branch_ids: Set<Text>, used: Uses) -> Bool {
+  @withdraws() is some(number) and (used.get(number) else []).any(id => branch_ids.has(id))
 }
 
 // The numbers of the findings that have been withdrawn.
@@ -69,11 +108,14 @@ pub fn in_force(rulings: [Ruling]) -> Map<Text, Ruling> {
 // is marked for another look.
 pub fn Ruling.unseen(self, drawn: Tree, evidence: [Evidence]) -> Int {
   claim (result > 0) == (any entry in evidence {
-    bears_on(drawn, entry, @cause_id) and entry.number > @seen_through
+    bears_on(drawn, evidence, entry, @cause_id) and entry.number > @seen_through
   })
 
-  lineage = drawn.lineage(@cause_id)
-  evidence.count(entry => entry.number > @seen_through and lineage.has(entry.cause_id))
+  (lineage, used) = (drawn.lineage(@cause_id), uses(evidence))
+  evidence.count(entry => {
+    entry.number > @seen_through
+      and (lineage.has(entry.cause_id) or entry.withdraws_a_use_on(lineage, used))
+  })
 }
 
 // Whether redrawing has to leave its cause a cause, with the same evidence bearing on it. Otherwise
@@ -110,11 +152,17 @@ pub spec fn latest_on(rulings: [Ruling], cause_id: Str) -> Ruling? {
 }
 
 // The evidence that bears on a cause is its own, and what's left on any explanation above any of
-// its places.
-pub spec fn bears_on(drawn: Tree, entry: Evidence, cause_id: Str) -> Bool {
+// its places. A withdrawal bears on whatever any use of its finding does.
+pub spec fn bears_on(drawn: Tree, evidence: [Evidence], entry: Evidence, cause_id: Str) -> Bool {
   drawn.has_a_place_in(cause_id, entry.cause_id)
+    or (entry.content is :withdrawal(withdrawn, _) and (any other in evidence {
+      other.content is :reuse(used, _)
+        and used == withdrawn
+        and drawn.has_a_place_in(cause_id, other.cause_id)
+    }))
 }
 
+// Each use is an entry too, so the same withdrawals then bear on the cause.
 pub spec fn has_the_same_bearing(
   was: Tree,
   now: Tree,
@@ -123,7 +171,7 @@ pub spec fn has_the_same_bearing(
 ) -> Bool {
   opaque
   every entry in evidence {
-    bears_on(was, entry, cause_id) == bears_on(now, entry, cause_id)
+    was.has_a_place_in(cause_id, entry.cause_id) == now.has_a_place_in(cause_id, entry.cause_id)
   }
 }
 
@@ -131,7 +179,7 @@ pub spec fn has_the_same_bearing(
 pub spec fn is_marked(drawn: Tree, evidence: [Evidence], rulings: [Ruling], cause_id: Str) -> Bool {
   latest_on(rulings, cause_id) is some(ruling)
     and (any entry in evidence {
-      bears_on(drawn, entry, cause_id) and entry.number > ruling.seen_through
+      bears_on(drawn, evidence, entry, cause_id) and entry.number > ruling.seen_through
     })
 }
 
@@ -141,11 +189,18 @@ pub spec fn is_withdrawn(evidence: [Evidence], number: Int) -> Bool {
   }
 }
 
-// How many findings about a cause take this side, and haven't been withdrawn.
+pub spec fn is_used_on(evidence: [Evidence], number: Int, branch_id: Str) -> Bool {
+  any entry in evidence {
+    entry.content is :reuse(used, _) and used == number and entry.cause_id == branch_id
+  }
+}
+
+// How many findings that were attached to a cause, or used on it, take this side there and haven't
+// been withdrawn.
 pub spec fn findings(evidence: [Evidence], cause_id: Str, side: Stance) -> Int {
-  evidence.filter(entry => entry.cause_id == cause_id).count(entry => {
-    entry.content is :finding(finding)
-      and finding.stance == side
-      and not is_withdrawn(evidence, entry.number)
+  evidence.filter(entry => entry.cause_id == cause_id).count(entry => match entry.content {
+    :finding(finding) => finding.stance == side and not is_withdrawn(evidence, entry.number)
+    :reuse(number, stance) => stance == side and not is_withdrawn(evidence, number)
+    :withdrawal(_, _) => false
   })
 }

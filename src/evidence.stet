@@ -57,6 +57,7 @@ fn exhibit(db: State, viewer: Viewer, drawn: Tree, entry: Evidence, is_withdrawn
 
   match entry.content {
     :withdrawal(number, reason) => Exhibit { ..common, withdraws: number, summary: reason }
+    :reuse(_, _) => panic("nothing saves a use yet")
     :finding(Finding { stance, summary, details, link }) => {
       may_withdraw = not is_withdrawn and access.may_withdraw(db, viewer, entry)
       file = viewer.file(db, entry.number).map(saved => ShownFile {
@@ -135,6 +136,7 @@ fn append(edit db: State, tx: Tx, author: Viewer, cause_id: Str, take content: C
       ("attached E{number} for “{cause}”", summary)
     :finding(Finding { stance: :against, summary, .. }) =>
       ("attached E{number} against “{cause}”", summary)
+    :reuse(_, _) => panic("nothing saves a use yet")
     :withdrawal(withdrawn, reason) => ("withdrew E{withdrawn} from “{cause}”", reason)
   }
 

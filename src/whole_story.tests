@@ -93,12 +93,12 @@ fn Story.expect_record(self) {
     entries = if @model.is_cause(branch) {
       @model.bearing_on(branch)
     } else {
-      @model.entries.filter(entry => entry.cause_id == cause_of(branch))
+      @model.entries.filter(entry => entry.branch_ids.has(cause_of(branch)))
     }
 
     exhibits = @team.cy.send(Server.evidence.list(@team.id, branch.id)).reversed()
     expect exhibits.map(it => (it.number, it.cause_id, it.is_withdrawn))
-      == entries.map(it => (it.number, it.cause_id, it.is_withdrawn))
+      == entries.map(it => (it.number, it.branch_ids[0], it.is_withdrawn))
   }
 }
 
@@ -109,7 +109,7 @@ fn Story.may_redraw(self, branches: [Branch]) -> Bool {
   stays = branches.all(branch => redrawn.depth(branch) <= max_depth)
   stays and redrawn.shares_properly() and @model.branches.all(branch => {
     id = cause_of(branch)
-    has_record = @model.verdicts.has(id) or @model.entries.any(entry => entry.cause_id == id)
+    has_record = @model.verdicts.has(id) or @model.entries.any(entry => entry.branch_ids.has(id))
     is_held = (@model.tally(branch).verdict else :open) != :open or @model.is_marked(branch)
     if branches.first_where(it => cause_of(it) == id) is some(place) {
       not is_held

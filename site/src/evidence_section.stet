@@ -109,7 +109,7 @@ view AttachDialog(id: Text, cause: Box, title: Seen<Text>, on.close) {
 }
 
 view WithdrawDialog(id: Text, board: Board, exhibit: Exhibit, on.close) {
-  live marked = board.rulings_in_limb(exhibit.cause_id)
+  live marked = board.rulings_in_limbs([exhibit.cause_id])
 
   <FormDialog title="Withdraw E{exhibit.number}" on.close={on.close()}>
     <form
