@@ -109,10 +109,14 @@ pub fn Model.places(self, branch: Branch) -> List<Branch> {
   @from_the_top().filter(it => cause_of(it) == cause_of(branch))
 }
 
-// A cause's own evidence, and what's left on each explanation that any of its places is under.
+// A cause, and each explanation that any of its places is under.
+pub fn Model.holders(self, cause: Branch) -> List<Text> {
+  @branches.filter(top => @limb(top).any(it => cause_of(it) == cause_of(cause))).map(cause_of)
+}
+
 pub fn Model.bearing_on(self, cause: Branch) -> List<Entry> {
-  holders = @branches.filter(branch => @limb(branch).any(it => cause_of(it) == cause_of(cause)))
-  @entries.filter(entry => holders.any(holder => entry.branch_ids.has(cause_of(holder))))
+  holders = @holders(cause)
+  @entries.filter(entry => holders.any(holder => entry.branch_ids.has(holder)))
 }
 
 pub fn Model.tally(self, branch: Branch) -> Tally {

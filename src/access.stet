@@ -75,6 +75,7 @@ pub fn allowed(db: State, caller: Viewer) -> List<Action> {
   Action.all.filter(action => refusal(db, caller, action) is none)
 }
 
+// Whether they may withdraw a finding, or use it on another cause.
 pub fn may_withdraw(db: State, caller: Viewer, entry: Evidence) -> Bool {
   entry.author_id == caller.user_id and refusal(db, caller, :attach) is none
 }
@@ -128,7 +129,7 @@ pub fn Viewer.evidence(self, db: State) -> List<Evidence> {
   db.evidence.all().under(@investigation_id).values().map(row => @open(row))
 }
 
-// The evidence that has this number, unless that's a withdrawal.
+// The evidence that has this number, unless that's a withdrawal or a use.
 pub fn Viewer.finding(self, db: State, number: Int) -> Evidence? {
   entry = @open(try db.evidence.get((@investigation_id, number)))
   if entry.content is :finding(_) { entry } else { none }

@@ -202,7 +202,7 @@ fn conclude_and_reopen(lead: TestClient, id: Str) {
 
 // Sends the calls whose arguments the test can't make up.
 fn investigate(lead: TestClient, id: Str, name: Str) {
-  cause_id = draw(lead, id, name)
+  (cause_id, other_id) = draw(lead, id, name)
   title = "{name}'s cause"
   log: calls.Upload<10_000_000> = calls.Upload {
     client_file_name: "{name}.log",
@@ -214,16 +214,17 @@ fn investigate(lead: TestClient, id: Str, name: Str) {
     lead.send(Server.evidence.attach(id, cause_id, Seen.of(title), :against, summary, file: log))
   }
 
+  lead.send(Server.evidence.reuse(id, 1, other_id, Seen.of("{name}'s other"), :in_favor))
   lead.send(Server.evidence.withdraw(id, 2, "A slip"))
   question = Seen.of(Question { title, replaces: none })
-  lead.send(Server.rulings.rule(id, cause_id, question, 3, :open, "It's too soon to say"))
+  lead.send(Server.rulings.rule(id, cause_id, question, 4, :open, "It's too soon to say"))
   expect lead.get("/files/{id}/1").status() == 200
 }
 
-// Returns the id of one of the causes.
-fn draw(lead: TestClient, id: Str, name: Str) -> Text {
+// Returns the ids of two of the causes.
+fn draw(lead: TestClient, id: Str, name: Str) -> (Text, Text) {
   fault = lead.send(Server.investigations.standing(id)).tree.fault().id
-  [cause, rival, spare] = ["cause", "rival", "spare"].map(
+  [cause, rival, spare, other] = ["cause", "rival", "spare", "other"].map(
     title => lead.send(Server.drawing.add(id, fault, Title("{name}'s {title}")))
   ) else never
   wording = Wording { title: "{name}'s rival", notes: "" }
@@ -236,7 +237,7 @@ fn draw(lead: TestClient, id: Str, name: Str) -> Text {
   lead.send(Server.drawing.move(id, Move { id: rival, parent: fault, before: cause }))
   lead.send(Server.drawing.remove(id, spare, Seen.of([spare])))
   _ = lead.send(Server.drawing.share(id, rival, cause))
-  cause
+  (cause, other)
 }
 
 fn revision(lead: TestClient, id: Str) -> Seen<Int> {

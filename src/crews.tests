@@ -1,5 +1,6 @@
 // The people and the tree that most scenes begin with.
 import calls { ExportCall, Seen }
+import codec
 import extra/viewers/nesting { Move }
 import server/scenarios { TestClient }
 import ../share/logic { Standing }
@@ -84,6 +85,15 @@ pub fn Crew.attaching(
   Server.evidence.attach(@id, @branch(cause), Seen.of(Text(@box(cause).title)), stance, summary)
 }
 
+pub fn Crew.reusing(self, number: Int, cause: Str, stance: Stance) -> ExportCall<()> {
+  box = @box(cause)
+  Server.evidence.reuse(@id, number, box.id, Seen.of(Text(box.title)), stance)
+}
+
+pub fn Crew.withdrawal(self, number: Int) -> ExportCall<()> {
+  Server.evidence.withdraw(@id, number, "Wrong day")
+}
+
 pub fn Crew.question(self, cause: Str) -> Seen<rulings.Question> {
   box = @box(cause)
   cause_id = Text(box.cause_id())
@@ -96,7 +106,7 @@ pub fn Crew.question(self, cause: Str) -> Seen<rulings.Question> {
 // The call that the lead's page would make if she ruled on all that it shows now.
 pub fn Crew.ruling(self, cause: Str, verdict: Standing) -> ExportCall<()> {
   cause_id = @branch(cause)
-  seen_through = @cy.send(Server.evidence.list(@id, cause_id)).first()?.number else 0
+  seen_through = @cy.send(Server.evidence.list(@id, cause_id)).first()?.arrival else 0
   Server.rulings.rule(@id, cause_id, @question(cause), seen_through, verdict, "The data says so")
 }
 
@@ -118,6 +128,42 @@ pub fn cold_bay() -> Crew {
   team.draw("Software", ["Patch", "Busy bus", "Long task"])
   for title in ["Brownout", "Clock drift", "Software"] { team.need_all(title) }
   team
+}
+
+// Like `cold_bay`, but Software needs just one of Patch and Busy bus, and Cy is an engineer. Bo has
+// attached E1 against Cold bay, with a link and a picture.
+pub fn warm_bay() -> Crew {
+  team = cold_bay()
+  team.ann.send(team.removal("Long task"))
+  team.ann.send(Server.drawing.set_gate(team.id, team.branch("Software"), :needs_one))
+  team.ann.send(Server.team.set_seat(team.id, team.person("Cy"), :engineer))
+  team.bo.send(
+    Server.evidence.attach(
+      team.id,
+      team.branch("Cold bay"),
+      Seen.of("Cold bay"),
+      :against,
+      "The bay stayed above 10 °C",
+      link: "https://plots.example/bay",
+      file: plot(),
+    )
+  )
+  team
+}
+
+// The same, once Bo has used E1 for Heater on.
+pub fn used_on_the_heater() -> Crew {
+  team = warm_bay()
+  team.bo.send(team.reusing(1, "Heater on", :in_favor))
+  team
+}
+
+const one_pixel =
+  "iVBORw0KGgoAAAANSUhEUgAAAAEAAAABCAYAAAAfFcSJAAAADUlEQVR42mNk+M9QDwADhgGAWjR9awAAAABJRU5ErkJggg=="
+
+pub fn plot() -> calls.Upload<10_000_000> {
+  bytes = codec.from_base64(one_pixel) else never
+  calls.Upload { client_file_name: "dip.png", client_content_type: "image/png", bytes }
 }
 
 pub fn Crew.need_all(self, title: Str) {

@@ -1,9 +1,8 @@
 import calls { Seen }
-import codec
 import test_tabs { css }
 import server/scenarios { anonymous, kill, start }
 import ./account { joined }
-import ./crews { crew_with_tree }
+import ./crews { crew_with_tree, plot }
 import ./evidence
 import ./main { play }
 import ./team
@@ -55,19 +54,9 @@ test "an engineer attaches a file through the form" with scenarios, test_tabs {
   })
 }
 
-const one_pixel =
-  "iVBORw0KGgoAAAANSUhEUgAAAAEAAAABCAYAAAAfFcSJAAAADUlEQVR42mNk+M9QDwADhgGAWjR9awAAAABJRU5ErkJggg=="
-
 test "a plot is shown with its evidence" with scenarios, test_tabs {
   play(() => {
     team = crew_with_tree()
-    bytes = codec.from_base64(one_pixel) else never
-    plot: calls.Upload<10_000_000> = calls.Upload {
-      client_file_name: "dip.png",
-      client_content_type: "image/png",
-      bytes,
-    }
-
     team.bo.send(
       Server.evidence.attach(
         team.id,
@@ -75,7 +64,7 @@ test "a plot is shown with its evidence" with scenarios, test_tabs {
         Seen.of("Power"),
         :in_favor,
         "A dip",
-        file: plot,
+        file: plot(),
       )
     )
     tab = team.cy.open_tab("/investigations/{team.id}/report")

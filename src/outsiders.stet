@@ -7,6 +7,7 @@ import extra/viewers/nesting { Move }
 import server/backend { Tx, User }
 import server/backend_uploads { SavedFile }
 import ../share/logic { Gate, Standing }
+import ../share/record { Stance }
 import ../share/texts { Reason, Title }
 import ./conclusion
 import ./drawing { Wording }
@@ -35,6 +36,7 @@ pub type Mutation =
   | move(to: Move)
   | remove_branch(branch_id: Text, seen: Seen<List<Text>>, staying: Seen<Set<Text>>)
   | attach(attachment: Attachment, file: SavedFile?)
+  | reuse(number: Int, cause_id: Text, title: Seen<Text>, stance: Stance)
   | withdraw(number: Int, reason: Reason)
   | rule(cause_id: Text, question: Seen<Question>, seen: Int, verdict: Standing, reason: Reason)
   | conclude(revision: Seen<Int>, text: Reason)
@@ -112,6 +114,8 @@ fn change(user: User, edit db: State, edit tx: Tx, id: Text, mutation: Mutation)
     :remove_branch(branch_id, seen, staying) =>
       drawing.remove(edit db, edit tx, id, branch_id, seen, staying)
     :attach(attachment, file) => Attachment { ..attachment, id }.save(user, edit db, edit tx, file)
+    :reuse(number, cause_id, title, stance) =>
+      evidence.reuse(edit db, edit tx, id, number, cause_id, title, stance)
     :withdraw(number, reason) => evidence.withdraw(edit db, edit tx, id, number, reason)
     :rule(cause_id, question, seen, verdict, reason) =>
       rulings.rule(edit db, edit tx, id, cause_id, question, seen, verdict, reason)

@@ -28,7 +28,7 @@ test "the server accepts, refuses and shows just what a plain model does" (seed:
     var rng = random.new(seed)
     var story = Story { model: Model { branches: team.tree().branches }, team }
     story.break_down("Power")
-    for step in 0..80 {
+    for step in 0..95 {
       story.take_a_step(edit rng, step)
       if rng.below(40) == 0 {
         kill()
@@ -45,19 +45,20 @@ test "the server accepts, refuses and shows just what a plain model does" (seed:
   })
 }
 
-// Leaves evidence on an explanation, and shares a cause under that, which random steps alone are
-// slow to do.
+// Leaves evidence on an explanation, and uses it and shares a cause under that, which random steps
+// alone are slow to do.
 fn Story.break_down(edit self, title: Str) {
   cause = drawing.find(@team.tree(), @team.branch(title))
   @attach(cause, :against)
   for part in 1..=2 { @add(cause, Title("{title} {part}")) }
+  @reuse(1, @team.box("{title} 1"), :in_favor)
   @share(@team.box("Bus storm"), cause)
 }
 
 fn Story.take_a_step(edit self, edit rng: random.Rng, step: Int) {
   [branch, other] = [0, 1].map(_ => @model.branches[rng.below(@model.branches.size)]) else never
   arrived = @model.entries.size
-  match rng.below(if @is_concluded { 28 } else { 21 }) {
+  match rng.below(if @is_concluded { 33 } else { 25 }) {
     0 | 1 => @add(branch, Title("Cause {step}"))
     2 => @set_gate(branch, Gate.all[rng.below(2)])
     3 => @move(branch, other)
@@ -70,6 +71,7 @@ fn Story.take_a_step(edit self, edit rng: random.Rng, step: Int) {
     17 => @reword(branch, Title("Reworded {step}"))
     18 => @remove(@a_shared_place(edit rng) else branch)
     19 => @move(@a_shared_place(edit rng) else branch, other)
+    20..=23 => @reuse(rng.below(arrived + 2), branch, Stance.all[rng.below(2)])
     else => @conclude_or_reopen()
   }
 }
@@ -97,9 +99,21 @@ fn Story.expect_record(self) {
     }
 
     exhibits = @team.cy.send(Server.evidence.list(@team.id, branch.id)).reversed()
-    expect exhibits.map(it => (it.number, it.cause_id, it.is_withdrawn))
-      == entries.map(it => (it.number, it.branch_ids[0], it.is_withdrawn))
+    expect exhibits.map(it => (it.number, it.stance, it.is_withdrawn))
+      == entries.map(it => (it.number, it.stance, it.is_withdrawn))
+    holders = if @model.is_cause(branch) { @model.holders(branch) } else { [cause_of(branch)] }
+    for i, exhibit in exhibits {
+      here = entries[i].branch_ids.filter(id => holders.has(id))
+      expect exhibit.cause_id == if here.has(cause_of(branch)) { cause_of(branch) } else { here[0] }
+      if exhibit.stance is none { continue }
+      expect exhibit.other_branch_ids
+        == @model.branches_with(exhibit.number).filter(id => id != exhibit.cause_id)
+    }
   }
+
+  everything = @team.cy.send(Server.evidence.list(@team.id))
+  expect everything.map(it => (it.number, it.cause_id, it.stance))
+    == @model.entries.reversed().flat_map(it => it.branch_ids.map(id => (it.number, id, it.stance)))
 }
 
 // ## Drawing
@@ -175,6 +189,12 @@ fn Story.attach(edit self, branch: Branch, stance: Stance) {
   if @tries(@team.attaching(branch.title, stance), @model.is_cause(branch)) {
     @model.attach(cause_of(branch), stance)
   }
+}
+
+fn Story.reuse(edit self, number: Int, branch: Branch, stance: Stance) {
+  is_allowed = @model.is_cause(branch) and @model.may_reuse(number, cause_of(branch))
+  call = Server.evidence.reuse(@team.id, number, branch.id, Seen.of(Text(branch.title)), stance)
+  if @tries(call, is_allowed) { @model.reuse(number, cause_of(branch), stance) }
 }
 
 fn Story.withdraw(edit self, number: Int) {

@@ -40,7 +40,7 @@ pub view EvidenceSection(
         <ExhibitCard
           exhibit={exhibit}
           branch_id={box.branch.cause_id()}
-          is_new={seen_through is some(seen) and exhibit.number > seen}
+          is_new={seen_through is some(seen) and exhibit.arrival > seen}
         >
           if exhibit.may_withdraw {
             <button

@@ -104,7 +104,7 @@ view Finding(box: Box, given_under: Text?, ruling: ShownRuling?, exhibits: List<
           <ExhibitCard
             exhibit={exhibit}
             branch_id={box.branch.cause_id()}
-            is_new={ruling is some(latest) and exhibit.number > latest.seen_through}
+            is_new={ruling is some(latest) and exhibit.arrival > latest.seen_through}
           />
         }
       </ul>

@@ -28,8 +28,8 @@ pub view RulingDialog(
 ) {
   // Evidence that arrives while she's writing would be easy to miss. So it's held back, and only
   // counts as seen once she has asked for it.
-  var seen_through = exhibits.first()?.number else 0
-  live shown = exhibits.filter(exhibit => exhibit.number <= @seen_through)
+  var seen_through = exhibits.first()?.arrival else 0
+  live shown = exhibits.filter(exhibit => exhibit.arrival <= @seen_through)
   live held_back = exhibits.size - @shown.size
 
   <FormDialog title="Ruling on “{cause.branch.title}”" on.close={on.close()}>
@@ -55,7 +55,7 @@ pub view RulingDialog(
             <ExhibitCard
               exhibit={exhibit}
               branch_id={cause.branch.cause_id()}
-              is_new={weighed is some(seen) and exhibit.number > seen}
+              is_new={weighed is some(seen) and exhibit.arrival > seen}
             />
           }
         </ul>
@@ -89,7 +89,7 @@ pub view RulingDialog(
             type="button"
             class="small"
             on.click={
-              @seen_through = exhibits.first()?.number else 0
+              @seen_through = exhibits.first()?.arrival else 0
               Window.scroll_to("ruled-on")
             }
           >
