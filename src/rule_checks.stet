@@ -116,11 +116,30 @@ fn evidence_is_signed(before: State, after: State, user_id: Str) -> Bool {
 fn evidence_is_in_place(before: State, after: State) -> Bool {
   after.evidence.all_changes(before.evidence, (key, _, row) => {
     entry = inside(row else return false)
-    number = entry.withdraws() else return after.has_cause(key.0, entry.cause_id)
-    finding = inside(after.evidence.get((key.0, number)) else return false)
-    finding.content is :finding(_)
-      and finding.cause_id == entry.cause_id
-      and finding.author_id == entry.author_id
+    match entry.content {
+      :finding(_) => after.has_cause(key.0, entry.cause_id)
+      :reuse(number, _) => after.has_cause(key.0, entry.cause_id)
+        and after.finding_by(key.0, number, entry.author_id) is not none
+      :withdrawal(number, _) =>
+        after.finding_by(key.0, number, entry.author_id)?.cause_id == entry.cause_id
+    }
+  })
+}
+
+// A use isn't a finding, so it can't be used in turn, or withdrawn alone.
+fn State.finding_by(self, id: Str, number: Int, author_id: Str) -> Evidence? {
+  entry = inside(try @evidence.get((id, number)))
+  if entry.content is :finding(_) and entry.author_id == author_id { entry } else { none }
+}
+
+fn uses_are_fresh(before: State, after: State) -> Bool {
+  after.evidence.all_changes(before.evidence, (key, _, row) => {
+    entry = inside(row else return false)
+    number = entry.reuses() else return true
+    before.evidence_in(key.0).all(earlier => {
+      earlier.withdraws() != number
+        and (earlier.goes_by() != number or earlier.cause_id != entry.cause_id)
+    })
   })
 }
 

@@ -63,10 +63,16 @@ pub State is saved_state.Stored {
     proved require kept_authors
 
     kept_places = tx.keeps_rule(
-      "evidence goes on a cause, and only its author withdraws it",
+      "evidence goes on a cause, and only its author withdraws it or uses it again",
       evidence_is_in_place(before, after),
     )
     proved require kept_places
+
+    kept_uses = tx.keeps_rule(
+      "a finding isn't used once it's withdrawn, or on a branch that has it",
+      uses_are_fresh(before, after),
+    )
+    proved require kept_uses
 
     evidence_is_fixed = evidence.all_old_rows(before.evidence, _ => false)
     kept_evidence = tx.keeps_rule("evidence is never changed or erased", evidence_is_fixed)

@@ -144,6 +144,38 @@ test "evidence goes on a cause, and only its author withdraws it" {
   )
 }
 
+const a_use = Content.reuse(1, :in_favor)
+
+test "only its author uses a finding, on a cause, and the use isn't used or withdrawn alone" {
+  refusal = "evidence goes on a cause, and only its author withdraws it or uses it again"
+  expect is_allowed("bo", db => attach(edit db, 2, "storm", "bo", content: a_use))
+  expect broken_rule("ann", db => attach(edit db, 2, "storm", "ann", content: a_use)) == refusal
+  expect not is_allowed("ann", db => attach(edit db, 2, "storm", "bo", content: a_use))
+  explanation = each("top", "overrun", "gone")
+  expect broken_rule("bo", db => attach(edit db, 2, explanation, "bo", content: a_use)) == refusal
+
+  var used = sample()
+  attach(edit used, 2, "storm", "bo", content: a_use)
+  content = each(Content.reuse(2, :against), :reuse(9, :against), :withdrawal(2, "Wrong cause"))
+  expect broken_rule("bo", before: used, db => attach(edit db, 3, "storm", "bo", content: content))
+    == refusal
+}
+
+test "a finding isn't used once it's withdrawn, or on a branch that has it" {
+  (cause_id, content) =
+    each(("power", a_finding), ("storm", a_use), ("power", Content.withdrawal(1, "Wrong day")))
+  var earlier = sample()
+  attach(edit earlier, 2, cause_id, "bo", content: content)
+  target = each("power", "storm")
+  broken =
+    broken_rule("bo", before: earlier, db => attach(edit db, 3, target, "bo", content: a_use))
+  expect if content == a_finding and target == "storm" {
+    broken is none
+  } else {
+    broken == "a finding isn't used once it's withdrawn, or on a branch that has it"
+  }
+}
+
 test "evidence is never changed or erased" {
   expect broken_rule("bo", db => attach(edit db, 1, "storm", "bo"))
     == "evidence is never changed or erased"
@@ -415,6 +447,8 @@ test "the record stays small enough to read, though evidence can always be withd
   rule(edit full, "power", number: record.max_rulings)
   (next, withdrawal) = (record.max_evidence + 1, Content.withdrawal(1, "Wrong day"))
   expect broken_rule("bo", before: full, db => attach(edit db, next, "power", "bo")) == refusal
+  expect broken_rule("bo", before: full, db => attach(edit db, next, "storm", "bo", content: a_use))
+    == refusal
   expect is_allowed(
     "bo",
     before: full,
