@@ -57,7 +57,9 @@ pub type Uses = Map<Int, List<Text>>
 
 pub fn uses(evidence: [Evidence]) -> Uses {
   claim every number: Int {
-    every id: Text { (result.get(number) else []).has(id) == is_used_on(evidence, number, id) }
+    every id: Text {
+      (result.get(number) else []).has(id) == is_used_on(evidence, number, id)
+    }
   }
 
   var found = Map<Int, List<Text>>()
@@ -155,11 +157,12 @@ pub spec fn latest_on(rulings: [Ruling], cause_id: Str) -> Ruling? {
 // its places. A withdrawal bears on whatever any use of its finding does.
 pub spec fn bears_on(drawn: Tree, evidence: [Evidence], entry: Evidence, cause_id: Str) -> Bool {
   drawn.has_a_place_in(cause_id, entry.cause_id)
-    or (entry.content is :withdrawal(withdrawn, _) and (any other in evidence {
-      other.content is :reuse(used, _)
-        and used == withdrawn
-        and drawn.has_a_place_in(cause_id, other.cause_id)
-    }))
+    or (entry.content is :withdrawal(withdrawn, _)
+      and (any other in evidence {
+        other.content is :reuse(used, _)
+          and used == withdrawn
+          and drawn.has_a_place_in(cause_id, other.cause_id)
+      }))
 }
 
 // Each use is an entry too, so the same withdrawals then bear on the cause.

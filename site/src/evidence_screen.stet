@@ -5,11 +5,12 @@ import extra/data_table { DataTable }
 import ../../share/record { Stance }
 import ../../src/evidence { Exhibit }
 import ./case_layout { Case }
-import ./exhibits { StanceBadge }
+import ./exhibits { OtherBranches, StanceBadge }
 import ./labels
 
-// `stance` is in words, for the filter.
+// A piece of evidence has a row for each of its branches. `stance` is in words, for the filter.
 data Row {
+  id: Text,
   number: Int,
   code: Text,
   stance: Text,
@@ -18,6 +19,7 @@ data Row {
   cause: Text,
   old_title: Text?,
   cause_id: Text,
+  other_branches: Int,
   author: Text,
   at: Moment,
 }
@@ -34,6 +36,7 @@ fn row_for(exhibit: Exhibit) -> Row {
   }
 
   Row {
+    id: "E{number} {cause_id}",
     number,
     code: "E{number}",
     stance,
@@ -42,6 +45,7 @@ fn row_for(exhibit: Exhibit) -> Row {
     cause,
     old_title,
     cause_id,
+    other_branches: exhibit.other_branch_ids.size,
     author,
     at,
   }
@@ -60,7 +64,7 @@ view EvidenceScreen(id: Text) at "/investigations/{id}/evidence" in Case {
     data_table.column("at", "Attached"),
   ]
   live table =
-    data_table.table(@found.map(row_for), row => row.code, @columns, default_sort: "-number")
+    data_table.table(@found.map(row_for), row => row.id, @columns, default_sort: "-number")
 
   <main class="flow">
     <hgroup>
@@ -78,7 +82,11 @@ view EvidenceScreen(id: Text) at "/investigations/{id}/evidence" in Case {
             if row.stance == "Withdrawn" { <del>{row.finding}</del> } else { {row.finding} }
             <small class="details muted">{row.details}</small>
           </div>
-          "cause" => <div>{row.cause}<labels.OldTitle title={row.old_title}/></div>
+          "cause" => <div>
+            {row.cause}
+            <labels.OldTitle title={row.old_title}/>
+            <OtherBranches count={row.other_branches}/>
+          </div>
           "at" => "{locale.date_time(row.at)}"
           else => "{@table.cell_text(row, field)}"
         }

@@ -4,8 +4,9 @@ import icons { Icon }
 import uploads
 import ../../share/board { Board, Box }
 import ../../src/evidence { Exhibit }
-import ./exhibits { ExhibitCard }
+import ./exhibits { ExhibitCard, StanceChoices }
 import ./layout { Field, FormDialog, NotesField }
+import ./reuse_dialog { ReuseDialog }
 
 // `seen_through` is the ruling's, if there is one.
 pub view EvidenceSection(
@@ -18,6 +19,7 @@ pub view EvidenceSection(
 ) {
   live title = calls.deciding_on(Text(box.branch.title))
   var is_attaching = false
+  var reusing: Exhibit? = none
   var withdrawing: Exhibit? = none
 
   <section class="stack" aria-label="Evidence" hidden={not box.is_cause and exhibits.is_empty()}>
@@ -43,13 +45,22 @@ pub view EvidenceSection(
           is_new={seen_through is some(seen) and exhibit.arrival > seen}
         >
           if exhibit.may_withdraw {
-            <button
-              class="link end"
-              aria-label="Withdraw E{exhibit.number}"
-              on.click={@withdrawing = exhibit}
-            >
-              "Withdraw"
-            </button>
+            <div class="row end buttons">
+              <button
+                class="link"
+                aria-label="Use on another cause: E{exhibit.number}"
+                on.click={@reusing = exhibit}
+              >
+                "Use on another cause"
+              </button>
+              <button
+                class="link"
+                aria-label="Withdraw E{exhibit.number}"
+                on.click={@withdrawing = exhibit}
+              >
+                "Withdraw"
+              </button>
+            </div>
           }
         </ExhibitCard>
       }
@@ -58,9 +69,27 @@ pub view EvidenceSection(
   if @is_attaching {
     <AttachDialog id={id} cause={box} title={@title.seen} on.close={@is_attaching = false}/>
   }
-  if @withdrawing is some(exhibit) {
-    <WithdrawDialog id={id} board={board} exhibit={exhibit} on.close={@withdrawing = none}/>
+  if @reusing is some(exhibit) {
+    <ReuseDialog
+      id={id}
+      board={board}
+      exhibit={latest(exhibit, exhibits)}
+      on.close={@reusing = none}
+    />
   }
+  if @withdrawing is some(exhibit) {
+    <WithdrawDialog
+      id={id}
+      board={board}
+      exhibit={latest(exhibit, exhibits)}
+      on.close={@withdrawing = none}
+    />
+  }
+}
+
+// A finding can be used on another branch while a form is open on it.
+fn latest(opened: Exhibit, listed: [Exhibit]) -> Exhibit {
+  listed.first_where(it => it.number == opened.number) else opened
 }
 
 view AttachDialog(id: Text, cause: Box, title: Seen<Text>, on.close) {
@@ -72,17 +101,7 @@ view AttachDialog(id: Text, cause: Box, title: Seen<Text>, on.close) {
         on.close()
       }
     >
-      <fieldset class="choices">
-        <legend>"Which way does it point?"</legend>
-        <label>
-          <input type="radio" name="stance" value="against" aria-label="Against" required/>
-          <span><b>"Against"</b><small>"It suggests that this didn't happen."</small></span>
-        </label>
-        <label>
-          <input type="radio" name="stance" value="in_favor" aria-label="For" required/>
-          <span><b>"For"</b><small>"It suggests that this did happen."</small></span>
-        </label>
-      </fieldset>
+      <StanceChoices question="Which way does it point?"/>
       <Field label="What did you find?" name="summary" required autocomplete="off"/>
       <NotesField
         label="Details (optional)"
@@ -109,7 +128,8 @@ view AttachDialog(id: Text, cause: Box, title: Seen<Text>, on.close) {
 }
 
 view WithdrawDialog(id: Text, board: Board, exhibit: Exhibit, on.close) {
-  live marked = board.rulings_in_limbs([exhibit.cause_id])
+  live branch_ids = exhibits.branch_ids(exhibit)
+  live marked = board.rulings_in_limbs(@branch_ids)
 
   <FormDialog title="Withdraw E{exhibit.number}" on.close={on.close()}>
     <form
@@ -119,6 +139,14 @@ view WithdrawDialog(id: Text, board: Board, exhibit: Exhibit, on.close) {
         on.close()
       }
     >
+      if @branch_ids.size > 1 {
+        <div>
+          <p>"This withdraws it from all of its branches:"</p>
+          <ul class="branches">
+            for branch_id in @branch_ids { <li>{board.tree.title_of(branch_id)}</li> }
+          </ul>
+        </div>
+      }
       <p class="muted">
         "It stays in the record, struck out. "
         if @marked > 0 {

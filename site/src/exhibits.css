@@ -17,7 +17,8 @@ p { margin: 0 }
 .headline { font-weight: 550 }
 .prose { color: var(--muted-foreground); font-size: 0.88rem }
 .is-withdrawn .headline { color: var(--muted-foreground); text-decoration: line-through }
-.broader, .byline { color: var(--muted-foreground); font-size: 0.8rem }
+.elsewhere { display: block }
+.broader, .elsewhere, .byline { color: var(--muted-foreground); font-size: 0.8rem }
 
 .source { display: flex; align-items: center; gap: 0.35rem; font-size: 0.85rem }
 .source span { overflow: hidden; text-overflow: ellipsis; white-space: nowrap }

@@ -13,6 +13,37 @@ pub view StanceBadge(stance: Stance?) {
   }
 }
 
+// A form's field `stance`.
+pub view StanceChoices(question: Str, autofocus: Bool = false) {
+  <fieldset class="choices">
+    <legend>{question}</legend>
+    <label>
+      <input
+        type="radio"
+        name="stance"
+        value="against"
+        aria-label="Against"
+        required
+        autofocus={autofocus}
+      />
+      <span><b>"Against"</b><small>"It suggests that this didn't happen."</small></span>
+    </label>
+    <label>
+      <input type="radio" name="stance" value="in_favor" aria-label="For" required/>
+      <span><b>"For"</b><small>"It suggests that this did happen."</small></span>
+    </label>
+  </fieldset>
+}
+
+// All the branches that a finding is on, beginning with the one that it's shown on.
+pub fn branch_ids(exhibit: Exhibit) -> List<Text> { [exhibit.cause_id] + exhibit.other_branch_ids }
+
+pub view OtherBranches(count: Int) {
+  if count > 0 {
+    <small class="elsewhere">"Also on {count.with_noun("other branch", "other branches")}"</small>
+  }
+}
+
 pub fn headline(exhibit: Exhibit) -> Text {
   if exhibit.withdraws is some(number) {
     "Withdraws E{number}: {exhibit.summary}"
@@ -37,6 +68,7 @@ pub view ExhibitCard(exhibit: Exhibit, branch_id: Str, is_new: Bool = false, chi
       <p class="broader">"On the broader branch “{exhibit.cause}”"</p>
     }
     <labels.OldTitle title={exhibit.old_title}/>
+    <OtherBranches count={exhibit.other_branch_ids.size}/>
     <p class="headline">{headline(exhibit)}</p>
     if not exhibit.details.is_blank() { <p class="prose">{exhibit.details}</p> }
     if not exhibit.link.is_empty() and safe_href(exhibit.link) is some(address) {

@@ -1,5 +1,0 @@
-/* The list scrolls by itself, so that a refusal under it stays in sight. */
-form :global([role=listbox]) { grid-auto-rows: max-content; max-height: 40dvh; overflow-y: auto }
-form :global([role=option]) { padding-block: 0.35rem }
-
-.cause { display: grid; min-width: 0; overflow-wrap: anywhere; white-space: normal }
