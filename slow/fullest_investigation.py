@@ -131,8 +131,34 @@ def shared_at_every_level(it):
     assert len(it.call("evidence/list", cause_id=causes[0])) == 2 * FINDINGS
 
 
+def used_on_every_cause(it):
+    """A few findings are used until the record is full, so each is listed hundreds of times."""
+    levels = [it.add(it.fault)]
+    while len(levels) < LEVELS - 1:
+        levels.append(it.add(levels[-1]))
+    causes = [it.add(levels[-1]) for _ in range(BOXES - LEVELS)]
+    numbers = range(1, FINDINGS + 1, len(causes))
+    for number in numbers:
+        it.attach_all(causes[0], 1)
+        for cause in causes[1:FINDINGS + 1 - number]:
+            it.call("evidence/reuse", number=number, cause_id=cause, title=it.title,
+                    stance="in_favor")
+    for made in range(RULINGS - len(causes)):
+        it.rule(causes[made % len(causes)], FINDINGS)
+    for number in numbers:
+        it.call("evidence/withdraw", number=number, reason=it.reason)
+
+    assert it.list()[0]["progress"]["marked"] == len(causes)
+    for cause in causes:
+        it.rule(cause, FINDINGS + len(numbers))
+        it.retitle(cause)
+    assert it.conclude()["ruled_out"] == len(causes)
+    assert len(it.call("evidence/list")) == 2 * FINDINGS
+    assert len(it.call("evidence/list", cause_id=causes[1])) == 2 * len(numbers)
+
+
 # The first letter takes the most memory, and the second the most room in a reply.
-for fill_and_use in [on_one_cause, above_every_cause, shared_at_every_level]:
+for fill_and_use in [on_one_cause, above_every_cause, shared_at_every_level, used_on_every_cause]:
     for letter in ["\N{SATELLITE}", "\x01"]:
         with tempfile.TemporaryDirectory() as folder, server(folder) as call:
             fill_and_use(Fullest(call, letter))
