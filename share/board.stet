@@ -61,6 +61,9 @@ pub fn sum_up(take drawn: Tree, evidence: [Evidence], rulings: [Ruling]) -> Boar
     unseen = if ruling is some(made) {
       lineage = drawn.lineage(cause_id)
       proof grouping_loses_nothing(evidence, entries, lineage.keys(), made.seen_through)
+      proof recalls_are_the_rest(
+        drawn, evidence, recalls, used, lineage, cause_id, made.seen_through,
+      )
       count_beyond(made.seen_through, lineage.keys(), entries)
         + count_recalls(made.seen_through, lineage, recalls, used)
     } else {
@@ -81,7 +84,7 @@ pub fn sum_up(take drawn: Tree, evidence: [Evidence], rulings: [Ruling]) -> Boar
 
 // `entries` is by branch, so this doesn't read the whole record for each cause.
 fn count_beyond(number: Int, branch_ids: [Text], entries: Map<Text, List<Evidence>>) -> Int {
-  claim (result > 0) == has_any_beyond(number, branch_ids, entries)
+  claim result >= 0 and (result > 0) == has_any_beyond(number, branch_ids, entries)
 
   branch_ids.sum(id => entries.get(id)?.count(entry => entry.number > number) else 0)
 }
@@ -89,6 +92,8 @@ fn count_beyond(number: Int, branch_ids: [Text], entries: Map<Text, List<Evidenc
 // `recalls` are the withdrawals of findings that had been used. This counts those beyond `number`
 // that reach these branches only through a use, so that none is counted twice.
 fn count_recalls(number: Int, branch_ids: Set<Text>, recalls: [Evidence], used: Uses) -> Int {
+  claim result >= 0 and (result > 0) == has_a_recall_beyond(number, branch_ids, recalls, used)
+
   recalls.count(entry => {
     entry.number > number
       and not branch_ids.has(entry.cause_id)

@@ -39,6 +39,16 @@ pub data Exhibit {
 // All of an investigation's evidence, or all that bears on one cause, or an explanation's own. The
 // newest comes first.
 export query list(user: User, db: State, id: Text, cause_id: Text? = none) -> List<Exhibit> {
+  // A finding says the same wherever it's listed, and is struck out just when it's been withdrawn.
+  claim if succeeds {
+    every one in result {
+      one.is_withdrawn == record.is_withdrawn(state.saved_rows(db.evidence, id), one.number)
+        and (every other in result {
+          if other.number == one.number { says_the_same(one, other) }
+        })
+    }
+  }
+
   viewer = access.viewer(db, user, id)
   drawn = viewer.tree(db)
   only = cause_id.map(it => drawn.cause_of(it))
@@ -47,12 +57,48 @@ export query list(user: User, db: State, id: Text, cause_id: Text? = none) -> Li
   (withdrawn, used) = (record.withdrawn(entries), record.uses(entries))
   var shown = List<Exhibit>()
   for entry in reverse entries {
+    invariant every it in shown { tells_its_original(it, db, viewer, entries, withdrawn) }
+
     for branch_id in listed_on(entry, used, only, holders) {
+      invariant every it in shown { tells_its_original(it, db, viewer, entries, withdrawn) }
+
       shown.push(exhibit(db, viewer, drawn, entries, withdrawn, used, entry, branch_id))
     }
   }
 
   shown
+}
+
+spec fn says_the_same(one: Exhibit, other: Exhibit) -> Bool {
+  one.summary == other.summary
+    and one.details == other.details
+    and one.link == other.link
+    and one.file == other.file
+    and one.author == other.author
+    and one.at == other.at
+}
+
+// All that an exhibit says follows from the number that it goes by.
+spec fn tells_its_original(
+  shown: Exhibit,
+  db: State,
+  viewer: Viewer,
+  entries: [Evidence],
+  withdrawn: Set<Int>,
+) -> Bool {
+  original = entries.get(shown.number - 1) else return false
+  shown.is_withdrawn == withdrawn.has(shown.number)
+    and shown.author == account.name_of(db, original.author_id)
+    and shown.at == original.at
+    and match original.content {
+      :finding(finding) => shown.summary == finding.summary
+        and shown.details == finding.details
+        and shown.link == finding.link
+        and shown.file == shown_file(db, viewer, shown.number)
+      :withdrawal(_, reason) =>
+        shown.summary == reason and shown.details == "" and shown.link == "" and shown.file is none
+      :reuse(_, _) => false
+    }
 }
 
 // The branches that an entry is listed on. A withdrawal is on all of its finding's, but the list
@@ -84,6 +130,8 @@ fn exhibit(
   entry: Evidence,
   branch_id: Str,
 ) -> Exhibit {
+  claim tells_its_original(result, db, viewer, entries, withdrawn)
+
   number = entry.goes_by()
   original = entries[number - 1]
   is_withdrawn = withdrawn.has(number)
