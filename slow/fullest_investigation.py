@@ -1,7 +1,7 @@
 #!/usr/bin/env python3
 """Reaches every limit at once, with the longest texts, and then reads, redraws and concludes.
 
-It takes about fifteen minutes, so the gate doesn't run it. After `stet build`:
+It takes about twenty minutes, so the gate doesn't run it. After `stet build`:
 
     PROGRAM=tmp/main PORT=8090 URL=http://127.0.0.1:8090 slow/fullest_investigation.py
 """
