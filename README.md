@@ -15,41 +15,63 @@ Open http://127.0.0.1:8081 and create an account. With no mail settings, the cod
 
 ## What's proved
 ### What the team is shown
-For a tree of any shape, with or without a what-if (share/board_meaning.stet has the exact words):
-- The board that the page is sent has the saved tree, and one tally for each cause, however many places it has, and nothing else. A tally has the latest ruling, with the title that it was saved with if the cause now has another. It counts the findings that were attached to the cause or used on it, by which way they point there, unless they've been withdrawn. It's marked just when an entry on its cause, or on any explanation above any of its places, is numbered beyond what the lead had seen. A use is such an entry, and so is the withdrawal of a finding that was used there.
-- Wherever one list of evidence has a finding, it has the same words, link, file, author and date, and is struck out just if it's been withdrawn.
-- Each branch gets one box. A cause stands as it was last ruled, at every place. An explanation that needs all of its branches falls just when any one falls, and one that needs just one falls just when all do. Confirmations carry up likewise, and an undecided box "no longer matters" just when something above it has fallen. Such a box is in doubt just when it would be in play if every marked ruling were open.
-- Any two boxes of one cause have the same tally and standing. That they have the same title and notes rests on a check, below. A box is shared just when its cause has another, and "no longer matters here" just when it no longer matters but another is in play.
-- For a box that no longer matters, the answer that settling its cause would change nothing is given just when none of its places is in play, or would be if every marked ruling were open.
-- If the rulings are right, nothing true is shown as ruled out, and nothing false as confirmed. If only marked rulings are wrong, every box that they wrongly rule out or confirm carries a warning, and a box that "no longer matters" with no warning really is false, or is under an explanation that is. These are about the real rulings, and not a what-if.
-- The ranking has each undecided cause that's still in play at any place, once. Each one's figure is the number of boxes that are in play now, and wouldn't be if it were ruled out everywhere. The largest come first, and ties are in the tree's order, each by its first box in play.
+These hold for a tree of any shape. share/board_meaning.stet has the exact words.
+- The page is sent the saved tree, and each cause's latest ruling. If the cause has been reworded since, that comes with the title that it was made under.
+- A cause's for and against count the findings that were attached to it or used on it, by which way they point there. Withdrawn ones aren't counted.
+- A ruling is marked just when there's evidence that's newer than the newest the lead had seen, on its cause or on an explanation above any of its places. A use counts as evidence, and so does a withdrawal, on every branch that its finding is on. Older evidence that a move or a sharing brings to a kept-open cause doesn't mark it.
+- A finding has its saved words, link, file, author and date on every cause that lists it, and is struck out just if it's been withdrawn.
+- Each branch gets one box, and a cause stands as it was last ruled. An explanation that needs all of its branches falls just when any one falls, and one that needs just one falls just when all do. Confirmations carry up likewise.
+- An undecided box "no longer matters" just when something above it has fallen. It's then "In doubt" just when it would be in play if every marked ruling were open.
+- All the boxes of a shared cause have the same ruling, mark and counts. A box says "Shared" just when its cause has another, and "No longer matters here" just when it no longer matters but another is in play.
+- The ranking has each undecided cause that's in play at any place, once. Its figure is the number of boxes that would leave play if it were ruled out everywhere. The largest come first, and ties are in the tree's order.
 
-These stop at the values that the page is handed to draw, so that each screen shows the warnings is only tested. They cover calls that return, and that the walks of a tree always end isn't proved. Which evidence each screen lists, which way it's shown to point, its other branches, the old titles on those lists and on the rulings, what the forms to withdraw, reword, share and remove say, which box a link leads to, the order of the boxes, the number of unseen entries, the places in the ranking, the totals, the list of survivors and the sentences about what a change does are only tested.
+The boxes and the ranking follow those rules during a what-if too. These three are only about the real rulings:
+- If the rulings are right, nothing true is shown as ruled out, and nothing false as confirmed.
+- If only marked rulings are wrong, every box that they wrongly rule out or confirm carries a warning. A box that "no longer matters" with no warning really is false, or is under an explanation that is.
+- A cause that no longer matters is said to be one whose settling "would change nothing" just when none of its places is in play, or would be if every marked ruling were open.
+
+The proofs stop at the values that the page is handed, and don't say that working them out always ends. These are only tested:
+- That each screen draws those values, including the warnings.
+- Which evidence a screen lists, which way it's shown to point, and its other branches.
+- The old titles in the lists of evidence and of rulings.
+- The totals, the list of survivors, the number of unseen entries, the order of the boxes, and which causes share a place in the ranking.
+- What the forms and the history say, and which box a link leads to.
 
 ### What can be saved
-For every mutation, including any that's added later (src/rules.stet):
-- Only the lead makes rulings, draws the tree, chooses the team, concludes and reopens. Anyone else can only leave the team, or as an engineer take over from a lead who's recorded as disabled. The lead stays on the team. That she's shown whom she's adding, when she copies a team, is only tested.
+These hold for every change, including any kind that's added later (src/rules.stet):
+- Only the lead makes rulings, draws the tree, chooses the team, concludes and reopens, and she stays on the team. Anyone else can leave it. An engineer can take over once staff have recorded her as disabled, even if he's the one who did.
 - Only the lead and the engineers attach evidence, each in their own name. Only a finding's author withdraws it, or uses it on another cause.
-- Findings, their uses and rulings are only added to causes. A use has no words of its own, and can't be withdrawn alone. A finding isn't used if it was already withdrawn, or already on that cause. That a use stores no second copy of the file is only tested.
-- Evidence, its files, rulings and the history are never changed or erased. Each new entry and ruling is saved under its own number, which is from 1 to how many there are, and with the title that its branch then has.
-- Redrawing, which includes sharing, never takes the last place from a branch that has evidence or a ruling. A cause that's ruled out, confirmed or marked gets no branches, and the same evidence bears on it afterward, so no redrawing clears a cause's mark.
-- No ruling can claim to have seen evidence that hasn't arrived, so new evidence is numbered beyond what any earlier ruling had seen. That the page reports truly what the lead was shown, that a ruling is refused if redrawing has changed that meanwhile, and that it's saved as she sent it, are only tested.
-- No finding or use is added beyond E2000, and no ruling beyond the 2,000th. That a finding is withdrawn at most once, and that an investigation within those limits can always be read, are only tested.
-- Nobody concludes while the ruling on any cause is marked, and a concluded investigation's tree, evidence and rulings don't change.
-- Each change to an investigation adds to its history, in the name of whoever made it. What the history says is only tested.
+- Findings, their uses and rulings are only added to causes. A use has no words of its own, and can't be withdrawn alone. A finding isn't used if it was already withdrawn, or already on that cause.
+- Evidence, its files, rulings and the history are never changed or erased. Evidence and rulings are numbered in order, and saved with the title that their branch then has.
+- Redrawing, which includes sharing, never takes the last place from a branch that has evidence or a ruling. A cause that's ruled out, confirmed or marked gets no branches, and the same evidence bears on it afterward, so no redrawing clears its mark. It can still be reworded, and keeps its ruling.
+- No ruling can claim to have seen evidence that hasn't arrived, so whatever arrives later counts as unseen.
+- No finding or use is added beyond E2000, and no ruling beyond the 2,000th.
+- Nobody concludes while the ruling on any cause is marked. A concluded investigation's tree, evidence and rulings don't change until it's reopened.
+- Each change to an investigation adds to its history, in the name of whoever made it.
 
-These are about changes, and each is also checked as a change is saved. Of rows that are already on disk, a start only checks that each lead is on her team, and that each row belongs to its investigation. A server that refused everything would keep these rules too, so see below for the test that it doesn't.
+Each is also checked as a change is saved. Of what's already on disk, a start only checks that each lead is on her team, and that each row belongs to its investigation.
+
+These rules only forbid things, so a server that refused everything would keep them. These are only tested:
+- That an allowed change is accepted, and is saved as it was sent. That includes a finding's cause and which way it points, a ruling's verdict, and the tree that the lead drew.
+- That the page reports truly what evidence the lead was shown, and that her ruling is refused if redrawing has changed that meanwhile.
+- That she's shown whom she's adding when she copies a team.
+- That a finding is withdrawn at most once, and that a use stores no second copy of its file.
+- That an investigation within the limits can always be read.
 
 ### Who can see it
-- Any query or mutation, including one that's added later, can only look inside an investigation's tree, evidence, files, rulings, conclusion and history by way of a seat on its team. The same goes for who is on that team and who leads it.
+- Reading an investigation's tree, evidence, files, rulings, conclusion or history takes a seat on its team. So does finding out who is on that team, or who leads it. That holds for any query or mutation, including one that's added later.
 - Each of today's queries and mutations that names an investigation gives someone outside its team the same refusal, whatever is saved and whether or not it exists (src/outsiders.stet).
 
-That doesn't stop new code from counting an investigation's rows, seeing that it has a conclusion, or giving someone a seat in an unsaved copy of the data and looking through that. That no code does is only tested. So are the refusals of a file's download and of copying another investigation's team, and that nothing leaks into replies about someone's own investigations.
+New code could still count an investigation's rows, see that it has a conclusion, test an exact guess at a row, or give someone a seat in an unsaved copy of the data and look through that. That no code does is only tested. So are the refusals of a file's download and of copying another investigation's team, and that nothing leaks into replies about someone's own investigations.
 
 The proofs take Stet's store and its sign-in on trust.
 
 ## What's checked on every change
-A change is refused if it would leave a tree with a loop or a stray branch, or beyond its limits. The same goes for a shared cause that has something under it, stands twice directly under one explanation, or has another title or notes at one of its places. That this check finds just those is proved. A change is also refused if anyone but staff sets someone else's name, or records that an account is disabled.
+A change is refused if it would leave any of these:
+- A tree with a loop, a stray branch, more than 10 levels under the fault, or more than 300 boxes. It's proved that the check catches the first three. That it catches too many boxes, and lets every good tree through, is only tested.
+- A shared cause that has something under it, stands twice directly under one explanation, or has another title or notes at one of its places. It's proved that the check catches just those.
+
+A change is also refused if anyone but staff sets someone else's name, or records that an account is disabled.
 
 ## What's only tested
 Everything that the page draws, and that the allowed things work at all.
