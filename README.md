@@ -19,7 +19,7 @@ These hold for a tree of any shape. share/board_meaning.stet has the exact words
 - The page is sent the saved tree, and each cause's latest ruling. If the cause has been reworded since, that comes with the title that it was made under.
 - A cause's for and against count the findings that were attached to it or used on it, by which way they point there. Withdrawn ones aren't counted.
 - A ruling is marked just when there's evidence that's newer than the newest the lead had seen, on its cause or on an explanation above any of its places. A use counts as evidence, and so does a withdrawal, on every branch that its finding is on. Older evidence that a move or a sharing brings to a kept-open cause doesn't mark it.
-- A finding has its saved words, link, file, author and date on every cause that lists it, and is struck out just if it's been withdrawn.
+- A finding is struck out just if it's been withdrawn. If a list gives it for several causes, it has the same words, link, file, author and date for each.
 - Each branch gets one box, and a cause stands as it was last ruled. An explanation that needs all of its branches falls just when any one falls, and one that needs just one falls just when all do. Confirmations carry up likewise.
 - An undecided box "no longer matters" just when something above it has fallen. It's then "In doubt" just when it would be in play if every marked ruling were open.
 - All the boxes of a shared cause have the same ruling, mark and counts. A box says "Shared" just when its cause has another, and "No longer matters here" just when it no longer matters but another is in play.
