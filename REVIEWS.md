@@ -27,7 +27,7 @@ I saw each of these. Most follow from what NOTES.md or README.md says, so they m
 7. **A withdrawal can do more than its form said.** The form said "This marks nothing". A use on the ruled-out "Heater on" landed while the withdrawal was on its way, and was withdrawn too, without a word.
 8. **A team of only observers is stuck while its lead is disabled.** None of them can take over.
 9. **Causes with the same title look alike in other lists too:** the ranking, "Waiting for the lead", the search, and the form to withdraw, which named "Sensor fault" twice.
-10. **The printed report cuts a long link short,** so it can't be followed from paper. A link of 120 characters ended in "…".
+10. **The printed report cuts a long link short,** so it can't be followed from paper. A link of about 120 characters ended in "…".
 
 ### What I tried
 All of it was on the built server, with the page in Chromium.
