@@ -130,12 +130,18 @@ pub fn cold_bay() -> Crew {
   team
 }
 
-// Like `cold_bay`, but Software needs just one of Patch and Busy bus, and Cy is an engineer. Bo has
-// attached E1 against Cold bay, with a link and a picture.
-pub fn warm_bay() -> Crew {
+// Like `cold_bay`, but Software needs just one of Patch and Busy bus.
+pub fn three_rivals() -> Crew {
   team = cold_bay()
   team.ann.send(team.removal("Long task"))
   team.ann.send(Server.drawing.set_gate(team.id, team.branch("Software"), :needs_one))
+  team
+}
+
+// The same, but Cy is an engineer, and Bo has attached E1 against Cold bay, with a link and a
+// picture.
+pub fn warm_bay() -> Crew {
+  team = three_rivals()
   team.ann.send(Server.team.set_seat(team.id, team.person("Cy"), :engineer))
   team.bo.send(
     Server.evidence.attach(
