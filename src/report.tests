@@ -1,9 +1,11 @@
 // The shape of the report's text. These go by where the browser has drawn each heading.
 import calls { Seen }
+import random
 import test_tabs { BrowserTab, css }
 import server/scenarios
 import ../share/texts { Sentence, Title }
-import ./crews { Crew, plot, three_rivals }
+import ../share/tree { max_depth }
+import ./crews { Crew, crew, plot, three_rivals }
 import ./evidence
 import ./main { play }
 
@@ -64,5 +66,43 @@ test "each of the ten levels is further in than the last, and a finding on the t
 
     expect tab.bounding_box(css(".exhibit")).width > 220.0
     expect not tab.overflows_horizontally(css("html, .finding, .exhibit"))
+  })
+}
+
+// It reaches the deepest level, and returns the title of each branch's parent, by its own.
+fn Crew.draw_at_random(self, seed: Int) -> Map<Text, Text> {
+  var rng = random.new(seed), parents = Map<Text, Text>()
+  var with_room: List<(Text, Int)> = [("Reset", 0)]
+  for i in 0..30 {
+    (parent, depth) = copy with_room[if i < max_depth { i } else { rng.below(with_room.size) }]
+    title = Title("{i}{"w".repeat(rng.below(2) * 118)}")
+    @draw(parent, [title])
+    parents[title] = parent
+    if depth + 1 < max_depth { with_room.push((title, depth + 1)) }
+  }
+
+  parents
+}
+
+// A reader takes a branch to be under the nearest heading above it that's clearly further out.
+test "the tree can be read back from the report's indents, whatever its shape" {
+  set_time_limit(2m)
+  seed = each(0..3)
+  play(() => {
+    team = crew()
+    parents = team.draw_at_random(seed)
+    tab = team.report_on(each(Medium.all))
+    headings = css(".report :is(h2, h4)")
+    (titles, indents) = (tab.texts(headings), tab.bounding_boxes(headings).map(it => it.x))
+    expect titles.size == parents.size + 1
+    for i in 1..titles.size {
+      above = indents[..i].find_last_where(it => it <= indents[i] - least_step)
+      expect above.map(it => titles[it]) == parents.get(titles[i])
+      for j in 1..i {
+        if parents.get(titles[j]) == parents.get(titles[i]) { expect indents[j] == indents[i] }
+      }
+    }
+
+    expect not tab.overflows_horizontally(css("html, .finding"))
   })
 }
