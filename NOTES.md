@@ -38,6 +38,7 @@ Staff and admins look after accounts. That doesn't let them into any investigati
 18. Nobody is told that settling a cause would change nothing while any of its places is in play or in doubt.
 19. A finding says the same on all of its causes, apart from which way it points, and is withdrawn on all of them or on none.
 20. Only its author can use a finding on another cause.
+21. The report's text shows which branch each one stands directly under, at any depth. Each is indented beyond its parent and level with its siblings, on paper and on a phone too.
 
 ## Other rules
 - The lead adds people by their email address, and they need an account first. So a lead can tell whether an address has one.

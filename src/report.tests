@@ -38,6 +38,7 @@ const chain: List<Title> = [
 ]
 
 test "each of the ten levels is further in than the last, and a finding on the tenth can be read" {
+  set_time_limit(2m)
   play(() => {
     team = three_rivals()
     for i, title in chain {

@@ -76,7 +76,7 @@ view Finding(box: Box, given_under: Text?, ruling: ShownRuling?, exhibits: List<
   <article
     class="finding"
     class.is-top={box.depth == 1}
-    style.margin-inline-start="{min(box.depth - 1, 4) * 3}%"
+    style.margin-inline-start="{box.depth * 3}%"
   >
     <div class="row">
       <h4>{box.branch.title}</h4>
