@@ -1,0 +1,89 @@
+// Editing notes loses nothing, and a ruling says when its cause's notes have changed.
+import calls { Edit, Seen }
+import test_tabs { BrowserTab, css }
+import server/scenarios { kill, start }
+import ../share/texts { Notes, Title }
+import ./conclusion
+import ./crews { Crew, places, three_rivals }
+import ./drawing { Wording }
+import ./main { play }
+
+with scenarios, test_tabs
+
+const changed = "The notes have changed since this ruling"
+
+fn Crew.edit_notes(self, name: Str, notes: Notes, title: Title? = none) {
+  box = @box(name)
+  was = Wording { title: box.title, notes: box.notes }
+  change = Edit.of(was, Wording { title: title else box.title, notes })
+  _ = @ann.send(Server.drawing.reword(@id, box.id, change))
+}
+
+// Whether each ruling on the screen says these words.
+fn rulings_say(tab: BrowserTab, words: Str) -> List<Bool> {
+  tab.texts(css(".ruling")).map(it => it.contains(words))
+}
+
+// The words of the newest entries in the history.
+fn Crew.newest(self, count: Int) -> List<Text> {
+  @cy.open_tab("/investigations/{@id}/history").texts(css(".timeline li:nth-child(-n+{count}) p"))
+}
+
+test "a ruling says that the notes have changed until they're put back, and the history has them" {
+  play(() => {
+    team = three_rivals()
+    team.edit_notes("Patch", "Only patch 4.2")
+    team.rule("Patch", :ruled_out)
+    team.edit_notes("Patch", "Any patch since launch")
+    if each(false, true) {
+      kill()
+      start([])
+    }
+
+    tab = team.bo.open_tab(team.address("Patch"))
+    expect rulings_say(tab, changed) == [true]
+    tab.click("Report")
+    expect rulings_say(tab, changed) == [true]
+    expect team.newest(3) == [
+      "Ann edited the notes on “Patch”. Before that, they said:",
+      "Only patch 4.2",
+      "Ann ruled out “Patch”",
+      "The data says so",
+      "Ann edited the notes on “Patch”. There were no notes before.",
+    ]
+
+    expect team.summary().progress.ruled_out == 1 and team.summary().progress.marked == 0
+    team.ann.send(Server.conclusion.conclude(team.id, Seen.of(team.summary().revision), "Done"))
+    team.ann.send(Server.conclusion.reopen(team.id, Seen.of(team.summary().revision)))
+    team.edit_notes("Patch", "Only patch 4.2")
+    tab.reload()
+    expect rulings_say(tab, changed) == [false]
+  })
+}
+
+test "a title and notes that change together are both given, from either box of a shared cause" {
+  play(() => {
+    team = three_rivals()
+    team.edit_notes("Cold bay", "Below 0 °C")
+    team.rule("Cold bay", :open)
+    address = team.address(each(places))
+    team.edit_notes("Cold bay", "Below 10 °C", title: "Cool bay")
+    expect team.newest(1) == [
+      "Ann reworded “Cold bay” as “Cool bay”, and edited its notes. Before that, they said:",
+      "Below 0 °C",
+    ]
+
+    old_title = "Made under the title “Cold bay”"
+    tab = team.bo.open_tab(address)
+    expect rulings_say(tab, changed) == [true] and rulings_say(tab, old_title) == [true]
+
+    team.rule("Cool bay", :open)
+    for notes in [Notes("At 03:10"), Notes("At 04:10")] { team.edit_notes("Reset", notes) }
+    expect team.newest(1)
+      == ["Ann edited the notes on “Reset”. Before that, they said:", "At 03:10"]
+    tab.reload()
+    tab.click("1 earlier ruling")
+    expect rulings_say(tab, changed) == [false, true]
+    expect rulings_say(tab, old_title) == [false, true]
+  })
+}
