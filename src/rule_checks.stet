@@ -99,6 +99,23 @@ pub proof fn no_redrawing_clears_a_mark(
   }
 }
 
+// It takes the newest entry in the history, so one change can only replace one branch's notes.
+fn old_notes_are_quoted(before: State, after: State) -> Bool {
+  after.trees.all_changes(before.trees, (id, was, now) => {
+    (old_tree, new_tree) = (inside(was else return true), inside(now else return false))
+    old_tree.branches.all(branch => {
+      if not replaces_notes(new_tree.branches, branch) { return true }
+      event = inside(after.history.get((id, after.history.count_under(id))) else return false)
+      event.branch_id == branch.cause_id() and event.quote == branch.notes
+    })
+  })
+}
+
+// Whether these give a branch other notes than it had, at any of its places.
+pub fn replaces_notes(branches: [Branch], was: Branch) -> Bool {
+  branches.any(it => it.cause_id() == was.cause_id() and it.notes != was.notes)
+}
+
 fn State.has_cause(self, id: Str, cause_id: Str) -> Bool {
   @trees.get(id) is some(drawn) and inside(drawn).is_cause(cause_id)
 }
@@ -203,6 +220,12 @@ fn titles_are_saved(before: State, after: State) -> Bool {
 
 fn State.has_title(self, id: Str, branch_id: Str, title: Text?) -> Bool {
   @trees.get(id) is some(drawn) and title == inside(drawn).title_of(branch_id)
+}
+
+pub fn State.has_notes(self, id: Str, cause_id: Str, notes: Text?) -> Bool {
+  @trees.get(id) is some(drawn)
+    and inside(drawn).place_for(cause_id) is some(cause)
+    and notes == cause.notes
 }
 
 // ## The conclusion

@@ -55,6 +55,12 @@ pub State is saved_state.Stored {
     )
     proved require kept_record
 
+    kept_old_notes = tx.keeps_rule(
+      "the history quotes any notes that are replaced",
+      old_notes_are_quoted(before, after),
+    )
+    proved require kept_old_notes
+
     // The evidence
     kept_authors = tx.keeps_rule(
       "only the lead and engineers attach evidence, in their own names",
@@ -119,6 +125,13 @@ pub State is saved_state.Stored {
       titles_are_saved(before, after),
     )
     proved require kept_titles
+
+    has_the_notes = rulings.all_changes(before.rulings, (key, _, row) => {
+      row is some(ruling) and after.has_notes(key.0, inside(ruling).cause_id, inside(ruling).notes)
+    })
+
+    kept_ruled_notes = tx.keeps_rule("a ruling is saved with its cause's notes", has_the_notes)
+    proved require kept_ruled_notes
 
     kept_numbers = tx.keeps_rule(
       "evidence, rulings and the history are numbered from 1, by their keys",

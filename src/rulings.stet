@@ -13,10 +13,12 @@ import ./history { Deed }
 import ./state { State }
 
 // It has an `old_title` while its branch has another than the one that it was made under.
+// `notes_have_changed` says the same of its notes.
 pub data ShownRuling {
   key number: Int,
   cause_id: Text,
   old_title: Text?,
+  notes_have_changed: Bool = false,
   lead: Text,
   at: Moment,
   verdict: Standing,
@@ -32,6 +34,18 @@ pub data Question { title: Text, replaces: Int?, broader: Set<Text> = Set() }
 
 // All of an investigation's rulings, or just one cause's. The newest comes first.
 export query list(user: User, db: State, id: Text, cause_id: Text? = none) -> List<ShownRuling> {
+  // A ruling says that the notes have changed just when they aren't those that it was saved with.
+  claim if succeeds {
+    every shown in result {
+      any ruling in state.saved_rows(db.rulings, id) {
+        ruling.number == shown.number
+          and ruling.cause_id == shown.cause_id
+          and shown.notes_have_changed
+            == (ruling.notes is not none and not db.has_notes(id, ruling.cause_id, ruling.notes))
+      }
+    }
+  }
+
   viewer = access.viewer(db, user, id)
   (drawn, rulings) = (viewer.tree(db), viewer.rulings(db))
   only = cause_id.map(it => drawn.cause_of(it))

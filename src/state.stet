@@ -12,7 +12,7 @@ import server/saved_state
 import server/store
 import ../share/record { Evidence, Ruling }
 import ../share/texts { Reason }
-import ../share/tree { Tree }
+import ../share/tree { Branch, Tree }
 import ./roles { Role }
 
 // A form shows the message that follows each `where`.

@@ -2,7 +2,7 @@
 // would notice if a rule were weakened or removed.
 import ../share/logic { Standing }
 import ../share/record { Content, Finding }
-import ../share/tree { Branch }
+import ../share/texts { Notes }
 
 // Ann leads the investigation "reset", where Bo is an engineer and Cy is an observer. Bo has
 // attached evidence to the cause "power".
@@ -215,6 +215,7 @@ fn rule(
   seen_through: Int = 1,
   number: Int = 1,
   made_under: Text? = "A branch",
+  notes: Text? = "",
 ) {
   ruling = Ruling {
     number,
@@ -225,6 +226,7 @@ fn rule(
     reason: "Why",
     seen_through,
     made_under,
+    notes,
   }
 
   db.rulings.put(("reset", number), Private("reset", ruling))
@@ -256,6 +258,36 @@ test "evidence and rulings are saved with their branch's title" {
   title = each(none, some(Text("Reset")))
   expect broken_rule("bo", db => attach(edit db, 2, "power", "bo", made_under: title)) == refusal
   expect broken_rule("ann", db => rule(edit db, "power", made_under: title)) == refusal
+}
+
+test "a ruling is saved with its cause's notes" {
+  notes = each(none, some(Text("Only on battery")))
+  expect broken_rule("ann", db => rule(edit db, "power", notes: notes))
+    == "a ruling is saved with its cause's notes"
+}
+
+fn set_notes(edit db: State, id: Str, notes: Notes) {
+  drawn = inside(db.trees.get("reset") else never)
+  branches = drawn.branches.map(it => if it.id == id { Branch { ..it, notes } } else { it })
+  db.trees.put("reset", Private("reset", Tree { branches }))
+}
+
+test "the history quotes any notes that are replaced" {
+  id = each("top", "power")
+  var noted = sample()
+  set_notes(edit noted, id, "At 03:10")
+  (branch_id, quote) = (each("top", "power"), each("At 03:10", "At 03", ""))
+  broken = broken_rule("ann", before: noted, db => {
+    set_notes(edit db, id, "")
+    entry = Event { ..inside(event("reset", "ann", "edited")), branch_id: Text(branch_id), quote }
+    db.history.put(("reset", 1), Private("reset", entry))
+  })
+
+  expect if branch_id == id and quote == "At 03:10" {
+    broken is none
+  } else {
+    broken == "the history quotes any notes that are replaced"
+  }
 }
 
 test "redrawing hides no evidence, ruling or mark" {
