@@ -39,6 +39,8 @@ Staff and admins look after accounts. That doesn't let them into any investigati
 19. A finding says the same on all of its causes, apart from which way it points, and is withdrawn on all of them or on none.
 20. Only its author can use a finding on another cause.
 21. The report's text shows which branch each one stands directly under, at any depth. Each is indented beyond its parent and level with its siblings, on paper and on a phone too.
+22. Editing notes never loses what they said. Each change to them, the fault's included, is in the history, with the whole of what they said before, or that there were none.
+23. No ruling is shown beside changed notes without saying so. Those that were saved before notes were kept with them say nothing.
 
 ## Other rules
 - The lead adds people by their email address, and they need an account first. So a lead can tell whether an address has one.
@@ -62,6 +64,7 @@ Staff and admins look after accounts. That doesn't let them into any investigati
 - Causes that would close as much as each other share a place in the ranking, and are listed in the tree's order, each by its first box in play.
 - Rewording or moving a cause keeps its own evidence and its ruling, and rewording marks nothing. If a branch has evidence or a ruling of its own, the form to reword it says that those will stay, and that a different cause needs a new branch.
 - An old title is given for as long as the branch's differs from it in any way. That includes a marked ruling under "Waiting for the lead". A withdrawal gives none, and nor does a box's status in the diagram, the outline or a list of branches.
+- Wherever a ruling's reason is given, apart from the history, it says "The notes have changed since this ruling" for as long as its cause's notes differ in any way from what they were when it was saved. Editing notes marks nothing, and doesn't stop a ruling that's being written.
 - A move, a sharing or the removal of a place is refused if it would change which evidence bears on a cause that's ruled out, confirmed or marked. The refusal names one such cause, and tells the lead to rule it open first.
 - If one of those changes which evidence bears on a cause while the lead is writing a ruling on it, her first try to save is refused, and the form shows the evidence as it now is.
 - A kept-open cause that's moved or shared is marked just when evidence that now bears on it is numbered beyond what the lead had seen. So older evidence on its new explanation doesn't mark it, though she's shown that when she next rules.

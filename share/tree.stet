@@ -124,6 +124,10 @@ pub fn Tree.old_title(self, cause_id: Str, made_under: Text?) -> Text? {
   if made_under is some(title) and title != @title_of(cause_id) { title } else { none }
 }
 
+pub fn Tree.has_notes(self, cause_id: Str, notes: Str) -> Bool {
+  @branches.first_where(branch => branch.cause_id() == cause_id) is some(it) and it.notes == notes
+}
+
 pub fn Tree.under(self, id: Str) -> List<Branch> { @branches.filter(branch => branch.parent == id) }
 
 // The fault is never a cause, even before anything is drawn under it.

@@ -61,14 +61,23 @@ export mutation reword(
   saved = find_anywhere(drawn, branch_id)
   wording = change.over(Wording { title: saved.title, notes: saved.notes })
   reworded = Branch { ..saved, title: wording.title, notes: wording.notes }
-  deed = if reworded.title == saved.title {
-    "edited the notes on “{saved.title}”"
+  deed = rewording_in_words(saved, reworded)
+  quote = if reworded.notes == saved.notes { "" } else { saved.notes }
+  redraw(edit db, tx, lead, replacing(drawn, reworded), saved, deed, quote: quote)
+  wording
+}
+
+fn rewording_in_words(was: Branch, now: Branch) -> Text {
+  retitled = "reworded “{was.title}” as “{now.title}”"
+  if now.notes == was.notes { return retitled }
+  before = if was.notes.is_blank() {
+    "There were no notes before."
   } else {
-    "reworded “{saved.title}” as “{reworded.title}”"
+    "Before that, they said:"
   }
 
-  redraw(edit db, tx, lead, replacing(drawn, reworded), saved, deed)
-  wording
+  if now.title == was.title { return "edited the notes on “{was.title}”. {before}" }
+  "{retitled}, and edited its notes. {before}"
 }
 
 export mutation set_gate(edit db: State, edit tx: Tx, id: Text, branch_id: Text, gate: Gate) {
@@ -85,15 +94,25 @@ export mutation move(edit db: State, edit tx: Tx, id: Text, to: Move) {
   moved = find(drawn, to.id)
   parent = find(drawn, to.parent else fail calls.invalid("Every branch has to be under the fault."))
   if drawn.limb(moved).has(parent) { fail calls.invalid("A branch can't go inside itself.") }
+  deed = "moved “{moved.title}” under “{parent.title}”"
+  redraw(edit db, tx, lead, rearranged(drawn.branches, to), moved, deed)
+}
 
-  var rearranged = copy drawn.branches
+fn rearranged(branches: [Branch], to: Move) -> List<Branch> {
+  claim every branch in branches {
+    any it in result {
+      it.cause_id() == branch.cause_id() and it.notes == branch.notes
+    }
+  }
+
+  var moved: List<Branch> = branches
   _ = to.apply(
-    edit rearranged,
+    edit moved,
     it => it.id,
     it => it.parent,
     (it, above) => Branch { ..it, parent: above },
   )
-  redraw(edit db, tx, lead, rearranged, moved, "moved “{moved.title}” under “{parent.title}”")
+  moved
 }
 
 // `seen` has the ids of the branch and all under it, so that nothing goes which the lead wasn't
@@ -151,8 +170,8 @@ fn replacing(drawn: Tree, changed: Branch) -> List<Branch> {
   })
 }
 
-// Every change to a tree is saved here. `about` and `deed` are for the history. `act` begins the
-// refusal if it would change which evidence bears on a cause.
+// Every change to a tree is saved here. `about`, `deed` and `quote` are for the history. `act`
+// begins the refusal if it would change which evidence bears on a cause.
 fn redraw(
   edit db: State,
   tx: Tx,
@@ -160,8 +179,19 @@ fn redraw(
   take all_branches: List<Branch>,
   about: Branch,
   deed: Str,
+  quote: Str = "",
   act: Str = "That move",
 ) {
+  proved require state.loses_no_notes(
+    lead.tree(db).branches,
+    all_branches,
+    Text(about.cause_id()),
+    quote,
+  )
+  claim if succeeds {
+    identical(db, old db) or state.is_redrawn(old db, db, lead.investigation_id, lead.user_id)
+  }
+
   before = lead.board(db)
   if all_branches == before.tree.branches { return }
   if not is_tree(all_branches) {
@@ -176,15 +206,7 @@ fn redraw(
   db.trees.put(lead.investigation_id, lead.seal(redrawn))
   effect = changes.describe(before.outlook(), lead.board(db).outlook())
   branch_id = Text(about.cause_id())
-  history.note(edit db, tx, lead, Deed { topic: :tree, deed, branch_id, effect })
-
-  // This carries the check above over to the rule in rules.stet.
-  prove state.hides_nothing(
-    lead.tree(old db),
-    lead.tree(db),
-    state.saved_rows(db.evidence, lead.investigation_id),
-    state.saved_rows(db.rulings, lead.investigation_id),
-  )
+  history.note(edit db, tx, lead, Deed { topic: :tree, deed, branch_id, quote, effect })
 }
 
 fn in_words(problem: Misplaced) -> Text {

@@ -99,21 +99,23 @@ pub proof fn no_redrawing_clears_a_mark(
   }
 }
 
-// It takes the newest entry in the history, so one change can only replace one branch's notes.
-fn old_notes_are_quoted(before: State, after: State) -> Bool {
-  after.trees.all_changes(before.trees, (id, was, now) => {
-    (old_tree, new_tree) = (inside(was else return true), inside(now else return false))
-    old_tree.branches.all(branch => {
-      if not replaces_notes(new_tree.branches, branch) { return true }
-      event = inside(after.history.get((id, after.history.count_under(id))) else return false)
-      event.branch_id == branch.cause_id() and event.quote == branch.notes
-    })
-  })
-}
-
-// Whether these give a branch other notes than it had, at any of its places.
-pub fn replaces_notes(branches: [Branch], was: Branch) -> Bool {
-  branches.any(it => it.cause_id() == was.cause_id() and it.notes != was.notes)
+// What the rules need to know of a change that saves a new tree, and notes that in the history.
+pub spec fn is_redrawn(before: State, after: State, id: Text, user_id: Str) -> Bool {
+  key = (id, before.history.count_in(:under(id)) + 1)
+  was = before.trees.row(id) else return false
+  now = after.trees.row(id) else return false
+  event = after.history.row(key) else return false
+  (old_tree, new_tree, noted) = (inside(was), inside(now), inside(event))
+  after.trees.differs_only_at(before.trees, id)
+    and after.history.differs_only_at(before.history, key)
+    and is_signed(event, user_id)
+    and hides_nothing(
+      old_tree,
+      new_tree,
+      saved_rows(after.evidence, id),
+      saved_rows(after.rulings, id),
+    )
+    and loses_no_notes(old_tree.branches, new_tree.branches, noted.branch_id, noted.quote)
 }
 
 fn State.has_cause(self, id: Str, cause_id: Str) -> Bool {
@@ -276,6 +278,38 @@ fn is_noted(before: State, after: State) -> Bool {
 
 fn has_news(before: State, after: State, id: Str) -> Bool {
   after.history.count_under(id) > before.history.count_under(id)
+}
+
+// This goes by the first entry that a change adds, so one can only replace one branch's notes.
+fn old_notes_are_quoted(before: State, after: State) -> Bool {
+  after.trees.all_changes(before.trees, (id, was, now) => {
+    (old_tree, new_tree) = (inside(was else return true), inside(now else return false))
+    first = after.history.get((id, before.history.count_under(id) + 1)) else return false
+    keeps_or_quotes(old_tree, new_tree, inside(first))
+  })
+}
+
+fn keeps_or_quotes(was: Tree, now: Tree, event: Event) -> Bool {
+  claim result == loses_no_notes(was.branches, now.branches, event.branch_id, event.quote)
+
+  was.branches.all(branch => {
+    (event.branch_id == branch.cause_id() and event.quote == branch.notes)
+      or now.branches.any(it => it.cause_id() == branch.cause_id() and it.notes == branch.notes)
+      or not now.branches.any(it => it.cause_id() == branch.cause_id())
+  })
+}
+
+// Each branch that stays in the tree keeps its notes, unless it's `about_id` and they were `quote`.
+pub spec fn loses_no_notes(was: [Branch], now: [Branch], about_id: Text?, quote: Str) -> Bool {
+  opaque
+  every branch in was {
+    if any it in now { it.cause_id() == branch.cause_id() } {
+      (about_id == branch.cause_id() and quote == branch.notes)
+        or (any it in now {
+          it.cause_id() == branch.cause_id() and it.notes == branch.notes
+        })
+    }
+  }
 }
 
 pub spec fn is_signed(event: Private<Event>, user_id: Str) -> Bool {

@@ -55,12 +55,6 @@ pub State is saved_state.Stored {
     )
     proved require kept_record
 
-    kept_old_notes = tx.keeps_rule(
-      "the history quotes any notes that are replaced",
-      old_notes_are_quoted(before, after),
-    )
-    proved require kept_old_notes
-
     // The evidence
     kept_authors = tx.keeps_rule(
       "only the lead and engineers attach evidence, in their own names",
@@ -172,6 +166,12 @@ pub State is saved_state.Stored {
 
     kept_notes = tx.keeps_rule("each change is noted in the history", is_noted(before, after))
     proved require kept_notes
+
+    kept_old_notes = tx.keeps_rule(
+      "the history quotes any notes that are replaced",
+      old_notes_are_quoted(before, after),
+    )
+    proved require kept_old_notes
   }
 
   fn invariants(before: State, after: State, edit checks: saved_state.Checks) {

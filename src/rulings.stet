@@ -18,7 +18,7 @@ pub data ShownRuling {
   key number: Int,
   cause_id: Text,
   old_title: Text?,
-  notes_have_changed: Bool = false,
+  notes_have_changed: Bool,
   lead: Text,
   at: Moment,
   verdict: Standing,
@@ -53,6 +53,7 @@ export query list(user: User, db: State, id: Text, cause_id: Text? = none) -> Li
     number: ruling.number,
     cause_id: ruling.cause_id,
     old_title: drawn.old_title(ruling.cause_id, ruling.made_under),
+    notes_have_changed: ruling.notes is some(notes) and not drawn.has_notes(ruling.cause_id, notes),
     lead: account.name_of(db, ruling.lead_id),
     at: ruling.at,
     verdict: ruling.verdict,
@@ -109,6 +110,7 @@ export mutation rule(
     reason,
     seen_through,
     made_under: cause.title,
+    notes: cause.notes,
   }
 
   db.rulings.insert((id, number), lead.seal(ruling))

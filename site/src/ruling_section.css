@@ -11,5 +11,6 @@
 
 .ruling b { color: var(--tone) }
 .ruling p { margin: 0 }
+.changed-notes { color: var(--foreground); font-style: italic }
 
 summary { color: var(--muted-foreground); font-size: 0.85rem }

@@ -77,6 +77,9 @@ pub view RulingCard(ruling: ShownRuling) {
   <blockquote class="ruling is-{ruling.verdict.name}">
     <b>{labels.verdict_label(ruling.verdict)}</b>
     <labels.OldTitle title={ruling.old_title}/>
+    if ruling.notes_have_changed {
+      <small class="changed-notes">"The notes have changed since this ruling"</small>
+    }
     <p class="prose">{ruling.reason}</p>
     <small class="muted">"{ruling.lead} · {locale.date_time(ruling.at)}"</small>
   </blockquote>
