@@ -3,7 +3,7 @@
 import ./board { Box, Progress, Relevance, Status, Tally }
 import ./logic { Standing }
 import ./record { Stance }
-import ./texts { Title }
+import ./texts { Notes, Title }
 import ./tree { Branch }
 
 // A finding on one branch, or a withdrawal, which has no stance and is on all of its finding's.
@@ -23,6 +23,7 @@ pub data Model {
   entries: List<Entry> = [],
   verdicts: Map<Text, Standing> = Map(),
   ruled_as: Map<Text, Text> = Map(),  // each cause's title at its last ruling
+  ruled_notes: List<(Text, Text)> = [],  // every ruling's cause, and the notes that it then had
   disproved: List<Text> = [],
 }
 
@@ -61,6 +62,7 @@ pub fn Model.withdraw(edit self, number: Int) {
 pub fn Model.rule(edit self, cause_id: Str, verdict: Standing, seen: Int) {
   @verdicts[cause_id] = verdict
   @ruled_as[cause_id] = @title(cause_id)
+  @ruled_notes.push((cause_id, @notes(cause_id)))
   for i, edit entry in @entries {
     entry.weighed_for.retain(id => id != cause_id)
     if i < seen { entry.weighed_for.push(cause_id) }
@@ -69,6 +71,10 @@ pub fn Model.rule(edit self, cause_id: Str, verdict: Standing, seen: Int) {
 
 pub fn Model.reword(edit self, id: Str, title: Title) {
   @branches = @branches.map(it => if cause_of(it) == id { Branch { ..it, title } } else { it })
+}
+
+pub fn Model.edit_notes(edit self, id: Str, notes: Notes) {
+  @branches = @branches.map(it => if cause_of(it) == id { Branch { ..it, notes } } else { it })
 }
 
 // The places of a shared cause all have its id here.
@@ -91,6 +97,15 @@ pub fn Model.shares_properly(self) -> Bool {
 
 pub fn Model.title(self, id: Str) -> Text {
   copy (@branches.first_where(branch => cause_of(branch) == id) else panic("no branch {id}")).title
+}
+
+fn Model.notes(self, id: Str) -> Text {
+  copy (@branches.first_where(branch => cause_of(branch) == id) else panic("no branch {id}")).notes
+}
+
+// Whether each ruling says that the notes have changed, oldest first.
+pub fn Model.notes_have_changed(self) -> List<Bool> {
+  @ruled_notes.map(((id, notes)) => notes != @notes(id))
 }
 
 pub fn Model.below(self, branch: Branch) -> List<Branch> {

@@ -8,7 +8,7 @@ import ../share/board { expect_to_match }
 import ../share/logic { Gate, Standing }
 import ../share/plain_model { Model, cause_of, new_place }
 import ../share/record { Stance }
-import ../share/texts { Title }
+import ../share/texts { Notes, Title }
 import ../share/tree { Branch, max_depth }
 import ./conclusion
 import ./crews { Crew, crew_with_tree }
@@ -17,6 +17,7 @@ import ./evidence
 import ./investigations
 import ./main { play }
 import ./rulings
+import ./history
 
 data Story { team: Crew, model: Model, is_concluded: Bool = false }
 
@@ -55,10 +56,12 @@ fn Story.break_down(edit self, title: Str) {
   @share(@team.box("Bus storm"), cause)
 }
 
+const some_notes: List<Notes> = ["", "Only patch 4.2", "only patch 4.2"]
+
 fn Story.take_a_step(edit self, edit rng: random.Rng, step: Int) {
   [branch, other] = [0, 1].map(_ => @model.branches[rng.below(@model.branches.size)]) else never
   arrived = @model.entries.size
-  match rng.below(if @is_concluded { 33 } else { 25 }) {
+  match rng.below(if @is_concluded { 36 } else { 28 }) {
     0 | 1 => @add(branch, Title("Cause {step}"))
     2 => @set_gate(branch, Gate.all[rng.below(2)])
     3 => @move(branch, other)
@@ -68,10 +71,11 @@ fn Story.take_a_step(edit self, edit rng: random.Rng, step: Int) {
     9..=12 => @rule(branch, Standing.all[rng.below(3)], arrived)
     13 => @rule(branch, Standing.all[rng.below(3)], rng.below(arrived + 2))
     14..=16 => @share(branch, other)
-    17 => @reword(branch, Title("Reworded {step}"))
+    17 => @reword(branch, Title("Reworded {step}"), some_notes[rng.below(some_notes.size)])
     18 => @remove(@a_shared_place(edit rng) else branch)
     19 => @move(@a_shared_place(edit rng) else branch, other)
     20..=23 => @reuse(rng.below(arrived + 2), branch, Stance.all[rng.below(2)])
+    24..=26 => @reword(branch, branch.title, some_notes[rng.below(some_notes.size)])
     else => @conclude_or_reopen()
   }
 }
@@ -150,10 +154,17 @@ fn Story.share(edit self, cause: Branch, parent: Branch) {
   }
 }
 
-fn Story.reword(edit self, branch: Branch, title: Title) {
-  change = Edit.of(Wording { title: branch.title, notes: "" }, Wording { title, notes: "" })
-  if @tries(Server.drawing.reword(@team.id, branch.id, change), true) {
-    @model.reword(cause_of(branch), title)
+fn Story.reword(edit self, branch: Branch, title: Title, notes: Notes) {
+  change = Edit.of(Wording { title: branch.title, notes: branch.notes }, Wording { title, notes })
+  if not @tries(Server.drawing.reword(@team.id, branch.id, change), true) { return }
+  @model.reword(cause_of(branch), title)
+  @model.edit_notes(cause_of(branch), notes)
+  expect @team.cy.send(Server.rulings.list(@team.id)).reversed().map(it => it.notes_have_changed)
+    == @model.notes_have_changed()
+  if notes != branch.notes {
+    newest = copy @team.cy.send(Server.history.page(@team.id)).events[0].done
+    expect newest.quote == branch.notes
+    expect newest.deed.ends_with("There were no notes before.") == branch.notes.is_empty()
   }
 }
 

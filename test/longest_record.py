@@ -25,6 +25,9 @@ with tempfile.TemporaryDirectory() as folder, server(folder) as victim:
     stranger("team/add", id=id, emails=["lead@example.com"], seat="observer")
     fault = stranger("investigations/standing", id=id)["tree"]["branches"][0]["id"]
     cause = stranger("drawing/add", id=id, parent_id=fault, title="Cause")
+    wording = {"title": "Cause", "notes": WIDEST * 4000}  # Each ruling is saved with these.
+    stranger("drawing/reword", id=id, branch_id=cause,
+             change={"was": wording | {"notes": ""}, "now": wording})
     ruled = until_refused(lambda made: stranger(
         "rulings/rule", id=id, cause_id=cause, seen_through=0, verdict="open", reason="Too soon",
         question={"title": "Cause", "replaces": made or None}))
@@ -37,3 +40,8 @@ with tempfile.TemporaryDirectory() as folder, server(folder) as victim:
     assert attached == (2_000, "An investigation can have up to 2,000 pieces of evidence."), attached
     stranger("evidence/withdraw", id=id, number=1, reason="A slip")
     assert len(victim("evidence/list", id=id)) == 2_001
+
+    stranger("drawing/reword", id=id, branch_id=cause,
+             change={"was": wording, "now": wording | {"notes": WIDEST * 3999}})
+    assert [it["notes_have_changed"] for it in victim("rulings/list", id=id)] == [True] * 2_000
+    assert victim("history/page", id=id)["events"][0]["done"]["quote"] == wording["notes"]
