@@ -22,7 +22,7 @@ pub data Model {
   branches: List<Branch>,
   entries: List<Entry> = [],
   verdicts: Map<Text, Standing> = Map(),
-  ruled_as: Map<Text, Text> = Map(),  // each cause's title at its last ruling
+  ruled_as: Map<Text, Text> = Map(),     // each cause's title at its last ruling
   ruled_notes: List<(Text, Text)> = [],  // every ruling's cause, and the notes that it then had
   disproved: List<Text> = [],
 }

@@ -86,7 +86,8 @@ pub fn withdrawn(evidence: [Evidence]) -> Set<Int> {
 
 // `seen_through` is the number of the newest evidence that the lead had in front of her, or 0. It
 // comes from her screen and not from the time, so it leaves out what arrived while she was writing.
-// `notes` are its cause's when it was saved, which the oldest rulings were saved without.
+// `notes` are its cause's when it was saved, which the oldest rulings were saved without. They're
+// Frozen so that a request, which reads every ruling, doesn't copy them.
 pub data Ruling {
   number: Int,
   cause_id: Text,
@@ -96,7 +97,7 @@ pub data Ruling {
   reason: Reason,
   seen_through: Int,
   made_under: Text? = none,
-  notes: Text? = none,
+  notes: Frozen<Text>? = none,
 }
 
 // The latest ruling on each cause, by the cause's id. `rulings` has the oldest first.

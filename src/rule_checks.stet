@@ -224,10 +224,11 @@ fn State.has_title(self, id: Str, branch_id: Str, title: Text?) -> Bool {
   @trees.get(id) is some(drawn) and title == inside(drawn).title_of(branch_id)
 }
 
-pub fn State.has_notes(self, id: Str, cause_id: Str, notes: Text?) -> Bool {
+pub fn State.has_notes(self, id: Str, cause_id: Str, notes: Frozen<Text>?) -> Bool {
   @trees.get(id) is some(drawn)
     and inside(drawn).place_for(cause_id) is some(cause)
-    and notes == cause.notes
+    and notes is some(it)
+    and it.value == cause.notes
 }
 
 // ## The conclusion

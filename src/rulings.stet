@@ -53,7 +53,8 @@ export query list(user: User, db: State, id: Text, cause_id: Text? = none) -> Li
     number: ruling.number,
     cause_id: ruling.cause_id,
     old_title: drawn.old_title(ruling.cause_id, ruling.made_under),
-    notes_have_changed: ruling.notes is some(notes) and not drawn.has_notes(ruling.cause_id, notes),
+    notes_have_changed: ruling.notes is some(notes)
+      and not drawn.has_notes(ruling.cause_id, notes.value),
     lead: account.name_of(db, ruling.lead_id),
     at: ruling.at,
     verdict: ruling.verdict,
@@ -110,7 +111,7 @@ export mutation rule(
     reason,
     seen_through,
     made_under: cause.title,
-    notes: cause.notes,
+    notes: Frozen.of(Text(cause.notes)),
   }
 
   db.rulings.insert((id, number), lead.seal(ruling))

@@ -226,7 +226,7 @@ fn rule(
     reason: "Why",
     seen_through,
     made_under,
-    notes,
+    notes: notes.map(it => Frozen.of(it)),
   }
 
   db.rulings.put(("reset", number), Private("reset", ruling))
