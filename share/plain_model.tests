@@ -210,6 +210,24 @@ pub fn Model.boxes(self) -> List<Box> {
   })
 }
 
+// What a branch is called where it's listed away from the tree.
+pub fn Model.name(self, branch: Branch) -> Text {
+  (title, first) = (as_read(branch.title), copy @places(branch)[0])
+  namesakes = @from_the_top().filter(it => as_read(it.title) == title and @places(it)[0] == it)
+  if namesakes.size == 1 or first.parent is none { return title }
+  alike = namesakes.filter(it => @trail(it) == @trail(first))
+  number = if alike.size > 1 { " #{1 + (alike.find(first) else never)}" } else { "" }
+  "{title}{number} (under {@trail(first)})"
+}
+
+fn Model.trail(self, branch: Branch) -> Text {
+  parent = @above(branch) else return ""
+  if @depth(parent) > 1 { "{@trail(parent)} / {as_read(parent.title)}" } else { as_read(parent.title) }
+}
+
+// A page doesn't show spare spaces.
+fn as_read(title: Str) -> Text { title.split(' ').list().filter(it => it != "").join(" ") }
+
 // Where a link to this branch's cause leads.
 pub fn Model.main_place(self, branch: Branch) -> Branch {
   places = @places(branch)

@@ -1,9 +1,13 @@
 // Branches that have the same title are told apart wherever they're listed together.
-import calls { Seen }
+import calls { Edit, Seen }
+import random
 import test_tabs { BrowserTab, css }
-import server/scenarios
-import ./crews { Crew, three_rivals }
-import ./drawing
+import extra/viewers/nesting { Move }
+import server/scenarios { wait }
+import ../share/plain_model { Model, cause_of }
+import ../share/texts { Title }
+import ./crews { Crew, crew, three_rivals }
+import ./drawing { Wording }
 import ./evidence
 import ./main { play }
 
@@ -80,5 +84,90 @@ test "two with one title under one explanation are numbered in the tree's order"
     (number, code) = each((1, "E2"), (2, "E1"))
     toggle(tab, "{numbered(number)} 1")
     expect rows(tab) == ["{code} Against {numbered(number)}"]
+  })
+}
+
+test "the filter stays with its cause while the tree is redrawn" {
+  play(() => {
+    team = three_rivals()
+    [one, two] = team.add_two_sensor_faults() else never
+    tab = team.evidence_tab()
+    _ = offered(tab)
+    toggle(tab, "{numbered(1)} 1")
+    to = Move { id: two, parent: team.branch("Software"), before: one }
+    team.ann.send(Server.drawing.move(team.id, to))
+    wait(15s)
+    expect rows(tab) == ["E2 Against {numbered(2)}"]
+
+    was = Wording { title: "Sensor fault", notes: "" }
+    change = Edit.of(was, Wording { ..was, title: "Drift, 5%" })
+    _ = team.ann.send(Server.drawing.reword(team.id, one, change))
+    wait(15s)
+    expect rows(tab) == ["E2 Against Drift, 5% Made under the title “Sensor fault”"]
+    toggle(tab, "Drift, 5% 1")
+    expect rows(tab).size == 2
+  })
+}
+
+// Some of these read alike, and so do some of the trails that they make.
+const titles: List<Title> = ["Fuse", "Fuse", " Fuse ", "fuse", "Fuse / Fuse", "Reset"]
+
+// Some of its sharings and moves are refused, which does no harm here.
+fn Crew.draw_at_random(self, seed: Int) -> Model {
+  var rng = random.new(seed)
+  for step in 0..24 {
+    branches = @tree().branches
+    [one, other] = [0, 1].map(_ => branches[rng.below(branches.size)].id) else never
+    _ = match step % 6 {
+      4 => @ann.post_call(Server.drawing.share(@id, one, other))
+      5 => @ann.post_call(Server.drawing.move(@id, Move { id: one, parent: other, before: none }))
+      else => @ann.post_call(Server.drawing.add(@id, min(one, other), titles[rng.below(6)]))
+    }
+  }
+
+  Model { branches: @tree().branches }
+}
+
+test "in any tree, each list gives a cause a name of its own, and the filter lists only its rows" {
+  set_time_limit(2m)
+  seed = each(0..8)
+  play(() => {
+    team = crew()
+    model = team.draw_at_random(seed)
+    causes = model.causes()
+    names = causes.map(it => model.name(it))
+    expect Set.of(names).size == causes.size
+    for i, cause in causes {
+      title = Seen.of(Text(cause.title))
+      team.bo.send(
+        if i == 0 {
+          Server.evidence.attach(team.id, cause.id, title, :against, "It held")
+        } else {
+          Server.evidence.reuse(team.id, 1, cause.id, title, :against)
+        }
+      )
+    }
+
+    tab = team.evidence_tab()
+    expect offered(tab).sorted() == names.map(it => "{it} 1").sorted()
+    for i, cause in causes {
+      toggle(tab, "{names[i]} 1")
+      expect rows(tab).size == 1 and rows(tab)[0].starts_with("E1 Against {names[i]} Also on")
+      expect tab.attribute(css(".row-link"), "href")
+        == "/investigations/{team.id}/branches/{cause_of(cause)}"
+      toggle(tab, "{names[i]} 1")
+    }
+
+    tab.visit("/investigations/{team.id}")
+    expect tab.texts(css(".ranking a")) == model.ranking().map(((_, id, _)) => {
+      copy names[causes.find_where(it => cause_of(it) == id) else never]
+    })
+
+    expect tab.texts(css(".waiting a")) == names
+    firsts = model.boxes().map(it => it.branch).filter(it => model.places(it)[0] == it)
+    expect searched(tab, "")[..firsts.size] == firsts.map(it => model.name(it))
+    tab.click(css("[role=option]", text: names[0]))
+    tab.click("Withdraw E1")
+    expect tab.texts(css("dialog li")) == names
   })
 }
