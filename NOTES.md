@@ -41,6 +41,7 @@ Staff and admins look after accounts. That doesn't let them into any investigati
 21. The report's text shows which branch each one stands directly under, at any depth. Each is indented beyond its parent and level with its siblings, on paper and on a phone too.
 22. Editing notes never loses what they said. Each change to them, the fault's included, is in the history, with the whole of what they said before, or that there were none.
 23. No ruling is shown beside changed notes without saying so. Those that were saved before notes were kept with them say nothing.
+24. Filtering the Evidence screen to one cause never lists another's evidence. The filter stays with that cause when it's reworded or moved.
 
 ## Other rules
 - The lead adds people by their email address, and they need an account first. So a lead can tell whether an address has one.
@@ -85,6 +86,12 @@ Staff and admins look after accounts. That doesn't let them into any investigati
 - Its screen lists its places in the tree's order, each with the explanations above it and its status there. Choosing one selects that box.
 - The ranking, the search and "Waiting for the lead" list it once, and lead to its first box in play, or else its first. The search goes by the real rulings, even during a what-if.
 - The report gives its notes, evidence and ruling at its first place. The others give their status and warnings, and say where to look.
+
+## Branches that have the same title
+- Where a title belongs to several branches, each also gives the explanations above its first place, as in "Sensor fault (under Brownout)". If those read alike too, they're numbered in the tree's order, as in "Sensor fault #2 (under Software)".
+- That goes for the Evidence screen's rows and filter, the ranking, "Waiting for the lead", the search and the form to withdraw, even if only one of them is in that list.
+- A shared cause is one branch. Explanations count as branches, and so does the fault, which always goes by its title alone.
+- Titles that differ only in spare spaces count as the same. A branch is also numbered if its name would otherwise be another's title.
 
 ## Using a finding on another cause
 - Wherever its author can withdraw a finding, they can *use* it on another cause. They pick that by its title, and say which way the finding points there. They're shown each cause's places, and aren't offered those that have it as their own.

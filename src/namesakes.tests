@@ -87,6 +87,39 @@ test "two with one title under one explanation are numbered in the tree's order"
   })
 }
 
+test "a title that reads like another branch's name isn't taken for that branch" {
+  play(() => {
+    team = three_rivals()
+    for parent in ["Brownout", "Software"] { team.draw(parent, ["Sensor fault"]) }
+    team.draw("Software", [first])
+    for cause in ["Brownout/Sensor fault", first] { team.bo.send(team.attaching(cause, :against)) }
+    tab = team.evidence_tab()
+    expect offered(tab).sorted() == ["Sensor fault #1 (under Brownout) 1", "{first} 1"]
+    toggle(tab, "{first} 1")
+    expect rows(tab) == ["E2 Against {first}"]
+  })
+}
+
+test "long names are given whole on a phone, in the filter and the search" {
+  set_time_limit(2m)
+  play(() => {
+    team = three_rivals()
+    for end in ["1", "2"] {
+      parent = Title("{"w".repeat(119)}{end}")
+      team.draw("Software", [parent])
+      team.draw(parent, ["Sensor fault"])
+      team.bo.send(team.attaching("{parent}/Sensor fault", :against))
+    }
+
+    tab = team.evidence_tab()
+    tab.resize(390, 800)
+    expect offered(tab).size == 2 and not tab.overflows_horizontally(css("html, label, td"))
+    tab.press("escape")
+    expect searched(tab, "Sensor").size == 2
+    expect not tab.overflows_horizontally(css("dialog, [role=listbox], [role=option]"))
+  })
+}
+
 test "the filter stays with its cause while the tree is redrawn" {
   play(() => {
     team = three_rivals()

@@ -38,6 +38,10 @@ nav button { align-self: center }
 nav a:hover { color: var(--foreground) }
 nav a[aria-current] { border-color: var(--primary); color: var(--foreground) }
 
+/* A name wraps, since its end may be all that tells two branches apart. */
+.search :global([role=listbox]) { grid-auto-rows: max-content }
+.search :global([role=option]) { padding-block: 0.3rem; overflow-wrap: anywhere; white-space: normal }
+
 @media (width < 34rem) {
   nav { flex: 1 1 100%; justify-content: space-between; gap: 0.75rem }
   nav a :global(svg) { display: none }

@@ -67,7 +67,7 @@ pub view Case(id: Text, children: view()) at "/investigations/{id}" in Shell {
     children()
     if @is_searching {
       // Hiding a form cancels it. Without one, the page would warn that the typed text was lost.
-      <form on.submit={}>
+      <form class="search" on.submit={}>
         <shortcuts.Palette
           commands={commands.in_palette(@board)}
           on.run={

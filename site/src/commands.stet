@@ -5,6 +5,7 @@ import ../../share/board { Board }
 import ../../share/tree { Branch }
 import ./diagram
 import ./labels
+import ./naming { Names }
 
 pub type Go = search | section(Text) | branch(Branch)
 
@@ -22,8 +23,8 @@ pub fn with_keys() -> List<Command<Go>> {
 }
 
 pub fn in_palette(board: Board) -> List<Command<Go>> {
-  boxes = board.outlook().by_cause().values()
-  branches = boxes.map(box => Command { id: Go.branch(box.branch), label: box.branch.title })
+  (boxes, names) = (board.outlook().by_cause().values(), Names(board))
+  branches = boxes.map(box => Command { id: Go.branch(box.branch), label: names.of(box.branch.cause_id()) })
   branches + with_keys().filter(command => command.id != :search)
 }
 

@@ -5,6 +5,9 @@
   -webkit-line-clamp: 2;
 }
 
+/* A filter's choice wraps, since its end may be all that tells two branches apart. */
+main :global([popover] label) { overflow-wrap: anywhere }
+
 @media (width >= 48rem) {
   main :global(td) { padding-block: 0.55rem }
 }

@@ -1,12 +1,14 @@
 // All of an investigation's evidence, in a table to search and sort.
 import fields
 import locale
-import extra/data_table { DataTable }
+import extra/data_table { DataTable, Query }
 import ../../share/record { Stance }
 import ../../src/evidence { Exhibit }
+import ../../src/investigations
 import ./case_layout { Case }
 import ./exhibits { OtherBranches, StanceBadge }
 import ./labels
+import ./naming { Names }
 
 // A piece of evidence has a row for each of its branches. `stance` is in words, for the filter.
 data Row {
@@ -26,8 +28,8 @@ data Row {
 
 Row is fields.Fields
 
-fn row_for(exhibit: Exhibit) -> Row {
-  Exhibit { number, details, cause, old_title, cause_id, author, at, .. } = exhibit
+fn row_for(exhibit: Exhibit, names: Names) -> Row {
+  Exhibit { number, details, old_title, cause_id, author, at, .. } = exhibit
   stance = match exhibit.stance {
     none => "Withdrawal"
     some(_) if exhibit.is_withdrawn => "Withdrawn"
@@ -42,7 +44,7 @@ fn row_for(exhibit: Exhibit) -> Row {
     stance,
     finding: exhibits.headline(exhibit),
     details,
-    cause,
+    cause: names.of(cause_id),
     old_title,
     cause_id,
     other_branches: exhibit.other_branch_ids.size,
@@ -51,8 +53,22 @@ fn row_for(exhibit: Exhibit) -> Row {
   }
 }
 
+// The same query, with each value that's checked in the Cause filter put another way.
+fn with_causes(query: Query, restate: fn(Text) -> Text?) -> Query {
+  checked = query.filter_values("cause")
+  var restated = copy query
+  for it in checked { restated = restated.with_filter("cause", it, false) }
+  for it in checked.filter_map(restate) { restated = restated.with_filter("cause", it, true) }
+  Query { ..query, filter: restated.filter }
+}
+
 view EvidenceScreen(id: Text) at "/investigations/{id}/evidence" in Case {
   live found = await Server.evidence.list(id)
+  live board = await Server.investigations.standing(id)
+  live names = Names(@board)
+
+  // The table filters causes by name, but this has their ids, since redrawing can swap two names.
+  var query = Query {}
   live columns = [
     data_table.column("number", "No.", also_shows: ["code"]),
     data_table.column("stance", "Stance", filter: true, cell_class: "card-top"),
@@ -63,8 +79,15 @@ view EvidenceScreen(id: Text) at "/investigations/{id}/evidence" in Case {
     data_table.column("author", "From", filter: true),
     data_table.column("at", "Attached"),
   ]
-  live table =
-    data_table.table(@found.map(row_for), row => row.id, @columns, default_sort: "-number")
+  live rows = @found.map(exhibit => row_for(exhibit, @names))
+  live table = data_table.table(
+    @rows,
+    row => row.id,
+    @columns,
+    with_causes(@query, cause_id => @names.of(cause_id)),
+    default_sort: "-number",
+    on.query: @query = with_causes(value, name => @names.cause_called(name)),
+  )
 
   <main class="flow">
     <hgroup>

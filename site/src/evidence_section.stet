@@ -6,6 +6,7 @@ import ../../share/board { Board, Box }
 import ../../src/evidence { Exhibit }
 import ./exhibits { ExhibitCard, StanceChoices }
 import ./layout { Field, FormDialog, NotesField }
+import ./naming { Names }
 import ./reuse_dialog { ReuseDialog }
 
 // `seen_through` is the ruling's, if there is one.
@@ -129,6 +130,7 @@ view AttachDialog(id: Text, cause: Box, title: Seen<Text>, on.close) {
 
 view WithdrawDialog(id: Text, board: Board, exhibit: Exhibit, on.close) {
   live branch_ids = exhibits.branch_ids(exhibit)
+  live names = Names(board)
   live marked = board.rulings_in_limbs(@branch_ids)
 
   <FormDialog title="Withdraw E{exhibit.number}" on.close={on.close()}>
@@ -143,7 +145,7 @@ view WithdrawDialog(id: Text, board: Board, exhibit: Exhibit, on.close) {
         <div>
           <p>"This withdraws it from all of its branches:"</p>
           <ul class="branches">
-            for branch_id in @branch_ids { <li>{board.tree.title_of(branch_id)}</li> }
+            for branch_id in @branch_ids { <li>{@names.of(branch_id)}</li> }
           </ul>
         </div>
       }

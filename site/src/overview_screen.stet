@@ -6,6 +6,7 @@ import ../../share/ranking
 import ../../src/investigations
 import ./branch_tools { AddBranchForm }
 import ./labels { StatusIcon }
+import ./naming { Names }
 import ./progress_bar { ProgressBar }
 import ./ranking_section { RankingSection }
 import ./what_if
@@ -15,6 +16,7 @@ view OverviewScreen(id: Text) at "/investigations/{id}" in Workspace {
   live board = await Server.investigations.standing(id)
   live summary = await Server.investigations.summary(id)
   live outlook = @board.outlook(supposed: what_if.supposed(@board))
+  live names = Names(@board)
   live may_draw = @summary.allowed.has(:draw)
   live fault = @outlook.fault()
 
@@ -30,9 +32,9 @@ view OverviewScreen(id: Text) at "/investigations/{id}" in Workspace {
   if @may_draw {
     <AddBranchForm id={id} board={@board} parent={@fault.branch}/>
   }
-  <Waiting id={id} outlook={@outlook}/>
+  <Waiting id={id} outlook={@outlook} names={@names}/>
   if not @outlook.top.is_cause() {
-    <RankingSection id={id} outlook={@outlook}/>
+    <RankingSection id={id} outlook={@outlook} names={@names}/>
     <section class="stack">
       <h3>"All the causes"</h3><ProgressBar progress={@outlook.progress()}/>
     </section>
@@ -92,7 +94,7 @@ view Survivors(id: Text, outlook: Outlook) {
   }
 }
 
-view Waiting(id: Text, outlook: Outlook) {
+view Waiting(id: Text, outlook: Outlook, names: Names) {
   live causes = outlook.by_cause().values()
   live marked = @causes.filter(box => box.tally.needs_another_look())
   live unruled = @causes.filter(box => box.awaits_first_ruling())
@@ -105,7 +107,7 @@ view Waiting(id: Text, outlook: Outlook) {
           <li>
             <Icon name={if box.tally.verdict is none { icons.inbox } else { icons.flag }}/>
             <div>
-              <a href={labels.branch_address(id, box.branch)}>{box.branch.title}</a>
+              <a href={labels.branch_address(id, box.branch)}>{names.of(box.branch.cause_id())}</a>
               <small>{why_it_waits(box)}</small>
               <labels.OldTitle title={box.tally.old_title}/>
             </div>

@@ -2,9 +2,10 @@
 import ../../share/board { Outlook }
 import ../../share/ranking
 import ./labels
+import ./naming { Names }
 import ./what_if
 
-pub view RankingSection(id: Text, outlook: Outlook) {
+pub view RankingSection(id: Text, outlook: Outlook, names: Names) {
   live prospects = ranking.rank(outlook.top)
   live boxes = outlook.by_cause()
   live in_play = outlook.top.in_play().size
@@ -29,7 +30,7 @@ pub view RankingSection(id: Text, outlook: Outlook) {
           >
             <span class="place">{ranking.place(@prospects, prospect)}</span>
             <div class="cause">
-              <a href={labels.branch_address(id, box.branch)}>{box.branch.title}</a>
+              <a href={labels.branch_address(id, box.branch)}>{names.of(prospect.id)}</a>
               <div class="reach">
                 <span class="track">
                   <span style.width="{prospect.closes * 100 / @in_play}%"></span>
@@ -38,7 +39,7 @@ pub view RankingSection(id: Text, outlook: Outlook) {
               </div>
             </div>
             <span class="suppose">
-              <what_if.SupposeButton cause_id={prospect.id} title={box.branch.title}/>
+              <what_if.SupposeButton cause_id={prospect.id} title={names.of(prospect.id)}/>
             </span>
           </li>
         }
