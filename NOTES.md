@@ -89,7 +89,7 @@ Staff and admins look after accounts. That doesn't let them into any investigati
 
 ## Branches that have the same title
 - Where a title belongs to several branches, each also gives the explanations above its first place, as in "Sensor fault (under Brownout)". If those read alike too, they're numbered in the tree's order, as in "Sensor fault #2 (under Software)".
-- That goes for the Evidence screen's rows and filter, the ranking, "Waiting for the lead", the search and the form to withdraw, even if only one of them is in that list.
+- That goes for the Evidence screen's rows and filter, the ranking, a what-if's banner, "Waiting for the lead", the search and the form to withdraw, even if only one of them is in that list. The lists for picking a cause already give its places, so they only do it for one that's numbered.
 - A shared cause is one branch. Explanations count as branches, and so does the fault, which always goes by its title alone.
 - Titles that differ only in spare spaces count as the same. A branch is also numbered if its name would otherwise be another's title.
 

@@ -222,7 +222,11 @@ pub fn Model.name(self, branch: Branch) -> Text {
 
 fn Model.trail(self, branch: Branch) -> Text {
   parent = @above(branch) else return ""
-  if @depth(parent) > 1 { "{@trail(parent)} / {as_read(parent.title)}" } else { as_read(parent.title) }
+  if @depth(parent) > 1 {
+    "{@trail(parent)} / {as_read(parent.title)}"
+  } else {
+    as_read(parent.title)
+  }
 }
 
 // A page doesn't show spare spaces.

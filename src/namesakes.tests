@@ -87,6 +87,22 @@ test "two with one title under one explanation are numbered in the tree's order"
   })
 }
 
+test "those numbers are given in a what-if, and where a cause is picked" {
+  play(() => {
+    team = three_rivals()
+    _ = team.add_two_sensor_faults()
+    team.draw("Brownout", ["Sensor fault"])
+    team.bo.send(team.attaching("Patch", :against))
+    tab = team.bo.open_tab("/investigations/{team.id}")
+    tab.click("Suppose that {numbered(2)} is disproved")
+    expect tab.texts(css(".what-if button span")) == [numbered(2)]
+    tab.visit(team.address("Patch"))
+    tab.click("Use on another cause: E3")
+    tab.type("Find a cause", "Sensor")
+    expect tab.texts(css("[role=option] b")) == ["Sensor fault", numbered(1), numbered(2)]
+  })
+}
+
 test "a title that reads like another branch's name isn't taken for that branch" {
   play(() => {
     team = three_rivals()

@@ -24,7 +24,8 @@ pub fn with_keys() -> List<Command<Go>> {
 
 pub fn in_palette(board: Board) -> List<Command<Go>> {
   (boxes, names) = (board.outlook().by_cause().values(), Names(board))
-  branches = boxes.map(box => Command { id: Go.branch(box.branch), label: names.of(box.branch.cause_id()) })
+  branches =
+    boxes.map(box => Command { id: Go.branch(box.branch), label: names.of(box.branch.cause_id()) })
   branches + with_keys().filter(command => command.id != :search)
 }
 

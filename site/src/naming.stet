@@ -3,7 +3,11 @@
 import ../../share/board { Board }
 import ./labels
 
-pub type Names { by_cause: Map<Text, Text> = Map(), by_name: Map<Text, Text> = Map() }
+pub type Names {
+  by_cause: Map<Text, Text> = Map(),
+  by_name: Map<Text, Text> = Map(),
+  numbered: Set<Text> = Set(),
+}
   // No two branches go by the same name, whatever their titles are.
   claim every id, name in @by_cause {
     every other_id, other in @by_cause { id == other_id or name != other }
@@ -13,7 +17,9 @@ pub type Names { by_cause: Map<Text, Text> = Map(), by_name: Map<Text, Text> = M
 // A branch as it reads. `place` is its first, if it has to give that.
 data Listing { cause_id: Text, title: Text, place: Text? }
 
-fn Listing.reads_like(self, other: Listing) -> Bool { @title == other.title and @place == other.place }
+fn Listing.reads_like(self, other: Listing) -> Bool {
+  @title == other.title and @place == other.place
+}
 
 pub fn Names.new(board: Board) -> Names {
   // Bare titles go first, since one might read like the name that another branch would be given.
@@ -54,6 +60,7 @@ fn Names.add(edit self, listing: Listing, least: Int) {
     if not @by_name.has(name) {
       @by_cause[listing.cause_id] = name
       @by_name[name] = listing.cause_id
+      if number > 0 { @numbered.add(listing.cause_id) }
       return
     }
 
@@ -64,3 +71,5 @@ fn Names.add(edit self, listing: Listing, least: Int) {
 pub fn Names.of(self, cause_id: Str) -> Text { @by_cause.get(cause_id) else "A removed branch" }
 
 pub fn Names.cause_called(self, name: Str) -> Text? { @by_name.get(name) }
+
+pub fn Names.is_numbered(self, cause_id: Str) -> Bool { @numbered.has(cause_id) }

@@ -1,6 +1,7 @@
 // Lets anyone see the tree as it would be if some causes were disproved. Nothing here is saved.
 import icons { Icon }
 import ../../share/board { Board }
+import ./naming { Names }
 
 var chosen = List<Text>()
 
@@ -38,11 +39,12 @@ pub view Banner(board: Board) {
   live ids = supposed(board)
 
   if not @ids.is_empty() {
+    names = Names(board)
     <div class="what-if" role="status">
       <Icon name={icons.flask_conical}/>
       <p><b>"What if these were disproved? "</b>"Only you see this, and nothing is saved."</p>
       for id in @ids {
-        title = board.tree.title_of(id)
+        title = names.of(id)
         <button
           class="small"
           aria-label="Stop supposing {title}"
