@@ -1,0 +1,66 @@
+// A page ends where its content does. These go by where the browser has drawn things.
+import calls { Seen }
+import test_tabs { BrowserTab, css }
+import server/scenarios { TestClient }
+import ../share/texts { Title }
+import ./conclusion
+import ./crews { Crew, three_rivals }
+import ./main { play }
+
+with scenarios, test_tabs
+
+// It has 74 boxes, and the last is "8.7".
+fn long_tree() -> Crew {
+  team = three_rivals()
+  for i in 1..=8 {
+    team.draw("Reset", ["{i}"])
+    team.draw("{i}", List.filled_by(7, j => Title("{i}.{j + 1}")))
+  }
+
+  team
+}
+
+fn Crew.conclude(self) {
+  @ann.send(Server.conclusion.conclude(@id, Seen.of(@summary().revision), "Done"))
+}
+
+fn open(person: TestClient, address: Str, width: Int, height: Int) -> BrowserTab {
+  tab = person.open_tab("/")
+  tab.resize(width, height)
+  tab.visit(address)
+  tab
+}
+
+// The first turn takes what's under the pointer to its end, and the next moves the page.
+fn wheel_to_the_end(tab: BrowserTab, over: Str) {
+  for _ in 0..2 { tab.scroll_by(css(over), 0.0, 100_000.0) }
+}
+
+fn bottom(tab: BrowserTab, target: Str) -> F64 {
+  box = tab.bounding_box(target)
+  box.y + box.height
+}
+
+test "the wheel stops at a long outline's last row, for those who can't draw too" {
+  set_time_limit(2m)
+  play(() => {
+    team = long_tree()
+    (person, is_concluded) = each((copy team.bo, false), (copy team.ann, true))
+    if is_concluded { team.conclude() }
+    tab = open(person, "/investigations/{team.id}", 1400, 900)
+    tab.click("Outline")
+    wheel_to_the_end(tab, ".outline")
+    expect tab.bounding_box(css("h1")).y >= 0.0
+    expect 800.0 < bottom(tab, css(".line .title", text: "8.7")) <= 900.0
+  })
+}
+
+test "on a phone, the page ends with the open cause's details" {
+  set_time_limit(2m)
+  play(() => {
+    team = long_tree()
+    tab = open(team.bo, team.address("Patch"), 390, 800)
+    wheel_to_the_end(tab, ".details")
+    expect (bottom(tab, css(".details")) - 800.0).abs() < 1.0
+  })
+}
