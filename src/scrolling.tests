@@ -64,3 +64,33 @@ test "on a phone, the page ends with the open cause's details" {
     expect (bottom(tab, css(".details")) - 800.0).abs() < 1.0
   })
 }
+
+test "no screen can be scrolled past the app's end, whoever looks and however long its lists are" {
+  set_time_limit(3m)
+  play(() => {
+    team = long_tree()
+    for _ in 0..30 { team.bo.send(team.attaching("Patch", :against)) }
+    person = each(copy team.ann, copy team.cy)
+    (width, height) = each((1400, 900), (390, 800))
+    overview = "/investigations/{team.id}"
+    tab = open(person, overview, width, height)
+    for address in [overview, team.address("Patch"), team.address("Reset")] {
+      for form in ["Diagram", "Outline"] {
+        tab.visit(address)
+        tab.click(form)
+        expect ends_with_the_app(tab, height)
+      }
+    }
+
+    for section in ["evidence", "history", "report", "team"] {
+      tab.visit("{overview}/{section}")
+      expect ends_with_the_app(tab, height)
+    }
+  })
+}
+
+fn ends_with_the_app(tab: BrowserTab, height: Int) -> Bool {
+  tab.scroll_by(css("h1"), 0.0, 100_000.0)
+  (bottom(tab, css(".shell")) - F64(height)).abs() < 1.0
+    and not tab.overflows_horizontally(css("html"))
+}
