@@ -72,6 +72,7 @@ Staff and admins look after accounts. That doesn't let them into any investigati
 - However a branch is selected, even if it already was, the diagram keeps its zoom and moves the box as near its middle as the picture's edges allow. A box that's too large for the pane has its middle shown. Nothing moves if the box is already wholly in sight, or if "Survivors only" hides it.
 - When the diagram opens, its boxes are laid out again or its pane changes size, the selected box is kept in sight, unless the person has dragged or zoomed since selecting it. If no box would be in sight, the nearest is brought in. If the tree has shrunk, the zoom comes down to the most that it now allows.
 - On a phone, the tree stays above an open branch's details. The outline is shorter then, to leave room for them.
+- No screen scrolls on past its content, whoever is looking. A long outline stops at its last row.
 - The worked example is an ordinary investigation, in the name of whoever opens it. No investigation can be deleted, but a concluded one goes to the end of the list.
 
 ## Shared causes

@@ -9,15 +9,12 @@ import ./main { play }
 
 with scenarios, test_tabs
 
-// It has 74 boxes, and the last is "8.7".
-fn long_tree() -> Crew {
-  team = three_rivals()
+// That makes 74 boxes, and the last is "8.7".
+fn Crew.lengthen(self) {
   for i in 1..=8 {
-    team.draw("Reset", ["{i}"])
-    team.draw("{i}", List.filled_by(7, j => Title("{i}.{j + 1}")))
+    @draw("Reset", ["{i}"])
+    @draw("{i}", List.filled_by(7, j => Title("{i}.{j + 1}")))
   }
-
-  team
 }
 
 fn Crew.conclude(self) {
@@ -44,7 +41,8 @@ fn bottom(tab: BrowserTab, target: Str) -> F64 {
 test "the wheel stops at a long outline's last row, for those who can't draw too" {
   set_time_limit(2m)
   play(() => {
-    team = long_tree()
+    team = three_rivals()
+    team.lengthen()
     (person, is_concluded) = each((copy team.bo, false), (copy team.ann, true))
     if is_concluded { team.conclude() }
     tab = open(person, "/investigations/{team.id}", 1400, 900)
@@ -55,20 +53,25 @@ test "the wheel stops at a long outline's last row, for those who can't draw too
   })
 }
 
-test "on a phone, the page ends with the open cause's details" {
+test "on a phone, the page ends with the open cause's details and the usual margin" {
   set_time_limit(2m)
   play(() => {
-    team = long_tree()
+    team = three_rivals()
     tab = open(team.bo, team.address("Patch"), 390, 800)
     wheel_to_the_end(tab, ".details")
-    expect (bottom(tab, css(".details")) - 800.0).abs() < 1.0
+    usual = bottom(tab, css(".details"))
+    team.lengthen()
+    tab.reload()
+    wheel_to_the_end(tab, ".details")
+    expect bottom(tab, css(".details")) == usual and usual > 740.0
   })
 }
 
 test "no screen can be scrolled past the app's end, whoever looks and however long its lists are" {
   set_time_limit(3m)
   play(() => {
-    team = long_tree()
+    team = three_rivals()
+    team.lengthen()
     for _ in 0..30 { team.bo.send(team.attaching("Patch", :against)) }
     person = each(copy team.ann, copy team.cy)
     (width, height) = each((1400, 900), (390, 800))

@@ -1,4 +1,5 @@
-.outline { flex: 1 1 auto; min-height: 0; padding: 0.5rem }
+/* Unless it's positioned, its rows' words for screen readers escape it, and lengthen the page. */
+.outline { position: relative; flex: 1 1 auto; min-height: 0; padding: 0.5rem }
 .hint { margin: 0; padding: 0.5rem 1rem; font-size: 0.8rem }
 
 .line { display: flex; align-items: center; gap: 0.5rem; min-width: 0; padding-block: 0.25rem }
