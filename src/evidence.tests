@@ -169,7 +169,7 @@ test "the table lists all the evidence, and finds it by its number or its words"
     expect tab.texts(css("tbody td:nth-child(-n+5)")).chunks(5).map(row => row.join(" | ")) == [
       "E3 | Withdrawal | Withdraws E1: Wrong day | Power | Bo",
       "E2 | For | Retries spiked | Bus storm | Ann",
-      "E1 | Withdrawn | The bus held 28 V | Power | Bo",
+      "E1 | Against Withdrawn | The bus held 28 V | Power | Bo",
     ]
 
     tab.type("Search", each("E2", "spiked"))

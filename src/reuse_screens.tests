@@ -118,10 +118,31 @@ test "withdrawing it from one cause withdraws it from all, on a form that names 
 
     tab.click("Evidence")
     expect tab.texts(css("tbody td:nth-child(-n+2)")).chunks(2).map(row => row.join(" "))
-      == ["E3 Withdrawal", "E3 Withdrawal", "E1 Withdrawn", "E1 Withdrawn"]
+      == ["E3 Withdrawal", "E3 Withdrawal", "E1 For Withdrawn", "E1 Against Withdrawn"]
     tab.click("Report")
     expect tab.texts(css(".finding .number")) == ["E1", "E3", "E1", "E3"]
     expect tab.texts(css(".is-withdrawn .number")) == ["E1", "E1"]
+  })
+}
+
+test "a withdrawn finding's rows say which way it pointed, but are only found under Withdrawn" {
+  play(() => {
+    team = used_on_the_heater()
+    team.bo.send(team.withdrawal(1))
+    team.bo.send(team.attaching("Patch", :against))
+    tab = team.cy.open_tab("/investigations/{team.id}/evidence")
+    tab.click("Filter by Stance")
+    expect tab.texts(css("label:has([type=checkbox])"))
+      == ["Against 1", "Withdrawal 2", "Withdrawn 2"]
+    tab.click(css("label", showing: "Against"))
+    expect tab.texts(css(".row-link")) == ["E4"] and tab.count(css("del")) == 0
+    for stance in ["Against", "Withdrawn"] { tab.click(css("label", showing: stance)) }
+    expect tab.texts(css("tbody td:is(:nth-child(-n+2), :nth-child(4))")) == [
+      "E1", "For Withdrawn", "Heater on {on_one_more}",
+      "E1", "Against Withdrawn", "Cold bay {on_one_more}",
+    ]
+
+    expect tab.count(css("del")) == 2
   })
 }
 
