@@ -1,10 +1,13 @@
 // What the page shows of a finding that's on several causes. Each figure here was worked out by
 // hand.
 import calls { Edit }
+import random
 import test_tabs { BrowserTab, css }
 import server/scenarios { kill, start, wait }
+import ../share/plain_model { Model }
+import ../share/record { Stance }
 import ../share/texts { Title }
-import ./crews { Crew, places, used_on_the_heater, warm_bay }
+import ./crews { Crew, places, three_rivals, used_on_the_heater, warm_bay }
 import ./drawing { Wording }
 import ./evidence
 import ./main { play }
@@ -262,5 +265,64 @@ test "a finding is used once, on the cause that was picked last, whatever the ne
     expect team.cy.send(Server.evidence.list(team.id)).map(it => it.cause)
       == ["Heater on", "Cold bay"]
     expect tab.count(css("dialog")) == 0
+  })
+}
+
+// What a screen should say of each finding on `cause`.
+fn Model.badges_on(self, cause: Str) -> List<Text> {
+  findings = @entries.filter(it => it.stance is not none and it.branch_ids.has(cause))
+  findings
+    .map(it => {
+      stance = if it.stance == :against { "Against" } else { "For" }
+      "E{it.number} {stance}{if it.is_withdrawn { " Withdrawn" } else { "" }}"
+    })
+    .sorted()
+}
+
+// The number and the badges of each finding in `rows`. They're sorted, since screens differ in
+// order.
+fn badges(tab: BrowserTab, rows: Str) -> List<Text> {
+  var found = List<Text>()
+  for it in tab.texts(css("{rows} :is(.number:not(td), .row-link, .badge)")) {
+    if it.starts_with("E") { found.push(it) } else { found[found.size - 1] += " {it}" }
+  }
+
+  found.filter(it => not it.ends_with("Withdrawal")).sorted()
+}
+
+test "wherever any finding is shown, it says which way it points there, and if it's withdrawn" {
+  set_time_limit(2m)
+  seed = each(0..4)
+  play(() => {
+    (team, causes) = (three_rivals(), ["Heater on", "Cold bay", "Patch"])
+    var rng = random.new(seed), model = Model { branches: [] }
+    for step in 0..16 {
+      (cause, stance) = (causes[rng.below(3)], Stance.all[rng.below(2)])
+      number = 1 + rng.below(step + 1)
+      if step % 4 == 3 and model.may_withdraw(number) {
+        team.bo.send(team.withdrawal(number))
+        model.withdraw(number)
+      } else if model.may_reuse(number, cause) {
+        team.bo.send(team.reusing(number, cause, stance))
+        model.reuse(number, cause, stance)
+      } else {
+        team.bo.send(team.attaching(cause, stance))
+        model.attach(cause, stance)
+      }
+    }
+
+    for cause in causes {
+      tab = team.ann.open_tab(team.address(cause))
+      expect badges(tab, ".exhibit") == model.badges_on(cause)
+      tab.click("Make a ruling")
+      expect badges(tab, "dialog .exhibit") == model.badges_on(cause)
+      tab.click("Cancel")
+      tab.click("Evidence")
+      tab.click("Filter by Cause")
+      tab.click(css("label", showing: cause))
+      expect badges(tab, "tbody") == model.badges_on(cause)
+      tab.click("Report")
+      expect badges(tab, ".exhibit") == causes.flat_map(it => model.badges_on(it)).sorted()
+    }
   })
 }
