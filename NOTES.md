@@ -51,6 +51,7 @@ Staff and admins look after accounts. That doesn't let them into any investigati
 - A tree has up to 300 boxes, and 10 levels under the fault. A branch with nothing under it is a cause, and the fault itself never is.
 - An investigation takes no finding beyond E2000, and up to 2,000 rulings, so that it can always be opened. Evidence can still be withdrawn after that, but a mark can't be cleared once the rulings are used up.
 - Evidence is numbered E1, E2 and so on within an investigation. Its author can withdraw it, with a reason. It's then struck out and no longer counted, and the withdrawal gets a number of its own.
+- A withdrawn finding still says which way it pointed, on the Evidence screen too. That screen's filter by stance finds it under "Withdrawn" alone.
 - Every ruling has a reason. A later ruling replaces an earlier one, which stays in the record.
 - Giving a cause branches makes it an explanation, and its evidence stays there, where it can still be withdrawn. That's refused while it's shared, ruled out, confirmed or marked for another look. Its old ruling only counts if it becomes a cause again.
 - A cause's screen and its form for ruling show all the evidence that bears on it, and name the broader branch that a piece is on. An explanation's screen shows only its own, and the report gives each piece just under the branches that it's on.

@@ -5,6 +5,8 @@
   -webkit-line-clamp: 2;
 }
 
+.stances { display: inline-flex; flex-wrap: wrap; gap: 0.25rem }
+
 /* A filter's choice wraps, since its end may be all that tells two branches apart. */
 main :global([popover] label) { overflow-wrap: anywhere }
 

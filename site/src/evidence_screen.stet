@@ -10,12 +10,14 @@ import ./exhibits { OtherBranches, StanceBadge }
 import ./labels
 import ./naming { Names }
 
-// A piece of evidence has a row for each of its branches. `stance` is in words, for the filter.
+// A piece of evidence has a row for each of its branches. `stance` is what the filter finds it
+// under, which for a withdrawn finding isn't the way that it `points`.
 data Row {
   id: Text,
   number: Int,
   code: Text,
   stance: Text,
+  points: Stance?,
   finding: Text,
   details: Text,
   cause: Text,
@@ -42,6 +44,7 @@ fn row_for(exhibit: Exhibit, names: Names) -> Row {
     number,
     code: "E{number}",
     stance,
+    points: exhibit.stance,
     finding: exhibits.headline(exhibit),
     details,
     cause: names.of(cause_id),
@@ -100,7 +103,7 @@ view EvidenceScreen(id: Text) at "/investigations/{id}/evidence" in Case {
           "number" => <a class="row-link" href={labels.cause_address(id, row.cause_id)}>
             {row.code}
           </a>
-          "stance" => <StanceCell words={row.stance}/>
+          "stance" => <StanceCell row={row}/>
           "finding" => <div>
             if row.stance == "Withdrawn" { <del>{row.finding}</del> } else { {row.finding} }
             <small class="details muted">{row.details}</small>
@@ -118,10 +121,9 @@ view EvidenceScreen(id: Text) at "/investigations/{id}/evidence" in Case {
   </main>
 }
 
-view StanceCell(words: Str) {
-  match words {
-    "For" => <StanceBadge stance={Stance.in_favor}/>
-    "Against" => <StanceBadge stance={Stance.against}/>
-    else => <span class="badge">{words}</span>
-  }
+view StanceCell(row: Row) {
+  <div class="stances">
+    if row.points is not none { <StanceBadge stance={row.points}/> }
+    if row.stance is "Withdrawn" | "Withdrawal" { <span class="badge">{row.stance}</span> }
+  </div>
 }
