@@ -17,6 +17,7 @@ Open http://127.0.0.1:8081 and create an account. With no mail settings, the cod
 ### What the team is shown
 These hold for a tree of any shape. share/board_meaning.stet has the exact words.
 - The page is sent the saved tree, and each cause's latest ruling. If the cause has been reworded since, that comes with the title that it was made under.
+- A listed ruling is said to have changed notes just when its cause's notes differ from those that it was saved with. An older one that was saved without them never is.
 - A cause's for and against count the findings that were attached to it or used on it, by which way they point there. Withdrawn ones aren't counted.
 - A ruling is marked just when there's evidence that's newer than the newest the lead had seen, on its cause or on an explanation above any of its places. A use counts as evidence, and so does a withdrawal, on every branch that its finding is on. Older evidence that a move or a sharing brings to a kept-open cause doesn't mark it.
 - A finding is struck out just if it's been withdrawn. If a list gives it for several causes, it has the same words, link, file, author and date for each.
@@ -24,6 +25,7 @@ These hold for a tree of any shape. share/board_meaning.stet has the exact words
 - An undecided box "no longer matters" just when something above it has fallen. It's then "In doubt" just when it would be in play if every marked ruling were open.
 - All the boxes of a shared cause have the same ruling, mark and counts. A box says "Shared" just when its cause has another, and "No longer matters here" just when it no longer matters but another is in play.
 - The ranking has each undecided cause that's in play at any place, once. Its figure is the number of boxes that would leave play if it were ruled out everywhere. The largest come first, and ties are in the tree's order.
+- No two branches are given the same name for lists such as the ranking and the Evidence screen's filter, whatever their titles are.
 
 The boxes and the ranking follow those rules during a what-if too. These three are only about the real rulings:
 - If the rulings are right, nothing true is shown as ruled out, and nothing false as confirmed.
@@ -34,6 +36,7 @@ The proofs stop at the values that the page is handed, and don't say that workin
 - That each screen draws those values, including the warnings.
 - Which evidence a screen lists, which way it's shown to point, and its other branches.
 - The old titles in the lists of evidence and of rulings.
+- That every branch gets a name, what that says, and that filtering by it lists only that cause's evidence.
 - The totals, the list of survivors, the number of unseen entries, the order of the boxes, and which causes share a place in the ranking.
 - What the forms and the history say, and which box a link leads to.
 
@@ -42,7 +45,8 @@ These hold for every change, including any kind that's added later (src/rules.st
 - Only the lead makes rulings, draws the tree, chooses the team, concludes and reopens, and she stays on the team. Anyone else can leave it. An engineer can take over once staff have recorded her as disabled, even if he's the one who did.
 - Only the lead and the engineers attach evidence, each in their own name. Only a finding's author withdraws it, or uses it on another cause.
 - Findings, their uses and rulings are only added to causes. A use has no words of its own, and can't be withdrawn alone. A finding isn't used if it was already withdrawn, or already on that cause.
-- Evidence, its files, rulings and the history are never changed or erased. Evidence and rulings are numbered in order, and saved with the title that their branch then has.
+- Evidence, its files, rulings and the history are never changed or erased. Evidence and rulings are numbered in order, and saved with the title that their branch then has. A ruling is saved with its cause's notes too.
+- When a branch's notes are replaced, the fault's included, the history quotes the whole of the old ones. Removing a branch doesn't keep its notes.
 - Redrawing, which includes sharing, never takes the last place from a branch that has evidence or a ruling. A cause that's ruled out, confirmed or marked gets no branches, and the same evidence bears on it afterward, so no redrawing clears its mark. It can still be reworded, and keeps its ruling.
 - No ruling can claim to have seen evidence that hasn't arrived, so whatever arrives later counts as unseen.
 - No finding or use is added beyond E2000, and no ruling beyond the 2,000th.
@@ -82,6 +86,9 @@ Everything that the page draws, and that the allowed things work at all.
 - src/rewording.tests reads the old title wherever a finding or a ruling is shown, after six random series of rewordings.
 - src/sharing.tests and src/places.tests have set cases for shared causes, on the server and on every screen.
 - src/reuse.tests and src/reuse_screens.tests have those for a finding that's used on other causes.
+- src/notes.tests has set cases for notes that change under a ruling, and src/whole_story.tests edits them at random.
+- src/namesakes.tests reads the names of branches that have the same title, and tries the Cause filter, on set trees and on eight random ones.
+- src/report.tests reads a tree back from the report's indents, at a desk, on a phone and with the print styles. src/scrolling.tests scrolls each screen of a long investigation to its end.
 - src/state.tests breaks each rule on purpose.
 - That the diagram brings a selected box into sight, and never moves to where there's no box, is tested by measuring the boxes in the browser, on set trees and on eight random ones of up to 300 boxes.
 - test/largest_tree.py, test/most_shared.py, test/most_used.py and test/longest_record.py run the largest tree, the most places, the most uses, and the most findings and rulings through the built server. slow/fullest_investigation.py reaches every limit at once, with the longest texts, on one cause, above every cause, with causes shared at every level, and with findings used on every cause. It takes minutes, so run it by hand when a limit changes. The page hasn't been tried with that much.

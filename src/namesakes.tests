@@ -158,6 +158,22 @@ test "the filter stays with its cause while the tree is redrawn" {
   })
 }
 
+test "a filtered cause's rows can be paged through, and Reset brings back the rest" {
+  play(() => {
+    team = three_rivals()
+    _ = team.add_two_sensor_faults()
+    for _ in 0..25 { team.bo.send(team.attaching("Sensor fault", :in_favor)) }
+    tab = team.evidence_tab()
+    _ = offered(tab)
+    toggle(tab, "{numbered(1)} 26")
+    tab.press("escape")
+    tab.click("Next page")
+    expect rows(tab) == ["E2 Against {numbered(1)}"]
+    tab.click(css("button", text: "Reset"))
+    expect tab.is_visible("1–25 of 27")
+  })
+}
+
 // Some of these read alike, and so do some of the trails that they make.
 const titles: List<Title> = ["Fuse", "Fuse", " Fuse ", "fuse", "Fuse / Fuse", "Reset"]
 
