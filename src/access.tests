@@ -7,14 +7,15 @@ import server/two_worlds
 import ../share/texts { Reason, Sentence, Title }
 import ./account { joined, signed_in }
 import ./conclusion
-import ./crews { crew_with_tree }
 import ./drawing { Wording }
 import ./evidence
 import ./investigations
 import ./main { play }
 import ./people { invited }
 import ./rulings { Question }
+import ./starting_trees { crew_with_tree }
 import ./team
+import ./crews
 
 // This fails if a user can see or change what's another's, or use what's only for staff. It finds
 // each export by itself.
@@ -35,7 +36,7 @@ type Parting = leaves | is_removed | is_disabled
 test "a lead who has gone can't conclude, reopen, add anyone or step back in" with scenarios {
   play(() => {
     (crew, admin, di, ed) = (crews.crew(), signed_in("admin"), joined("Di"), joined("Ed"))
-    (id, ann, bo) = (copy crew.id, crew.person("Ann"), crew.person("Bo"))
+    (id, ann, bo) = (copy crew.id, crew.person_id("Ann"), crew.person_id("Bo"))
     other_id = ed.send(Server.investigations.open("Stall"))
     ed.send(Server.team.add(other_id, ["ann@example.com", "di@example.com"], :observer))
     crew.ann.send(Server.team.hand_over(id, bo))
@@ -97,7 +98,7 @@ test "nobody outside the team can tell who is on it, or who leads it" with scena
   secret = each("joins", "goes", "leads")
   two_worlds.run(play, worlds => {
     (crew, mal, _) = (crews.crew(), joined("Mal"), joined("Di"))
-    (id, bo) = (copy crew.id, crew.person("Bo"))
+    (id, bo) = (copy crew.id, crew.person_id("Bo"))
     change = match secret {
       "joins" => Server.team.add(id, ["di@example.com"], :engineer)
       "goes" => Server.team.remove(id, bo)

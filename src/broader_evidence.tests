@@ -139,7 +139,7 @@ test "a move is refused just if it changes the evidence behind a decided cause"
     expect team.tree() == drawn
     expect team.cy.send(Server.investigations.summary(team.id)).revision == revision
 
-    (id, parent, before) = (team.branch("Regulator"), team.branch("Power"), team.branch("Battery"))
+    (id, parent, before) = (team.box_id("Regulator"), team.box_id("Power"), team.box_id("Battery"))
     team.ann.send(Server.drawing.move(team.id, Move { id, parent, before }))
     expect team.tree().under(parent).map(it => it.id) == [id, before]
     team.draw("Reset", ["Hardware"])
@@ -189,7 +189,7 @@ test "the outline tells the lead why a move is refused" with scenarios, test_tab
     tab.click("Outline")
     tab.press_in(css("[role=tree]"), "alt+shift+left")
     expect tab.screen().contains(refusal("Regulator"))
-    expect team.tree().under(team.branch("Power")).size == 2
+    expect team.tree().under(team.box_id("Power")).size == 2
   })
 }
 
@@ -233,7 +233,7 @@ test "after any move, a ruling from an older screen is saved just if the same ev
     team.draw("Reset", ["Clock"])
     (cause, moved) = each(("Software", "Software"), ("Fuse", "Fuse"), ("Fuse", "Regulator"))
     team.bo.send(team.attaching(cause, :against))
-    listing = Server.evidence.list(team.id, team.branch(cause))
+    listing = Server.evidence.list(team.id, team.box_id(cause))
     (shown, ruling) = (team.ann.send(listing), team.ruling(cause, :ruled_out))
     team.ann.send(team.moving(moved, each("Reset", "Power", "Battery", "Clock")))
     if team.ann.send(listing) == shown {

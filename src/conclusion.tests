@@ -2,10 +2,11 @@ import calls { ExportCall }
 import tasks
 import test_tabs { css }
 import server/scenarios { wait }
-import ./crews { Crew, crew_with_tree }
+import ./crews { Crew }
 import ./evidence
 import ./investigations
 import ./main { play }
+import ./starting_trees { crew_with_tree }
 
 fn Crew.revision(self) -> Seen<Int> {
   Seen.of(@cy.send(Server.investigations.summary(@id)).revision)

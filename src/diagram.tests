@@ -242,7 +242,7 @@ test "a box is still in sight after most of the tree has gone" {
     team = crew()
     team.draw("Reset", ["Small", "Large"])
     team.draw("Large", List.filled_by(80, i => Title("Cause {i + 1}")))
-    team.ann.send(Server.drawing.set_gate(team.id, team.branch("Large"), :needs_all))
+    team.ann.send(Server.drawing.set_gate(team.id, team.box_id("Large"), :needs_all))
     tab = team.open(team.overview())
     tab.click("Survivors only")
     match each(0, 1, 2) {
@@ -299,7 +299,7 @@ const seeds = 8
 // Hangs chains of any length under any box, each with a fan of causes at its end.
 fn Crew.grow(self, edit rng: Rng) {
   size = min(10 + rng.below(350), max_branches)
-  var drawn: List<(Text, Int)> = [(@branch("Reset"), 0)]
+  var drawn: List<(Text, Int)> = [(@box_id("Reset"), 0)]
   while drawn.size < size {
     (top, top_depth) = copy drawn[if rng.below(2) == 0 { 0 } else { rng.below(drawn.size) }]
     if top_depth == max_depth { continue }

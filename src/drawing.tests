@@ -2,8 +2,9 @@ import test_tabs { css }
 import server/scenarios { wait }
 import ../share/record { Stance }
 import ./account { joined }
-import ./crews { Crew, crew, crew_with_tree }
+import ./crews { Crew, crew }
 import ./main { play }
+import ./starting_trees { crew_with_tree }
 
 fn Crew.outline(self) -> Text {
   drawn = @tree()
@@ -24,7 +25,7 @@ test "the lead moves and removes a branch with all that's under it" with scenari
 test "only the lead draws the tree" with scenarios {
   play(() => {
     (team, stranger) = (crew_with_tree(), joined("Mal"))
-    (id, power, before) = (copy team.id, team.branch("Power"), team.tree())
+    (id, power, before) = (copy team.id, team.box_id("Power"), team.tree())
     rewording = Edit.of(Wording { title: "Power", notes: "" }, Wording { title: "Heat", notes: "" })
     for person in [team.bo, team.cy, stranger] {
       expect person.send(Server.drawing.add(id, power, "Short")) fails _
@@ -46,11 +47,11 @@ test "a change that wouldn't leave a tree is refused" with scenarios {
     expect team.ann.send(team.moving(each("Overrun", "Reset"), "Bus storm")) fails e
       and e.message == "A branch can't go inside itself."
     expect team.ann.send(team.removal("Reset")) fails e and e.message.contains("The fault itself")
-    to_top = Move { id: team.branch("Power"), parent: none, before: none }
+    to_top = Move { id: team.box_id("Power"), parent: none, before: none }
     expect team.ann.send(Server.drawing.move(team.id, to_top)) fails e
       and e.message.contains("under the fault")
 
-    var tip = team.branch("Power")
+    var tip = team.box_id("Power")
     for _ in 2..=10 {
       tip = team.ann.send(Server.drawing.add(team.id, tip, "Deeper"))
     }
@@ -64,7 +65,7 @@ test "a screen that's behind can't remove what it hasn't shown, or add to what h
     with scenarios {
   play(() => {
     team = crew_with_tree()
-    (removal, power) = (team.removal("Power"), team.branch("Power"))
+    (removal, power) = (team.removal("Power"), team.box_id("Power"))
     team.draw("Power", ["Short"])
     expect team.ann.send(removal) fails e and e.code == "changed_elsewhere"
     team.ann.send(team.removal("Power"))

@@ -2,9 +2,10 @@ import tasks
 import test_tabs { BrowserTab, css }
 import server/scenarios { wait }
 import ./account { joined }
-import ./crews { Crew, crew_with_tree }
+import ./crews { Crew }
 import ./investigations
 import ./main { play }
+import ./starting_trees { crew_with_tree }
 
 fn Crew.exhibits(self) -> List<Exhibit> { @cy.send(Server.evidence.list(@id)) }
 
@@ -20,7 +21,7 @@ test "the lead and engineers attach evidence, and the whole team reads it" with 
 
     expect team.exhibits().map(it => "E{it.number} {it.cause}, {it.author}: {it.summary}")
       == ["E2 Bus storm, Ann: Retries spiked", "E1 Power, Bo: The bus held 28 V"]
-    expect team.cy.send(Server.evidence.list(team.id, team.branch("Power"))).map(it => it.number)
+    expect team.cy.send(Server.evidence.list(team.id, team.box_id("Power"))).map(it => it.number)
       == [1]
   })
 }
@@ -34,7 +35,7 @@ test "evidence only goes on a cause, as its author saw it" with scenarios {
     }
 
     reworded =
-      Server.evidence.attach(team.id, team.branch("Power"), Seen.of("No power"), :against, "28 V")
+      Server.evidence.attach(team.id, team.box_id("Power"), Seen.of("No power"), :against, "28 V")
     expect team.bo.send(reworded) fails e and e.code == "changed_elsewhere"
     expect team.exhibits().is_empty()
   })

@@ -2,9 +2,10 @@ import calls { Seen }
 import test_tabs { css }
 import server/scenarios { anonymous, kill, start }
 import ./account { joined }
-import ./crews { crew_with_tree, plot }
+import ./crews { plot }
 import ./evidence
 import ./main { play }
+import ./starting_trees { crew_with_tree }
 import ./team
 
 test "a file that comes with evidence is kept, and only the team can fetch it" with scenarios {
@@ -19,7 +20,7 @@ test "a file that comes with evidence is kept, and only the team can fetch it" w
     team.bo.send(
       Server.evidence.attach(
         team.id,
-        team.branch("Power"),
+        team.box_id("Power"),
         Seen.of("Power"),
         :against,
         "It held",
@@ -34,7 +35,7 @@ test "a file that comes with evidence is kept, and only the team can fetch it" w
     expect stranger.get("/files/{team.id}/1").status() == 404
     expect anonymous().get("/files/{team.id}/1").status() == 401
 
-    team.ann.send(Server.team.remove(team.id, team.person("Bo")))
+    team.ann.send(Server.team.remove(team.id, team.person_id("Bo")))
     expect team.bo.get("/files/{team.id}/1").status() == 404
   })
 }
@@ -60,7 +61,7 @@ test "a plot is shown with its evidence" with scenarios, test_tabs {
     team.bo.send(
       Server.evidence.attach(
         team.id,
-        team.branch("Power"),
+        team.box_id("Power"),
         Seen.of("Power"),
         :in_favor,
         "A dip",

@@ -1,9 +1,10 @@
 import test_tabs { css }
 import server/scenarios
-import ./crews { Crew, crew, crew_with_tree }
+import ./crews { Crew, crew }
 import ./drawing
 import ./evidence
 import ./main { play }
+import ./starting_trees { crew_with_tree }
 import ./team
 
 fn Crew.latest(self, count: Int) -> List<Text> {
@@ -18,12 +19,12 @@ test "the history says who did what, and what fell or came back" with scenarios 
     team.rule("No guard", :ruled_out)
     team.bo.send(Server.evidence.withdraw(team.id, 1, "Wrong build"))
     for _ in 0..2 {
-      team.ann.send(Server.drawing.set_gate(team.id, team.branch("Overrun"), :needs_one))
+      team.ann.send(Server.drawing.set_gate(team.id, team.box_id("Overrun"), :needs_one))
     }
 
     team.ann.send(team.removal("Late task"))
     team.ann.send(team.moving("Power", "Overrun"))
-    team.ann.send(Server.team.hand_over(team.id, team.person("Bo")))
+    team.ann.send(Server.team.hand_over(team.id, team.person_id("Bo")))
     expect team.latest(7) == [
       "Bo attached E1 against “No guard”.",
       "Ann ruled out “No guard”. “Overrun” falls.",
@@ -39,7 +40,7 @@ test "the history says who did what, and what fell or came back" with scenarios 
 test "the second page starts where the first one ends" with scenarios {
   play(() => {
     team = crew()
-    fault = team.branch("Reset")
+    fault = team.box_id("Reset")
     for _ in 1..=49 {
       _ = team.ann.send(Server.drawing.add(team.id, fault, "A cause"))
     }

@@ -3,9 +3,10 @@ import test_tabs { css }
 import server/scenarios { anonymous, kill, start }
 import ../share/board { Box, Tally }
 import ./account { joined }
-import ./crews { Crew, crew_with_tree }
+import ./crews { Crew }
 import ./evidence
 import ./main { play }
+import ./starting_trees { crew_with_tree }
 
 test "people see the investigations that they've opened, newest first" with scenarios, test_tabs {
   play(() => {
@@ -109,7 +110,7 @@ test "evidence that races a ruling marks it, whichever is saved first" with scen
       })
     }
 
-    expect team.board().tallies.get(team.branch("Power"))
+    expect team.board().tallies.get(team.box_id("Power"))
       == Tally { verdict: :ruled_out, in_favor: 1, unseen: 1 }
   })
 }

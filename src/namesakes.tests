@@ -6,10 +6,11 @@ import extra/viewers/nesting { Move }
 import server/scenarios { wait }
 import ../share/plain_model { Model, cause_of }
 import ../share/texts { Title }
-import ./crews { Crew, crew, three_rivals }
+import ./crews { Crew, crew }
 import ./drawing { Wording }
 import ./evidence
 import ./main { play }
+import ./starting_trees { three_rivals }
 
 with scenarios, test_tabs
 
@@ -65,7 +66,7 @@ test "two causes with one title each name the explanation that they're under" {
 
 // Adds two under Software, and returns their ids. E1 is on the second, and E2 on the first.
 fn Crew.add_two_sensor_faults(self) -> List<Text> {
-  ids = [1, 2].map(_ => @ann.send(Server.drawing.add(@id, @branch("Software"), "Sensor fault")))
+  ids = [1, 2].map(_ => @ann.send(Server.drawing.add(@id, @box_id("Software"), "Sensor fault")))
   for cause_id in ids.reversed() {
     @bo.send(Server.evidence.attach(@id, cause_id, Seen.of("Sensor fault"), :against, "It held"))
   }
@@ -143,7 +144,7 @@ test "the filter stays with its cause while the tree is redrawn" {
     tab = team.evidence_tab()
     _ = offered(tab)
     toggle(tab, "{numbered(1)} 1")
-    to = Move { id: two, parent: team.branch("Software"), before: one }
+    to = Move { id: two, parent: team.box_id("Software"), before: one }
     team.ann.send(Server.drawing.move(team.id, to))
     wait(15s)
     expect rows(tab) == ["E2 Against {numbered(2)}"]

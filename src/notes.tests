@@ -4,16 +4,17 @@ import test_tabs { BrowserTab, css }
 import server/scenarios { kill, start }
 import ../share/texts { Notes, Title }
 import ./conclusion
-import ./crews { Crew, places, three_rivals }
+import ./crews { Crew }
 import ./drawing { Wording }
 import ./main { play }
+import ./starting_trees { places, three_rivals }
 
 with scenarios, test_tabs
 
 const changed = "The notes have changed since this ruling"
 
 fn Crew.edit_notes(self, name: Str, notes: Notes, title: Title? = none) {
-  box = @box(name)
+  box = @branch(name)
   was = Wording { title: box.title, notes: box.notes }
   change = Edit.of(was, Wording { title: title else box.title, notes })
   _ = @ann.send(Server.drawing.reword(@id, box.id, change))

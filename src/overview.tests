@@ -2,10 +2,11 @@
 import test_tabs { BrowserTab, css, role }
 import server/scenarios { wait }
 import ../share/logic { Standing }
-import ./crews { crew, crew_with_tree }
+import ./crews { crew }
 import ./main { play }
 import ./rulings
 import ./drawing
+import ./starting_trees { crew_with_tree }
 
 fn ranking_in(tab: BrowserTab) -> List<Text> {
   tab.texts(css(".ranking li")).map(row => row.replace(" What if?", ""))
@@ -67,7 +68,7 @@ test "a fault that needs all of its branches has no survivors once one falls"
     with scenarios, test_tabs {
   play(() => {
     team = crew_with_tree()
-    team.ann.send(Server.drawing.set_gate(team.id, team.branch("Reset"), :needs_all))
+    team.ann.send(Server.drawing.set_gate(team.id, team.box_id("Reset"), :needs_all))
     tab = team.cy.open_tab("/investigations/{team.id}")
     expect tab.is_visible("Everything that the fault needs is still possible")
     team.rule("Power", :ruled_out)

@@ -4,9 +4,10 @@ import test_tabs { BrowserTab, css, role }
 import server/scenarios { kill, start, wait }
 import ../share/texts { Title }
 import ./conclusion
-import ./crews { Crew, cold_bay, crew, places, power_and_thermal }
+import ./crews { Crew, crew }
 import ./main { play }
 import ./rulings
+import ./starting_trees { cold_bay, places, power_and_thermal }
 
 with scenarios, test_tabs
 
@@ -284,7 +285,7 @@ test "wherever the lead can add a branch, she can find a cause, see where it sta
     ]
 
     tab.press("enter")
-    expect team.box("{parent}/Cold bay").cause_id() == team.branch(places[0])
+    expect team.branch("{parent}/Cold bay").cause_id() == team.box_id(places[0])
     expect tab.count(css("dialog[open]")) == 0 and tab.count(role(:button, "Dismiss")) == 0
     expect tab.count(css(".box .shared")) == 3
   })

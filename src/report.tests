@@ -5,9 +5,10 @@ import test_tabs { BrowserTab, css }
 import server/scenarios
 import ../share/texts { Sentence, Title }
 import ../share/tree { max_depth }
-import ./crews { Crew, crew, plot, three_rivals }
+import ./crews { Crew, crew, plot }
 import ./evidence
 import ./main { play }
+import ./starting_trees { three_rivals }
 
 with scenarios, test_tabs
 
@@ -50,7 +51,7 @@ test "each of the ten levels is further in than the last, and a finding on the t
     team.bo.send(
       Server.evidence.attach(
         team.id,
-        team.branch("Cracked capacitor"),
+        team.box_id("Cracked capacitor"),
         Seen.of("Cracked capacitor"),
         :against,
         Sentence("x".repeat(240)),

@@ -4,12 +4,13 @@ import tasks
 import server/scenarios
 import ./account { joined }
 import ./conclusion
-import ./crews { Crew, places, used_on_the_heater, warm_bay }
+import ./crews { Crew }
 import ./drawing { Wording }
 import ./evidence
 import ./history
 import ./investigations
 import ./main { play }
+import ./starting_trees { places, used_on_the_heater, warm_bay }
 import ./team
 
 with scenarios
@@ -33,7 +34,7 @@ test "only its author uses a finding, and only on a cause that doesn't have it" 
     expect stranger.send(team.reusing(1, "Patch", :against)) fails e and e.kind is :not_found
     for name in places + ["Heater on"] {
       expect team.bo.send(team.reusing(1, name, :against)) fails e
-        and e.message == "“{team.box(name).title}” already has E1."
+        and e.message == "“{team.branch(name).title}” already has E1."
     }
 
     for title in ["Software", "Reset"] {
@@ -63,7 +64,7 @@ test "a use is refused wherever attaching would be, and once its finding is with
     call = team.reusing(1, "Patch", :against)
     refusal = match each(Obstacle.all) {
       :observer => {
-        team.ann.send(Server.team.set_seat(team.id, team.person("Bo"), :observer))
+        team.ann.send(Server.team.set_seat(team.id, team.person_id("Bo"), :observer))
         "Observers can't"
       }
       :concluded => {
@@ -73,7 +74,7 @@ test "a use is refused wherever attaching would be, and once its finding is with
       :reworded => {
         change =
           Edit.of(Wording { title: "Patch", notes: "" }, Wording { title: "No patch", notes: "" })
-        _ = team.ann.send(Server.drawing.reword(team.id, team.branch("Patch"), change))
+        _ = team.ann.send(Server.drawing.reword(team.id, team.box_id("Patch"), change))
         "changed"
       }
       :removed => {

@@ -7,10 +7,11 @@ import server/scenarios { kill, start, wait }
 import ../share/plain_model { Model }
 import ../share/record { Stance }
 import ../share/texts { Title }
-import ./crews { Crew, places, three_rivals, used_on_the_heater, warm_bay }
+import ./crews { Crew }
 import ./drawing { Wording }
 import ./evidence
 import ./main { play }
+import ./starting_trees { places, three_rivals, used_on_the_heater, warm_bay }
 
 with scenarios, test_tabs
 
@@ -32,7 +33,7 @@ fn cards_in(tab: BrowserTab, within: Str = "") -> List<Text> {
 
 fn Crew.reword(self, was: Title, title: Title) {
   change = Edit.of(Wording { title: was, notes: "" }, Wording { title, notes: "" })
-  _ = @ann.send(Server.drawing.reword(@id, @branch(was), change))
+  _ = @ann.send(Server.drawing.reword(@id, @box_id(was), change))
 }
 
 const on_one_more = "Also on 1 other branch"

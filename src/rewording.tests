@@ -88,7 +88,7 @@ fn reworded_at_random(team: Crew, seed: Int) -> Past {
 
     title = titles[rng.below(titles.size)]
     change = Edit.of(Wording { title: past.title, notes: "" }, Wording { title, notes: "" })
-    _ = team.ann.send(Server.drawing.reword(team.id, team.branch(past.title), change))
+    _ = team.ann.send(Server.drawing.reword(team.id, team.box_id(past.title), change))
     past.title = title
   }
 

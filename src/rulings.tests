@@ -1,11 +1,12 @@
 import test_tabs { BrowserTab, css }
 import server/scenarios { wait }
 import ./account { joined }
-import ./crews { Crew, crew_with_tree }
+import ./crews { Crew }
 import ./main { play }
 import ./team
 import ./investigations
 import ./evidence
+import ./starting_trees { crew_with_tree }
 
 fn Crew.verdicts(self) -> List<Standing> {
   @cy.send(Server.rulings.list(@id)).map(it => it.verdict)
@@ -20,7 +21,7 @@ test "only the lead makes rulings, and she stops when she hands over" with scena
     expect stranger.send(ruling) fails e and e.kind is :not_found
     expect stranger.send(Server.rulings.list(team.id)) fails e and e.kind is :not_found
 
-    team.ann.send(Server.team.hand_over(team.id, team.person("Bo")))
+    team.ann.send(Server.team.hand_over(team.id, team.person_id("Bo")))
     expect team.ann.send(ruling) fails e and e.kind is :forbidden
     team.bo.send(ruling)
     expect team.cy.send(Server.rulings.list(team.id)).map(it => it.lead) == ["Bo"]
@@ -33,7 +34,7 @@ test "a ruling is only made on a cause, and on evidence that exists" with scenar
     expect team.ann.send(team.ruling("Overrun", :ruled_out)) fails e
       and e.message.contains("at the tips")
     question = Seen.of(Question { title: "Power", replaces: none })
-    ahead = Server.rulings.rule(team.id, team.branch("Power"), question, 1, :ruled_out, "Trust me")
+    ahead = Server.rulings.rule(team.id, team.box_id("Power"), question, 1, :ruled_out, "Trust me")
     expect team.ann.send(ahead) fails e and e.message.contains("hasn't arrived")
     expect team.verdicts().is_empty()
   })
@@ -53,7 +54,7 @@ test "a ruling from a screen that's behind doesn't replace a newer one" with sce
 test "redrawing the tree can't get rid of a ruling, or of the mark on one" with scenarios {
   play(() => {
     team = crew_with_tree()
-    branching = Server.drawing.add(team.id, team.branch("Power"), "Short")
+    branching = Server.drawing.add(team.id, team.box_id("Power"), "Short")
     team.rule("Power", each(:ruled_out, :confirmed))
     expect team.ann.send(team.removal("Power")) fails e and e.message.contains("has to stay")
     expect team.ann.send(branching) fails e and e.message.contains("Rule that “Power” is open")

@@ -4,8 +4,9 @@ import test_tabs { BrowserTab, css }
 import server/scenarios { TestClient }
 import ../share/texts { Title }
 import ./conclusion
-import ./crews { Crew, three_rivals }
+import ./crews { Crew }
 import ./main { play }
+import ./starting_trees { three_rivals }
 
 with scenarios, test_tabs
 

@@ -4,13 +4,13 @@ import calls { Edit, Seen }
 import server/scenarios
 import ../share/texts { Title }
 import ./conclusion
-import ./crews { cold_bay, places, power_and_thermal }
 import ./drawing { Wording }
 import ./evidence
 import ./history
 import ./investigations
 import ./main { play }
 import ./rulings
+import ./starting_trees { cold_bay, places, power_and_thermal }
 
 with scenarios
 
@@ -35,7 +35,7 @@ test "only the lead shares, only a cause, once under each explanation, and with 
 
     under = "“Cold bay” is shared, so nothing can be put under it."
     for place in places {
-      expect team.ann.send(Server.drawing.add(team.id, team.branch(place), "Shade")) fails e
+      expect team.ann.send(Server.drawing.add(team.id, team.box_id(place), "Shade")) fails e
         and e.message == under
       expect team.ann.send(team.moving("Patch", place)) fails e and e.message == under
       expect team.ann.send(team.sharing("Patch", place)) fails e and e.message == under
@@ -90,14 +90,14 @@ test "either place can go, and the other is then an ordinary cause that keeps th
   play(() => {
     team = cold_bay()
     (gone, left) = each((places[0], places[1]), (places[1], places[0]))
-    cause_id = Text(team.box(gone).cause_id())
+    cause_id = Text(team.branch(gone).cause_id())
     team.bo.send(team.attaching(gone, :against))
     team.rule(gone, :open)
     change =
       Edit.of(Wording { title: "Cold bay", notes: "" }, Wording { title: "Cold bay", notes: "Aft" })
-    _ = team.ann.send(Server.drawing.reword(team.id, team.branch(gone), change))
+    _ = team.ann.send(Server.drawing.reword(team.id, team.box_id(gone), change))
     team.ann.send(team.removal(gone))
-    expect team.box(left).notes == "Aft"
+    expect team.branch(left).notes == "Aft"
     expect team.cy.send(Server.history.page(team.id)).events[0].done.deed
       == "removed “Cold bay” from under “{gone.cut('/').0}”"
     expect team.ann.send(team.removal(left)) fails e and e.message.contains("has to stay")
@@ -105,7 +105,7 @@ test "either place can go, and the other is then an ordinary cause that keeps th
 
     // Once it's broken down, its evidence bears on what's under it.
     team.draw(left, ["Shade"])
-    expect team.cy.send(Server.evidence.list(team.id, team.branch("Shade"))).map(it => it.cause)
+    expect team.cy.send(Server.evidence.list(team.id, team.box_id("Shade"))).map(it => it.cause)
       == ["Cold bay"]
     team.rule("Shade", :ruled_out)
     team.bo.send(Server.evidence.withdraw(team.id, 1, "Wrong day"))

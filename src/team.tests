@@ -13,7 +13,7 @@ fn Crew.roles(self) -> List<Text> {
 test "only the lead changes the team, and a stranger can't see it" with scenarios {
   play(() => {
     (team, stranger) = (crew(), joined("Mal"))
-    (id, cy) = (copy team.id, team.person("Cy"))
+    (id, cy) = (copy team.id, team.person_id("Cy"))
     changes = [
       Server.team.add(id, ["mal@example.com"], :engineer),
       Server.team.set_seat(id, cy, :engineer),
@@ -49,9 +49,9 @@ test "a lead has to hand over before she leaves, and then sees nothing" with sce
   play(() => {
     team = crew()
     expect team.ann.send(Server.team.leave(team.id)) fails e and e.message.contains("Hand over")
-    expect team.ann.send(Server.team.remove(team.id, team.person("Ann"))) fails e
+    expect team.ann.send(Server.team.remove(team.id, team.person_id("Ann"))) fails e
       and e.message.contains("Hand over")
-    team.ann.send(Server.team.hand_over(team.id, team.person("Cy")))
+    team.ann.send(Server.team.hand_over(team.id, team.person_id("Cy")))
     expect team.roles() == ["Cy lead", "Ann engineer", "Bo engineer"]
     team.ann.send(Server.team.leave(team.id))
     expect team.ann.send(Server.investigations.list()).is_empty()
@@ -62,7 +62,7 @@ test "a lead has to hand over before she leaves, and then sees nothing" with sce
 test "an engineer can take over only while the lead's account is disabled" with scenarios {
   play(() => {
     (team, admin) = (crew(), signed_in("admin"))
-    (step_in, ann) = (Server.team.step_in(team.id), team.person("Ann"))
+    (step_in, ann) = (Server.team.step_in(team.id), team.person_id("Ann"))
     for is_disabled in [true, false] { admin.send(Server.people.set_disabled(ann, is_disabled)) }
     expect team.bo.send(step_in) fails e and e.message.contains("The lead is still here")
 
@@ -131,7 +131,7 @@ test "someone who's removed loses the screen that they have open" with scenarios
   play(() => {
     team = crew()
     tab = team.bo.open_tab("/investigations/{team.id}/team")
-    team.ann.send(Server.team.remove(team.id, team.person("Bo")))
+    team.ann.send(Server.team.remove(team.id, team.person_id("Bo")))
     expect becomes_true(15s, () => tab.has_text(css("body"), "you aren't on its team"))
     expect not tab.has_text(css("body"), "Reset")
   })
@@ -141,7 +141,7 @@ test "an engineer is offered the lead once the lead's account is disabled"
     with scenarios, test_tabs {
   play(() => {
     team = crew()
-    signed_in("admin").send(Server.people.set_disabled(team.person("Ann"), true))
+    signed_in("admin").send(Server.people.set_disabled(team.person_id("Ann"), true))
     expect not team.cy.open_tab("/investigations/{team.id}/team").is_visible("Take over the lead")
     tab = team.bo.open_tab("/investigations/{team.id}/team")
     expect tab.has_text(css("main li", showing: "Ann"), "Account disabled")
@@ -176,8 +176,8 @@ test "copying a team only seats people whom the lead was shown, in the roles tha
     )
     change = each(
       Server.team.add(theirs.id, ["ed@example.com"], :observer),
-      Server.team.set_seat(theirs.id, theirs.person("Di"), :engineer),
-      Server.team.remove(theirs.id, theirs.person("Di")),
+      Server.team.set_seat(theirs.id, theirs.person_id("Di"), :engineer),
+      Server.team.remove(theirs.id, theirs.person_id("Di")),
     )
 
     is_late = each(false, true)

@@ -5,9 +5,10 @@ import server/scenarios
 import ../share/board { Box }
 import ../share/logic { Gate, Standing }
 import ../share/plain_model { Model }
-import ./crews { Crew, crew, crew_with_tree }
+import ./crews { Crew, crew }
 import ./drawing
 import ./main { play }
+import ./starting_trees { crew_with_tree }
 
 test "what has fallen only because of a marked ruling says so, in the outline, lists and report"
     with scenarios, test_tabs {
@@ -44,7 +45,7 @@ fn brownout() -> Crew {
   team = crew()
   team.draw("Reset", ["Brownout", "Software"])
   team.draw("Brownout", ["Heater on", "Weak battery", "Cold start"])
-  team.ann.send(Server.drawing.set_gate(team.id, team.branch("Brownout"), :needs_all))
+  team.ann.send(Server.drawing.set_gate(team.id, team.box_id("Brownout"), :needs_all))
   team.rule("Heater on", :ruled_out)
   team
 }
@@ -136,7 +137,7 @@ test "on each screen of any investigation, a status has a warning just when the 
 fn ruled_at_random(team: Crew, seed: Int) -> Model {
   var rng = random.new(seed)
   for title in ["Reset", "Overrun", "Late task"] {
-    team.ann.send(Server.drawing.set_gate(team.id, team.branch(title), Gate.all[rng.below(2)]))
+    team.ann.send(Server.drawing.set_gate(team.id, team.box_id(title), Gate.all[rng.below(2)]))
   }
 
   var model = Model { branches: team.tree().branches }

@@ -11,13 +11,14 @@ import ../share/record { Stance }
 import ../share/texts { Notes, Title }
 import ../share/tree { Branch, max_depth }
 import ./conclusion
-import ./crews { Crew, crew_with_tree }
+import ./crews { Crew }
 import ./drawing { Wording }
 import ./evidence
 import ./investigations
 import ./main { play }
 import ./rulings
 import ./history
+import ./starting_trees { crew_with_tree }
 
 data Story { team: Crew, model: Model, is_concluded: Bool = false }
 
@@ -49,11 +50,11 @@ test "the server accepts, refuses and shows just what a plain model does" (seed:
 // Leaves evidence on an explanation, and uses it and shares a cause under that, which random steps
 // alone are slow to do.
 fn Story.break_down(edit self, title: Str) {
-  cause = drawing.find(@team.tree(), @team.branch(title))
+  cause = drawing.find(@team.tree(), @team.box_id(title))
   @attach(cause, :against)
   for part in 1..=2 { @add(cause, Title("{title} {part}")) }
-  @reuse(1, @team.box("{title} 1"), :in_favor)
-  @share(@team.box("Bus storm"), cause)
+  @reuse(1, @team.branch("{title} 1"), :in_favor)
+  @share(@team.branch("Bus storm"), cause)
 }
 
 const some_notes: List<Notes> = ["", "Only patch 4.2", "only patch 4.2"]
@@ -141,7 +142,7 @@ fn Story.may_redraw(self, branches: [Branch]) -> Bool {
 fn Story.add(edit self, parent: Branch, title: Title) {
   is_allowed = @may_redraw(@model.branches + [Branch { id: "new", parent: parent.id, title }])
   if @tries(Server.drawing.add(@team.id, parent.id, title), is_allowed) {
-    @model.branches.push(Branch { id: @team.branch(title), parent: parent.id, title })
+    @model.branches.push(Branch { id: @team.box_id(title), parent: parent.id, title })
   }
 }
 
@@ -149,7 +150,7 @@ fn Story.share(edit self, cause: Branch, parent: Branch) {
   is_allowed =
     @model.is_cause(cause) and @may_redraw(@model.branches + [new_place(cause, parent, "new")])
   if @tries(Server.drawing.share(@team.id, parent.id, cause_of(cause)), is_allowed) {
-    id = @team.branch("{parent.title}/{cause.title}")
+    id = @team.box_id("{parent.title}/{cause.title}")
     @model.branches.push(new_place(cause, parent, id))
   }
 }
