@@ -1,4 +1,4 @@
-import calls { Edit, Seen }
+import calls { Seen }
 import extra/viewers/nesting { Move }
 import server/access_test { Customer }
 import server/request_search
@@ -7,7 +7,7 @@ import server/two_worlds
 import ../share/texts { Reason, Sentence, Title }
 import ./account { joined, signed_in }
 import ./conclusion
-import ./drawing { Wording }
+import ./drawing
 import ./evidence
 import ./investigations
 import ./main { play }
@@ -228,12 +228,8 @@ fn draw(lead: TestClient, id: Str, name: Str) -> (Text, Text) {
   [cause, rival, spare, other] = ["cause", "rival", "spare", "other"].map(
     title => lead.send(Server.drawing.add(id, fault, Title("{name}'s {title}")))
   ) else never
-  wording = Wording { title: "{name}'s rival", notes: "" }
-  _ = lead.send(Server.drawing.reword(id, rival, Edit.of(wording, Wording {
-    ..wording,
-    notes: "Unlikely",
-  })))
-
+  drawn = lead.send(Server.investigations.standing(id)).tree
+  _ = lead.send(crews.rewording(id, drawn.get(rival) else never, notes: "Unlikely"))
   lead.send(Server.drawing.set_gate(id, fault, :needs_all))
   lead.send(Server.drawing.move(id, Move { id: rival, parent: fault, before: cause }))
   lead.send(Server.drawing.remove(id, spare, Seen.of([spare])))

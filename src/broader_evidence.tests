@@ -1,15 +1,12 @@
 // Evidence that's left on an explanation bears on every cause under it.
-import calls { Seen }
+import calls
 import test_tabs { BrowserTab, css }
 import extra/viewers/nesting { Move }
 import server/scenarios { kill, start, wait }
-import ./conclusion
 import ./crews { Crew, crew }
 import ./drawing
 import ./evidence
-import ./investigations
 import ./main { play }
-import ./rulings
 
 // Reset needs just one of Power and Software. Bo attached E1 against Power, and Ann then broke that
 // into Battery and Regulator, of which it needs just one.
@@ -27,16 +24,6 @@ fn ruled_on() -> Crew {
   for cause in ["Battery", "Regulator"] { team.rule(cause, :ruled_out) }
   team.rule("Software", :open)
   team
-}
-
-fn Crew.marked(self) -> List<Text> {
-  boxes = @cy.send(Server.investigations.standing(@id)).outlook().boxes.values()
-  boxes.filter(box => box.tally.needs_another_look()).map(box => Text(box.branch.title))
-}
-
-fn Crew.conclude(self) {
-  revision = Seen.of(@cy.send(Server.investigations.summary(@id)).revision)
-  @ann.send(Server.conclusion.conclude(@id, revision, "It was the software"))
 }
 
 fn save_ruling(tab: BrowserTab, choice: Str) {
@@ -116,7 +103,7 @@ test "a withdrawal two levels up marks the ruling that she was writing, and no m
     team.draw("Regulator", ["Relay", "Fuse"])
     tab = team.ann.open_tab(team.address("Relay"))
     tab.click("Make a ruling")
-    team.bo.send(Server.evidence.withdraw(team.id, 1, "Wrong day"))
+    team.bo.send(team.withdrawal(1))
     wait(15s)
     expect tab.texts(css("dialog .number")) == ["E1"]
     expect tab.has_text(css("dialog"), "1 piece of evidence came in while you were writing.")
@@ -133,11 +120,11 @@ test "a move is refused just if it changes the evidence behind a decided cause"
     with scenarios, test_tabs {
   play(() => {
     team = ruled_on()
-    (drawn, revision) = (team.tree(), team.cy.send(Server.investigations.summary(team.id)).revision)
+    (drawn, revision) = (team.tree(), team.summary().revision)
     expect team.ann.send(team.moving("Battery", "Reset")) fails e
       and e.message == refusal("Battery")
     expect team.tree() == drawn
-    expect team.cy.send(Server.investigations.summary(team.id)).revision == revision
+    expect team.summary().revision == revision
 
     (id, parent, before) = (team.box_id("Regulator"), team.box_id("Power"), team.box_id("Battery"))
     team.ann.send(Server.drawing.move(team.id, Move { id, parent, before }))
@@ -162,9 +149,7 @@ test "a move is refused for a confirmed or marked cause that's deep in what's mo
     team.draw("Regulator", ["Relay", "Fuse"])
     is_marked = each(false, true)
     team.rule("Fuse", if is_marked { :open } else { :confirmed })
-    if is_marked {
-      team.bo.send(Server.evidence.withdraw(team.id, 1, "Wrong day"))
-    }
+    if is_marked { team.bo.send(team.withdrawal(1)) }
 
     expect team.ann.send(team.moving("Regulator", "Reset")) fails e and e.message == refusal("Fuse")
   })
@@ -216,7 +201,7 @@ test "a ruling isn't saved over older evidence that a move brought in while she 
       wait(30s)
     }
 
-    expect team.cy.send(Server.rulings.list(team.id)).is_empty()
+    expect team.rulings().is_empty()
     expect tab.texts(css("dialog .number")) == ["E2", "E1"]
     tab.click("Save the ruling")
     expect tab.texts(css(".ruling b")) == ["Ruled out"] and team.marked().is_empty()

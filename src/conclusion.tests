@@ -1,20 +1,9 @@
-import calls { ExportCall }
+import calls
 import tasks
 import test_tabs { css }
 import server/scenarios { wait }
-import ./crews { Crew }
-import ./evidence
-import ./investigations
 import ./main { play }
 import ./starting_trees { crew_with_tree }
-
-fn Crew.revision(self) -> Seen<Int> {
-  Seen.of(@cy.send(Server.investigations.summary(@id)).revision)
-}
-
-fn Crew.concluding(self) -> ExportCall<()> {
-  Server.conclusion.conclude(@id, @revision(), "It was the power")
-}
 
 test "only the lead concludes or reopens, and nothing changes in between" with scenarios {
   play(() => {
@@ -25,7 +14,7 @@ test "only the lead concludes or reopens, and nothing changes in between" with s
 
     changes = [
       team.attaching("Power", :against),
-      Server.evidence.withdraw(team.id, 1, "Wrong day"),
+      team.withdrawal(1),
       team.ruling("Power", :confirmed),
       team.removal("No guard"),
       team.concluding(),
@@ -34,7 +23,7 @@ test "only the lead concludes or reopens, and nothing changes in between" with s
       expect team.ann.send(change) fails e and e.message.contains("has been concluded")
     }
 
-    reopening = Server.conclusion.reopen(team.id, team.revision())
+    reopening = team.reopening()
     expect team.bo.send(reopening) fails e and e.message.contains("Only the lead")
     team.ann.send(reopening)
     team.bo.send(team.attaching("Power", :against))
@@ -65,7 +54,7 @@ test "if evidence and a conclusion arrive together, just one of them is saved" w
     racers = [(copy team.ann, team.concluding()), (copy team.bo, team.attaching("Power", :against))]
     simulate(only: [], () => {
       worked = tasks.map_index(2, i => racers[i].0.post_call(racers[i].1).status() == 200)
-      summary = team.cy.send(Server.investigations.summary(team.id))
+      summary = team.summary()
       expect worked == [summary.is_concluded, not summary.is_concluded]
       expect summary.progress.marked == if summary.is_concluded { 0 } else { 1 }
     })

@@ -1,18 +1,21 @@
 // A team on the real server, with what scenes read from it and do to it. starting_trees.tests has
 // the trees to begin from.
-import calls { ExportCall, Seen }
+import calls { Edit, ExportCall, Seen }
 import codec
 import extra/viewers/nesting { Move }
 import server/scenarios { TestClient }
-import ../share/logic { Standing }
+import ../share/board { Board }
+import ../share/logic { Gate, Standing }
 import ../share/record { Stance }
-import ../share/texts { Sentence, Title }
+import ../share/texts { Link, Notes, Sentence, Title }
 import ../share/tree { Branch, Tree }
 import ./account { joined }
-import ./drawing
-import ./evidence
+import ./conclusion
+import ./drawing { Wording }
+import ./evidence { Exhibit }
+import ./history { ShownEvent }
 import ./investigations { Summary }
-import ./rulings { Question }
+import ./rulings { Question, ShownRuling }
 import ./team
 
 // An investigation that Ann leads, with Bo as an engineer and Cy as an observer.
@@ -31,7 +34,23 @@ pub fn crew() -> Crew {
 
 pub fn Crew.summary(self) -> Summary { @cy.send(Server.investigations.summary(@id)) }
 
-pub fn Crew.tree(self) -> Tree { @cy.send(Server.investigations.standing(@id)).tree }
+pub fn Crew.board(self) -> Board { @cy.send(Server.investigations.standing(@id)) }
+
+pub fn Crew.tree(self) -> Tree { @board().tree }
+
+// These three have the newest first.
+pub fn Crew.exhibits(self) -> List<Exhibit> { @cy.send(Server.evidence.list(@id)) }
+pub fn Crew.rulings(self) -> List<ShownRuling> { @cy.send(Server.rulings.list(@id)) }
+pub fn Crew.events(self) -> List<ShownEvent> { @cy.send(Server.history.page(@id)).events }
+
+// The titles of the causes whose rulings are marked, once each and in the tree's order.
+pub fn Crew.marked(self) -> List<Text> { @unseen_counts().map(it => it.0) }
+
+// The same, each with how much evidence its ruling hadn't seen.
+pub fn Crew.unseen_counts(self) -> List<(Text, Int)> {
+  marked = @board().outlook().by_cause().values().filter(box => box.tally.needs_another_look())
+  marked.map(box => (Text(box.branch.title), box.tally.unseen))
+}
 
 // The first branch that has this title. "Parent/Title" picks one place of a shared cause.
 pub fn Crew.branch(self, name: Str) -> Branch {
@@ -68,8 +87,24 @@ pub fn Crew.address(self, name: Str) -> Text {
 // ## Calls
 // Each is what a page would send as things now stand. A scene chooses who sends it, and when.
 
+pub fn Crew.adding(self, parent: Str, title: Title) -> ExportCall<Text> {
+  Server.drawing.add(@id, @box_id(parent), title)
+}
+
 pub fn Crew.sharing(self, cause: Str, under: Str) -> ExportCall<Text> {
   Server.drawing.share(@id, @box_id(under), @branch(cause).cause_id())
+}
+
+// This takes a Branch, so that it suits one that has no Crew, or no title of its own.
+pub fn rewording(
+  id: Str,
+  was: Branch,
+  title: Title? = none,
+  notes: Notes? = none,
+) -> ExportCall<Wording> {
+  before = Wording { title: was.title, notes: was.notes }
+  after = Wording { title: title else was.title, notes: notes else was.notes }
+  Server.drawing.reword(id, was.id, Edit.of(before, after))
 }
 
 pub fn Crew.moving(self, name: Str, into: Str) -> ExportCall<()> {
@@ -87,9 +122,12 @@ pub fn Crew.attaching(
   cause: Str,
   stance: Stance,
   summary: Sentence = "A finding",
+  link: Link = "",
+  file: calls.Upload<10_000_000>? = none,
 ) -> ExportCall<()> {
   branch = @branch(cause)
-  Server.evidence.attach(@id, branch.id, Seen.of(Text(branch.title)), stance, summary)
+  title = Seen.of(Text(branch.title))
+  Server.evidence.attach(@id, branch.id, title, stance, summary, link: link, file: file)
 }
 
 const one_pixel =
@@ -117,18 +155,30 @@ pub fn Crew.ruling(self, cause: Str, verdict: Standing) -> ExportCall<()> {
   Server.rulings.rule(@id, box_id, @question(cause), seen_through, verdict, "The data says so")
 }
 
+pub fn Crew.concluding(self) -> ExportCall<()> {
+  Server.conclusion.conclude(@id, Seen.of(@summary().revision), "It went away")
+}
+
+pub fn Crew.reopening(self) -> ExportCall<()> {
+  Server.conclusion.reopen(@id, Seen.of(@summary().revision))
+}
+
 // ## What Ann does
 
 pub fn Crew.draw(self, parent: Str, titles: [Title]) {
-  for title in titles {
-    _ = @ann.send(Server.drawing.add(@id, @box_id(parent), title))
-  }
+  for title in titles { _ = @ann.send(@adding(parent, title)) }
 }
 
 pub fn Crew.share(self, cause: Str, under: Str) { _ = @ann.send(@sharing(cause, under)) }
 
-pub fn Crew.need_all(self, name: Str) {
-  @ann.send(Server.drawing.set_gate(@id, @box_id(name), :needs_all))
+pub fn Crew.reword(self, name: Str, title: Title? = none, notes: Notes? = none) {
+  _ = @ann.send(rewording(@id, @branch(name), title: title, notes: notes))
+}
+
+pub fn Crew.set_gate(self, name: Str, gate: Gate) {
+  @ann.send(Server.drawing.set_gate(@id, @box_id(name), gate))
 }
 
 pub fn Crew.rule(self, cause: Str, verdict: Standing) { @ann.send(@ruling(cause, verdict)) }
+
+pub fn Crew.conclude(self) { @ann.send(@concluding()) }

@@ -7,7 +7,6 @@ import ../share/tree { max_branches, max_depth }
 import ./crews { Crew, crew }
 import ./main { play }
 import ./drawing
-import ./rulings
 
 with scenarios, test_tabs
 
@@ -242,7 +241,7 @@ test "a box is still in sight after most of the tree has gone" {
     team = crew()
     team.draw("Reset", ["Small", "Large"])
     team.draw("Large", List.filled_by(80, i => Title("Cause {i + 1}")))
-    team.ann.send(Server.drawing.set_gate(team.id, team.box_id("Large"), :needs_all))
+    team.set_gate("Large", :needs_all)
     tab = team.open(team.overview())
     tab.click("Survivors only")
     match each(0, 1, 2) {
@@ -385,7 +384,7 @@ test "in any tree, a selected box is brought into sight, and the app never loses
           // stay.
           parent = drawn.get(branch.parent else continue) else continue
           if parent == drawn.fault() { continue }
-          ruled = team.cy.send(Server.rulings.list(team.id)).map(ruling => ruling.cause_id)
+          ruled = team.rulings().map(ruling => ruling.cause_id)
           if drawn.limb(parent).any(below => ruled.has(below.id)) { continue }
           expect_not_to_go_blank(tab, () => team.ann.send(team.removal(parent.title)))
         }

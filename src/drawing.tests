@@ -26,10 +26,10 @@ test "only the lead draws the tree" with scenarios {
   play(() => {
     (team, stranger) = (crew_with_tree(), joined("Mal"))
     (id, power, before) = (copy team.id, team.box_id("Power"), team.tree())
-    rewording = Edit.of(Wording { title: "Power", notes: "" }, Wording { title: "Heat", notes: "" })
+    rewording = crews.rewording(id, team.branch("Power"), title: "Heat")
     for person in [team.bo, team.cy, stranger] {
       expect person.send(Server.drawing.add(id, power, "Short")) fails _
-      expect person.send(Server.drawing.reword(id, power, rewording)) fails _
+      expect person.send(rewording) fails _
       expect person.send(Server.drawing.set_gate(id, power, :needs_all)) fails _
       expect person.send(team.moving("Power", "Overrun")) fails _
       expect person.send(team.removal("Power")) fails _

@@ -2,12 +2,8 @@ import tasks
 import test_tabs { BrowserTab, css }
 import server/scenarios { wait }
 import ./account { joined }
-import ./crews { Crew }
-import ./investigations
 import ./main { play }
 import ./starting_trees { crew_with_tree }
-
-fn Crew.exhibits(self) -> List<Exhibit> { @cy.send(Server.evidence.list(@id)) }
 
 test "the lead and engineers attach evidence, and the whole team reads it" with scenarios {
   play(() => {
@@ -45,11 +41,11 @@ test "only its author withdraws evidence, just once, and it stays in the record"
   play(() => {
     team = crew_with_tree()
     team.bo.send(team.attaching("Power", :against))
-    withdrawal = Server.evidence.withdraw(team.id, 1, "Wrong day")
+    withdrawal = team.withdrawal(1)
     expect team.ann.send(withdrawal) fails e and e.message.contains("Only its author")
     team.bo.send(withdrawal)
     expect team.bo.send(withdrawal) fails e and e.message.contains("already been withdrawn")
-    expect team.bo.send(Server.evidence.withdraw(team.id, each(0, 2, 3), "Why")) fails e
+    expect team.bo.send(team.withdrawal(each(0, 2, 3))) fails e
       and e.message == "There's no such evidence."
     expect team.exhibits().map(it => (it.withdraws, it.is_withdrawn))
       == [(some(1), false), (none, true)]
@@ -165,7 +161,7 @@ test "the table lists all the evidence, and finds it by its number or its words"
     expect tab.is_visible("Nobody has attached any evidence yet.")
     team.bo.send(team.attaching("Power", :against, "The bus held 28 V"))
     team.ann.send(team.attaching("Bus storm", :in_favor, "Retries spiked"))
-    team.bo.send(Server.evidence.withdraw(team.id, 1, "Wrong day"))
+    team.bo.send(team.withdrawal(1))
     tab.reload()
     expect tab.texts(css("tbody td:nth-child(-n+5)")).chunks(5).map(row => row.join(" | ")) == [
       "E3 | Withdrawal | Withdraws E1: Wrong day | Power | Bo",
@@ -203,6 +199,6 @@ test "the form to withdraw evidence promises a mark just when one follows"
     tab.type("Why?", "Wrong day")
     tab.click("Withdraw it")
     expect team.exhibits().size == 2
-    expect is_promised == (team.cy.send(Server.investigations.summary(team.id)).progress.marked > 0)
+    expect is_promised == (team.summary().progress.marked > 0)
   })
 }

@@ -1,9 +1,8 @@
-import calls { Seen }
+import calls
 import test_tabs { css }
 import server/scenarios { anonymous, kill, start }
 import ./account { joined }
 import ./crews { plot }
-import ./evidence
 import ./main { play }
 import ./starting_trees { crew_with_tree }
 import ./team
@@ -17,16 +16,7 @@ test "a file that comes with evidence is kept, and only the team can fetch it" w
       bytes: "28.0 V".bytes,
     }
 
-    team.bo.send(
-      Server.evidence.attach(
-        team.id,
-        team.box_id("Power"),
-        Seen.of("Power"),
-        :against,
-        "It held",
-        file: log,
-      )
-    )
+    team.bo.send(team.attaching("Power", :against, "It held", file: log))
     team.bo.send(team.attaching("Power", :against))
     kill()
     start([])
@@ -58,16 +48,7 @@ test "an engineer attaches a file through the form" with scenarios, test_tabs {
 test "a plot is shown with its evidence" with scenarios, test_tabs {
   play(() => {
     team = crew_with_tree()
-    team.bo.send(
-      Server.evidence.attach(
-        team.id,
-        team.box_id("Power"),
-        Seen.of("Power"),
-        :in_favor,
-        "A dip",
-        file: plot(),
-      )
-    )
+    team.bo.send(team.attaching("Power", :in_favor, "A dip", file: plot()))
     tab = team.cy.open_tab("/investigations/{team.id}/report")
     expect tab.attribute(css(".exhibit img"), "src") == "/files/{team.id}/1"
   })

@@ -2,13 +2,12 @@ import test_tabs { css }
 import server/scenarios
 import ./crews { Crew, crew }
 import ./drawing
-import ./evidence
 import ./main { play }
 import ./starting_trees { crew_with_tree }
 import ./team
 
 fn Crew.latest(self, count: Int) -> List<Text> {
-  events = @cy.send(Server.history.page(@id)).events
+  events = @events()
   events[..count].reversed().map(it => "{it.person} {it.done.deed}. {it.done.effect}".trim())
 }
 
@@ -17,10 +16,8 @@ test "the history says who did what, and what fell or came back" with scenarios 
     team = crew_with_tree()
     team.bo.send(team.attaching("No guard", :against))
     team.rule("No guard", :ruled_out)
-    team.bo.send(Server.evidence.withdraw(team.id, 1, "Wrong build"))
-    for _ in 0..2 {
-      team.ann.send(Server.drawing.set_gate(team.id, team.box_id("Overrun"), :needs_one))
-    }
+    team.bo.send(team.withdrawal(1))
+    for _ in 0..2 { team.set_gate("Overrun", :needs_one) }
 
     team.ann.send(team.removal("Late task"))
     team.ann.send(team.moving("Power", "Overrun"))

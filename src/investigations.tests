@@ -4,7 +4,6 @@ import server/scenarios { anonymous, kill, start }
 import ../share/board { Box, Tally }
 import ./account { joined }
 import ./crews { Crew }
-import ./evidence
 import ./main { play }
 import ./starting_trees { crew_with_tree }
 
@@ -39,13 +38,9 @@ test "an investigation is opened once, even if that's sent again after a crash" 
 
 // ## Where it stands
 
-fn Crew.board(self) -> Board { @cy.send(Server.investigations.standing(@id)) }
-
 fn Crew.titles_where(self, fits: fn(Box) -> Bool) -> List<Text> {
   @board().outlook().boxes.values().filter(fits).map(box => Text(box.branch.title))
 }
-
-fn Crew.marked(self) -> List<Text> { @titles_where(box => box.tally.needs_another_look()) }
 
 test "rulings are carried up the tree, and a later one brings an explanation back" with scenarios {
   play(() => {
@@ -56,7 +51,7 @@ test "rulings are carried up the tree, and a later one brings an explanation bac
     expect team.titles_where(box => box.status == :ruled_out)
       == ["Overrun", "Late task", "Bus storm", "Slow patch"]
     expect team.titles_where(box => box.status == :moot) == ["No guard"]
-    expect team.cy.send(Server.investigations.summary(team.id)).progress
+    expect team.summary().progress
       == Progress { open: 1, confirmed: 0, ruled_out: 2, moot: 1, marked: 0 }
 
     team.rule("Slow patch", :confirmed)
@@ -79,7 +74,7 @@ test "new evidence or a withdrawal marks a ruling, until the lead rules again" w
     team.rule("No guard", :ruled_out)
     expect team.marked().is_empty() and team.titles_where(box => box.is_in_doubt).is_empty()
 
-    team.bo.send(Server.evidence.withdraw(team.id, 1, "Wrong build"))
+    team.bo.send(team.withdrawal(1))
     kill()
     start([])
     expect team.marked() == ["No guard"]

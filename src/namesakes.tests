@@ -1,5 +1,5 @@
 // Branches that have the same title are told apart wherever they're listed together.
-import calls { Edit, Seen }
+import calls { Seen }
 import random
 import test_tabs { BrowserTab, css }
 import extra/viewers/nesting { Move }
@@ -7,7 +7,7 @@ import server/scenarios { wait }
 import ../share/plain_model { Model, cause_of }
 import ../share/texts { Title }
 import ./crews { Crew, crew }
-import ./drawing { Wording }
+import ./drawing
 import ./evidence
 import ./main { play }
 import ./starting_trees { three_rivals }
@@ -66,7 +66,7 @@ test "two causes with one title each name the explanation that they're under" {
 
 // Adds two under Software, and returns their ids. E1 is on the second, and E2 on the first.
 fn Crew.add_two_sensor_faults(self) -> List<Text> {
-  ids = [1, 2].map(_ => @ann.send(Server.drawing.add(@id, @box_id("Software"), "Sensor fault")))
+  ids = [1, 2].map(_ => @ann.send(@adding("Software", "Sensor fault")))
   for cause_id in ids.reversed() {
     @bo.send(Server.evidence.attach(@id, cause_id, Seen.of("Sensor fault"), :against, "It held"))
   }
@@ -149,9 +149,7 @@ test "the filter stays with its cause while the tree is redrawn" {
     wait(15s)
     expect rows(tab) == ["E2 Against {numbered(2)}"]
 
-    was = Wording { title: "Sensor fault", notes: "" }
-    change = Edit.of(was, Wording { ..was, title: "Drift, 5%" })
-    _ = team.ann.send(Server.drawing.reword(team.id, one, change))
+    _ = team.ann.send(crews.rewording(team.id, team.tree().get(one) else never, title: "Drift, 5%"))
     wait(15s)
     expect rows(tab) == ["E2 Against Drift, 5% Made under the title “Sensor fault”"]
     toggle(tab, "Drift, 5% 1")

@@ -1,24 +1,14 @@
 // Editing notes loses nothing, and a ruling says when its cause's notes have changed.
-import calls { Edit, Seen }
 import test_tabs { BrowserTab, css }
 import server/scenarios { kill, start }
-import ../share/texts { Notes, Title }
-import ./conclusion
+import ../share/texts { Notes }
 import ./crews { Crew }
-import ./drawing { Wording }
 import ./main { play }
 import ./starting_trees { places, three_rivals }
 
 with scenarios, test_tabs
 
 const changed = "The notes have changed since this ruling"
-
-fn Crew.edit_notes(self, name: Str, notes: Notes, title: Title? = none) {
-  box = @branch(name)
-  was = Wording { title: box.title, notes: box.notes }
-  change = Edit.of(was, Wording { title: title else box.title, notes })
-  _ = @ann.send(Server.drawing.reword(@id, box.id, change))
-}
 
 // Whether each ruling on the screen says these words.
 fn rulings_say(tab: BrowserTab, words: Str) -> List<Bool> {
@@ -33,9 +23,9 @@ fn Crew.newest(self, count: Int) -> List<Text> {
 test "a ruling says that the notes have changed until they're put back, and the history has them" {
   play(() => {
     team = three_rivals()
-    team.edit_notes("Patch", "Only patch 4.2")
+    team.reword("Patch", notes: "Only patch 4.2")
     team.rule("Patch", :ruled_out)
-    team.edit_notes("Patch", "Any patch since launch")
+    team.reword("Patch", notes: "Any patch since launch")
     if each(false, true) {
       kill()
       start([])
@@ -54,9 +44,9 @@ test "a ruling says that the notes have changed until they're put back, and the 
     ]
 
     expect team.summary().progress.ruled_out == 1 and team.summary().progress.marked == 0
-    team.ann.send(Server.conclusion.conclude(team.id, Seen.of(team.summary().revision), "Done"))
-    team.ann.send(Server.conclusion.reopen(team.id, Seen.of(team.summary().revision)))
-    team.edit_notes("Patch", "Only patch 4.2")
+    team.conclude()
+    team.ann.send(team.reopening())
+    team.reword("Patch", notes: "Only patch 4.2")
     tab.reload()
     expect rulings_say(tab, changed) == [false]
   })
@@ -65,10 +55,10 @@ test "a ruling says that the notes have changed until they're put back, and the 
 test "a title and notes that change together are both given, from either box of a shared cause" {
   play(() => {
     team = three_rivals()
-    team.edit_notes("Cold bay", "Below 0 °C")
+    team.reword("Cold bay", notes: "Below 0 °C")
     team.rule("Cold bay", :open)
     address = team.address(each(places))
-    team.edit_notes("Cold bay", "Below 10 °C", title: "Cool bay")
+    team.reword("Cold bay", title: "Cool bay", notes: "Below 10 °C")
     expect team.newest(1) == [
       "Ann reworded “Cold bay” as “Cool bay”, and edited its notes. Before that, they said:",
       "Below 0 °C",
@@ -79,7 +69,7 @@ test "a title and notes that change together are both given, from either box of 
     expect rulings_say(tab, changed) == [true] and rulings_say(tab, old_title) == [true]
 
     team.rule("Cool bay", :open)
-    for notes in [Notes("At 03:10"), Notes("At 04:10")] { team.edit_notes("Reset", notes) }
+    for notes in [Notes("At 03:10"), Notes("At 04:10")] { team.reword("Reset", notes: notes) }
     expect team.newest(1)
       == ["Ann edited the notes on “Reset”. Before that, they said:", "At 03:10"]
     tab.reload()

@@ -4,8 +4,6 @@ import server/scenarios { wait }
 import ../share/logic { Standing }
 import ./crews { crew }
 import ./main { play }
-import ./rulings
-import ./drawing
 import ./starting_trees { crew_with_tree }
 
 fn ranking_in(tab: BrowserTab) -> List<Text> {
@@ -68,7 +66,7 @@ test "a fault that needs all of its branches has no survivors once one falls"
     with scenarios, test_tabs {
   play(() => {
     team = crew_with_tree()
-    team.ann.send(Server.drawing.set_gate(team.id, team.box_id("Reset"), :needs_all))
+    team.set_gate("Reset", :needs_all)
     tab = team.cy.open_tab("/investigations/{team.id}")
     expect tab.is_visible("Everything that the fault needs is still possible")
     team.rule("Power", :ruled_out)
@@ -103,7 +101,7 @@ test "a what-if ranks again without saving anything, and ends when it's left"
     expect tab.texts(css(".is-supposed")) == ["Bus storm If disproved"]
     tab.click("Suppose that Slow patch is disproved")
     expect ranking_in(tab) == ["1 Power Closes 2"]
-    expect team.ann.send(Server.rulings.list(team.id)).is_empty()
+    expect team.rulings().is_empty()
 
     tab.click("Stop supposing Bus storm")
     expect ranking_in(tab)[0] == "1 Bus storm Closes 4"

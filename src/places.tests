@@ -1,12 +1,9 @@
 // What the page shows of a shared cause. Each figure here was worked out by hand.
-import calls { Seen }
 import test_tabs { BrowserTab, css, role }
 import server/scenarios { kill, start, wait }
 import ../share/texts { Title }
-import ./conclusion
 import ./crews { Crew, crew }
 import ./main { play }
-import ./rulings
 import ./starting_trees { cold_bay, places, power_and_thermal }
 
 with scenarios, test_tabs
@@ -84,7 +81,7 @@ test "what its places close together can be more than they close apart" {
     team.draw("Surge", ["Heater on", "Cold bay"])
     team.draw("Sag", ["Old cell"])
     team.share("Cold bay", "Sag")
-    for title in ["Surge", "Sag"] { team.need_all(title) }
+    for title in ["Surge", "Sag"] { team.set_gate(title, :needs_all) }
     tab = team.cy.open_tab(team.overview())
     expect tab.texts(css(".survivors li")) == ["Brownout 3 open causes", "Software Open"]
     expect ranking_in(tab)[0] == "1 Cold bay Closes 7" and tab.count(css(".box")) == 9
@@ -151,7 +148,7 @@ test "a ruling that she's writing outlasts a change of places, but isn't saved a
     wait(15s)
 
     tab.click("Save the ruling")
-    expect team.cy.send(Server.rulings.list(team.id)).is_empty()
+    expect team.rulings().is_empty()
     expect tab.texts(css("dialog .number")).join(" ") == match gone {
       none => "E3 E2 E1"
       some("Power/Battery") => "E3 E2"
@@ -378,8 +375,7 @@ test "a shared cause has one record and one mark, which the report gives once" {
       "Cold bay Shared Ruled out Another look",
     ]
     expect tab.texts(css(".waiting a")) == ["Cold bay"] and team.summary().progress.marked == 1
-    concluding = Server.conclusion.conclude(team.id, Seen.of(team.summary().revision), "Done")
-    expect team.ann.send(concluding) fails e and e.message.contains("another look")
+    expect team.conclude() fails e and e.message.contains("another look")
 
     tab.click("Report")
     expect tab.texts(css(".finding :is(h4, .shared, .ruling b, .number), .finding > p"))[..12] == [

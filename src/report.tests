@@ -1,12 +1,10 @@
 // The shape of the report's text. These go by where the browser has drawn each heading.
-import calls { Seen }
 import random
 import test_tabs { BrowserTab, css }
 import server/scenarios
-import ../share/texts { Sentence, Title }
+import ../share/texts { Link, Sentence, Title }
 import ../share/tree { max_depth }
 import ./crews { Crew, crew, plot }
-import ./evidence
 import ./main { play }
 import ./starting_trees { three_rivals }
 
@@ -47,18 +45,9 @@ test "each of the ten levels is further in than the last, and a finding on the t
     }
 
     team.draw("Heater loop", ["Thin blanket"])
-    team.need_all("Heater loop")
-    team.bo.send(
-      Server.evidence.attach(
-        team.id,
-        team.box_id("Cracked capacitor"),
-        Seen.of("Cracked capacitor"),
-        :against,
-        Sentence("x".repeat(240)),
-        link: "https://plots.example/{"y".repeat(200)}",
-        file: plot(),
-      )
-    )
+    team.set_gate("Heater loop", :needs_all)
+    (summary, link) = (Sentence("x".repeat(240)), Link("https://plots.example/{"y".repeat(200)}"))
+    team.bo.send(team.attaching("Cracked capacitor", :against, summary, link: link, file: plot()))
 
     tab = team.report_on(each(Medium.all))
     expect indent(tab, "Thin blanket") == indent(tab, "Thermostat stuck")

@@ -1,31 +1,18 @@
 // One finding can count for several causes. These go to the server alone.
-import calls { Edit, Seen }
+import calls
 import tasks
 import server/scenarios
 import ./account { joined }
-import ./conclusion
-import ./crews { Crew }
-import ./drawing { Wording }
-import ./evidence
-import ./history
-import ./investigations
 import ./main { play }
 import ./starting_trees { places, used_on_the_heater, warm_bay }
 import ./team
 
 with scenarios
 
-fn Crew.marked(self) -> List<Text> {
-  causes = @cy.send(Server.investigations.standing(@id)).outlook().by_cause().values()
-  causes
-    .filter(box => box.tally.needs_another_look())
-    .map(box => "{box.branch.title} {box.tally.unseen}")
-}
-
 test "only its author uses a finding, and only on a cause that doesn't have it" {
   play(() => {
     (team, stranger) = (used_on_the_heater(), joined("Mal"))
-    (revision, exhibits) = (team.summary().revision, team.cy.send(Server.evidence.list(team.id)))
+    (revision, exhibits) = (team.summary().revision, team.exhibits())
     for person in [team.ann, team.cy] {
       expect person.send(team.reusing(1, "Patch", :against)) fails e
         and e.message == "Only its author can use a finding on another cause."
@@ -52,7 +39,7 @@ test "only its author uses a finding, and only on a cause that doesn't have it" 
     }
 
     expect team.summary().revision == revision
-    expect team.cy.send(Server.evidence.list(team.id)) == exhibits
+    expect team.exhibits() == exhibits
   })
 }
 
@@ -68,13 +55,11 @@ test "a use is refused wherever attaching would be, and once its finding is with
         "Observers can't"
       }
       :concluded => {
-        team.ann.send(Server.conclusion.conclude(team.id, Seen.of(team.summary().revision), "Done"))
+        team.conclude()
         "has been concluded"
       }
       :reworded => {
-        change =
-          Edit.of(Wording { title: "Patch", notes: "" }, Wording { title: "No patch", notes: "" })
-        _ = team.ann.send(Server.drawing.reword(team.id, team.box_id("Patch"), change))
+        team.reword("Patch", title: "No patch")
         "changed"
       }
       :removed => {
@@ -101,7 +86,7 @@ test "using an old finding marks a newer ruling, and withdrawing it marks each o
     team.cy.send(team.attaching("Heater on", :against))
     for cause in ["Cold bay", "Heater on", "Patch"] { team.rule(cause, :open) }
     team.bo.send(team.reusing(1, "Heater on", :in_favor))
-    expect team.marked() == ["Heater on 1"]
+    expect team.unseen_counts() == [("Heater on", 1)]
 
     // Stuck relay has E1 twice, and Worn switch only by way of its use on Heater on.
     team.rule("Heater on", :open)
@@ -110,10 +95,10 @@ test "using an old finding marks a newer ruling, and withdrawing it marks each o
     for cause in ["Stuck relay", "Worn switch"] { team.rule(cause, :open) }
     expect team.marked().is_empty()
     team.bo.send(team.withdrawal(1))
-    expect team.marked() == ["Stuck relay 1", "Worn switch 1", "Cold bay 1"]
+    expect team.unseen_counts() == [("Stuck relay", 1), ("Worn switch", 1), ("Cold bay", 1)]
     expect team.ann.send(team.moving("Worn switch", "Software")) fails e
       and e.message.contains("which evidence bears on “Worn switch”")
-    expect team.cy.send(Server.history.page(team.id)).events[0].done.deed
+    expect team.events()[0].done.deed
       == "withdrew E1 from “Cold bay” and “Heater on” and “Stuck relay”"
 
     for cause in ["Stuck relay", "Worn switch", "Cold bay"] { team.rule(cause, :open) }
@@ -128,13 +113,13 @@ test "uses that cross with each other and with a withdrawal leave it withdrawn e
     crossing = [heater, patch, team.withdrawal(1), heater]
     simulate(only: [], () => {
       statuses = tasks.map_index(4, i => team.bo.post_call(crossing[i]).status())
-      findings = team.cy.send(Server.evidence.list(team.id)).filter(it => it.number == 1)
+      findings = team.exhibits().filter(it => it.number == 1)
       expect statuses[2] == 200 and findings.size == statuses.count(it => it == 200)
       expect findings.all(it => it.is_withdrawn)
       expect Set.of(findings.map(it => it.cause_id)).size == findings.size
     })
 
-    tallies = team.cy.send(Server.investigations.standing(team.id)).tallies
+    tallies = team.board().tallies
     expect tallies.all((_, tally) => tally.in_favor + tally.against == 0)
   })
 }

@@ -1,15 +1,10 @@
 // What the page shows of a finding that's on several causes. Each figure here was worked out by
 // hand.
-import calls { Edit }
 import random
 import test_tabs { BrowserTab, css }
 import server/scenarios { kill, start, wait }
 import ../share/plain_model { Model }
 import ../share/record { Stance }
-import ../share/texts { Title }
-import ./crews { Crew }
-import ./drawing { Wording }
-import ./evidence
 import ./main { play }
 import ./starting_trees { places, three_rivals, used_on_the_heater, warm_bay }
 
@@ -29,11 +24,6 @@ fn use_on(tab: BrowserTab, cause: Str, stance: Str) {
 
 fn cards_in(tab: BrowserTab, within: Str = "") -> List<Text> {
   tab.texts(css("{within} .exhibit :is(.number, .stance, .broader, .old-title, .elsewhere)"))
-}
-
-fn Crew.reword(self, was: Title, title: Title) {
-  change = Edit.of(Wording { title: was, notes: "" }, Wording { title, notes: "" })
-  _ = @ann.send(Server.drawing.reword(@id, @box_id(was), change))
 }
 
 const on_one_more = "Also on 1 other branch"
@@ -220,12 +210,12 @@ fn save_ruling(tab: BrowserTab) {
 test "on each cause, a finding gives the title that the cause had when it was put there" {
   play(() => {
     team = warm_bay()
-    team.reword("Heater on", "Heater stuck")
+    team.reword("Heater on", title: "Heater stuck")
     team.bo.send(team.reusing(1, "Heater stuck", :in_favor))
-    team.reword("Cold bay", "Cold deck")
+    team.reword("Cold bay", title: "Cold deck")
     tab = team.cy.open_tab(team.address("Heater stuck"))
     expect cards_in(tab) == ["E1", "For", on_one_more]
-    team.reword("Heater stuck", "Heater off")
+    team.reword("Heater stuck", title: "Heater off")
     for screen in ["Report", "Evidence"] {
       tab.click(screen)
       expect tab.texts(css(".old-title"))
@@ -239,16 +229,15 @@ test "a use is stopped once if its cause is reworded after it's picked" {
     team = warm_bay()
     tab = team.bo.open_tab(team.address("Cold bay"))
     pick(tab, "Heater on", "For")
-    team.reword("Heater on", "Heater off")
+    team.reword("Heater on", title: "Heater off")
     wait(each(0s, 15s))
     tab.click("Use it")
-    expect team.cy.send(Server.evidence.list(team.id)).size == 1
+    expect team.exhibits().size == 1
     wait(15s)
     expect tab.is_visible("Which way does it point on “Heater off”?")
     tab.click("Against")
     tab.click("Use it")
-    expect team.cy.send(Server.evidence.list(team.id)).map(it => (it.cause, it.stance))[0]
-      == ("Heater off", some(:against))
+    expect team.exhibits().map(it => (it.cause, it.stance))[0] == ("Heater off", some(:against))
   })
 }
 
@@ -263,8 +252,7 @@ test "a finding is used once, on the cause that was picked last, whatever the ne
     tab.set_network(each(:lost_request(1), :lost_reply(1), :repeat(5s)))
     tab.click("Use it")
     wait(45s)
-    expect team.cy.send(Server.evidence.list(team.id)).map(it => it.cause)
-      == ["Heater on", "Cold bay"]
+    expect team.exhibits().map(it => it.cause) == ["Heater on", "Cold bay"]
     expect tab.count(css("dialog")) == 0
   })
 }

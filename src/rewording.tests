@@ -1,12 +1,9 @@
 // A finding or a ruling gives the title that it was made under, while its branch has another.
-import calls { Edit }
 import random
 import test_tabs { BrowserTab, css }
 import server/scenarios { kill, start }
 import ../share/texts { Title }
 import ./crews { Crew, crew }
-import ./drawing { Wording }
-import ./investigations
 import ./main { play }
 
 fn reword(tab: BrowserTab, title: Str) {
@@ -28,7 +25,7 @@ test "a ruling and a finding give their old title, until the cause has it again"
     address = team.address("Power")
     tab = team.ann.open_tab(address)
     reword(tab, "Memory leak")
-    progress = team.cy.send(Server.investigations.summary(team.id)).progress
+    progress = team.summary().progress
     expect progress.ruled_out == 1 and progress.marked == 0
     kill()
     start([])
@@ -87,8 +84,7 @@ fn reworded_at_random(team: Crew, seed: Int) -> Past {
     }
 
     title = titles[rng.below(titles.size)]
-    change = Edit.of(Wording { title: past.title, notes: "" }, Wording { title, notes: "" })
-    _ = team.ann.send(Server.drawing.reword(team.id, team.box_id(past.title), change))
+    team.reword(past.title, title: title)
     past.title = title
   }
 

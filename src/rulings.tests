@@ -4,13 +4,9 @@ import ./account { joined }
 import ./crews { Crew }
 import ./main { play }
 import ./team
-import ./investigations
-import ./evidence
 import ./starting_trees { crew_with_tree }
 
-fn Crew.verdicts(self) -> List<Standing> {
-  @cy.send(Server.rulings.list(@id)).map(it => it.verdict)
-}
+fn Crew.verdicts(self) -> List<Standing> { @rulings().map(it => it.verdict) }
 
 test "only the lead makes rulings, and she stops when she hands over" with scenarios {
   play(() => {
@@ -24,7 +20,7 @@ test "only the lead makes rulings, and she stops when she hands over" with scena
     team.ann.send(Server.team.hand_over(team.id, team.person_id("Bo")))
     expect team.ann.send(ruling) fails e and e.kind is :forbidden
     team.bo.send(ruling)
-    expect team.cy.send(Server.rulings.list(team.id)).map(it => it.lead) == ["Bo"]
+    expect team.rulings().map(it => it.lead) == ["Bo"]
   })
 }
 
@@ -54,7 +50,7 @@ test "a ruling from a screen that's behind doesn't replace a newer one" with sce
 test "redrawing the tree can't get rid of a ruling, or of the mark on one" with scenarios {
   play(() => {
     team = crew_with_tree()
-    branching = Server.drawing.add(team.id, team.box_id("Power"), "Short")
+    branching = team.adding("Power", "Short")
     team.rule("Power", each(:ruled_out, :confirmed))
     expect team.ann.send(team.removal("Power")) fails e and e.message.contains("has to stay")
     expect team.ann.send(branching) fails e and e.message.contains("Rule that “Power” is open")
@@ -74,14 +70,14 @@ test "the lead's own later evidence marks her ruling, as does a withdrawal, and 
     team = crew_with_tree()
     team.bo.send(team.attaching("Power", :against))
     team.rule("Power", :ruled_out)
-    expect team.cy.send(Server.investigations.summary(team.id)).progress.marked == 0
+    expect team.summary().progress.marked == 0
     if each(true, false) {
       team.ann.send(team.attaching("Power", :against))
     } else {
-      team.bo.send(Server.evidence.withdraw(team.id, 1, "The sensor was off"))
+      team.bo.send(team.withdrawal(1))
     }
 
-    progress = team.cy.send(Server.investigations.summary(team.id)).progress
+    progress = team.summary().progress
     expect progress.marked == 1 and progress.ruled_out == 1
   })
 }

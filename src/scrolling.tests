@@ -1,9 +1,7 @@
 // A page ends where its content does. These go by where the browser has drawn things.
-import calls { Seen }
 import test_tabs { BrowserTab, css }
 import server/scenarios { TestClient }
 import ../share/texts { Title }
-import ./conclusion
 import ./crews { Crew }
 import ./main { play }
 import ./starting_trees { three_rivals }
@@ -16,10 +14,6 @@ fn Crew.lengthen(self) {
     @draw("Reset", ["{i}"])
     @draw("{i}", List.filled_by(7, j => Title("{i}.{j + 1}")))
   }
-}
-
-fn Crew.conclude(self) {
-  @ann.send(Server.conclusion.conclude(@id, Seen.of(@summary().revision), "Done"))
 }
 
 fn open(person: TestClient, address: Str, width: Int, height: Int) -> BrowserTab {

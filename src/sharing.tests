@@ -1,13 +1,9 @@
 // One cause can stand under several explanations. These go to the server alone, and places.tests
 // has what the page shows.
-import calls { Edit, Seen }
+import calls
 import server/scenarios
 import ../share/texts { Title }
-import ./conclusion
-import ./drawing { Wording }
 import ./evidence
-import ./history
-import ./investigations
 import ./main { play }
 import ./rulings
 import ./starting_trees { cold_bay, places, power_and_thermal }
@@ -35,8 +31,7 @@ test "only the lead shares, only a cause, once under each explanation, and with 
 
     under = "“Cold bay” is shared, so nothing can be put under it."
     for place in places {
-      expect team.ann.send(Server.drawing.add(team.id, team.box_id(place), "Shade")) fails e
-        and e.message == under
+      expect team.ann.send(team.adding(place, "Shade")) fails e and e.message == under
       expect team.ann.send(team.moving("Patch", place)) fails e and e.message == under
       expect team.ann.send(team.sharing("Patch", place)) fails e and e.message == under
     }
@@ -50,7 +45,7 @@ test "a cause that merely has the same title stays separate" {
     team = cold_bay()
     team.draw("Software", ["Cold bay"])
     team.rule("Software/Cold bay", :ruled_out)
-    boxes = team.cy.send(Server.investigations.standing(team.id)).outlook().boxes.values()
+    boxes = team.board().outlook().boxes.values()
     expect boxes
         .filter(it => it.branch.title == "Cold bay")
         .map(it => (it.is_shared, it.status.name))
@@ -75,7 +70,7 @@ test "a place counts toward the limits, and isn't added to a concluded investiga
         ("10 levels", "10")
       }
       else => {
-        team.ann.send(Server.conclusion.conclude(team.id, Seen.of(team.summary().revision), "Done"))
+        team.conclude()
         ("has been concluded", "Software")
       }
     }
@@ -93,13 +88,10 @@ test "either place can go, and the other is then an ordinary cause that keeps th
     cause_id = Text(team.branch(gone).cause_id())
     team.bo.send(team.attaching(gone, :against))
     team.rule(gone, :open)
-    change =
-      Edit.of(Wording { title: "Cold bay", notes: "" }, Wording { title: "Cold bay", notes: "Aft" })
-    _ = team.ann.send(Server.drawing.reword(team.id, team.box_id(gone), change))
+    team.reword(gone, notes: "Aft")
     team.ann.send(team.removal(gone))
     expect team.branch(left).notes == "Aft"
-    expect team.cy.send(Server.history.page(team.id)).events[0].done.deed
-      == "removed “Cold bay” from under “{gone.cut('/').0}”"
+    expect team.events()[0].done.deed == "removed “Cold bay” from under “{gone.cut('/').0}”"
     expect team.ann.send(team.removal(left)) fails e and e.message.contains("has to stay")
     expect team.cy.send(Server.rulings.list(team.id, cause_id)).size == 1
 
@@ -108,7 +100,7 @@ test "either place can go, and the other is then an ordinary cause that keeps th
     expect team.cy.send(Server.evidence.list(team.id, team.box_id("Shade"))).map(it => it.cause)
       == ["Cold bay"]
     team.rule("Shade", :ruled_out)
-    team.bo.send(Server.evidence.withdraw(team.id, 1, "Wrong day"))
+    team.bo.send(team.withdrawal(1))
     expect team.summary().progress.marked == 1
   })
 }

@@ -1,7 +1,6 @@
 // The investigations that scenes begin from. The fault in each is Reset.
-import calls { Seen }
+import ../share/texts { Link, Sentence }
 import ./crews { Crew, crew, plot }
-import ./evidence
 import ./team
 
 // Reset needs just one of Power and Overrun.
@@ -12,7 +11,7 @@ pub fn crew_with_tree() -> Crew {
   team.draw("Reset", ["Power", "Overrun"])
   team.draw("Overrun", ["Late task", "No guard"])
   team.draw("Late task", ["Bus storm", "Slow patch"])
-  team.need_all("Overrun")
+  team.set_gate("Overrun", :needs_all)
   team
 }
 
@@ -41,7 +40,7 @@ pub fn three_rivals() -> Crew {
   team.draw("Clock drift", ["Old crystal"])
   team.share("Cold bay", "Clock drift")
   team.draw("Software", ["Patch", "Busy bus"])
-  for title in ["Brownout", "Clock drift"] { team.need_all(title) }
+  for title in ["Brownout", "Clock drift"] { team.set_gate(title, :needs_all) }
   team
 }
 
@@ -52,7 +51,7 @@ pub const places: List<Text> = ["Brownout/Cold bay", "Clock drift/Cold bay"]
 pub fn cold_bay() -> Crew {
   team = three_rivals()
   team.draw("Software", ["Long task"])
-  team.need_all("Software")
+  team.set_gate("Software", :needs_all)
   team
 }
 
@@ -61,17 +60,8 @@ pub fn cold_bay() -> Crew {
 pub fn warm_bay() -> Crew {
   team = three_rivals()
   team.ann.send(Server.team.set_seat(team.id, team.person_id("Cy"), :engineer))
-  team.bo.send(
-    Server.evidence.attach(
-      team.id,
-      team.box_id("Cold bay"),
-      Seen.of("Cold bay"),
-      :against,
-      "The bay stayed above 10 °C",
-      link: "https://plots.example/bay",
-      file: plot(),
-    )
-  )
+  (summary, link) = (Sentence("The bay stayed above 10 °C"), Link("https://plots.example/bay"))
+  team.bo.send(team.attaching("Cold bay", :against, summary, link: link, file: plot()))
   team
 }
 

@@ -6,7 +6,6 @@ import ../share/board { Box }
 import ../share/logic { Gate, Standing }
 import ../share/plain_model { Model }
 import ./crews { Crew, crew }
-import ./drawing
 import ./main { play }
 import ./starting_trees { crew_with_tree }
 
@@ -45,7 +44,7 @@ fn brownout() -> Crew {
   team = crew()
   team.draw("Reset", ["Brownout", "Software"])
   team.draw("Brownout", ["Heater on", "Weak battery", "Cold start"])
-  team.ann.send(Server.drawing.set_gate(team.id, team.box_id("Brownout"), :needs_all))
+  team.set_gate("Brownout", :needs_all)
   team.rule("Heater on", :ruled_out)
   team
 }
@@ -136,9 +135,7 @@ test "on each screen of any investigation, a status has a warning just when the 
 // Draws the gates, rules on every cause, and then marks about half of those rulings.
 fn ruled_at_random(team: Crew, seed: Int) -> Model {
   var rng = random.new(seed)
-  for title in ["Reset", "Overrun", "Late task"] {
-    team.ann.send(Server.drawing.set_gate(team.id, team.box_id(title), Gate.all[rng.below(2)]))
-  }
+  for title in ["Reset", "Overrun", "Late task"] { team.set_gate(title, Gate.all[rng.below(2)]) }
 
   var model = Model { branches: team.tree().branches }
   for cause in model.branches.filter(branch => model.is_cause(branch)) {

@@ -1,6 +1,6 @@
 // Plays a random investigation on the real server and on the plain model. The rules' proofs would
 // hold of a server that refused everything, so this says just which calls have to work.
-import calls { Edit, ExportCall, Seen }
+import calls { ExportCall, Seen }
 import random
 import extra/viewers/nesting { Move }
 import server/scenarios { kill, start }
@@ -10,14 +10,11 @@ import ../share/plain_model { Model, cause_of, new_place }
 import ../share/record { Stance }
 import ../share/texts { Notes, Title }
 import ../share/tree { Branch, max_depth }
-import ./conclusion
 import ./crews { Crew }
-import ./drawing { Wording }
+import ./drawing
 import ./evidence
-import ./investigations
 import ./main { play }
 import ./rulings
-import ./history
 import ./starting_trees { crew_with_tree }
 
 data Story { team: Crew, model: Model, is_concluded: Bool = false }
@@ -37,10 +34,7 @@ test "the server accepts, refuses and shows just what a plain model does" (seed:
         start([])
       }
 
-      expect_to_match(
-        story.team.cy.send(Server.investigations.standing(story.team.id)),
-        story.model,
-      )
+      expect_to_match(story.team.board(), story.model)
     }
 
     story.expect_record()
@@ -50,7 +44,7 @@ test "the server accepts, refuses and shows just what a plain model does" (seed:
 // Leaves evidence on an explanation, and uses it and shares a cause under that, which random steps
 // alone are slow to do.
 fn Story.break_down(edit self, title: Str) {
-  cause = drawing.find(@team.tree(), @team.box_id(title))
+  cause = @team.branch(title)
   @attach(cause, :against)
   for part in 1..=2 { @add(cause, Title("{title} {part}")) }
   @reuse(1, @team.branch("{title} 1"), :in_favor)
@@ -116,7 +110,7 @@ fn Story.expect_record(self) {
     }
   }
 
-  everything = @team.cy.send(Server.evidence.list(@team.id))
+  everything = @team.exhibits()
   expect everything.map(it => (it.number, it.cause_id, it.stance))
     == @model.entries.reversed().flat_map(it => it.branch_ids.map(id => (it.number, id, it.stance)))
 }
@@ -156,14 +150,12 @@ fn Story.share(edit self, cause: Branch, parent: Branch) {
 }
 
 fn Story.reword(edit self, branch: Branch, title: Title, notes: Notes) {
-  change = Edit.of(Wording { title: branch.title, notes: branch.notes }, Wording { title, notes })
-  if not @tries(Server.drawing.reword(@team.id, branch.id, change), true) { return }
+  if not @tries(crews.rewording(@team.id, branch, title: title, notes: notes), true) { return }
   @model.reword(cause_of(branch), title)
   @model.edit_notes(cause_of(branch), notes)
-  expect @team.cy.send(Server.rulings.list(@team.id)).reversed().map(it => it.notes_have_changed)
-    == @model.notes_have_changed()
+  expect @team.rulings().reversed().map(it => it.notes_have_changed) == @model.notes_have_changed()
   if notes != branch.notes {
-    newest = copy @team.cy.send(Server.history.page(@team.id)).events[0].done
+    newest = copy @team.events()[0].done
     expect newest.quote == branch.notes
     expect newest.deed.ends_with("There were no notes before.") == branch.notes.is_empty()
   }
@@ -210,9 +202,7 @@ fn Story.reuse(edit self, number: Int, branch: Branch, stance: Stance) {
 }
 
 fn Story.withdraw(edit self, number: Int) {
-  if @tries(Server.evidence.withdraw(@team.id, number, "A slip"), @model.may_withdraw(number)) {
-    @model.withdraw(number)
-  }
+  if @tries(@team.withdrawal(number), @model.may_withdraw(number)) { @model.withdraw(number) }
 }
 
 fn Story.rule(edit self, branch: Branch, verdict: Standing, seen: Int) {
@@ -224,14 +214,13 @@ fn Story.rule(edit self, branch: Branch, verdict: Standing, seen: Int) {
 }
 
 fn Story.conclude_or_reopen(edit self) {
-  summary = @team.cy.send(Server.investigations.summary(@team.id))
+  summary = @team.summary()
   expect summary.is_concluded == @is_concluded and summary.progress == @model.progress()
-  revision = Seen.of(summary.revision)
   if @is_concluded {
-    @team.ann.send(Server.conclusion.reopen(@team.id, revision))
+    @team.ann.send(@team.reopening())
     @is_concluded = false
   } else {
     is_allowed = not @model.branches.any(branch => @model.is_marked(branch))
-    @is_concluded = @tries(Server.conclusion.conclude(@team.id, revision, "Done"), is_allowed)
+    @is_concluded = @tries(@team.concluding(), is_allowed)
   }
 }
