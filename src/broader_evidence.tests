@@ -1,12 +1,13 @@
 // Evidence that's left on an explanation bears on every cause under it.
 import calls
-import test_tabs { BrowserTab, css }
+import test_tabs { css }
 import extra/viewers/nesting { Move }
 import server/scenarios { kill, start, wait }
 import ./crews { Crew, crew }
 import ./drawing
 import ./evidence
 import ./main { play }
+import ./screens { save_ruling, save_withdrawal }
 
 // Reset needs just one of Power and Software. Bo attached E1 against Power, and Ann then broke that
 // into Battery and Regulator, of which it needs just one.
@@ -26,12 +27,6 @@ fn ruled_on() -> Crew {
   team
 }
 
-fn save_ruling(tab: BrowserTab, choice: Str) {
-  tab.click(choice)
-  tab.type("Why?", "Because of E1")
-  tab.click("Save the ruling")
-}
-
 fn refusal(cause: Str) -> Text {
   "That move would change which evidence bears on “{cause}”. Rule that it's open first."
 }
@@ -42,7 +37,7 @@ test "a cause's screen and its form for ruling show broader evidence, and say wh
     with scenarios, test_tabs {
   play(() => {
     team = broken_down()
-    tab = team.ann.open_tab("/investigations/{team.id}")
+    tab = team.ann.open_tab(team.overview())
     expect tab.count(css(".waiting")) == 0
     for cause in ["Battery", "Regulator"] {
       tab.visit(team.address(cause))
@@ -73,8 +68,7 @@ test "withdrawing broader evidence marks each ruling under it, until the lead ha
     author = team.bo.open_tab(team.address(each("Power", "Battery")))
     author.click("Withdraw E1")
     expect author.has_text(css("dialog"), "2 rulings will be marked for another look.")
-    author.type("Why?", "Wrong day")
-    author.click("Withdraw it")
+    save_withdrawal(author)
     expect team.marked() == ["Battery", "Regulator"]
     expect author.texts(css(".box", showing: "Power"))
       == ["Power Ruled out Needs just one In doubt"]

@@ -78,6 +78,8 @@ pub fn Crew.question(self, cause: Str) -> Seen<Question> {
 
 // ## Addresses
 
+pub fn Crew.overview(self) -> Text { "/investigations/{@id}" }
+
 pub fn Crew.address(self, name: Str) -> Text {
   branch = @branch(name)
   place = if branch.place_of is none { "" } else { "?place={branch.id}" }

@@ -7,6 +7,7 @@ import ../share/tree { max_branches, max_depth }
 import ./crews { Crew, crew }
 import ./main { play }
 import ./drawing
+import ./screens { open_sized, search_for }
 
 with scenarios, test_tabs
 
@@ -21,18 +22,12 @@ fn crew_with_grid(explanations: Int, causes: Int) -> Crew {
   team
 }
 
-fn Crew.overview(self) -> Text { "/investigations/{@id}" }
-
 fn Crew.open(self, address: Str, width: Int = 1400, height: Int = 900) -> BrowserTab {
-  tab = @cy.open_tab("/")
-  tab.resize(width, height)
-  tab.visit(address)
-  tab
+  open_sized(@cy, address, width, height)
 }
 
 fn find(tab: BrowserTab, title: Str) {
-  tab.click("Find a branch")
-  tab.type(css("dialog input"), title)
+  search_for(tab, title)
   tab.click(role(:option, title))
   expect tab.texts(css(".details h2")) == [title]
 

@@ -4,6 +4,7 @@ import ../share/record { Stance }
 import ./account { joined }
 import ./crews { Crew, crew }
 import ./main { play }
+import ./screens { ask_to_remove }
 import ./starting_trees { crew_with_tree }
 
 fn Crew.outline(self) -> Text {
@@ -93,17 +94,13 @@ test "the lead draws a tree, rewords it and prunes it" with scenarios, test_tabs
     tab.click("Needs all")
     expect tab.is_visible("This needs all of its branches, so it falls when any one falls.")
 
-    tab.click("Change this branch")
-    tab.click("Edit the wording")
-    tab.type("Title", "Watchdog")
-    tab.click("Save")
+    screens.reword(tab, "Watchdog")
     tab.click("Outline")
     expect tab.texts(css("[role=tree] .title")) == ["Reset", "Power", "Watchdog", "Late task"]
 
     onlooker = team.cy.open_tab(team.address("Late task"))
     expect not onlooker.is_visible("Change this branch")
-    tab.click("Change this branch")
-    tab.click("Remove it")
+    ask_to_remove(tab)
     expect tab.is_visible("That takes the 1 branch under it too.")
     tab.click("Remove")
     expect team.outline() == "0 Reset, 1 Power" and tab.address() == team.address("Reset")
@@ -117,8 +114,7 @@ test "the lead is warned if removing a branch would fell an explanation" with sc
     team = crew_with_tree()
     team.rule("Bus storm", :ruled_out)
     tab = team.ann.open_tab(team.address("Slow patch"))
-    tab.click("Change this branch")
-    tab.click("Remove it")
+    ask_to_remove(tab)
     expect tab.is_visible("“Late task” falls. “Overrun” falls.")
   })
 }
@@ -156,7 +152,7 @@ test "the diagram shows how each box stands, and can hide what has fallen"
     team.rule("Bus storm", :confirmed)
     team.rule("No guard", :ruled_out)
     team.bo.send(team.attaching("No guard", :in_favor))
-    tab = team.cy.open_tab("/investigations/{team.id}")
+    tab = team.cy.open_tab(team.overview())
     expect tab.texts(css(".box")) == [
       "Reset Unexplained Needs just one",
       "Power Open 1 for · 2 against",

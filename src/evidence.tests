@@ -1,8 +1,9 @@
 import tasks
-import test_tabs { BrowserTab, css }
+import test_tabs { css }
 import server/scenarios { wait }
 import ./account { joined }
 import ./main { play }
+import ./screens { save_withdrawal, write_finding }
 import ./starting_trees { crew_with_tree }
 
 test "the lead and engineers attach evidence, and the whole team reads it" with scenarios {
@@ -82,12 +83,6 @@ expect not texts.is_web_address("javascript:alert(1)") and not texts.is_web_addr
 
 // ## Through the page
 
-fn fill_in(tab: BrowserTab, stance: Str, summary: Str) {
-  tab.click("Attach evidence")
-  tab.click(stance)
-  tab.type("What did you find?", summary)
-}
-
 test "an engineer attaches and withdraws evidence, and an observer watches"
     with scenarios, test_tabs {
   play(() => {
@@ -96,7 +91,7 @@ test "an engineer attaches and withdraws evidence, and an observer watches"
     team.ann.send(team.attaching("Bus storm", :in_favor))
     (tab, onlooker) =
       (team.bo.open_tab(team.address("Power")), team.cy.open_tab(team.address("Power")))
-    fill_in(tab, "For", "A dip at 03:12")
+    write_finding(tab, "For", "A dip at 03:12")
     tab.type("Link (optional)", "ftp://plots.example/dip")
     tab.click("Attach")
     expect tab.has_text(css("dialog"), "Enter a web address")
@@ -106,8 +101,7 @@ test "an engineer attaches and withdraws evidence, and an observer watches"
     expect tab.attribute(css(".source"), "href") == "https://plots.example/dip"
 
     tab.click("Withdraw E3")
-    tab.type("Why?", "Wrong day")
-    tab.click("Withdraw it")
+    save_withdrawal(tab)
     wait(15s)
     expect onlooker.texts(css(".headline"))
       == ["Withdraws E3: Wrong day", "A dip at 03:12", "No undervoltage flag"]
@@ -121,7 +115,7 @@ test "turning a tablet on its side doesn't close a form" with scenarios, test_ta
   play(() => {
     team = crew_with_tree()
     tab = team.bo.open_tab(team.address("Power"))
-    fill_in(tab, "Against", "The bus held 28 V")
+    write_finding(tab, "Against", "The bus held 28 V")
     tab.resize(768, 1024)
     expect tab.value("What did you find?") == "The bus held 28 V"
   })
@@ -131,7 +125,7 @@ test "evidence is attached once, whatever the network does" with scenarios, test
   play(() => {
     team = crew_with_tree()
     tab = team.bo.open_tab(team.address("Power"))
-    fill_in(tab, "Against", "The bus held 28 V")
+    write_finding(tab, "Against", "The bus held 28 V")
     tab.set_network(each(:lost_request(1), :lost_reply(1), :repeat(5s)))
     tab.click("Attach")
     wait(45s)
@@ -144,7 +138,7 @@ test "an engineer keeps what they've typed if the cause is broken down meanwhile
   play(() => {
     team = crew_with_tree()
     tab = team.bo.open_tab(team.address("Power"))
-    fill_in(tab, "Against", "The bus held 28 V")
+    write_finding(tab, "Against", "The bus held 28 V")
     team.draw("Power", ["Short"])
     wait(15s)
     tab.click("Attach")
@@ -196,8 +190,7 @@ test "the form to withdraw evidence promises a mark just when one follows"
     wait(15s)
 
     is_promised = tab.has_text(css("dialog"), "marked for another look")
-    tab.type("Why?", "Wrong day")
-    tab.click("Withdraw it")
+    save_withdrawal(tab)
     expect team.exhibits().size == 2
     expect is_promised == (team.summary().progress.marked > 0)
   })

@@ -4,6 +4,7 @@ import server/scenarios { anonymous, kill, start }
 import ./account { joined }
 import ./crews { plot }
 import ./main { play }
+import ./screens { write_finding }
 import ./starting_trees { crew_with_tree }
 import ./team
 
@@ -34,9 +35,7 @@ test "an engineer attaches a file through the form" with scenarios, test_tabs {
   play(() => {
     team = crew_with_tree()
     tab = team.bo.open_tab(team.address("Power"))
-    tab.click("Attach evidence")
-    tab.click("Against")
-    tab.type("What did you find?", "It held")
+    write_finding(tab, "Against", "It held")
     tab.add_file("bus.log", "text/plain", "28.0 V")
     tab.type("Plot, log or other file (optional)", "bus.log")
     tab.click("Attach")

@@ -10,6 +10,7 @@ import ./crews { Crew, crew }
 import ./drawing
 import ./evidence
 import ./main { play }
+import ./screens { search_for }
 import ./starting_trees { three_rivals }
 
 with scenarios, test_tabs
@@ -30,8 +31,7 @@ fn rows(tab: BrowserTab) -> List<Text> {
 }
 
 fn searched(tab: BrowserTab, words: Str) -> List<Text> {
-  tab.click("Find a branch")
-  tab.type(css("dialog input"), words)
+  search_for(tab, words)
   tab.texts(css("[role=option]"))
 }
 
@@ -52,7 +52,7 @@ test "two causes with one title each name the explanation that they're under" {
       toggle(tab, "{name} 1")
     }
 
-    tab.visit("/investigations/{team.id}")
+    tab.visit(team.overview())
     expect tab.texts(css(".ranking a"))
       == ["Cold bay", "Heater on", first, "Old crystal", "Patch", "Busy bus", second]
     expect tab.texts(css(".waiting a")) == [first, second]
@@ -94,7 +94,7 @@ test "those numbers are given in a what-if, and where a cause is picked" {
     _ = team.add_two_sensor_faults()
     team.draw("Brownout", ["Sensor fault"])
     team.bo.send(team.attaching("Patch", :against))
-    tab = team.bo.open_tab("/investigations/{team.id}")
+    tab = team.bo.open_tab(team.overview())
     tab.click("Suppose that {numbered(2)} is disproved")
     expect tab.texts(css(".what-if button span")) == [numbered(2)]
     tab.visit(team.address("Patch"))
@@ -177,7 +177,7 @@ test "a filtered cause's rows can be paged through, and Reset brings back the re
 const titles: List<Title> = ["Fuse", "Fuse", " Fuse ", "fuse", "Fuse / Fuse", "Reset"]
 
 // Some of its sharings and moves are refused, which does no harm here.
-fn Crew.draw_at_random(self, seed: Int) -> Model {
+fn Crew.draw_namesakes(self, seed: Int) -> Model {
   var rng = random.new(seed)
   for step in 0..24 {
     branches = @tree().branches
@@ -197,7 +197,7 @@ test "in any tree, each list gives a cause a name of its own, and the filter lis
   seed = each(0..8)
   play(() => {
     team = crew()
-    model = team.draw_at_random(seed)
+    model = team.draw_namesakes(seed)
     causes = model.causes()
     names = causes.map(it => model.name(it))
     expect Set.of(names).size == causes.size
@@ -222,7 +222,7 @@ test "in any tree, each list gives a cause a name of its own, and the filter lis
       toggle(tab, "{names[i]} 1")
     }
 
-    tab.visit("/investigations/{team.id}")
+    tab.visit(team.overview())
     expect tab.texts(css(".ranking a")) == model.ranking().map(((_, id, _)) => {
       copy names[causes.find_where(it => cause_of(it) == id) else never]
     })

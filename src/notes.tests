@@ -2,8 +2,8 @@
 import test_tabs { BrowserTab, css }
 import server/scenarios { kill, start }
 import ../share/texts { Notes }
-import ./crews { Crew }
 import ./main { play }
+import ./screens { history_for }
 import ./starting_trees { places, three_rivals }
 
 with scenarios, test_tabs
@@ -13,11 +13,6 @@ const changed = "The notes have changed since this ruling"
 // Whether each ruling on the screen says these words.
 fn rulings_say(tab: BrowserTab, words: Str) -> List<Bool> {
   tab.texts(css(".ruling")).map(it => it.contains(words))
-}
-
-// The words of the newest entries in the history.
-fn Crew.newest(self, count: Int) -> List<Text> {
-  @cy.open_tab("/investigations/{@id}/history").texts(css(".timeline li:nth-child(-n+{count}) p"))
 }
 
 test "a ruling says that the notes have changed until they're put back, and the history has them" {
@@ -35,7 +30,7 @@ test "a ruling says that the notes have changed until they're put back, and the 
     expect rulings_say(tab, changed) == [true]
     tab.click("Report")
     expect rulings_say(tab, changed) == [true]
-    expect team.newest(3) == [
+    expect history_for(team.cy, team, newest: 3) == [
       "Ann edited the notes on “Patch”. Before that, they said:",
       "Only patch 4.2",
       "Ann ruled out “Patch”",
@@ -59,7 +54,7 @@ test "a title and notes that change together are both given, from either box of 
     team.rule("Cold bay", :open)
     address = team.address(each(places))
     team.reword("Cold bay", title: "Cool bay", notes: "Below 10 °C")
-    expect team.newest(1) == [
+    expect history_for(team.cy, team, newest: 1) == [
       "Ann reworded “Cold bay” as “Cool bay”, and edited its notes. Before that, they said:",
       "Below 0 °C",
     ]
@@ -70,7 +65,7 @@ test "a title and notes that change together are both given, from either box of 
 
     team.rule("Cool bay", :open)
     for notes in [Notes("At 03:10"), Notes("At 04:10")] { team.reword("Reset", notes: notes) }
-    expect team.newest(1)
+    expect history_for(team.cy, team, newest: 1)
       == ["Ann edited the notes on “Reset”. Before that, they said:", "At 03:10"]
     tab.reload()
     tab.click("1 earlier ruling")

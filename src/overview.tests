@@ -1,19 +1,16 @@
 // What the overview beside the tree says. Each figure here was worked out by hand.
-import test_tabs { BrowserTab, css, role }
+import test_tabs { css, role }
 import server/scenarios { wait }
 import ../share/logic { Standing }
 import ./crews { crew }
 import ./main { play }
+import ./screens { ranking_in, search_for }
 import ./starting_trees { crew_with_tree }
-
-fn ranking_in(tab: BrowserTab) -> List<Text> {
-  tab.texts(css(".ranking li")).map(row => row.replace(" What if?", ""))
-}
 
 test "the ranking and the survivors follow the rulings" with scenarios, test_tabs {
   play(() => {
     team = crew_with_tree()
-    tab = team.bo.open_tab("/investigations/{team.id}")
+    tab = team.bo.open_tab(team.overview())
     expect tab.is_visible("2 of 2 explanations survive")
       and tab.has_text(css("main"), "of the 7 boxes")
     expect tab.texts(css(".survivors li")) == ["Power Open", "Overrun 3 open causes"]
@@ -55,7 +52,7 @@ test "marked rulings wait for the lead, and then causes in play that have eviden
       team.bo.send(team.attaching(cause, :in_favor))
     }
 
-    expect team.ann.open_tab("/investigations/{team.id}").texts(css(".waiting li")) == [
+    expect team.ann.open_tab(team.overview()).texts(css(".waiting li")) == [
       "No guard Needs another look: ruled out without seeing 2 pieces of evidence",
       "Power Has 1 piece of evidence, and no ruling",
     ]
@@ -67,7 +64,7 @@ test "a fault that needs all of its branches has no survivors once one falls"
   play(() => {
     team = crew_with_tree()
     team.set_gate("Reset", :needs_all)
-    tab = team.cy.open_tab("/investigations/{team.id}")
+    tab = team.cy.open_tab(team.overview())
     expect tab.is_visible("Everything that the fault needs is still possible")
     team.rule("Power", :ruled_out)
     wait(15s)
@@ -78,8 +75,8 @@ test "a fault that needs all of its branches has no survivors once one falls"
 test "an empty tree asks the lead to begin, and ranks nothing" with scenarios, test_tabs {
   play(() => {
     team = crew()
-    expect not team.bo.open_tab("/investigations/{team.id}").is_visible("New branch")
-    tab = team.ann.open_tab("/investigations/{team.id}")
+    expect not team.bo.open_tab(team.overview()).is_visible("New branch")
+    tab = team.ann.open_tab(team.overview())
     expect tab.is_visible("Nothing is drawn yet") and ranking_in(tab).is_empty()
     tab.type("New branch", "Power")
     tab.click("Add")
@@ -91,7 +88,7 @@ test "a what-if ranks again without saving anything, and ends when it's left"
     with scenarios, test_tabs {
   play(() => {
     team = crew_with_tree()
-    tab = team.cy.open_tab("/investigations/{team.id}")
+    tab = team.cy.open_tab(team.overview())
     tab.hover(css(".ranking li", showing: "No guard"))
     expect tab.texts(css(".would-close .title"))
       == ["Overrun", "Late task", "Bus storm", "Slow patch", "No guard"]
@@ -135,8 +132,7 @@ test "however the search is closed, nothing warns of unsaved text" with scenario
   play(() => {
     team = crew_with_tree()
     tab = team.bo.open_tab(team.address("Power"))
-    tab.click("Find a branch")
-    tab.type(css("dialog input"), "slow")
+    search_for(tab, "slow")
     (key, opened) =
       each((some("enter"), "Slow patch"), (none, "Slow patch"), (some("escape"), "Power"))
     if key is some(name) { tab.press(name) } else { tab.click(role(:option, "Slow patch")) }

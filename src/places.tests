@@ -4,21 +4,12 @@ import server/scenarios { kill, start, wait }
 import ../share/texts { Title }
 import ./crews { Crew, crew }
 import ./main { play }
+import ./screens {
+  ask_to_remove, attach, ranking_in, reword, save_ruling, save_withdrawal, search_for, write_ruling,
+}
 import ./starting_trees { cold_bay, places, power_and_thermal }
 
 with scenarios, test_tabs
-
-fn Crew.overview(self) -> Text { "/investigations/{@id}" }
-
-fn ranking_in(tab: BrowserTab) -> List<Text> {
-  tab.texts(css(".ranking li")).map(row => row.replace(" What if?", ""))
-}
-
-fn save_ruling(tab: BrowserTab, choice: Str) {
-  tab.click(choice)
-  tab.type("Why?", "The data says so")
-  tab.click("Save the ruling")
-}
 
 test "a shared cause is counted and ranked once, and a what-if or a ruling covers every place" {
   play(() => {
@@ -63,8 +54,7 @@ test "the ranking, the search and what's waiting lead to its first box in play, 
     }
 
     for place in places.reversed() {
-      tab.click("Find a branch")
-      tab.type(css("dialog input"), "cold")
+      search_for(tab, "cold")
       tab.click(role(:option, "Cold bay"))
       expect tab.address() == team.address(place)
       team.rule("Old crystal", :ruled_out)
@@ -119,8 +109,7 @@ test "sharing or removing a place can't change the evidence behind a decided or 
     author = team.bo.open_tab(team.address("Thermal/Battery"))
     author.click("Withdraw E2")
     expect author.has_text(css("dialog"), "1 ruling will be marked for another look.")
-    author.type("Why?", "Wrong day")
-    author.click("Withdraw it")
+    save_withdrawal(author)
     expect author.texts(css(".is-marked .title")) == ["Battery", "Battery"]
     expect team.ann.send(team.removal("Thermal/Battery")) fails e
       and e.message == "That removal {refusal}"
@@ -137,8 +126,7 @@ test "a ruling that she's writing outlasts a change of places, but isn't saved a
     if gone is not none { team.share("Battery", "Thermal") }
     tab = team.ann.open_tab(team.address(gone else "Battery"))
     tab.click("Make a ruling")
-    tab.click("Rule it out")
-    tab.type("Why?", "It held")
+    write_ruling(tab, "Rule it out", reason: "It held")
     if gone is some(place) {
       team.ann.send(team.removal(place))
     } else {
@@ -302,11 +290,6 @@ test "she's only offered causes that aren't there already, and is told why one i
   })
 }
 
-fn ask_to_remove(tab: BrowserTab) {
-  tab.click("Change this branch")
-  tab.click("Remove it")
-}
-
 test "she removes the place that she has chosen, and a link to that still opens the cause" {
   play(() => {
     team = cold_bay()
@@ -338,13 +321,6 @@ test "if a place goes while she's being asked, the cause's last one isn't remove
     tab.click("Remove")
     expect team.tree().branches.size == 10
   })
-}
-
-fn attach(tab: BrowserTab, stance: Str) {
-  tab.click("Attach evidence")
-  tab.click(stance)
-  tab.type("What did you find?", "A reading")
-  tab.click("Attach")
 }
 
 // Ann has ruled out Cold bay on E1, and E2 has since marked that. Each worked from both boxes.
@@ -413,10 +389,7 @@ test "a rewording reaches every place, and the record outlasts the place where i
     team = marked_cold_bay()
     team.rule("Cold bay", :ruled_out)
     tab = team.ann.open_tab(team.address(places[1]))
-    tab.click("Change this branch")
-    tab.click("Edit the wording")
-    tab.type("Title", "Cold deck")
-    tab.click("Save")
+    reword(tab, "Cold deck")
     expect tab.texts(css(".box:has(.shared) .title")) == ["Cold deck", "Cold deck"]
 
     tab.visit(team.address("Brownout"))

@@ -61,7 +61,7 @@ test "each of the ten levels is further in than the last, and a finding on the t
 }
 
 // It reaches the deepest level, and returns the title of each branch's parent, by its own.
-fn Crew.draw_at_random(self, seed: Int) -> Map<Text, Text> {
+fn Crew.draw_deep_tree(self, seed: Int) -> Map<Text, Text> {
   var rng = random.new(seed), parents = Map<Text, Text>()
   var with_room: List<(Text, Int)> = [("Reset", 0)]
   for i in 0..30 {
@@ -81,7 +81,7 @@ test "the tree can be read back from the report's indents, whatever its shape" {
   seed = each(0..3)
   play(() => {
     team = crew()
-    parents = team.draw_at_random(seed)
+    parents = team.draw_deep_tree(seed)
     tab = team.report_on(each(Medium.all))
     headings = css(".report :is(h2, h4)")
     (titles, indents) = (tab.texts(headings), tab.bounding_boxes(headings).map(it => it.x))

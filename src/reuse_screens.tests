@@ -6,6 +6,7 @@ import server/scenarios { kill, start, wait }
 import ../share/plain_model { Model }
 import ../share/record { Stance }
 import ./main { play }
+import ./screens { save_ruling, save_withdrawal }
 import ./starting_trees { places, three_rivals, used_on_the_heater, warm_bay }
 
 with scenarios, test_tabs
@@ -100,8 +101,7 @@ test "withdrawing it from one cause withdraws it from all, on a form that names 
     tab = team.bo.open_tab(team.address("Heater on"))
     tab.click("Withdraw E1")
     expect tab.texts(css("dialog li")) == ["Heater on", "Cold bay"]
-    tab.type("Why?", "Wrong day")
-    tab.click("Withdraw it")
+    save_withdrawal(tab)
     for name in places + ["Heater on"] {
       tab.visit(team.address(name))
       expect tab.texts(css(".is-withdrawn .number")) == ["E1"]
@@ -186,7 +186,7 @@ test "a use that arrives while the lead is writing is held back, and marks her r
     expect tab.has_text(css("dialog"), "1 piece of evidence came in while you were writing.")
     looks = each(false, true)
     if looks { tab.click("Show me") }
-    save_ruling(tab)
+    save_ruling(tab, "Keep it open")
     expect team.summary().progress.marked == if looks { 0 } else { 1 }
     if looks { return }
 
@@ -196,15 +196,9 @@ test "a use that arrives while the lead is writing is held back, and marks her r
     tab.visit(team.address("Patch"))
     tab.click("Rule again")
     expect tab.texts(css("dialog .is-new .number")) == ["E1"]
-    save_ruling(tab)
+    save_ruling(tab, "Keep it open")
     expect team.summary().progress.marked == 0 and tab.count(css(".is-new")) == 0
   })
-}
-
-fn save_ruling(tab: BrowserTab) {
-  tab.click("Keep it open")
-  tab.type("Why?", "The data says so")
-  tab.click("Save the ruling")
 }
 
 test "on each cause, a finding gives the title that the cause had when it was put there" {

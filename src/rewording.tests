@@ -5,13 +5,7 @@ import server/scenarios { kill, start }
 import ../share/texts { Title }
 import ./crews { Crew, crew }
 import ./main { play }
-
-fn reword(tab: BrowserTab, title: Str) {
-  tab.click("Change this branch")
-  tab.click("Edit the wording")
-  tab.type("Title", title)
-  tab.click("Save")
-}
+import ./screens { begin_rewording, reword }
 
 fn under(title: Str) -> Text { "Made under the title “{title}”" }
 
@@ -57,8 +51,7 @@ test "the form to reword a branch warns just if it has evidence or a ruling of i
     team.rule("Software", :ruled_out)
     title = each("Reset", "Power", "Battery", "Fuse", "Software", "Clock")
     tab = team.ann.open_tab(team.address(title))
-    tab.click("Change this branch")
-    tab.click("Edit the wording")
+    begin_rewording(tab)
     expect tab.is_visible(
       "Its evidence and rulings will stay with it. A different cause needs a new branch."
     ) == (title is "Power" | "Fuse" | "Software")

@@ -1,8 +1,9 @@
-import test_tabs { BrowserTab, css }
+import test_tabs { css }
 import server/scenarios { wait }
 import ./account { joined }
 import ./crews { Crew }
 import ./main { play }
+import ./screens { save_ruling, write_ruling }
 import ./team
 import ./starting_trees { crew_with_tree }
 
@@ -95,12 +96,6 @@ test "a ruling is saved once, even if the server crashes or its disk fails" with
 
 // ## Through the page
 
-fn begin_ruling(tab: BrowserTab, button: Str, choice: Str) {
-  tab.click(button)
-  tab.click(choice)
-  tab.type("Why?", "The guard is in the build")
-}
-
 const unseen_one =
   "Needs another look. The lead made this ruling without seeing 1 piece of evidence."
 
@@ -112,7 +107,8 @@ test "the lead sees what a ruling would do, makes it, and looks again at new evi
     team.rule("Bus storm", :confirmed)
     team.bo.send(team.attaching("No guard", :against))
     tab = team.ann.open_tab(team.address("No guard"))
-    begin_ruling(tab, "Make a ruling", "Rule it out")
+    tab.click("Make a ruling")
+    write_ruling(tab, "Rule it out")
     expect tab.texts(css(".choices small")) == [
       "“Overrun” falls. Nothing survives.",
       "No explanation changes.",
@@ -129,8 +125,8 @@ test "the lead sees what a ruling would do, makes it, and looks again at new evi
     expect team.cy.open_tab(team.address("Overrun"))
       .is_visible("This rests on a ruling that needs another look.")
 
-    begin_ruling(tab, "Rule again", "Keep it open")
-    tab.click("Save the ruling")
+    tab.click("Rule again")
+    save_ruling(tab, "Keep it open")
     expect tab.count(css(".notice")) == 0 and tab.is_visible("1 earlier ruling")
     expect tab.texts(css(".ruling b"))[0] == "Kept open"
   })
@@ -141,7 +137,8 @@ test "evidence that comes while she's writing marks the ruling, unless she looks
   play(() => {
     team = crew_with_tree()
     tab = team.ann.open_tab(team.address("No guard"))
-    begin_ruling(tab, "Make a ruling", "Rule it out")
+    tab.click("Make a ruling")
+    write_ruling(tab, "Rule it out")
     team.bo.send(team.attaching("No guard", :in_favor, "It's compiled out"))
     wait(15s)
     expect tab.count(css("dialog .exhibit")) == 0
@@ -161,7 +158,8 @@ test "evidence that overtakes a slow ruling marks it" with scenarios, test_tabs 
   play(() => {
     team = crew_with_tree()
     tab = team.ann.open_tab(team.address("No guard"))
-    begin_ruling(tab, "Make a ruling", "Rule it out")
+    tab.click("Make a ruling")
+    write_ruling(tab, "Rule it out")
     tab.set_network(:late_request(5s))
     tab.click("Save the ruling")
     team.bo.send(team.attaching("No guard", :in_favor))

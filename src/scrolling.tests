@@ -1,9 +1,10 @@
 // A page ends where its content does. These go by where the browser has drawn things.
 import test_tabs { BrowserTab, css }
-import server/scenarios { TestClient }
+import server/scenarios
 import ../share/texts { Title }
 import ./crews { Crew }
 import ./main { play }
+import ./screens { open_sized }
 import ./starting_trees { three_rivals }
 
 with scenarios, test_tabs
@@ -14,13 +15,6 @@ fn Crew.lengthen(self) {
     @draw("Reset", ["{i}"])
     @draw("{i}", List.filled_by(7, j => Title("{i}.{j + 1}")))
   }
-}
-
-fn open(person: TestClient, address: Str, width: Int, height: Int) -> BrowserTab {
-  tab = person.open_tab("/")
-  tab.resize(width, height)
-  tab.visit(address)
-  tab
 }
 
 // The first turn takes what's under the pointer to its end, and the next moves the page.
@@ -40,7 +34,7 @@ test "the wheel stops at a long outline's last row, for those who can't draw too
     team.lengthen()
     (person, is_concluded) = each((copy team.bo, false), (copy team.ann, true))
     if is_concluded { team.conclude() }
-    tab = open(person, "/investigations/{team.id}", 1400, 900)
+    tab = open_sized(person, team.overview(), 1400, 900)
     tab.click("Outline")
     wheel_to_the_end(tab, ".outline")
     expect tab.bounding_box(css("h1")).y >= 0.0
@@ -52,7 +46,7 @@ test "on a phone, the page ends with the open cause's details and the usual marg
   set_time_limit(2m)
   play(() => {
     team = three_rivals()
-    tab = open(team.bo, team.address("Patch"), 390, 800)
+    tab = open_sized(team.bo, team.address("Patch"), 390, 800)
     wheel_to_the_end(tab, ".details")
     usual = bottom(tab, css(".details"))
     team.lengthen()
@@ -70,8 +64,8 @@ test "no screen can be scrolled past the app's end, whoever looks and however lo
     for _ in 0..30 { team.bo.send(team.attaching("Patch", :against)) }
     person = each(copy team.ann, copy team.cy)
     (width, height) = each((1400, 900), (390, 800))
-    overview = "/investigations/{team.id}"
-    tab = open(person, overview, width, height)
+    overview = team.overview()
+    tab = open_sized(person, overview, width, height)
     for address in [overview, team.address("Patch"), team.address("Reset")] {
       for form in ["Diagram", "Outline"] {
         tab.visit(address)

@@ -61,7 +61,7 @@ test "what no longer matters only because of a marked ruling says so, wherever i
     team = brownout()
     is_marked = each(false, true)
     if is_marked { team.bo.send(team.attaching("Heater on", :in_favor)) }
-    tab = team.cy.open_tab("/investigations/{team.id}")
+    tab = team.cy.open_tab(team.overview())
     expect tab.texts(css(".ranking li")) == ["1 Software Closes 2 What if?"]
     expect tab.texts(css(".legend li")) == ["1 open", "2 no longer matter", "1 ruled out"]
 
@@ -119,7 +119,7 @@ test "on each screen of any investigation, a status has a warning just when the 
   play(() => {
     team = crew_with_tree()
     boxes = ruled_at_random(team, seed).boxes()
-    tab = team.cy.open_tab("/investigations/{team.id}")
+    tab = team.cy.open_tab(team.overview())
     expect_warnings(tab, boxes, about: boxes[0])
     for box in boxes {
       tab.visit(team.address(box.branch.title))
