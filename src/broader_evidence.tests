@@ -8,6 +8,7 @@ import ./drawing
 import ./evidence
 import ./main { play }
 import ./screens { save_ruling, save_withdrawal }
+import ./starting_trees { three_rivals }
 
 // Reset needs just one of Power and Software. Bo attached E1 against Power, and Ann then broke that
 // into Battery and Regulator, of which it needs just one.
@@ -234,5 +235,35 @@ test "a move that she makes on the same screen doesn't hold up her next ruling"
     expect tab.texts(css("dialog :is(.number, .broader)")) == e1_on_power
     save_ruling(tab, "Rule it out")
     expect tab.texts(css(".ruling b")) == ["Ruled out"] and team.marked().is_empty()
+  })
+}
+
+test "a ruling is set aside while its cause is broken down, and comes back marked by a withdrawal"
+    with scenarios, test_tabs {
+  play(() => {
+    team = three_rivals(cy_seat: :engineer)
+    team.bo.send(team.attaching("Patch", :against))
+    team.rule("Patch", :open)
+    team.draw("Patch", ["Bad table"])
+    tab = team.bo.open_tab(team.address("Patch"))
+    expect tab.texts(css("[aria-label=Evidence] :is(h3, .number)"))
+      == ["Evidence from before it was broken down", "E1"]
+    expect tab.count(css("[aria-label=Ruling], .ruling")) == 0
+
+    tab.click("Withdraw E1")
+    expect tab.has_text(
+      css("dialog"),
+      "This marks nothing, since it bears on no cause that has a ruling.",
+    )
+    save_withdrawal(tab)
+    expect team.exhibits().size == 2 and team.marked().is_empty()
+
+    team.ann.send(team.removal("Bad table"))
+    tab.reload()
+    expect tab.texts(css(".ruling b")) == ["Kept open"]
+    expect tab.texts(css(".notice"))
+      == ["Needs another look. The lead made this ruling without seeing 1 piece of evidence."]
+    expect tab.texts(css(".exhibit :is(.number, .attention)"))
+      == ["E2", "New since the ruling", "E1"]
   })
 }

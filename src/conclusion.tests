@@ -1,9 +1,11 @@
 import calls
 import tasks
-import test_tabs { css }
+import test_tabs { BrowserTab, css }
 import server/scenarios { wait }
 import ./main { play }
-import ./starting_trees { crew_with_tree }
+import ./screens { history_for, save_ruling }
+import ./starting_trees { crew_with_tree, three_rivals }
+import ./team
 
 test "only the lead concludes or reopens, and nothing changes in between" with scenarios {
   play(() => {
@@ -61,6 +63,11 @@ test "if evidence and a conclusion arrive together, just one of them is saved" w
   })
 }
 
+fn save_conclusion(tab: BrowserTab, words: Str) {
+  tab.type("What did the team find?", words)
+  tab.click("Conclude it")
+}
+
 test "the report has each branch with its ruling and evidence, and the lead concludes from it"
     with scenarios, test_tabs {
   play(() => {
@@ -85,8 +92,7 @@ test "the report has each branch with its ruling and evidence, and the lead conc
 
     tab.click("Conclude")
     expect tab.is_visible("1 cause is still open.")
-    tab.type("What did the team find?", "It was the power")
-    tab.click("Conclude it")
+    save_conclusion(tab, "It was the power")
     wait(15s)
     expect onlooker.texts(css(".conclusion p")) == ["It was the power"]
       and not onlooker.is_visible("Reopen")
@@ -96,5 +102,66 @@ test "the report has each branch with its ruling and evidence, and the lead conc
     tab.click("Reopen")
     tab.click("Reopen it")
     expect tab.count(css(".conclusion")) == 0 and tab.is_visible("Conclude")
+  })
+}
+
+test "the form to conclude counts the marked rulings down, and then the report is final"
+    with scenarios, test_tabs {
+  play(() => {
+    team = three_rivals(cy_seat: :engineer)
+    team.bo.send(team.attaching("Cold bay", :against))
+    team.bo.send(team.reusing(1, "Heater on", :against))
+    for cause in ["Cold bay", "Heater on"] { team.rule(cause, :open) }
+    team.bo.send(team.withdrawal(1))
+    tab = team.ann.open_tab("{team.overview()}/report")
+    expect tab.is_visible("Report so far") and not tab.is_visible("Final report")
+
+    for (notice, cause) in [
+      ("2 rulings need another look first.", "Cold bay"),
+      ("1 ruling needs another look first.", "Heater on"),
+    ] {
+      tab.click("Conclude")
+      expect tab.texts(css("dialog .notice")) == [notice] and tab.is_disabled("Conclude it")
+      tab.visit(team.address(cause))
+      tab.click("Rule again")
+      save_ruling(tab, "Keep it open")
+      tab.click("Report")
+    }
+
+    tab.click("Conclude")
+    expect tab.texts(css("dialog .notice")) == ["5 causes are still open."]
+    save_conclusion(tab, "It went away")
+    expect tab.is_visible("Final report") and not tab.is_visible("Report so far")
+  })
+}
+
+test "a concluded investigation is listed last until it's reopened, and its team can still change"
+    with scenarios, test_tabs {
+  play(() => {
+    team = three_rivals(cy_seat: :engineer, older: ["Wheel stall"])
+    (cy, cards) = (team.person_id("Cy"), css(".cards :is(h2, .badge)"))
+    (list, report) = (team.ann.open_tab("/"), team.ann.open_tab("{team.overview()}/report"))
+    report.click("Conclude")
+    save_conclusion(report, "It went away")
+    list.reload()
+    expect list.texts(cards) == ["Wheel stall", "Reset", "Concluded"]
+
+    team.ann.send(Server.team.set_seat(team.id, cy, :observer))
+    team.ann.send(Server.team.remove(team.id, cy))
+    team.bo.send(Server.team.leave(team.id))
+    report.reload()
+    report.click("Reopen")
+    report.click("Reopen it")
+    expect history_for(team.ann, team, newest: 5) == [
+      "Ann reopened the investigation",
+      "Bo left the team",
+      "Ann removed Cy from the team",
+      "Ann made Cy an observer",
+      "Ann concluded the investigation",
+      "It went away",
+    ]
+
+    list.reload()
+    expect list.texts(cards) == ["Reset", "Wheel stall"]
   })
 }

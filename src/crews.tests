@@ -16,16 +16,18 @@ import ./evidence { Exhibit }
 import ./history { ShownEvent }
 import ./investigations { Summary }
 import ./rulings { Question, ShownRuling }
-import ./team
+import ./team { Seat }
 
-// An investigation that Ann leads, with Bo as an engineer and Cy as an observer.
+// An investigation that Ann leads, with Bo as an engineer. Cy is usually an observer.
 pub data Crew { id: Text, ann: TestClient, bo: TestClient, cy: TestClient }
 
-pub fn crew() -> Crew {
+// The fault is Reset. Ann first opens an investigation of her own for each title in `older`.
+pub fn crew(cy_seat: Seat = :observer, older: [Title] = []) -> Crew {
   (ann, bo, cy) = (joined("Ann"), joined("Bo"), joined("Cy"))
+  for title in older { _ = ann.send(Server.investigations.open(title)) }
   id = ann.send(Server.investigations.open("Reset"))
   ann.send(Server.team.add(id, ["bo@example.com"], :engineer))
-  ann.send(Server.team.add(id, ["cy@example.com"], :observer))
+  ann.send(Server.team.add(id, ["cy@example.com"], cy_seat))
   Crew { id, ann, bo, cy }
 }
 
@@ -124,12 +126,13 @@ pub fn Crew.attaching(
   cause: Str,
   stance: Stance,
   summary: Sentence = "A finding",
+  details: Notes = "",
   link: Link = "",
   file: calls.Upload<10_000_000>? = none,
 ) -> ExportCall<()> {
   branch = @branch(cause)
   title = Seen.of(Text(branch.title))
-  Server.evidence.attach(@id, branch.id, title, stance, summary, link: link, file: file)
+  Server.evidence.attach(@id, branch.id, title, stance, summary, details, link, file)
 }
 
 const one_pixel =

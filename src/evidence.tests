@@ -1,10 +1,10 @@
 import tasks
-import test_tabs { css }
+import test_tabs { BrowserTab, css }
 import server/scenarios { wait }
 import ./account { joined }
 import ./main { play }
 import ./screens { save_withdrawal, write_finding }
-import ./starting_trees { crew_with_tree }
+import ./starting_trees { crew_with_tree, three_rivals }
 
 test "the lead and engineers attach evidence, and the whole team reads it" with scenarios {
   play(() => {
@@ -163,12 +163,35 @@ test "the table lists all the evidence, and finds it by its number or its words"
       "E1 | Against Withdrawn | The bus held 28 V | Power | Bo",
     ]
 
-    tab.type("Search", each("E2", "spiked"))
-    wait(1s)
-    expect tab.texts(css(".row-link")) == ["E2"]
+    expect listed_for(tab, each("E2", "spiked")) == ["E2"]
     tab.click("E2")
     expect tab.address() == team.address("Bus storm")
   })
+}
+
+test "the table finds evidence by its details or either title of its cause, and by its author"
+    with scenarios, test_tabs {
+  play(() => {
+    team = three_rivals(cy_seat: :engineer)
+    team.bo.send(team.attaching("Patch", :against, details: "Run on the testbed"))
+    team.ann.send(team.attaching("Busy bus", :against))
+    team.reword("Patch", title: "Upload")
+    tab = team.cy.open_tab("{team.overview()}/evidence")
+    for words in ["testbed", "Patch", "Upload"] {
+      expect listed_for(tab, words) == ["E1"]
+      expect listed_for(tab, "") == ["E2", "E1"]
+    }
+
+    tab.click("Filter by From")
+    tab.click(css("label", showing: "Ann"))
+    expect tab.texts(css(".row-link")) == ["E2"]
+  })
+}
+
+fn listed_for(tab: BrowserTab, words: Str) -> List<Text> {
+  tab.type("Search", words)
+  wait(1s)
+  tab.texts(css(".row-link"))
 }
 
 type Redrawing = unruled | untouched | broken_down | restored | broken_down_meanwhile

@@ -1,14 +1,14 @@
 import test_tabs { css }
 import server/scenarios
+import ../share/texts { Title }
 import ./crews { Crew, crew }
 import ./drawing
 import ./main { play }
-import ./starting_trees { crew_with_tree }
+import ./starting_trees { crew_with_tree, three_rivals }
 import ./team
 
 fn Crew.latest(self, count: Int) -> List<Text> {
-  events = @events()
-  events[..count].reversed().map(it => "{it.person} {it.done.deed}. {it.done.effect}".trim())
+  @events()[..count].reversed().map(it => "{it.person} {it.done.deed}. {it.done.effect}".trim())
 }
 
 test "the history says who did what, and what fell or came back" with scenarios {
@@ -49,6 +49,26 @@ test "the second page starts where the first one ends" with scenarios {
       == ["added Bo as an engineer", "opened the investigation"]
     expect second.older is none
     expect team.cy.send(Server.history.page(team.id, each(1, -5))).events.is_empty()
+  })
+}
+
+test "the screen has fifty entries at a time, with links to the older and back to the newest"
+    with scenarios, test_tabs {
+  play(() => {
+    team = three_rivals(cy_seat: :engineer)
+    team.draw("Reset", List.filled_by(60 - team.summary().revision, i => Title("Cause {i}")))
+    tab = team.ann.open_tab("{team.overview()}/history")
+    (deeds, links) = (css(".deed"), css("[aria-label=Pages] a"))
+    newest = tab.texts(deeds)
+    expect newest.size == 50 and tab.texts(links) == ["Older"]
+
+    tab.click("Older")
+    older = tab.texts(deeds)
+    expect older.size == 10 and older.last() == "Ann opened the investigation"
+    expect older.all(it => not newest.has(it)) and tab.texts(links) == ["Newest"]
+
+    tab.click("Newest")
+    expect tab.texts(deeds) == newest and tab.texts(links) == ["Older"]
   })
 }
 

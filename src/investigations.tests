@@ -5,6 +5,7 @@ import ../share/board { Box, Tally }
 import ./account { joined }
 import ./crews { Crew }
 import ./main { play }
+import ./screens { attach, ranking_in, save_ruling }
 import ./starting_trees { crew_with_tree }
 
 test "people see the investigations that they've opened, newest first" with scenarios, test_tabs {
@@ -122,5 +123,33 @@ test "a newcomer opens the example, and the list shows how far it has got"
     expect tab.texts(css(".legend li"))
       == ["1 confirmed", "5 open", "1 no longer matters", "4 ruled out"]
     expect tab.is_visible("1 ruling needs another look")
+  })
+}
+
+// README.md walks a newcomer through this, so change the two together.
+test "a newcomer rules out a cause in the example, and is told what to test next"
+    with scenarios, test_tabs {
+  play(() => {
+    tab = joined("Ann").open_tab("/")
+    tab.click("Open an example")
+    expect tab.is_visible("3 of 4 explanations survive")
+    expect tab.has_text(css("main"), "of the 12 boxes still in play")
+    expect ranking_in(tab)[..2] == [
+      "1 Heaters and valves drew current together Closes 4",
+      "1 The battery was too cold Closes 4",
+    ]
+
+    tab.click(css(".ranking a", text: "The battery was too cold"))
+    attach(tab, "Against", summary: "The battery stayed above 12 °C")
+    expect tab.texts(css(".exhibit :is(.number, .stance)")) == ["E9", "Against"]
+    tab.click("Make a ruling")
+    save_ruling(tab, "Rule it out")
+    tab.click("Overview")
+    expect tab.is_visible("2 of 4 explanations survive")
+    expect ranking_in(tab)[0] == "1 An old command was left in the timed queue Closes 2"
+    expect tab.texts(css(".waiting li")) == [
+      "The star tracker flooded the bus with retries Needs another look: ruled out without seeing 1 piece of evidence",
+      "Patch 4.2 slowed the attitude filter Has 1 piece of evidence, and no ruling",
+    ]
   })
 }

@@ -1,9 +1,9 @@
 // Editing notes loses nothing, and a ruling says when its cause's notes have changed.
 import test_tabs { BrowserTab, css }
-import server/scenarios { kill, start }
+import server/scenarios { kill, start, wait }
 import ../share/texts { Notes }
 import ./main { play }
-import ./screens { history_for }
+import ./screens { history_for, reword, save_ruling }
 import ./starting_trees { places, three_rivals }
 
 with scenarios, test_tabs
@@ -71,5 +71,32 @@ test "a title and notes that change together are both given, from either box of 
     tab.click("1 earlier ruling")
     expect rulings_say(tab, changed) == [false, true]
     expect rulings_say(tab, old_title) == [false, true]
+  })
+}
+
+test "a ruling goes by the notes that it's saved with, and a new title alone quotes none" {
+  play(() => {
+    team = three_rivals(cy_seat: :engineer)
+    team.reword("Patch", notes: "Only 4.2")
+    tab = team.ann.open_tab(team.address("Patch"))
+    tab.click("Make a ruling")
+    expect tab.is_visible("You're ruling without any evidence.")
+
+    // The change is made in her other tab, and may or may not have reached this one.
+    team.reword("Patch", notes: "Only 4.3")
+    wait(each(0s, 15s))
+    save_ruling(tab, "Rule it out")
+    expect tab.count(css("dialog")) == 0 and rulings_say(tab, changed) == [false]
+
+    reword(tab, "Upload")
+    expect history_for(team.cy, team, newest: 1) == ["Ann reworded “Patch” as “Upload”"]
+    expect rulings_say(tab, "Made under the title “Patch”") == [true]
+    expect rulings_say(tab, changed) == [false]
+
+    // The form may not send what hasn't changed, so this calls the server too.
+    events = team.events()
+    reword(tab, "Upload")
+    team.reword("Upload", title: "Upload", notes: "Only 4.3")
+    expect team.events() == events
   })
 }

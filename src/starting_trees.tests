@@ -1,7 +1,7 @@
 // The investigations that scenes begin from. The fault in each is Reset.
-import ../share/texts { Link, Sentence }
+import ../share/texts { Link, Sentence, Title }
 import ./crews { Crew, crew, plot }
-import ./team
+import ./team { Seat }
 
 // Reset needs just one of Power and Overrun.
 // Overrun needs all of Late task and No guard.
@@ -33,8 +33,8 @@ pub fn power_and_thermal() -> Crew {
 // Brownout needs all of Heater on and Cold bay.
 // Clock drift needs all of Old crystal and that same Cold bay.
 // Software needs just one of Patch and Busy bus.
-pub fn three_rivals() -> Crew {
-  team = crew()
+pub fn three_rivals(cy_seat: Seat = :observer, older: [Title] = []) -> Crew {
+  team = crew(cy_seat, older)
   team.draw("Reset", ["Brownout", "Clock drift", "Software"])
   team.draw("Brownout", ["Heater on", "Cold bay"])
   team.draw("Clock drift", ["Old crystal"])
@@ -58,8 +58,7 @@ pub fn cold_bay() -> Crew {
 // Like `three_rivals`, but Cy is an engineer, and Bo has attached E1 against Cold bay, with a link
 // and a picture.
 pub fn warm_bay() -> Crew {
-  team = three_rivals()
-  team.ann.send(Server.team.set_seat(team.id, team.person_id("Cy"), :engineer))
+  team = three_rivals(cy_seat: :engineer)
   (summary, link) = (Sentence("The bay stayed above 10 °C"), Link("https://plots.example/bay"))
   team.bo.send(team.attaching("Cold bay", :against, summary, link: link, file: plot()))
   team
