@@ -5,7 +5,7 @@ part proofs/board_ranking
 
 import ./logic { Node, Standing }
 import ./ranking
-import ./record { Evidence, Ruling, Uses }
+import ./record { Evidence, EvidenceIndex, Ruling }
 import ./tree { Branch, Tree }
 
 // `in_favor` and `against` count only the cause's own findings. `unseen` counts the entries that
@@ -41,9 +41,7 @@ pub fn sum_up(take drawn: Tree, evidence: [Evidence], rulings: [Ruling]) -> Boar
   claim every id, counted in result.tallies { sums_up(counted, result.tree, evidence, rulings, id) }
 
   (in_force, withdrawn) = (record.in_force(rulings), record.withdrawn(evidence))
-  entries = evidence.group_by(entry => entry.cause_id)
-  used = record.uses(evidence)
-  recalls = evidence.filter(entry => entry.withdraws() is some(number) and used.has(number))
+  index = EvidenceIndex(evidence)
   var tallies = Map<Text, Tally>()
   for at, branch in drawn.branches {
     invariant every id, _ in tallies { drawn.is_cause(id) }
@@ -55,23 +53,14 @@ pub fn sum_up(take drawn: Tree, evidence: [Evidence], rulings: [Ruling]) -> Boar
 
     cause_id = branch.cause_id()
     if tallies.has(cause_id) or not drawn.is_cause(cause_id) { continue }
-    own = entries.get(cause_id) else []
-    prove identical(own, evidence.filter(entry => entry.cause_id == cause_id))
     ruling = in_force.get(cause_id)
-    unseen = if ruling is some(made) {
-      lineage = drawn.lineage(cause_id)
-      proof grouping_loses_nothing(evidence, entries, lineage.keys(), made.seen_through)
-      proof recalls_are_the_rest(
-        drawn, evidence, recalls, used, lineage, cause_id, made.seen_through,
-      )
-      count_beyond(made.seen_through, lineage.keys(), entries)
-        + count_recalls(made.seen_through, lineage, recalls, used)
-    } else {
-      own.size + count_recalls(0, Set.of([Text(cause_id)]), recalls, used)
+    summed = Tally {
+      ..count_findings(index.saved_on(cause_id), withdrawn),
+      verdict: ruling?.verdict,
+      unseen: index.count_unseen(drawn, cause_id, ruling?.seen_through),
+      old_title: drawn.old_title(cause_id, ruling?.made_under),
     }
 
-    old_title = drawn.old_title(cause_id, ruling?.made_under)
-    summed = Tally { ..count_findings(own, withdrawn), verdict: ruling?.verdict, unseen, old_title }
     prove summed.verdict == record.latest_on(rulings, cause_id)?.verdict
     prove summed.needs_another_look() == record.is_marked(drawn, evidence, rulings, cause_id)
     prove summed.in_favor == record.findings(evidence, cause_id, :in_favor)
@@ -80,25 +69,6 @@ pub fn sum_up(take drawn: Tree, evidence: [Evidence], rulings: [Ruling]) -> Boar
   }
 
   Board { tree: drawn, tallies }
-}
-
-// `entries` is by branch, so this doesn't read the whole record for each cause.
-fn count_beyond(number: Int, branch_ids: [Text], entries: Map<Text, List<Evidence>>) -> Int {
-  claim result >= 0 and (result > 0) == has_any_beyond(number, branch_ids, entries)
-
-  branch_ids.sum(id => entries.get(id)?.count(entry => entry.number > number) else 0)
-}
-
-// `recalls` are the withdrawals of findings that had been used. This counts those beyond `number`
-// that reach these branches only through a use, so that none is counted twice.
-fn count_recalls(number: Int, branch_ids: Set<Text>, recalls: [Evidence], used: Uses) -> Int {
-  claim result >= 0 and (result > 0) == has_a_recall_beyond(number, branch_ids, recalls, used)
-
-  recalls.count(entry => {
-    entry.number > number
-      and not branch_ids.has(entry.cause_id)
-      and entry.withdraws_a_use_on(branch_ids, used)
-  })
 }
 
 fn count_findings(own: [Evidence], withdrawn: Set<Int>) -> Tally {

@@ -1,5 +1,8 @@
 // What's been said about the causes. The record only grows: a mistake is put right by a later
 // entry.
+part unseen
+part proofs/unseen
+
 import ./logic { Standing }
 import ./texts { Link, Notes, Reason, Sentence }
 import ./tree { Tree }
@@ -109,24 +112,10 @@ pub fn in_force(rulings: [Ruling]) -> Map<Text, Ruling> {
   latest
 }
 
-// How many of the entries that bear on its cause the lead hadn't seen. If there are any, the ruling
-// is marked for another look.
-pub fn Ruling.unseen(self, drawn: Tree, evidence: [Evidence]) -> Int {
-  claim (result > 0) == (any entry in evidence {
-    bears_on(drawn, evidence, entry, @cause_id) and entry.number > @seen_through
-  })
-
-  (lineage, used) = (drawn.lineage(@cause_id), uses(evidence))
-  evidence.count(entry => {
-    entry.number > @seen_through
-      and (lineage.has(entry.cause_id) or entry.withdraws_a_use_on(lineage, used))
-  })
-}
-
 // Whether redrawing has to leave its cause a cause, with the same evidence bearing on it. Otherwise
 // the ruling, or the mark on it, would silently be set aside or come to mean something else.
 pub fn Ruling.pins_its_cause(self, drawn: Tree, evidence: [Evidence]) -> Bool {
-  @verdict != :open or @unseen(drawn, evidence) > 0
+  @verdict != :open or @has_unseen(drawn, evidence)
 }
 
 // The ids of the branches that have evidence of their own.
@@ -181,12 +170,21 @@ pub spec fn has_the_same_bearing(
   }
 }
 
+pub spec fn is_any_unseen(
+  drawn: Tree,
+  evidence: [Evidence],
+  cause_id: Str,
+  seen_through: Int,
+) -> Bool {
+  any entry in evidence {
+    bears_on(drawn, evidence, entry, cause_id) and entry.number > seen_through
+  }
+}
+
 // Whether any evidence bears on a cause that the lead hadn't seen when she last ruled on it.
 pub spec fn is_marked(drawn: Tree, evidence: [Evidence], rulings: [Ruling], cause_id: Str) -> Bool {
   latest_on(rulings, cause_id) is some(ruling)
-    and (any entry in evidence {
-      bears_on(drawn, evidence, entry, cause_id) and entry.number > ruling.seen_through
-    })
+    and is_any_unseen(drawn, evidence, cause_id, ruling.seen_through)
 }
 
 pub spec fn is_withdrawn(evidence: [Evidence], number: Int) -> Bool {

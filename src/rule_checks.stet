@@ -245,7 +245,7 @@ fn finds_a_mark(drawn: Tree, evidence: [Evidence], rulings: [Ruling]) -> Bool {
   claim result == has_a_mark(drawn, evidence, rulings)
 
   record.in_force(rulings)
-    .any((cause_id, ruling) => drawn.is_cause(cause_id) and ruling.unseen(drawn, evidence) > 0)
+    .any((cause_id, ruling) => drawn.is_cause(cause_id) and ruling.has_unseen(drawn, evidence))
 }
 
 pub spec fn has_a_mark(drawn: Tree, evidence: [Evidence], rulings: [Ruling]) -> Bool {

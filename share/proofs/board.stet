@@ -1,78 +1,6 @@
 // The steps behind the claims in board.stet.
 part of board
 
-spec fn has_any_beyond(
-  number: Int,
-  branch_ids: [Text],
-  entries: Map<Text, List<Evidence>>,
-) -> Bool {
-  opaque
-  any id in branch_ids {
-    entries.get(id) is some(found) and (any entry in found { entry.number > number })
-  }
-}
-
-proof fn grouping_loses_nothing(
-  evidence: [Evidence],
-  entries: Map<Text, List<Evidence>>,
-  branch_ids: [Text],
-  number: Int,
-) {
-  require every id: Text {
-    identical(entries.get(id) else [], evidence.filter(entry => entry.cause_id == id))
-  }
-
-  claim has_any_beyond(number, branch_ids, entries)
-    == (any entry in evidence { branch_ids.has(entry.cause_id) and entry.number > number })
-}
-
-spec fn has_a_recall_beyond(
-  number: Int,
-  branch_ids: Set<Text>,
-  recalls: [Evidence],
-  used: Uses,
-) -> Bool {
-  opaque
-  any entry in recalls {
-    entry.number > number
-      and not branch_ids.has(entry.cause_id)
-      and entry.withdraws_a_use_on(branch_ids, used)
-  }
-}
-
-// What bears on a cause is saved under its lineage, or else withdraws a use that is.
-proof fn recalls_are_the_rest(
-  drawn: Tree,
-  evidence: [Evidence],
-  recalls: [Evidence],
-  used: Uses,
-  lineage: Set<Text>,
-  cause_id: Str,
-  number: Int,
-) {
-  require every id: Text { lineage.has(id) == drawn.has_a_place_in(cause_id, id) }
-  require every finding: Int {
-    every id: Text {
-      (used.get(finding) else []).has(id) == record.is_used_on(evidence, finding, id)
-    }
-  }
-
-  require identical(
-    recalls,
-    evidence.filter(entry => entry.withdraws() is some(finding) and used.has(finding)),
-  )
-  claim (any entry in evidence {
-    record.bears_on(drawn, evidence, entry, cause_id) and entry.number > number
-  })
-    == ((any entry in evidence { lineage.has(entry.cause_id) and entry.number > number })
-      or has_a_recall_beyond(number, lineage, recalls, used))
-
-  prove every entry in evidence {
-    record.bears_on(drawn, evidence, entry, cause_id)
-      == (lineage.has(entry.cause_id) or entry.withdraws_a_use_on(lineage, used))
-  }
-}
-
 proof fn weighing_is_right(
   summed: Board,
   verdicts: Map<Text, Standing>,
