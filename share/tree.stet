@@ -101,10 +101,11 @@ pub fn Tree.fault(self) -> Branch {
   @branches.first_where(branch => branch.parent is none) else panic("a tree has a top")
 }
 
-pub fn Tree.get(self, id: Str) -> Branch? { @branches.first_where(branch => branch.id == id) }
+// This and `place_for` lend the branch, since a copy would take its notes along.
+pub fn Tree.get(self, id: Str) -> read Branch? { @branches.first_where(branch => branch.id == id) }
 
 // Any one of a cause's boxes, since they're all worded alike.
-pub fn Tree.place_for(self, cause_id: Str) -> Branch? {
+pub fn Tree.place_for(self, cause_id: Str) -> read Branch? {
   claim (result is not none) == @has_a_place(cause_id)
 
   @branches.first_where(branch => branch.cause_id() == cause_id)
@@ -125,7 +126,7 @@ pub fn Tree.old_title(self, cause_id: Str, made_under: Text?) -> Text? {
 }
 
 pub fn Tree.has_notes(self, cause_id: Str, notes: Str) -> Bool {
-  @branches.first_where(branch => branch.cause_id() == cause_id) is some(it) and it.notes == notes
+  @place_for(cause_id) is some(it) and it.notes == notes
 }
 
 pub fn Tree.under(self, id: Str) -> List<Branch> { @branches.filter(branch => branch.parent == id) }
@@ -134,7 +135,7 @@ pub fn Tree.under(self, id: Str) -> List<Branch> { @branches.filter(branch => br
 pub fn Tree.is_cause(self, cause_id: Str) -> Bool {
   claim result == (any place in @branches { place.cause_id() == cause_id and @is_tip(place) })
 
-  place = @branches.first_where(branch => branch.cause_id() == cause_id) else return false
+  place = @place_for(cause_id) else return false
   place.parent is not none and not @branches.any(branch => branch.parent == place.id)
 }
 
@@ -176,7 +177,7 @@ pub fn Tree.lineage(self, cause_id: Str) -> Set<Text> {
 fn Tree.lineage_at(self, id: Str) -> List<Text> {
   claim every holder_id: Text { result.has(holder_id) == @is_within(id, holder_id) }
 
-  branch = @branches.first_where(it => it.id == id) else return []
+  branch = @get(id) else return []
   parent = branch.parent else return [branch.cause_id()]
 
   // allow(may-not-terminate): a Tree has no loops, and is at most `max_depth` deep.

@@ -120,8 +120,9 @@ spec fn ancestor(drawn: Tree, id: Text, depth: Int) -> Text {
   drawn.with_id(ancestor(drawn, id, depth + 1))?.parent else ""
 }
 
-spec fn is_within(drawn: Tree, id: Text, limb_id: Text) -> Bool {
-  drawn.depth(id) >= drawn.depth(limb_id) and ancestor(drawn, id, drawn.depth(limb_id)) == limb_id
+// Whether a box is `top_id` or is under that. It goes by depth, as these proofs do.
+spec fn descends_from(drawn: Tree, id: Text, top_id: Text) -> Bool {
+  drawn.depth(id) >= drawn.depth(top_id) and ancestor(drawn, id, drawn.depth(top_id)) == top_id
 }
 
 proof fn ancestors_are_in_play(summed: Board, id: Text, supposed: [Text], depth: Int) {
@@ -136,7 +137,7 @@ proof fn ancestors_are_in_play(summed: Board, id: Text, supposed: [Text], depth:
 
 proof fn misses_nothing(summed: Board, node: Node, supposed: [Text], sought: Sought, id: Text) {
   require summed.is_weighed_as(node, supposed, :all)
-  require summed.is_sought(id, supposed, sought) and is_within(summed.tree, id, node.id)
+  require summed.is_sought(id, supposed, sought) and descends_from(summed.tree, id, node.id)
   claim still_in_play(node, sought).has(id)
 
   tree.is_well_formed(summed.tree)
@@ -159,7 +160,7 @@ proof fn lists_only_its_own(summed: Board, node: Node, supposed: [Text], sought:
   require summed.is_weighed_as(node, supposed, :all)
   require summed.is_in_play(node.id, supposed, :all) == (node.standing != :ruled_out)
   claim every id in still_in_play(node, sought) {
-    summed.is_sought(id, supposed, sought) and is_within(summed.tree, id, node.id)
+    summed.is_sought(id, supposed, sought) and descends_from(summed.tree, id, node.id)
   }
 
   claim still_in_play(node, sought).all_distinct(id => id)
@@ -170,7 +171,7 @@ proof fn lists_only_its_own(summed: Board, node: Node, supposed: [Text], sought:
     prove every below in node.branches {
       still_in_play(below, sought).all_distinct(id => id)
         and (every id in still_in_play(below, sought) {
-          summed.is_sought(id, supposed, sought) and is_within(summed.tree, id, below.id)
+          summed.is_sought(id, supposed, sought) and descends_from(summed.tree, id, below.id)
         })
     } by {
       lists_only_its_own(summed, below, supposed, sought)
@@ -180,7 +181,7 @@ proof fn lists_only_its_own(summed: Board, node: Node, supposed: [Text], sought:
     limbs_are_apart(summed.tree, node.branches, sought, summed.tree.depth(node.id) + 1)
     prove every id in node.branches.flat_map(below => still_in_play(below, sought)) {
       summed.is_sought(id, supposed, sought)
-        and is_within(summed.tree, id, node.id)
+        and descends_from(summed.tree, id, node.id)
         and id != node.id
     }
   }
