@@ -29,9 +29,9 @@ pub fn Tally.prevents_branching(self) -> Bool {
 pub data Board { tree: Tree, tallies: Map<Text, Tally> }
 
 // How many rulings a new entry on all of these branches would leave marked.
-pub fn Board.rulings_in_limbs(self, top_ids: [Text]) -> Int {
+pub fn Board.rulings_in_limbs(self, cause_ids: [Text]) -> Int {
   @tallies.count((id, counted) => {
-    counted.verdict is not none and @tree.lineage(id).any(it => top_ids.has(it))
+    counted.verdict is not none and @tree.lineage(id).any(it => cause_ids.has(it))
   })
 }
 

@@ -138,8 +138,8 @@ test "the form to withdraw is told just how many rulings a withdrawal would mark
     if not model.may_withdraw(entry.number) { continue }
     var after = copy model
     after.withdraw(entry.number)
-    branch_ids = model.branches_with(entry.number)
-    expect summed.rulings_in_limbs(branch_ids) == model.causes().count(branch => {
+    cause_ids = model.branches_with(entry.number)
+    expect summed.rulings_in_limbs(cause_ids) == model.causes().count(branch => {
       after.is_marked(branch) and after.tally(branch).unseen > model.tally(branch).unseen
     })
   }

@@ -32,9 +32,9 @@ pub fn of_ruling(board: Board, cause_id: Str, verdict: Standing) -> Text {
   describe(board.outlook(), ruled.outlook())
 }
 
-// `limb` has the ids of a branch and all that's under it.
-pub fn of_removal(board: Board, limb: [Text]) -> Text {
-  rest = board.tree.branches.filter(branch => not limb.has(branch.id))
+// `box_ids` are those of a branch and all that's under it.
+pub fn of_removal(board: Board, box_ids: [Text]) -> Text {
+  rest = board.tree.branches.filter(branch => not box_ids.has(branch.id))
   describe(
     board.outlook(),
     Board { tree: Tree { branches: rest }, tallies: board.tallies }.outlook(),

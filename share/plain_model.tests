@@ -11,7 +11,7 @@ import ./tree { Branch }
 // last ruling had seen as far as this.
 pub data Entry {
   number: Int,
-  branch_ids: List<Text>,
+  cause_ids: List<Text>,
   stance: Stance?,
   is_withdrawn: Bool = false,
   weighed_for: List<Text> = [],
@@ -30,7 +30,7 @@ pub data Model {
 // ## What the team does
 
 pub fn Model.attach(edit self, cause_id: Str, stance: Stance) {
-  @entries.push(Entry { number: @entries.size + 1, branch_ids: [cause_id], stance })
+  @entries.push(Entry { number: @entries.size + 1, cause_ids: [cause_id], stance })
 }
 
 pub fn Model.may_withdraw(self, number: Int) -> Bool {
@@ -38,7 +38,7 @@ pub fn Model.may_withdraw(self, number: Int) -> Bool {
 }
 
 pub fn Model.branches_with(self, number: Int) -> List<Text> {
-  @entries.filter(it => it.number == number).flat_map(it => it.branch_ids)
+  @entries.filter(it => it.number == number).flat_map(it => it.cause_ids)
 }
 
 pub fn Model.may_reuse(self, number: Int, cause_id: Str) -> Bool {
@@ -46,7 +46,7 @@ pub fn Model.may_reuse(self, number: Int, cause_id: Str) -> Bool {
 }
 
 pub fn Model.reuse(edit self, number: Int, cause_id: Str, stance: Stance) {
-  @entries.push(Entry { number, branch_ids: [cause_id], stance })
+  @entries.push(Entry { number, cause_ids: [cause_id], stance })
 }
 
 pub fn Model.withdraw(edit self, number: Int) {
@@ -54,8 +54,8 @@ pub fn Model.withdraw(edit self, number: Int) {
     if entry.number == number { entry.is_withdrawn = true }
   }
 
-  branch_ids = @branches_with(number)
-  @entries.push(Entry { number: @entries.size + 1, branch_ids, stance: none })
+  cause_ids = @branches_with(number)
+  @entries.push(Entry { number: @entries.size + 1, cause_ids, stance: none })
 }
 
 // The lead had the first `seen` entries in front of her.
@@ -131,13 +131,13 @@ pub fn Model.holders(self, cause: Branch) -> List<Text> {
 
 pub fn Model.bearing_on(self, cause: Branch) -> List<Entry> {
   holders = @holders(cause)
-  @entries.filter(entry => holders.any(holder => entry.branch_ids.has(holder)))
+  @entries.filter(entry => holders.any(holder => entry.cause_ids.has(holder)))
 }
 
 pub fn Model.tally(self, branch: Branch) -> Tally {
   if not @is_cause(branch) { return Tally {} }
   id = cause_of(branch)
-  entries = @entries.filter(entry => entry.branch_ids.has(id))
+  entries = @entries.filter(entry => entry.cause_ids.has(id))
   to_weigh = if @verdicts.has(id) { @bearing_on(branch) } else { entries }
   Tally {
     verdict: @verdicts.get(id),

@@ -55,7 +55,7 @@ pub fn Evidence.reuses(self) -> Int? {
 // A use goes by its finding's number. Its own only says when it arrived.
 pub fn Evidence.goes_by(self) -> Int { @reuses() else @number }
 
-// The ids of the branches that each finding has been used on, by its number.
+// The cause ids of the branches that each finding has been used on, by its number.
 pub type Uses = Map<Int, List<Text>>
 
 pub fn uses(evidence: [Evidence]) -> Uses {
@@ -75,9 +75,9 @@ pub fn uses(evidence: [Evidence]) -> Uses {
 }
 
 // A withdrawal is saved once, on the branch that its finding was attached to, but it's also on each
-// branch that the finding was used on. This is whether any of those is among `branch_ids`.
-pub fn Evidence.withdraws_a_use_on(self, branch_ids: Set<Text>, used: Uses) -> Bool {
-  @withdraws() is some(number) and (used.get(number) else []).any(id => branch_ids.has(id))
+// branch that the finding was used on. This is whether any of those is among `cause_ids`.
+pub fn Evidence.withdraws_a_use_on(self, cause_ids: Set<Text>, used: Uses) -> Bool {
+  @withdraws() is some(number) and (used.get(number) else []).any(id => cause_ids.has(id))
 }
 
 // The numbers of the findings that have been withdrawn.
@@ -118,7 +118,7 @@ pub fn Ruling.pins_its_cause(self, drawn: Tree, evidence: [Evidence]) -> Bool {
   @verdict != :open or @has_unseen(drawn, evidence)
 }
 
-// The ids of the branches that have evidence of their own.
+// The cause ids of the branches that have evidence of their own.
 pub fn holders(evidence: [Evidence]) -> Set<Text> {
   claim every entry in evidence { result.has(entry.cause_id) }
   claim every id in result {
@@ -193,9 +193,9 @@ pub spec fn is_withdrawn(evidence: [Evidence], number: Int) -> Bool {
   }
 }
 
-pub spec fn is_used_on(evidence: [Evidence], number: Int, branch_id: Str) -> Bool {
+pub spec fn is_used_on(evidence: [Evidence], number: Int, cause_id: Str) -> Bool {
   any entry in evidence {
-    entry.content is :reuse(used, _) and used == number and entry.cause_id == branch_id
+    entry.content is :reuse(used, _) and used == number and entry.cause_id == cause_id
   }
 }
 

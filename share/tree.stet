@@ -1,4 +1,9 @@
 // The tree as the lead has drawn it. logic.stet works out what's left of it.
+//
+// A branch has two ids.
+// - Its `box_id` is `Branch.id`, which only says where it stands. `parent` is one too.
+// - Its `cause_id` is what its evidence and rulings are saved under. All the places of a shared
+//   cause have the same one. An explanation has one too, since it may once have been a cause.
 part proofs/tree
 
 import json { Json }
@@ -20,8 +25,7 @@ pub data Branch {
   place_of: Text? = none,  // the cause's id, if this box was added by sharing that
 }
 
-// What its evidence and rulings are saved under, and what all the places of a cause have in common.
-// It began as the id of a box, but outlasts that box.
+// A cause id begins as the id of a box, but outlasts that box.
 pub fn Branch.cause_id(self) -> Str {
   if @place_of is some(id) { id } else { @id }
 }
@@ -102,7 +106,9 @@ pub fn Tree.fault(self) -> Branch {
 }
 
 // This and `place_for` lend the branch, since a copy would take its notes along.
-pub fn Tree.get(self, id: Str) -> read Branch? { @branches.first_where(branch => branch.id == id) }
+pub fn Tree.get(self, box_id: Str) -> read Branch? {
+  @branches.first_where(branch => branch.id == box_id)
+}
 
 // Any one of a cause's boxes, since they're all worded alike.
 pub fn Tree.place_for(self, cause_id: Str) -> read Branch? {
@@ -111,9 +117,9 @@ pub fn Tree.place_for(self, cause_id: Str) -> read Branch? {
   @branches.first_where(branch => branch.cause_id() == cause_id)
 }
 
-// A cause's id, given that or the id of one of its boxes.
-pub fn Tree.cause_of(self, id: Str) -> Text {
-  if @get(id) is some(branch) { branch.cause_id() } else { id }
+// A branch's cause id, given that or the id of one of its boxes.
+pub fn Tree.cause_of(self, either_id: Str) -> Text {
+  if @get(either_id) is some(branch) { branch.cause_id() } else { either_id }
 }
 
 pub fn Tree.title_of(self, cause_id: Str) -> Text {
@@ -129,7 +135,9 @@ pub fn Tree.has_notes(self, cause_id: Str, notes: Str) -> Bool {
   @place_for(cause_id) is some(it) and it.notes == notes
 }
 
-pub fn Tree.under(self, id: Str) -> List<Branch> { @branches.filter(branch => branch.parent == id) }
+pub fn Tree.under(self, box_id: Str) -> List<Branch> {
+  @branches.filter(branch => branch.parent == box_id)
+}
 
 // The fault is never a cause, even before anything is drawn under it.
 pub fn Tree.is_cause(self, cause_id: Str) -> Bool {
@@ -146,24 +154,24 @@ pub fn Tree.limb(self, top: Branch) -> List<Branch> {
 }
 
 // The ids of the causes that have a place among these boxes, and another outside them.
-pub fn Tree.staying_elsewhere(self, limb: [Text]) -> Set<Text> {
-  outside = Set.of(@branches.filter(it => not limb.has(it.id)).map(it => Text(it.cause_id())))
-  Set.of(limb.map(id => @cause_of(id))).intersection(outside)
+pub fn Tree.staying_elsewhere(self, box_ids: [Text]) -> Set<Text> {
+  outside = Set.of(@branches.filter(it => not box_ids.has(it.id)).map(it => Text(it.cause_id())))
+  Set.of(box_ids.map(id => @cause_of(id))).intersection(outside)
 }
 
 // The branches above this one, starting with the fault.
-pub fn Tree.path_to(self, id: Str) -> List<Branch> {
-  parent = @get(@get(id)?.parent else return []) else return []
+pub fn Tree.path_to(self, box_id: Str) -> List<Branch> {
+  parent = @get(@get(box_id)?.parent else return []) else return []
 
   // allow(may-not-terminate): a Tree has no loops, and is at most `max_depth` deep.
   @path_to(parent.id) + [parent]
 }
 
-// The ids that the evidence which bears on a cause is saved under: its own, and those of the
+// The cause ids that the evidence which bears on a cause is saved under: its own, and those of the
 // explanations above any of its places.
 pub fn Tree.lineage(self, cause_id: Str) -> Set<Text> {
-  claim every holder_id: Text {
-    result.has(holder_id) == @has_a_place_in(cause_id, holder_id)
+  claim every top_cause_id: Text {
+    result.has(top_cause_id) == @has_a_place_in(cause_id, top_cause_id)
   }
 
   var found = Set<Text>()
@@ -174,10 +182,10 @@ pub fn Tree.lineage(self, cause_id: Str) -> Set<Text> {
   found
 }
 
-fn Tree.lineage_at(self, id: Str) -> List<Text> {
-  claim every holder_id: Text { result.has(holder_id) == @is_within(id, holder_id) }
+fn Tree.lineage_at(self, box_id: Str) -> List<Text> {
+  claim every top_cause_id: Text { result.has(top_cause_id) == @is_within(box_id, top_cause_id) }
 
-  branch = @get(id) else return []
+  branch = @get(box_id) else return []
   parent = branch.parent else return [branch.cause_id()]
 
   // allow(may-not-terminate): a Tree has no loops, and is at most `max_depth` deep.
@@ -212,7 +220,7 @@ fn Tree.node_for(self, branch: Branch, rulings: Map<Text, Standing>) -> Node {
 
 // ## What the claims mean
 
-pub spec fn Tree.with_id(self, id: Str) -> Branch? { branch_in(@branches, id) }
+pub spec fn Tree.with_id(self, box_id: Str) -> Branch? { branch_in(@branches, box_id) }
 
 pub spec fn Tree.has_a_place(self, cause_id: Str) -> Bool {
   opaque
@@ -239,33 +247,33 @@ spec fn shares_properly(branches: [Branch]) -> Bool {
   }
 }
 
-// Whether a branch is `top_id` itself, or is under that at any depth.
-pub spec fn Tree.is_in_limb(self, id: Str, top_id: Str) -> Bool {
-  decreases @depth(id)
+// Whether a branch is `top_box_id` itself, or is under that at any depth.
+pub spec fn Tree.is_in_limb(self, box_id: Str, top_box_id: Str) -> Bool {
+  decreases @depth(box_id)
 
   proof is_well_formed(self)
 
-  if id == top_id { return true }
-  parent = @with_id(id)?.parent else return false
-  @is_in_limb(parent, top_id)
+  if box_id == top_box_id { return true }
+  parent = @with_id(box_id)?.parent else return false
+  @is_in_limb(parent, top_box_id)
 }
 
-// The same, for a top that's known by the id that its evidence is saved under.
-pub spec fn Tree.is_within(self, id: Str, holder_id: Str) -> Bool {
-  decreases @depth(id)
+// The same, for a top that's known by its cause id.
+pub spec fn Tree.is_within(self, box_id: Str, top_cause_id: Str) -> Bool {
+  decreases @depth(box_id)
 
   proof is_well_formed(self)
 
-  branch = @with_id(id) else return false
-  if branch.cause_id() == holder_id { return true }
+  branch = @with_id(box_id) else return false
+  if branch.cause_id() == top_cause_id { return true }
   parent = branch.parent else return false
-  @is_within(parent, holder_id)
+  @is_within(parent, top_cause_id)
 }
 
-pub spec fn Tree.has_a_place_in(self, cause_id: Str, holder_id: Str) -> Bool {
+pub spec fn Tree.has_a_place_in(self, cause_id: Str, top_cause_id: Str) -> Bool {
   opaque
   any place in @branches {
-    place.cause_id() == cause_id and @is_within(place.id, holder_id)
+    place.cause_id() == cause_id and @is_within(place.id, top_cause_id)
   }
 }
 

@@ -1,4 +1,5 @@
-// How the lead draws the tree.
+// How the lead draws the tree. A call's `parent_id` and `branch_id` are box ids, though `reword`
+// takes a cause id too.
 import calls { Edit, Seen }
 import extra/viewers/nesting { Move }
 import server/backend { Tx }
@@ -17,7 +18,7 @@ pub data Wording { title: Title, notes: Notes }
 export mutation add(edit db: State, edit tx: Tx, id: Text, parent_id: Text, title: Title) -> Text {
   lead = access.actor(db, tx, id, :draw)
   drawn = lead.tree(db)
-  parent = find(drawn, parent_id)
+  parent = find_box(drawn, parent_id)
   branch = Branch { id: tx.new_id(), parent: parent.id, title }
   deed = "added “{title}” under “{parent.title}”"
   redraw(edit db, tx, lead, drawn.branches + [branch], branch, deed)
@@ -34,7 +35,7 @@ export mutation share(
 ) -> Text {
   lead = access.actor(db, tx, id, :draw)
   drawn = lead.tree(db)
-  (parent, cause) = (find(drawn, parent_id), find_anywhere(drawn, cause_id))
+  (parent, cause) = (find_box(drawn, parent_id), find_anywhere(drawn, cause_id))
   if not drawn.is_cause(cause.cause_id()) {
     fail calls.invalid("Only a cause can be shared, and “{cause.title}” isn't one.")
   }
@@ -83,7 +84,7 @@ fn rewording_in_words(was: Branch, now: Branch) -> Text {
 export mutation set_gate(edit db: State, edit tx: Tx, id: Text, branch_id: Text, gate: Gate) {
   lead = access.actor(db, tx, id, :draw)
   drawn = lead.tree(db)
-  saved = find(drawn, branch_id)
+  saved = find_box(drawn, branch_id)
   deed = "made “{saved.title}” need {if gate == :needs_all { "all" } else { "just one" }} of its branches"
   redraw(edit db, tx, lead, replacing(drawn, Branch { ..saved, gate }), saved, deed)
 }
@@ -91,8 +92,9 @@ export mutation set_gate(edit db: State, edit tx: Tx, id: Text, branch_id: Text,
 export mutation move(edit db: State, edit tx: Tx, id: Text, to: Move) {
   lead = access.actor(db, tx, id, :draw)
   drawn = lead.tree(db)
-  moved = find(drawn, to.id)
-  parent = find(drawn, to.parent else fail calls.invalid("Every branch has to be under the fault."))
+  moved = find_box(drawn, to.id)
+  parent_id = to.parent else fail calls.invalid("Every branch has to be under the fault.")
+  parent = find_box(drawn, parent_id)
   if drawn.limb(moved).has(parent) { fail calls.invalid("A branch can't go inside itself.") }
   deed = "moved “{moved.title}” under “{parent.title}”"
   redraw(edit db, tx, lead, rearranged(drawn.branches, to), moved, deed)
@@ -128,8 +130,8 @@ export mutation remove(
 ) {
   lead = access.actor(db, tx, id, :draw)
   drawn = lead.tree(db)
-  top = find(drawn, branch_id)
-  parent = find(drawn, top.parent else fail calls.invalid("The fault itself can't be removed."))
+  top = find_box(drawn, branch_id)
+  parent = find_box(drawn, top.parent else fail calls.invalid("The fault itself can't be removed."))
   limb = drawn.limb(top).map(branch => branch.id)
   seen.check_unchanged(limb)
   staying.check_unchanged(drawn.staying_elsewhere(limb))
@@ -140,17 +142,17 @@ export mutation remove(
 
 const removed = "That branch has been removed from the tree."
 
-pub fn find(drawn: Tree, branch_id: Str) -> Branch {
-  drawn.get(branch_id) else fail calls.invalid(removed)
+fn find_box(drawn: Tree, box_id: Str) -> Branch {
+  drawn.get(box_id) else fail calls.invalid(removed)
 }
 
 // For what's done to a branch as a whole, so that a cause is found at whichever place it still has.
-fn find_anywhere(drawn: Tree, id: Str) -> Branch {
-  drawn.place_for(drawn.cause_of(id)) else fail calls.invalid(removed)
+fn find_anywhere(drawn: Tree, either_id: Str) -> Branch {
+  drawn.place_for(drawn.cause_of(either_id)) else fail calls.invalid(removed)
 }
 
-pub fn find_cause(drawn: Tree, id: Str) -> Branch {
-  cause = find_anywhere(drawn, id)
+pub fn find_cause(drawn: Tree, either_id: Str) -> Branch {
+  cause = find_anywhere(drawn, either_id)
   if not drawn.is_cause(cause.cause_id()) {
     fail calls.invalid(
       "Evidence and rulings go on the causes at the tips, and “{cause.title}” isn't one."

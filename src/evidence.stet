@@ -23,7 +23,7 @@ pub data Exhibit {
   cause_id: Text,
   cause: Text,
   old_title: Text? = none,
-  other_branch_ids: List<Text> = [],  // the rest of a finding's branches
+  other_branch_ids: List<Text> = [],  // the cause ids of the rest of a finding's branches
   author: Text,
   at: Moment,
   stance: Stance? = none,
@@ -59,10 +59,10 @@ export query list(user: User, db: State, id: Text, cause_id: Text? = none) -> Li
   for entry in reverse entries {
     invariant every it in shown { tells_its_original(it, db, viewer, entries, withdrawn) }
 
-    for branch_id in listed_on(entry, used, only, holders) {
+    for listed_id in listed_on(entry, used, only, holders) {
       invariant every it in shown { tells_its_original(it, db, viewer, entries, withdrawn) }
 
-      shown.push(exhibit(db, viewer, drawn, entries, withdrawn, used, entry, branch_id))
+      shown.push(exhibit(db, viewer, drawn, entries, withdrawn, used, entry, listed_id))
     }
   }
 
@@ -128,7 +128,7 @@ fn exhibit(
   withdrawn: Set<Int>,
   used: Uses,
   entry: Evidence,
-  branch_id: Str,
+  cause_id: Str,
 ) -> Exhibit {
   claim tells_its_original(result, db, viewer, entries, withdrawn)
 
@@ -138,8 +138,8 @@ fn exhibit(
   common = Exhibit {
     arrival: entry.number,
     number,
-    cause_id: branch_id,
-    cause: drawn.title_of(branch_id),
+    cause_id: cause_id,
+    cause: drawn.title_of(cause_id),
     author: account.name_of(db, original.author_id),
     at: original.at,
     is_withdrawn,
@@ -150,8 +150,8 @@ fn exhibit(
     :withdrawal(withdraws, reason) => Exhibit { ..common, withdraws, summary: reason }
     :finding(Finding { summary, details, link, .. }) => Exhibit {
       ..common,
-      old_title: drawn.old_title(branch_id, entry.made_under),
-      other_branch_ids: branches_of(number, original.cause_id, used).filter(it => it != branch_id),
+      old_title: drawn.old_title(cause_id, entry.made_under),
+      other_branch_ids: branches_of(number, original.cause_id, used).filter(it => it != cause_id),
       stance: entry.stance(),
       summary,
       details,

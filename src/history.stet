@@ -10,7 +10,7 @@ pub type Topic = state.Topic
 pub data Deed {
   topic: Topic,
   deed: Text,
-  branch_id: Text? = none,
+  branch_id: Text? = none,  // a cause id, as in an Event
   quote: Text = "",
   effect: Text = "",
 }

@@ -31,10 +31,10 @@ pub type Query =
 pub type Mutation =
   | add_branch(parent_id: Text, title: Title)
   | share(parent_id: Text, cause_id: Text)
-  | reword(branch_id: Text, change: Edit<Wording>)
-  | set_gate(branch_id: Text, gate: Gate)
+  | reword(either_id: Text, change: Edit<Wording>)
+  | set_gate(box_id: Text, gate: Gate)
   | move(to: Move)
-  | remove_branch(branch_id: Text, seen: Seen<List<Text>>, staying: Seen<Set<Text>>)
+  | remove_branch(box_id: Text, seen: Seen<List<Text>>, staying: Seen<Set<Text>>)
   | attach(attachment: Attachment, file: SavedFile?)
   | reuse(number: Int, cause_id: Text, title: Seen<Text>, stance: Stance)
   | withdraw(number: Int, reason: Reason)
@@ -108,11 +108,11 @@ fn change(user: User, edit db: State, edit tx: Tx, id: Text, mutation: Mutation)
   match mutation {
     :add_branch(parent_id, title) => _ = drawing.add(edit db, edit tx, id, parent_id, title)
     :share(parent_id, cause_id) => _ = drawing.share(edit db, edit tx, id, parent_id, cause_id)
-    :reword(branch_id, wording) => _ = drawing.reword(edit db, edit tx, id, branch_id, wording)
-    :set_gate(branch_id, gate) => drawing.set_gate(edit db, edit tx, id, branch_id, gate)
+    :reword(either_id, wording) => _ = drawing.reword(edit db, edit tx, id, either_id, wording)
+    :set_gate(box_id, gate) => drawing.set_gate(edit db, edit tx, id, box_id, gate)
     :move(to) => drawing.move(edit db, edit tx, id, to)
-    :remove_branch(branch_id, seen, staying) =>
-      drawing.remove(edit db, edit tx, id, branch_id, seen, staying)
+    :remove_branch(box_id, seen, staying) =>
+      drawing.remove(edit db, edit tx, id, box_id, seen, staying)
     :attach(attachment, file) => Attachment { ..attachment, id }.save(user, edit db, edit tx, file)
     :reuse(number, cause_id, title, stance) =>
       evidence.reuse(edit db, edit tx, id, number, cause_id, title, stance)

@@ -253,7 +253,7 @@ test "a finding is used once, on the cause that was picked last, whatever the ne
 
 // What a screen should say of each finding on `cause`.
 fn Model.badges_on(self, cause: Str) -> List<Text> {
-  findings = @entries.filter(it => it.stance is not none and it.branch_ids.has(cause))
+  findings = @entries.filter(it => it.stance is not none and it.cause_ids.has(cause))
   findings
     .map(it => {
       stance = if it.stance == :against { "Against" } else { "For" }

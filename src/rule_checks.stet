@@ -220,8 +220,8 @@ fn titles_are_saved(before: State, after: State) -> Bool {
   })
 }
 
-fn State.has_title(self, id: Str, branch_id: Str, title: Text?) -> Bool {
-  @trees.get(id) is some(drawn) and title == inside(drawn).title_of(branch_id)
+fn State.has_title(self, id: Str, cause_id: Str, title: Text?) -> Bool {
+  @trees.get(id) is some(drawn) and title == inside(drawn).title_of(cause_id)
 }
 
 pub fn State.has_notes(self, id: Str, cause_id: Str, notes: Frozen<Text>?) -> Bool {
@@ -300,12 +300,12 @@ fn keeps_or_quotes(was: Tree, now: Tree, event: Event) -> Bool {
   })
 }
 
-// Each branch that stays in the tree keeps its notes, unless it's `about_id` and they were `quote`.
-pub spec fn loses_no_notes(was: [Branch], now: [Branch], about_id: Text?, quote: Str) -> Bool {
+// Each branch that stays in the tree keeps its notes, unless it's `cause_id` and they were `quote`.
+pub spec fn loses_no_notes(was: [Branch], now: [Branch], cause_id: Text?, quote: Str) -> Bool {
   opaque
   every branch in was {
     if any it in now { it.cause_id() == branch.cause_id() } {
-      (about_id == branch.cause_id() and quote == branch.notes)
+      (cause_id == branch.cause_id() and quote == branch.notes)
         or (any it in now {
           it.cause_id() == branch.cause_id() and it.notes == branch.notes
         })

@@ -41,7 +41,7 @@ pub data Event {
   at: Moment,
   topic: Topic,
   deed: Text,
-  branch_id: Text?,
+  branch_id: Text?,  // a cause id, despite the name that it's saved under
   quote: Text,
   effect: Text,
 }

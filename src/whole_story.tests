@@ -94,7 +94,7 @@ fn Story.expect_record(self) {
     entries = if @model.is_cause(branch) {
       @model.bearing_on(branch)
     } else {
-      @model.entries.filter(entry => entry.branch_ids.has(cause_of(branch)))
+      @model.entries.filter(entry => entry.cause_ids.has(cause_of(branch)))
     }
 
     exhibits = @team.cy.send(Server.evidence.list(@team.id, branch.id)).reversed()
@@ -102,7 +102,7 @@ fn Story.expect_record(self) {
       == entries.map(it => (it.number, it.stance, it.is_withdrawn))
     holders = if @model.is_cause(branch) { @model.holders(branch) } else { [cause_of(branch)] }
     for i, exhibit in exhibits {
-      here = entries[i].branch_ids.filter(id => holders.has(id))
+      here = entries[i].cause_ids.filter(id => holders.has(id))
       expect exhibit.cause_id == if here.has(cause_of(branch)) { cause_of(branch) } else { here[0] }
       if exhibit.stance is none { continue }
       expect exhibit.other_branch_ids
@@ -112,7 +112,7 @@ fn Story.expect_record(self) {
 
   everything = @team.exhibits()
   expect everything.map(it => (it.number, it.cause_id, it.stance))
-    == @model.entries.reversed().flat_map(it => it.branch_ids.map(id => (it.number, id, it.stance)))
+    == @model.entries.reversed().flat_map(it => it.cause_ids.map(id => (it.number, id, it.stance)))
 }
 
 // ## Drawing
@@ -122,7 +122,7 @@ fn Story.may_redraw(self, branches: [Branch]) -> Bool {
   stays = branches.all(branch => redrawn.depth(branch) <= max_depth)
   stays and redrawn.shares_properly() and @model.branches.all(branch => {
     id = cause_of(branch)
-    has_record = @model.verdicts.has(id) or @model.entries.any(entry => entry.branch_ids.has(id))
+    has_record = @model.verdicts.has(id) or @model.entries.any(entry => entry.cause_ids.has(id))
     is_held = (@model.tally(branch).verdict else :open) != :open or @model.is_marked(branch)
     if branches.first_where(it => cause_of(it) == id) is some(place) {
       not is_held

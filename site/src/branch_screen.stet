@@ -12,20 +12,20 @@ import ./labels { StatusBadge, StatusIcon }
 import ./ruling_section { RulingSection }
 import ./workspace { Workspace }
 
-// The path has the id that the branch's record is saved under, and `place` picks one of its boxes.
+// `place` is a box id, which picks one of a shared cause's boxes.
 view BranchScreen(
   id: Text,
-  branch_id: Text,
+  cause_id: Text,
   place: Text? = none,
-) at "/investigations/{id}/branches/{branch_id}" in Workspace {
+) at "/investigations/{id}/branches/{cause_id}" in Workspace {
   live board = await Server.investigations.standing(id)
   live summary = await Server.investigations.summary(id)
-  live exhibits = await Server.evidence.list(id, branch_id)
-  live decided = await Server.rulings.list(id, branch_id)
+  live exhibits = await Server.evidence.list(id, cause_id)
+  live decided = await Server.rulings.list(id, cause_id)
   live outlook = @board.outlook()
-  live selected = labels.box_at(@outlook, branch_id, place)
+  live selected = labels.box_at(@outlook, cause_id, place)
   live may_draw = @summary.allowed.has(:draw)
-  live has_record = not @decided.is_empty() or @exhibits.any(it => it.cause_id == branch_id)
+  live has_record = not @decided.is_empty() or @exhibits.any(it => it.cause_id == cause_id)
 
   <nav class="trail" aria-label="Above this branch">
     <a href="/investigations/{id}"><Icon name={icons.arrow_left}/>"Overview"</a>

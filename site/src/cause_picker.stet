@@ -6,7 +6,7 @@ import ../../share/board { Board }
 import ./labels
 import ./naming { Names }
 
-// `taken` has the ids of the branches to leave out.
+// `taken` has the cause ids of the branches to leave out.
 pub view CausePicker(board: Board, taken: List<Text>, no_options: Str, on.input, on.pick: Text) {
   var typed = ""
   live outlook = board.outlook()

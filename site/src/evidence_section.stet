@@ -42,7 +42,7 @@ pub view EvidenceSection(
       for exhibit in exhibits {
         <ExhibitCard
           exhibit={exhibit}
-          branch_id={box.branch.cause_id()}
+          cause_id={box.branch.cause_id()}
           is_new={seen_through is some(seen) and exhibit.arrival > seen}
         >
           if exhibit.may_withdraw {
@@ -129,9 +129,9 @@ view AttachDialog(id: Text, cause: Box, title: Seen<Text>, on.close) {
 }
 
 view WithdrawDialog(id: Text, board: Board, exhibit: Exhibit, on.close) {
-  live branch_ids = exhibits.branch_ids(exhibit)
+  live cause_ids = exhibits.cause_ids(exhibit)
   live names = Names(board)
-  live marked = board.rulings_in_limbs(@branch_ids)
+  live marked = board.rulings_in_limbs(@cause_ids)
 
   <FormDialog title="Withdraw E{exhibit.number}" on.close={on.close()}>
     <form
@@ -141,11 +141,11 @@ view WithdrawDialog(id: Text, board: Board, exhibit: Exhibit, on.close) {
         on.close()
       }
     >
-      if @branch_ids.size > 1 {
+      if @cause_ids.size > 1 {
         <div>
           <p>"This withdraws it from all of its branches:"</p>
           <ul class="branches">
-            for branch_id in @branch_ids { <li>{@names.of(branch_id)}</li> }
+            for cause_id in @cause_ids { <li>{@names.of(cause_id)}</li> }
           </ul>
         </div>
       }

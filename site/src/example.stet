@@ -19,8 +19,8 @@ pub fn open() -> Text {
   for step in example_story.steps {
     match step {
       :draw(name, parent, title) => {
-        branch_id = await Server.drawing.add(id, find(drawn, parent).id, title)
-        drawn[name] = Drawn { id: branch_id, title }
+        box_id = await Server.drawing.add(id, find(drawn, parent).id, title)
+        drawn[name] = Drawn { id: box_id, title }
       }
       :gate(name, gate) => await Server.drawing.set_gate(id, find(drawn, name).id, gate)
       :attach(name, Finding { stance, summary, details, .. }) => {

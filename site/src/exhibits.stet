@@ -35,8 +35,8 @@ pub view StanceChoices(question: Str, autofocus: Bool = false) {
   </fieldset>
 }
 
-// All the branches that a finding is on, beginning with the one that it's shown on.
-pub fn branch_ids(exhibit: Exhibit) -> List<Text> { [exhibit.cause_id] + exhibit.other_branch_ids }
+// Those of all the branches that a finding is on, beginning with the one that it's shown on.
+pub fn cause_ids(exhibit: Exhibit) -> List<Text> { [exhibit.cause_id] + exhibit.other_branch_ids }
 
 pub view OtherBranches(count: Int) {
   if count > 0 {
@@ -52,9 +52,9 @@ pub fn headline(exhibit: Exhibit) -> Text {
   }
 }
 
-// `branch_id` is the branch that it's shown with, and `is_new` marks one that the ruling in force
-// didn't weigh. The children are its buttons.
-pub view ExhibitCard(exhibit: Exhibit, branch_id: Str, is_new: Bool = false, children: view()) {
+// `cause_id` is that of the branch that it's shown with, and `is_new` marks one that the ruling in
+// force didn't weigh. The children are its buttons.
+pub view ExhibitCard(exhibit: Exhibit, cause_id: Str, is_new: Bool = false, children: view()) {
   <li class="exhibit" class.is-new={is_new} class.is-withdrawn={exhibit.is_withdrawn}>
     <div class="row">
       <span class="number">"E{exhibit.number}"</span>
@@ -64,7 +64,7 @@ pub view ExhibitCard(exhibit: Exhibit, branch_id: Str, is_new: Bool = false, chi
         <span class="badge attention end">"New since the ruling"</span>
       }
     </div>
-    if exhibit.cause_id != branch_id {
+    if exhibit.cause_id != cause_id {
       <p class="broader">"On the broader branch “{exhibit.cause}”"</p>
     }
     <labels.OldTitle title={exhibit.old_title}/>

@@ -42,8 +42,8 @@ view EventRow(id: Text, event: ShownEvent) {
     <div>
       <p class="deed">
         <b>"{event.person} "</b>
-        if @done.branch_id is some(branch_id) {
-          <a href={labels.cause_address(id, branch_id)}>{@done.deed}</a>
+        if @done.branch_id is some(cause_id) {
+          <a href={labels.cause_address(id, cause_id)}>{@done.deed}</a>
         } else {
           {@done.deed}
         }

@@ -103,7 +103,7 @@ view Finding(box: Box, given_under: Text?, ruling: ShownRuling?, exhibits: List<
         for exhibit in exhibits {
           <ExhibitCard
             exhibit={exhibit}
-            branch_id={box.branch.cause_id()}
+            cause_id={box.branch.cause_id()}
             is_new={ruling is some(latest) and exhibit.arrival > latest.seen_through}
           />
         }

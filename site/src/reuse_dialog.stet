@@ -27,7 +27,7 @@ pub view ReuseDialog(id: Text, board: Board, exhibit: Exhibit, on.close) {
         </p>
         <CausePicker
           board={board}
-          taken={exhibits.branch_ids(exhibit)}
+          taken={exhibits.cause_ids(exhibit)}
           no_options="There's no such cause that doesn't have it already."
           on.pick={@picked = value}
         />

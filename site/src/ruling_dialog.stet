@@ -54,7 +54,7 @@ pub view RulingDialog(
           for exhibit in @shown {
             <ExhibitCard
               exhibit={exhibit}
-              branch_id={cause.branch.cause_id()}
+              cause_id={cause.branch.cause_id()}
               is_new={weighed is some(seen) and exhibit.arrival > seen}
             />
           }
