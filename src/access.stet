@@ -75,9 +75,8 @@ pub fn allowed(db: State, caller: Viewer) -> List<Action> {
   Action.all.filter(action => refusal(db, caller, action) is none)
 }
 
-// Whether they may withdraw a finding, or use it on another cause.
-pub fn may_withdraw(db: State, caller: Viewer, entry: Evidence) -> Bool {
-  entry.author_id == caller.user_id and refusal(db, caller, :attach) is none
+pub fn may_use_or_withdraw(db: State, caller: Viewer, finding: Evidence) -> Bool {
+  finding.author_id == caller.user_id and refusal(db, caller, :attach) is none
 }
 
 fn refusal(db: State, caller: Viewer, action: Action) -> Str? {

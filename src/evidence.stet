@@ -44,8 +44,10 @@ pub Attachment is backend_uploads.Change {
   fn save(self, _user: User, edit db: State, edit tx: Tx, file: SavedFile?) {
     author = access.actor(db, tx, @id, :attach)
     cause = cause_with_room(db, author, @cause_id, Seen.of(@title))
-    number = append(edit db, tx, author, cause.cause_id(), :finding(@finding))
+    number = append(edit db, tx, author, cause.cause_id(), cause.title, :finding(@finding))
     if file is some(saved) { db.files.insert((@id, number), author.seal(copy saved)) }
+    deed = "attached E{number} {preposition(@finding.stance)} “{cause.title}”"
+    note(edit db, tx, author, cause.cause_id(), deed, quote: @finding.summary)
   }
 }
 
@@ -60,11 +62,7 @@ export mutation reuse(
   stance: Stance,
 ) {
   author = access.actor(db, tx, id, :attach)
-  entry = author.finding(db, number) else fail calls.invalid("There's no such evidence.")
-  if not access.may_withdraw(db, author, entry) {
-    fail calls.forbidden("Only its author can use a finding on another cause.")
-  }
-
+  _ = own_finding(db, author, number, "Only its author can use a finding on another cause.")
   cause = cause_with_room(db, author, cause_id, title)
   entries = author.evidence(db)
   if record.withdrawn(entries).has(number) {
@@ -75,12 +73,38 @@ export mutation reuse(
     fail calls.invalid("“{cause.title}” already has E{number}.")
   }
 
-  _ = append(edit db, tx, author, cause.cause_id(), :reuse(number, stance))
+  _ = append(edit db, tx, author, cause.cause_id(), cause.title, :reuse(number, stance))
+  deed = "used E{number} {preposition(stance)} “{cause.title}”"
+  note(edit db, tx, author, cause.cause_id(), deed)
+}
+
+// It's saved on the branch that the finding was attached to, and the history names all of them.
+export mutation withdraw(edit db: State, edit tx: Tx, id: Text, number: Int, reason: Reason) {
+  author = access.actor(db, tx, id, :attach)
+  finding = own_finding(db, author, number, "Only its author can withdraw evidence.")
+  (drawn, entries) = (author.tree(db), author.evidence(db))
+  if record.withdrawn(entries).has(number) {
+    fail calls.invalid("That has already been withdrawn.")
+  }
+
+  title = drawn.title_of(finding.cause_id)
+  _ = append(edit db, tx, author, finding.cause_id, title, :withdrawal(number, reason))
+  used_on = record.uses(entries).get(number) else []
+  others = used_on.map(it => " and “{drawn.title_of(it)}”").join("")
+  deed = "withdrew E{number} from “{title}”{others}"
+  note(edit db, tx, author, finding.cause_id, deed, quote: reason)
+}
+
+// Fails with `refusal` if it's someone else's.
+fn own_finding(db: State, author: Viewer, number: Int, refusal: Str) -> Evidence {
+  finding = author.finding(db, number) else fail calls.invalid("There's no such evidence.")
+  if not access.may_use_or_withdraw(db, author, finding) { fail calls.forbidden(refusal) }
+  finding
 }
 
 // Fails unless a finding can be added to this cause.
-fn cause_with_room(db: State, author: Viewer, cause_id: Str, title: Seen<Text>) -> Branch {
-  cause = drawing.find_cause(author.tree(db), cause_id)
+fn cause_with_room(db: State, author: Viewer, either_id: Str, title: Seen<Text>) -> Branch {
+  cause = drawing.find_cause(author.tree(db), either_id)
   title.check_unchanged(cause.title)
   if db.evidence.count_under(author.investigation_id) >= record.max_evidence {
     most = record.max_evidence.with_commas()
@@ -90,62 +114,32 @@ fn cause_with_room(db: State, author: Viewer, cause_id: Str, title: Seen<Text>) 
   cause
 }
 
-export mutation withdraw(edit db: State, edit tx: Tx, id: Text, number: Int, reason: Reason) {
-  author = access.actor(db, tx, id, :attach)
-  entry = author.finding(db, number) else fail calls.invalid("There's no such evidence.")
-  if not access.may_withdraw(db, author, entry) {
-    fail calls.forbidden("Only its author can withdraw evidence.")
-  }
-
-  entries = author.evidence(db)
-  if record.withdrawn(entries).has(number) {
-    fail calls.invalid("That has already been withdrawn.")
-  }
-
-  used_on = record.uses(entries).get(number) else []
-  _ = append(edit db, tx, author, entry.cause_id, :withdrawal(number, reason), also_on: used_on)
-}
-
-// Returns the new entry's number. `also_on` has the other branches for the history to name.
+// Saves an entry on the branch that has this id and title, and returns its number.
 fn append(
   edit db: State,
   tx: Tx,
   author: Viewer,
   cause_id: Str,
+  title: Str,
   take content: Content,
-  also_on: [Text] = [],
 ) -> Int {
   number = db.evidence.count_under(author.investigation_id) + 1
-  drawn = author.tree(db)
-  cause = drawn.title_of(cause_id)
-  (deed, quote): (Text, Text) = match content {
-    :finding(Finding { stance, summary, .. }) =>
-      ("attached E{number} {preposition(stance)} “{cause}”", summary)
-    :reuse(finding, stance) => ("used E{finding} {preposition(stance)} “{cause}”", "")
-    :withdrawal(finding, reason) => {
-      others = also_on.map(it => " and “{drawn.title_of(it)}”").join("")
-      ("withdrew E{finding} from “{cause}”{others}", reason)
-    }
-  }
-
-  history.note(edit db, tx, author, Deed {
-    topic: :evidence,
-    deed,
-    branch_id: Text(cause_id),
-    quote,
-  })
-
   entry = Evidence {
     number,
     cause_id,
     author_id: author.user_id,
     at: tx.now,
     content,
-    made_under: cause,
+    made_under: Text(title),
   }
 
   db.evidence.insert((author.investigation_id, number), author.seal(entry))
   number
+}
+
+fn note(edit db: State, tx: Tx, author: Viewer, cause_id: Str, deed: Str, quote: Str = "") {
+  done = Deed { topic: :evidence, deed, branch_id: Text(cause_id), quote }
+  history.note(edit db, tx, author, done)
 }
 
 table preposition(stance: Stance) -> Str {

@@ -129,7 +129,7 @@ fn Reading.exhibit(self, db: State, entry: Evidence, cause_id: Str) -> Exhibit {
       details,
       link,
       file: shown_file(db, @viewer, number),
-      may_withdraw: not is_withdrawn and access.may_withdraw(db, @viewer, original),
+      may_withdraw: not is_withdrawn and access.may_use_or_withdraw(db, @viewer, original),
     }
   }
 }
