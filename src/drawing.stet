@@ -21,7 +21,7 @@ export mutation add(edit db: State, edit tx: Tx, id: Text, parent_id: Text, titl
   parent = find_box(drawn, parent_id)
   branch = Branch { id: tx.new_id(), parent: parent.id, title }
   deed = "added “{title}” under “{parent.title}”"
-  redraw(edit db, tx, lead, drawn.branches + [branch], branch, deed)
+  redraw(edit db, tx, lead, Redrawing { branches: drawn.branches + [branch], about: branch, deed })
   branch.id
 }
 
@@ -46,7 +46,8 @@ export mutation share(
 
   place = Branch { ..cause, id: tx.new_id(), parent: parent.id, place_of: Text(cause.cause_id()) }
   deed = "shared “{cause.title}” under “{parent.title}”"
-  redraw(edit db, tx, lead, drawn.branches + [place], place, deed, act: "That new place")
+  branches = drawn.branches + [place]
+  redraw(edit db, tx, lead, Redrawing { branches, about: place, deed, called: "That new place" })
   place.id
 }
 
@@ -64,7 +65,8 @@ export mutation reword(
   reworded = Branch { ..saved, title: wording.title, notes: wording.notes }
   deed = rewording_in_words(saved, reworded)
   quote = if reworded.notes == saved.notes { "" } else { saved.notes }
-  redraw(edit db, tx, lead, replacing(drawn, reworded), saved, deed, quote: quote)
+  branches = replacing(drawn, reworded)
+  redraw(edit db, tx, lead, Redrawing { branches, about: saved, deed, quote })
   wording
 }
 
@@ -86,7 +88,8 @@ export mutation set_gate(edit db: State, edit tx: Tx, id: Text, branch_id: Text,
   drawn = lead.tree(db)
   saved = find_box(drawn, branch_id)
   deed = "made “{saved.title}” need {if gate == :needs_all { "all" } else { "just one" }} of its branches"
-  redraw(edit db, tx, lead, replacing(drawn, Branch { ..saved, gate }), saved, deed)
+  branches = replacing(drawn, Branch { ..saved, gate })
+  redraw(edit db, tx, lead, Redrawing { branches, about: saved, deed })
 }
 
 export mutation move(edit db: State, edit tx: Tx, id: Text, to: Move) {
@@ -97,10 +100,12 @@ export mutation move(edit db: State, edit tx: Tx, id: Text, to: Move) {
   parent = find_box(drawn, parent_id)
   if drawn.limb(moved).has(parent) { fail calls.invalid("A branch can't go inside itself.") }
   deed = "moved “{moved.title}” under “{parent.title}”"
-  redraw(edit db, tx, lead, rearranged(drawn.branches, to), moved, deed)
+  branches = rearranged(drawn.branches, to)
+  redraw(edit db, tx, lead, Redrawing { branches, about: moved, deed, called: "That move" })
 }
 
 fn rearranged(branches: [Branch], to: Move) -> List<Branch> {
+  // `redraw` needs proof that no notes are lost, since a move quotes none in the history.
   claim every branch in branches {
     any it in result {
       it.cause_id() == branch.cause_id() and it.notes == branch.notes
@@ -135,9 +140,10 @@ export mutation remove(
   limb = drawn.limb(top).map(branch => branch.id)
   seen.check_unchanged(limb)
   staying.check_unchanged(drawn.staying_elsewhere(limb))
-  rest = drawn.branches.filter(branch => not limb.has(branch.id))
+  branches = drawn.branches.filter(branch => not limb.has(branch.id))
   place = if staying.value.has(top.cause_id()) { " from under “{parent.title}”" } else { "" }
-  redraw(edit db, tx, lead, rest, parent, "removed “{top.title}”{place}", act: "That removal")
+  deed = "removed “{top.title}”{place}"
+  redraw(edit db, tx, lead, Redrawing { branches, about: parent, deed, called: "That removal" })
 }
 
 const removed = "That branch has been removed from the tree."
@@ -172,39 +178,42 @@ fn replacing(drawn: Tree, changed: Branch) -> List<Branch> {
   })
 }
 
-// Every change to a tree is saved here. `about`, `deed` and `quote` are for the history. `act`
-// begins the refusal if it would change which evidence bears on a cause.
-fn redraw(
-  edit db: State,
-  tx: Tx,
-  lead: Viewer,
-  take all_branches: List<Branch>,
+// A change to the tree. `branches` are all that it will have.
+data Redrawing {
+  branches: List<Branch>,
+  // The history's entry, which links to `about`.
   about: Branch,
-  deed: Str,
-  quote: Str = "",
-  act: Str = "That move",
-) {
+  deed: Text,
+  quote: Text = "",
+  // How a refusal begins, if this would change which evidence bears on a cause.
+  called: Text = "That change",
+}
+
+// Every change to a tree is saved here.
+fn redraw(edit db: State, tx: Tx, lead: Viewer, take change: Redrawing) {
+  // A rule says that the history quotes any notes that are replaced, so each caller has to show it.
   proved require state.loses_no_notes(
     lead.tree(db).branches,
-    all_branches,
-    Text(about.cause_id()),
-    quote,
+    change.branches,
+    Text(change.about.cause_id()),
+    change.quote,
   )
   claim if succeeds {
     identical(db, old db) or state.is_redrawn(old db, db, lead.investigation_id, lead.user_id)
   }
 
+  Redrawing { branches, about, deed, quote, called } = take change
   before = lead.board(db)
-  if all_branches == before.tree.branches { return }
-  if not is_tree(all_branches) {
+  if branches == before.tree.branches { return }
+  if not is_tree(branches) {
     fail calls.invalid(
       "A tree can have up to {max_branches} boxes, and {max_depth} levels under the fault."
     )
   }
 
-  if tree.misplaced(all_branches) is some(problem) { fail calls.invalid(in_words(problem)) }
-  redrawn = Tree { branches: all_branches }
-  check_hides_nothing(lead.tree(db), redrawn, lead.evidence(db), lead.rulings(db), act)
+  if tree.misplaced(branches) is some(problem) { fail calls.invalid(in_words(problem)) }
+  redrawn = Tree { branches }
+  check_hides_nothing(lead.tree(db), redrawn, lead.evidence(db), lead.rulings(db), called)
   db.trees.put(lead.investigation_id, lead.seal(redrawn))
   effect = changes.describe(before.outlook(), lead.board(db).outlook())
   branch_id = Text(about.cause_id())
@@ -224,7 +233,7 @@ fn check_hides_nothing(
   redrawn: Tree,
   evidence: [Evidence],
   rulings: [Ruling],
-  act: Str,
+  change_called: Str,
 ) {
   claim succeeds == state.hides_nothing(drawn, redrawn, evidence, rulings)
 
@@ -240,7 +249,7 @@ fn check_hides_nothing(
       title = drawn.title_of(cause_id)
       fail calls.invalid(
         if is_still_a_cause {
-          "{act} would change which evidence bears on “{title}”. Rule that it's open first."
+          "{change_called} would change which evidence bears on “{title}”. Rule that it's open first."
         } else {
           "Rule that “{title}” is open, on all of its evidence, before you break it down."
         }
