@@ -1,5 +1,5 @@
 // The tests behind the longer rules in rules.stet. Each compares the State before a change with the
-// State after it, and `user_id` is who made the change.
+// State after it, and `user_id` is who made the change. They read the rows by rule_readers.stet.
 part of state
 
 // ## The team
@@ -118,10 +118,6 @@ pub spec fn is_redrawn(before: State, after: State, id: Text, user_id: Str) -> B
     and loses_no_notes(old_tree.branches, new_tree.branches, noted.branch_id, noted.quote)
 }
 
-fn State.has_cause(self, id: Str, cause_id: Str) -> Bool {
-  @trees.get(id) is some(drawn) and inside(drawn).is_cause(cause_id)
-}
-
 // ## The evidence
 
 fn evidence_is_signed(before: State, after: State, user_id: Str) -> Bool {
@@ -218,17 +214,6 @@ fn titles_are_saved(before: State, after: State) -> Bool {
     ruling = inside(row else return false)
     after.has_title(key.0, ruling.cause_id, ruling.made_under)
   })
-}
-
-fn State.has_title(self, id: Str, cause_id: Str, title: Text?) -> Bool {
-  @trees.get(id) is some(drawn) and title == inside(drawn).title_of(cause_id)
-}
-
-pub fn State.has_notes(self, id: Str, cause_id: Str, notes: Frozen<Text>?) -> Bool {
-  @trees.get(id) is some(drawn)
-    and inside(drawn).place_for(cause_id) is some(cause)
-    and notes is some(it)
-    and it.value == cause.notes
 }
 
 // ## The conclusion
@@ -362,33 +347,3 @@ fn owners_match(before: State, after: State) -> Bool {
 }
 
 fn is_owned_by<T>(row: Private<T>?, id: Str) -> Bool { row is none or row?.owner == id }
-
-fn State.evidence_in(self, id: Str) -> List<Evidence> {
-  claim identical(result, saved_rows(@evidence, id))
-
-  @evidence.all().under(id).values().map(row => inside(row))
-}
-
-fn State.rulings_in(self, id: Str) -> List<Ruling> {
-  claim identical(result, saved_rows(@rulings, id))
-
-  @rulings.all().under(id).values().map(row => inside(row))
-}
-
-pub spec fn State.has_tree(self, id: Str, drawn: Tree) -> Bool {
-  @trees.row(id) is some(row) and identical(inside(row), drawn)
-}
-
-// For claims: all that a table holds for an investigation, in the order of its keys.
-pub spec fn saved_rows<T: Copy + Owned>(
-  rows: store.Table<(Text, Int), Private<T>>,
-  id: Str,
-) -> [T] {
-  opaque
-  rows.all().under(id).values().map(row => inside(row))
-}
-
-// The rules may read every team's rows. A claim in main.stet keeps other code from doing this.
-fn inside<T: Copy + Owned>(row: Private<T>) -> T {
-  copy (row.read(private_rows.read_as(row.owner)) else never)
-}

@@ -161,11 +161,12 @@ pub State is saved_state.Stored {
       row is some(event) and inside(event).person_id == user_id
     })
 
-    kept_names = tx.keeps_rule("the history names whoever made a change", history_is_signed)
-    proved require kept_names
+    kept_signatures = tx.keeps_rule("the history names whoever made a change", history_is_signed)
+    proved require kept_signatures
 
-    kept_notes = tx.keeps_rule("each change is noted in the history", is_noted(before, after))
-    proved require kept_notes
+    kept_full_history =
+      tx.keeps_rule("each change is noted in the history", is_noted(before, after))
+    proved require kept_full_history
 
     kept_old_notes = tx.keeps_rule(
       "the history quotes any notes that are replaced",

@@ -2,6 +2,7 @@
 // the reply is sent. rules.stet has the rules that every change has to follow.
 part rules
 part rule_checks
+part rule_readers
 part seating
 
 import server/attachments
