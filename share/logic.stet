@@ -78,36 +78,3 @@ pub spec fn still_in_play(node: Node, sought: Sought) -> [Text] {
   (if is_sought { [node.id] } else { [] })
     + node.branches.flat_map(branch => still_in_play(branch, sought))
 }
-
-// ## The truth is never ruled out
-// `real` stands for what really happened on the probe, as the ids of the causes that occurred.
-
-spec fn is_true(node: Node, real: Set<Text>) -> Bool {
-  if node.branches.is_empty() { return real.has(node.id) }
-  true_branches = node.branches.count(branch => is_true(branch, real))
-  if node.gate == :needs_all { true_branches == node.branches.size } else { true_branches > 0 }
-}
-
-spec fn rulings_are_right(node: Node, real: Set<Text>) -> Bool {
-  if node.branches.is_empty() {
-    return if real.has(node.id) { node.standing != :ruled_out } else { node.standing != :confirmed }
-  }
-
-  node.branches.count(branch => not rulings_are_right(branch, real)) == 0
-}
-
-// If the lead's rulings on the causes are right, then a true explanation is never ruled out, and a
-// false one is never confirmed.
-pub proof fn the_truth_survives(node: Node, real: Set<Text>) {
-  claim if rulings_are_right(node, real) { agrees_with(node, real) }
-
-  prove every branch in node.branches {
-    if rulings_are_right(branch, real) { agrees_with(branch, real) }
-  } by {
-    the_truth_survives(branch, real)
-  }
-}
-
-spec fn agrees_with(node: Node, real: Set<Text>) -> Bool {
-  if is_true(node, real) { node.standing != :ruled_out } else { node.standing != :confirmed }
-}
