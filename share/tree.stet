@@ -113,6 +113,7 @@ pub fn Tree.get(self, box_id: Str) -> read Branch? {
 // Any one of a cause's boxes, since they're all worded alike.
 pub fn Tree.place_for(self, cause_id: Str) -> read Branch? {
   claim (result is not none) == @has_a_place(cause_id)
+  claim if result is some(place) { @branches.has(place) and place.cause_id() == cause_id }
 
   @branches.first_where(branch => branch.cause_id() == cause_id)
 }
