@@ -11,6 +11,7 @@ import ./evidence_section { EvidenceSection }
 import ./labels { StatusBadge, StatusIcon }
 import ./ruling_section { RulingSection }
 import ./workspace { Workspace }
+import ./addresses
 
 // `place` is a box id, which picks one of a shared cause's boxes.
 view BranchScreen(
@@ -23,14 +24,14 @@ view BranchScreen(
   live exhibits = await Server.evidence.list(id, cause_id)
   live decided = await Server.rulings.list(id, cause_id)
   live outlook = @board.outlook()
-  live selected = labels.box_at(@outlook, cause_id, place)
+  live selected = addresses.box_at(@outlook, cause_id, place)
   live may_draw = @summary.allowed.has(:draw)
   live has_record = not @decided.is_empty() or @exhibits.any(it => it.cause_id == cause_id)
 
   <nav class="trail" aria-label="Above this branch">
     <a href="/investigations/{id}"><Icon name={icons.arrow_left}/>"Overview"</a>
     for above in @board.tree.path_to(@selected?.id else "") if above.parent is not none {
-      <a href={labels.branch_address(id, above)}>{above.title}</a>
+      <a href={addresses.branch_address(id, above)}>{above.title}</a>
     }
   </nav>
   if @selected is some(box) {
@@ -136,7 +137,7 @@ view Places(id: Text, board: Board, outlook: Outlook, box: Box) {
         <li>
           <StatusIcon status={place.status}/>
           <a
-            href={labels.branch_address(id, place.branch)}
+            href={addresses.branch_address(id, place.branch)}
             aria-current={if place.id == box.id { "true" }}
             on.click={if place.id == box.id { diagram.show_selected_again() }}
           >
@@ -167,7 +168,7 @@ view Branches(id: Text, outlook: Outlook, box: Box, may_draw: Bool) {
     for branch in @below {
       <li>
         <StatusIcon status={branch.status}/>
-        <a href={labels.branch_address(id, branch.branch)}>{branch.branch.title}</a>
+        <a href={addresses.branch_address(id, branch.branch)}>{branch.branch.title}</a>
         <labels.SharedBadge box={branch}/>
         <labels.WarningBadge box={branch}/>
         <small class="muted">{labels.box_status(branch)}</small>

@@ -13,6 +13,7 @@ import ../../src/drawing { Wording }
 import ./labels
 import ./layout { Field, FormDialog, NotesField }
 import ./share_dialog { ShareDialog }
+import ./addresses
 
 pub view AddBranchForm(id: Text, board: Board, parent: Branch) {
   var is_sharing = false
@@ -95,7 +96,7 @@ pub view BranchMenu(id: Text, board: Board, box: Box, has_record: Bool) {
     ) {
       parent = board.tree.path_to(box.id).last() else panic("the fault can't be removed")
       await Server.drawing.remove(id, box.id, @removal.seen, @promise.seen)
-      router.replace(labels.branch_address(id, parent))
+      router.replace(addresses.branch_address(id, parent))
     }
   }
 

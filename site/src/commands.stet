@@ -6,6 +6,7 @@ import ../../share/tree { Branch }
 import ./diagram
 import ./labels
 import ./naming { Names }
+import ./addresses
 
 pub type Go = search | section(Text) | branch(Branch)
 
@@ -35,8 +36,8 @@ pub fn follow(id: Str, board: Board, go: Go) {
     :section("") => router.push("/investigations/{id}")
     :section(path) => router.push("/investigations/{id}/{path}")
     :branch(branch) => {
-      if labels.selected_box(board.outlook())?.id == branch.id { diagram.show_selected_again() }
-      router.push(labels.branch_address(id, branch))
+      if addresses.selected_box(board.outlook())?.id == branch.id { diagram.show_selected_again() }
+      router.push(addresses.branch_address(id, branch))
     }
   }
 }

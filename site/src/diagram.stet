@@ -8,6 +8,7 @@ import ./diagram_layout { Spot, box_height, box_width, gutter }
 import ./diagram_sight { Pane, Sight }
 import ./labels { StatusIcon }
 import ./what_if
+import ./addresses
 
 // A picture that's taller than this can't be read whole, so it starts out zoomed in.
 const tallest_readable = 950.0
@@ -190,7 +191,7 @@ view BoxLink(id: Text, box: Box, is_selected: Bool, is_picked_out: Bool, would_c
     class.is-marked={box.tally.needs_another_look()}
     class.is-picked-out={is_picked_out}
     class.matters-elsewhere={box.matters_elsewhere}
-    href={labels.branch_address(id, box.branch)}
+    href={addresses.branch_address(id, box.branch)}
     aria-current={if is_selected { "true" }}
     draggable="false"
     on.click={if is_selected { show_selected_again() }}

@@ -9,6 +9,7 @@ import ./case_layout { Case }
 import ./exhibits { OtherBranches, StanceBadge }
 import ./labels
 import ./naming { Names }
+import ./addresses
 
 // A piece of evidence has a row for each of its branches. `stance` is what the filter finds it
 // under, which for a withdrawn finding isn't the way that it `points`.
@@ -100,7 +101,7 @@ view EvidenceScreen(id: Text) at "/investigations/{id}/evidence" in Case {
     <DataTable table={@table} label="Evidence" empty="Nobody has attached any evidence yet.">
       view cell(row, field) {
         match field {
-          "number" => <a class="row-link" href={labels.cause_address(id, row.cause_id)}>
+          "number" => <a class="row-link" href={addresses.cause_address(id, row.cause_id)}>
             {row.code}
           </a>
           "stance" => <StanceCell row={row}/>

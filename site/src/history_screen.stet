@@ -4,6 +4,7 @@ import locale
 import ../../src/history { ShownEvent }
 import ./case_layout { Case }
 import ./labels
+import ./addresses
 
 view HistoryScreen(id: Text, before: Int? = none) at "/investigations/{id}/history" in Case {
   live page = await Server.history.page(id, before)
@@ -43,7 +44,7 @@ view EventRow(id: Text, event: ShownEvent) {
       <p class="deed">
         <b>"{event.person} "</b>
         if @done.branch_id is some(cause_id) {
-          <a href={labels.cause_address(id, cause_id)}>{@done.deed}</a>
+          <a href={addresses.cause_address(id, cause_id)}>{@done.deed}</a>
         } else {
           {@done.deed}
         }

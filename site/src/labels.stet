@@ -1,9 +1,8 @@
 // The words, icons and badges that every screen uses for the same things.
 import icons { Icon }
-import router
 import ../../share/board { Box, Outlook, Status }
 import ../../share/logic { Gate, Standing }
-import ../../share/tree { Branch, Tree }
+import ../../share/tree { Tree }
 
 pub table status_label(status: Status) -> Str {
   :open      => "Open"
@@ -110,22 +109,4 @@ pub view OldTitle(title: Text?) {
   if title is some(words) {
     <small class="old-title">"Made under the title “{words}”"</small>
   }
-}
-
-pub fn cause_address(id: Str, cause_id: Str) -> Href { "/investigations/{id}/branches/{cause_id}" }
-
-// A box's address begins with its cause's, so it still opens that once the box has been removed.
-pub fn branch_address(id: Str, branch: Branch) -> Href {
-  if branch.place_of is none { return cause_address(id, branch.id) }
-  "/investigations/{id}/branches/{branch.cause_id()}?place={branch.id}"
-}
-
-// The box that such an address selects.
-pub fn box_at(outlook: Outlook, cause_id: Str, place: Text?) -> Box? {
-  places = outlook.places(cause_id)
-  places.first_where(box => box.id == (place else cause_id)) else places.first()
-}
-
-pub fn selected_box(outlook: Outlook) -> Box? {
-  box_at(outlook, try router.segments().get(3), router.query("place"))
 }

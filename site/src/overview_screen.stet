@@ -11,6 +11,7 @@ import ./progress_bar { ProgressBar }
 import ./ranking_section { RankingSection }
 import ./what_if
 import ./workspace { Workspace }
+import ./addresses
 
 view OverviewScreen(id: Text) at "/investigations/{id}" in Workspace {
   live board = await Server.investigations.standing(id)
@@ -78,7 +79,7 @@ view Survivors(id: Text, outlook: Outlook) {
         box = outlook.boxes.get(node.id) else continue
         <li>
           <StatusIcon status={box.status}/>
-          <a href={labels.branch_address(id, box.branch)}>{box.branch.title}</a>
+          <a href={addresses.branch_address(id, box.branch)}>{box.branch.title}</a>
           <labels.SharedBadge box={box}/>
           <labels.WarningBadge box={box}/>
           <small class="muted">
@@ -107,7 +108,9 @@ view Waiting(id: Text, outlook: Outlook, names: Names) {
           <li>
             <Icon name={if box.tally.verdict is none { icons.inbox } else { icons.flag }}/>
             <div>
-              <a href={labels.branch_address(id, box.branch)}>{names.of(box.branch.cause_id())}</a>
+              <a href={addresses.branch_address(id, box.branch)}>
+                {names.of(box.branch.cause_id())}
+              </a>
               <small>{why_it_waits(box)}</small>
               <labels.OldTitle title={box.tally.old_title}/>
             </div>

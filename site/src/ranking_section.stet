@@ -4,6 +4,7 @@ import ../../share/ranking
 import ./labels
 import ./naming { Names }
 import ./what_if
+import ./addresses
 
 pub view RankingSection(id: Text, outlook: Outlook, names: Names) {
   live prospects = ranking.rank(outlook.top)
@@ -30,7 +31,7 @@ pub view RankingSection(id: Text, outlook: Outlook, names: Names) {
           >
             <span class="place">{ranking.place(@prospects, prospect)}</span>
             <div class="cause">
-              <a href={labels.branch_address(id, box.branch)}>{names.of(prospect.id)}</a>
+              <a href={addresses.branch_address(id, box.branch)}>{names.of(prospect.id)}</a>
               <div class="reach">
                 <span class="track">
                   <span style.width="{prospect.closes * 100 / @in_play}%"></span>

@@ -6,6 +6,7 @@ import ../../share/board { Outlook }
 import ./diagram { Diagram }
 import ./labels
 import ./outline { Outline }
+import ./addresses
 
 type Form = diagram | outline
 
@@ -53,7 +54,7 @@ pub view TreePane(id: Text, outlook: Outlook, selected: Text?, may_draw: Bool) {
           outlook={outlook}
           selected={selected}
           may_draw={may_draw}
-          on.select={router.push(labels.branch_address(id, value))}
+          on.select={router.push(addresses.branch_address(id, value))}
         />
       }
     </tabs.Panel>

@@ -7,6 +7,7 @@ import ./case_layout { Case }
 import ./labels
 import ./tree_pane { TreePane }
 import ./what_if
+import ./addresses
 
 // The width of the details, in pixels.
 const narrowest = 340
@@ -17,7 +18,7 @@ pub view Workspace(id: Text, children: view()) at "/investigations/{id}" in Case
   live board = await Server.investigations.standing(id)
   live summary = await Server.investigations.summary(id)
   live outlook = @board.outlook(supposed: what_if.supposed(@board))
-  live selected = labels.selected_box(@outlook)?.id
+  live selected = addresses.selected_box(@outlook)?.id
   var width_at_grab = 0
 
   // A what-if that was forgotten could be taken for the real rulings on a later visit.
