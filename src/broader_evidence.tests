@@ -57,7 +57,7 @@ test "a cause's screen and its form for ruling show broader evidence, and say wh
     expect tab.texts(css(".box", showing: "Power")) == ["Power Ruled out Needs just one"]
 
     tab.click("Report")
-    expect tab.texts(css(".finding :is(h4, .number, .broader)"))
+    expect tab.texts(css(".branch :is(h4, .number, .broader)"))
       == ["Power", "E1", "Battery", "Regulator", "Software"]
   })
 }

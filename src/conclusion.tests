@@ -78,7 +78,7 @@ test "the report has each branch with its ruling and evidence, and the lead conc
     for _ in 0..2 { team.bo.send(team.attaching("Power", :in_favor)) }
     address = "/investigations/{team.id}/report"
     (tab, onlooker) = (team.ann.open_tab(address), team.bo.open_tab(address))
-    expect tab.texts(css(".finding > .row")) == [
+    expect tab.texts(css(".branch > .row")) == [
       "Power Open",
       "Overrun Ruled out Needs all of these:",
       "Late task No longer matters Needs just one of these:",
@@ -86,7 +86,7 @@ test "the report has each branch with its ruling and evidence, and the lead conc
       "Slow patch No longer matters",
       "No guard Ruled out",
     ]
-    expect tab.texts(css(".finding :is(h4, .number, .ruling b)")).join(", ")
+    expect tab.texts(css(".branch :is(h4, .number, .ruling b)")).join(", ")
       == "Power, E2, E3, Overrun, Late task, Bus storm, Slow patch, No guard, Ruled out, E1"
     expect not onlooker.is_visible("Conclude")
 

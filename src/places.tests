@@ -354,7 +354,7 @@ test "a shared cause has one record and one mark, which the report gives once" {
     expect team.conclude() fails e and e.message.contains("another look")
 
     tab.click("Report")
-    expect tab.texts(css(".finding :is(h4, .shared, .ruling b, .number), .finding > p"))[..12] == [
+    expect tab.texts(css(".branch :is(h4, .shared, .ruling b, .number), .branch > p"))[..12] == [
       "Brownout",
       "Heater on",
       "Cold bay",
@@ -369,7 +369,7 @@ test "a shared cause has one record and one mark, which the report gives once" {
       "For its evidence and ruling, see its first place, under “Brownout”.",
     ]
     expect tab.count(css(".ruling")) == 1 and tab.count(css(".exhibit")) == 2
-    expect tab.count(css(".finding > .row", text: "Cold bay Ruled out Shared Needs another look"))
+    expect tab.count(css(".branch > .row", text: "Cold bay Ruled out Shared Needs another look"))
       == 2
 
     tab.visit(team.address(places[each(0, 1)]))

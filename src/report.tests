@@ -56,7 +56,7 @@ test "each of the ten levels is further in than the last, and a finding on the t
     }
 
     expect tab.bounding_box(css(".exhibit")).width > 220.0
-    expect not tab.overflows_horizontally(css("html, .finding, .exhibit"))
+    expect not tab.overflows_horizontally(css("html, .branch, .exhibit"))
   })
 }
 
@@ -94,6 +94,6 @@ test "the tree can be read back from the report's indents, whatever its shape" {
       }
     }
 
-    expect not tab.overflows_horizontally(css("html, .finding"))
+    expect not tab.overflows_horizontally(css("html, .branch"))
   })
 }

@@ -77,7 +77,7 @@ test "the Evidence screen, the report and the form for ruling give it for each o
     expect tab.attribute(css("dialog img"), "src") == "/files/{team.id}/1"
     tab.click("Cancel")
     tab.click("Report")
-    expect tab.texts(css(".finding :is(h4, .number, .stance)")) == [
+    expect tab.texts(css(".branch :is(h4, .number, .stance)")) == [
       "Brownout", "Heater on", "E1", "For", "Cold bay", "E1", "Against", "Clock drift",
       "Old crystal", "E1", "Against", "Cold bay", "Software", "Patch", "Busy bus",
     ]
@@ -114,7 +114,7 @@ test "withdrawing it from one cause withdraws it from all, on a form that names 
     expect tab.texts(css("tbody td:nth-child(-n+2)")).chunks(2).map(row => row.join(" "))
       == ["E3 Withdrawal", "E3 Withdrawal", "E1 For Withdrawn", "E1 Against Withdrawn"]
     tab.click("Report")
-    expect tab.texts(css(".finding .number")) == ["E1", "E3", "E1", "E3"]
+    expect tab.texts(css(".branch .number")) == ["E1", "E3", "E1", "E3"]
     expect tab.texts(css(".is-withdrawn .number")) == ["E1", "E1"]
   })
 }

@@ -74,7 +74,7 @@ test "what no longer matters only because of a marked ruling says so, wherever i
 
     tab.visit(team.address("Brownout"))
     for (button, place) in [
-      ("Diagram", ".box"), ("Outline", ".line"), ("Outline", ".links li"), ("Report", ".finding"),
+      ("Diagram", ".box"), ("Outline", ".line"), ("Outline", ".links li"), ("Report", ".branch"),
     ] {
       tab.click(button)
       rows = tab.texts(css(place, showing: "No longer matters"))
@@ -104,7 +104,7 @@ test "a box's own mark comes before its doubt" with scenarios, test_tabs {
     expect tab.texts(css(".box", showing: "Weak battery"))
       == ["Weak battery No longer matters Another look"]
     tab.click("Report")
-    expect tab.texts(css(".finding > .row", showing: "Weak battery"))
+    expect tab.texts(css(".branch > .row", showing: "Weak battery"))
       == ["Weak battery No longer matters Needs another look In doubt"]
   })
 }
@@ -158,15 +158,15 @@ fn expect_warnings(tab: BrowserTab, boxes: [Box], about: Box) {
   expect tab.is_visible(changes_nothing) == (about.status == :moot and not about.is_in_doubt)
 
   // Every status has an icon, so a new place that shows one has to be added here.
-  rows = tab.texts(css(":is(.box, .line, .links > li, .finding > .row):has(.status-icon)"))
+  rows = tab.texts(css(":is(.box, .line, .links > li, .branch > .row):has(.status-icon)"))
   expect tab.count(css(".status-icon")) == rows.size + tab.count(css("header .status-icon"))
-  findings = tab.texts(css(".finding > .row"))
+  in_report = tab.texts(css(".branch > .row"))
   for row in rows {
     box = boxes.first_where(it => row.starts_with(it.branch.title)) else panic("no box for {row}")
     is_marked = box.tally.verdict is not none and box.tally.unseen > 0
 
     // Only the report's own row for a branch has room for both warnings.
-    expect row.contains("In doubt") == (box.is_in_doubt and (findings.has(row) or not is_marked))
+    expect row.contains("In doubt") == (box.is_in_doubt and (in_report.has(row) or not is_marked))
     expect row.lower_ascii().contains("another look") == is_marked
   }
 }

@@ -4,7 +4,6 @@ import widgets/shortcuts { Command }
 import ../../share/board { Board }
 import ../../share/tree { Branch }
 import ./diagram
-import ./labels
 import ./naming { Names }
 import ./addresses
 

@@ -3,7 +3,6 @@ import icons { Icon }
 import locale
 import ../../src/history { ShownEvent }
 import ./case_layout { Case }
-import ./labels
 import ./addresses
 
 view HistoryScreen(id: Text, before: Int? = none) at "/investigations/{id}/history" in Case {

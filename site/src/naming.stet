@@ -27,7 +27,8 @@ pub fn Names.new(board: Board) -> Names {
   var names = Names {}
   for i, it in listed {
     is_alone = listed.count(other => other.reads_like(it)) == 1
-    names.add(it, if is_alone { 0 } else { listed[..=i].count(other => other.reads_like(it)) })
+    number = if is_alone { none } else { listed[..=i].count(other => other.reads_like(it)) }
+    names.add(it, number)
   }
 
   names
@@ -51,20 +52,21 @@ fn listings(board: Board) -> List<Listing> {
 // A page doesn't show spare spaces, so they can't tell two branches apart.
 fn as_read(text: Str) -> Text { text.words().list().join(" ") }
 
-// It takes the first number from `least` that makes a new name. A 0 isn't written.
-fn Names.add(edit self, listing: Listing, least: Int) {
+// If the name is taken, it tries each later number in turn. After none, that's 1.
+fn Names.add(edit self, listing: Listing, first_number: Int?) {
   under = if listing.place is some(place) { " (under {place})" } else { "" }
-  var number = least
+  var number = first_number
   loop {
-    name = if number == 0 { "{listing.title}{under}" } else { "{listing.title} #{number}{under}" }
+    numbered = if number is some(it) { " #{it}" } else { "" }
+    name = "{listing.title}{numbered}{under}"
     if not @by_name.has(name) {
       @by_cause[listing.cause_id] = name
       @by_name[name] = listing.cause_id
-      if number > 0 { @numbered.add(listing.cause_id) }
+      if number is not none { @numbered.add(listing.cause_id) }
       return
     }
 
-    number += 1
+    number = if number is some(it) { it + 1 } else { 1 }
   }
 }
 

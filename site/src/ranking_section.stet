@@ -1,7 +1,6 @@
 // The open causes, ranked by how much of the tree disproving each one would close.
 import ../../share/board { Outlook }
 import ../../share/ranking
-import ./labels
 import ./naming { Names }
 import ./what_if
 import ./addresses

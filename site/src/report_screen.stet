@@ -59,7 +59,7 @@ view ReportScreen(id: Text) at "/investigations/{id}/report" in Case {
     </section>
     for box in @outlook.boxes.values() if box.depth > 0 {
       first = @firsts.get(box.branch.cause_id()) else continue
-      <Finding
+      <ReportedBranch
         box={box}
         given_under={if first.id == box.id { none } else { labels.place_label(@board.tree, first) }}
         ruling={@decided.first_where(
@@ -72,9 +72,9 @@ view ReportScreen(id: Text) at "/investigations/{id}/report" in Case {
 }
 
 // A shared cause is given in full at its first place, and `given_under` tells the others where.
-view Finding(box: Box, given_under: Text?, ruling: ShownRuling?, exhibits: List<Exhibit>) {
+view ReportedBranch(box: Box, given_under: Text?, ruling: ShownRuling?, exhibits: List<Exhibit>) {
   <article
-    class="finding"
+    class="branch"
     class.is-top={box.depth == 1}
     style.margin-inline-start="{box.depth * 3}%"
   >

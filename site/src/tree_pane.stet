@@ -4,7 +4,6 @@ import router
 import widgets/tabs
 import ../../share/board { Outlook }
 import ./diagram { Diagram }
-import ./labels
 import ./outline { Outline }
 import ./addresses
 

@@ -4,7 +4,6 @@ import router
 import extra/panes/divider { Divider }
 import ../../src/investigations
 import ./case_layout { Case }
-import ./labels
 import ./tree_pane { TreePane }
 import ./what_if
 import ./addresses
