@@ -11,50 +11,48 @@ import ./labels
 import ./naming { Names }
 import ./addresses
 
-// A piece of evidence has a row for each of its branches. `stance` is what the filter finds it
-// under, which for a withdrawn finding isn't the way that it `points`.
+// What the table searches, sorts and filters by. A piece of evidence has a row for each of its
+// branches. The cells draw the rest from the row's exhibit, which is at `position` in the list.
 data Row {
   id: Text,
+  position: Int,
   number: Int,
   code: Text,
   stance: Text,
-  points: Stance?,
   finding: Text,
   details: Text,
   cause: Text,
   old_title: Text?,
-  cause_id: Text,
-  other_branches: Int,
   author: Text,
   at: Moment,
 }
 
 Row is fields.Fields
 
-fn row_for(exhibit: Exhibit, names: Names) -> Row {
+fn row_for(listed: [Exhibit], position: Int, names: Names) -> Row {
+  exhibit = listed[position]
   Exhibit { number, details, old_title, cause_id, author, at, .. } = exhibit
-  stance = match exhibit.stance {
-    none => "Withdrawal"
-    some(_) if exhibit.is_withdrawn => "Withdrawn"
-    some(:in_favor) => "For"
-    some(:against) => "Against"
-  }
-
   Row {
     id: "E{number} {cause_id}",
+    position,
     number,
     code: "E{number}",
-    stance,
-    points: exhibit.stance,
+    stance: filed_under(exhibit.stance, exhibit.is_withdrawn),
     finding: exhibits.headline(exhibit),
     details,
     cause: names.of(cause_id),
     old_title,
-    cause_id,
-    other_branches: exhibit.other_branch_ids.size,
     author,
     at,
   }
+}
+
+// The Stance filter has a withdrawn finding under that alone, whichever way it points.
+table filed_under(stance: Stance?, is_withdrawn: Bool) -> Str {
+  none            | _     => "Withdrawal"
+  some(_)         | true  => "Withdrawn"
+  some(:in_favor) | false => "For"
+  some(:against)  | false => "Against"
 }
 
 // The same query, with each value that's checked in the Cause filter put another way.
@@ -83,7 +81,7 @@ view EvidenceScreen(id: Text) at "/investigations/{id}/evidence" in Case {
     data_table.column("author", "From", filter: true),
     data_table.column("at", "Attached"),
   ]
-  live rows = @found.map(exhibit => row_for(exhibit, @names))
+  live rows = List.filled_by(@found.size, position => row_for(@found, position, @names))
   live table = data_table.table(
     @rows,
     row => row.id,
@@ -100,19 +98,20 @@ view EvidenceScreen(id: Text) at "/investigations/{id}/evidence" in Case {
     </hgroup>
     <DataTable table={@table} label="Evidence" empty="Nobody has attached any evidence yet.">
       view cell(row, field) {
+        exhibit = @found.get(row.position) else return
         match field {
-          "number" => <a class="row-link" href={addresses.cause_address(id, row.cause_id)}>
+          "number" => <a class="row-link" href={addresses.cause_address(id, exhibit.cause_id)}>
             {row.code}
           </a>
-          "stance" => <StanceCell row={row}/>
+          "stance" => <StanceCell exhibit={exhibit}/>
           "finding" => <div>
-            if row.stance == "Withdrawn" { <del>{row.finding}</del> } else { {row.finding} }
+            if exhibit.is_withdrawn { <del>{row.finding}</del> } else { {row.finding} }
             <small class="details muted">{row.details}</small>
           </div>
           "cause" => <div>
             {row.cause}
             <labels.OldTitle title={row.old_title}/>
-            <OtherBranches count={row.other_branches}/>
+            <OtherBranches count={exhibit.other_branch_ids.size}/>
           </div>
           "at" => "{locale.date_time(row.at)}"
           else => "{@table.cell_text(row, field)}"
@@ -122,9 +121,13 @@ view EvidenceScreen(id: Text) at "/investigations/{id}/evidence" in Case {
   </main>
 }
 
-view StanceCell(row: Row) {
+view StanceCell(exhibit: Exhibit) {
   <div class="stances">
-    if row.points is not none { <StanceBadge stance={row.points}/> }
-    if row.stance is "Withdrawn" | "Withdrawal" { <span class="badge">{row.stance}</span> }
+    if exhibit.stance is none {
+      <span class="badge">"Withdrawal"</span>
+    } else {
+      <StanceBadge stance={exhibit.stance}/>
+    }
+    if exhibit.is_withdrawn { <span class="badge">"Withdrawn"</span> }
   </div>
 }
