@@ -144,6 +144,7 @@ test "a newcomer rules out a cause in the example, and is told what to test next
     expect tab.texts(css(".exhibit :is(.number, .stance)")) == ["E9", "Against"]
     tab.click("Make a ruling")
     save_ruling(tab, "Rule it out")
+    expect tab.has_text(css(".box", showing: "Power dipped"), "Ruled out")
     tab.click("Overview")
     expect tab.is_visible("2 of 4 explanations survive")
     expect ranking_in(tab)[0] == "1 An old command was left in the timed queue Closes 2"

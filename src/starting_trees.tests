@@ -1,4 +1,4 @@
-// The investigations that scenes begin from. The fault in each is Reset.
+// The investigations that several files' scenes begin from. The fault in each is Reset.
 import ../share/texts { Link, Sentence, Title }
 import ./crews { Crew, crew, plot }
 import ./team { Seat }
