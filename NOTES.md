@@ -14,6 +14,7 @@ There are none.
    | Withdraw a finding, or use it on another cause | their own | their own | no | no |
    | Draw the tree, or rule on a cause | yes | no | no | no |
    | Choose the team, or hand over the lead | yes | no | no | no |
+   | Take over while the lead's account is disabled | no | yes | no | no |
    | Leave the team | no | yes | yes | no |
    | Conclude it, or reopen it | yes | no | no | no |
 
@@ -55,7 +56,7 @@ There are none.
 - The lead adds people by their email address, so she can tell whether an address has an account.
 - She can also add the team of another investigation that she's on. She's first shown each newcomer's name and role, and nobody is added if those have changed since.
 - A lead who hands over stays on as an engineer.
-- While the lead's account is disabled, any engineer on the team can take over, even one who is staff and disabled her. A team of only observers has to wait until she's enabled.
+- An engineer who is staff can take over from a lead whom they disabled. A team of only observers has to wait until she's enabled.
 - The lead can conclude with causes still open, and can change the team afterward.
 - No investigation can be deleted, not even the example, but a concluded one goes to the end of the list.
 
