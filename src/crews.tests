@@ -32,7 +32,7 @@ pub fn crew(cy_seat: Seat = :observer, older: [Title] = []) -> Crew {
 }
 
 // ## What's saved
-// Cy reads these, so they need her on the team.
+// Cy reads these, so they need Cy on the team.
 
 pub fn Crew.summary(self) -> Summary { @cy.send(Server.investigations.summary(@id)) }
 

@@ -1,5 +1,5 @@
 // Attaching evidence to a cause, using it on others, and withdrawing it. evidence_list.stet has
-// what's shown of it.
+// what's shown of it. A call's `cause_id` may also be the id of one of that cause's boxes.
 part evidence_list
 
 import calls { Seen }
